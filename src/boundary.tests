@@ -1,0 +1,37 @@
+fn points(corners: [(Int, Int)]) -> List<Point> { corners.map(((x, y)) => Point.from_inches(x, y)) }
+
+// A square with a notch cut down into its north side.
+fn notched(is_reversed: Bool) -> Boundary {
+  corners = points([(0, 0), (90, 0), (90, 90), (60, 90), (60, 30), (30, 30), (30, 90), (0, 90)])
+  Boundary.through(if is_reversed { corners.reversed() } else { corners }) else panic("it's simple")
+}
+
+fn block(west: Int, south: Int, east: Int, north: Int) -> Shape {
+  Shape(points([(west, south), (east, south), (east, north), (west, north)]))
+}
+
+test "a shape may touch the boundary from inside" {
+  expect notched(each(false, true)).holds(block(0, 0, 90, 30))
+}
+
+test "a shape isn't inside just because its corners are" {
+  lot = notched(each(false, true))
+  expect not lot.holds(block(10, 10, 80, 40))
+  expect not lot.holds(block(30, 30, 60, 90))
+  expect not lot.holds(block(-20, 20, -10, 40))
+}
+
+test "corners that don't enclose one piece of ground aren't a boundary" {
+  expect Boundary.through([]) is none
+  expect Boundary.through(points([(0, 0), (9, 0)])) is none
+  expect Boundary.through(points([(0, 0), (9, 0), (5, 0)])) is none
+  expect Boundary.through(points([(0, 0), (9, 9), (9, 0), (0, 9)])) is none
+  expect Boundary.through(points([(0, 0), (9, 0), (9, 0), (0, 9)])) is none
+  expect Boundary.through(points([(0, 0), (8, 0), (8, 8), (4, 0), (0, 8)])) is none
+  expect Boundary.through(points([(0, 0), (4, 0), (8, 0), (0, 8)])) is not none
+}
+
+test "inward is into the lot, whichever way it was drawn" {
+  inward = notched(each(false, true)).inward_near(Point.from_inches(45, 35))
+  expect inward.at(5, 0) == Point.from_inches(45, 25)
+}
