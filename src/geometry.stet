@@ -41,16 +41,24 @@ pub data Axis { origin: Point, step: Point }
 
 // Points east if `from` and `to` are the same.
 pub fn Axis.between(from: Point, to: Point) -> Axis {
+  claim if from != to {
+    result.step.x.sign() == (to.x - from.x).sign()
+      and result.step.y.sign() == (to.y - from.y).sign()
+  }
+
   if from == to { return Axis { origin: from, step: Point.from_inches(1, 0) } }
   inches = from.inches_to(to)
   step = Point { x: per_inch(to.x - from.x, inches), y: per_inch(to.y - from.y, inches) }
   Axis { origin: from, step }
 }
 
+type Positive = Int where it > 0
+
 // Rounds away from zero, so that an inch on an axis is never short.
 fn per_inch(units: Int, inches: F64) -> Int {
+  if units == 0 { return 0 }
   share = F64(units.abs()) / (inches * F64(units_per_inch))
-  size = min(nearest_int((share * F64(units_per_inch)).ceil()), units_per_inch)
+  size = Positive(nearest_int((share * F64(units_per_inch)).ceil()))
   if units < 0 { -size } else { size }
 }
 

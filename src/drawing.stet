@@ -1,0 +1,81 @@
+// What the planner draws, in whole inches. Stalls aren't here, since they follow from it.
+import ./geometry { Axis, Point }
+import ./shape { Shape }
+import ./standards { Angle, foot }
+
+// The drawing area is this far each way from its middle.
+pub const max_coordinate = 1000 * foot
+
+pub type Coordinate = Int where -max_coordinate <= it <= max_coordinate
+pub data Spot { x: Coordinate, y: Coordinate }
+
+pub fn Spot.point(self) -> Point { Point.from_inches(@x, @y) }
+
+// As seen by a driver going from an aisle's start to its end.
+pub table Side | sign: Int {
+  left         | 1
+  right        | -1
+}
+
+// `from` and `to` are the ends of the center line. A side with no angle has no stalls.
+pub data Aisle {
+  from: Spot,
+  to: Spot,
+  left: Angle?,
+  right: Angle?,
+  is_always_one_way: Bool = false,
+} where from != to, "an aisle can't end where it starts"
+
+pub fn Aisle.angle(self, side: Side) -> Angle? {
+  match side {
+    :left => @left
+    :right => @right
+  }
+}
+
+// One-way traffic goes from the start to the end.
+pub fn Aisle.is_one_way(self) -> Bool {
+  @is_always_one_way or is_slanted(@left) or is_slanted(@right)
+}
+
+fn is_slanted(angle: Angle?) -> Bool { angle is some(chosen) and chosen != :deg90 }
+
+// An aisle is just as wide as its traffic and its stalls need.
+pub fn Aisle.width(self) -> Int {
+  lanes = if @is_one_way() { standards.one_way_width } else { standards.two_way_width }
+  max(lanes, max(@left?.backing else 0, @right?.backing else 0))
+}
+
+pub fn Aisle.length(self) -> Int {
+  geometry.nearest_int(@from.point().inches_to(@to.point()).floor())
+}
+
+pub fn Aisle.axis(self) -> Axis { Axis.between(@from.point(), @to.point()) }
+pub fn Aisle.shape(self) -> Shape { Shape.strip(@axis(), 0, @length(), @width() / 2) }
+
+pub type Radius = Int where foot <= it <= max_coordinate
+
+// `radius` is that of the ground that's kept clear around the trunk.
+pub data Tree { at: Spot, radius: Radius = 4 * foot }
+
+pub fn Tree.shape(self) -> Shape { Shape.around(@at.point(), @at.point(), @radius) }
+
+// A curbed rectangle, given by two opposite corners.
+pub data Island { from: Spot, to: Spot }
+  where from.x != to.x and from.y != to.y, "an island needs a width and a length"
+
+pub fn Island.shape(self) -> Shape {
+  (west, east) = (min(@from.x, @to.x), max(@from.x, @to.x))
+  (south, north) = (min(@from.y, @to.y), max(@from.y, @to.y))
+  corners = [(west, south), (east, south), (east, north), (west, north)]
+  Shape(corners.map(((x, y)) => Point.from_inches(x, y)))
+}
+
+pub data Drawing {
+  corners: List<Spot> = [],
+  entrances: List<Spot> = [],  // each opens the boundary where that's nearest to it
+  door: Spot? = none,
+  trees: List<Tree> = [],
+  islands: List<Island> = [],
+  aisles: List<Aisle> = [],
+}

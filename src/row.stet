@@ -1,0 +1,86 @@
+// One side of an aisle, and the spaces that can be striped along it.
+import ./drawing { Aisle, Side }
+import ./geometry { Axis, Point }
+import ./shape { Shape }
+import ./standards { Angle, Kind, frontage }
+
+// Places in a row are stations: inches from the aisle's start, measured along its edge.
+pub type Row {
+  pub readonly aisle_index: Size,
+  pub readonly aisle: Aisle,
+  pub readonly side: Side,
+  pub readonly angle: Angle,
+  pub readonly axis: Axis,
+}
+  claim @aisle.angle(@side) == @angle and @axis == @aisle.axis()
+  claim @aisle.width() >= @angle.backing
+  // Traffic beside slanted stalls goes only the way that the axis points.
+  claim if @angle != :deg90 { @aisle.is_one_way() }
+  claim (@aisle.to.x - @aisle.from.x) * @axis.step.x + (@aisle.to.y - @aisle.from.y) * @axis.step.y
+    > 0
+
+// Returns none for a side that has no stalls.
+pub fn Row.beside(aisle_index: Size, aisle: Aisle, side: Side) -> Row? {
+  Row { aisle_index, aisle, side, angle: try aisle.angle(side), axis: aisle.axis() }
+}
+
+// The point that's `outward` inches from the aisle's edge.
+fn Row.at(self, station: Int, outward: Int) -> Point {
+  @axis.at(station, @side.sign * (@aisle.width() / 2 + outward))
+}
+
+// The two ends of the stripe at a station. The mouth is on the aisle.
+pub fn Row.mouth(self, station: Int) -> Point { @at(station, 0) }
+pub fn Row.head(self, station: Int) -> Point { @at(station + @angle.lean, @angle.depth) }
+
+// A car that turns in along a slanted stripe keeps moving the way that the axis points.
+pub proof fn slanted_stripes_face_traffic(row: Row, station: Int) {
+  spec (mouth, head, step) = (row.mouth(station), row.head(station), row.axis.step)
+  spec advance = (head.x - mouth.x) * step.x + (head.y - mouth.y) * step.y
+  claim if row.angle == :deg90 { advance == 0 } else { advance > 0 }
+
+  prove step.x != 0 or step.y != 0
+  prove step.x * step.x + step.y * step.y > 0
+  spec (lean, across) = (row.angle.lean, row.side.sign * row.angle.depth)
+  prove head.x - mouth.x == lean * step.x - across * step.y
+  prove head.y - mouth.y == lean * step.y + across * step.x
+  prove advance == lean * (step.x * step.x + step.y * step.y)
+}
+
+// The ground between the stripes at two stations.
+pub fn Row.outline(self, start: Int, end: Int) -> Shape {
+  @shape([@mouth(start), @mouth(end), @head(end), @head(start)])
+}
+
+// The ground that a car backs over: the same stripes, carried on into the aisle.
+pub fn Row.backing(self, start: Int, end: Int) -> Shape {
+  (back, inward) = (@first_station(), -@angle.backing)
+  @shape([@at(start - back, inward), @at(end - back, inward), @mouth(end), @mouth(start)])
+}
+
+// A car backs out of a slanted stall toward the aisle's start, so it needs this much aisle before
+// it.
+pub fn Row.first_station(self) -> Int { (@angle.lean * @angle.backing).ceil_div(@angle.depth) }
+
+// Takes corners that would go counterclockwise on the left side.
+fn Row.shape(self, take corners: List<Point>) -> Shape {
+  if @side is :right { corners.reverse() }
+  Shape(corners)
+}
+
+pub type Space {
+  pub readonly row: Row,
+  pub readonly kind: Kind,
+  pub readonly start: Int,
+  pub readonly end: Int,
+  pub readonly outline: Shape,
+}
+  claim @end == @start + frontage(@kind, @row.angle)
+  claim @outline == @row.outline(@start, @end)
+
+pub fn Space.new(row: Row, kind: Kind, start: Int) -> Space {
+  end = start + frontage(kind, row.angle)
+  Space { row, kind, start, end, outline: row.outline(start, end) }
+}
+
+pub fn Space.is_stall(self) -> Bool { @kind != :side_space }

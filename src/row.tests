@@ -1,0 +1,26 @@
+import ./samples { aisle, spot }
+
+fn row_of(drawn: Aisle, side: Side) -> Row {
+  Row.beside(0, drawn, side) else panic("it has stalls")
+}
+
+test "a square stall is 9 by 18 ft, with 24 ft behind it" {
+  row = row_of(aisle((0, 0), (100, 0)), :left)
+  stall = Space(row, :standard, 0)
+  expect (stall.outline.low, stall.outline.high) == (spot(0, 12).point(), spot(9, 30).point())
+  backing = row.backing(stall.start, stall.end)
+  expect (backing.low, backing.high) == (spot(0, -12).point(), spot(9, 12).point())
+}
+
+test "stalls on both sides of a westbound aisle lean west" {
+  row = row_of(aisle((100, 0), (0, 0), :deg45, :deg60), each(Side.all))
+  expect row.head(0).x < row.mouth(0).x and row.aisle.is_one_way()
+}
+
+test "an aisle is as wide as its needier side asks" {
+  expect aisle((0, 0), (9, 0), :deg45, :deg60).width() == 18 * 12
+  expect aisle((0, 0), (9, 0), :deg90, :deg30).width() == 24 * 12
+  expect aisle((0, 0), (9, 0), :deg45, none).width() == 14 * 12
+  lane = aisle((0, 0), (9, 0), none, none)
+  expect lane.width() == 24 * 12 and Aisle { ..lane, is_always_one_way: true }.width() == 12 * 12
+}
