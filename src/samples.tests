@@ -1,5 +1,6 @@
 // Drawings for tests, in feet.
-import ./drawing { Aisle, Spot }
+import random
+import ./drawing { Aisle, Drawing, Island, Spot, Tree }
 import ./standards { Angle }
 
 pub fn spot(x: Int, y: Int) -> Spot { Spot { x: x * 12, y: y * 12 } }
@@ -11,4 +12,52 @@ pub fn aisle(
   right: Angle? = :deg90,
 ) -> Aisle {
   Aisle { from: spot(from.0, from.1), to: spot(to.0, to.1), left, right }
+}
+
+pub fn island(from: (Int, Int), to: (Int, Int)) -> Island {
+  Island { from: spot(from.0, from.1), to: spot(to.0, to.1) }
+}
+
+pub fn empty_lot(width: Int, height: Int) -> Drawing {
+  Drawing { corners: [spot(0, 0), spot(width, 0), spot(width, height), spot(0, height)] }
+}
+
+// A lot that's just deep enough for one aisle, with square stalls on both sides.
+pub fn single_aisle(length: Int) -> Drawing {
+  Drawing { ..empty_lot(length, 60), aisles: [aisle((0, 30), (length, 30))] }
+}
+
+fn spot_near(edit rng: random.Rng, x: Int, y: Int, feet: Int) -> Spot {
+  Spot { x: (x - feet) * 12 + rng.below(feet * 24), y: (y - feet) * 12 + rng.below(feet * 24) }
+}
+
+fn any_spot(edit rng: random.Rng) -> Spot { spot_near(edit rng, 100, 100, 110) }
+
+// A crooked L-shaped lot, with aisles that run any way, and things in their way.
+pub fn jumble(seed: u16) -> Drawing {
+  var rng = random.new(seed), drawn = Drawing {}
+  for (x, y) in [(0, 0), (200, 0), (200, 120), (130, 120), (130, 200), (0, 200)] {
+    drawn.corners.push(spot_near(edit rng, x, y, 15))
+  }
+
+  if rng.below(2) == 0 { drawn.corners.reverse() }
+  drawn.door = any_spot(edit rng)
+  for _ in 0..rng.below(3) { drawn.entrances.push(any_spot(edit rng)) }
+  for _ in 0..rng.below(6) {
+    drawn.trees.push(Tree { at: any_spot(edit rng), radius: 12 + rng.below(90) })
+  }
+
+  for _ in 0..rng.below(4) {
+    from = any_spot(edit rng)
+    to = Spot { x: from.x + 1 + rng.below(400), y: from.y - 1 - rng.below(400) }
+    drawn.islands.push(Island { from, to })
+  }
+
+  for _ in 0..=rng.below(4) {
+    (from, to) = (any_spot(edit rng), any_spot(edit rng))
+    (left, right) = (Angle.all.get(rng.below(6)), Angle.all.get(rng.below(6)))
+    if from != to { drawn.aisles.push(Aisle { from, to, left, right }) }
+  }
+
+  drawn
 }

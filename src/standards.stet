@@ -5,6 +5,10 @@ pub const foot = 12
 pub const one_way_width = 12 * foot
 pub const two_way_width = 24 * foot
 
+// Nobody parks on this much ground inside an entrance.
+pub const entrance_width = 24 * foot
+pub const entrance_depth = 18 * foot
+
 // A stall is a parallelogram. `depth` is how far it reaches from the aisle, and `lean` is how far
 // down the aisle its head is from its mouth. `backing` is the width of aisle that it needs.
 pub table Angle | degrees: Int | depth: Int | lean: Int | backing: Int {

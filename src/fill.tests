@@ -1,0 +1,49 @@
+import ./drawing { Drawing, Spot, Tree }
+import ./samples { aisle, empty_lot, island, jumble, single_aisle, spot }
+import ./site { Site }
+
+fn unstriped(drawn: Drawing) -> Parking {
+  Parking(Site.from_drawing(drawn) else panic("it's a lot"))
+}
+
+fn count(drawn: Drawing) -> Int { with_standard_stalls(unstriped(drawn)).stall_count() }
+
+test "a lot of exactly the right size is filled, and an inch less loses a row" {
+  var drawn = single_aisle(90)
+  expect count(drawn) == 20
+  drawn.corners[2].y -= 1
+  drawn.corners[3].y -= 1
+  expect count(drawn) == 10
+}
+
+test "a slanted row starts where a car can back out, and ends where its head still fits" {
+  // From 168 in, at 153 in each, with 230 in of lean before the boundary at 1,200 in.
+  expect count(Drawing { ..empty_lot(100, 60), aisles: [aisle((0, 30), (100, 30), :deg45, none)] })
+    == 5
+}
+
+test "an island costs one stall or two, depending on where it is" {
+  expect count(Drawing { ..single_aisle(90), islands: [island((18, 0), (27, 18))] }) == 19
+  expect count(Drawing { ..single_aisle(90), islands: [island((19, 0), (28, 18))] }) == 18
+}
+
+test "a tree in the aisle takes the stalls that would back into it" {
+  expect count(Drawing { ..single_aisle(90), trees: [Tree { at: spot(45, 30) }] }) == 16
+}
+
+test "an entrance and a crossing aisle are kept clear" {
+  expect count(Drawing { ..single_aisle(90), entrances: [spot(12, 0)] }) == 17
+  var crossed = single_aisle(90)
+  crossed.aisles.push(aisle((12, 0), (12, 60), none, none))
+  expect count(crossed) == 14
+}
+
+test "skipping past obstructions finds the same stalls as trying every inch" {
+  var slow = unstriped(jumble(u16(each(0..25))))
+  fast = with_standard_stalls(slow)
+  for row in fast.site.rows {
+    for start in 0..row.aisle.length() { _ = slow.add_stall(Space(row, :standard, start)) }
+  }
+
+  expect fast.spaces == slow.spaces
+}

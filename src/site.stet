@@ -1,0 +1,70 @@
+// A drawing turned into shapes, and the rules for where a space may go among them.
+import ./boundary { Boundary, is_inside }
+import ./drawing { Drawing, Side }
+import ./geometry { Axis, Point }
+import ./row { Row }
+import ./shape { Shape, are_apart }
+import ./standards
+
+pub data Site {
+  boundary: Boundary,
+  entrances: List<Axis>,  // each starts on the boundary, and points in
+  door: Point?,
+  obstacles: List<Shape>,  // trees and islands
+  roadways: List<Shape>,   // aisles, and the ground just inside each entrance
+  rows: List<Row>,
+}
+
+// Returns none if the drawing has no usable boundary.
+pub fn Site.from_drawing(drawn: Drawing) -> Site? {
+  boundary = try Boundary.through(drawn.corners.map(corner => corner.point()))
+  entrances = drawn.entrances.map(entrance => boundary.inward_near(entrance.point()))
+  var rows = List<Row>()
+  for index, aisle in drawn.aisles {
+    rows.append(Side.all.filter_map(side => Row.beside(index, aisle, side)))
+  }
+
+  Site {
+    boundary,
+    entrances,
+    door: drawn.door.map(door => door.point()),
+    obstacles: drawn.trees.map(tree => tree.shape()) + drawn.islands.map(island => island.shape()),
+    roadways: drawn.aisles.map(aisle => aisle.shape()) + entrances.map(inward => throat(inward)),
+    rows,
+  }
+}
+
+fn throat(inward: Axis) -> Shape {
+  Shape.strip(inward, 0, standards.entrance_depth, standards.entrance_width / 2)
+}
+
+// The shape is wholly inside the lot, and off every tree and island.
+pub spec fn is_paved(shape: Shape, site: Site) -> Bool {
+  is_inside(shape, site.boundary)
+    and every obstacle in site.obstacles { are_apart(shape, obstacle) }
+}
+
+pub fn Site.has_pavement_under(self, shape: Shape) -> Bool {
+  claim if result { is_paved(shape, self) }
+
+  shape.avoids_all(@obstacles) and @boundary.holds(shape)
+}
+
+// This stretch of a row is paved and out of the way of traffic, and has open aisle behind it.
+pub spec fn is_usable(row: Row, start: Int, end: Int, site: Site) -> Bool {
+  is_paved(row.outline(start, end), site)
+    and (every roadway in site.roadways { are_apart(row.outline(start, end), roadway) })
+    and row.first_station() <= start
+    and end <= row.aisle.length()
+    and is_paved(row.backing(start, end), site)
+}
+
+pub fn Site.allows(self, row: Row, start: Int, end: Int) -> Bool {
+  claim if result { is_usable(row, start, end, self) }
+
+  if start < row.first_station() or end > row.aisle.length() { return false }
+  outline = row.outline(start, end)
+  outline.avoids_all(@roadways)
+    and @has_pavement_under(outline)
+    and @has_pavement_under(row.backing(start, end))
+}
