@@ -9,6 +9,8 @@ pub const two_way_width = 24 * foot
 pub const entrance_width = 24 * foot
 pub const entrance_depth = 18 * foot
 
+pub const walkway_width = 3 * foot
+
 // A stall is a parallelogram. `depth` is how far it reaches from the aisle, and `lean` is how far
 // down the aisle its head is from its mouth. `backing` is the width of aisle that it needs.
 pub table Angle | degrees: Int | depth: Int | lean: Int | backing: Int {

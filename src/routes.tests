@@ -1,0 +1,42 @@
+import ./drawing { Drawing }
+import ./samples { empty_lot, island, spot }
+
+fn route_from(drawn: Drawing, x: Int, y: Int) -> Route? {
+  site = try Site.from_drawing(drawn)
+  Routes(site, try Approach.find(site), [], F64.infinity()).shortest_from(spot(x, y).point())
+}
+
+fn bends_from(drawn: Drawing, x: Int, y: Int) -> List<(Int, Int)> {
+  route = route_from(drawn, x, y) else panic("there's a way")
+  route.points.map(point => (point.x / 1_000_000, point.y / 1_000_000))
+}
+
+fn school() -> Drawing { Drawing { ..empty_lot(100, 100), door: spot(50, 110) } }
+
+test "a path leaves the lot where that's nearest to the door" {
+  expect bends_from(school(), 10, 10) == [(600, 1179), (600, 1320)]
+}
+
+test "a path goes the short way around an island" {
+  drawn = Drawing { ..school(), islands: [island((10, 40), (60, 50))] }
+  expect bends_from(drawn, 50, 10) == [(741, 459), (741, 621), (600, 1179), (600, 1320)]
+}
+
+test "a path fits through a gap of 4 ft, but not of 2" {
+  expect route_from(Drawing { ..school(), islands: [island((0, 40), (96, 50))] }, 50, 10)
+    is not none
+  expect route_from(Drawing { ..school(), islands: [island((0, 40), (98, 50))] }, 50, 10) is none
+}
+
+test "a path stays in an L-shaped lot" {
+  var corners =
+    [(0, 0), (100, 0), (100, 20), (20, 20), (20, 100), (0, 100)].map(((x, y)) => spot(x, y))
+  if each(false, true) { corners.reverse() }
+  expect bends_from(Drawing { corners, door: spot(10, 90) }, 90, 10)[0] == (219, 219)
+}
+
+test "a door may be in the wall of an island, but not deep inside one" {
+  drawn = Drawing { ..school(), islands: [island((30, 60), (70, 100))] }
+  expect bends_from(Drawing { ..drawn, door: spot(50, 60) }, 10, 10).last() == (600, 699)
+  expect route_from(Drawing { ..drawn, door: spot(50, 80) }, 10, 10) is none
+}

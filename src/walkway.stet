@@ -1,0 +1,59 @@
+// The path from a side space to the school door, and what it has to be.
+import ./boundary { is_inside }
+import ./geometry { Point, units_per_inch }
+import ./row { Space }
+import ./shape { Shape, are_apart }
+import ./site { Site }
+import ./standards
+
+// How far the middle of a path stays from a wall or a corner, so that a leg can leave it in any
+// direction. That's a little over half its width, since a leg's ends aren't quite round.
+pub const clearance = standards.walkway_width / 2 + 3
+
+// The ground under one straight piece of a path.
+pub fn leg(from: Point, to: Point) -> Shape { Shape.around(from, to, standards.walkway_width / 2) }
+
+pub type Walkway {
+  pub readonly side_space: Space,
+  pub readonly points: List<Point>,
+  pub readonly legs: List<Shape>,
+}
+  // It starts in its side space, and has no gaps.
+  claim @points.size == @legs.size + 1 and @points[0] == @side_space.outline.center()
+  claim every at, piece in @legs { piece == leg(@points[at], @points[at + 1]) }
+
+pub fn Walkway.new(side_space: Space, onward: [Point]) -> Walkway {
+  var walkway = Walkway { side_space, points: [side_space.outline.center()], legs: [] }
+  for point in onward { walkway.extend_to(point) }
+  walkway
+}
+
+fn Walkway.extend_to(edit self, point: Point) {
+  @legs.push(leg(@end(), point))
+  @points.push(point)
+}
+
+pub fn Walkway.end(self) -> Point { @points[@legs.size] }
+
+// It ends at the door, misses the trees and islands, and leaves the lot only on its last leg.
+pub spec fn leads_to_door(walkway: Walkway, site: Site) -> Bool {
+  site.door is some(door)
+    and (walkway.end().x - door.x).abs() + (walkway.end().y - door.y).abs() <= 24 * units_per_inch
+    and (every piece in walkway.legs {
+      every obstacle in site.obstacles { are_apart(piece, obstacle) }
+    })
+    and (every at in 0..walkway.legs.size - 1 { is_inside(walkway.legs[at], site.boundary) })
+}
+
+pub fn Walkway.is_passable(self, site: Site) -> Bool {
+  claim if result { leads_to_door(self, site) }
+
+  door = site.door else return false
+  (@end().x - door.x).abs() + (@end().y - door.y).abs() <= clearance * units_per_inch
+    and @legs.all(piece => piece.avoids_all(site.obstacles))
+    and (@legs.is_empty() or @legs[..@legs.size - 1].all(piece => site.boundary.holds(piece)))
+}
+
+pub spec fn is_clear_of(walkway: Walkway, shape: Shape) -> Bool {
+  every piece in walkway.legs { are_apart(shape, piece) }
+}
