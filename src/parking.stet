@@ -4,11 +4,31 @@ import ./row { Row, Space }
 import ./shape { Shape, are_apart }
 import ./site { Site, is_usable }
 import ./standards { Kind }
+import ./walkway { Walkway, is_clear_of, leads_to_door }
 
-pub type Parking { pub readonly site: Site, pub readonly spaces: List<Space> = [] }
+pub type Parking {
+  pub readonly site: Site,
+  pub readonly spaces: List<Space> = [],
+  pub readonly walkways: List<Walkway> = [],
+}
   claim every space in @spaces { is_usable(space.row, space.start, space.end, @site) }
   claim every later, space in @spaces {
     every earlier in 0..later { are_apart(space.outline, @spaces[earlier].outline) }
+  }
+  // Every accessible stall has a side space with a path to the door, and nobody parks on either.
+  claim every space in @spaces {
+    if space.kind == :accessible {
+      any path in @walkways { path.side_space.adjoins(space) }
+    }
+  }
+  claim every path in @walkways {
+    @spaces.has(path.side_space) and path.side_space.kind == :side_space
+  }
+  claim every path in @walkways { leads_to_door(path, @site) }
+  claim every path in @walkways {
+    every space in @spaces {
+      if space.kind != :side_space { is_clear_of(path, space.outline) }
+    }
   }
 
 pub fn Parking.new(take site: Site) -> Parking { Parking { site } }
@@ -24,16 +44,45 @@ fn Parking.is_vacant(self, shape: Shape) -> Bool {
   @spaces.all(space => shape.avoids(space.outline))
 }
 
-// Whether a stall could have this stretch of a row.
-pub fn Parking.has_room(self, row: Row, start: Int, end: Int) -> Bool {
-  @site.allows(row, start, end) and @is_vacant(row.outline(start, end))
+fn Parking.is_off_walkways(self, shape: Shape) -> Bool {
+  claim if result {
+    every path in @walkways { is_clear_of(path, shape) }
+  }
+
+  @walkways.all(path => shape.avoids_all(path.legs))
 }
 
-// Returns false, and changes nothing, if the stall would break a rule.
+// Whether a stall could have this stretch of a row.
+pub fn Parking.has_room(self, row: Row, start: Int, end: Int) -> Bool {
+  outline = row.outline(start, end)
+  @site.allows(row, start, end) and @is_off_walkways(outline) and @is_vacant(outline)
+}
+
+// Returns false, and changes nothing, if the stall would break a rule. An accessible stall's side
+// space has to be added first.
 pub fn Parking.add_stall(edit self, stall: Space) -> Bool {
   claim @spaces == if result { old @spaces + [stall] } else { old @spaces }
 
   if not @has_room(stall.row, stall.start, stall.end) { return false }
+  if stall.kind == :accessible and not @walkways.any(path => path.side_space.adjoins(stall)) {
+    return false
+  }
+
   @spaces.push(stall)
+  true
+}
+
+// Adds a side space together with its path, unless either would break a rule.
+pub fn Parking.add_walkway(edit self, path: Walkway) -> Bool {
+  side_space = path.side_space
+  is_allowed = side_space.kind == :side_space
+    and @site.allows(side_space.row, side_space.start, side_space.end)
+    and @is_vacant(side_space.outline)
+    and path.is_passable(@site)
+    and @spaces.all(space => not space.is_stall() or space.outline.avoids_all(path.legs))
+  if not is_allowed { return false }
+
+  @spaces.push(side_space)
+  @walkways.push(path)
   true
 }

@@ -55,6 +55,8 @@ pub type Routes {
 
 // Dijkstra's search, outward from the landing.
 pub fn Routes.new(site: Site, approach: Approach, stalls: [Shape], max_inches: F64) -> Routes {
+  from site
+
   blockers =
     (copy stalls + site.obstacles).filter(shape => is_near(shape, approach.landing, max_inches))
   var routes = Routes { site, doorstep: approach.doorstep, max_inches, blockers }

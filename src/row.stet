@@ -47,6 +47,13 @@ pub proof fn slanted_stripes_face_traffic(row: Row, station: Int) {
   prove advance == lean * (step.x * step.x + step.y * step.y)
 }
 
+// The station of the stripe that runs through a point, or ends across from it.
+pub fn Row.station_facing(self, point: Point) -> Int {
+  (along, left) = @axis.measure(point)
+  outward = left * F64(@side.sign) - F64(@aisle.width() / 2)
+  geometry.nearest_int(along - F64(@angle.lean) * (outward / F64(@angle.depth)).clamp(0.0, 1.0))
+}
+
 // The ground between the stripes at two stations.
 pub fn Row.outline(self, start: Int, end: Int) -> Shape {
   @shape([@mouth(start), @mouth(end), @head(end), @head(start)])
@@ -84,3 +91,8 @@ pub fn Space.new(row: Row, kind: Kind, start: Int) -> Space {
 }
 
 pub fn Space.is_stall(self) -> Bool { @kind != :side_space }
+
+// Whether the two share a whole stripe.
+pub fn Space.adjoins(self, other: Space) -> Bool {
+  (@end == other.start or @start == other.end) and @row == other.row
+}

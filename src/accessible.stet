@@ -1,0 +1,124 @@
+// Places the accessible stalls, a bay at a time, where the walk to the door is shortest.
+import ./geometry { Point }
+import ./parking { Parking }
+import ./routes { Approach, Route, Routes }
+import ./row { Row, Space }
+import ./standards { Kind, foot, frontage }
+import ./walkway { Walkway }
+
+// The search looks near the door first, and goes farther only if it has to. These are in inches.
+const search_radii = [600.0, 1200.0, 2400.0, 4800.0, F64.infinity()]
+
+// A bay that wastes ground has to make up for it with a walk that's this much shorter.
+const unshared_handicap = 20 * foot
+const misaligned_handicap = 9 * foot
+
+// A side space, and the one or two accessible stalls that it serves.
+data Bay { side_space: Space, stalls: List<Space>, handicap: Int }
+
+fn Bay.new(row: Row, kinds: [Kind], start: Int, handicap: Int = 0) -> Bay {
+  var spaces = List<Space>()
+  for kind in kinds { spaces.push(Space(row, kind, spaces.last()?.end else start)) }
+  Bay {
+    side_space: spaces.first_where(space => not space.is_stall()) else panic("every bay has one"),
+    stalls: spaces.filter(space => space.is_stall()),
+    handicap: handicap + if kinds.size == 2 { unshared_handicap } else { 0 },
+  }
+}
+
+// A driver can back into a square stall, so its side space may be on either side, and be shared. A
+// slanted stall is entered nose first, and needs it on the passenger's side.
+fn arrangements(row: Row) -> List<List<Kind>> {
+  match (row.angle, row.side) {
+    (:deg90, _) => [
+      [:accessible, :side_space, :accessible],
+      [:accessible, :side_space],
+      [:side_space, :accessible],
+    ]
+    (_, :left) => [[:accessible, :side_space]]
+    (_, :right) => [[:side_space, :accessible]]
+  }
+}
+
+// Adds up to `wanted` accessible stalls. `standard` has the stalls that the lot would hold without
+// them, which show where there's room.
+pub fn with_accessible_stalls(take parking: Parking, standard: [Space], wanted: Int) -> Parking {
+  approach = Approach.find(parking.site) else return parking
+  for radius in search_radii {
+    while parking.count(:accessible) < wanted {
+      missing = wanted - parking.count(:accessible)
+      bays = bays_near(approach.landing, radius, parking, standard)
+        .filter(bay => bay.stalls.size <= missing)
+      parking = with_best_bay(parking, bays, approach, radius) else break
+    }
+  }
+
+  parking
+}
+
+// A bay may start where a standard stall would, touch another bay, or face the landing.
+fn bays_near(landing: Point, radius: F64, parking: Parking, standard: [Space]) -> List<Bay> {
+  nearby = standard.filter(stall => stall.outline.center().inches_to(landing) < radius)
+  var bays = List<Bay>()
+  for row in parking.site.rows {
+    for kinds in arrangements(row) {
+      for stall in nearby {
+        if stall.row == row { bays.push(Bay(row, kinds, stall.start)) }
+      }
+
+      length = kinds.sum(kind => frontage(kind, row.angle))
+      for placed in parking.spaces {
+        if placed.row == row {
+          bays.extend([Bay(row, kinds, placed.end), Bay(row, kinds, placed.start - length)])
+        }
+      }
+
+      lead = if kinds[0] == :accessible { frontage(:accessible, row.angle) } else { 0 }
+      start = row.station_facing(landing) - frontage(:side_space, row.angle) / 2 - lead
+      bays.push(Bay(row, kinds, start, misaligned_handicap))
+    }
+  }
+
+  bays.filter(bay => bay.stalls.all(stall => parking.has_room(stall.row, stall.start, stall.end)))
+}
+
+fn with_best_bay(parking: Parking, bays: [Bay], approach: Approach, radius: F64) -> Parking? {
+  routes = routes_around(parking.spaces, parking, approach, radius)
+  var ranked = List<(F64, Bay)>()
+  for bay in bays {
+    route = routes.shortest_from(bay.side_space.outline.center()) else continue
+    cost = route.inches + F64(bay.handicap)
+    if cost < radius { ranked.push((cost, bay)) }
+  }
+
+  // Those costs leave out the walk around a bay's own stalls, so each is only a lower bound.
+  var best: Parking? = none, best_cost = radius
+  for (least_cost, bay) in ranked.sorted_by(((cost, _)) => cost) {
+    if least_cost >= best_cost { break }
+    detours = routes_around(
+      copy parking.spaces + bay.stalls,
+      parking,
+      approach,
+      best_cost - F64(bay.handicap),
+    )
+    route = detours.shortest_from(bay.side_space.outline.center()) else continue
+    best = with_bay(copy parking, bay, route) else continue
+    best_cost = route.inches + F64(bay.handicap)
+  }
+
+  best
+}
+
+fn routes_around(spaces: [Space], parking: Parking, approach: Approach, max_inches: F64) -> Routes {
+  stalls = spaces.filter(space => space.is_stall()).map(stall => stall.outline)
+  Routes(parking.site, approach, stalls, max_inches)
+}
+
+fn with_bay(take parking: Parking, bay: Bay, route: Route) -> Parking? {
+  if not parking.add_walkway(Walkway(bay.side_space, route.points)) { return none }
+  for stall in bay.stalls {
+    if not parking.add_stall(stall) { return none }
+  }
+
+  parking
+}

@@ -1,0 +1,84 @@
+import ./drawing
+import ./standards
+import ./samples { aisle, empty_lot, island, single_aisle, spot }
+
+// One letter for each space of the first aisle's side, in order.
+fn pattern(drawn: Drawing, side: drawing.Side) -> Text {
+  parking = Plan(drawn).parking else panic("it's a lot")
+  parking.spaces
+    .filter(space => space.row.aisle_index == 0 and space.row.side == side)
+    .sorted_by(space => space.start)
+    .map(space => match space.kind {
+      :standard => "s"
+      :accessible => "A"
+      :side_space => "/"
+    })
+    .join("")
+}
+
+test "two square accessible stalls share a side space at the door" {
+  drawn = Drawing { ..single_aisle(180), door: spot(50, 70) }
+  expect pattern(drawn, :left) == "ssssA/Asssssssssssss"
+  expect Plan(drawn).counts.total() == 39
+}
+
+test "in a row against the boundary, the bay shifts so that its side space meets the path" {
+  expect pattern(Drawing { ..single_aisle(180), door: spot(52, 70) }, :left)
+    == "ssssA/Assssssssssss"
+}
+
+test "the accessible stalls follow the door" {
+  drawn = Drawing { ..single_aisle(180), door: spot(140, -10) }
+  expect pattern(drawn, :right) == "ssssssssssssssA/Asss"
+    and not pattern(drawn, :left).contains("A")
+}
+
+test "with room to walk past the heads of the stalls, a bay wastes no ground" {
+  drawn = Drawing { ..empty_lot(180, 65), aisles: single_aisle(180).aisles, door: spot(52, 70) }
+  expect Plan(drawn).counts.total() == 39
+}
+
+test "a slanted accessible stall has its side space on the passenger's side" {
+  drawn = Drawing { ..empty_lot(120, 64), aisles: [aisle((0, 32), (120, 32), :deg45, :deg45)] }
+  expect pattern(Drawing { ..drawn, door: spot(70, 70) }, :left).contains("A/")
+  expect pattern(Drawing { ..drawn, door: spot(70, -6) }, :right).contains("/A")
+}
+
+test "wherever the door is, and whatever the angle, a tight lot gets its accessible stalls" {
+  angle = each(standards.Angle.all)
+  half = (angle.depth + angle.backing / 2).ceil_div(12)
+  drawn = Drawing {
+    ..empty_lot(300, 2 * half),
+    aisles: [aisle((0, half), (300, half), angle, angle)],
+    door: spot(each(-9, 0, 4, 151, 300, 340), each(-30, 0, 9, half, 2 * half + 1)),
+  }
+
+  counts = Plan(drawn).counts
+  expect counts.accessible >= counts.accessible_needed() > 0
+}
+
+test "a door that's walled off gets no accessible stalls, and a warning" {
+  plan = Plan(Drawing {
+    ..empty_lot(90, 80),
+    aisles: single_aisle(90).aisles,
+    islands: [island((0, 62), (90, 66))],
+    door: spot(45, 75),
+  })
+
+  expect plan.counts.standard == 20 and plan.counts.accessible == 0
+  expect plan.problems.has("Short of 1 accessible stall: there's no room with a path to the door.")
+}
+
+test "a lot that its accessible stalls take below a threshold needs fewer" {
+  // Without them it would hold 102, and need five.
+  drawn = Drawing { ..empty_lot(459, 65), aisles: single_aisle(459).aisles, door: spot(90, 70) }
+  expect Plan(drawn).counts.standard == 96 and Plan(drawn).counts.accessible == 4
+}
+
+test "an unfinished drawing says what it lacks" {
+  expect Plan(Drawing {}).problems == ["The lot has no boundary yet."]
+  expect Plan(single_aisle(90)).problems.has("Short of 1 accessible stall: there's no door.")
+  var crossed = single_aisle(90)
+  crossed.corners.swap(0, 1)
+  expect Plan(crossed).problems == ["The boundary runs into itself."]
+}
