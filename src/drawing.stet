@@ -46,12 +46,16 @@ pub fn Aisle.width(self) -> Int {
   max(lanes, max(@left?.backing else 0, @right?.backing else 0))
 }
 
-pub fn Aisle.length(self) -> Int {
-  geometry.nearest_int(@from.point().inches_to(@to.point()).floor())
-}
-
+fn Aisle.exact_length(self) -> F64 { @from.point().inches_to(@to.point()) }
 pub fn Aisle.axis(self) -> Axis { Axis.between(@from.point(), @to.point()) }
-pub fn Aisle.shape(self) -> Shape { Shape.strip(@axis(), 0, @length(), @width() / 2) }
+
+// The length that stalls may use is rounded down, and the pavement that they stay off is rounded
+// up.
+pub fn Aisle.length(self) -> Int { geometry.nearest_int(@exact_length().floor()) }
+
+pub fn Aisle.shape(self) -> Shape {
+  Shape.strip(@axis(), 0, geometry.nearest_int(@exact_length().ceil()), @width() / 2)
+}
 
 pub type Radius = Int where foot <= it <= max_coordinate
 
