@@ -4,6 +4,7 @@ import ./parking { Parking }
 import ./routes { Approach, Route, Routes }
 import ./row { Row, Space }
 import ./standards { Kind, foot, frontage }
+import ./traffic { Traffic }
 import ./walkway { Walkway }
 
 // The search looks near the door first, and goes farther only if it has to. These are in inches.
@@ -40,16 +41,24 @@ fn arrangements(row: Row) -> List<List<Kind>> {
   }
 }
 
-// Adds up to `wanted` accessible stalls. `standard` has the stalls that the lot would hold without
-// them, which show where there's room.
-pub fn with_accessible_stalls(take parking: Parking, standard: [Space], wanted: Int) -> Parking {
+// Places up to `wanted` accessible stalls. `standard` has the stalls that the lot would hold
+// without them, which show where there's room. A place that cars can't get to is the last resort.
+pub fn accessible_stalls(standard: Parking, traffic: Traffic, wanted: Int) -> Parking {
+  var parking = Parking(standard.site)
   approach = Approach.find(parking.site) else return parking
-  for radius in search_radii {
-    while parking.count(:accessible) < wanted {
-      missing = wanted - parking.count(:accessible)
-      bays = bays_near(approach.landing, radius, parking, standard)
-        .filter(bay => bay.stalls.size <= missing)
-      parking = with_best_bay(parking, bays, approach, radius) else break
+  for may_be_cut_off in [false, true] {
+    for radius in search_radii {
+      while parking.count(:accessible) < wanted {
+        var bays = bays_near(approach.landing, radius, parking, standard.spaces)
+        missing = wanted - parking.count(:accessible)
+        bays.retain(bay => bay.stalls.size <= missing)
+        if not may_be_cut_off {
+          bays.retain(bay => bay.stalls.all(stall => traffic.serves(stall)))
+        }
+
+        if bays.is_empty() { break }
+        parking = with_best_bay(parking, bays, approach, radius) else break
+      }
     }
   }
 

@@ -1,25 +1,40 @@
 // All that follows from a drawing: its stalls, their counts and what's wrong with it.
-import ./accessible { with_accessible_stalls }
+import ./accessible { accessible_stalls }
 import ./drawing { Drawing }
 import ./fill { with_standard_stalls }
 import ./parking { Parking }
+import ./row { Space }
 import ./site { Site }
 import ./standards { accessible_needed }
+import ./traffic { Traffic }
 
-pub data Counts { standard: Size = 0, accessible: Size = 0 }
+// `cut_off` is how many of the stalls a car can't drive to, or can't leave the lot from.
+pub data Counts { standard: Size = 0, accessible: Size = 0, cut_off: Size = 0 }
 
 pub fn Counts.total(self) -> Size { @standard + @accessible }
 pub fn Counts.accessible_needed(self) -> Int { accessible_needed(@total()) }
 
 // `parking` is none until the drawing has a usable boundary.
-pub data Plan { parking: Parking? = none, counts: Counts = Counts {}, problems: List<Text> }
+pub data Plan {
+  parking: Parking? = none,
+  counts: Counts = Counts {},
+  cut_off: List<Space> = [],
+  problems: List<Text>,
+}
 
 pub fn Plan.new(drawn: Drawing) -> Plan {
   if drawn.corners.size < 3 { return Plan { problems: ["The lot has no boundary yet."] } }
   site = Site.from_drawing(drawn) else return Plan { problems: ["The boundary runs into itself."] }
-  parking = striped(site)
-  counts = Counts { standard: parking.count(:standard), accessible: parking.count(:accessible) }
-  Plan { parking, counts, problems: problems(drawn, counts) }
+  traffic = Traffic(drawn.aisles, site)
+  parking = striped(site, traffic)
+  cut_off = parking.spaces.filter(space => space.is_stall() and not traffic.serves(space))
+  counts = Counts {
+    standard: parking.count(:standard),
+    accessible: parking.count(:accessible),
+    cut_off: cut_off.size,
+  }
+
+  Plan { parking, counts, problems: problems(drawn, counts, cut_off), cut_off }
 }
 
 fn shortfall(parking: Parking) -> Int {
@@ -28,12 +43,12 @@ fn shortfall(parking: Parking) -> Int {
 
 // The accessible stalls choose first. How many are needed depends on the total, which they change,
 // so this starts from the total without them, and corrects that if it crosses a threshold.
-fn striped(site: Site) -> Parking {
+fn striped(site: Site, traffic: Traffic) -> Parking {
   plain = with_standard_stalls(Parking(site))
   var wanted = accessible_needed(plain.stall_count())
-  var parking = restriped(plain, wanted)
+  var parking = restriped(plain, traffic, wanted)
   if shortfall(parking) < 0 {
-    with_fewer = restriped(plain, accessible_needed(parking.stall_count()))
+    with_fewer = restriped(plain, traffic, accessible_needed(parking.stall_count()))
     if shortfall(with_fewer) <= 0 and with_fewer.stall_count() > parking.stall_count() {
       return with_fewer
     }
@@ -41,17 +56,17 @@ fn striped(site: Site) -> Parking {
 
   while shortfall(parking) > 0 and parking.count(:accessible) == wanted {
     wanted += 1
-    parking = restriped(plain, wanted)
+    parking = restriped(plain, traffic, wanted)
   }
 
   parking
 }
 
-fn restriped(plain: Parking, accessible: Int) -> Parking {
-  with_standard_stalls(with_accessible_stalls(Parking(plain.site), plain.spaces, accessible))
+fn restriped(plain: Parking, traffic: Traffic, accessible: Int) -> Parking {
+  with_standard_stalls(accessible_stalls(plain, traffic, accessible))
 }
 
-fn problems(drawn: Drawing, counts: Counts) -> List<Text> {
+fn problems(drawn: Drawing, counts: Counts, cut_off: [Space]) -> List<Text> {
   var found = List<Text>()
   missing = counts.accessible_needed() - counts.accessible
   if missing > 0 {
@@ -62,6 +77,16 @@ fn problems(drawn: Drawing, counts: Counts) -> List<Text> {
     }
 
     found.push("Short of {missing.with_noun("accessible stall", "accessible stalls")}: {reason}.")
+  }
+
+  if drawn.entrances.is_empty() {
+    found.push("The lot has no entrance.")
+  } else if not cut_off.is_empty() {
+    numbers = Set.of(cut_off.map(stall => stall.row.aisle_index + 1)).keys().sorted()
+    aisles = numbers.map(number => "aisle {number}").join(", ")
+    found.push(
+      "No way in or no way out for {cut_off.size.with_noun("stall", "stalls")}, on {aisles}."
+    )
   }
 
   found

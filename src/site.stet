@@ -34,7 +34,8 @@ pub fn Site.from_drawing(drawn: Drawing) -> Site? {
   }
 }
 
-fn throat(inward: Axis) -> Shape {
+// The ground that's kept clear inside an entrance.
+pub fn throat(inward: Axis) -> Shape {
   Shape.strip(inward, 0, standards.entrance_depth, standards.entrance_width / 2)
 }
 

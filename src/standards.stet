@@ -5,9 +5,9 @@ pub const foot = 12
 pub const one_way_width = 12 * foot
 pub const two_way_width = 24 * foot
 
-// Nobody parks on this much ground inside an entrance.
+// Nobody parks on this much ground inside an entrance, which is enough to get through any row.
 pub const entrance_width = 24 * foot
-pub const entrance_depth = 18 * foot
+pub const entrance_depth = 21 * foot
 
 pub const walkway_width = 3 * foot
 
