@@ -1,0 +1,141 @@
+// The tape measurements for the painting crew, as plain text.
+import unicode
+import ./boundary { Boundary }
+import ./geometry { Point, nearest_int }
+import ./parking { Parking }
+import ./plan { Plan }
+import ./row { Row, Space }
+import ./standards { Kind }
+import ./tape { Pin, corner_name, feet_and_inches }
+
+const instructions = """
+  HOW TO LAY IT OUT
+  1. To set a pin, hook the tape on the corner under From, and run it toward the
+     corner under To, as far as Along. Turn square, and measure the Offset.
+     The two checks are straight pulls to the pin from those two corners.
+  2. Set a row's four pins. Chalk the aisle line between the two aisle pins, and
+     the head line between the two head pins.
+  3. Hook a tape on the first pin of each line. Make the same marks along both,
+     and paint a stripe centered between each pair of marks.
+  """
+
+table paint(kind: Kind) -> Str {
+  :standard   => "stall"
+  :accessible => "ACCESSIBLE stall"
+  :side_space => "side space: hatch it"
+}
+
+pub fn crew_sheet(title: Str, plan: Plan) -> Text {
+  var sections: List<Text> = [summary(title, plan)]
+  if plan.parking is some(parking) {
+    sections.push(instructions)
+    sections.push(corner_table(parking.site.boundary))
+    sections.append(parking.site.rows.filter_map(row => row_section(row, parking)))
+    for index, path in parking.walkways {
+      sections.push(path_section(index, path.points, parking.site.boundary))
+    }
+  }
+
+  sections.map(section => "{section.trim_end()}\n").join("\n")
+}
+
+fn summary(title: Str, plan: Plan) -> Text {
+  counts = plan.counts
+  var text = "STRIPING SHEET: {title}\n{counts.total().with_noun("stall", "stalls")}: "
+  text.add("{counts.standard} standard and {counts.accessible} accessible\n")
+  for problem in plan.problems { text.add("WARNING: {problem}\n") }
+  text
+}
+
+fn corner_table(lot: Boundary) -> Text {
+  var lines: List<List<Text>> = [["Corner", "East of C1", "North of C1", "To the next"]]
+  origin = lot.edges[0].from
+  for index, edge in lot.edges {
+    lines.push([
+      corner_name(index),
+      feet_and_inches((edge.from.x - origin.x) / geometry.units_per_inch),
+      feet_and_inches((edge.from.y - origin.y) / geometry.units_per_inch),
+      feet_and_inches(nearest_int(edge.length())),
+    ])
+  }
+
+  "CORNERS OF THE LOT\n{unicode.format_table(lines, [:left, :right, :right, :right])}"
+}
+
+// Returns none for a row in which nothing fits.
+fn row_section(row: Row, parking: Parking) -> Text? {
+  spaces = parking.spaces.filter(space => space.row == row).sorted_by(space => space.start)
+  (first, last) = (try spaces.first()?.start, try spaces.last()?.end)
+  pins: List<(Text, Point)> = [
+    ("first aisle pin", row.mouth(first)),
+    ("last aisle pin", row.mouth(last)),
+    ("first head pin", row.head(first)),
+    ("last head pin", row.head(last)),
+  ]
+
+  stalls = spaces.count(space => space.is_stall()).with_noun("stall", "stalls")
+  traffic = if row.aisle.is_one_way() {
+    "one-way, from the first pins toward the last"
+  } else {
+    "two-way"
+  }
+
+  """
+    AISLE {row.aisle_index + 1}, {row.side.name.upper_ascii()} SIDE: {stalls} at {row.angle.degrees} degrees
+    The aisle is {feet_and_inches(row.aisle.width())} wide and {traffic}.
+    {pin_table(pins, parking.site.boundary)}
+    {mark_table(spaces, first)}
+    """
+}
+
+fn mark_table(spaces: [Space], zero: Int) -> Text {
+  var lines: List<List<Text>> = [["Mark", "Next mark", "Between them"]], reached = zero
+  for space in spaces {
+    (start, end) = (feet_and_inches(space.start - zero), feet_and_inches(space.end - zero))
+    if reached < space.start {
+      lines.push([feet_and_inches(reached - zero), start, "no parking"])
+    }
+
+    lines.push([start, end, paint(space.kind)])
+    reached = space.end
+  }
+
+  unicode.format_table(lines, [:right, :right])
+}
+
+fn path_section(index: Int, take points: List<Point>, lot: Boundary) -> Text {
+  points.dedup()
+  var pins = List<(Text, Point)>()
+  for at, point in points {
+    pins.push(
+      (
+        if at == 0 { "side space" } else if at == points.size - 1 { "door" } else { "bend {at}" },
+        point,
+      )
+    )
+  }
+
+  width = feet_and_inches(standards.walkway_width)
+  "PATH {index + 1} TO THE DOOR: {width} wide, centered on these pins\n{pin_table(pins, lot)}"
+}
+
+fn pin_table(points: [(Text, Point)], lot: Boundary) -> Text {
+  var lines: List<List<Text>> = [
+    ["Pin", "From", "To", "Along", "Offset", "", "Check From", "Check To"],
+  ]
+  for (name, point) in points {
+    pin = Pin.at(point, lot)
+    lines.push([
+      name,
+      corner_name(pin.from),
+      corner_name(pin.toward),
+      feet_and_inches(pin.along),
+      feet_and_inches(pin.left.abs()),
+      if pin.left > 0 { "left" } else if pin.left < 0 { "right" } else { "-" },
+      feet_and_inches(pin.checks.0),
+      feet_and_inches(pin.checks.1),
+    ])
+  }
+
+  unicode.format_table(lines, [:left, :left, :left, :right, :right, :left, :right, :right])
+}

@@ -1,0 +1,112 @@
+import ./drawing { Drawing }
+import ./samples { island, jumble, single_aisle, spot }
+
+test "a row's pins and marks" {
+  drawn = Drawing { ..single_aisle(45), islands: [island((9, 42), (20, 60))], door: spot(34, 65) }
+  sheet = crew_sheet("Front lot", Plan(drawn))
+  expect sheet.starts_with("""
+    STRIPING SHEET: Front lot
+    8 stalls: 7 standard and 1 accessible
+    WARNING: The lot has no entrance.
+    """)
+  expect sheet.cut_text("AISLE 1, LEFT SIDE: ").1?.cut_text("\n\nAISLE").0 == """
+    3 stalls at 90 degrees
+    The aisle is 24'0" wide and two-way.
+    Pin              From  To  Along  Offset     Check From  Check To
+    first aisle pin  C4    C1  18'0"    0'0"  -       18'0"     42'0"
+    last aisle pin   C3    C2  18'0"    0'0"  -       18'0"     42'0"
+    first head pin   C4    C3   0'0"    0'0"  -        0'0"     45'0"
+    last head pin    C3    C2   0'0"    0'0"  -        0'0"     60'0"
+
+     Mark  Next mark  Between them
+     0'0"       9'0"  stall
+     9'0"      20'0"  no parking
+    20'0"      31'0"  ACCESSIBLE stall
+    31'0"      36'0"  side space: hatch it
+    36'0"      45'0"  stall
+    """
+}
+
+// The rest plays the crew, who have only the sheet and the lot's corners. Lengths are in inches.
+data Chalk { x: F64, y: F64 }
+Chalk is vector
+
+fn distance(a: Chalk, b: Chalk) -> F64 { (a.x - b.x).hypot(a.y - b.y) }
+fn heading(from: Chalk, to: Chalk) -> Chalk { (to - from) / distance(from, to) }
+
+fn Chalk.is_at(self, point: Point) -> Bool {
+  distance(self, Chalk { x: F64(point.x), y: F64(point.y) } / 1e6) < 1.0
+}
+
+fn reading(word: Str) -> F64 {
+  (feet, inches) = word.trim_suffix(`"`).cut('\'')
+  (feet.to_float() else panic("no feet")) * 12 + (inches?.to_float() else panic("no inches"))
+}
+
+fn corner(drawn: Drawing, name: Str) -> Chalk {
+  at = drawn.corners[(name[1..].to_int() else panic("no corner")) - 1]
+  Chalk { x: F64(at.x), y: F64(at.y) }
+}
+
+fn set_pin(drawn: Drawing, line: Str) -> Chalk? {
+  words = line.words().list()
+  [from, to, along, offset, side, from_check, to_check] = words.last_items(7) else return none
+  if not to_check.ends_with(`"`) { return none }
+  (start, end) = (corner(drawn, from), corner(drawn, to))
+  ahead = heading(start, end)
+  left = Chalk { x: -ahead.y, y: ahead.x }
+  pin = start
+    + ahead * reading(along)
+    + (if side == "left" { left } else { -left }) * reading(offset)
+  expect (distance(start, pin) - reading(from_check)).abs() < 1.25
+  expect (distance(end, pin) - reading(to_check)).abs() < 1.25
+  pin
+}
+
+data Painted { kind: Kind, corners: List<Chalk> }
+
+fn paint_space(pins: [Chalk], line: Str) -> Painted? {
+  [start, end, what, ..] = line.words().list() else return none
+  kind: Kind = match what {
+    "stall" => :standard
+    "ACCESSIBLE" => :accessible
+    "side" => :side_space
+    else => return none
+  }
+
+  var corners = List<Chalk>()
+  for first in [0, 2] {
+    for mark in [start, end] {
+      corners.push(pins[first] + heading(pins[first], pins[first + 1]) * reading(mark))
+    }
+  }
+
+  Painted { kind, corners }
+}
+
+test "following the sheet puts every space and path within an inch of the plan" (seed: u16) {
+  drawn = jumble(seed)
+  plan = Plan(drawn)
+  parking = plan.parking else panic("it's a lot")
+  var painted = List<Painted>(), paths = List<List<Chalk>>()
+  for section in crew_sheet("", plan).split_text("\n\nAISLE") {
+    for at, part in section.split_text("\n\nPATH").list() {
+      pins = part.lines().filter_map(line => set_pin(drawn, line))
+      painted.append(part.lines().filter_map(line => paint_space(pins, line)))
+      if at > 0 { paths.push(pins) }
+    }
+  }
+
+  expect painted.size == parking.spaces.size and paths.size == parking.walkways.size
+  expect painted.count(each => each.kind != :side_space) == plan.counts.total()
+  for space in parking.spaces {
+    expect painted.any(
+      each => each.kind == space.kind
+        and space.outline.corners.all(point => each.corners.any(chalk => chalk.is_at(point)))
+    )
+  }
+
+  for at, path in parking.walkways {
+    expect path.points.all(point => paths[at].any(chalk => chalk.is_at(point)))
+  }
+}
