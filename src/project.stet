@@ -1,0 +1,37 @@
+// What a file holds: the drawing that's being worked on, and the layouts that were saved from it.
+import json { Json }
+import ./drawing { Drawing }
+
+pub type Name = Text where is_name(it), "a name can't be blank or have control characters"
+
+fn is_name(text: Str) -> Bool {
+  not text.is_blank()
+    and not text.char_list().any(char => char.is_unsafe_to_print() or char is '\n' | '\t')
+}
+
+pub data Project { draft: Drawing, layouts: Map<Name, Drawing> = Map() }
+pub Project is Json { is_saved = true }
+
+pub fn Project.new() -> Project { Project { draft: Drawing {} } }
+
+pub fn Project.save_layout(edit self, name: Name) {
+  claim @layouts.get(name) == @draft and @draft == old @draft
+  claim every other: Name {
+    if other != name { @layouts.get(other) == (old @layouts).get(other) }
+  }
+
+  @layouts[name] = @draft
+}
+
+// The name of a saved layout that's the same as the draft.
+pub fn Project.draft_name(self) -> Name? {
+  for name, layout in @layouts {
+    if layout == @draft { return name }
+  }
+
+  none
+}
+
+pub fn Project.draft_title(self) -> Text {
+  if @draft_name() is some(name) { name } else { "Draft" }
+}
