@@ -11,6 +11,10 @@ pub data Spot { x: Coordinate, y: Coordinate }
 
 pub fn Spot.point(self) -> Point { Point.from_inches(@x, @y) }
 
+pub fn Spot.moved(self, east: Int, north: Int) -> Spot? {
+  Spot { x: try Coordinate.of(@x + east), y: try Coordinate.of(@y + north) }
+}
+
 // As seen by a driver going from an aisle's start to its end.
 pub table Side | sign: Int {
   left         | 1
@@ -67,6 +71,10 @@ pub fn Tree.shape(self) -> Shape { Shape.around(@at.point(), @at.point(), @radiu
 // A curbed rectangle, given by two opposite corners.
 pub data Island { from: Spot, to: Spot }
   where from.x != to.x and from.y != to.y, "an island needs a width and a length"
+
+pub fn Island.between(from: Spot, to: Spot) -> Island? {
+  if from.x == to.x or from.y == to.y { none } else { Island { from, to } }
+}
 
 pub fn Island.shape(self) -> Shape {
   (west, east) = (min(@from.x, @to.x), max(@from.x, @to.x))
