@@ -1,0 +1,48 @@
+// The open project, with its plan, and the versions that undo and redo go to.
+import ./plan { Plan }
+import ./project { Project }
+
+// These are frozen because the interface copies its state at every key.
+pub type History {
+  pub readonly current: Frozen<Project>,
+  pub readonly plan: Frozen<Plan>,
+  committed: Frozen<Project>,  // differs from `current` during a preview
+  past: List<Frozen<Project>> = [],
+  future: List<Frozen<Project>> = [],
+}
+  // The stalls and the count are never out of date.
+  claim @plan.value == Plan(@current.draft)
+
+pub fn History.new(take opened: Project) -> History {
+  current = Frozen.of(opened)
+  History { current, plan: Frozen.of(Plan(current.draft)), committed: current }
+}
+
+// Shows a version, which `commit` then keeps as one step, or `revert` drops.
+pub fn History.preview(edit self, take next: Project) { @show(Frozen.of(next)) }
+pub fn History.revert(edit self) { @show(@committed) }
+
+pub fn History.commit(edit self) {
+  if @current == @committed { return }
+  @past.push(replace(edit @committed, @current))
+  @future.clear()
+}
+
+pub fn History.undo(edit self) -> Bool {
+  earlier = @past.pop() else return false
+  @future.push(replace(edit @committed, earlier))
+  @revert()
+  true
+}
+
+pub fn History.redo(edit self) -> Bool {
+  later = @future.pop() else return false
+  @past.push(replace(edit @committed, later))
+  @revert()
+  true
+}
+
+fn History.show(edit self, take next: Frozen<Project>) {
+  if next.draft != @current.draft { @plan = Frozen.of(Plan(next.draft)) }
+  @current = next
+}
