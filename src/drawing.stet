@@ -91,3 +91,7 @@ pub data Drawing {
   islands: List<Island> = [],
   aisles: List<Aisle> = [],
 }
+
+pub fn Drawing.obstacles(self) -> List<Shape> {
+  @trees.map(tree => tree.shape()) + @islands.map(island => island.shape())
+}

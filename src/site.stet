@@ -28,7 +28,7 @@ pub fn Site.from_drawing(drawn: Drawing) -> Site? {
     boundary,
     entrances,
     door: drawn.door.map(door => door.point()),
-    obstacles: drawn.trees.map(tree => tree.shape()) + drawn.islands.map(island => island.shape()),
+    obstacles: drawn.obstacles(),
     roadways: drawn.aisles.map(aisle => aisle.shape()) + entrances.map(inward => throat(inward)),
     rows,
   }

@@ -1,0 +1,123 @@
+// The picture of the lot.
+import math { pi }
+import extra/tui { Color, Frame }
+import ./canvas { Canvas }
+import ./drawing { Aisle, Drawing, Spot }
+import ./editor { Editor }
+import ./geometry { Point, nearest_int }
+import ./parts
+import ./plan { Plan }
+import ./shape { Shape }
+import ./standards { foot }
+import ./tape
+
+const asphalt: Color = :numbered(234)
+const roadway: Color = :numbered(238)
+const grass: Color = :numbered(22)
+const accessible_blue: Color = :numbered(26)
+const hatching: Color = :numbered(17)
+const cut_off_red: Color = :numbered(52)
+const stripe: Color = :numbered(255)
+const curb: Color = :numbered(180)
+const leaves: Color = :numbered(77)
+const marking: Color = :numbered(220)
+const footpath: Color = :numbered(51)
+const pencil: Color = :numbered(213)
+
+// At 0 everything is in view. Each level above that is twice as close, and follows the cursor.
+pub type Zoom = Int where 0 <= it <= 6
+
+pub fn draw(edit frame: Frame, editor: Editor, zoom: Zoom) {
+  var canvas = aimed_canvas(frame.columns, frame.rows, editor, zoom)
+  draw_ground(edit canvas, editor.draft(), editor.history.plan.value)
+  draw_spaces(edit canvas, editor.history.plan.value)
+  draw_labels(edit canvas, editor.draft())
+  canvas.highlight(editor.cursor.point(), pencil)
+  canvas.copy_to(edit frame)
+}
+
+fn aimed_canvas(columns: Size, rows: Size, editor: Editor, zoom: Zoom) -> Canvas {
+  extent = Shape(spots_to_show(editor).map(spot => spot.point()))
+  (low, high) = (extent.low, extent.high)
+  southeast = Point { x: high.x, y: low.y }
+
+  // The margins leave room for labels.
+  across = low.inches_to(southeast) / F64(max(columns * 2 - 8, 1))
+  down = high.inches_to(southeast) / F64(max(rows * 4 - 4, 1))
+  center = if zoom == 0 { Shape([low, high]).center() } else { editor.cursor.point() }
+  Canvas(columns, rows, center, max(max(across, down) / F64(1 << zoom), 0.5), asphalt)
+}
+
+fn spots_to_show(editor: Editor) -> List<Spot> {
+  drawn = editor.draft()
+  var spots = parts.all_parts(drawn).map(each => each.handle(drawn))
+  spots.push(editor.cursor)
+
+  // Until there's a lot, show enough ground for a small one.
+  if drawn.corners.size < 3 {
+    spots.extend([Spot { x: 0, y: 0 }, Spot { x: 200 * foot, y: 120 * foot }])
+  }
+
+  spots
+}
+
+fn draw_ground(edit canvas: Canvas, drawn: Drawing, plan: Plan) {
+  roadways = if plan.parking is some(parking) {
+    parking.site.roadways
+  } else {
+    drawn.aisles.map(aisle => aisle.shape())
+  }
+
+  for shape in roadways { canvas.fill(shape, roadway) }
+  for index, aisle in drawn.aisles { draw_traffic(edit canvas, aisle, index) }
+  canvas.outline(drawn.corners.map(corner => corner.point()), curb)
+  for shape in drawn.obstacles() {
+    canvas.fill(shape, grass)
+    canvas.outline(shape.corners, leaves)
+  }
+}
+
+// Arrows go each way from the aisle's name. On a two-way aisle, every other one points back.
+fn draw_traffic(edit canvas: Canvas, aisle: Aisle, index: Int) {
+  (axis, middle) = (aisle.axis(), aisle.length() / 2)
+  eighths = nearest_int(F64(axis.step.y).atan2(F64(axis.step.x)) / (pi / 4.0))
+  spacing = nearest_int(canvas.inches_per_dot * 10.0)
+  count = max(middle / spacing, 1)
+  for n in -count..=count {
+    is_back = not aisle.is_one_way() and (n % 2 == 0) == (n > 0)
+    arrow =
+      ["→", "↗", "↑", "↖", "←", "↙", "↓", "↘"][(eighths + if is_back { 4 } else { 0 }).floor_mod(8)]
+    canvas.label(axis.at(middle + n * spacing, 0), arrow, marking)
+  }
+
+  canvas.label(axis.at(middle, 0), "A{index + 1}", marking)
+}
+
+fn draw_spaces(edit canvas: Canvas, plan: Plan) {
+  parking = plan.parking else return
+  for space in parking.spaces {
+    (row, start, end) = (space.row, space.start, space.end)
+    canvas.lines([row.mouth(start), row.head(start), row.head(end), row.mouth(end)], stripe)
+  }
+
+  for path in parking.walkways { canvas.lines(path.points, footpath) }
+  for space in parking.spaces {
+    match space.kind {
+      :standard => {}
+      :accessible => {
+        canvas.fill(space.outline, accessible_blue)
+        canvas.label(space.outline.center(), "&", stripe)
+      }
+      :side_space => canvas.fill(space.outline, hatching, '/')
+    }
+  }
+
+  for stall in plan.cut_off { canvas.fill(stall.outline, cut_off_red) }
+}
+
+fn draw_labels(edit canvas: Canvas, drawn: Drawing) {
+  for index, corner in drawn.corners { canvas.label(corner.point(), tape.corner_name(index), curb) }
+  for tree in drawn.trees { canvas.label(tree.at.point(), "♣", leaves) }
+  for entrance in drawn.entrances { canvas.label(entrance.point(), "E", marking) }
+  if drawn.door is some(door) { canvas.label(door.point(), "D", footpath) }
+}
