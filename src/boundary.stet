@@ -84,6 +84,10 @@ pub fn Boundary.inward_from(self, edge: Edge, station: Int) -> Axis {
 
 // The same, from the point of the boundary that's nearest to `point`.
 pub fn Boundary.inward_near(self, point: Point) -> Axis {
-  nearest = @edges.min_by(edge => edge.inches_to(point)) else panic("a boundary has edges")
+  nearest = @edges[@nearest_edge(point)]
   @inward_from(nearest, nearest.station_nearest(point))
+}
+
+pub fn Boundary.nearest_edge(self, point: Point) -> Size {
+  @edges.find_min_by(edge => edge.inches_to(point)) else panic("a boundary has edges")
 }

@@ -1,4 +1,5 @@
 // What the planner draws, in whole inches. Stalls aren't here, since they follow from it.
+import ./boundary { Boundary }
 import ./geometry { Axis, Point }
 import ./shape { Shape }
 import ./standards { Angle, foot }
@@ -10,6 +11,15 @@ pub type Coordinate = Int where -max_coordinate <= it <= max_coordinate
 pub data Spot { x: Coordinate, y: Coordinate }
 
 pub fn Spot.point(self) -> Point { Point.from_inches(@x, @y) }
+
+pub fn Spot.nearest_to(point: Point) -> Spot {
+  Spot { x: nearest_inch(point.x), y: nearest_inch(point.y) }
+}
+
+fn nearest_inch(units: Int) -> Coordinate {
+  (F64(units) / F64(geometry.units_per_inch)).round()
+    .to_int_clamped(-max_coordinate, max_coordinate)
+}
 
 pub fn Spot.moved(self, east: Int, north: Int) -> Spot? {
   Spot { x: try Coordinate.of(@x + east), y: try Coordinate.of(@y + north) }
@@ -94,4 +104,8 @@ pub data Drawing {
 
 pub fn Drawing.obstacles(self) -> List<Shape> {
   @trees.map(tree => tree.shape()) + @islands.map(island => island.shape())
+}
+
+pub fn Drawing.boundary(self) -> Boundary? {
+  Boundary.through(@corners.map(corner => corner.point()))
 }

@@ -1,10 +1,19 @@
 // What the planner can do to a project. This knows nothing of keys or the screen.
-import ./drawing { Drawing, Spot }
+import ./drawing { Aisle, Drawing, Island, Spot, Tree }
 import ./history { History }
 import ./project { Project }
 import ./standards { foot }
 
-pub data Editor { history: History, cursor: Spot, step: Int = 5 * foot, notice: Text = "" }
+// What the cursor is in the middle of. Each holds the spots that are fixed so far.
+pub type Task = boundary(List<Spot>) | aisle(Spot) | island(Spot)
+
+pub data Editor {
+  history: History,
+  cursor: Spot,
+  step: Int = 5 * foot,
+  task: Task? = none,
+  notice: Text = "",
+}
 
 pub fn Editor.new(take opened: Project) -> Editor {
   Editor { cursor: opened.draft.corners.first() else Spot { x: 0, y: 0 }, history: History(opened) }
@@ -14,8 +23,128 @@ pub fn Editor.project(self) -> read Project { @history.current.value }
 pub fn Editor.draft(self) -> read Drawing { @history.current.draft }
 
 pub fn Editor.move_cursor(edit self, steps_east: Int, steps_north: Int) {
-  @cursor = @cursor.moved(steps_east * @step, steps_north * @step) else {
-    @notice = "That's past the edge of the drawing area."
-    return
+  @cursor = @cursor.moved(steps_east * @step, steps_north * @step)
+    else return @say("That's past the edge of the drawing area.")
+  @preview_task()
+}
+
+fn Editor.preview(edit self, take draft: Drawing) {
+  @history.preview(Project { ..@project(), draft })
+}
+
+// Makes a change to the drawing that can be undone in one step.
+fn Editor.change(edit self, alter: fn(edit Drawing)) {
+  var draft = copy @draft()
+  alter(edit draft)
+  @preview(draft)
+  @history.commit()
+}
+
+pub fn Editor.start_boundary(edit self) { @task = :boundary([@cursor]) }
+pub fn Editor.start_aisle(edit self) { @task = :aisle(@cursor) }
+pub fn Editor.start_island(edit self) { @task = :island(@cursor) }
+
+// The drawing as it would be if the task ended at the cursor, or none if it can't end there.
+fn Task.outcome(self, take drawn: Drawing, cursor: Spot) -> Drawing? {
+  match self {
+    :boundary(corners) => {
+      drawn.corners = closed(corners, cursor)
+      if drawn.boundary() is none { return none }
+    }
+    :aisle(from) => {
+      if from == cursor { return none }
+      drawn.aisles.push(Aisle { from, to: cursor, left: :deg90, right: :deg90 })
+    }
+    :island(from) => drawn.islands.push(try Island.between(from, cursor))
   }
+
+  drawn
+}
+
+// The last spot that was fixed.
+pub fn Task.anchor(self) -> Spot {
+  match self {
+    :boundary(corners) => corners[corners.size - 1]
+    :aisle(from) | :island(from) => from
+  }
+}
+
+table refusal(task: Task) -> Str {
+  :boundary(_) => "A boundary has to enclose some ground without running into itself."
+  :aisle(_)    => "Move to the aisle's other end first."
+  :island(_)   => "Move to the island's opposite corner first."
+}
+
+// The corners of a boundary whose last one is `last`. Just two are opposite corners of a rectangle.
+fn closed(fixed: [Spot], last: Spot) -> List<Spot> {
+  var corners = copy fixed
+  if corners.first() != last and corners.last() != last { corners.push(last) }
+  [a, b] = corners else return corners
+  [a, Spot { x: b.x, y: a.y }, b, Spot { x: a.x, y: b.y }]
+}
+
+fn Editor.task_outcome(self) -> Drawing? { (try @task).outcome(@history.committed.draft, @cursor) }
+
+fn Editor.preview_task(edit self) {
+  if @task_outcome() is some(drawn) { @preview(drawn) } else { @history.revert() }
+}
+
+pub fn Editor.finish_task(edit self) {
+  task = @task else return
+  @preview(@task_outcome() else return @say(refusal(task)))
+  @history.commit()
+  @task = none
+}
+
+// Fixes a corner of a boundary, unless it's back at its first. Any other task is then finished.
+pub fn Editor.confirm(edit self) {
+  if edit @task is some(:boundary(corners)) and (corners.size == 1 or corners[0] != @cursor) {
+    if corners.last() != @cursor { corners.push(@cursor) }
+  } else {
+    @finish_task()
+  }
+}
+
+pub fn Editor.take_back_corner(edit self) {
+  if edit @task is some(:boundary(corners)) and corners.size > 1 { _ = corners.pop() }
+  @preview_task()
+}
+
+pub fn Editor.cancel_task(edit self) {
+  @task = none
+  @history.revert()
+}
+
+pub fn Editor.add_tree(edit self) {
+  tree = Tree { at: @cursor }
+  @change((edit drawn) => drawn.trees.push_unique(tree))
+}
+
+pub fn Editor.set_door(edit self) {
+  door = @cursor
+  @change((edit drawn) => drawn.door = door)
+}
+
+pub fn Editor.add_entrance(edit self) {
+  lot = @draft().boundary() else return @say("Draw the boundary first.")
+  entrance = Spot.nearest_to(lot.inward_near(@cursor.point()).origin)
+  @change((edit drawn) => drawn.entrances.push_unique(entrance))
+}
+
+// Bends the nearest edge of the boundary so that it passes through the cursor.
+pub fn Editor.add_corner(edit self) {
+  lot = @draft().boundary() else return @say("Draw the boundary first.")
+  corner = @cursor
+  if @draft().corners.has(corner) { return @say("There's a corner here already.") }
+  @change((edit drawn) => drawn.corners.insert(lot.nearest_edge(corner.point()) + 1, corner))
+}
+
+pub fn Editor.say(edit self, notice: Str) { @notice = notice }
+
+pub fn Editor.undo(edit self) {
+  if not @history.undo() { @say("There's nothing to undo.") }
+}
+
+pub fn Editor.redo(edit self) {
+  if not @history.redo() { @say("There's nothing to redo.") }
 }

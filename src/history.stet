@@ -6,7 +6,7 @@ import ./project { Project }
 pub type History {
   pub readonly current: Frozen<Project>,
   pub readonly plan: Frozen<Plan>,
-  committed: Frozen<Project>,  // differs from `current` during a preview
+  pub readonly committed: Frozen<Project>,  // differs from `current` during a preview
   past: List<Frozen<Project>> = [],
   future: List<Frozen<Project>> = [],
 }

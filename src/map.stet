@@ -31,6 +31,7 @@ pub fn draw(edit frame: Frame, editor: Editor, zoom: Zoom) {
   var canvas = aimed_canvas(frame.columns, frame.rows, editor, zoom)
   draw_ground(edit canvas, editor.draft(), editor.history.plan.value)
   draw_spaces(edit canvas, editor.history.plan.value)
+  canvas.lines(sketch(editor).map(spot => spot.point()), pencil)
   draw_labels(edit canvas, editor.draft())
   canvas.highlight(editor.cursor.point(), pencil)
   canvas.copy_to(edit frame)
@@ -52,13 +53,19 @@ fn spots_to_show(editor: Editor) -> List<Spot> {
   drawn = editor.draft()
   var spots = parts.all_parts(drawn).map(each => each.handle(drawn))
   spots.push(editor.cursor)
+  spots.append(sketch(editor))
 
   // Until there's a lot, show enough ground for a small one.
-  if drawn.corners.size < 3 {
+  if editor.history.committed.draft.corners.size < 3 {
     spots.extend([Spot { x: 0, y: 0 }, Spot { x: 200 * foot, y: 120 * foot }])
   }
 
   spots
+}
+
+// The line of a boundary that's being drawn.
+fn sketch(editor: Editor) -> List<Spot> {
+  if editor.task is some(:boundary(corners)) { corners + [editor.cursor] } else { [] }
 }
 
 fn draw_ground(edit canvas: Canvas, drawn: Drawing, plan: Plan) {

@@ -17,7 +17,7 @@ pub data Site {
 
 // Returns none if the drawing has no usable boundary.
 pub fn Site.from_drawing(drawn: Drawing) -> Site? {
-  boundary = try Boundary.through(drawn.corners.map(corner => corner.point()))
+  boundary = try drawn.boundary()
   entrances = drawn.entrances.map(entrance => boundary.inward_near(entrance.point()))
   var rows = List<Row>()
   for index, aisle in drawn.aisles {

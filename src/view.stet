@@ -1,7 +1,8 @@
 // The main screen, and what each key does there.
 import extra/term_ui as ui
-import extra/tui { Key, Style }
-import ./editor { Editor }
+import extra/tui { Key, Run, Style }
+import ./editor { Editor, Task }
+import ./geometry
 import ./map { Zoom }
 import ./project { Project }
 import ./standards { foot }
@@ -37,11 +38,61 @@ pub fn show(edit app: App) {
   })
 
   status_line(app.editor)
+  hint_lines(hints(app.editor.task))
 
   cursor_keys(edit app.editor)
   if is_typed('+') or is_typed('=') { app.zoom = Zoom.of(app.zoom + 1) else app.zoom }
   if is_typed('-') { app.zoom = Zoom.of(app.zoom - 1) else app.zoom }
+  if app.editor.task is not none { return task_keys(edit app.editor) }
+
+  drawing_keys(edit app.editor)
   if is_typed('q') { ui.quit() }
+}
+
+// Each hint is a key and then what it does.
+table hints(task: Task?) -> Str {
+  none               => "b boundary,e entrance,d door,t tree,i island,a aisle,u undo,q quit"
+  some(:boundary(_)) => "Arrows go to the next corner,Enter fix it,b finish here,Backspace take one back,Esc cancel"
+  some(:aisle(_))    => "Arrows go the way that cars will,Enter finish,Esc cancel"
+  some(:island(_))   => "Arrows go to the opposite corner,Enter finish,Esc cancel"
+}
+
+// These are always two rows tall, so that the map doesn't jump when they change.
+fn hint_lines(text: Str) {
+  var runs = List<Run>()
+  for hint in text.split(',') {
+    (key, action) = hint.cut(' ')
+    runs.push(Run { text: key, style: Style { color: :cyan, bold: true } })
+    runs.push(Run { text: ":{action else panic("a hint has two parts")}  " })
+  }
+
+  ui.column(height: :fixed(2), () => ui.styled_text(runs))
+}
+
+// The key that starts a task finishes it too.
+table key_of(task: Task) -> Char {
+  :boundary(_) => 'b'
+  :aisle(_)    => 'a'
+  :island(_)   => 'i'
+}
+
+fn task_keys(edit editor: Editor) {
+  if editor.task is some(task) and is_typed(key_of(task)) { editor.finish_task() }
+  if ui.is_pressed(:enter) or is_typed(' ') { editor.confirm() }
+  if ui.is_pressed(:backspace) { editor.take_back_corner() }
+  if ui.is_pressed(:escape) or is_typed('q') { editor.cancel_task() }
+}
+
+fn drawing_keys(edit editor: Editor) {
+  if is_typed('b') { editor.start_boundary() }
+  if is_typed('a') { editor.start_aisle() }
+  if is_typed('i') { editor.start_island() }
+  if is_typed('v') { editor.add_corner() }
+  if is_typed('e') { editor.add_entrance() }
+  if is_typed('t') { editor.add_tree() }
+  if is_typed('d') { editor.set_door() }
+  if is_typed('u') { editor.undo() }
+  if is_typed('U') { editor.redo() }
 }
 
 fn is_typed(char: Char) -> Bool { ui.is_pressed(:char(char)) }
@@ -80,5 +131,11 @@ fn sidebar(editor: Editor) {
 fn status_line(editor: Editor) {
   if not editor.notice.is_empty() { return ui.text(editor.notice, style: warning) }
   (x, y) = (feet_and_inches(editor.cursor.x), feet_and_inches(editor.cursor.y))
-  ui.label("East {x}  North {y}  Step {feet_and_inches(editor.step)}", style: heading)
+  var status = "East {x}  North {y}  Step {feet_and_inches(editor.step)}"
+  if editor.task is some(task) {
+    inches = geometry.nearest_int(task.anchor().point().inches_to(editor.cursor.point()))
+    status.add("  Distance {feet_and_inches(inches)}")
+  }
+
+  ui.label(status, style: heading)
 }

@@ -1,5 +1,5 @@
 import ./drawing { Drawing }
-import ./samples { single_aisle, spot }
+import ./samples { empty_lot, single_aisle, spot }
 
 fn render(edit app: App, keys: Str, size: (Int, Int) = (80, 24)) -> Text {
   var session = ui.Session.new(size)
@@ -31,4 +31,43 @@ test "the cursor moves by the step, or by ten with Shift, as far as the drawing 
 test "zooming in leaves the far corners out" {
   expect not screen_after(school(), "++").contains("C3")
   expect screen_after(school(), "++---") == screen_after(school(), "")
+}
+
+fn draft_after(drawn: Drawing, keys: Str) -> Drawing {
+  var app = App(Project { draft: drawn })
+  _ = render(edit app, keys)
+  app.editor.draft()
+}
+
+test "a whole lot is drawn from the keyboard" {
+  boundary = "b" + "LLLLhhhh\r" + "Kkk\r" + "HHHHllll\r" + "Jjj\r"
+  expect draft_after(Drawing {}, "{boundary}kkkkkkle" + "haLLLLhhhh\r" + "HHHllllKjjd") == school()
+}
+
+test "two corners make a rectangle, and v adds another" {
+  expect draft_after(Drawing {}, "bLLKb") == empty_lot(100, 50)
+  expect draft_after(empty_lot(100, 50), "Ljv").corners[..3]
+    == [spot(0, 0), spot(50, -5), spot(100, 0)]
+}
+
+test "a boundary that crosses itself can't be finished until a corner is taken back" {
+  expect screen_after(Drawing {}, "bL\rHK\rLb").contains("without running into itself")
+  expect draft_after(Drawing {}, "bL\rHK\rLb\x7fb").corners
+    == [spot(0, 0), spot(50, 0), spot(50, 50)]
+}
+
+test "stalls fill in while an aisle is being drawn, and Esc takes it away" {
+  expect screen_after(empty_lot(100, 60), "kkkkkkaL").contains(" 10 stalls")
+  expect screen_after(empty_lot(100, 60), "kkkkkkaLL").contains(" 22 stalls")
+  expect draft_after(empty_lot(100, 60), "kkkkkkaLL\x1b") == empty_lot(100, 60)
+}
+
+test "an aisle or an island needs a size" {
+  expect screen_after(school(), "a\r").contains("other end")
+  expect screen_after(school(), "il\r").contains("opposite corner first")
+}
+
+test "each thing that's drawn is one step to undo" {
+  expect draft_after(school(), "tillkk\ruu") == school()
+  expect draft_after(school(), "tillkk\ruuU") == draft_after(school(), "t")
 }
