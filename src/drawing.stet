@@ -48,10 +48,9 @@ pub fn Aisle.angle(self, side: Side) -> Angle? {
 }
 
 // One-way traffic goes from the start to the end.
-pub fn Aisle.is_one_way(self) -> Bool {
-  @is_always_one_way or is_slanted(@left) or is_slanted(@right)
-}
+pub fn Aisle.is_one_way(self) -> Bool { @is_always_one_way or @has_slanted_stalls() }
 
+pub fn Aisle.has_slanted_stalls(self) -> Bool { is_slanted(@left) or is_slanted(@right) }
 fn is_slanted(angle: Angle?) -> Bool { angle is some(chosen) and chosen != :deg90 }
 
 // An aisle is just as wide as its traffic and its stalls need.

@@ -1,17 +1,19 @@
 // What the planner can do to a project. This knows nothing of keys or the screen.
-import ./drawing { Aisle, Drawing, Island, Spot, Tree }
+import ./drawing { Aisle, Drawing, Island, Radius, Side, Spot, Tree }
 import ./history { History }
+import ./parts { Part }
 import ./project { Project }
-import ./standards { foot }
+import ./standards { Angle, foot }
 
 // What the cursor is in the middle of. Each holds the spots that are fixed so far.
-pub type Task = boundary(List<Spot>) | aisle(Spot) | island(Spot)
+pub type Task = boundary(List<Spot>) | aisle(Spot) | island(Spot) | move(Part, Spot)
 
 pub data Editor {
   history: History,
   cursor: Spot,
   step: Int = 5 * foot,
   task: Task? = none,
+  preferred: Part? = none,  // which part is meant, where several have their handles at the cursor
   notice: Text = "",
 }
 
@@ -56,6 +58,7 @@ fn Task.outcome(self, take drawn: Drawing, cursor: Spot) -> Drawing? {
       drawn.aisles.push(Aisle { from, to: cursor, left: :deg90, right: :deg90 })
     }
     :island(from) => drawn.islands.push(try Island.between(from, cursor))
+    :move(held, from) => return held.moved(drawn, cursor.x - from.x, cursor.y - from.y)
   }
 
   drawn
@@ -65,7 +68,7 @@ fn Task.outcome(self, take drawn: Drawing, cursor: Spot) -> Drawing? {
 pub fn Task.anchor(self) -> Spot {
   match self {
     :boundary(corners) => corners[corners.size - 1]
-    :aisle(from) | :island(from) => from
+    :aisle(from) | :island(from) | :move(_, from) => from
   }
 }
 
@@ -73,6 +76,7 @@ table refusal(task: Task) -> Str {
   :boundary(_) => "A boundary has to enclose some ground without running into itself."
   :aisle(_)    => "Move to the aisle's other end first."
   :island(_)   => "Move to the island's opposite corner first."
+  :move(_, _)  => "It would have no size there, or be outside the drawing area."
 }
 
 // The corners of a boundary whose last one is `last`. Just two are opposite corners of a rectangle.
@@ -94,6 +98,7 @@ pub fn Editor.finish_task(edit self) {
   @preview(@task_outcome() else return @say(refusal(task)))
   @history.commit()
   @task = none
+  if task is :aisle(_) { @preferred = :aisle(@draft().aisles.size - 1, :end) }
 }
 
 // Fixes a corner of a boundary, unless it's back at its first. Any other task is then finished.
@@ -137,6 +142,99 @@ pub fn Editor.add_corner(edit self) {
   corner = @cursor
   if @draft().corners.has(corner) { return @say("There's a corner here already.") }
   @change((edit drawn) => drawn.corners.insert(lot.nearest_edge(corner.point()) + 1, corner))
+}
+
+pub fn Editor.selected(self) -> Part? {
+  if @task is some(task) {
+    return if task is :move(held, _) { held } else { none }
+  }
+
+  if @preferred is some(choice)
+      and parts.all_parts(@draft()).has(choice)
+      and choice.handle(@draft()) == @cursor {
+    return choice
+  }
+
+  parts.part_at(@draft(), @cursor)
+}
+
+// Jumps to the next part, or with an offset of -1, the one before.
+pub fn Editor.select_next(edit self, offset: Int) {
+  all = parts.all_parts(@draft())
+  if all.is_empty() { return @say("Nothing is drawn yet.") }
+  selected = @selected()
+  at = all.find_where(each => each == selected).map(found => found + offset) else 0
+  @jump_to(all[at.floor_mod(all.size)])
+}
+
+fn Editor.jump_to(edit self, target: Part) {
+  (@preferred, @cursor) = (target, target.handle(@draft()))
+}
+
+pub fn Editor.start_move(edit self) {
+  held = @selected() else return @say("There's nothing here to move.")
+  (@task, @preferred) = (:move(held, @cursor), held)
+}
+
+pub fn Editor.remove(edit self) {
+  unwanted = @selected() else return @say("There's nothing here to remove.")
+  @change((edit drawn) => unwanted.remove_from(edit drawn))
+}
+
+pub fn Editor.grow_tree(edit self, feet: Int) {
+  some(:tree(at)) = @selected() else return @say("Put the cursor on a tree first.")
+  radius = Radius.of(@draft().trees[at].radius + feet * foot)
+    else return @say("A tree can't be that size.")
+  @change((edit drawn) => drawn.trees[at].radius = radius)
+}
+
+// The selected aisle, or else the one that's under whatever is selected.
+pub fn Editor.selected_aisle(self) -> Size? {
+  if @selected() is some(:aisle(at, _)) { return at }
+  @draft().aisles.find_last_where(aisle => aisle.shape().covers(@cursor.point()))
+}
+
+fn Editor.change_aisle(edit self, changed: fn(Aisle) -> Aisle) {
+  at = @selected_aisle() else return @say("Put the cursor on an aisle first.")
+  @change((edit drawn) => drawn.aisles[at] = changed(drawn.aisles[at]))
+
+  // If it has narrowed or turned away from under the cursor, follow it, ready for the next key.
+  if @selected_aisle() != at { @jump_to(:aisle(at, :whole)) }
+}
+
+table next_angle(angle: Angle?) -> Angle? {
+  some(:deg90) => :deg75
+  some(:deg75) => :deg60
+  some(:deg60) => :deg45
+  some(:deg45) => :deg30
+  some(:deg30) => none
+  none         => :deg90
+}
+
+pub fn Editor.cycle_angle(edit self, side: Side) {
+  @change_aisle(aisle => match side {
+    :left => Aisle { ..aisle, left: next_angle(aisle.left) }
+    :right => Aisle { ..aisle, right: next_angle(aisle.right) }
+  })
+}
+
+// Left and right swap too, so that each angle stays on the same ground.
+pub fn Editor.reverse_aisle(edit self) {
+  @change_aisle(aisle => Aisle {
+    ..aisle,
+    from: aisle.to,
+    to: aisle.from,
+    left: aisle.right,
+    right: aisle.left,
+  })
+}
+
+pub fn Editor.toggle_one_way(edit self) {
+  if @selected_aisle() is some(at) and @draft().aisles[at].has_slanted_stalls() {
+    return @say("An aisle with angled stalls is always one-way.")
+  }
+
+  @change_aisle(aisle => Aisle { ..aisle, is_always_one_way: not aisle.is_always_one_way })
 }
 
 pub fn Editor.say(edit self, notice: Str) { @notice = notice }

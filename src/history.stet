@@ -7,6 +7,7 @@ pub type History {
   pub readonly current: Frozen<Project>,
   pub readonly plan: Frozen<Plan>,
   pub readonly committed: Frozen<Project>,  // differs from `current` during a preview
+  pub readonly earlier_total: Size,         // the stall count before the latest change or preview
   past: List<Frozen<Project>> = [],
   future: List<Frozen<Project>> = [],
 }
@@ -15,12 +16,20 @@ pub type History {
 
 pub fn History.new(take opened: Project) -> History {
   current = Frozen.of(opened)
-  History { current, plan: Frozen.of(Plan(current.draft)), committed: current }
+  plan = Frozen.of(Plan(current.draft))
+  History { current, plan, committed: current, earlier_total: plan.counts.total() }
 }
 
 // Shows a version, which `commit` then keeps as one step, or `revert` drops.
-pub fn History.preview(edit self, take next: Project) { @show(Frozen.of(next)) }
-pub fn History.revert(edit self) { @show(@committed) }
+pub fn History.preview(edit self, take next: Project) {
+  if @current == @committed { @earlier_total = @plan.counts.total() }
+  @show(Frozen.of(next))
+}
+
+pub fn History.revert(edit self) {
+  @show(@committed)
+  @earlier_total = @plan.counts.total()
+}
 
 pub fn History.commit(edit self) {
   if @current == @committed { return }

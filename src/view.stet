@@ -5,11 +5,10 @@ import ./editor { Editor, Task }
 import ./geometry
 import ./map { Zoom }
 import ./project { Project }
+import ./sidebar
 import ./standards { foot }
 import ./tape { feet_and_inches }
-
-const heading = Style { bold: true }
-const warning = Style { color: :yellow }
+import ./widgets { heading, hint_lines, is_typed, warning }
 
 pub data App { editor: Editor, zoom: Zoom = 0 }
 
@@ -34,7 +33,7 @@ pub fn show(edit app: App) {
 
   ui.row(height: :fill, gap: 1, () => {
     ui.canvas((edit frame) => map.draw(edit frame, app.editor, app.zoom))
-    ui.column(width: :fixed(22), gap: 1, () => sidebar(app.editor))
+    ui.column(width: :fixed(22), gap: 1, () => sidebar.show(app.editor))
   })
 
   status_line(app.editor)
@@ -46,27 +45,16 @@ pub fn show(edit app: App) {
   if app.editor.task is not none { return task_keys(edit app.editor) }
 
   drawing_keys(edit app.editor)
+  changing_keys(edit app.editor)
   if is_typed('q') { ui.quit() }
 }
 
-// Each hint is a key and then what it does.
 table hints(task: Task?) -> Str {
-  none               => "b boundary,e entrance,d door,t tree,i island,a aisle,u undo,q quit"
+  none               => "b boundary,e entrance,d door,t tree,i island,a aisle,[ left angle,] right angle,m move,x remove,u undo,q quit"
   some(:boundary(_)) => "Arrows go to the next corner,Enter fix it,b finish here,Backspace take one back,Esc cancel"
   some(:aisle(_))    => "Arrows go the way that cars will,Enter finish,Esc cancel"
   some(:island(_))   => "Arrows go to the opposite corner,Enter finish,Esc cancel"
-}
-
-// These are always two rows tall, so that the map doesn't jump when they change.
-fn hint_lines(text: Str) {
-  var runs = List<Run>()
-  for hint in text.split(',') {
-    (key, action) = hint.cut(' ')
-    runs.push(Run { text: key, style: Style { color: :cyan, bold: true } })
-    runs.push(Run { text: ":{action else panic("a hint has two parts")}  " })
-  }
-
-  ui.column(height: :fixed(2), () => ui.styled_text(runs))
+  some(:move(_, _))  => "Arrows move it,1/2/3 step size,Enter put it down,Esc put it back"
 }
 
 // The key that starts a task finishes it too.
@@ -74,6 +62,7 @@ table key_of(task: Task) -> Char {
   :boundary(_) => 'b'
   :aisle(_)    => 'a'
   :island(_)   => 'i'
+  :move(_, _)  => 'm'
 }
 
 fn task_keys(edit editor: Editor) {
@@ -91,11 +80,22 @@ fn drawing_keys(edit editor: Editor) {
   if is_typed('e') { editor.add_entrance() }
   if is_typed('t') { editor.add_tree() }
   if is_typed('d') { editor.set_door() }
+}
+
+fn changing_keys(edit editor: Editor) {
+  if ui.is_pressed(:tab) { editor.select_next(1) }
+  if ui.is_pressed(:tab, mods: :shift) { editor.select_next(-1) }
+  if is_typed('m') { editor.start_move() }
+  if is_typed('x') or ui.is_pressed(:delete) { editor.remove() }
+  if is_typed('[') { editor.cycle_angle(:left) }
+  if is_typed(']') { editor.cycle_angle(:right) }
+  if is_typed('r') { editor.reverse_aisle() }
+  if is_typed('o') { editor.toggle_one_way() }
+  if is_typed('<') { editor.grow_tree(-1) }
+  if is_typed('>') { editor.grow_tree(1) }
   if is_typed('u') { editor.undo() }
   if is_typed('U') { editor.redo() }
 }
-
-fn is_typed(char: Char) -> Bool { ui.is_pressed(:char(char)) }
 
 fn cursor_keys(edit editor: Editor) {
   for way in Direction.all {
@@ -108,24 +108,6 @@ fn cursor_keys(edit editor: Editor) {
   for (digit, inches) in steps {
     if is_typed(digit) { editor.step = inches }
   }
-}
-
-fn sidebar(editor: Editor) {
-  counts = editor.history.plan.counts
-  ui.column(() => {
-    ui.label(editor.project().draft_title())
-    ui.label(" {counts.total().with_noun("stall", "stalls")}", style: Style {
-      bold: true,
-      reverse: true,
-    })
-
-    ui.label("{counts.standard} standard")
-    ui.text("{counts.accessible} accessible, needs {counts.accessible_needed()}")
-  })
-
-  ui.column(() => {
-    for problem in editor.history.plan.problems { ui.text(problem, style: warning) }
-  })
 }
 
 fn status_line(editor: Editor) {

@@ -1,5 +1,5 @@
 import ./drawing { Drawing }
-import ./samples { empty_lot, single_aisle, spot }
+import ./samples { aisle, empty_lot, island, single_aisle, spot }
 
 fn render(edit app: App, keys: Str, size: (Int, Int) = (80, 24)) -> Text {
   var session = ui.Session.new(size)
@@ -70,4 +70,42 @@ test "an aisle or an island needs a size" {
 test "each thing that's drawn is one step to undo" {
   expect draft_after(school(), "tillkk\ruu") == school()
   expect draft_after(school(), "tillkk\ruuU") == draft_after(school(), "t")
+}
+
+test "the count follows an island as it moves, and says what the move has cost" {
+  drawn = Drawing { ..single_aisle(90), islands: [island((18, 0), (27, 18))] }
+  expect screen_after(drawn, "llllkkm2l").contains(" 18 stalls (-1)")
+  expect screen_after(drawn, "llllkkmJ").contains(" 20 stalls (+1)")
+  expect draft_after(drawn, "llllkkmll\r").islands == [island((28, 0), (37, 18))]
+  expect draft_after(drawn, each("llllkkmll\x1b", "llllkkmll\ru")) == drawn
+}
+
+const onto_aisle = "Lkkkk"
+
+test "each side has its own angle, and an angle makes the aisle one-way" {
+  screen = screen_after(single_aisle(180), "{onto_aisle}[[]]]")
+  expect screen.contains(each("Left 60°: 15", "Right 45°: 11", `One-way, 18'0" wide`))
+  expect not screen.contains("←")
+  expect screen_after(single_aisle(180), "{onto_aisle}[o").contains("always one-way")
+  expect draft_after(single_aisle(180), "{onto_aisle}o").aisles[0].is_one_way()
+}
+
+test "an aisle stays selected when it narrows away from the cursor" {
+  expect draft_after(single_aisle(180), "{onto_aisle}[[[[]]]]]][[") == single_aisle(180)
+}
+
+test "reversing an aisle leaves each angle on the same ground" {
+  expect draft_after(single_aisle(90), "{onto_aisle}[r").aisles
+    == [aisle((90, 30), (0, 30), :deg90, :deg75)]
+}
+
+test "Tab tells apart things that are at the same spot" {
+  expect draft_after(school(), "{onto_aisle}\tx") == Drawing { ..school(), aisles: [] }
+  expect draft_after(school(), "{onto_aisle}\t\t\t\tx") == Drawing { ..school(), entrances: [] }
+  expect draft_after(school(), "\x1b[Zx") == Drawing { ..school(), entrances: [] }
+}
+
+test "a tree's clear ground grows and shrinks by the foot" {
+  expect draft_after(school(), "llt>><").trees[0].radius == 60
+  expect draft_after(school(), "llt<<<<<").trees[0].radius == 12
 }

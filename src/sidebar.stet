@@ -1,0 +1,65 @@
+// The counts, the selected part and the plan's problems, beside the map.
+import extra/term_ui as ui
+import extra/tui { Style }
+import ./drawing { Side }
+import ./editor { Editor }
+import ./parts { Part }
+import ./tape { feet_and_inches }
+import ./widgets { heading, warning }
+
+pub fn show(editor: Editor) {
+  ui.column(() => counts(editor))
+  if editor.selected() is some(selected) {
+    ui.column(() => {
+      ui.label(selected.title(), style: heading)
+      for line in details(editor, selected) { ui.label(line) }
+    })
+  }
+
+  ui.column(() => {
+    for problem in editor.history.plan.problems { ui.text(problem, style: warning) }
+  })
+}
+
+fn counts(editor: Editor) {
+  counted = editor.history.plan.counts
+  gain = counted.total() - editor.history.earlier_total
+  change = if gain > 0 { " (+{gain})" } else if gain < 0 { " ({gain})" } else { "" }
+  ui.label(editor.project().draft_title())
+  ui.label(" {counted.total().with_noun("stall", "stalls")}{change}", style: Style {
+    ..heading,
+    reverse: true,
+  })
+
+  ui.label("{counted.standard} standard")
+  ui.text("{counted.accessible} accessible, needs {counted.accessible_needed()}")
+}
+
+fn details(editor: Editor, selected: Part) -> List<Text> {
+  drawn = editor.draft()
+  match selected {
+    :aisle(at, _) => {
+      aisle = drawn.aisles[at]
+      [
+        "{if aisle.is_one_way() { "One" } else { "Two" }}-way, {feet_and_inches(aisle.width())} wide",
+        "[ Left {side_summary(editor, at, :left)}",
+        "] Right {side_summary(editor, at, :right)}",
+      ]
+    }
+    :island(at, _) => {
+      (from, to) = (drawn.islands[at].from, drawn.islands[at].to)
+      ["{feet_and_inches((to.x - from.x).abs())} by {feet_and_inches((to.y - from.y).abs())}"]
+    }
+    :tree(at) => ["Keeps {feet_and_inches(drawn.trees[at].radius)} clear", "< less  > more"]
+    :door | :entrance(_) | :corner(_) => []
+  }
+}
+
+fn side_summary(editor: Editor, aisle_index: Size, side: Side) -> Text {
+  angle = editor.draft().aisles[aisle_index].angle(side) else return "has no stalls"
+  parking = editor.history.plan.parking else return "{angle.degrees}°"
+  count = parking.spaces.count(
+    space => space.is_stall() and space.row.aisle_index == aisle_index and space.row.side == side
+  )
+  "{angle.degrees}°: {count}"
+}

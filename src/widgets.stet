@@ -1,0 +1,21 @@
+// What the screens have in common.
+import extra/term_ui as ui
+import extra/tui { Run, Style }
+
+pub const heading = Style { bold: true }
+pub const warning = Style { color: :yellow }
+
+pub fn is_typed(char: Char) -> Bool { ui.is_pressed(:char(char)) }
+
+// Shows hints such as "u undo,q quit". They're always two rows tall, so that the map doesn't jump
+// when they change.
+pub fn hint_lines(text: Str) {
+  var runs = List<Run>()
+  for hint in text.split(',') {
+    (key, action) = hint.cut(' ')
+    runs.push(Run { text: key, style: Style { color: :cyan, bold: true } })
+    runs.push(Run { text: ":{action else panic("a hint has two parts")}  " })
+  }
+
+  ui.column(height: :fixed(2), () => ui.styled_text(runs))
+}
