@@ -3,9 +3,11 @@
 // Lays out the stalls of a school's parking lot.
 import cli
 import io
+import json
 import screen_io { ScreenIo }
 import terminal
 import extra/term_ui as ui
+import ./project { Project }
 import ./project_file { ProjectFile }
 import ./view { App }
 
@@ -18,11 +20,27 @@ Options is cli.Cli { file as "FILE" }
 // How long the program has to finish after a signal such as SIGTERM.
 const time_to_stop = 5s
 
-fn run_on_screen(edit app: App) -> ui.Ending {
-  options = ui.Options { uses_mouse: false, uses_alt: false }
+const save_delay = 250ms
+
+data Session { app: App, file: ProjectFile }
+
+// What's still being drawn or moved isn't saved.
+fn Session.save(edit self, path: Path) { @file.save(path, @app.editor.history.committed.value) }
+
+// After a failure the planner can go on working, and this keeps trying.
+fn Session.save_soon(edit self, path: Path) {
+  if not @file.holds(@app.editor.history.committed.value) and ui.every("save", save_delay) {
+    @app.save_failure = none
+    @save(path) catch e { @app.save_failure = "{e}" }
+  }
+}
+
+fn run_on_screen(edit session: Session, path: Path) -> ui.Ending {
+  input = ui.Options { uses_mouse: false, uses_alt: false }
   (ending, received) = terminal.full_screen(time_to_stop, screen => with ScreenIo = screen.io() {
-    ui.run(edit app, options, (edit draft, edit provider) => with ui.View = edit provider {
-      view.show(edit draft)
+    ui.run(edit session, input, (edit draft, edit provider) => with ui.View = edit provider {
+      view.show(edit draft.app)
+      draft.save_soon(path)
     })
   })
 
@@ -31,19 +49,40 @@ fn run_on_screen(edit app: App) -> ui.Ending {
   ending
 }
 
-fn main() -> u8 {
-  options = cli.read<Options>("stripes") catch e { return cli.report(e) }
-  file = ProjectFile.open(options.file.path()) catch e {
-    return io.report(1, "stripes: can't open the project: {e}")
-  }
-
-  var app = App(file.saved)
-  ending = run_on_screen(edit app) catch e {
-    return io.report(1, "stripes: can't use the terminal: {e}")
-  }
-
+fn exit_code(ending: ui.Ending) -> u8 {
   match ending {
     :quit => 0
     :interrupted => 130  // as a shell reports Ctrl-C
   }
+}
+
+// Puts work that couldn't be saved somewhere else, without replacing an earlier rescue.
+fn rescue(unsaved: Project) -> u8 {
+  contents = json.pretty(json.encode(unsaved))
+  io.save_new("rescued-lot.json", contents) catch e {
+    Console.print(contents)
+    return io.report(1, "stripes: your work is printed above, since a copy failed too: {e}")
+  }
+
+  io.report(1, "stripes: your work is in rescued-lot.json")
+}
+
+fn main() -> u8 {
+  options = cli.read<Options>("stripes") catch e { return cli.report(e) }
+  path = options.file.path()
+  file = ProjectFile.open(path) catch e {
+    return io.report(1, "stripes: can't open the project: {e}")
+  }
+
+  var session = Session { app: App(file.saved), file }
+  code = exit_code(run_on_screen(edit session, path)) catch e {
+    io.report(1, "stripes: can't use the terminal: {e}")
+  }
+
+  session.save(path) catch e {
+    Log.line("stripes: can't save the project: {e}")
+    return rescue(session.app.editor.history.committed.value)
+  }
+
+  code
 }

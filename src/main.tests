@@ -47,3 +47,55 @@ test "it says so if there's no terminal" with scenarios {
     expect run_command("lot.json").stderr.contains("can't use the terminal")
   })
 }
+
+// Draws a lot of 100 by 60 ft with one aisle.
+const small_lot = "bLLKkkbjjjjjjaHH\r"
+
+test "the work is there next time, however the program ended" with scenarios {
+  ending = each("quit", "hang up", "kill")
+  with_program(() => {
+    process = start()
+    press(process, small_lot, "22 stalls")
+    match ending {
+      "quit" => process.type_text("q")
+      "hang up" => process.signal(:hup)
+      else => {
+        expect becomes_true(1s, () => read_file("lot.json") is not none)
+        process.signal(:kill)
+      }
+    }
+
+    expect process.wait_for_exit(5s) is not none
+    expect screen(start()).contains("22 stalls")
+  })
+}
+
+test "of two planners who change one file at once, one is told, and neither loses work"
+    with scenarios {
+  with_program(() => {
+    (first, second) = (start(), start())
+    first.type_text("t")
+    second.type_text("d")
+    expect becomes_true(5s, () => (screen(first) + screen(second)).contains("NOT SAVED"))
+    first.type_text("q")
+    second.type_text("q")
+    expect [first.wait_for_exit(5s), second.wait_for_exit(5s)] is [some(0), some(1)]
+      | [some(1), some(0)]
+
+    both = ["lot.json", "rescued-lot.json"].filter_map(
+      name => json.try_decode<Project>(try read_file(name))
+    )
+    expect both.any(one => one.draft.trees.size == 1)
+      and both.any(one => one.draft.door is not none)
+  })
+}
+
+test "work that can't be saved anywhere is printed" with scenarios {
+  with_program(() => {
+    process = start()
+    for name in ["lot.json", "rescued-lot.json"] { write_file(name, "someone else's") }
+    process.type_text("tq")
+    expect process.wait_for_exit(5s) == 1 and process.stdout().contains(`"radius": 48`)
+    expect read_file("rescued-lot.json") == "someone else's"
+  })
+}

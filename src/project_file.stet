@@ -19,9 +19,11 @@ pub fn ProjectFile.open(path: Path) -> ProjectFile {
   ProjectFile { saved: json.decode_saved<Project>(contents), own_contents: [contents] }
 }
 
+pub fn ProjectFile.holds(self, current: Project) -> Bool { current == @saved and not @is_in_doubt }
+
 // Fails with `changed`, and leaves the file alone, if someone else has written to it.
 pub fn ProjectFile.save(edit self, path: Path, current: Project) {
-  if current == @saved and not @is_in_doubt { return }
+  if @holds(current) { return }
   contents = "{json.pretty(json.encode(current))}\n".into_bytes()
   @own_contents.push_unique(contents)
   @is_in_doubt = true

@@ -1,6 +1,6 @@
 // The main screen, and what each key does there.
 import extra/term_ui as ui
-import extra/tui { Key, Run, Style }
+import extra/tui { Key, Style }
 import ./editor { Editor, Task }
 import ./geometry
 import ./map { Zoom }
@@ -10,7 +10,8 @@ import ./standards { foot }
 import ./tape { feet_and_inches }
 import ./widgets { heading, hint_lines, is_typed, warning }
 
-pub data App { editor: Editor, zoom: Zoom = 0 }
+// `save_failure` stays on the screen until a save works.
+pub data App { editor: Editor, zoom: Zoom = 0, save_failure: Text? = none }
 
 pub fn App.new(take opened: Project) -> App { App { editor: Editor(opened) } }
 
@@ -30,6 +31,10 @@ pub fn show(edit app: App) {
     app.editor.notice.clear()
     false
   })
+
+  if app.save_failure is some(reason) {
+    ui.text("NOT SAVED: {reason}", style: Style { color: :red, bold: true })
+  }
 
   ui.row(height: :fill, gap: 1, () => {
     ui.canvas((edit frame) => map.draw(edit frame, app.editor, app.zoom))
