@@ -2,7 +2,7 @@
 import ./drawing { Aisle, Drawing, Island, Radius, Side, Spot, Tree }
 import ./history { History }
 import ./parts { Part }
-import ./project { Project }
+import ./project { Name, Project }
 import ./standards { Angle, foot }
 
 // What the cursor is in the middle of. Each holds the spots that are fixed so far.
@@ -34,12 +34,16 @@ fn Editor.preview(edit self, take draft: Drawing) {
   @history.preview(Project { ..@project(), draft })
 }
 
-// Makes a change to the drawing that can be undone in one step.
-fn Editor.change(edit self, alter: fn(edit Drawing)) {
-  var draft = copy @draft()
-  alter(edit draft)
-  @preview(draft)
+// Makes a change that can be undone in one step.
+fn Editor.change_project(edit self, alter: fn(edit Project)) {
+  var next = copy @project()
+  alter(edit next)
+  @history.preview(next)
   @history.commit()
+}
+
+fn Editor.change(edit self, alter: fn(edit Drawing)) {
+  @change_project((edit work) => alter(edit work.draft))
 }
 
 pub fn Editor.start_boundary(edit self) { @task = :boundary([@cursor]) }
@@ -235,6 +239,20 @@ pub fn Editor.toggle_one_way(edit self) {
   }
 
   @change_aisle(aisle => Aisle { ..aisle, is_always_one_way: not aisle.is_always_one_way })
+}
+
+pub fn Editor.save_layout(edit self, name: Name) {
+  @change_project((edit work) => work.save_layout(name))
+  @say("Saved as {name}. Press c to compare layouts.")
+}
+
+pub fn Editor.open_layout(edit self, name: Name) {
+  @change_project((edit work) => work.draft = work.layouts.get(name) else panic("it was listed"))
+}
+
+pub fn Editor.delete_layout(edit self, name: Name) {
+  @change_project((edit work) => work.layouts.retain((other, _) => other != name))
+  @say("Deleted {name}. On the map, u brings it back.")
 }
 
 pub fn Editor.say(edit self, notice: Str) { @notice = notice }

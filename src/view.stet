@@ -1,8 +1,10 @@
 // The main screen, and what each key does there.
 import extra/term_ui as ui
 import extra/tui { Key, Style }
+import ./comparison
 import ./editor { Editor, Task }
 import ./geometry
+import ./layouts_view { Comparison, SaveDialog }
 import ./map { Zoom }
 import ./project { Project }
 import ./sidebar
@@ -10,8 +12,10 @@ import ./standards { foot }
 import ./tape { feet_and_inches }
 import ./widgets { heading, hint_lines, is_typed, warning }
 
+pub type Screen = map | saving(SaveDialog) | comparing(Comparison)
+
 // `save_failure` stays on the screen until a save works.
-pub data App { editor: Editor, zoom: Zoom = 0, save_failure: Text? = none }
+pub data App { editor: Editor, screen: Screen = :map, zoom: Zoom = 0, save_failure: Text? = none }
 
 pub fn App.new(take opened: Project) -> App { App { editor: Editor(opened) } }
 
@@ -36,6 +40,19 @@ pub fn show(edit app: App) {
     ui.text("NOT SAVED: {reason}", style: Style { color: :red, bold: true })
   }
 
+  if app.screen is :map | :saving(_) { map_screen(app) }
+  if app.screen is :map { return map_keys(edit app) }
+
+  is_done = match edit app.screen {
+    :map => false
+    :saving(dialog) => dialog.show(edit app.editor)
+    :comparing(layouts) => layouts.show(edit app.editor)
+  }
+
+  if is_done { app.screen = :map }
+}
+
+fn map_screen(app: App) {
   ui.row(height: :fill, gap: 1, () => {
     ui.canvas((edit frame) => map.draw(edit frame, app.editor, app.zoom))
     ui.column(width: :fixed(22), gap: 1, () => sidebar.show(app.editor))
@@ -43,7 +60,9 @@ pub fn show(edit app: App) {
 
   status_line(app.editor)
   hint_lines(hints(app.editor.task))
+}
 
+fn map_keys(edit app: App) {
   cursor_keys(edit app.editor)
   if is_typed('+') or is_typed('=') { app.zoom = Zoom.of(app.zoom + 1) else app.zoom }
   if is_typed('-') { app.zoom = Zoom.of(app.zoom - 1) else app.zoom }
@@ -51,11 +70,16 @@ pub fn show(edit app: App) {
 
   drawing_keys(edit app.editor)
   changing_keys(edit app.editor)
+  if is_typed('s') { app.screen = :saving(SaveDialog {}) }
+  if is_typed('c') {
+    app.screen = :comparing(Comparison { entries: comparison.compare(app.editor.project()) })
+  }
+
   if is_typed('q') { ui.quit() }
 }
 
 table hints(task: Task?) -> Str {
-  none               => "b boundary,e entrance,d door,t tree,i island,a aisle,[ left angle,] right angle,m move,x remove,u undo,q quit"
+  none               => "b boundary,e entrance,d door,t tree,i island,a aisle,[ left angle,] right angle,m move,x remove,u undo,s save,c compare,q quit"
   some(:boundary(_)) => "Arrows go to the next corner,Enter fix it,b finish here,Backspace take one back,Esc cancel"
   some(:aisle(_))    => "Arrows go the way that cars will,Enter finish,Esc cancel"
   some(:island(_))   => "Arrows go to the opposite corner,Enter finish,Esc cancel"

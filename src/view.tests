@@ -109,3 +109,35 @@ test "a tree's clear ground grows and shrinks by the foot" {
   expect draft_after(school(), "llt>><").trees[0].radius == 60
   expect draft_after(school(), "llt<<<<<").trees[0].radius == 12
 }
+
+const two_layouts = "{onto_aisle}[[sSixty\r[[[[sSquare\r[["
+
+test "saved layouts are listed by their counts" {
+  lines =
+    screen_after(school(), "{two_layouts}c").lines().map(line => line.words().list().join(" "))
+  expect lines[1..4] == [
+    "│Layout Stalls Accessible Needed Cut off Angles │",
+    "│Square 39 2 2 0 90 │",
+    "│Sixty 18 1 1 16 60/90 │",  // The slanted row is too deep to fit, and the aisle has no exit.
+  ]
+}
+
+test "a saved layout comes back as it was, whatever was drawn since" {
+  expect draft_after(school(), "{two_layouts}c\r") == school()
+  expect draft_after(school(), "{two_layouts}tc\ry") == school()
+}
+
+test "opening a layout asks before it replaces a drawing that isn't saved" {
+  expect screen_after(school(), "{two_layouts}tc\r").contains("It isn't saved")
+  expect draft_after(school(), "{two_layouts}tc\rnc").trees.size == 1
+}
+
+test "saving warns of a name that's taken, and needs one that isn't blank" {
+  expect screen_after(school(), "{two_layouts}s Square ").contains("replaces the layout")
+  expect screen_after(school(), "s \r").contains("Save this layout as")
+}
+
+test "deleting a layout can be undone" {
+  expect screen_after(school(), "{two_layouts}cxxx").contains("None yet")
+  expect screen_after(school(), "{two_layouts}cxcuc").contains("Square")
+}
