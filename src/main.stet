@@ -7,15 +7,31 @@ import json
 import screen_io { ScreenIo }
 import terminal
 import extra/term_ui as ui
-import ./project { Project }
+import ./comparison
+import ./plan { Plan }
+import ./project { Name, Project }
 import ./project_file { ProjectFile }
+import ./sheet { crew_sheet }
 import ./view { App }
 
 // Lays out the stalls of a school's parking lot. The drawing and its saved layouts are kept in
 // FILE.
-data Options { file: cli.File }
+data Options {
+  file: cli.File,
+  sheet: cli.File?,  // write the crew's sheet here, instead of to crew-sheet.txt
+  print: Name?,      // print the crew's sheet for the saved layout NAME, and exit
+  compare: Bool,     // print the counts of the saved layouts, and exit
+}
+  where [sheet is not none, print is not none, compare].count(is_given => is_given) <= 1,
+    "give only one of --sheet, --print and --compare"
 
-Options is cli.Cli { file as "FILE" }
+Options is cli.Cli {
+  file as "FILE", sheet as "--sheet OUT", print as "--print NAME"
+}
+
+fn Options.sheet_path(self) -> Path {
+  if @sheet is some(chosen) { chosen.path() } else { "crew-sheet.txt" }
+}
 
 // How long the program has to finish after a signal such as SIGTERM.
 const time_to_stop = 5s
@@ -35,12 +51,12 @@ fn Session.save_soon(edit self, path: Path) {
   }
 }
 
-fn run_on_screen(edit session: Session, path: Path) -> ui.Ending {
+fn run_on_screen(edit session: Session, options: Options) -> ui.Ending {
   input = ui.Options { uses_mouse: false, uses_alt: false }
   (ending, received) = terminal.full_screen(time_to_stop, screen => with ScreenIo = screen.io() {
     ui.run(edit session, input, (edit draft, edit provider) => with ui.View = edit provider {
-      view.show(edit draft.app)
-      draft.save_soon(path)
+      view.show(edit draft.app, options.sheet_path())
+      draft.save_soon(options.file.path())
     })
   })
 
@@ -67,22 +83,38 @@ fn rescue(unsaved: Project) -> u8 {
   io.report(1, "stripes: your work is in rescued-lot.json")
 }
 
-fn main() -> u8 {
-  options = cli.read<Options>("stripes") catch e { return cli.report(e) }
-  path = options.file.path()
-  file = ProjectFile.open(path) catch e {
-    return io.report(1, "stripes: can't open the project: {e}")
-  }
-
+fn edit_project(take file: ProjectFile, options: Options) -> u8 {
   var session = Session { app: App(file.saved), file }
-  code = exit_code(run_on_screen(edit session, path)) catch e {
+  code = exit_code(run_on_screen(edit session, options)) catch e {
     io.report(1, "stripes: can't use the terminal: {e}")
   }
 
-  session.save(path) catch e {
+  session.save(options.file.path()) catch e {
     Log.line("stripes: can't save the project: {e}")
     return rescue(session.app.editor.history.committed.value)
   }
 
   code
+}
+
+fn main() -> u8 {
+  options = cli.read<Options>("stripes") catch e { return cli.report(e) }
+  file = ProjectFile.open(options.file.path()) catch e {
+    return io.report(1, "stripes: can't open the project: {e}")
+  }
+
+  if options.print is some(name) {
+    layout =
+      file.saved.layouts.get(name) else return io.report(1, "stripes: no layout is saved as {name}")
+    Console.print(crew_sheet(name, Plan(layout)).trim_end())
+    return 0
+  }
+
+  if options.compare {
+    if file.saved.layouts.is_empty() { return io.report(1, "stripes: there are no saved layouts") }
+    Console.print(comparison.as_text(comparison.compare(file.saved)).trim_end())
+    return 0
+  }
+
+  edit_project(file, options)
 }

@@ -99,3 +99,24 @@ test "work that can't be saved anywhere is printed" with scenarios {
     expect read_file("rescued-lot.json") == "someone else's"
   })
 }
+
+test "a saved layout can be compared and printed from the command line" with scenarios {
+  with_program(() => {
+    process = start()
+    process.type_text("{small_lot}sFront\rpwq")
+    expect process.wait_for_exit(5s) == 0
+    expect read_file("crew-sheet.txt") == run_command("lot.json --print Front").stdout
+    expect run_command("lot.json --compare").stdout.contains("Front       22")
+    expect run_command("lot.json --print Back").exit_code == 1
+    expect run_command("typo.json --compare").exit_code == 1
+    expect run_command("lot.json --print Front --compare").exit_code == 2
+  })
+}
+
+test "the sheet never replaces the project" with scenarios {
+  with_program(() => {
+    write_file("lot.json", `{"draft":{}}`)
+    press(start("lot.json --sheet lot.json"), "pw", "The sheet wasn't written")
+    expect read_file("lot.json") == `{"draft":{}}`
+  })
+}

@@ -1,4 +1,5 @@
 // The tape measurements for the painting crew, as plain text.
+import io
 import unicode
 import ./boundary { Boundary }
 import ./geometry { Point, nearest_int }
@@ -7,6 +8,8 @@ import ./plan { Plan }
 import ./row { Row, Space }
 import ./standards { Kind }
 import ./tape { Pin, corner_name, feet_and_inches }
+
+const first_words = "STRIPING SHEET:"
 
 const instructions = """
   HOW TO LAY IT OUT
@@ -39,9 +42,21 @@ pub fn crew_sheet(title: Str, plan: Plan) -> Text {
   sections.map(section => "{section.trim_end()}\n").join("\n")
 }
 
+// Replaces an earlier sheet, but fails with `exists` for any other file, such as the project
+// itself.
+pub fn save(path: Path, text: Str) {
+  io.update(path, wait: 1s, found => {
+    if found is some(bytes) and not bytes.is_empty() and not bytes.starts_with(first_words) {
+      fail io.error(path, :exists)
+    }
+
+    copy text.bytes
+  })
+}
+
 fn summary(title: Str, plan: Plan) -> Text {
   counts = plan.counts
-  var text = "STRIPING SHEET: {title}\n{counts.total().with_noun("stall", "stalls")}: "
+  var text = "{first_words} {title}\n{counts.total().with_noun("stall", "stalls")}: "
   text.add("{counts.standard} standard and {counts.accessible} accessible\n")
   for problem in plan.problems { text.add("WARNING: {problem}\n") }
   text

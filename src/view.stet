@@ -7,12 +7,13 @@ import ./geometry
 import ./layouts_view { Comparison, SaveDialog }
 import ./map { Zoom }
 import ./project { Project }
+import ./sheet { crew_sheet }
 import ./sidebar
 import ./standards { foot }
 import ./tape { feet_and_inches }
 import ./widgets { heading, hint_lines, is_typed, warning }
 
-pub type Screen = map | saving(SaveDialog) | comparing(Comparison)
+pub type Screen = map | saving(SaveDialog) | comparing(Comparison) | sheet(Frozen<List<Text>>)
 
 // `save_failure` stays on the screen until a save works.
 pub data App { editor: Editor, screen: Screen = :map, zoom: Zoom = 0, save_failure: Text? = none }
@@ -29,7 +30,7 @@ table Direction | arrow: Key | letter: Char | capital: Char | east: Int | north:
 const steps: List<(Char, Int)> = [('1', 1), ('2', foot), ('3', 5 * foot)]
 const steps_per_leap = 10
 
-pub fn show(edit app: App) {
+pub fn show(edit app: App, sheet_path: Path) {
   // A notice lasts until the next key.
   ui.intercept_keys(_ => {
     app.editor.notice.clear()
@@ -47,6 +48,7 @@ pub fn show(edit app: App) {
     :map => false
     :saving(dialog) => dialog.show(edit app.editor)
     :comparing(layouts) => layouts.show(edit app.editor)
+    :sheet(lines) => sheet_screen(edit app.editor, lines.value, sheet_path)
   }
 
   if is_done { app.screen = :map }
@@ -75,11 +77,25 @@ fn map_keys(edit app: App) {
     app.screen = :comparing(Comparison { entries: comparison.compare(app.editor.project()) })
   }
 
+  if is_typed('p') {
+    text = crew_sheet(app.editor.project().draft_title(), app.editor.history.plan.value)
+    app.screen = :sheet(Frozen.of(text.lines().map(line => "{line}")))
+  }
+
   if is_typed('q') { ui.quit() }
 }
 
+fn sheet_screen(edit editor: Editor, lines: [Text], path: Path) -> Bool {
+  is_closed =
+    widgets.page("Tape measurements", lines, "Up/Down scroll,w write it to a file for printing")
+  if not is_typed('w') { return is_closed }
+  editor.say("The sheet is in {path.display()}.")
+  sheet.save(path, "{lines.join("\n")}\n") catch e { editor.say("The sheet wasn't written: {e}") }
+  true
+}
+
 table hints(task: Task?) -> Str {
-  none               => "b boundary,e entrance,d door,t tree,i island,a aisle,[ left angle,] right angle,m move,x remove,u undo,s save,c compare,q quit"
+  none               => "b boundary,e entrance,d door,t tree,i island,a aisle,[ left angle,] right angle,m move,x remove,u undo,s save,c compare,p print,q quit"
   some(:boundary(_)) => "Arrows go to the next corner,Enter fix it,b finish here,Backspace take one back,Esc cancel"
   some(:aisle(_))    => "Arrows go the way that cars will,Enter finish,Esc cancel"
   some(:island(_))   => "Arrows go to the opposite corner,Enter finish,Esc cancel"

@@ -1,10 +1,15 @@
+import system { FakeDisk }
 import ./drawing { Drawing }
 import ./samples { aisle, empty_lot, island, single_aisle, spot }
+
+with Fs, Disk, FileInfo, FileControl = FakeDisk.new()
 
 fn render(edit app: App, keys: Str, size: (Int, Int) = (80, 24)) -> Text {
   var session = ui.Session.new(size)
   session.send_keys(keys, uses_alt: false)
-  session.render((edit provider) => with ui.View = edit provider { show(edit app) }).text()
+  session
+    .render((edit provider) => with ui.View = edit provider { show(edit app, "sheet.txt") })
+    .text()
 }
 
 fn screen_after(drawn: Drawing, keys: Str) -> Text {
@@ -140,4 +145,12 @@ test "saving warns of a name that's taken, and needs one that isn't blank" {
 test "deleting a layout can be undone" {
   expect screen_after(school(), "{two_layouts}cxxx").contains("None yet")
   expect screen_after(school(), "{two_layouts}cxcuc").contains("Square")
+}
+
+test "p shows the crew's sheet, and w writes it or says why not" {
+  expect screen_after(school(), "p").contains("39 stalls: 37 standard and 2 accessible")
+  expect screen_after(school(), "sFront\rpw").contains("The sheet is in sheet.txt.")
+  expect Fs.files["sheet.txt"].starts_with("STRIPING SHEET: Front\n")
+  Fs.free_bytes = 0
+  expect screen_after(school(), "pw").contains("The sheet wasn't written")
 }

@@ -19,3 +19,14 @@ pub fn hint_lines(text: Str) {
 
   ui.column(height: :fixed(2), () => ui.styled_text(runs))
 }
+
+// A page of text that scrolls. Returns true when it's closed.
+pub fn page(title: Str, lines: [Text], hints: Str) -> Bool {
+  ui.panel(
+    title,
+    height: :fill,
+    () => ui.scroll_list("page", lines.size, at => ui.label(lines[at])),
+  )
+  hint_lines("{hints},Esc back to the map")
+  ui.is_pressed(:escape) or is_typed('q')
+}
