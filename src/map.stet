@@ -119,7 +119,12 @@ fn draw_spaces(edit canvas: Canvas, plan: Plan) {
     }
   }
 
-  for stall in plan.cut_off { canvas.fill(stall.outline, cut_off_red) }
+  // Until there's an entrance, every stall is cut off, which isn't worth showing.
+  if parking.site.entrances.is_empty() { return }
+  for stall in plan.cut_off {
+    if stall.kind == :standard { canvas.fill(stall.outline, cut_off_red) }
+    canvas.label(stall.outline.center(), "!", marking)
+  }
 }
 
 fn draw_labels(edit canvas: Canvas, drawn: Drawing) {

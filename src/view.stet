@@ -13,7 +13,12 @@ import ./standards { foot }
 import ./tape { feet_and_inches }
 import ./widgets { heading, hint_lines, is_typed, warning }
 
-pub type Screen = map | saving(SaveDialog) | comparing(Comparison) | sheet(Frozen<List<Text>>)
+pub type Screen =
+  | map
+  | saving(SaveDialog)
+  | comparing(Comparison)
+  | sheet(Frozen<List<Text>>)
+  | help
 
 // `save_failure` stays on the screen until a save works.
 pub data App { editor: Editor, screen: Screen = :map, zoom: Zoom = 0, save_failure: Text? = none }
@@ -26,6 +31,9 @@ table Direction | arrow: Key | letter: Char | capital: Char | east: Int | north:
   to_north      | :up        | 'k'          | 'K'           | 0         | 1
   to_east       | :right     | 'l'          | 'L'           | 1         | 0
 }
+
+const help_text: Str = embed "help.txt"
+const help_lines: List<Text> = help_text.lines().map(line => "{line}")
 
 const steps: List<(Char, Int)> = [('1', 1), ('2', foot), ('3', 5 * foot)]
 const steps_per_leap = 10
@@ -49,6 +57,7 @@ pub fn show(edit app: App, sheet_path: Path) {
     :saving(dialog) => dialog.show(edit app.editor)
     :comparing(layouts) => layouts.show(edit app.editor)
     :sheet(lines) => sheet_screen(edit app.editor, lines.value, sheet_path)
+    :help => widgets.page("Keys", help_lines, "Up/Down scroll")
   }
 
   if is_done { app.screen = :map }
@@ -82,6 +91,7 @@ fn map_keys(edit app: App) {
     app.screen = :sheet(Frozen.of(text.lines().map(line => "{line}")))
   }
 
+  if is_typed('?') { app.screen = :help }
   if is_typed('q') { ui.quit() }
 }
 
@@ -95,7 +105,7 @@ fn sheet_screen(edit editor: Editor, lines: [Text], path: Path) -> Bool {
 }
 
 table hints(task: Task?) -> Str {
-  none               => "b boundary,e entrance,d door,t tree,i island,a aisle,[ left angle,] right angle,m move,x remove,u undo,s save,c compare,p print,q quit"
+  none               => "b boundary,e entrance,d door,t tree,i island,a aisle,[ left angle,] right angle,m move,x remove,u undo,s save,c compare,p print,? help,q quit"
   some(:boundary(_)) => "Arrows go to the next corner,Enter fix it,b finish here,Backspace take one back,Esc cancel"
   some(:aisle(_))    => "Arrows go the way that cars will,Enter finish,Esc cancel"
   some(:island(_))   => "Arrows go to the opposite corner,Enter finish,Esc cancel"

@@ -1,3 +1,4 @@
+import random
 import system { FakeDisk }
 import ./drawing { Drawing }
 import ./samples { aisle, empty_lot, island, single_aisle, spot }
@@ -153,4 +154,27 @@ test "p shows the crew's sheet, and w writes it or says why not" {
   expect Fs.files["sheet.txt"].starts_with("STRIPING SHEET: Front\n")
   Fs.free_bytes = 0
   expect screen_after(school(), "pw").contains("The sheet wasn't written")
+}
+
+test "all of the help fits on a small terminal" {
+  screen = screen_after(school(), "?")
+  expect help_lines.all(line => screen.contains(line))
+}
+
+const every_key = "hjklHJKLhjklHJKL123+-baivetdmx[]ro<>uUscpwyn?\t\t\r\r\r\x1b\x7f"
+
+test "no keys crash it on any screen, and undo leads back to the start" (
+  seed: u16,
+  columns: u8,
+  rows: u8,
+) {
+  var rng = random.new(seed), app = App(Project { draft: school() })
+  for _ in 0..40 {
+    key = Char(every_key[rng.below(every_key.size)])
+    _ = render(edit app, "{key}", (columns / 4, rows / 16))
+  }
+
+  app.editor.cancel_task()
+  while app.editor.history.undo() {}
+  expect app.editor.project() == Project { draft: school() }
 }
