@@ -6,6 +6,7 @@ import ./row { Row, Space }
 import ./standards { Kind, foot, frontage }
 import ./traffic { Traffic }
 import ./walkway { Walkway }
+import ./shape { Shape }
 
 // The search looks near the door first, and goes farther only if it has to. These are in inches.
 const search_radii = [600.0, 1200.0, 2400.0, 4800.0, F64.infinity()]
@@ -48,8 +49,10 @@ pub fn accessible_stalls(standard: Parking, traffic: Traffic, wanted: Int) -> Pa
   approach = Approach.find(parking.site) else return parking
   for may_be_cut_off in [false, true] {
     for radius in search_radii {
+      nearby =
+        standard.spaces.filter(stall => stall.outline.center().inches_to(approach.landing) < radius)
       while parking.count(:accessible) < wanted {
-        var bays = bays_near(approach.landing, radius, parking, standard.spaces)
+        var bays = possible_bays(approach.landing, parking, nearby)
         missing = wanted - parking.count(:accessible)
         bays.retain(bay => bay.stalls.size <= missing)
         if not may_be_cut_off {
@@ -57,7 +60,10 @@ pub fn accessible_stalls(standard: Parking, traffic: Traffic, wanted: Int) -> Pa
         }
 
         if bays.is_empty() { break }
-        parking = with_best_bay(parking, bays, approach, radius) else break
+        hoped_for = nearby
+          .filter(stall => parking.has_room(stall.row, stall.start, stall.end))
+          .map(stall => stall.outline)
+        parking = with_best_bay(parking, bays, hoped_for, approach, radius) else break
       }
     }
   }
@@ -66,8 +72,7 @@ pub fn accessible_stalls(standard: Parking, traffic: Traffic, wanted: Int) -> Pa
 }
 
 // A bay may start where a standard stall would, touch another bay, or face the landing.
-fn bays_near(landing: Point, radius: F64, parking: Parking, standard: [Space]) -> List<Bay> {
-  nearby = standard.filter(stall => stall.outline.center().inches_to(landing) < radius)
+fn possible_bays(landing: Point, parking: Parking, nearby: [Space]) -> List<Bay> {
   var bays = List<Bay>()
   for row in parking.site.rows {
     for kinds in arrangements(row) {
@@ -91,36 +96,37 @@ fn bays_near(landing: Point, radius: F64, parking: Parking, standard: [Space]) -
   bays.filter(bay => bay.stalls.all(stall => parking.has_room(stall.row, stall.start, stall.end)))
 }
 
-fn with_best_bay(parking: Parking, bays: [Bay], approach: Approach, radius: F64) -> Parking? {
-  routes = routes_around(parking.spaces, parking, approach, radius)
+// `hoped_for` has the standard stalls that there's still room for.
+fn with_best_bay(
+  parking: Parking,
+  bays: [Bay],
+  hoped_for: [Shape],
+  approach: Approach,
+  radius: F64,
+) -> Parking? {
+  placed = parking.spaces.filter(space => space.is_stall()).map(stall => stall.outline)
+  routes = Routes(parking.site, approach, placed, [], radius)
   var ranked = List<(F64, Bay)>()
   for bay in bays {
-    route = routes.shortest_from(bay.side_space.outline.center()) else continue
-    cost = route.inches + F64(bay.handicap)
-    if cost < radius { ranked.push((cost, bay)) }
+    route = routes.best_from(bay.side_space.outline.center()) else continue
+    ranked.push((route.cost + F64(bay.handicap), bay))
   }
 
-  // Those costs leave out the walk around a bay's own stalls, so each is only a lower bound.
+  // Those costs leave out the tolls and the walk around a bay's own stalls, so each is a lower
+  // bound.
   var best: Parking? = none, best_cost = radius
   for (least_cost, bay) in ranked.sorted_by(((cost, _)) => cost) {
     if least_cost >= best_cost { break }
-    detours = routes_around(
-      copy parking.spaces + bay.stalls,
-      parking,
-      approach,
-      best_cost - F64(bay.handicap),
-    )
-    route = detours.shortest_from(bay.side_space.outline.center()) else continue
+    own = bay.stalls.map(stall => stall.outline)
+    spared =
+      hoped_for.filter(stall => stall.avoids_all(own) and stall.avoids(bay.side_space.outline))
+    exact = Routes(parking.site, approach, own + copy placed, spared, best_cost - F64(bay.handicap))
+    route = exact.best_from(bay.side_space.outline.center()) else continue
     best = with_bay(copy parking, bay, route) else continue
-    best_cost = route.inches + F64(bay.handicap)
+    best_cost = route.cost + F64(bay.handicap)
   }
 
   best
-}
-
-fn routes_around(spaces: [Space], parking: Parking, approach: Approach, max_inches: F64) -> Routes {
-  stalls = spaces.filter(space => space.is_stall()).map(stall => stall.outline)
-  Routes(parking.site, approach, stalls, max_inches)
 }
 
 fn with_bay(take parking: Parking, bay: Bay, route: Route) -> Parking? {

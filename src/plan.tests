@@ -82,3 +82,11 @@ test "an unfinished drawing says what it lacks" {
   crossed.corners.swap(0, 1)
   expect Plan(crossed).problems == ["The boundary runs into itself."]
 }
+
+test "paths follow a slanted side space, and don't cut through the row" {
+  plain = Drawing { ..empty_lot(400, 60), aisles: [aisle((0, 30), (400, 30), :deg60, :deg60)] }
+  counts = Plan(Drawing { ..plain, door: spot(each(150..170), 70) }).counts
+
+  // Each of the three takes less room than two standard stalls.
+  expect counts.accessible == 3 and counts.total() >= Plan(plain).counts.total() - 4
+}

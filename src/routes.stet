@@ -1,4 +1,4 @@
-// Finds the shortest ways to the door on foot. A shortest way only bends at the corners of what's
+// Finds the best ways to the door on foot. A shortest way only bends at the corners of what's
 // in its way, so this searches among those.
 import ./geometry { Axis, Point }
 import ./shape { Shape }
@@ -38,52 +38,73 @@ fn doorstep_of(site: Site) -> Point? {
   choices.first_where(point => leg(point, point).avoids_all(site.obstacles))
 }
 
-// `inches` is the walk from here to the landing, and `next` is the bend that it goes to first.
-data Bend { point: Point, inches: F64 = F64.infinity(), next: Size? = none }
+// A route costs its length in inches, and this much more for each stall that it would do away with.
+const toll = 20 * foot
 
-// `points` leaves out the start, and ends at the doorstep. `inches` is as far as the landing.
-pub data Route { points: List<Point>, inches: F64 }
+// `cost` is that of the walk from here to the landing, and `next` is the bend that it goes to
+// first.
+data Bend { point: Point, cost: F64 = F64.infinity(), next: Size? = none }
 
-// All the routes that reach the landing within `max_inches`.
+// `points` leaves out the start, and ends at the doorstep. `cost` is as far as the landing.
+pub data Route { points: List<Point>, cost: F64 }
+
+// All the routes that cost less than `max_cost`.
 pub type Routes {
   site: read Site,
   doorstep: Point,
-  max_inches: F64,
+  max_cost: F64,
   blockers: List<Shape>,
+  hoped_for: List<Shape>,
   bends: List<Bend> = [],
 }
 
-// Dijkstra's search, outward from the landing.
-pub fn Routes.new(site: Site, approach: Approach, stalls: [Shape], max_inches: F64) -> Routes {
+// Dijkstra's search, outward from the landing. A route has to go around the `placed` stalls, but
+// may cross those that are only `hoped_for`.
+pub fn Routes.new(
+  site: Site,
+  approach: Approach,
+  placed: [Shape],
+  hoped_for: [Shape],
+  max_cost: F64,
+) -> Routes {
   from site
 
-  blockers =
-    (copy stalls + site.obstacles).filter(shape => is_near(shape, approach.landing, max_inches))
-  var routes = Routes { site, doorstep: approach.doorstep, max_inches, blockers }
-  var waiting = routes.turning_points().map(point => Bend { point })
-  waiting.push(Bend { point: approach.landing, inches: 0.0 })
-  while waiting.find_min_by(bend => bend.inches) is some(at) and waiting[at].inches < max_inches {
-    reached = waiting.swap_remove(at)
-    for edit bend in waiting {
-      inches = reached.inches + bend.point.inches_to(reached.point)
-      if inches < min(bend.inches, max_inches) and routes.is_open(bend.point, reached.point) {
-        (bend.inches, bend.next) = (inches, routes.bends.size)
-      }
-    }
+  landing = approach.landing
+  var routes = Routes {
+    site,
+    doorstep: approach.doorstep,
+    max_cost,
+    blockers: in_reach(placed, landing, max_cost) + in_reach(site.obstacles, landing, max_cost),
+    hoped_for: in_reach(hoped_for, landing, max_cost),
+  }
 
-    routes.bends.push(reached)
+  var waiting = routes.turning_points().map(point => Bend { point })
+  waiting.push(Bend { point: landing, cost: 0.0 })
+  while waiting.find_min_by(bend => bend.cost) is some(at) and waiting[at].cost < max_cost {
+    routes.bends.push(waiting.swap_remove(at))
+    for edit bend in waiting { routes.improve(edit bend, routes.bends.size - 1) }
   }
 
   routes
 }
 
-pub fn Routes.shortest_from(self, start: Point) -> Route? {
-  choices = @bends
-    .map(bend => Bend { ..bend, inches: bend.inches + start.inches_to(bend.point) })
-    .filter(bend => bend.inches < @max_inches)
-    .sorted_by(bend => bend.inches)
-  var bend = try choices.first_where(choice => @is_open(start, choice.point))
-  var route = Route { points: [bend.point], inches: bend.inches }
+// Sends `bend` by way of bend number `next`, if that's cheaper than the way that it has.
+fn Routes.improve(self, edit bend: Bend, next: Size) {
+  (onward, limit) = (@bends[next], min(bend.cost, @max_cost))
+  var cost = onward.cost + bend.point.inches_to(onward.point)
+  if cost >= limit { return }
+  ground = leg(bend.point, onward.point)
+  if not @is_open(ground) { return }
+  cost += F64(toll * @hoped_for.count(stall => not ground.avoids(stall)))
+  if cost < limit { (bend.cost, bend.next) = (cost, next) }
+}
+
+pub fn Routes.best_from(self, start: Point) -> Route? {
+  var bend = Bend { point: start }
+  for next in 0..@bends.size { @improve(edit bend, next) }
+  if bend.next is none { return none }
+
+  var route = Route { points: [], cost: bend.cost }
   while bend.next is some(next) {
     bend = @bends[next]
     route.points.push(bend.point)
@@ -93,8 +114,7 @@ pub fn Routes.shortest_from(self, start: Point) -> Route? {
   route
 }
 
-fn Routes.is_open(self, from: Point, to: Point) -> Bool {
-  ground = leg(from, to)
+fn Routes.is_open(self, ground: Shape) -> Bool {
   ground.avoids_all(@blockers) and @site.boundary.holds(ground)
 }
 
@@ -103,7 +123,7 @@ fn Routes.turning_points(self) -> List<Point> {
   points = @blockers.flat_map(shape => right_of_corners(shape.corners))
     + right_of_corners(lot)
     + right_of_corners(lot.reversed())
-  points.filter(point => @is_open(point, point))
+  points.filter(point => @is_open(leg(point, point)))
 }
 
 // For each corner, the point that's `clearance` to the right of both edges that meet there.
@@ -121,11 +141,10 @@ fn right_of_corners(corners: [Point]) -> List<Point> {
   points
 }
 
-fn is_near(shape: Shape, point: Point, inches: F64) -> Bool {
-  nearest = Point {
-    x: point.x.clamp(shape.low.x, shape.high.x),
-    y: point.y.clamp(shape.low.y, shape.high.y),
-  }
-
-  nearest.inches_to(point) < inches + F64(clearance)
+// The shapes that a walk of `inches` from the point could meet.
+fn in_reach(shapes: [Shape], point: Point, inches: F64) -> List<Shape> {
+  shapes.filter(shape => {
+    (x, y) = (point.x.clamp(shape.low.x, shape.high.x), point.y.clamp(shape.low.y, shape.high.y))
+    point.inches_to(Point { x, y }) < inches + F64(clearance)
+  })
 }

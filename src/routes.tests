@@ -3,7 +3,7 @@ import ./samples { empty_lot, island, spot }
 
 fn route_from(drawn: Drawing, x: Int, y: Int) -> Route? {
   site = try Site.from_drawing(drawn)
-  Routes(site, try Approach.find(site), [], F64.infinity()).shortest_from(spot(x, y).point())
+  Routes(site, try Approach.find(site), [], [], F64.infinity()).best_from(spot(x, y).point())
 }
 
 fn bends_from(drawn: Drawing, x: Int, y: Int) -> List<(Int, Int)> {

@@ -124,7 +124,7 @@ test "saved layouts are listed by their counts" {
   expect lines[1..4] == [
     "│Layout Stalls Accessible Needed Cut off Angles │",
     "│Square 39 2 2 0 90 │",
-    "│Sixty 18 1 1 16 60/90 │",  // The slanted row is too deep to fit, and the aisle has no exit.
+    "│Sixty 19 1 1 17 60/90 │",  // The slanted row is too deep to fit, and the aisle has no exit.
   ]
 }
 
