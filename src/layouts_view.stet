@@ -70,7 +70,7 @@ fn Comparison.show_table(edit self) {
   columns = Column.all.map(column => ui.TableColumn {
     title: column.title,
     width: match column {
-      :layout => :fill
+      :layout => :percent(30)
       :angles => :fixed(14)
       else => :fixed(column.title.size + 1)
     },

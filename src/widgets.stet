@@ -10,14 +10,15 @@ pub fn is_typed(char: Char) -> Bool { ui.is_pressed(:char(char)) }
 // Shows hints such as "u undo,q quit". They're always two rows tall, so that the map doesn't jump
 // when they change.
 pub fn hint_lines(text: Str) {
-  var runs = List<Run>()
-  for hint in text.split(',') {
-    (key, action) = hint.cut(' ')
-    runs.push(Run { text: key, style: Style { color: :cyan, bold: true } })
-    runs.push(Run { text: ":{action else panic("a hint has two parts")}  " })
-  }
-
-  ui.column(height: :fixed(2), () => ui.styled_text(runs))
+  ui.canvas(height: :fixed(2), (edit frame) => {
+    var column = 0, row = 0
+    for hint in text.split(',') {
+      if column + hint.size > frame.columns { (column, row) = (0, row + 1) }
+      frame.put(column, row, hint, Style {})
+      frame.put(column, row, hint.cut(' ').0, Style { color: :cyan, bold: true })
+      column += hint.size + 2
+    }
+  })
 }
 
 // A page of text that scrolls. Returns true when it's closed.
