@@ -29,6 +29,11 @@ fn main() {
   terminal = Exec.stream(child, :input) else panic("it has no terminal")
   var screen = tui.Pane.new(80, 24, 0)
   wait_for(terminal, edit screen, " 0 stalls")
+
+  // The lot that README.md draws.
+  terminal.add("bLLLLKkkkbjjjjjjjeaHHHH\reLLKd".bytes)
+  wait_for(terminal, edit screen, "2 accessible, needs 2")
+  wait_for(terminal, edit screen, " 43 stalls")
   terminal.add("q".bytes)
 
   // Read to the end, since it can't end while the terminal's buffer is full.
