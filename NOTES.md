@@ -13,3 +13,29 @@
 5. Every accessible stall has its striped side space, and a path from there to the door that nobody parks on.
 6. A crew that follows the tape measurements paints the stalls that were counted.
 7. A saved layout comes back as it was saved, and no work is lost without a word.
+
+## Other rules
+| Angle | Depth of the row | Aisle behind it |
+|-|-|-|
+| 90° | 18'0" | 24 ft |
+| 75° | 19'9" | 22 ft |
+| 60° | 20'2" | 18 ft |
+| 45° | 19'2" | 14 ft |
+| 30° | 16'10" | 12 ft |
+
+- Stalls are parallelograms, so the heads of two angled rows don't interlock.
+- An aisle is straight, and as wide as its needier side asks: at least 12 ft if it's one-way, and 24 ft if it's two-way. Any angled side makes it one-way, in the direction that it was drawn.
+- A car backs out along its stripes, so an angled row starts a little way down its aisle.
+- Rows fill from the start of their aisle. Where two want the same ground, the aisle that was drawn first has it.
+- An entrance is two-way, and keeps clear 24 ft along the boundary by 21 ft into the lot. If it or the boundary is moved, it opens the nearest point of the boundary.
+- A stall is cut off unless an 8 ft lane down the middle of the aisles leads to it from an entrance, and back to one.
+- A tree keeps an octagon clear, 4 ft from its trunk at first. An island is a rectangle that's square to the compass.
+- A new boundary replaces the old one. While a boundary runs into itself, the lot has no stalls.
+- Accessible stalls go where the walk to the door is shortest, after allowing for the stalls that they and their paths displace. They go where cars can't reach only as a last resort.
+- Two square accessible stalls may share a side space. An angled one has its own, on the passenger's side.
+- A path is 3 ft wide. It stays in the lot until the open point that's nearest to the door, and goes straight from there, over ground that the program knows nothing about. If that point is walled in, there's no path.
+- A lot with too few accessible stalls is still counted, and the map, the comparison and the sheet show the shortage.
+- The drawing area reaches 1,000 ft each way from where the cursor starts in a new file, in whole inches.
+- A saved layout is a snapshot. Undo covers saving, opening and deleting one, until the program ends.
+- A file that someone else has changed meanwhile isn't overwritten. Work that can't be saved at the end goes to rescued-lot.json, or is printed if that fails too, and the exit code is 1.
+- Writing the sheet replaces an earlier sheet or an empty file, but nothing else.
