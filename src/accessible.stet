@@ -3,10 +3,10 @@ import ./geometry { Point }
 import ./parking { Parking }
 import ./routes { Approach, Route, Routes }
 import ./row { Row, Space }
+import ./shape { Shape }
 import ./standards { Kind, foot, frontage }
 import ./traffic { Traffic }
 import ./walkway { Walkway }
-import ./shape { Shape }
 
 // The search looks near the door first, and goes farther only if it has to. These are in inches.
 const search_radii = [600.0, 1200.0, 2400.0, 4800.0, F64.infinity()]

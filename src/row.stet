@@ -39,12 +39,9 @@ pub proof fn slanted_stripes_face_traffic(row: Row, station: Int) {
   spec advance = (head.x - mouth.x) * step.x + (head.y - mouth.y) * step.y
   claim if row.angle == :deg90 { advance == 0 } else { advance > 0 }
 
-  prove step.x != 0 or step.y != 0
+  // Going out from the aisle is square to the axis, so only the lean is left.
+  prove advance == row.angle.lean * (step.x * step.x + step.y * step.y)
   prove step.x * step.x + step.y * step.y > 0
-  spec (lean, across) = (row.angle.lean, row.side.sign * row.angle.depth)
-  prove head.x - mouth.x == lean * step.x - across * step.y
-  prove head.y - mouth.y == lean * step.y + across * step.x
-  prove advance == lean * (step.x * step.x + step.y * step.y)
 }
 
 // The station of the stripe that runs through a point, or ends across from it.

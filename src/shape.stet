@@ -17,11 +17,7 @@ pub fn Shape.new(take corners: List<Point>) -> Shape {
   claim result.corners == corners
 
   var low = corners[0], high = corners[0]
-  for at, corner in corners {
-    invariant every seen in corners[..at] {
-      low.x <= seen.x <= high.x and low.y <= seen.y <= high.y
-    }
-
+  for corner in corners {
     low = Point { x: min(low.x, corner.x), y: min(low.y, corner.y) }
     high = Point { x: max(high.x, corner.x), y: max(high.y, corner.y) }
   }
@@ -106,10 +102,12 @@ pub fn Shape.avoids_all(self, others: [Shape]) -> Bool {
 fn Shape.is_west_or_south_of(self, other: Shape) -> Bool {
   claim if result { are_apart(self, other) }
 
+  // The dividing line is the east side of this shape's box.
   prove if @high.x <= other.low.x {
     divides(Point { x: @high.x, y: 0 }, Point { x: @high.x, y: 1 }, self, other)
   }
 
+  // Or else it's the north side.
   prove if @high.y <= other.low.y {
     divides(Point { x: 1, y: @high.y }, Point { x: 0, y: @high.y }, self, other)
   }
@@ -126,7 +124,6 @@ fn Shape.has_edge_facing(self, other: Shape) -> Bool {
     if from != to
         and other.corners.all(corner => not is_left(from, to, corner))
         and @corners.all(corner => not is_right(from, to, corner)) {
-      prove divides(from, to, self, other)
       return true
     }
   }
