@@ -19,8 +19,8 @@ arrows or `hjkl` move 5 ft, or 50 ft with Shift. For a first lot of 43 stalls, t
 | `a` `HHHH` Enter `e` | draw an aisle west, to a second entrance |
 | `LLK` `d` | place the school door |
 
-Then try `]` for another angle on the right, `s` to save a layout, `c` to compare them, and `p` for
-the crew's sheet. There's also a finished example:
+Then press `J` to get back on the aisle, and try `[` for another angle on its left. `s` saves a layout,
+`c` compares them, and `p` shows the crew's sheet. There's also a finished example:
 
     cp examples/maple-school.json tmp/maple.json
     tmp/main tmp/maple.json
