@@ -19,7 +19,7 @@ arrows or `hjkl` move 5 ft, or 50 ft with Shift. For a first lot of 43 stalls, t
 | `a` `HHHH` Enter `e` | draw an aisle west, to a second entrance |
 | `LLK` `d` | place the school door |
 
-Then press `J` to get back on the aisle, and try `[` for another angle on its left. `s` saves a layout,
+Then press `J` to get back on the aisle, and try `]` for another angle on its right. `s` saves a layout,
 `c` compares them, and `p` shows the crew's sheet. There's also a finished example:
 
     cp examples/maple-school.json tmp/maple.json
