@@ -113,6 +113,17 @@ test "a saved layout can be compared and printed from the command line" with sce
   })
 }
 
+const maple_school: Str = embed "../examples/maple-school.json"
+
+test "the example's layouts keep their counts" with scenarios {
+  with_program(() => {
+    write_file("lot.json", maple_school)
+    compared = run_command("lot.json --compare").stdout
+    expect compared.lines().map(line => line.words().list().first_items(3).join(" "))
+      == ["Layout Stalls Accessible", "Mixed 58 3", "Sixty 55 3", "Square 54 3"]
+  })
+}
+
 test "the sheet never replaces the project" with scenarios {
   with_program(() => {
     write_file("lot.json", `{"draft":{}}`)

@@ -27,6 +27,24 @@ pub fn single_aisle(length: Int) -> Drawing {
   Drawing { ..empty_lot(length, 60), aisles: [aisle((0, 30), (length, 30))] }
 }
 
+// A lot of 200 ft, with an aisle from an entrance on its east side to one on its west.
+pub fn long_lot(depth: Int, door: Spot) -> Drawing {
+  Drawing {
+    ..empty_lot(200, depth),
+    entrances: [spot(200, 30), spot(0, 30)],
+    aisles: [aisle((200, 30), (0, 30))],
+    door,
+  }
+}
+
+// A long lot with a planting strip along its north side, which is open from `west` to `east`.
+pub fn behind_strip(west: Int, east: Int, door: Spot) -> Drawing {
+  Drawing {
+    ..long_lot(70, door),
+    islands: [island((0, 60), (west, 70)), island((east, 60), (200, 70))],
+  }
+}
+
 fn spot_near(edit rng: random.Rng, x: Int, y: Int, feet: Int) -> Spot {
   Spot { x: (x - feet) * 12 + rng.below(feet * 24), y: (y - feet) * 12 + rng.below(feet * 24) }
 }

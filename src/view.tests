@@ -50,6 +50,12 @@ test "a whole lot is drawn from the keyboard" {
   expect draft_after(Drawing {}, "{boundary}kkkkkkle" + "haLLLLhhhh\r" + "HHHllllKjjd") == school()
 }
 
+test "a lot that's drawn behind a planting strip gets its accessible stalls" {
+  screen =
+    screen_after(Drawing {}, "bLLLLKkkkkbjjjjjjjjeaHHHH\rekkkkkkiLLllllkk\rljjiLlllllkk\rHHkkkd")
+  expect screen.contains("2 accessible, needs 2") and not screen.contains("Short of")
+}
+
 test "two corners make a rectangle, and v adds another" {
   expect draft_after(Drawing {}, "bLLKb") == empty_lot(100, 50)
   expect draft_after(empty_lot(100, 50), "Ljv").corners[..3]

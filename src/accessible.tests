@@ -1,0 +1,63 @@
+import ./drawing { Drawing, Tree }
+import ./plan { Plan }
+import ./samples { behind_strip, island, long_lot, spot }
+
+// The points of each path, in feet, for a lot that has to get its two accessible stalls.
+fn paths(drawn: Drawing) -> List<List<(F64, F64)>> {
+  plan = Plan(drawn)
+  expect plan.counts.accessible == 2 and plan.problems.is_empty()
+  parking = plan.parking else panic("it's a lot")
+  parking.walkways.map(path => path.points.map(point => (F64(point.x) / 12e6, F64(point.y) / 12e6)))
+}
+
+// How far east a path is when it first gets as far north as `north`.
+fn east_at(path: [(F64, F64)], north: F64) -> F64 {
+  at = path.find_where(((_, y)) => y >= north) else panic("it stays south of there")
+  ((x0, y0), (x1, y1)) = (path[at - 1], path[at])
+  x0 + (x1 - x0) * (north - y0) / (y1 - y0)
+}
+
+test "a path goes through the opening in a planting strip" {
+  drawn = behind_strip(120, 125, spot(100, 85))
+  expect paths(drawn).all(path => 121.5 <= east_at(path, 65.0) <= 123.5)
+  expect Plan(drawn).counts.total() is 42 | 43
+}
+
+test "a path goes through an opening of 4 ft, and turns outside the lot" {
+  for path in paths(behind_strip(150, 154, spot(100, 75))) {
+    expect 151.5 <= east_at(path, 65.0) <= 152.5
+    expect path.any(((x, y)) => x > 150.0 and y > 70.0)
+  }
+}
+
+test "a path goes around the end of a strip whose opening is under 3 ft" {
+  var drawn = behind_strip(120, 125, spot(100, 85))
+  drawn.islands[1].from.x = 120 * 12 + each(30, 35)
+  expect paths(drawn).all(path => (east_at(path, 65.0) - 100.0).abs() >= 101.5)
+}
+
+test "a path goes around a tree in front of the door" {
+  drawn = Drawing {
+    ..long_lot(60, spot(100, 110)),
+    trees: [Tree { at: spot(100, 95), radius: 12 * 12 }],
+  }
+
+  expect paths(drawn).all(path => 13.5 <= (east_at(path, 95.0) - 100.0).abs() <= 14.0)
+}
+
+test "a path goes around the building to a door in its side" {
+  drawn = Drawing { ..long_lot(60, spot(200, 100)), islands: [island((0, 70), (200, 130))] }
+  expect paths(drawn).all(path => 201.5 <= east_at(path, 70.0) <= 202.0)
+}
+
+test "a path leaves beside a planter that walls in the nearest way out" {
+  planter = [island((85, 60), (115, 65)), island((85, 65), (90, 70)), island((110, 65), (115, 70))]
+  drawn = Drawing { ..long_lot(70, spot(100, 85)), islands: planter }
+  expect paths(drawn).all(path => 16.5 <= (east_at(path, 70.0) - 100.0).abs() <= 17.5)
+}
+
+test "a door in the middle of an island has no path" {
+  plan = Plan(Drawing { ..long_lot(60, spot(100, 90)), islands: [island((50, 70), (150, 120))] })
+  expect plan.counts.standard == 44 and plan.counts.accessible == 0
+  expect plan.problems == ["Short of 2 accessible stalls: there's no room with a path to the door."]
+}
