@@ -45,7 +45,7 @@ pub fn behind_strip(west: Int, east: Int, door: Spot) -> Drawing {
   }
 }
 
-fn spot_near(edit rng: random.Rng, x: Int, y: Int, feet: Int) -> Spot {
+pub fn spot_near(edit rng: random.Rng, x: Int, y: Int, feet: Int) -> Spot {
   Spot { x: (x - feet) * 12 + rng.below(feet * 24), y: (y - feet) * 12 + rng.below(feet * 24) }
 }
 

@@ -1,0 +1,161 @@
+// Lots that are known to have room for an accessible stall, and a way from it to the door that's 4
+// ft wide. The stall and the way are chosen first, and then trees and islands are grown up against
+// them. This knows nothing of how the program looks for either.
+import random { Rng }
+import ./boundary { Edge }
+import ./drawing { Aisle, Drawing, Island, Side, Spot, Tree }
+import ./geometry { Axis, Point }
+import ./plan { Plan }
+import ./row { Space }
+import ./samples { spot, spot_near }
+import ./shape { Shape }
+import ./site { Site }
+import ./standards { Angle }
+
+const half_way = 24.0
+
+fn pieces(corners: [Point]) -> List<Edge> {
+  List.filled_by(corners.size - 1, at => Edge { from: corners[at], to: corners[at + 1] })
+}
+
+fn passes(way: [Edge], shape: Shape) -> Bool {
+  sides = pieces(shape.corners + [shape.corners[0]])
+  way.all(
+    piece => Shape([piece.from, piece.to]).avoids(shape)
+      and sides.all(
+        side => piece.inches_to(side.from) >= half_way
+          and side.inches_to(piece.from) >= half_way
+          and side.inches_to(piece.to) >= half_way
+      )
+  )
+}
+
+// `kept` has the stall, its side space and the ground behind them.
+data Maze { drawn: Drawing, kept: List<Shape>, way: List<Edge> }
+
+// A lot that's small enough to need just one accessible stall, with one row of any length.
+fn small_lot(edit rng: Rng) -> Drawing {
+  (angle, length) = (Angle.all[rng.below(5)], 192 + rng.below(600))
+  (left, right): (Angle?, Angle?) = if rng.below(2) == 0 { (angle, none) } else { (none, angle) }
+  var corners = [(0, 0), (70, 0), (70, 45), (45, 45), (45, 70), (0, 70)].map(((x, y)) => spot(x, y))
+  from = spot_near(edit rng, 35, 35, 35)
+  var toward = Spot { ..from, x: 35 * 12 }
+  if rng.below(2) == 0 {
+    for edit corner in corners {
+      corner = spot_near(edit rng, corner.x / 12, corner.y / 12, 10)
+    }
+
+    toward = spot_near(edit rng, 35, 35, 35)
+  }
+
+  if rng.below(2) == 0 { corners.reverse() }
+  to = Spot.nearest_to(Axis.between(from.point(), toward.point()).at(length, 0))
+  Drawing { corners, entrances: [from], aisles: [Aisle { from, to, left, right }] }
+}
+
+// Returns none if the stall or the way that it picks would break a rule.
+fn Maze.pick(edit rng: Rng) -> Maze? {
+  drawn = small_lot(edit rng)
+  site = try Site.from_drawing(drawn)
+  row = site.rows[0]
+  first = Space(
+    row,
+    if row.side is :left { :accessible } else { :side_space },
+    rng.below(row.aisle.length()),
+  )
+  second = Space(row, if row.side is :left { :side_space } else { :accessible }, first.end)
+  if not site.allows(row, first.start, second.end) { return none }
+  (stall, side_space) = if first.is_stall() { (first, second) } else { (second, first) }
+
+  middle = (side_space.start + side_space.end) / 2
+  var points: List<Point> = [side_space.outline.center()]
+  points.push(
+    if rng.below(2) == 0 {
+      row.head(middle)
+    } else {
+      row.backing(side_space.start, side_space.end).center()
+    }
+  )
+  for _ in 0..=rng.below(5) {
+    (last, next) = (points[points.size - 1], spot_near(edit rng, 35, 35, 60).point())
+    points.push([next, Point { ..last, x: next.x }, Point { ..last, y: next.y }][rng.below(3)])
+  }
+
+  // It starts inside, so a third crossing would be its second time out.
+  way = pieces(points)
+  crossings = way.sum(piece => site.boundary.segments.count(edge => not edge.avoids(Shape([
+    piece.from,
+    piece.to,
+  ]))))
+  if crossings > 2 or not passes(way, stall.outline) { return none }
+
+  // The door is anywhere in the round end of the way, so it may be right against something.
+  end = Axis.between(points[points.size - 1], spot_near(edit rng, 35, 35, 200).point())
+  Maze {
+    drawn: Drawing { ..drawn, door: Spot.nearest_to(end.at(rng.below(24), 0)) },
+    kept: [row.outline(first.start, second.end), row.backing(first.start, second.end)],
+    way,
+  }
+}
+
+// The largest size, up to 85 ft, at which a shape leaves the stall and its way alone. It's 0 if
+// there's none.
+fn Maze.room_for(self, shape: fn(Int) -> Shape) -> Int {
+  var fits = 0, too_large = 1024
+  while too_large - fits > 1 {
+    size = (fits + too_large) / 2
+    tried = shape(size)
+    if tried.avoids_all(@kept) and passes(@way, tried) { fits = size } else { too_large = size }
+  }
+
+  fits
+}
+
+fn Maze.grow_tree(edit self, at: Spot) {
+  radius = @room_for(size => Shape.around(at.point(), at.point(), size))
+  if radius >= 12 { @drawn.trees.push(Tree { at, radius }) }
+}
+
+// `from` is the southwest corner.
+fn stretched(island: Island, side: Int, inches: Int) -> Island {
+  (from, to) = (island.from, island.to)
+  match side % 4 {
+    0 => Island { from: Spot { ..from, x: from.x - inches }, to }
+    1 => Island { from, to: Spot { ..to, x: to.x + inches } }
+    2 => Island { from: Spot { ..from, y: from.y - inches }, to }
+    else => Island { from, to: Spot { ..to, y: to.y + inches } }
+  }
+}
+
+fn Maze.grow_island(edit self, from: Spot, first_side: Int) {
+  var island = Island { from, to: Spot { x: from.x + 1, y: from.y + 1 } }
+  if not island.shape().avoids_all(@kept) or not passes(@way, island.shape()) { return }
+  for side in first_side..first_side + 4 {
+    island = stretched(island, side, @room_for(inches => stretched(island, side, inches).shape()))
+  }
+
+  @drawn.islands.push(island)
+}
+
+pub fn maze(seed: u16) -> Drawing {
+  var rng = random.new(seed)
+  loop {
+    var chosen = Maze.pick(edit rng) else continue
+    for _ in 0..rng.below(80) {
+      at = spot_near(edit rng, 35, 35, 70)
+      if chosen.drawn.obstacles().any(shape => shape.covers(at.point())) { continue }
+      if rng.below(3) == 0 { chosen.grow_tree(at) } else { chosen.grow_island(at, rng.below(4)) }
+    }
+
+    return chosen.drawn
+  }
+}
+
+fn is_short(drawn: Drawing) -> Bool {
+  counts = Plan(drawn).counts
+  counts.accessible < max(counts.accessible_needed(), 1)
+}
+
+test "a stall that fits, and has a way to the door that's 4 ft wide, is never missing" (seed: u16) {
+  expect not is_short(maze(seed))
+}
