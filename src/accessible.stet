@@ -1,7 +1,8 @@
 // Places the accessible stalls, a bay at a time, where the walk to the door is shortest.
+import ./approach { Approach }
 import ./geometry { Point }
 import ./parking { Parking }
-import ./routes { Approach, Route, Routes }
+import ./routes { Route, Routes }
 import ./row { Row, Space }
 import ./shape { Shape }
 import ./standards { Kind, foot, frontage }
@@ -105,7 +106,7 @@ fn with_best_bay(
   radius: F64,
 ) -> Parking? {
   placed = parking.spaces.filter(space => space.is_stall()).map(stall => stall.outline)
-  routes = Routes(parking.site, approach, placed, [], radius)
+  routes = Routes(parking.site, :in_lot, approach.landing, placed, [], radius)
   var ranked = List<(F64, Bay)>()
   for bay in bays {
     route = routes.best_from(bay.side_space.outline.center()) else continue
@@ -120,17 +121,24 @@ fn with_best_bay(
     own = bay.stalls.map(stall => stall.outline)
     spared =
       hoped_for.filter(stall => stall.avoids_all(own) and stall.avoids(bay.side_space.outline))
-    exact = Routes(parking.site, approach, own + copy placed, spared, best_cost - F64(bay.handicap))
+    exact = Routes(
+      parking.site,
+      :in_lot,
+      approach.landing,
+      own + copy placed,
+      spared,
+      best_cost - F64(bay.handicap),
+    )
     route = exact.best_from(bay.side_space.outline.center()) else continue
-    best = with_bay(copy parking, bay, route) else continue
+    best = with_bay(copy parking, bay, route, approach) else continue
     best_cost = route.cost + F64(bay.handicap)
   }
 
   best
 }
 
-fn with_bay(take parking: Parking, bay: Bay, route: Route) -> Parking? {
-  if not parking.add_walkway(Walkway(bay.side_space, route.points)) { return none }
+fn with_bay(take parking: Parking, bay: Bay, route: Route, approach: Approach) -> Parking? {
+  if not parking.add_walkway(Walkway(bay.side_space, route.points, approach.onward)) { return none }
   for stall in bay.stalls {
     if not parking.add_stall(stall) { return none }
   }

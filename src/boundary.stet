@@ -27,6 +27,18 @@ fn Edge.straddles(self, other: Edge) -> Bool {
     or (is_right(other.from, other.to, @from) and is_left(other.from, other.to, @to))
 }
 
+// Whether the point is on the left. If it's on the edge's line, the answer is `tie`.
+fn Edge.has_on_left(self, point: Point, tie: Bool) -> Bool {
+  if tie { not is_right(@from, @to, point) } else { is_left(@from, @to, point) }
+}
+
+fn Edge.separates(self, other: Edge, tie: Bool) -> Bool {
+  @has_on_left(other.from, tie) != @has_on_left(other.to, tie)
+}
+
+// For an edge that runs due east or west, this is whether north is on its left.
+fn Edge.has_east_on_left(self) -> Bool { (@to.y, @from.x) < (@from.y, @to.x) }
+
 // A polygon that doesn't cross or touch itself. Edge n runs from corner n to the next.
 pub type Boundary {
   pub readonly edges: List<Edge>,
@@ -62,6 +74,17 @@ pub fn Boundary.surrounds(self, point: Point) -> Bool {
   })
 
   crossings % 2 == 1
+}
+
+// How often a straight walk goes into or out of the lot. Like `surrounds`, this takes the walk to
+// be a hair to the east of where it is, and less still to the north. So one that passes through a
+// corner, or bends on an edge, isn't counted twice.
+pub fn Boundary.crossings(self, from: Point, to: Point) -> Size {
+  walk = Edge { from, to }
+  @edges.count(
+    edge => edge.separates(walk, edge.has_east_on_left())
+      and walk.separates(edge, not walk.has_east_on_left())
+  )
 }
 
 // A shape is wholly inside if no edge cuts into it and one of its points is inside.

@@ -31,6 +31,18 @@ test "corners that don't enclose one piece of ground aren't a boundary" {
   expect Boundary.through(points([(0, 0), (4, 0), (8, 0), (0, 8)])) is not none
 }
 
+test "a walk crosses the boundary where it goes in or out, even at a corner or along an edge" {
+  lot = notched(each(false, true))
+  expect lot.crossings(Point.from_inches(10, 60), Point.from_inches(100, 60)) == 3
+  expect lot.crossings(Point.from_inches(10, 10), Point.from_inches(-10, -10)) == 1
+  grid = List.filled_by(36, n => Point.from_inches(n / 6 * 30 - 30, n % 6 * 30 - 30))
+  for from in grid {
+    for to in grid {
+      expect (lot.crossings(from, to) % 2 == 0) == (lot.surrounds(from) == lot.surrounds(to))
+    }
+  }
+}
+
 test "inward is into the lot, whichever way it was drawn" {
   inward = notched(each(false, true)).inward_near(Point.from_inches(45, 35))
   expect inward.at(5, 0) == Point.from_inches(45, 25)

@@ -133,18 +133,24 @@ fn inspect_access(drawn: Drawing, parking: Parking, stall: Paint) {
 
   parked =
     parking.spaces.filter(space => space.kind != :side_space).map(space => paint(space).outline())
+  var was_inside = true, departures = 0
   for at in 1..points.size {
     for step in 0..=40 {
       point = points[at - 1] + (points[at] - points[at - 1]) * F64(step) / 40
-      room = if at == points.size - 1 {
+      room = if at > path.legs_in_lot {
         distance_to_obstacles(drawn, point)
       } else {
         room_at(drawn, point)
       }
 
       expect room > 1.5 - slack and parked.all(car => depth_in(car, point) < slack - 1.5)
+      depth = depth_in(drawn.corners.map(spot => place(spot)), point)
+      if was_inside and depth < -slack { departures += 1 }
+      if depth.abs() > slack { was_inside = depth > 0.0 }
     }
   }
+
+  expect departures <= 1
 }
 
 fn inspect(drawn: Drawing) {

@@ -6,80 +6,53 @@ import ./site { Site }
 import ./standards { foot }
 import ./walkway { clearance, leg }
 
-// The last leg of every path. `landing` is in the lot, and `doorstep` may be outside it.
-pub data Approach { landing: Point, doorstep: Point }
-
-pub fn Approach.find(site: Site) -> Approach? {
-  doorstep = try doorstep_of(site)
-  if site.has_pavement_under(leg(doorstep, doorstep)) {
-    return Approach { landing: doorstep, doorstep }
-  }
-
-  var landings = List<Point>()
-  for edge in site.boundary.edges {
-    for station in edge.station_nearest(doorstep) % foot..=edge.station_nearest(edge.to) by foot {
-      landings.push(site.boundary.inward_from(edge, station).at(clearance, 0))
-    }
-  }
-
-  landings.sort_by(point => point.inches_to(doorstep))
-  landing = try landings.first_where(
-    point => site.has_pavement_under(Shape.around(point, point, clearance - 2))
-      and leg(point, doorstep).avoids_all(site.obstacles)
-  )
-  Approach { landing, doorstep }
-}
-
-// If the building is drawn as an island, the path has to stop just short of the door in its wall.
-fn doorstep_of(site: Site) -> Point? {
-  compass = Axis { origin: try site.door, step: Point.from_inches(clearance, 0) }
-  choices =
-    [(0, 0), (0, -1), (0, 1), (-1, 0), (1, 0)].map(((east, north)) => compass.at(east, north))
-  choices.first_where(point => leg(point, point).avoids_all(site.obstacles))
-}
+// Where a route may go. Even one that may go anywhere leaves the lot once at most.
+pub type Range = in_lot | anywhere
 
 // A route costs its length in inches, and this much more for each stall that it would do away with.
 const toll = 20 * foot
 
-// `cost` is that of the walk from here to the landing, and `next` is the bend that it goes to
-// first.
-data Bend { point: Point, cost: F64 = F64.infinity(), next: Size? = none }
+// `cost` and `crossings` of the boundary are those of the walk from here to the goal, and `next` is
+// the bend that it goes to first.
+data Bend { point: Point, cost: F64 = F64.infinity(), crossings: Int = 0, next: Size? = none }
 
-// `points` leaves out the start, and ends at the doorstep. `cost` is as far as the landing.
+// `points` leaves out the start, and ends at the goal.
 pub data Route { points: List<Point>, cost: F64 }
 
-// All the routes that cost less than `max_cost`.
+// All the routes from the lot to one goal that cost less than `max_cost`.
 pub type Routes {
   site: read Site,
-  doorstep: Point,
+  range: Range,
   max_cost: F64,
+  max_crossings: Int,
   blockers: List<Shape>,
   hoped_for: List<Shape>,
   bends: List<Bend> = [],
 }
 
-// Dijkstra's search, outward from the landing. A route has to go around the `placed` stalls, but
+// Dijkstra's search, outward from the goal. A route has to go around the `placed` stalls, but
 // may cross those that are only `hoped_for`.
 pub fn Routes.new(
   site: Site,
-  approach: Approach,
+  range: Range,
+  goal: Point,
   placed: [Shape],
   hoped_for: [Shape],
   max_cost: F64,
 ) -> Routes {
   from site
 
-  landing = approach.landing
   var routes = Routes {
     site,
-    doorstep: approach.doorstep,
+    range,
     max_cost,
-    blockers: in_reach(placed, landing, max_cost) + in_reach(site.obstacles, landing, max_cost),
-    hoped_for: in_reach(hoped_for, landing, max_cost),
+    max_crossings: if site.boundary.surrounds(goal) { 2 } else { 1 },
+    blockers: in_reach(placed, goal, max_cost) + in_reach(site.obstacles, goal, max_cost),
+    hoped_for: in_reach(hoped_for, goal, max_cost),
   }
 
   var waiting = routes.turning_points().map(point => Bend { point })
-  waiting.push(Bend { point: landing, cost: 0.0 })
+  waiting.push(Bend { point: goal, cost: 0.0 })
   while waiting.find_min_by(bend => bend.cost) is some(at) and waiting[at].cost < max_cost {
     routes.bends.push(waiting.swap_remove(at))
     for edit bend in waiting { routes.improve(edit bend, routes.bends.size - 1) }
@@ -91,12 +64,19 @@ pub fn Routes.new(
 // Sends `bend` by way of bend number `next`, if that's cheaper than the way that it has.
 fn Routes.improve(self, edit bend: Bend, next: Size) {
   (onward, limit) = (@bends[next], min(bend.cost, @max_cost))
-  var cost = onward.cost + bend.point.inches_to(onward.point)
+  var cost = onward.cost + bend.point.inches_to(onward.point), crossings = onward.crossings
   if cost >= limit { return }
+  if @range is :anywhere {
+    crossings += @site.boundary.crossings(bend.point, onward.point)
+  }
+
+  if crossings > @max_crossings { return }
   ground = leg(bend.point, onward.point)
   if not @is_open(ground) { return }
   cost += F64(toll * @hoped_for.count(stall => not ground.avoids(stall)))
-  if cost < limit { (bend.cost, bend.next) = (cost, next) }
+  if cost < limit {
+    (bend.cost, bend.crossings, bend.next) = (cost, crossings, next)
+  }
 }
 
 pub fn Routes.best_from(self, start: Point) -> Route? {
@@ -110,12 +90,11 @@ pub fn Routes.best_from(self, start: Point) -> Route? {
     route.points.push(bend.point)
   }
 
-  route.points.push(@doorstep)
   route
 }
 
 fn Routes.is_open(self, ground: Shape) -> Bool {
-  ground.avoids_all(@blockers) and @site.boundary.holds(ground)
+  ground.avoids_all(@blockers) and (@range is :anywhere or @site.boundary.holds(ground))
 }
 
 fn Routes.turning_points(self) -> List<Point> {

@@ -1,14 +1,17 @@
+import ./approach { Approach }
 import ./drawing { Drawing }
 import ./samples { empty_lot, island, spot }
 
-fn route_from(drawn: Drawing, x: Int, y: Int) -> Route? {
+fn route_from(drawn: Drawing, x: Int, y: Int) -> List<Point>? {
   site = try Site.from_drawing(drawn)
-  Routes(site, try Approach.find(site), [], [], F64.infinity()).best_from(spot(x, y).point())
+  approach = try Approach.find(site)
+  routes = Routes(site, :in_lot, approach.landing, [], [], F64.infinity())
+  (try routes.best_from(spot(x, y).point())).points + approach.onward
 }
 
 fn bends_from(drawn: Drawing, x: Int, y: Int) -> List<(Int, Int)> {
   route = route_from(drawn, x, y) else panic("there's a way")
-  route.points.map(point => (point.x / 1_000_000, point.y / 1_000_000))
+  route.map(point => (point.x / 1_000_000, point.y / 1_000_000))
 }
 
 fn school() -> Drawing { Drawing { ..empty_lot(100, 100), door: spot(50, 110) } }

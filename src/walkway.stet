@@ -1,5 +1,5 @@
 // The path from a side space to the school door, and what it has to be.
-import ./boundary { is_inside }
+import ./boundary { Boundary, is_inside }
 import ./geometry { Point, units_per_inch }
 import ./row { Space }
 import ./shape { Shape, are_apart }
@@ -17,13 +17,21 @@ pub type Walkway {
   pub readonly side_space: Space,
   pub readonly points: List<Point>,
   pub readonly legs: List<Shape>,
+  pub readonly legs_in_lot: Size,  // those that come before its way out
 }
   // It starts in its side space, and has no gaps.
   claim @points.size == @legs.size + 1 and @points[0] == @side_space.outline.center()
   claim every at, piece in @legs { piece == leg(@points[at], @points[at + 1]) }
 
-pub fn Walkway.new(side_space: Space, onward: [Point]) -> Walkway {
-  var walkway = Walkway { side_space, points: [side_space.outline.center()], legs: [] }
+pub fn Walkway.new(side_space: Space, in_lot: [Point], onward: [Point]) -> Walkway {
+  var walkway = Walkway {
+    side_space,
+    points: [side_space.outline.center()],
+    legs: [],
+    legs_in_lot: in_lot.size,
+  }
+
+  for point in in_lot { walkway.extend_to(point) }
   for point in onward { walkway.extend_to(point) }
   walkway
 }
@@ -35,14 +43,25 @@ fn Walkway.extend_to(edit self, point: Point) {
 
 pub fn Walkway.end(self) -> Point { @points[@legs.size] }
 
-// It ends at the door, misses the trees and islands, and leaves the lot only on its last leg.
+// A path starts in the lot, so a third crossing would be its second time out.
+fn Walkway.leaves_at_most_once(self, lot: Boundary) -> Bool {
+  var crossings = 0
+  for at in 1..@points.size { crossings += lot.crossings(@points[at - 1], @points[at]) }
+  crossings <= 2
+}
+
+// It ends at the door, misses the trees and islands, and is wholly in the lot until its one way
+// out.
 pub spec fn leads_to_door(walkway: Walkway, site: Site) -> Bool {
   site.door is some(door)
     and (walkway.end().x - door.x).abs() + (walkway.end().y - door.y).abs() <= 24 * units_per_inch
     and (every piece in walkway.legs {
       every obstacle in site.obstacles { are_apart(piece, obstacle) }
     })
-    and (every at in 0..walkway.legs.size - 1 { is_inside(walkway.legs[at], site.boundary) })
+    and (every piece in walkway.legs.first_items(walkway.legs_in_lot) {
+      is_inside(piece, site.boundary)
+    })
+    and walkway.leaves_at_most_once(site.boundary)
 }
 
 pub fn Walkway.is_passable(self, site: Site) -> Bool {
@@ -51,7 +70,8 @@ pub fn Walkway.is_passable(self, site: Site) -> Bool {
   door = site.door else return false
   (@end().x - door.x).abs() + (@end().y - door.y).abs() <= clearance * units_per_inch
     and @legs.all(piece => piece.avoids_all(site.obstacles))
-    and (@legs.is_empty() or @legs[..@legs.size - 1].all(piece => site.boundary.holds(piece)))
+    and @legs.first_items(@legs_in_lot).all(piece => site.boundary.holds(piece))
+    and @leaves_at_most_once(site.boundary)
 }
 
 pub spec fn is_clear_of(walkway: Walkway, shape: Shape) -> Bool {

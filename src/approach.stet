@@ -1,0 +1,55 @@
+// The last part of a path: where it leaves the lot, and how it gets from there to the door.
+import ./geometry { Axis, Point }
+import ./routes { Routes }
+import ./shape { Shape }
+import ./site { Site }
+import ./walkway { clearance, leg }
+
+// Landings are this many inches apart, so that any opening of 4 ft has one with enough clearance.
+const landing_spacing = 6
+
+// The search tries short detours first, and longer ones only if it has to. These are in inches.
+const detours = [12.0, 120.0, 600.0, 2400.0, F64.infinity()]
+
+// `landing` is in the lot, and `onward` has the points that follow it, which may be outside.
+pub data Approach { landing: Point, onward: List<Point> }
+
+// Finds the one with the shortest walk from its landing to the door.
+pub fn Approach.find(site: Site) -> Approach? {
+  doorstep = try doorstep_of(site)
+  if site.has_pavement_under(leg(doorstep, doorstep)) {
+    return Approach { landing: doorstep, onward: [] }
+  }
+
+  landings = landings_around(site, doorstep)
+  beeline = try landings.map(landing => landing.inches_to(doorstep)).min_by(inches => inches)
+  for detour in detours {
+    routes = Routes(site, :anywhere, doorstep, [], [], beeline + detour)
+    ways = landings.filter_map(landing => (landing, try routes.best_from(landing)))
+    (landing, route) = ways.min_by(way => way.1.cost) else continue
+    return Approach { landing, onward: route.points }
+  }
+
+  none
+}
+
+// The open points along the inner side of the boundary, including those nearest to the doorstep.
+fn landings_around(site: Site, doorstep: Point) -> List<Point> {
+  var points = List<Point>()
+  for edge in site.boundary.edges {
+    first = edge.station_nearest(doorstep) % landing_spacing
+    for station in first..=edge.station_nearest(edge.to) by landing_spacing {
+      points.push(site.boundary.inward_from(edge, station).at(clearance, 0))
+    }
+  }
+
+  points.filter(point => site.has_pavement_under(Shape.around(point, point, clearance - 2)))
+}
+
+// If the building is drawn as an island, the path has to stop just short of the door in its wall.
+fn doorstep_of(site: Site) -> Point? {
+  compass = Axis { origin: try site.door, step: Point.from_inches(clearance, 0) }
+  choices =
+    [(0, 0), (0, -1), (0, 1), (-1, 0), (1, 0)].map(((east, north)) => compass.at(east, north))
+  choices.first_where(point => leg(point, point).avoids_all(site.obstacles))
+}
