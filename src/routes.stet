@@ -1,6 +1,7 @@
 // Finds the best ways to the door on foot. A shortest way only bends at the corners of what's
 // in its way, so this searches among those.
-import ./geometry { Axis, Point }
+import ./corner { Corner, corners_of }
+import ./geometry { Point }
 import ./shape { Shape }
 import ./site { Site }
 import ./standards { foot }
@@ -99,25 +100,23 @@ fn Routes.is_open(self, ground: Shape) -> Bool {
 
 fn Routes.turning_points(self) -> List<Point> {
   lot = @site.boundary.edges.map(edge => edge.from)
-  points = @blockers.flat_map(shape => right_of_corners(shape.corners))
-    + right_of_corners(lot)
-    + right_of_corners(lot.reversed())
-  points.filter(point => @is_open(leg(point, point)))
+  corners = @blockers.flat_map(shape => corners_of(shape.corners))
+    + corners_of(lot)
+    + corners_of(lot.reversed())
+  corners.flat_map(each => @bends_around(each)).filter(point => @is_open(leg(point, point)))
 }
 
-// For each corner, the point that's `clearance` to the right of both edges that meet there.
-fn right_of_corners(corners: [Point]) -> List<Point> {
-  var points = List<Point>()
-  for at, corner in corners {
-    onward = Axis.between(corner, corners[(at + 1) % corners.size])
-    (along, left) = onward.measure(corners[(at - 1).floor_mod(corners.size)])
+// A single bend is the least for the crew to set out. But it swings too wide for an opening of 4
+// ft, so where anything else is near, a path may also keep close to the corner.
+fn Routes.bends_around(self, turning: Corner) -> List<Point> {
+  single = turning.single_bend(clearance) else return turning.close_bends(clearance)
+  if @has_room_to_swing(turning) { [single] } else { turning.close_bends(clearance) + [single] }
+}
 
-    // At a needle's point that would be far away, so the setback stops at 10 ft.
-    setback = (F64(clearance) * (left.atan2(-along) / 2.0).tan()).clamp(-120.0, 120.0)
-    points.push(onward.at(-geometry.nearest_int(setback), -clearance))
-  }
-
-  points
+fn Routes.has_room_to_swing(self, turning: Corner) -> Bool {
+  inches = clearance + 2  // enough that the corner's own edges don't count
+  single = turning.single_bend(inches) else return false
+  turning.close_bends(inches).all(close => @is_open(Shape.around(close, single, clearance)))
 }
 
 // The shapes that a walk of `inches` from the point could meet.

@@ -31,6 +31,19 @@ test "a path fits through a gap of 4 ft, but not of 2" {
   expect route_from(Drawing { ..school(), islands: [island((0, 40), (98, 50))] }, 50, 10) is none
 }
 
+test "a path fits between two corners that are 4 ft apart, but not under 3" {
+  for (inches, fits) in [(34, true), (25, false)] {
+    var drawn = Drawing {
+      ..school(),
+      islands: [island((0, 30), (50, 40)), island((50, 40), (100, 60))],
+    }
+
+    drawn.islands[1].from.x += inches
+    drawn.islands[1].from.y += inches
+    expect (route_from(drawn, 10, 10) is not none) == fits
+  }
+}
+
 test "a path stays in an L-shaped lot" {
   var corners =
     [(0, 0), (100, 0), (100, 20), (20, 20), (20, 100), (0, 100)].map(((x, y)) => spot(x, y))
