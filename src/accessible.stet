@@ -47,29 +47,47 @@ fn arrangements(row: Row) -> List<List<Kind>> {
 // without them, which show where there's room. A place that cars can't get to is the last resort.
 pub fn accessible_stalls(standard: Parking, traffic: Traffic, wanted: Int) -> Parking {
   var parking = Parking(standard.site)
-  approach = Approach.find(parking.site) else return parking
+  nearest = Approach.nearest(parking.site) else return parking
   for may_be_cut_off in [false, true] {
-    for radius in search_radii {
-      nearby =
-        standard.spaces.filter(stall => stall.outline.center().inches_to(approach.landing) < radius)
-      while parking.count(:accessible) < wanted {
-        var bays = possible_bays(approach.landing, parking, nearby)
-        missing = wanted - parking.count(:accessible)
-        bays.retain(bay => bay.stalls.size <= missing)
-        if not may_be_cut_off {
-          bays.retain(bay => bay.stalls.all(stall => traffic.serves(stall)))
-        }
-
-        if bays.is_empty() { break }
-        hoped_for = nearby
-          .filter(stall => parking.has_room(stall.row, stall.start, stall.end))
-          .map(stall => stall.outline)
-        parking = with_best_bay(parking, bays, hoped_for, approach, radius) else break
-      }
-    }
+    search = Search { standard, traffic, wanted, may_be_cut_off }
+    search.add_bays(edit parking, nearest)
+    search.add_bays_by_other_ways(edit parking, nearest)
   }
 
   parking
+}
+
+data Search { standard: read Parking, traffic: read Traffic, wanted: Int, may_be_cut_off: Bool }
+
+fn Search.missing(self, parking: Parking) -> Int { @wanted - parking.count(:accessible) }
+fn Search.allows(self, stall: Space) -> Bool { @may_be_cut_off or @traffic.serves(stall) }
+
+// Islands may divide the lot, so this tries the nearest way out of each part that has stalls.
+fn Search.add_bays_by_other_ways(self, edit parking: Parking, tried: Approach) {
+  var starts = @standard.spaces
+    .filter(stall => @allows(stall))
+    .map(stall => stall.row.backing(stall.start, stall.end).center())
+  while @missing(parking) > 0 {
+    approach = Approach.nearest_for(edit starts, parking.site, parking.stall_outlines()) else return
+    if approach != tried { @add_bays(edit parking, approach) }
+  }
+}
+
+fn Search.add_bays(self, edit parking: Parking, approach: Approach) {
+  for radius in search_radii {
+    nearby =
+      @standard.spaces.filter(stall => stall.outline.center().inches_to(approach.landing) < radius)
+    while @missing(parking) > 0 {
+      missing = @missing(parking)
+      var bays = possible_bays(approach.landing, parking, nearby)
+      bays.retain(bay => bay.stalls.size <= missing and bay.stalls.all(stall => @allows(stall)))
+      if bays.is_empty() { break }
+      hoped_for = nearby
+        .filter(stall => parking.has_room(stall.row, stall.start, stall.end))
+        .map(stall => stall.outline)
+      parking = with_best_bay(parking, bays, hoped_for, approach, radius) else break
+    }
+  }
 }
 
 // A bay may start where a standard stall would, touch another bay, or face the landing.
@@ -105,7 +123,7 @@ fn with_best_bay(
   approach: Approach,
   radius: F64,
 ) -> Parking? {
-  placed = parking.spaces.filter(space => space.is_stall()).map(stall => stall.outline)
+  placed = parking.stall_outlines()
   routes = Routes(parking.site, :in_lot, approach.landing, placed, [], radius)
   var ranked = List<(F64, Bay)>()
   for bay in bays {

@@ -1,6 +1,6 @@
 import ./drawing { Drawing, Tree }
 import ./plan { Plan }
-import ./samples { behind_strip, island, long_lot, spot }
+import ./samples { aisle, behind_strip, island, long_lot, spot }
 
 // The points of each path, in feet, for a lot that has to get its two accessible stalls.
 fn paths(drawn: Drawing) -> List<List<(F64, F64)>> {
@@ -54,6 +54,13 @@ test "a path leaves beside a planter that walls in the nearest way out" {
   planter = [island((85, 60), (115, 65)), island((85, 65), (90, 70)), island((110, 65), (115, 70))]
   drawn = Drawing { ..long_lot(70, spot(100, 85)), islands: planter }
   expect paths(drawn).all(path => 16.5 <= (east_at(path, 70.0) - 100.0).abs() <= 17.5)
+}
+
+test "a farther way out is better than stalls that cars can't reach" {
+  var drawn = Drawing { ..long_lot(130, spot(100, 140)), islands: [island((0, 60), (200, 70))] }
+  drawn.aisles.push(aisle((0, 100), (200, 100)))
+  plan = Plan(drawn)
+  expect plan.counts.accessible == 4 and plan.cut_off.all(stall => stall.kind == :standard)
 }
 
 test "a door in the middle of an island has no path" {

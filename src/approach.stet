@@ -14,27 +14,46 @@ const detours = [12.0, 120.0, 600.0, 2400.0, F64.infinity()]
 // `landing` is in the lot, and `onward` has the points that follow it, which may be outside.
 pub data Approach { landing: Point, onward: List<Point> }
 
-// Finds the one with the shortest walk from its landing to the door.
-pub fn Approach.find(site: Site) -> Approach? {
+// The one with the shortest walk from its landing to the door.
+pub fn Approach.nearest(site: Site) -> Approach? { nearest_where(site, [], _ => true) }
+
+// The nearest that can be walked to from any of `starts`, keeping off the `stalls` all the way. The
+// starts that it serves are removed, so the next call finds one for those that are walled off from
+// it.
+pub fn Approach.nearest_for(edit starts: List<Point>, site: Site, stalls: [Shape]) -> Approach? {
+  if starts.is_empty() { return none }
+  count = starts.size
+  var explored = List<Routes>()
+  nearest_where(site, stalls, landing => {
+    if explored.any(earlier => earlier.can_start_at(landing)) { return false }
+    routes = Routes(site, :in_lot, landing, stalls, [], F64.infinity())
+    starts.retain(start => not routes.can_start_at(start))
+    explored.push(routes)
+    starts.size < count
+  })
+}
+
+fn nearest_where(site: Site, stalls: [Shape], is_useful: fn(Point) -> Bool) -> Approach? {
   doorstep = try doorstep_of(site)
-  if site.has_pavement_under(leg(doorstep, doorstep)) {
+  if site.has_pavement_under(leg(doorstep, doorstep)) and is_useful(doorstep) {
     return Approach { landing: doorstep, onward: [] }
   }
 
-  landings = landings_around(site, doorstep)
+  landings = landings_around(site, stalls, doorstep)
   beeline = try landings.map(landing => landing.inches_to(doorstep)).min_by(inches => inches)
   for detour in detours {
-    routes = Routes(site, :anywhere, doorstep, [], [], beeline + detour)
+    routes = Routes(site, :anywhere, doorstep, stalls, [], beeline + detour)
     ways = landings.filter_map(landing => (landing, try routes.best_from(landing)))
-    (landing, route) = ways.min_by(way => way.1.cost) else continue
-    return Approach { landing, onward: route.points }
+    for (landing, route) in ways.sorted_by(way => way.1.cost) {
+      if is_useful(landing) { return Approach { landing, onward: route.points } }
+    }
   }
 
   none
 }
 
 // The open points along the inner side of the boundary, including those nearest to the doorstep.
-fn landings_around(site: Site, doorstep: Point) -> List<Point> {
+fn landings_around(site: Site, stalls: [Shape], doorstep: Point) -> List<Point> {
   var points = List<Point>()
   for edge in site.boundary.edges {
     first = edge.station_nearest(doorstep) % landing_spacing
@@ -43,7 +62,10 @@ fn landings_around(site: Site, doorstep: Point) -> List<Point> {
     }
   }
 
-  points.filter(point => site.has_pavement_under(Shape.around(point, point, clearance - 2)))
+  points.filter(point => {
+    ground = Shape.around(point, point, clearance - 2)
+    site.has_pavement_under(ground) and ground.avoids_all(stalls)
+  })
 }
 
 // If the building is drawn as an island, the path has to stop just short of the door in its wall.

@@ -36,6 +36,10 @@ pub fn Parking.new(take site: Site) -> Parking { Parking { site } }
 pub fn Parking.count(self, kind: Kind) -> Size { @spaces.count(space => space.kind == kind) }
 pub fn Parking.stall_count(self) -> Size { @spaces.count(space => space.is_stall()) }
 
+pub fn Parking.stall_outlines(self) -> List<Shape> {
+  @spaces.filter(space => space.is_stall()).map(stall => stall.outline)
+}
+
 fn Parking.is_vacant(self, shape: Shape) -> Bool {
   claim if result {
     every space in @spaces { are_apart(shape, space.outline) }

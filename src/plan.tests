@@ -57,14 +57,28 @@ test "wherever the door is, and whatever the angle, a tight lot gets its accessi
   expect counts.accessible >= counts.accessible_needed() > 0
 }
 
-test "a door that's walled off gets no accessible stalls, and a warning" {
-  plan = Plan(Drawing {
+// The door is in the lot, beyond an island that runs from one side to the other.
+fn divided_lot() -> Drawing {
+  Drawing {
     ..empty_lot(90, 80),
     aisles: single_aisle(90).aisles,
     islands: [island((0, 62), (90, 66))],
     door: spot(45, 75),
-  })
+  }
+}
 
+test "a path may leave the lot and come back, to get to a door that's in it" {
+  expect Plan(divided_lot()).counts.accessible == 1
+}
+
+test "a door that's walled off gets no accessible stalls, and a warning" {
+  var drawn = divided_lot()
+  drawn.islands.extend([
+    island((-4, 62), (0, 84)),
+    island((90, 62), (94, 84)),
+    island((0, 80), (90, 84)),
+  ])
+  plan = Plan(drawn)
   expect plan.counts.standard == 20 and plan.counts.accessible == 0
   expect plan.problems.has("Short of 1 accessible stall: there's no room with a path to the door.")
 }

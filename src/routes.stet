@@ -94,6 +94,16 @@ pub fn Routes.best_from(self, start: Point) -> Route? {
   route
 }
 
+pub fn Routes.can_start_at(self, start: Point) -> Bool {
+  var bend = Bend { point: start }
+  for next in 0..@bends.size {
+    @improve(edit bend, next)
+    if bend.next is not none { return true }
+  }
+
+  false
+}
+
 fn Routes.is_open(self, ground: Shape) -> Bool {
   ground.avoids_all(@blockers) and (@range is :anywhere or @site.boundary.holds(ground))
 }

@@ -4,7 +4,7 @@ import ./samples { empty_lot, island, spot }
 
 fn route_from(drawn: Drawing, x: Int, y: Int) -> List<Point>? {
   site = try Site.from_drawing(drawn)
-  approach = try Approach.find(site)
+  approach = try Approach.nearest(site)
   routes = Routes(site, :in_lot, approach.landing, [], [], F64.infinity())
   (try routes.best_from(spot(x, y).point())).points + approach.onward
 }
