@@ -63,6 +63,27 @@ test "a farther way out is better than stalls that cars can't reach" {
   expect plan.counts.accessible == 4 and plan.cut_off.all(stall => stall.kind == :standard)
 }
 
+test "a path gets to a door that's an inch from the slanted side of a tree's ground" {
+  drawn = Drawing {
+    ..long_lot(60, spot(105, 85)),
+    trees: [Tree { at: spot(100, 80), radius: 7 * 12 }],
+  }
+
+  expect paths(drawn).all(path => path.last() is some((x, y)) and (x - 105.0).hypot(y - 85.0) < 2.0)
+}
+
+test "a path gets to a door in a fence, one side of which is walled in" {
+  var yard = [
+    island((90, 70), (95, 90)),
+    island((90, 70), (110, 75)),
+    island((105, 70), (110, 90)),
+    island((90, 90), (110, 91)),
+  ]
+  yard[3].to.y = 90 * 12 + 1
+  expect paths(Drawing { ..long_lot(60, spot(100, 90)), islands: yard })
+    .all(path => path[path.size - 1].1 > 90.0)
+}
+
 test "a door in the middle of an island has no path" {
   plan = Plan(Drawing { ..long_lot(60, spot(100, 90)), islands: [island((50, 70), (150, 120))] })
   expect plan.counts.standard == 44 and plan.counts.accessible == 0

@@ -3,7 +3,7 @@ import ./geometry { Axis, Point }
 import ./routes { Routes }
 import ./shape { Shape }
 import ./site { Site }
-import ./walkway { clearance, leg }
+import ./walkway { clearance, door_reach, is_at_door, leg }
 
 // Landings are this many inches apart, so that any opening of 4 ft has one with enough clearance.
 const landing_spacing = 6
@@ -34,7 +34,19 @@ pub fn Approach.nearest_for(edit starts: List<Point>, site: Site, stalls: [Shape
 }
 
 fn nearest_where(site: Site, stalls: [Shape], is_useful: fn(Point) -> Bool) -> Approach? {
-  doorstep = try doorstep_of(site)
+  for doorstep in doorsteps(site, stalls) {
+    if nearest_to(doorstep, site, stalls, is_useful) is some(found) { return found }
+  }
+
+  none
+}
+
+fn nearest_to(
+  doorstep: Point,
+  site: Site,
+  stalls: [Shape],
+  is_useful: fn(Point) -> Bool,
+) -> Approach? {
   if site.has_pavement_under(leg(doorstep, doorstep)) and is_useful(doorstep) {
     return Approach { landing: doorstep, onward: [] }
   }
@@ -68,10 +80,30 @@ fn landings_around(site: Site, stalls: [Shape], doorstep: Point) -> List<Point> 
   })
 }
 
-// If the building is drawn as an island, the path has to stop just short of the door in its wall.
-fn doorstep_of(site: Site) -> Point? {
-  compass = Axis { origin: try site.door, step: Point.from_inches(clearance, 0) }
-  choices =
-    [(0, 0), (0, -1), (0, 1), (-1, 0), (1, 0)].map(((east, north)) => compass.at(east, north))
-  choices.first_where(point => leg(point, point).avoids_all(site.obstacles))
+// Where a path may end, best first. If the door is in or near the wall of an island, it has to stop
+// just short, and a thin wall has a doorstep on each side.
+fn doorsteps(site: Site, stalls: [Shape]) -> List<Point> {
+  door = site.door else return []
+  compass = Axis { origin: door, step: Point.from_inches(1, 0) }
+  var offsets = List<(Int, Int)>()
+  for east in -door_reach..=door_reach {
+    for north in -door_reach..=door_reach {
+      if is_at_door(compass.at(east, north), door) { offsets.push((east, north)) }
+    }
+  }
+
+  offsets.sort_by(((east, north)) => (east * east + north * north, east.abs()))
+  blockers = site.obstacles + copy stalls
+  var found = List<Point>()
+  for (east, north) in offsets {
+    point = compass.at(east, north)
+    is_beside_another = found.any(
+      other => leg(point, other).avoids_all(blockers) and site.boundary.crossings(point, other) == 0
+    )
+    if not is_beside_another and Shape.around(point, point, clearance).avoids_all(blockers) {
+      found.push(point)
+    }
+  }
+
+  found
 }

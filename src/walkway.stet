@@ -10,6 +10,9 @@ import ./standards
 // direction. That's a little over half its width, since a leg's ends aren't quite round.
 pub const clearance = standards.walkway_width / 2 + 3
 
+// A path ends less than this far from the door.
+pub const door_reach = 2 * standards.foot
+
 // The ground under one straight piece of a path.
 pub fn leg(from: Point, to: Point) -> Shape { Shape.around(from, to, standards.walkway_width / 2) }
 
@@ -43,6 +46,18 @@ fn Walkway.extend_to(edit self, point: Point) {
 
 pub fn Walkway.end(self) -> Point { @points[@legs.size] }
 
+spec fn is_within_two_feet(a: Point, b: Point) -> Bool {
+  (a.x - b.x) * (a.x - b.x) + (a.y - b.y) * (a.y - b.y) < 24 * 24 * units_per_inch * units_per_inch
+}
+
+pub fn is_at_door(point: Point, door: Point) -> Bool {
+  claim result == is_within_two_feet(point, door)
+
+  (east, north, reach) =
+    (i128(point.x - door.x), i128(point.y - door.y), i128(door_reach * units_per_inch))
+  east * east + north * north < reach * reach
+}
+
 // A path starts in the lot, so a third crossing would be its second time out.
 fn Walkway.leaves_at_most_once(self, lot: Boundary) -> Bool {
   var crossings = 0
@@ -54,7 +69,7 @@ fn Walkway.leaves_at_most_once(self, lot: Boundary) -> Bool {
 // out.
 pub spec fn leads_to_door(walkway: Walkway, site: Site) -> Bool {
   site.door is some(door)
-    and (walkway.end().x - door.x).abs() + (walkway.end().y - door.y).abs() <= 24 * units_per_inch
+    and is_within_two_feet(walkway.end(), door)
     and (every piece in walkway.legs {
       every obstacle in site.obstacles { are_apart(piece, obstacle) }
     })
@@ -68,7 +83,7 @@ pub fn Walkway.is_passable(self, site: Site) -> Bool {
   claim if result { leads_to_door(self, site) }
 
   door = site.door else return false
-  (@end().x - door.x).abs() + (@end().y - door.y).abs() <= clearance * units_per_inch
+  is_at_door(@end(), door)
     and @legs.all(piece => piece.avoids_all(site.obstacles))
     and @legs.first_items(@legs_in_lot).all(piece => site.boundary.holds(piece))
     and @leaves_at_most_once(site.boundary)
