@@ -1,47 +1,16 @@
 // Places the accessible stalls, a bay at a time, where the walk to the door is shortest.
 import ./approach { Approach }
+import ./accessible_bay { Bay, arrangements, misaligned_handicap }
 import ./geometry { Point }
 import ./parking { Parking }
-import ./routes { Route, Routes }
-import ./row { Row, Space }
+import ./routes { Routes }
+import ./row { Space }
 import ./shape { Shape }
-import ./standards { Kind, foot, frontage }
+import ./standards { frontage }
 import ./traffic { Traffic }
-import ./walkway { Walkway }
 
 // The search looks near the door first, and goes farther only if it has to. These are in inches.
 const search_radii = [600.0, 1200.0, 2400.0, 4800.0, F64.infinity()]
-
-// A bay that wastes ground has to make up for it with a walk that's this much shorter.
-const unshared_handicap = 20 * foot
-const misaligned_handicap = 9 * foot
-
-// A side space, and the one or two accessible stalls that it serves.
-data Bay { side_space: Space, stalls: List<Space>, handicap: Int }
-
-fn Bay.new(row: Row, kinds: [Kind], start: Int, handicap: Int = 0) -> Bay {
-  var spaces = List<Space>()
-  for kind in kinds { spaces.push(Space(row, kind, spaces.last()?.end else start)) }
-  Bay {
-    side_space: spaces.first_where(space => not space.is_stall()) else panic("every bay has one"),
-    stalls: spaces.filter(space => space.is_stall()),
-    handicap: handicap + if kinds.size == 2 { unshared_handicap } else { 0 },
-  }
-}
-
-// A driver can back into a square stall, so its side space may be on either side, and be shared. A
-// slanted stall is entered nose first, and needs it on the passenger's side.
-fn arrangements(row: Row) -> List<List<Kind>> {
-  match (row.angle, row.side) {
-    (:deg90, _) => [
-      [:accessible, :side_space, :accessible],
-      [:accessible, :side_space],
-      [:side_space, :accessible],
-    ]
-    (_, :left) => [[:accessible, :side_space]]
-    (_, :right) => [[:side_space, :accessible]]
-  }
-}
 
 // Places up to `wanted` accessible stalls. `standard` has the stalls that the lot would hold
 // without them, which show where there's room. A place that cars can't get to is the last resort.
@@ -148,18 +117,9 @@ fn with_best_bay(
       best_cost - F64(bay.handicap),
     )
     route = exact.best_from(bay.side_space.outline.center()) else continue
-    best = with_bay(copy parking, bay, route, approach) else continue
+    best = bay.added_to(copy parking, route, approach) else continue
     best_cost = route.cost + F64(bay.handicap)
   }
 
   best
-}
-
-fn with_bay(take parking: Parking, bay: Bay, route: Route, approach: Approach) -> Parking? {
-  if not parking.add_walkway(Walkway(bay.side_space, route.points, approach.onward)) { return none }
-  for stall in bay.stalls {
-    if not parking.add_stall(stall) { return none }
-  }
-
-  parking
 }
