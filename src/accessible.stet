@@ -2,6 +2,7 @@
 import ./approach { Approach }
 import ./accessible_bay { Bay, arrangements, misaligned_handicap }
 import ./geometry { Point }
+import ./packing { packed_stalls }
 import ./parking { Parking }
 import ./routes { Routes }
 import ./row { Space }
@@ -23,7 +24,9 @@ pub fn accessible_stalls(standard: Parking, traffic: Traffic, wanted: Int) -> Pa
     search.add_bays_by_other_ways(edit parking, nearest)
   }
 
-  parking
+  if parking.count(:accessible) == wanted { return parking }
+  packed = packed_stalls(standard, traffic, wanted)
+  if packed.count(:accessible) > parking.count(:accessible) { packed } else { parking }
 }
 
 data Search { standard: read Parking, traffic: read Traffic, wanted: Int, may_be_cut_off: Bool }

@@ -1,4 +1,4 @@
-import ./drawing { Drawing, Tree }
+import ./drawing { Drawing, Spot, Tree }
 import ./plan { Plan }
 import ./samples { aisle, behind_strip, island, long_lot, spot }
 
@@ -82,6 +82,40 @@ test "a path gets to a door in a fence, one side of which is walled in" {
   yard[3].to.y = 90 * 12 + 1
   expect paths(Drawing { ..long_lot(60, spot(100, 90)), islands: yard })
     .all(path => path[path.size - 1].1 > 90.0)
+}
+
+// Planters stand between the stalls, except in one stretch of the north row. So the lot needs two
+// accessible stalls, and only has room for them there.
+fn cramped(west: Int, east: Int, door: Spot) -> Drawing {
+  var drawn = long_lot(70, door)
+  for x in 9..200 by 10 {
+    drawn.islands.push(island((x, 0), (x + 1, 18)))
+    if x < west or x >= east { drawn.islands.push(island((x, 42), (x + 1, 60))) }
+  }
+
+  drawn.islands.extend([island((west - 1, 42), (west, 60)), island((east, 42), (east + 1, 60))])
+  drawn
+}
+
+// Walls the lot in, but for 4 ft of its north side.
+fn with_one_opening(take drawn: Drawing, west: Int) -> Drawing {
+  drawn.islands.extend([island((0, 60), (west, 70)), island((west + 4, 60), (200, 70))])
+  drawn.islands.extend([
+    island((-1, 0), (0, 70)),
+    island((200, 0), (201, 70)),
+    island((0, -1), (200, 0)),
+  ])
+  drawn
+}
+
+test "two stalls that only just fit are both placed, wherever the door is" {
+  door = spot(each(20, 103, 110, 125, 180), each(-10, 30, 65, 80))
+  expect not paths(cramped(100, each(127, 130, 133), door)).is_empty()
+}
+
+test "stalls are placed on either side of the only opening" {
+  (east, opening) = each((131, 113), (133, 111), (140, 120))
+  expect not paths(with_one_opening(cramped(100, east, spot(20, 85)), opening)).is_empty()
 }
 
 test "a door in the middle of an island has no path" {

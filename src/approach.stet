@@ -3,7 +3,8 @@ import ./geometry { Axis, Point }
 import ./routes { Routes }
 import ./shape { Shape }
 import ./site { Site }
-import ./walkway { clearance, door_reach, is_at_door, leg }
+import ./terrain { Terrain }
+import ./walkway { clearance, door_reach, is_at_door, leg, turning_room }
 
 // Landings are this many inches apart, so that any opening of 4 ft has one with enough clearance.
 const landing_spacing = 6
@@ -22,15 +23,13 @@ pub fn Approach.nearest(site: Site) -> Approach? { nearest_where(site, [], _ => 
 // it.
 pub fn Approach.nearest_for(edit starts: List<Point>, site: Site, stalls: [Shape]) -> Approach? {
   if starts.is_empty() { return none }
-  count = starts.size
-  var explored = List<Routes>()
-  nearest_where(site, stalls, landing => {
-    if explored.any(earlier => earlier.can_start_at(landing)) { return false }
-    routes = Routes(site, :in_lot, landing, stalls, [], F64.infinity())
-    starts.retain(start => not routes.can_start_at(start))
-    explored.push(routes)
-    starts.size < count
-  })
+  lot = Terrain { site, range: :in_lot, blockers: site.obstacles + copy stalls }
+  reached = lot.reached_from(starts)
+  found =
+    try nearest_where(site, stalls, landing => reached.any(from => lot.is_open(leg(from, landing))))
+  routes = Routes(site, :in_lot, found.landing, stalls, [], F64.infinity())
+  starts.retain(start => not routes.can_start_at(start))
+  found
 }
 
 fn nearest_where(site: Site, stalls: [Shape], is_useful: fn(Point) -> Bool) -> Approach? {
@@ -47,11 +46,11 @@ fn nearest_to(
   stalls: [Shape],
   is_useful: fn(Point) -> Bool,
 ) -> Approach? {
-  if site.has_pavement_under(leg(doorstep, doorstep)) and is_useful(doorstep) {
+  if site.has_pavement_under(turning_room(doorstep)) and is_useful(doorstep) {
     return Approach { landing: doorstep, onward: [] }
   }
 
-  landings = landings_around(site, stalls, doorstep)
+  var landings = landings_around(site, stalls, doorstep)
   beeline = try landings.map(landing => landing.inches_to(doorstep)).min_by(inches => inches)
   for detour in detours {
     routes = Routes(site, :anywhere, doorstep, stalls, [], beeline + detour)
@@ -59,6 +58,9 @@ fn nearest_to(
     for (landing, route) in ways.sorted_by(way => way.1.cost) {
       if is_useful(landing) { return Approach { landing, onward: route.points } }
     }
+
+    tried = Set.of(ways.map(way => way.0))
+    landings.retain(landing => not tried.has(landing))
   }
 
   none
@@ -72,10 +74,13 @@ fn landings_around(site: Site, stalls: [Shape], doorstep: Point) -> List<Point> 
     for station in first..=edge.station_nearest(edge.to) by landing_spacing {
       points.push(site.boundary.inward_from(edge, station).at(clearance, 0))
     }
+
+    // These go around a corner that juts into the lot.
+    points.extend(Shape.disc(edge.to, F64(clearance)).corners)
   }
 
   points.filter(point => {
-    ground = Shape.around(point, point, clearance - 2)
+    ground = turning_room(point)
     site.has_pavement_under(ground) and ground.avoids_all(stalls)
   })
 }
@@ -100,9 +105,7 @@ fn doorsteps(site: Site, stalls: [Shape]) -> List<Point> {
     is_beside_another = found.any(
       other => leg(point, other).avoids_all(blockers) and site.boundary.crossings(point, other) == 0
     )
-    if not is_beside_another and Shape.around(point, point, clearance).avoids_all(blockers) {
-      found.push(point)
-    }
+    if not is_beside_another and turning_room(point).avoids_all(blockers) { found.push(point) }
   }
 
   found

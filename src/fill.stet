@@ -1,4 +1,4 @@
-// Fills the rows with standard stalls.
+// Finds the room in the rows, and fills it with standard stalls.
 import ./parking { Parking }
 import ./row { Row, Space }
 
@@ -14,6 +14,39 @@ pub fn with_standard_stalls(take parking: Parking) -> Parking {
   }
 
   parking
+}
+
+// Part of a row, from one station to another.
+pub data Stretch { row: Row, start: Int, end: Int }
+
+// The unbroken stretches that have room for an accessible stall or more, each as long as it can be.
+pub fn free_stretches(parking: Parking) -> List<Stretch> {
+  var stretches = List<Stretch>()
+  for row in parking.site.rows {
+    var stall = Space(row, :accessible, row.first_station())
+    while stall.end <= row.aisle.length() {
+      fits = parking.has_room(row, stall.start, stall.end)
+      next = if fits { end_of_room(parking, stall) } else { past_obstruction(parking, stall) }
+      if fits {
+        stretches.push(Stretch { row, start: stall.start, end: next })
+      }
+
+      stall = Space(row, :accessible, next)
+    }
+  }
+
+  stretches
+}
+
+// For a stall that fits, finds the last station that it could be widened to.
+fn end_of_room(parking: Parking, stall: Space) -> Int {
+  var clear = stall.end, blocked = stall.row.aisle.length() + 1
+  while blocked - clear > 1 {
+    middle = (blocked + clear) / 2
+    if parking.has_room(stall.row, stall.start, middle) { clear = middle } else { blocked = middle }
+  }
+
+  clear
 }
 
 // For a stall that doesn't fit, finds the first station from which the rest of it is clear. Any

@@ -3,6 +3,7 @@
 // mistake in them. Lengths are in feet.
 import ./drawing { Aisle, Drawing, Spot }
 import ./geometry { Point }
+import ./mazes { maze }
 import ./parking { Parking }
 import ./plan { Plan }
 import ./row { Space }
@@ -166,6 +167,8 @@ fn inspect(drawn: Drawing) {
 }
 
 test "any lot passes inspection" (seed: u16) { inspect(jumble(seed)) }
+
+test "any maze passes inspection" (seed: u16) { inspect(maze(seed)) }
 
 test "no stall takes the last fraction of an inch of a skewed aisle" { inspect(jumble(4)) }
 

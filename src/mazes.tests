@@ -83,10 +83,7 @@ fn Maze.pick(edit rng: Rng) -> Maze? {
 
   // It starts inside, so a third crossing would be its second time out.
   way = pieces(points)
-  crossings = way.sum(piece => site.boundary.segments.count(edge => not edge.avoids(Shape([
-    piece.from,
-    piece.to,
-  ]))))
+  crossings = way.sum(piece => site.boundary.crossings(piece.from, piece.to))
   if crossings > 2 or not passes(way, stall.outline) { return none }
 
   // The door is anywhere in the round end of the way, so it may be right against something.
@@ -158,4 +155,15 @@ fn is_short(drawn: Drawing) -> Bool {
 
 test "a stall that fits, and has a way to the door that's 4 ft wide, is never missing" (seed: u16) {
   expect not is_short(maze(seed))
+}
+
+test "a stall moves aside for its own way out" { expect not is_short(maze(each(56, 67))) }
+test "a way out has room to turn in" { expect not is_short(maze(637)) }
+
+test "a gap of just over 3 ft doesn't hide a wider way" {
+  expect not is_short(maze(each(12815, 16386)))
+}
+
+test "a way may brush a corner of the lot, inside or out" {
+  expect not is_short(maze(each(1835, 9756)))
 }

@@ -1,14 +1,10 @@
-// Finds the best ways to the door on foot. A shortest way only bends at the corners of what's
-// in its way, so this searches among those.
-import ./corner { Corner, corners_of }
+// Finds the best ways on foot, which leave the lot once at most.
 import ./geometry { Point }
 import ./shape { Shape }
 import ./site { Site }
 import ./standards { foot }
+import ./terrain { Range, Terrain }
 import ./walkway { clearance, leg }
-
-// Where a route may go. Even one that may go anywhere leaves the lot once at most.
-pub type Range = in_lot | anywhere
 
 // A route costs its length in inches, and this much more for each stall that it would do away with.
 const toll = 20 * foot
@@ -22,11 +18,9 @@ pub data Route { points: List<Point>, cost: F64 }
 
 // All the routes from the lot to one goal that cost less than `max_cost`.
 pub type Routes {
-  site: read Site,
-  range: Range,
+  terrain: Terrain,
   max_cost: F64,
   max_crossings: Int,
-  blockers: List<Shape>,
   hoped_for: List<Shape>,
   bends: List<Bend> = [],
 }
@@ -43,16 +37,15 @@ pub fn Routes.new(
 ) -> Routes {
   from site
 
+  blockers = in_reach(placed, goal, max_cost) + in_reach(site.obstacles, goal, max_cost)
   var routes = Routes {
-    site,
-    range,
+    terrain: Terrain { site, range, blockers },
     max_cost,
     max_crossings: if site.boundary.surrounds(goal) { 2 } else { 1 },
-    blockers: in_reach(placed, goal, max_cost) + in_reach(site.obstacles, goal, max_cost),
     hoped_for: in_reach(hoped_for, goal, max_cost),
   }
 
-  var waiting = routes.turning_points().map(point => Bend { point })
+  var waiting = routes.terrain.turning_points().map(point => Bend { point })
   waiting.push(Bend { point: goal, cost: 0.0 })
   while waiting.find_min_by(bend => bend.cost) is some(at) and waiting[at].cost < max_cost {
     routes.bends.push(waiting.swap_remove(at))
@@ -67,13 +60,13 @@ fn Routes.improve(self, edit bend: Bend, next: Size) {
   (onward, limit) = (@bends[next], min(bend.cost, @max_cost))
   var cost = onward.cost + bend.point.inches_to(onward.point), crossings = onward.crossings
   if cost >= limit { return }
-  if @range is :anywhere {
-    crossings += @site.boundary.crossings(bend.point, onward.point)
+  if @terrain.range is :anywhere {
+    crossings += @terrain.site.boundary.crossings(bend.point, onward.point)
   }
 
   if crossings > @max_crossings { return }
   ground = leg(bend.point, onward.point)
-  if not @is_open(ground) { return }
+  if not @terrain.is_open(ground) { return }
   cost += F64(toll * @hoped_for.count(stall => not ground.avoids(stall)))
   if cost < limit {
     (bend.cost, bend.crossings, bend.next) = (cost, crossings, next)
@@ -102,31 +95,6 @@ pub fn Routes.can_start_at(self, start: Point) -> Bool {
   }
 
   false
-}
-
-fn Routes.is_open(self, ground: Shape) -> Bool {
-  ground.avoids_all(@blockers) and (@range is :anywhere or @site.boundary.holds(ground))
-}
-
-fn Routes.turning_points(self) -> List<Point> {
-  lot = @site.boundary.edges.map(edge => edge.from)
-  corners = @blockers.flat_map(shape => corners_of(shape.corners))
-    + corners_of(lot)
-    + corners_of(lot.reversed())
-  corners.flat_map(each => @bends_around(each)).filter(point => @is_open(leg(point, point)))
-}
-
-// A single bend is the least for the crew to set out. But it swings too wide for an opening of 4
-// ft, so where anything else is near, a path may also keep close to the corner.
-fn Routes.bends_around(self, turning: Corner) -> List<Point> {
-  single = turning.single_bend(clearance) else return turning.close_bends(clearance)
-  if @has_room_to_swing(turning) { [single] } else { turning.close_bends(clearance) + [single] }
-}
-
-fn Routes.has_room_to_swing(self, turning: Corner) -> Bool {
-  inches = clearance + 2  // enough that the corner's own edges don't count
-  single = turning.single_bend(inches) else return false
-  turning.close_bends(inches).all(close => @is_open(Shape.around(close, single, clearance)))
 }
 
 // The shapes that a walk of `inches` from the point could meet.

@@ -1,4 +1,5 @@
 // Convex shapes, and whether they overlap.
+import math { tau }
 import ./geometry { Axis, Point, is_left, is_right, leftness }
 
 // A convex polygon whose corners go counterclockwise, or a segment if it has just two.
@@ -50,6 +51,20 @@ pub fn Shape.around(from: Point, to: Point, radius: Int) -> Shape {
     axis.at(-half_side, radius),
     axis.at(-radius, half_side),
   ])
+}
+
+const directions: List<(F64, F64)> = List.filled_by(24, at => {
+  angle = tau * F64(at) / 24.0
+  (angle.cos(), angle.sin())
+})
+
+// Its corners are `inches` from the center, and its sides are less than 1% nearer.
+pub fn Shape.disc(center: Point, inches: F64) -> Shape {
+  radius = inches * F64(geometry.units_per_inch)
+  Shape(directions.map(((east, north)) => Point {
+    x: center.x + geometry.nearest_int(east * radius),
+    y: center.y + geometry.nearest_int(north * radius),
+  }))
 }
 
 pub fn Shape.center(self) -> Point {

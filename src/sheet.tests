@@ -1,5 +1,6 @@
 import ./drawing { Drawing }
-import ./samples { island, jumble, single_aisle, spot }
+import ./mazes { maze }
+import ./samples { behind_strip, island, jumble, single_aisle, spot }
 
 test "a row's pins and marks" {
   drawn = Drawing { ..single_aisle(45), islands: [island((9, 42), (20, 60))], door: spot(34, 65) }
@@ -24,6 +25,17 @@ test "a row's pins and marks" {
     20'0"      31'0"  ACCESSIBLE stall
     31'0"      36'0"  side space: hatch it
     36'0"      45'0"  stall
+    """
+}
+
+test "a bend outside the lot has a pin" {
+  sheet = crew_sheet("", Plan(behind_strip(150, 154, spot(100, 75))))
+  expect sheet.cut_text("centered on these pins\n").1?.trim_end() == """
+    Pin         From  To   Along  Offset         Check From  Check To
+    side space  C3    C4   48'0"   19'0"  left        51'7"    153'2"
+    bend 1      C3    C4   48'0"    1'9"  left        48'0"    152'0"
+    bend 2      C3    C4   48'3"    1'9"  right       48'3"    151'9"
+    door        C3    C4  100'0"    5'0"  right      100'1"    100'1"
     """
 }
 
@@ -85,7 +97,7 @@ fn paint_space(pins: [Chalk], line: Str) -> Painted? {
 }
 
 test "following the sheet puts every space and path within an inch of the plan" (seed: u16) {
-  drawn = jumble(seed)
+  drawn = if each(false, true) { maze(seed) } else { jumble(seed) }
   plan = Plan(drawn)
   parking = plan.parking else panic("it's a lot")
   var painted = List<Painted>(), paths = List<List<Chalk>>()

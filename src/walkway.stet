@@ -16,6 +16,10 @@ pub const door_reach = 2 * standards.foot
 // The ground under one straight piece of a path.
 pub fn leg(from: Point, to: Point) -> Shape { Shape.around(from, to, standards.walkway_width / 2) }
 
+// The ground that a leg may cover as it starts or ends at a point, whichever way it goes. It's a
+// hair under the clearance, to allow for rounding.
+pub fn turning_room(point: Point) -> Shape { Shape.disc(point, F64(clearance) - 0.1) }
+
 pub type Walkway {
   pub readonly side_space: Space,
   pub readonly points: List<Point>,

@@ -1,0 +1,108 @@
+// Packs accessible stalls into a lot that has little room for them. Going by the shortest walk can
+// fail there: a bay may block its own way out, or it and its path may split the room that two need.
+// So this pushes the bays to the ends of their stretches, and finds the paths afterward.
+import ./accessible_bay { Bay, arrangements }
+import ./approach { Approach }
+import ./fill { Stretch, free_stretches }
+import ./geometry { Point }
+import ./parking { Parking }
+import ./routes { Routes }
+import ./site { Site }
+import ./standards { frontage }
+import ./traffic { Traffic }
+
+// A shared side space is tried this many inches apart, to line it up with an opening behind it.
+const shift_step = 3
+
+// Places up to `wanted` accessible stalls. `standard` has the stalls that the lot would hold
+// without them.
+pub fn packed_stalls(standard: Parking, traffic: Traffic, wanted: Int) -> Parking {
+  var parking = Parking(standard.site), chosen = List<Bay>()
+  door = standard.site.door else return parking
+  stretches = stretches_with_a_way(standard.site)
+  while parking.count(:accessible) < wanted {
+    missing = wanted - parking.count(:accessible)
+    var bays = stretches.flat_map(stretch => bays_in(stretch, chosen))
+    bays.retain(bay => bay.stalls.size <= missing)
+    bays.sort_by(
+      bay => (
+        not bay.stalls.all(stall => traffic.serves(stall)),
+        bay.handicap,
+        bay.side_space.outline.center().inches_to(door),
+      )
+    )
+
+    parking = add_first_with_a_way(edit chosen, bays, standard) else break
+  }
+
+  parking
+}
+
+fn stretches_with_a_way(site: Site) -> List<Stretch> {
+  stretches = free_stretches(Parking(site))
+  var stranded = stretches.map(stretch => behind(stretch))
+  while Approach.nearest_for(edit stranded, site, []) is not none {}
+  stretches.filter(stretch => not stranded.has(behind(stretch)))
+}
+
+fn behind(stretch: Stretch) -> Point { stretch.row.backing(stretch.start, stretch.end).center() }
+
+// The bays that touch an end of the stretch, or a bay that's already chosen.
+fn bays_in(stretch: Stretch, chosen: [Bay]) -> List<Bay> {
+  row = stretch.row
+  taken = chosen.flat_map(bay => bay.stalls + [bay.side_space])
+  var bays = List<Bay>()
+  for kinds in arrangements(row) {
+    length = kinds.sum(kind => frontage(kind, row.angle))
+    var starts: List<Int> = [stretch.start, stretch.end - length]
+    for space in taken {
+      if space.row == row { starts.extend([space.end, space.start - length]) }
+    }
+
+    // With more room than this to shift in, each stall could have a side space of its own.
+    max_shift = if kinds.size == 3 { frontage(:side_space, row.angle) } else { 0 }
+    if stretch.end - stretch.start - length < max_shift {
+      for start in stretch.start + shift_step..stretch.end - length by shift_step {
+        starts.push(start)
+      }
+    }
+
+    for start in starts {
+      outline = row.outline(start, start + length)
+      if stretch.start <= start <= stretch.end - length
+          and taken.all(space => space.outline.avoids(outline)) {
+        bays.push(Bay(row, kinds, start))
+      }
+    }
+  }
+
+  bays
+}
+
+fn add_first_with_a_way(edit chosen: List<Bay>, bays: [Bay], standard: Parking) -> Parking? {
+  for bay in bays {
+    parking = with_paths(copy chosen + [bay], standard) else continue
+    chosen.push(bay)
+    return parking
+  }
+
+  none
+}
+
+// Returns none unless every bay has a path that goes around all of their stalls.
+fn with_paths(bays: [Bay], standard: Parking) -> Parking? {
+  site = standard.site
+  stalls = bays.flat_map(bay => bay.stalls.map(stall => stall.outline))
+  taken = stalls + bays.map(bay => bay.side_space.outline)
+  spared = standard.stall_outlines().filter(stall => stall.avoids_all(taken))
+  var parking = Parking(site)
+  for bay in bays {
+    start = bay.side_space.outline.center()
+    var starts: List<Point> = [start]
+    approach = try Approach.nearest_for(edit starts, site, stalls)
+    routes = Routes(site, :in_lot, approach.landing, stalls, spared, F64.infinity())
+    parking = try bay.added_to(parking, try routes.best_from(start), approach)
+  }
+
+  parking
+}
