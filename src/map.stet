@@ -38,7 +38,8 @@ pub fn draw(edit frame: Frame, editor: Editor, zoom: Zoom) {
 }
 
 fn aimed_canvas(columns: Size, rows: Size, editor: Editor, zoom: Zoom) -> Canvas {
-  extent = Shape(spots_to_show(editor).map(spot => spot.point()))
+  extent =
+    Shape(spots_to_show(editor).map(spot => spot.point()) + path_points(editor.history.plan.value))
   (low, high) = (extent.low, extent.high)
   southeast = Point { x: high.x, y: low.y }
 
@@ -61,6 +62,12 @@ fn spots_to_show(editor: Editor) -> List<Spot> {
   }
 
   spots
+}
+
+// A path may swing wide of all that's drawn, to get around a tree.
+fn path_points(plan: Plan) -> List<Point> {
+  parking = plan.parking else return []
+  parking.walkways.flat_map(path => path.points)
 }
 
 // The line of a boundary that's being drawn.
