@@ -118,6 +118,11 @@ test "stalls are placed on either side of the only opening" {
   expect not paths(with_one_opening(cramped(100, east, spot(20, 85)), opening)).is_empty()
 }
 
+test "outside the lot, a path keeps off its corners if there's room" {
+  drawn = Drawing { ..long_lot(130, spot(100, 140)), islands: [island((0, 60), (200, 70))] }
+  expect paths(drawn).all(path => (east_at(path, 130.0) - 100.0).abs() >= 101.5)
+}
+
 test "a door in the middle of an island has no path" {
   plan = Plan(Drawing { ..long_lot(60, spot(100, 90)), islands: [island((50, 70), (150, 120))] })
   expect plan.counts.standard == 44 and plan.counts.accessible == 0

@@ -29,21 +29,28 @@ pub fn Terrain.reached_from(self, starts: [Point]) -> List<Point> {
 }
 
 pub fn Terrain.turning_points(self) -> List<Point> {
-  outline = @site.boundary.edges.map(edge => edge.from)
-  lot = corners_of(outline) + corners_of(outline.reversed())
-  corners = @blockers.flat_map(shape => corners_of(shape.corners)) + lot
-  var points = corners.flat_map(each => @bends_around(each))
-
-  // A path that has left mustn't cut across a corner of the lot, however little room it has there.
-  if @range is :anywhere { points.append(lot.flat_map(each => each.close_bends(1))) }
-  points.filter(point => @is_open(leg(point, point)))
+  lot = @site.boundary.edges.map(edge => edge.from)
+  corners = @blockers.flat_map(shape => corners_of(shape.corners))
+    + corners_of(lot)
+    + corners_of(lot.reversed())
+  corners.flat_map(each => @bends_around(each)).filter(point => @is_open(leg(point, point)))
 }
 
 // A single bend is the least for the crew to set out. But it swings too wide for an opening of 4
 // ft, so where anything else is near, a path may also keep close to the corner.
 fn Terrain.bends_around(self, turning: Corner) -> List<Point> {
-  single = turning.single_bend(clearance) else return turning.close_bends(clearance)
-  if @has_room_to_swing(turning) { [single] } else { turning.close_bends(clearance) + [single] }
+  var bends: List<Point> = if turning.single_bend(clearance) is some(single) {
+    [single]
+  } else {
+    []
+  }
+
+  if @has_room_to_swing(turning) { return bends }
+  bends.append(turning.close_bends(clearance))
+
+  // A path that has left the lot may brush its corner, so long as the middle stays outside.
+  if @range is :anywhere { bends.append(turning.close_bends(1)) }
+  bends
 }
 
 fn Terrain.has_room_to_swing(self, turning: Corner) -> Bool {
