@@ -89,19 +89,9 @@ fn landings_around(site: Site, stalls: [Shape], doorstep: Point) -> List<Point> 
 // just short, and a thin wall has a doorstep on each side.
 fn doorsteps(site: Site, stalls: [Shape]) -> List<Point> {
   door = site.door else return []
-  compass = Axis { origin: door, step: Point.from_inches(1, 0) }
-  var offsets = List<(Int, Int)>()
-  for east in -door_reach..=door_reach {
-    for north in -door_reach..=door_reach {
-      if is_at_door(compass.at(east, north), door) { offsets.push((east, north)) }
-    }
-  }
-
-  offsets.sort_by(((east, north)) => (east * east + north * north, east.abs()))
   blockers = site.obstacles + copy stalls
   var found = List<Point>()
-  for (east, north) in offsets {
-    point = compass.at(east, north)
+  for point in points_at(door) {
     is_beside_another = found.any(
       other => leg(point, other).avoids_all(blockers) and site.boundary.crossings(point, other) == 0
     )
@@ -109,4 +99,17 @@ fn doorsteps(site: Site, stalls: [Shape]) -> List<Point> {
   }
 
   found
+}
+
+// The door itself, the points that are squarely in front of it, and then all the rest.
+fn points_at(door: Point) -> List<Point> {
+  compass = Axis { origin: door, step: Point.from_inches(1, 0) }
+  var rest = List<Point>()
+  for east in -door_reach..=door_reach {
+    for north in -door_reach..=door_reach { rest.push(compass.at(east, north)) }
+  }
+
+  [(0, 0), (0, -1), (0, 1), (-1, 0), (1, 0)].map(
+    ((east, north)) => compass.at(east * clearance, north * clearance)
+  ) + rest.filter(point => is_at_door(point, door)).sorted_by(point => point.inches_to(door))
 }

@@ -54,5 +54,6 @@ test "a path stays in an L-shaped lot" {
 test "a door may be in the wall of an island, but not deep inside one" {
   drawn = Drawing { ..school(), islands: [island((30, 60), (70, 100))] }
   expect bends_from(Drawing { ..drawn, door: spot(50, 60) }, 10, 10).last() == (600, 699)
+  expect bends_from(Drawing { ..drawn, door: spot(50, 59) }, 10, 10).last() == (600, 687)
   expect route_from(Drawing { ..drawn, door: spot(50, 80) }, 10, 10) is none
 }
