@@ -21,6 +21,7 @@ pub fn accessible_stalls(standard: Parking, traffic: Traffic, wanted: Int) -> Pa
   for may_be_cut_off in [false, true] {
     search = Search { standard, traffic, wanted, may_be_cut_off }
     search.add_bays(edit parking, nearest)
+    if search.missing(parking) == 0 { break }
     search.add_bays_by_other_ways(edit parking, nearest)
   }
 

@@ -25,11 +25,26 @@ pub fn Approach.nearest_for(edit starts: List<Point>, site: Site, stalls: [Shape
   if starts.is_empty() { return none }
   lot = Terrain { site, range: :in_lot, blockers: site.obstacles + copy stalls }
   reached = lot.reached_from(starts)
-  found =
-    try nearest_where(site, stalls, landing => reached.any(from => lot.is_open(leg(from, landing))))
+  var walled_off = List<Point>()
+  found = try nearest_where(site, stalls, landing => {
+    is_reached = not adjoins_any(landing, walled_off, lot)
+      and reached.any(from => lot.is_open(leg(from, landing)))
+    if not is_reached { walled_off.push(landing) }
+    is_reached
+  })
+
   routes = Routes(site, :in_lot, found.landing, stalls, [], F64.infinity())
   starts.retain(start => not routes.can_start_at(start))
   found
+}
+
+// Whether the landing is next to one of the others, with nothing near that could come between them.
+// That's much quicker to test than whether it can be reached.
+fn adjoins_any(landing: Point, others: [Point], lot: Terrain) -> Bool {
+  nearby = Shape.around(landing, landing, 2 * clearance)
+  others.any(other => other.inches_to(landing) < F64(landing_spacing + 1))
+    and nearby.avoids_all(lot.blockers)
+    and lot.site.boundary.segments.count(edge => not nearby.avoids(edge)) == 1
 }
 
 fn nearest_where(site: Site, stalls: [Shape], is_useful: fn(Point) -> Bool) -> Approach? {

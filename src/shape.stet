@@ -96,7 +96,7 @@ pub spec fn are_apart(a: Shape, b: Shape) -> Bool {
   }
 }
 
-pub fn Shape.avoids(self, other: Shape) -> Bool {
+pub inline fn Shape.avoids(self, other: Shape) -> Bool {
   claim if result { are_apart(self, other) }
 
   @is_west_or_south_of(other)

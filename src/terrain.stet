@@ -46,7 +46,7 @@ fn Terrain.bends_around(self, turning: Corner) -> List<Point> {
   }
 
   if @has_room_to_swing(turning) { return bends }
-  bends.append(turning.close_bends(clearance))
+  for close in turning.close_bends(clearance) { bends.push_unique(close) }
 
   // A path that has left the lot may brush its corner, so long as the middle stays outside.
   if @range is :anywhere { bends.append(turning.close_bends(1)) }
