@@ -2,15 +2,19 @@
 // ft wide. The stall and the way are chosen first, and then trees and islands are grown up against
 // them. This knows nothing of how the program looks for either.
 import random { Rng }
+import ./accessible { accessible_stalls }
 import ./boundary { Edge }
 import ./drawing { Aisle, Drawing, Island, Side, Spot, Tree }
+import ./fill { with_standard_stalls }
 import ./geometry { Axis, Point }
+import ./parking { Parking }
 import ./plan { Plan }
 import ./row { Space }
 import ./samples { spot, spot_near }
 import ./shape { Shape }
 import ./site { Site }
 import ./standards { Angle }
+import ./traffic { Traffic }
 
 const half_way = 24.0
 
@@ -30,8 +34,8 @@ fn passes(way: [Edge], shape: Shape) -> Bool {
   )
 }
 
-// `kept` has the stall, its side space and the ground behind them.
-data Maze { drawn: Drawing, kept: List<Shape>, way: List<Edge> }
+// `kept` has the stalls, their side spaces and the ground behind them.
+data Maze { drawn: Drawing, stalls: List<Shape>, kept: List<Shape>, way: List<Edge> }
 
 // A lot that's small enough to need just one accessible stall, with one row of any length.
 fn small_lot(edit rng: Rng) -> Drawing {
@@ -53,29 +57,26 @@ fn small_lot(edit rng: Rng) -> Drawing {
   Drawing { corners, entrances: [from], aisles: [Aisle { from, to, left, right }] }
 }
 
+// A stall and its side space, anywhere in the row that they fit.
+fn pick_spaces(edit rng: Rng, site: Site) -> (Space, Space)? {
+  row = site.rows[0]
+  start = rng.below(row.aisle.length())
+  first = Space(row, if row.side is :left { :accessible } else { :side_space }, start)
+  second = Space(row, if row.side is :left { :side_space } else { :accessible }, first.end)
+  if not site.allows(row, start, second.end) { return none }
+  if first.is_stall() { (first, second) } else { (second, first) }
+}
+
+fn behind(space: Space) -> Shape { space.row.backing(space.start, space.end) }
+
 // Returns none if the stall or the way that it picks would break a rule.
 fn Maze.pick(edit rng: Rng) -> Maze? {
   drawn = small_lot(edit rng)
   site = try Site.from_drawing(drawn)
-  row = site.rows[0]
-  first = Space(
-    row,
-    if row.side is :left { :accessible } else { :side_space },
-    rng.below(row.aisle.length()),
-  )
-  second = Space(row, if row.side is :left { :side_space } else { :accessible }, first.end)
-  if not site.allows(row, first.start, second.end) { return none }
-  (stall, side_space) = if first.is_stall() { (first, second) } else { (second, first) }
-
-  middle = (side_space.start + side_space.end) / 2
+  (stall, side_space) = try pick_spaces(edit rng, site)
+  head = side_space.row.head((side_space.start + side_space.end) / 2)
   var points: List<Point> = [side_space.outline.center()]
-  points.push(
-    if rng.below(2) == 0 {
-      row.head(middle)
-    } else {
-      row.backing(side_space.start, side_space.end).center()
-    }
-  )
+  points.push(if rng.below(2) == 0 { head } else { behind(side_space).center() })
   for _ in 0..=rng.below(5) {
     (last, next) = (points[points.size - 1], spot_near(edit rng, 35, 35, 60).point())
     points.push([next, Point { ..last, x: next.x }, Point { ..last, y: next.y }][rng.below(3)])
@@ -90,9 +91,29 @@ fn Maze.pick(edit rng: Rng) -> Maze? {
   end = Axis.between(points[points.size - 1], spot_near(edit rng, 35, 35, 200).point())
   Maze {
     drawn: Drawing { ..drawn, door: Spot.nearest_to(end.at(rng.below(24), 0)) },
-    kept: [row.outline(first.start, second.end), row.backing(first.start, second.end)],
+    stalls: [stall.outline],
+    kept: [stall.outline, side_space.outline, behind(stall), behind(side_space)],
     way,
   }
+}
+
+// Adds a stall whose way joins the first one's at its first bend.
+fn Maze.with_another_stall(take self, edit rng: Rng) -> Maze? {
+  site = try Site.from_drawing(@drawn)
+  (stall, side_space) = try pick_spaces(edit rng, site)
+  if not stall.outline.avoids_all(@kept) or not side_space.outline.avoids_all(@kept) { return none }
+  branch = pieces([
+    side_space.outline.center(),
+    behind(side_space).center(),
+    spot_near(edit rng, 35, 35, 35).point(),
+    @way[0].to,
+  ])
+  if branch.any(piece => site.boundary.crossings(piece.from, piece.to) > 0) { return none }
+
+  @way.append(branch)
+  @stalls.push(stall.outline)
+  @kept.extend([stall.outline, side_space.outline, behind(stall), behind(side_space)])
+  if @stalls.all(each => passes(@way, each)) { self } else { none }
 }
 
 // The largest size, up to 85 ft, at which a shape leaves the stall and its way alone. It's 0 if
@@ -134,10 +155,11 @@ fn Maze.grow_island(edit self, from: Spot, first_side: Int) {
   @drawn.islands.push(island)
 }
 
-pub fn maze(seed: u16) -> Drawing {
+pub fn maze(seed: u16, has_two_stalls: Bool = false) -> Drawing {
   var rng = random.new(seed)
   loop {
     var chosen = Maze.pick(edit rng) else continue
+    if has_two_stalls { chosen = chosen.with_another_stall(edit rng) else continue }
     for _ in 0..rng.below(80) {
       at = spot_near(edit rng, 35, 35, 70)
       if chosen.drawn.obstacles().any(shape => shape.covers(at.point())) { continue }
@@ -155,6 +177,20 @@ fn is_short(drawn: Drawing) -> Bool {
 
 test "a stall that fits, and has a way to the door that's 4 ft wide, is never missing" (seed: u16) {
   expect not is_short(maze(seed))
+}
+
+fn places_two(drawn: Drawing) -> Bool {
+  site = Site.from_drawing(drawn) else panic("it's a lot")
+  parking = accessible_stalls(with_standard_stalls(Parking(site)), Traffic(drawn.aisles, site), 2)
+  parking.count(:accessible) == 2
+}
+
+test "of two stalls that fit together, one never shuts the other out" (seed: u16) {
+  expect places_two(maze(seed, has_two_stalls: true))
+}
+
+test "a stall moves aside for another's way" {
+  expect places_two(maze(14248, has_two_stalls: true))
 }
 
 test "a stall moves aside for its own way out" { expect not is_short(maze(each(56, 67))) }

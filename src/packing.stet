@@ -19,23 +19,39 @@ const shift_step = 3
 pub fn packed_stalls(standard: Parking, traffic: Traffic, wanted: Int) -> Parking {
   var parking = Parking(standard.site), chosen = List<Bay>()
   door = standard.site.door else return parking
-  stretches = stretches_with_a_way(standard.site)
-  while parking.count(:accessible) < wanted {
-    missing = wanted - parking.count(:accessible)
-    var bays = stretches.flat_map(stretch => bays_in(stretch, chosen))
-    bays.retain(bay => bay.stalls.size <= missing)
-    bays.sort_by(
-      bay => (
-        not bay.stalls.all(stall => traffic.serves(stall)),
-        bay.handicap,
-        bay.side_space.outline.center().inches_to(door),
-      )
-    )
-
-    parking = add_first_with_a_way(edit chosen, bays, standard) else break
+  room = Room { stretches: stretches_with_a_way(standard.site), traffic, door, wanted }
+  while stall_count(chosen) < wanted {
+    (chosen, parking) = first_with_paths(room.additions(chosen), standard)
+      else first_with_paths(room.exchanges(chosen), standard)
+      else break
   }
 
   parking
+}
+
+fn stall_count(bays: [Bay]) -> Int { bays.sum(bay => bay.stalls.size) }
+
+data Room { stretches: List<Stretch>, traffic: read Traffic, door: Point, wanted: Int }
+
+// The ways to add one bay, best first. The new bay comes first in each, since it's the likeliest to
+// have no path.
+fn Room.additions(self, chosen: [Bay]) -> List<List<Bay>> {
+  var bays = @stretches.flat_map(stretch => bays_in(stretch, chosen))
+  bays.retain(bay => stall_count(chosen) + bay.stalls.size <= @wanted)
+  bays.sort_by(bay => {
+    is_cut_off = not bay.stalls.all(stall => @traffic.serves(stall))
+    (is_cut_off, bay.handicap, bay.side_space.outline.center().inches_to(@door))
+  })
+
+  bays.map(bay => [bay] + copy chosen)
+}
+
+// The ways to gain stalls by giving up one bay for two others.
+fn Room.exchanges(self, chosen: [Bay]) -> List<List<Bay>> {
+  chosen
+    .flat_map(dropped => @additions(chosen.filter(bay => bay != dropped)))
+    .flat_map(bays => @additions(bays))
+    .filter(bays => stall_count(bays) > stall_count(chosen))
 }
 
 fn stretches_with_a_way(site: Site) -> List<Stretch> {
@@ -67,7 +83,7 @@ fn bays_in(stretch: Stretch, chosen: [Bay]) -> List<Bay> {
       }
     }
 
-    for start in starts {
+    for start in Set.of(starts) {
       outline = row.outline(start, start + length)
       if stretch.start <= start <= stretch.end - length
           and taken.all(space => space.outline.avoids(outline)) {
@@ -79,11 +95,9 @@ fn bays_in(stretch: Stretch, chosen: [Bay]) -> List<Bay> {
   bays
 }
 
-fn add_first_with_a_way(edit chosen: List<Bay>, bays: [Bay], standard: Parking) -> Parking? {
-  for bay in bays {
-    parking = with_paths(copy chosen + [bay], standard) else continue
-    chosen.push(bay)
-    return parking
+fn first_with_paths(choices: [List<Bay>], standard: Parking) -> (List<Bay>, Parking)? {
+  for bays in choices {
+    if with_paths(bays, standard) is some(parking) { return (bays, parking) }
   }
 
   none
