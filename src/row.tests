@@ -24,3 +24,15 @@ test "an aisle is as wide as its needier side asks" {
   lane = aisle((0, 0), (9, 0), none, none)
   expect lane.width() == 24 * 12 and Aisle { ..lane, is_always_one_way: true }.width() == 12 * 12
 }
+
+test "the ground behind a stall has all of both its stripes, carried on across the aisle" {
+  angle = each(Angle.all)
+  row = Row.beside(0, aisle((0, 0), (100, 0), angle, angle), each(Side.all))
+    else panic("it's a row")
+  station = each(300, 500)
+  (mouth, head) = (row.mouth(station), row.head(station))
+  expect row.backing(300, 500).covers(Point {
+    x: mouth.x - (head.x - mouth.x) * angle.backing / angle.depth,
+    y: mouth.y - (head.y - mouth.y) * angle.backing / angle.depth,
+  })
+}
