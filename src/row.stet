@@ -56,10 +56,12 @@ pub fn Row.outline(self, start: Int, end: Int) -> Shape {
   @shape([@mouth(start), @mouth(end), @head(end), @head(start)])
 }
 
-// The ground that a car backs over: the same stripes, carried on into the aisle.
+// The ground that a car backs over: the same stripes, carried on into the aisle. Both far
+// corners are rounded outward.
 pub fn Row.backing(self, start: Int, end: Int) -> Shape {
   (back, inward) = (@first_station(), -@angle.backing)
-  @shape([@at(start - back, inward), @at(end - back, inward), @mouth(end), @mouth(start)])
+  far_end = end - @angle.lean * @angle.backing / @angle.depth
+  @shape([@at(start - back, inward), @at(far_end, inward), @mouth(end), @mouth(start)])
 }
 
 // A car backs out of a slanted stall toward the aisle's start, so it needs this much aisle before
