@@ -1,20 +1,21 @@
 # Notes
 
 ## Open questions
-- **Which local code applies?** SPEC.md gives no dimensions. These are common US ones, with the number of accessible stalls from the 2010 ADA Standards, table 208.2. They're in src/standards.stet.
-- **Should a stall that no car can reach be counted?** SPEC.md says that stalls appear wherever they fit, so it is counted, and flagged wherever the count is shown.
-- **May the path to the door use an aisle?** Here it may cross one or follow one, even behind parked cars, which some states forbid.
+- **May a path come back into the lot?** The rule is that it leaves once at most. So if the door is in the lot, and islands cut it off from the stalls, the path goes out and back in, where the lot would otherwise be short.
 
 ## Rules that must always hold
 1. Every counted stall lies wholly inside the lot.
 2. No stall overlaps another stall, an aisle, a tree, an island or an entrance.
 3. Every stall holds a car, and has enough clear aisle behind it to back out.
 4. Angled stalls face the way that the aisle's traffic goes.
-5. Every accessible stall has its striped side space, and a path from there to the door that nobody parks on.
+5. Every accessible stall has its striped side space, and a path from there to the door that overlaps no stall, tree or island, inside the lot or outside it.
 6. A crew that follows the tape measurements paints the stalls that were counted.
 7. A saved layout comes back as it was saved, and no work is lost without a word.
+8. The program never says that there's no room with a path to the door while the missing accessible stalls would fit, and have a way to it that's 4 ft wide.
 
 ## Other rules
+The dimensions are common US ones, and the number of accessible stalls is from the 2010 ADA Standards, table 208.2. They're in src/standards.stet.
+
 | Angle | Depth of the row | Aisle behind it |
 |-|-|-|
 | 90° | 18'0" | 24 ft |
@@ -28,12 +29,14 @@
 - A car backs out along its stripes, so an angled row starts a little way down its aisle.
 - Rows fill from the start of their aisle. Where two want the same ground, the aisle that was drawn first has it.
 - An entrance is two-way, and keeps clear 24 ft along the boundary by 21 ft into the lot. If it or the boundary is moved, it opens the nearest point of the boundary.
-- A stall is cut off unless an 8 ft lane down the middle of the aisles leads to it from an entrance, and back to one.
+- A stall is cut off unless an 8 ft lane down the middle of the aisles leads to it from an entrance, and back to one. It's still counted, and flagged wherever the count is shown.
 - A tree keeps an octagon clear, 4 ft from its trunk at first. An island is a rectangle that's square to the compass.
 - A new boundary replaces the old one. While a boundary runs into itself, the lot has no stalls.
 - Accessible stalls go where the walk to the door is shortest, after allowing for the stalls that they and their paths displace. They go where cars can't reach only as a last resort.
 - Two square accessible stalls may share a side space. An angled one has its own, on the passenger's side.
-- A path is 3 ft wide. It stays in the lot until the open point that's nearest to the door, and goes straight from there, over ground that the program knows nothing about. If that point is walled in, there's no path.
+- A path may cross or follow an aisle, even behind parked cars.
+- The nearest way out is the one with the shortest walk to the door. A path has left the lot when its middle has. Outside, all ground is open but for the trees and islands that are drawn.
+- A path ends within 2 ft of the door, on clear ground that's 3'6" across. So a door has none if it's inside an island, or in the very corner where two meet.
 - A lot with too few accessible stalls is still counted, and the map, the comparison and the sheet show the shortage.
 - The drawing area reaches 1,000 ft each way from where the cursor starts in a new file, in whole inches.
 - A saved layout is a snapshot. Undo covers saving, opening and deleting one, until the program ends.

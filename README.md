@@ -30,7 +30,17 @@ Then press `J` to get back on the aisle, and try `]` for another angle on its ri
 [NOTES.md](NOTES.md) has the dimensions that it uses. Check them against your local code.
 
 A lot of 1,000 stalls is laid out again in about 50 ms. One that fills the whole drawing area, with
-13,000, takes up to half a minute for each change.
+13,000, takes up to half a minute for each change. If islands wall in the nearest way to the door, those
+can grow to a few seconds and a few minutes.
+
+## The path to the door
+A path is 3 ft wide, and leaves the lot once at most, as near the door as it can. It bends around trees
+and islands, inside the lot and outside it, so draw the building as an island. If the nearest way out is
+walled in, it takes another. The map shows all of it, and the sheet has a pin for every bend.
+
+An opening of 4 ft or more is always found, and one under 3 ft is never used. Between those, the limit
+is 3'6" for a path that has to turn into or out of the opening, and up to 4 ft if the opening is at the
+edge of the lot or between two corners. A path that's already lined up with it needs only 3 ft.
 
 ## What's proved
 Every stall is checked as it's added, and it's proved that none gets into a lot without these:
@@ -39,7 +49,7 @@ Every stall is checked as it's added, and it's proved that none gets into a lot 
   does either. Its aisle is as wide as its angle needs.
 - If it's angled, its aisle is one-way, and it leans the way that the traffic goes.
 - If it's accessible, it shares a stripe with a side space. An unbroken path runs from there to within
-  2 ft of the door, and overlaps no stall, tree or island.
+  2 ft of the door, and overlaps no stall, tree or island, inside the lot or outside it.
 
 It's also proved that the table of dimensions leaves room for a 9 by 18 ft rectangle at every angle,
 and makes accessible stalls 11 ft wide and side spaces 5 ft; that the editor's plan always matches its
@@ -50,5 +60,9 @@ drawing; and that saving a layout changes no layout with another name.
   boundary. Random crooked lots are inspected with separate geometry.
 - That stalls appear wherever they fit, that there are enough accessible ones near the door, and which
   stalls cars can reach. The count isn't promised to be the highest possible.
+- That a path is found whenever there's a way 4 ft wide. Random mazes are built around one or two stalls
+  that have such a way.
+- That a path leaves the lot as near the door as it can, and once at most. Its crossings of the boundary
+  are checked as it's added, but counting them is only tested.
 - That following the sheet puts every stripe within an inch of the plan.
 - The keys, the screen and the file, including a failing disk and two people changing one file.
