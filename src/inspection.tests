@@ -1,18 +1,41 @@
 // Inspects whole plans against SPEC.md. It takes only the corners of what's painted, and measures
 // them with survey.tests. Lengths are in feet.
-import ./drawing { Aisle, Drawing }
+import ./drawing { Aisle, Drawing, Spot }
 import ./mazes { maze }
 import ./parking { Parking }
 import ./plan { Plan }
 import ./samples { jumble }
+import ./standards { Angle }
 import ./survey {
   Line, Patch, Vector, cross, curb_of, depth_in, dot, encloses, feet, length, lot_of, overlap,
   paint, place, sides, slack, to_left, unit,
 }
+import ./walkway { Walkway }
+
+// The degrees, and the feet of aisle behind, from the table in NOTES.md.
+table rule_for(angle: Angle) -> (F64, F64) {
+  :deg30 => (30.0, 12.0)
+  :deg45 => (45.0, 14.0)
+  :deg60 => (60.0, 18.0)
+  :deg75 => (75.0, 22.0)
+  :deg90 => (90.0, 24.0)
+}
+
+fn angles_of(aisle: Aisle) -> List<Angle> { [aisle.left, aisle.right].filter_map(angle => angle) }
+
+fn is_one_way(aisle: Aisle) -> Bool {
+  aisle.is_always_one_way or angles_of(aisle).any(angle => angle != :deg90)
+}
+
+fn width_of(aisle: Aisle) -> F64 {
+  var width = if is_one_way(aisle) { 12.0 } else { 24.0 }
+  for angle in angles_of(aisle) { width = max(width, rule_for(angle).1) }
+  width
+}
 
 fn pavement(aisle: Aisle) -> List<Vector> {
   (from, to) = (place(aisle.from), place(aisle.to))
-  left = to_left(to - from) * F64(aisle.width()) / 24
+  left = to_left(to - from) * width_of(aisle) / 2
   [from - left, to - left, to + left, from + left]
 }
 
@@ -30,20 +53,27 @@ fn inspect_ground(drawn: Drawing, painted: [Patch]) {
   }
 }
 
+// An entrance is at a whole inch of its edge, so the last half inch on each side isn't certain. Nor
+// is the edge, where two are as near.
+fn inspect_entrance(lot: [Vector], entrance: Spot, painted: [Patch]) {
+  at = place(entrance)
+  nearest = sides(lot).filter(edge => edge.feet_to(at) < depth_in(lot, at).abs() + 1.0 / 24)
+  expect nearest.any(edge => {
+    left = to_left(edge.span())
+    inward = if depth_in(lot, edge.at(0.5) + left * slack) > 0.0 { left } else { -left }
+    opening = unit(edge.span()) * (24.0 - 1.0 / 12)
+    clear = Patch { corner: edge.nearest(at) - opening / 2, opening, stripe: inward * 21.0 }
+    painted.all(space => not overlap(space.inner(), clear.outline()))
+  })
+}
+
 fn inspect_backing(drawn: Drawing, aisle: Aisle, stall: Patch) {
   expect stall.width() > 9.0 - slack and length(stall.stripe) > 18.0 - slack
 
   (travel, heading) = (unit(place(aisle.to) - place(aisle.from)), unit(stall.stripe))
-  degrees = dot(travel, heading).acos().to_degrees().round().to_int()
-  expect degrees == 90 or aisle.is_one_way()
-  needed = match degrees {
-    some(30) => 12.0
-    some(45) => 14.0
-    some(60) => 18.0
-    some(75) => 22.0
-    some(90) => 24.0
-    else => panic("it doesn't face the traffic")
-  }
+  angle = if cross(travel, heading) > 0.0 { aisle.left } else { aisle.right }
+  (degrees, needed) = rule_for(angle else panic("that side has no stalls"))
+  expect (dot(travel, heading).acos().to_degrees() - degrees).abs() < 0.5
 
   behind = Patch { ..stall, stripe: -heading * needed / cross(travel, heading).abs() }
   expect is_paved(drawn, behind) and encloses(pavement(aisle), behind.inner())
@@ -72,13 +102,19 @@ fn departures(lot: [Vector], pieces: [Line]) -> Int {
   count
 }
 
-fn inspect_access(drawn: Drawing, parking: Parking, stall: Patch) {
+fn inspect_access(parking: Parking, stall: Patch) {
   expect stall.width() > 11.0 - slack
-  path = parking.walkways.first_where(candidate => {
-    corners = paint(candidate.side_space).outline()
-    stall.outline().count(own => corners.any(corner => length(corner - own) < slack)) == 2
-  }) else panic("it has no side space")
+  is_square = dot(unit(stall.opening), unit(stall.stripe)).abs() < 0.01
+  expect parking.walkways.any(path => {
+    side = paint(path.side_space)
+    shared =
+      stall.outline().count(own => side.outline().any(corner => length(corner - own) < slack))
+    is_on_passengers_side = cross(stall.stripe, side.middle() - stall.middle()) < 0.0
+    shared == 2 and (is_square or is_on_passengers_side)
+  })
+}
 
+fn inspect_path(drawn: Drawing, parking: Parking, path: Walkway) {
   (side, points) = (paint(path.side_space), path.points.map(point => feet(point)))
   expect parking.spaces.has(path.side_space) and side.width() > 5.0 - slack
   expect depth_in(side.outline(), points[0]) > 1.5
@@ -95,17 +131,43 @@ fn inspect_access(drawn: Drawing, parking: Parking, stall: Patch) {
 
 fn inspect(drawn: Drawing) {
   parking = Plan(drawn).parking else panic("it's a lot")
-  inspect_ground(drawn, parking.spaces.map(space => paint(space)))
+  painted = parking.spaces.map(space => paint(space))
+  inspect_ground(drawn, painted)
+  for entrance in drawn.entrances { inspect_entrance(lot_of(drawn), entrance, painted) }
+
+  // These two are what the map and the sheet show.
+  for aisle in drawn.aisles {
+    expect aisle.is_one_way() == is_one_way(aisle) and F64(aisle.width()) == width_of(aisle) * 12
+  }
+
   for space in parking.spaces {
     if space.kind != :side_space {
       inspect_backing(drawn, drawn.aisles[space.row.aisle_index], paint(space))
     }
 
-    if space.kind == :accessible { inspect_access(drawn, parking, paint(space)) }
+    if space.kind == :accessible { inspect_access(parking, paint(space)) }
   }
+
+  for path in parking.walkways { inspect_path(drawn, parking, path) }
 }
 
 test "any lot passes inspection" (seed: u16) { inspect(jumble(seed)) }
+
+test "any lot passes inspection with its aisles marked one-way" (seed: u16) {
+  var drawn = jumble(seed)
+  for edit aisle in drawn.aisles { aisle.is_always_one_way = true }
+  inspect(drawn)
+}
+
+test "any lot passes inspection with an entrance across from the middle of each aisle" (seed: u16) {
+  drawn = jumble(seed)
+  entrances = drawn.aisles.map(aisle => Spot {
+    x: (aisle.from.x + aisle.to.x) / 2,
+    y: (aisle.from.y + aisle.to.y) / 2,
+  })
+
+  inspect(Drawing { ..drawn, entrances })
+}
 
 test "any maze passes inspection" (seed: u16) { inspect(maze(seed)) }
 
