@@ -7,8 +7,8 @@ import ./plan { Plan }
 import ./samples { jumble }
 import ./standards { Angle }
 import ./survey {
-  Line, Patch, Vector, cross, curb_of, depth_in, dot, encloses, feet, length, lot_of, overlap,
-  paint, place, sides, slack, to_left, unit,
+  Line, Patch, Vector, cross, curb_of, departures, depth_in, dot, encloses, feet, length, lot_of,
+  overlap, paint, pieces_of, place, sides, slack, to_left, unit,
 }
 import ./walkway { Walkway }
 
@@ -87,21 +87,6 @@ fn is_clear(drawn: Drawing, parked: [List<Vector>], piece: Line) -> Bool {
   ) and drawn.trees.all(tree => piece.feet_to(place(tree.at)) > F64(tree.radius) / 12 + 1.5 - slack)
 }
 
-// How often a walk goes out of the lot. It's in or out all the way from one crossing to the next.
-fn departures(lot: [Vector], pieces: [Line]) -> Int {
-  var was_inside = true, count = 0
-  for piece in pieces {
-    shares = (sides(lot).filter_map(side => piece.crossing(side)) + [0.0, 1.0]).sorted_by(it => it)
-    for at in 1..shares.size {
-      depth = depth_in(lot, piece.at((shares[at - 1] + shares[at]) / 2))
-      if was_inside and depth < -slack { count += 1 }
-      if depth.abs() > slack { was_inside = depth > 0.0 }
-    }
-  }
-
-  count
-}
-
 fn inspect_access(parking: Parking, stall: Patch) {
   expect stall.width() > 11.0 - slack
   is_square = dot(unit(stall.opening), unit(stall.stripe)).abs() < 0.01
@@ -122,7 +107,7 @@ fn inspect_path(drawn: Drawing, parking: Parking, path: Walkway) {
 
   parked =
     parking.spaces.filter(space => space.kind != :side_space).map(space => paint(space).outline())
-  pieces = sides(points).first_items(points.size - 1)
+  pieces = pieces_of(path)
   expect pieces.all(piece => is_clear(drawn, parked, piece))
   expect pieces.first_items(path.legs_in_lot)
     .all(piece => piece.feet_from(lot_of(drawn)) > 1.5 - slack)

@@ -4,6 +4,7 @@
 import ./drawing { Drawing, Island, Spot }
 import ./geometry { Point }
 import ./row { Space }
+import ./walkway { Walkway }
 
 // A fortieth of an inch, for the rounding of a long aisle's direction.
 pub const slack = 0.002
@@ -109,6 +110,28 @@ pub fn lot_of(drawn: Drawing) -> List<Vector> { drawn.corners.map(spot => place(
 pub fn curb_of(island: Island) -> List<Vector> {
   (a, b) = (place(island.from), place(island.to))
   [a, Vector { x: a.x, y: b.y }, b, Vector { x: b.x, y: a.y }]
+}
+
+pub fn pieces_of(path: Walkway) -> List<Line> {
+  List.filled_by(path.points.size - 1, at => Line {
+    from: feet(path.points[at]),
+    to: feet(path.points[at + 1]),
+  })
+}
+
+// How often a walk goes out of the lot. It's in or out all the way from one crossing to the next.
+pub fn departures(lot: [Vector], pieces: [Line]) -> Int {
+  var was_inside = true, count = 0
+  for piece in pieces {
+    shares = (sides(lot).filter_map(side => piece.crossing(side)) + [0.0, 1.0]).sorted_by(it => it)
+    for at in 1..shares.size {
+      depth = depth_in(lot, piece.at((shares[at - 1] + shares[at]) / 2))
+      if was_inside and depth < -slack { count += 1 }
+      if depth.abs() > slack { was_inside = depth > 0.0 }
+    }
+  }
+
+  count
 }
 
 test "polygons overlap if their sides cross, however slightly, or one is inside the other" {
