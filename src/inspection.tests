@@ -4,7 +4,7 @@ import ./drawing { Aisle, Drawing, Spot }
 import ./mazes { maze }
 import ./parking { Parking }
 import ./plan { Plan }
-import ./samples { jumble }
+import ./samples { jumble, thicket }
 import ./standards { Angle }
 import ./survey {
   Line, Patch, Vector, cross, curb_of, departures, depth_in, dot, encloses, feet, length, lot_of,
@@ -153,6 +153,8 @@ test "any lot passes inspection with an entrance across from the middle of each 
 
   inspect(Drawing { ..drawn, entrances })
 }
+
+test "any lot with things around its door passes inspection" (seed: u16) { inspect(thicket(seed)) }
 
 test "any maze passes inspection" (seed: u16) { inspect(maze(seed)) }
 

@@ -79,3 +79,21 @@ pub fn jumble(seed: u16) -> Drawing {
 
   drawn
 }
+
+// The same, with the door near the boundary, and more trees and islands around it.
+pub fn thicket(seed: u16) -> Drawing {
+  var rng = random.new(u64(seed) + 65536), drawn = jumble(seed)
+  at = rng.below(drawn.corners.size)
+  (from, to) = (drawn.corners[at], drawn.corners[(at + 1) % drawn.corners.size])
+  (x, y) = ((from.x + to.x) / 24, (from.y + to.y) / 24)
+  drawn.door = spot_near(edit rng, x, y, 40)
+  for _ in 0..=rng.below(5) {
+    drawn.trees.push(Tree { at: spot_near(edit rng, x, y, 30), radius: 12 + rng.below(60) })
+    start = spot_near(edit rng, x, y, 30)
+    (long, short) = (120 + rng.below(480), 1 + rng.below(48))
+    (east, north) = if rng.below(2) == 0 { (long, short) } else { (-short, -long) }
+    drawn.islands.push(Island { from: start, to: Spot { x: start.x + east, y: start.y + north } })
+  }
+
+  drawn
+}

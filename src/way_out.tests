@@ -3,7 +3,7 @@
 import ./drawing { Drawing }
 import ./mazes { maze }
 import ./plan { Plan }
-import ./samples { jumble }
+import ./samples { jumble, thicket }
 import ./survey { Line, Vector, departures, length, lot_of, paint, pieces_of, place, slack }
 import ./walks { Ground, Walk }
 
@@ -44,7 +44,7 @@ fn feet_from_best_way_out(drawn: Drawing, parked: [List<Vector>], start: Vector)
 }
 
 // For each path that has a way 4 ft wide to compare with, how much sooner it leaves than it need.
-pub fn early_feet(drawn: Drawing) -> List<F64> {
+fn early_feet(drawn: Drawing) -> List<F64> {
   parking = Plan(drawn).parking else panic("it's a lot")
   parked =
     parking.spaces.filter(space => space.kind == :accessible).map(space => paint(space).outline())
@@ -55,13 +55,13 @@ pub fn early_feet(drawn: Drawing) -> List<F64> {
 }
 
 test "a path leaves the lot as near the door as it can" (seed: u16) {
-  expect early_feet(if each(false, true) { maze(seed) } else { jumble(seed) })
-    .all(feet => feet < 1.0)
+  expect [jumble(seed), thicket(seed), maze(seed)].all(
+    drawn => early_feet(drawn).all(feet => feet < 1.0)
+  )
 }
 
 test "most paths of the random lots have a way to be compared with" {
-  expect List
-      .filled_by(20, seed => early_feet(jumble(u16(seed))))
-      .count(found => not found.is_empty())
-    >= 15
+  lots =
+    List.filled_by(20, seed => jumble(u16(seed))) + List.filled_by(20, seed => thicket(u16(seed)))
+  expect lots.count(drawn => not early_feet(drawn).is_empty()) >= 30
 }
