@@ -163,5 +163,5 @@ test "no stall takes the last fraction of an inch of a skewed aisle" { inspect(j
 test "the lots that are inspected have plenty to inspect" {
   counts = List.filled_by(50, seed => Plan(jumble(u16(seed))).counts)
   expect counts.sum(each => each.standard) > 500
-  expect counts.count(each => each.accessible >= each.accessible_needed()) >= 45
+  expect counts.all(each => each.accessible >= each.accessible_needed())
 }

@@ -1,6 +1,6 @@
 import ./drawing
 import ./standards
-import ./samples { aisle, empty_lot, island, single_aisle, spot }
+import ./samples { aisle, empty_lot, island, jumble, single_aisle, spot }
 
 // One letter for each space of the first aisle's side, in order.
 fn pattern(drawn: Drawing, side: drawing.Side) -> Text {
@@ -87,6 +87,12 @@ test "a lot that its accessible stalls take below a threshold needs fewer" {
   // Without them it would hold 102, and need five.
   drawn = Drawing { ..empty_lot(459, 65), aisles: single_aisle(459).aisles, door: spot(90, 70) }
   expect Plan(drawn).counts.standard == 96 and Plan(drawn).counts.accessible == 4
+}
+
+test "a lot that its accessible stalls take above a threshold gets one more" {
+  drawn = jumble(43194)
+  (plain, counts) = (Plan(Drawing { ..drawn, door: none }).counts, Plan(drawn).counts)
+  expect counts.accessible == counts.accessible_needed() == plain.accessible_needed() + 1
 }
 
 test "an unfinished drawing says what it lacks" {
