@@ -35,7 +35,13 @@ fn passes(way: [Edge], shape: Shape) -> Bool {
 }
 
 // `kept` has the stalls, their side spaces and the ground behind them.
-data Maze { drawn: Drawing, stalls: List<Shape>, kept: List<Shape>, way: List<Edge> }
+data Maze {
+  drawn: Drawing,
+  stalls: List<Shape>,
+  side_spaces: List<Space>,
+  kept: List<Shape>,
+  way: List<Edge>,
+}
 
 // A lot that's small enough to need just one accessible stall, with one row of any length.
 fn small_lot(edit rng: Rng) -> Drawing {
@@ -57,9 +63,9 @@ fn small_lot(edit rng: Rng) -> Drawing {
   Drawing { corners, entrances: [from], aisles: [Aisle { from, to, left, right }] }
 }
 
-// A stall and its side space, anywhere in the row that they fit.
+// A stall and its side space, anywhere in a row that they fit.
 fn pick_spaces(edit rng: Rng, site: Site) -> (Space, Space)? {
-  row = site.rows[0]
+  row = site.rows[if site.rows.size > 1 { rng.below(site.rows.size) } else { 0 }]
   start = rng.below(row.aisle.length())
   first = Space(row, if row.side is :left { :accessible } else { :side_space }, start)
   second = Space(row, if row.side is :left { :side_space } else { :accessible }, first.end)
@@ -70,8 +76,7 @@ fn pick_spaces(edit rng: Rng, site: Site) -> (Space, Space)? {
 fn behind(space: Space) -> Shape { space.row.backing(space.start, space.end) }
 
 // Returns none if the stall or the way that it picks would break a rule.
-fn Maze.pick(edit rng: Rng) -> Maze? {
-  drawn = small_lot(edit rng)
+fn Maze.pick(edit rng: Rng, drawn: Drawing) -> Maze? {
   site = try Site.from_drawing(drawn)
   (stall, side_space) = try pick_spaces(edit rng, site)
   head = side_space.row.head((side_space.start + side_space.end) / 2)
@@ -92,6 +97,7 @@ fn Maze.pick(edit rng: Rng) -> Maze? {
   Maze {
     drawn: Drawing { ..drawn, door: Spot.nearest_to(end.at(rng.below(24), 0)) },
     stalls: [stall.outline],
+    side_spaces: [side_space],
     kept: [stall.outline, side_space.outline, behind(stall), behind(side_space)],
     way,
   }
@@ -112,8 +118,26 @@ fn Maze.with_another_stall(take self, edit rng: Rng) -> Maze? {
 
   @way.append(branch)
   @stalls.push(stall.outline)
+  @side_spaces.push(side_space)
   @kept.extend([stall.outline, side_space.outline, behind(stall), behind(side_space)])
   if @stalls.all(each => passes(@way, each)) { self } else { none }
+}
+
+// Adds a square stall on the free side of a side space.
+fn Maze.with_sharing_stall(take self, edit rng: Rng) -> Maze? {
+  site = try Site.from_drawing(@drawn)
+  shared = @side_spaces[rng.below(@side_spaces.size)]
+  start = if shared.row.side is :left { shared.end } else { shared.start - 11 * 12 }
+  stall = Space(shared.row, :accessible, start)
+  if shared.row.angle != :deg90 or not site.allows(stall.row, stall.start, stall.end) {
+    return none
+  }
+
+  if not stall.outline.avoids_all(@kept) or not passes(@way, stall.outline) { return none }
+
+  @stalls.push(stall.outline)
+  @kept.extend([stall.outline, behind(stall)])
+  self
 }
 
 // The largest size, up to 85 ft, at which a shape leaves the stall and its way alone. It's 0 if
@@ -155,18 +179,46 @@ fn Maze.grow_island(edit self, from: Spot, first_side: Int) {
   @drawn.islands.push(island)
 }
 
+fn Maze.overgrown(take self, edit rng: Rng) -> Drawing {
+  for _ in 0..rng.below(80) {
+    at = spot_near(edit rng, 35, 35, 70)
+    if @drawn.obstacles().any(shape => shape.covers(at.point())) { continue }
+    if rng.below(3) == 0 { @grow_tree(at) } else { @grow_island(at, rng.below(4)) }
+  }
+
+  @drawn
+}
+
 pub fn maze(seed: u16, has_two_stalls: Bool = false) -> Drawing {
   var rng = random.new(seed)
   loop {
-    var chosen = Maze.pick(edit rng) else continue
+    drawn = small_lot(edit rng)
+    var chosen = Maze.pick(edit rng, drawn) else continue
     if has_two_stalls { chosen = chosen.with_another_stall(edit rng) else continue }
-    for _ in 0..rng.below(80) {
-      at = spot_near(edit rng, 35, 35, 70)
-      if chosen.drawn.obstacles().any(shape => shape.covers(at.point())) { continue }
-      if rng.below(3) == 0 { chosen.grow_tree(at) } else { chosen.grow_island(at, rng.below(4)) }
+    return chosen.overgrown(edit rng)
+  }
+}
+
+// A maze with a row on each side of its aisle, built around as many stalls as could be got into
+// them. Returns that number too, which is three or more.
+fn crowded_maze(seed: u16) -> (Drawing, Int) {
+  var rng = random.new(seed)
+  loop {
+    var drawn = small_lot(edit rng)
+    edit aisle = drawn.aisles[0]
+    other = if rng.below(2) == 0 { Angle.deg90 } else { Angle.all[rng.below(5)] }
+    (aisle.left, aisle.right) = (aisle.left else other, aisle.right else other)
+    var chosen = Maze.pick(edit rng, drawn) else continue
+    for _ in 0..100 {
+      chosen = (if rng.below(20) == 0 {
+        chosen.with_sharing_stall(edit rng)
+      } else {
+        chosen.with_another_stall(edit rng)
+      }) else continue
     }
 
-    return chosen.drawn
+    count = chosen.stalls.size
+    if count >= 3 { return (chosen.overgrown(edit rng), count) }
   }
 }
 
@@ -179,19 +231,25 @@ test "a stall that fits, and has a way to the door that's 4 ft wide, is never mi
   expect not is_short(maze(seed))
 }
 
-fn places_two(drawn: Drawing) -> Bool {
+fn places(drawn: Drawing, count: Int) -> Bool {
   site = Site.from_drawing(drawn) else panic("it's a lot")
-  parking = accessible_stalls(with_standard_stalls(Parking(site)), Traffic(drawn.aisles, site), 2)
-  parking.count(:accessible) == 2
+  parking =
+    accessible_stalls(with_standard_stalls(Parking(site)), Traffic(drawn.aisles, site), count)
+  parking.count(:accessible) == count
 }
 
 test "of two stalls that fit together, one never shuts the other out" (seed: u16) {
-  expect places_two(maze(seed, has_two_stalls: true))
+  expect places(maze(seed, has_two_stalls: true), 2)
 }
 
-test "a stall moves aside for another's way" {
-  expect places_two(maze(14248, has_two_stalls: true))
+fn places_all(seed: u16) -> Bool {
+  (drawn, count) = crowded_maze(seed)
+  places(drawn, count)
 }
+
+test "a stall gives way to two that share a side space" { expect places_all(each(6, 605, 1512)) }
+
+test "a stall moves aside for another's way" { expect places(maze(14248, has_two_stalls: true), 2) }
 
 test "a stall moves aside for its own way out" { expect not is_short(maze(each(56, 67))) }
 test "a way out has room to turn in" { expect not is_short(maze(637)) }

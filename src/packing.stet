@@ -46,12 +46,12 @@ fn Room.additions(self, chosen: [Bay]) -> List<List<Bay>> {
   bays.map(bay => [bay] + copy chosen)
 }
 
-// The ways to gain stalls by giving up one bay for two others.
+// The ways to gain stalls by giving up one bay for two others, or for one with a shared side space.
 fn Room.exchanges(self, chosen: [Bay]) -> List<List<Bay>> {
-  chosen
-    .flat_map(dropped => @additions(chosen.filter(bay => bay != dropped)))
-    .flat_map(bays => @additions(bays))
-    .filter(bays => stall_count(bays) > stall_count(chosen))
+  swaps = chosen.flat_map(dropped => @additions(chosen.filter(bay => bay != dropped)))
+  (swaps.flat_map(bays => @additions(bays)) + swaps).filter(
+    bays => stall_count(bays) > stall_count(chosen)
+  )
 }
 
 fn stretches_with_a_way(site: Site) -> List<Stretch> {
