@@ -1,6 +1,6 @@
 import ./drawing { Drawing, Spot, Tree }
 import ./plan { Plan }
-import ./samples { aisle, behind_strip, island, long_lot, spot }
+import ./samples { aisle, behind_strip, empty_lot, island, long_lot, spot }
 
 // The points of each path, in feet, for a lot that has to get its two accessible stalls.
 fn paths(drawn: Drawing) -> List<List<(F64, F64)>> {
@@ -116,6 +116,43 @@ test "two stalls that only just fit are both placed, wherever the door is" {
 test "stalls are placed on either side of the only opening" {
   (east, opening) = each((131, 113), (133, 111), (140, 120))
   expect not paths(with_one_opening(cramped(100, east, spot(20, 85)), opening)).is_empty()
+}
+
+// A longer lot of that kind, whose north row has gaps of these widths, 100 ft apart.
+fn planted(length: Int, gaps: [Int], door: Spot) -> Drawing {
+  var drawn = Drawing {
+    ..empty_lot(length, 70),
+    entrances: [spot(0, 30)],
+    aisles: [aisle((0, 30), (length, 30))],
+    door,
+  }
+
+  for x in 9..length by 10 {
+    drawn.islands.push(island((x, 0), (x + 1, 18)))
+    gap = gaps.get(x / 100) else 0
+    if x % 100 >= gap { drawn.islands.push(island((x, 42), (x + 1, 60))) }
+  }
+
+  for at, gap in gaps {
+    drawn.islands.push(island((at * 100 + gap, 42), (at * 100 + gap + 1, 60)))
+  }
+
+  drawn
+}
+
+test "a lot that needs up to five stalls gets them all, where they only just fit" {
+  // A stall with its side space takes 16 ft, and two that share one take 27.
+  (length, gaps, needed): (Int, List<Int>, Int) = each(
+    (300, [43], 3),
+    (300, [16, 27], 3),
+    (300, [16, 16, 16], 3),
+    (450, [54], 4),
+    (450, [16, 27, 16], 4),
+    (550, [16, 54], 5),
+  )
+
+  counts = Plan(planted(length, gaps, spot(each(5, 30, 250), 85))).counts
+  expect counts.accessible == counts.accessible_needed() == needed
 }
 
 test "outside the lot, a path keeps off its corners if there's room" {

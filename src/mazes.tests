@@ -247,6 +247,14 @@ fn places_all(seed: u16) -> Bool {
   places(drawn, count)
 }
 
+test "of three or more stalls that fit together, none is shut out" (seed: u16) {
+  expect places_all(seed)
+}
+
+test "a row is packed again if its first stall wasted the room" {
+  expect places_all(each(15952, 17085, 32576))
+}
+
 test "a stall gives way to two that share a side space" { expect places_all(each(6, 605, 1512)) }
 
 test "a stall moves aside for another's way" { expect places(maze(14248, has_two_stalls: true), 2) }

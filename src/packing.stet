@@ -23,6 +23,7 @@ pub fn packed_stalls(standard: Parking, traffic: Traffic, wanted: Int) -> Parkin
   while stall_count(chosen) < wanted {
     (chosen, parking) = first_with_paths(room.additions(chosen), standard)
       else first_with_paths(room.exchanges(chosen), standard)
+      else first_with_paths(room.repackings(chosen), standard)
       else break
   }
 
@@ -52,6 +53,26 @@ fn Room.exchanges(self, chosen: [Bay]) -> List<List<Bay>> {
   (swaps.flat_map(bays => @additions(bays)) + swaps).filter(
     bays => stall_count(bays) > stall_count(chosen)
   )
+}
+
+// The ways to gain stalls by clearing one stretch, and filling it tightly from its start. The last
+// bay may go anywhere, in case that leaves it no path.
+fn Room.repackings(self, chosen: [Bay]) -> List<List<Bay>> {
+  var choices = List<List<Bay>>()
+  for stretch in @stretches {
+    var bays = chosen.filter(bay => not is_in(bay, stretch))
+    if bays.size == chosen.size { continue }
+    while bays_in(stretch, bays).min_by(bay => (bay.handicap, bay.side_space.start)) is some(next) {
+      bays.push(next)
+      choices.append(@additions(bays).filter(more => stall_count(more) > stall_count(chosen)))
+    }
+  }
+
+  choices
+}
+
+fn is_in(bay: Bay, stretch: Stretch) -> Bool {
+  bay.side_space.row == stretch.row and stretch.start <= bay.side_space.start < stretch.end
 }
 
 fn stretches_with_a_way(site: Site) -> List<Stretch> {
