@@ -1,5 +1,5 @@
 // The edge of the lot.
-import ./geometry { Axis, Point, is_left, is_right }
+import ./geometry { Axis, Point, is_left, is_near, is_right, is_within, leftness }
 import ./shape { Shape, are_apart }
 
 pub data Edge { from: Point, to: Point }
@@ -14,6 +14,29 @@ pub fn Edge.station_nearest(self, point: Point) -> Int {
 
 pub fn Edge.point_nearest(self, point: Point) -> Point { @axis().at(@station_nearest(point), 0) }
 pub fn Edge.inches_to(self, point: Point) -> F64 { @point_nearest(point).inches_to(point) }
+
+// The point is less than `units` from the edge's start, or from where it's square to the edge.
+pub spec fn is_beside(point: Point, edge: Edge, units: Int) -> Bool {
+  (east, north) = (edge.to.x - edge.from.x, edge.to.y - edge.from.y)
+  along = east * (point.x - edge.from.x) + north * (point.y - edge.from.y)
+  (left, squared) = (leftness(edge.from, edge.to, point), east * east + north * north)
+  is_within(point, edge.from, units)
+    or (0 <= along <= squared and left * left < units * units * squared)
+}
+
+pub fn Edge.passes_near(self, point: Point, units: Int) -> Bool {
+  claim if result { is_beside(point, self, units) }
+
+  if is_near(point, @from, units) { return true }
+  (east, north) = (i128(@to.x - @from.x), i128(@to.y - @from.y))
+  (x, y, reach) = (i128(point.x - @from.x), i128(point.y - @from.y), i128(units))
+  (left, squared) = (east * y - north * x, east * east + north * north)
+
+  // A point that's far off is ruled out first, since the square wouldn't fit.
+  0 <= east * x + north * y <= squared
+    and left.abs() < reach * (east.abs() + north.abs())
+    and left * left < reach * reach * squared
+}
 
 fn Edge.has(self, point: Point) -> Bool {
   not is_left(@from, @to, point)

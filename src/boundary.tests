@@ -47,3 +47,11 @@ test "inward is into the lot, whichever way it was drawn" {
   inward = notched(each(false, true)).inward_near(Point.from_inches(45, 35))
   expect inward.at(5, 0) == Point.from_inches(45, 25)
 }
+
+test "an edge passes near the points beside it and around its start, however long it is" {
+  edge = Edge { from: Point.from_inches(-12000, -9000), to: Point.from_inches(12000, 9000) }
+  near = points([(0, 0), (-12, 16), (12, -16), (-12020, -9000)])
+  far = points([(-15, 20), (15, -20), (-12025, -9000), (12040, 9030), (-12000, 12000)])
+  expect near.all(point => edge.passes_near(point, 25_000_000))
+  expect not far.any(point => edge.passes_near(point, 25_000_000))
+}

@@ -18,6 +18,17 @@ pub fn Point.inches_to(self, other: Point) -> F64 {
 
 pub fn nearest_int(value: F64) -> Int { value.round().to_int() else panic("lengths are finite") }
 
+pub spec fn is_within(a: Point, b: Point, units: Int) -> Bool {
+  (a.x - b.x) * (a.x - b.x) + (a.y - b.y) * (a.y - b.y) < units * units
+}
+
+pub fn is_near(a: Point, b: Point, units: Int) -> Bool {
+  claim result == is_within(a, b, units)
+
+  (east, north, reach) = (i128(a.x - b.x), i128(a.y - b.y), i128(units))
+  east * east + north * north < reach * reach
+}
+
 // Positive if `point` is left of the line through `from` and `to`, and 0 if it's on it.
 pub spec fn leftness(from: Point, to: Point, point: Point) -> Int {
   (to.x - from.x) * (point.y - from.y) - (to.y - from.y) * (point.x - from.x)

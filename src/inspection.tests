@@ -109,6 +109,11 @@ fn inspect_path(drawn: Drawing, parking: Parking, path: Walkway) {
     parking.spaces.filter(space => space.kind != :side_space).map(space => paint(space).outline())
   pieces = pieces_of(path)
   expect pieces.all(piece => is_clear(drawn, parked, piece))
+
+  // It can't have left the lot before a bend at the boundary. way_out.tests checks which one.
+  lot = lot_of(drawn)
+  way_out = points.find_where(point => depth_in(lot, point).abs() < 2.0) else pieces.size
+  expect pieces[..way_out].all(piece => piece.feet_from(lot) > 1.5 - slack)
   expect pieces.first_items(path.legs_in_lot)
     .all(piece => piece.feet_from(lot_of(drawn)) > 1.5 - slack)
   expect departures(lot_of(drawn), pieces) <= 1

@@ -1,6 +1,6 @@
 // The path from a side space to the school door, and what it has to be.
-import ./boundary { Boundary, is_inside }
-import ./geometry { Point, units_per_inch }
+import ./boundary { Boundary, is_beside, is_inside }
+import ./geometry { Point, is_near, is_within, units_per_inch }
 import ./row { Space }
 import ./shape { Shape, are_apart }
 import ./site { Site }
@@ -12,6 +12,9 @@ pub const clearance = standards.walkway_width / 2 + 3
 
 // A path ends less than this far from the door.
 pub const door_reach = 2 * standards.foot
+
+// A path's way out is less than this far from the boundary.
+const way_out_reach = 2 * standards.foot
 
 // The ground under one straight piece of a path.
 pub fn leg(from: Point, to: Point) -> Shape { Shape.around(from, to, standards.walkway_width / 2) }
@@ -50,16 +53,32 @@ fn Walkway.extend_to(edit self, point: Point) {
 
 pub fn Walkway.end(self) -> Point { @points[@legs.size] }
 
-spec fn is_within_two_feet(a: Point, b: Point) -> Bool {
-  (a.x - b.x) * (a.x - b.x) + (a.y - b.y) * (a.y - b.y) < 24 * 24 * units_per_inch * units_per_inch
-}
+spec fn two_feet() -> Int { 24 * units_per_inch }
 
 pub fn is_at_door(point: Point, door: Point) -> Bool {
-  claim result == is_within_two_feet(point, door)
+  claim result == is_within(point, door, two_feet())
 
-  (east, north, reach) =
-    (i128(point.x - door.x), i128(point.y - door.y), i128(door_reach * units_per_inch))
-  east * east + north * north < reach * reach
+  is_near(point, door, door_reach * units_per_inch)
+}
+
+// A path is wholly in the lot for one leg or more: all the way, or else up to a bend that's within
+// 2 ft of the boundary. So no other bend can pass for its way out.
+spec fn stays_in_until_way_out(walkway: Walkway, lot: Boundary) -> Bool {
+  count = walkway.legs_in_lot
+  1 <= count <= walkway.legs.size
+    and (every piece in walkway.legs[..count] { is_inside(piece, lot) })
+    and (count == walkway.legs.size
+      or any edge in lot.edges { is_beside(walkway.points[count], edge, two_feet()) })
+}
+
+fn Walkway.has_true_way_out(self, lot: Boundary) -> Bool {
+  claim if result { stays_in_until_way_out(self, lot) }
+
+  if not 1 <= @legs_in_lot <= @legs.size { return false }
+  way_out = @points[@legs_in_lot]
+  @legs[..@legs_in_lot].all(piece => lot.holds(piece))
+    and (@legs_in_lot == @legs.size
+      or lot.edges.any(edge => edge.passes_near(way_out, way_out_reach * units_per_inch)))
 }
 
 // A path starts in the lot, so a third crossing would be its second time out.
@@ -73,13 +92,11 @@ fn Walkway.leaves_at_most_once(self, lot: Boundary) -> Bool {
 // out.
 pub spec fn leads_to_door(walkway: Walkway, site: Site) -> Bool {
   site.door is some(door)
-    and is_within_two_feet(walkway.end(), door)
+    and is_within(walkway.end(), door, two_feet())
     and (every piece in walkway.legs {
       every obstacle in site.obstacles { are_apart(piece, obstacle) }
     })
-    and (every piece in walkway.legs.first_items(walkway.legs_in_lot) {
-      is_inside(piece, site.boundary)
-    })
+    and stays_in_until_way_out(walkway, site.boundary)
     and walkway.leaves_at_most_once(site.boundary)
 }
 
@@ -89,7 +106,7 @@ pub fn Walkway.is_passable(self, site: Site) -> Bool {
   door = site.door else return false
   is_at_door(@end(), door)
     and @legs.all(piece => piece.avoids_all(site.obstacles))
-    and @legs.first_items(@legs_in_lot).all(piece => site.boundary.holds(piece))
+    and @has_true_way_out(site.boundary)
     and @leaves_at_most_once(site.boundary)
 }
 
