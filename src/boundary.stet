@@ -69,8 +69,20 @@ pub type Boundary {
   is_clockwise: Bool,
 }
 
+// It has an edge from each corner to the next, and no other.
+pub spec fn runs_through(boundary: Boundary, corners: [Point]) -> Bool {
+  boundary.edges.size == corners.size
+    and boundary.segments.size == corners.size
+    and every at, from in corners {
+      to = corners[(at + 1) % corners.size]
+      boundary.edges[at] == Edge { from, to } and boundary.segments[at].corners == [from, to]
+    }
+}
+
 // Returns none unless the corners enclose one piece of ground. They may go around it either way.
 pub fn Boundary.through(corners: [Point]) -> Boundary? {
+  claim if result is some(boundary) { runs_through(boundary, corners) }
+
   edges = List.filled_by(corners.size, at => Edge {
     from: corners[at],
     to: corners[(at + 1) % corners.size],

@@ -1,7 +1,7 @@
 // What the planner draws, in whole inches. Stalls aren't here, since they follow from it.
 import ./boundary { Boundary }
-import ./geometry { Axis, Point }
-import ./shape { Shape }
+import ./geometry { Axis, Point, units_per_inch }
+import ./shape { Shape, is_octagon }
 import ./standards { Angle, foot }
 
 // The drawing area is this far each way from its middle.
@@ -10,15 +10,18 @@ pub const max_coordinate = 1000 * foot
 pub type Coordinate = Int where -max_coordinate <= it <= max_coordinate
 pub data Spot { x: Coordinate, y: Coordinate }
 
-pub fn Spot.point(self) -> Point { Point.from_inches(@x, @y) }
+pub fn Spot.point(self) -> Point {
+  claim result.x == @x * units_per_inch and result.y == @y * units_per_inch
+
+  Point.from_inches(@x, @y)
+}
 
 pub fn Spot.nearest_to(point: Point) -> Spot {
   Spot { x: nearest_inch(point.x), y: nearest_inch(point.y) }
 }
 
 fn nearest_inch(units: Int) -> Coordinate {
-  (F64(units) / F64(geometry.units_per_inch)).round()
-    .to_int_clamped(-max_coordinate, max_coordinate)
+  (F64(units) / F64(units_per_inch)).round().to_int_clamped(-max_coordinate, max_coordinate)
 }
 
 pub fn Spot.moved(self, east: Int, north: Int) -> Spot? {
@@ -55,6 +58,9 @@ fn is_slanted(angle: Angle?) -> Bool { angle is some(chosen) and chosen != :deg9
 
 // An aisle is just as wide as its traffic and its stalls need.
 pub fn Aisle.width(self) -> Int {
+  claim result >= if @is_one_way() { 12 * 12 } else { 24 * 12 }
+  claim result % 2 == 0  // Each side has exactly half.
+
   lanes = if @is_one_way() { standards.one_way_width } else { standards.two_way_width }
   max(lanes, max(@left?.backing else 0, @right?.backing else 0))
 }
@@ -75,7 +81,11 @@ pub type Radius = Int where foot <= it <= max_coordinate
 // `radius` is that of the ground that's kept clear around the trunk.
 pub data Tree { at: Spot, radius: Radius = 4 * foot }
 
-pub fn Tree.shape(self) -> Shape { Shape.around(@at.point(), @at.point(), @radius) }
+pub fn Tree.shape(self) -> Shape {
+  claim is_octagon(result, @at.point(), @radius)
+
+  Shape.around(@at.point(), @at.point(), @radius)
+}
 
 // A curbed rectangle, given by two opposite corners.
 pub data Island { from: Spot, to: Spot }
@@ -86,6 +96,10 @@ pub fn Island.between(from: Spot, to: Spot) -> Island? {
 }
 
 pub fn Island.shape(self) -> Shape {
+  claim [@from, @to, Spot { x: @from.x, y: @to.y }, Spot { x: @to.x, y: @from.y }].all(
+    corner => result.corners.has(corner.point())
+  )
+
   (west, east) = (min(@from.x, @to.x), max(@from.x, @to.x))
   (south, north) = (min(@from.y, @to.y), max(@from.y, @to.y))
   corners = [(west, south), (east, south), (east, north), (west, north)]

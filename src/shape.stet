@@ -1,6 +1,6 @@
 // Convex shapes, and whether they overlap.
 import math { tau }
-import ./geometry { Axis, Point, is_left, is_right, leftness }
+import ./geometry { Axis, Point, is_left, is_right, leftness, units_per_inch }
 
 // A convex polygon whose corners go counterclockwise, or a segment if it has just two.
 // `low` and `high` are the corners of a box around it.
@@ -36,11 +36,37 @@ pub fn Shape.strip(axis: Axis, start: Int, end: Int, half_width: Int) -> Shape {
   ])
 }
 
+// Four of its sides are `radius` inches from the center, and the other four are no nearer.
+pub spec fn is_octagon(shape: Shape, center: Point, radius: Int) -> Bool {
+  if shape.corners.size != 8 { return false }
+  offsets = shape.corners.map(corner => (corner.x - center.x, corner.y - center.y))
+  (far, near) = (radius * units_per_inch, offsets[4].1)
+  offsets == [
+    (-far, -near),
+    (-near, -far),
+    (near, -far),
+    (far, -near),
+    (far, near),
+    (near, far),
+    (-near, far),
+    (-far, near),
+  ]
+    and near > 0
+    and (far + near) * (far + near) >= 2 * far * far
+}
+
 // An octagon around all that's within `radius` inches of the segment between two points.
 pub fn Shape.around(from: Point, to: Point, radius: Int) -> Shape {
+  claim if from == to and radius > 0 { is_octagon(result, from, radius) }
+
   axis = Axis.between(from, to)
-  length = geometry.nearest_int(from.inches_to(to).ceil())
+  length = if from == to { 0 } else { geometry.nearest_int(from.inches_to(to).ceil()) }
   half_side = (radius * 415).ceil_div(1000)  // just over the tangent of 22.5 degrees
+  prove if radius > 0 { 1000 * (radius + half_side) >= 1415 * radius }
+  prove if radius > 0 {
+    (radius + half_side) * (radius + half_side) >= 2 * radius * radius
+  }
+
   Shape([
     axis.at(-radius, -half_side),
     axis.at(-half_side, -radius),
@@ -60,7 +86,7 @@ const directions: List<(F64, F64)> = List.filled_by(24, at => {
 
 // Its corners are `inches` from the center, and its sides are less than 1% nearer.
 pub fn Shape.disc(center: Point, inches: F64) -> Shape {
-  radius = inches * F64(geometry.units_per_inch)
+  radius = inches * F64(units_per_inch)
   Shape(directions.map(((east, north)) => Point {
     x: center.x + geometry.nearest_int(east * radius),
     y: center.y + geometry.nearest_int(north * radius),

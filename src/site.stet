@@ -1,5 +1,5 @@
 // A drawing turned into shapes, and the rules for where a space may go among them.
-import ./boundary { Boundary, is_inside }
+import ./boundary { Boundary, is_inside, runs_through }
 import ./drawing { Drawing, Side }
 import ./geometry { Axis, Point }
 import ./row { Row }
@@ -15,8 +15,23 @@ pub data Site {
   rows: List<Row>,
 }
 
+// Nothing of the drawing is left out, and every row is beside one of its aisles.
+pub spec fn is_site_of(site: Site, drawn: Drawing) -> Bool {
+  runs_through(site.boundary, drawn.corners.map(corner => corner.point()))
+    and site.door == drawn.door.map(door => door.point())
+    and (every tree in drawn.trees { site.obstacles.has(tree.shape()) })
+    and (every island in drawn.islands { site.obstacles.has(island.shape()) })
+    and (every aisle in drawn.aisles { site.roadways.has(aisle.shape()) })
+    and (every entrance in drawn.entrances {
+      site.roadways.has(throat(site.boundary.inward_near(entrance.point())))
+    })
+    and every row in site.rows { drawn.aisles.get(row.aisle_index) == row.aisle }
+}
+
 // Returns none if the drawing has no usable boundary.
 pub fn Site.from_drawing(drawn: Drawing) -> Site? {
+  claim if result is some(site) { is_site_of(site, drawn) }
+
   boundary = try drawn.boundary()
   entrances = drawn.entrances.map(entrance => boundary.inward_near(entrance.point()))
   var rows = List<Row>()
