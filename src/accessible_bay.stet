@@ -23,8 +23,7 @@ pub fn Bay.new(row: Row, kinds: [Kind], start: Int, handicap: Int = 0) -> Bay {
   }
 }
 
-// A driver can back into a square stall, so its side space may be on either side, and be shared. A
-// slanted stall is entered nose first, and needs it on the passenger's side.
+// The orders that `Space.is_side_space_for` allows. Only square stalls can share a side space.
 pub fn arrangements(row: Row) -> List<List<Kind>> {
   match (row.angle, row.side) {
     (:deg90, _) => [

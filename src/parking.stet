@@ -11,6 +11,7 @@ pub type Parking {
   pub readonly spaces: List<Space> = [],
   pub readonly walkways: List<Walkway> = [],
 }
+  claim every space in @spaces { @site.rows.has(space.row) }
   claim every space in @spaces { is_usable(space.row, space.start, space.end, @site) }
   claim every later, space in @spaces {
     every earlier in 0..later { are_apart(space.outline, @spaces[earlier].outline) }
@@ -18,7 +19,7 @@ pub type Parking {
   // Every accessible stall has a side space with a path to the door, and nobody parks on either.
   claim every space in @spaces {
     if space.kind == :accessible {
-      any path in @walkways { path.side_space.adjoins(space) }
+      any path in @walkways { path.side_space.is_side_space_for(space) }
     }
   }
   claim every path in @walkways {
@@ -67,8 +68,12 @@ pub fn Parking.has_room(self, row: Row, start: Int, end: Int) -> Bool {
 pub fn Parking.add_stall(edit self, stall: Space) -> Bool {
   claim @spaces == if result { old @spaces + [stall] } else { old @spaces }
 
-  if not @has_room(stall.row, stall.start, stall.end) { return false }
-  if stall.kind == :accessible and not @walkways.any(path => path.side_space.adjoins(stall)) {
+  if not @has_room(stall.row, stall.start, stall.end) or not @site.rows.has(stall.row) {
+    return false
+  }
+
+  if stall.kind == :accessible
+      and not @walkways.any(path => path.side_space.is_side_space_for(stall)) {
     return false
   }
 
@@ -80,6 +85,7 @@ pub fn Parking.add_stall(edit self, stall: Space) -> Bool {
 pub fn Parking.add_walkway(edit self, path: Walkway) -> Bool {
   side_space = path.side_space
   is_allowed = side_space.kind == :side_space
+    and @site.rows.has(side_space.row)
     and @site.allows(side_space.row, side_space.start, side_space.end)
     and @is_vacant(side_space.outline)
     and path.is_passable(@site)

@@ -1,6 +1,6 @@
 // One side of an aisle, and the spaces that can be striped along it.
 import ./drawing { Aisle, Side }
-import ./geometry { Axis, Point }
+import ./geometry { Axis, Point, leftness }
 import ./shape { Shape }
 import ./standards { Angle, Kind, frontage }
 
@@ -94,4 +94,25 @@ pub fn Space.is_stall(self) -> Bool { @kind != :side_space }
 // Whether the two share a whole stripe.
 pub fn Space.adjoins(self, other: Space) -> Bool {
   (@end == other.start or @start == other.end) and @row == other.row
+}
+
+// A driver can back into a square stall, so its side space may be on either side. A slanted stall
+// is entered nose first, and needs it on the passenger's side.
+pub fn Space.is_side_space_for(self, stall: Space) -> Bool {
+  is_on_right = if @row.side is :left { @start == stall.end } else { @end == stall.start }
+  @adjoins(stall) and (is_on_right or @row.angle == :deg90)
+}
+
+// That side space really is on the right of a car that's facing the head of the stall.
+pub proof fn side_space_is_on_passengers_side(side_space: Space, stall: Space) {
+  require side_space.is_side_space_for(stall), stall.row.angle != :deg90
+
+  spec (row, step) = (stall.row, stall.row.axis.step)
+  spec (mouth, head) = (row.mouth(stall.start), row.head(stall.start))
+  spec far = if side_space.start == stall.end { side_space.end } else { side_space.start }
+  claim leftness(mouth, head, row.mouth(far)) < 0
+
+  prove leftness(mouth, head, row.mouth(far))
+    == row.side.sign * row.angle.depth * (stall.start - far) * (step.x * step.x + step.y * step.y)
+  prove step.x * step.x + step.y * step.y > 0
 }

@@ -1,0 +1,34 @@
+import ./drawing { Drawing, Side }
+import ./samples { aisle, empty_lot, spot }
+import ./standards { Angle, frontage }
+
+// The door is in the middle of the aisle.
+fn unstriped(angle: Angle) -> Parking {
+  drawn = Drawing {
+    ..empty_lot(200, 80),
+    aisles: [aisle((0, 40), (200, 40), angle, angle)],
+    door: spot(100, 40),
+  }
+
+  Parking(Site.from_drawing(drawn) else panic("it's a lot"))
+}
+
+test "an accessible stall is refused on the wrong side of a slanted side space, or apart from it" {
+  (angle, side) = (each(Angle.all), each(Side.all))
+  var parking = unstriped(angle)
+  row = parking.site.rows[Int(side)]
+  side_space = Space(row, :side_space, 1200)
+  in_aisle = row.backing(side_space.start, side_space.end).center()
+  expect parking.add_walkway(Walkway(side_space, [in_aisle, spot(100, 40).point()], []))
+
+  (before, after) = (1200 - frontage(:accessible, angle), side_space.end)
+  expect not parking.add_stall(Space(row, :accessible, each(before - 1, after + 1)))
+  expect parking.add_stall(Space(row, :accessible, before)) == (angle == :deg90 or side == :left)
+  expect parking.add_stall(Space(row, :accessible, after)) == (angle == :deg90 or side == :right)
+}
+
+test "a stall is refused beside an aisle that isn't in the drawing" {
+  var parking = unstriped(:deg90)
+  row = Row.beside(0, aisle((0, 41), (200, 41)), :left) else panic("it has stalls")
+  expect parking.has_room(row, 0, 108) and not parking.add_stall(Space(row, :standard, 0))
+}
