@@ -16,6 +16,8 @@ const search_radii = [600.0, 1200.0, 2400.0, 4800.0, F64.infinity()]
 // Places up to `wanted` accessible stalls. `standard` has the stalls that the lot would hold
 // without them, which show where there's room. A place that cars can't get to is the last resort.
 pub fn accessible_stalls(standard: Parking, traffic: Traffic, wanted: Int) -> Parking {
+  claim result.site == standard.site
+
   var parking = Parking(standard.site)
   nearest = Approach.nearest(parking.site) else return parking
   for may_be_cut_off in [false, true] {
@@ -37,6 +39,8 @@ fn Search.allows(self, stall: Space) -> Bool { @may_be_cut_off or @traffic.serve
 
 // Islands may divide the lot, so this tries the nearest way out of each part that has stalls.
 fn Search.add_bays_by_other_ways(self, edit parking: Parking, tried: Approach) {
+  claim parking.site == old parking.site
+
   var starts = @standard.spaces
     .filter(stall => @allows(stall))
     .map(stall => stall.row.backing(stall.start, stall.end).center())
@@ -47,6 +51,8 @@ fn Search.add_bays_by_other_ways(self, edit parking: Parking, tried: Approach) {
 }
 
 fn Search.add_bays(self, edit parking: Parking, approach: Approach) {
+  claim parking.site == old parking.site
+
   for radius in search_radii {
     nearby =
       @standard.spaces.filter(stall => stall.outline.center().inches_to(approach.landing) < radius)
@@ -96,6 +102,8 @@ fn with_best_bay(
   approach: Approach,
   radius: F64,
 ) -> Parking? {
+  claim if result is some(found) { found.site == parking.site }
+
   placed = parking.stall_outlines()
   routes = Routes(parking.site, :in_lot, approach.landing, placed, [], radius)
   var ranked = List<(F64, Bay)>()

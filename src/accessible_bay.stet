@@ -38,6 +38,8 @@ pub fn arrangements(row: Row) -> List<List<Kind>> {
 
 // `route` goes from the side space to the landing. Returns none if any of it would break a rule.
 pub fn Bay.added_to(self, take parking: Parking, route: Route, approach: Approach) -> Parking? {
+  claim if result is some(found) { found.site == old parking.site }
+
   if not parking.add_walkway(Walkway(@side_space, route.points, approach.onward)) { return none }
   for stall in @stalls {
     if not parking.add_stall(stall) { return none }

@@ -5,6 +5,8 @@ import ./row { Row, Space }
 // Each stall goes at the first inch where it fits, which gets the most into a row. Where two rows
 // want the same ground, the earlier one has it.
 pub fn with_standard_stalls(take parking: Parking) -> Parking {
+  claim result.site == old parking.site
+
   for row in copy parking.site.rows {
     var stall = Space(row, :standard, row.first_station())
     while stall.end <= row.aisle.length() {

@@ -17,6 +17,8 @@ const shift_step = 3
 // Places up to `wanted` accessible stalls. `standard` has the stalls that the lot would hold
 // without them.
 pub fn packed_stalls(standard: Parking, traffic: Traffic, wanted: Int) -> Parking {
+  claim result.site == standard.site
+
   var parking = Parking(standard.site), chosen = List<Bay>()
   door = standard.site.door else return parking
   room = Room { stretches: stretches_with_a_way(standard.site), traffic, door, wanted }
@@ -117,6 +119,8 @@ fn bays_in(stretch: Stretch, chosen: [Bay]) -> List<Bay> {
 }
 
 fn first_with_paths(choices: [List<Bay>], standard: Parking) -> (List<Bay>, Parking)? {
+  claim if result is some((_, found)) { found.site == standard.site }
+
   for bays in choices {
     if with_paths(bays, standard) is some(parking) { return (bays, parking) }
   }
@@ -126,6 +130,8 @@ fn first_with_paths(choices: [List<Bay>], standard: Parking) -> (List<Bay>, Park
 
 // Returns none unless every bay has a path that goes around all of their stalls.
 fn with_paths(bays: [Bay], standard: Parking) -> Parking? {
+  claim if result is some(found) { found.site == standard.site }
+
   site = standard.site
   stalls = bays.flat_map(bay => bay.stalls.map(stall => stall.outline))
   taken = stalls + bays.map(bay => bay.side_space.outline)

@@ -4,7 +4,7 @@ import ./drawing { Drawing }
 import ./fill { with_standard_stalls }
 import ./parking { Parking }
 import ./row { Space }
-import ./site { Site }
+import ./site { Site, is_site_of }
 import ./standards { accessible_needed }
 import ./traffic { Traffic }
 
@@ -15,14 +15,33 @@ pub fn Counts.total(self) -> Size { @standard + @accessible }
 pub fn Counts.accessible_needed(self) -> Int { accessible_needed(@total()) }
 
 // `parking` is none until the drawing has a usable boundary.
-pub data Plan {
-  parking: Parking? = none,
-  counts: Counts = Counts {},
-  cut_off: List<Space> = [],
-  problems: List<Text>,
+pub type Plan {
+  pub readonly parking: Parking? = none,
+  pub readonly counts: Counts = Counts {},
+  pub readonly cut_off: List<Space> = [],
+  pub readonly problems: List<Text>,
+}
+  // Every stall that passed the checks is counted once, and nothing else is.
+  claim @counts.standard == checked_spaces(@parking).count(space => space.kind == :standard)
+  claim @counts.accessible == checked_spaces(@parking).count(space => space.kind == :accessible)
+  claim @counts.cut_off == @cut_off.size
+  claim every stall in @cut_off {
+    stall.kind != :side_space and checked_spaces(@parking).has(stall)
+  }
+
+pub spec fn checked_spaces(parking: Parking?) -> [Space] {
+  if parking is some(checked) { checked.spaces } else { [] }
 }
 
 pub fn Plan.new(drawn: Drawing) -> Plan {
+  claim if result.parking is some(parking) { is_site_of(parking.site, drawn) }
+  claim (result.parking is none) == (drawn.boundary() is none)
+
+  // A shortage of accessible stalls is never passed over in silence.
+  claim if result.counts.accessible < result.counts.accessible_needed() {
+    result.problems.size > 0 and result.problems[0].starts_with("Short of ")
+  }
+
   if drawn.corners.size < 3 { return Plan { problems: ["The lot has no boundary yet."] } }
   site = Site.from_drawing(drawn) else return Plan { problems: ["The boundary runs into itself."] }
   traffic = Traffic(drawn.aisles, site)
@@ -44,6 +63,8 @@ fn shortfall(parking: Parking) -> Int {
 // The accessible stalls choose first. How many are needed depends on the total, which they change,
 // so this starts from the total without them, and corrects that if it crosses a threshold.
 fn striped(site: Site, traffic: Traffic) -> Parking {
+  claim result.site == site
+
   plain = with_standard_stalls(Parking(site))
   var wanted = accessible_needed(plain.stall_count())
   var parking = restriped(plain, traffic, wanted)
