@@ -18,6 +18,11 @@ pub table Column | title: Str   | is_number: Bool {
 
 // The layout with the most stalls comes first.
 pub fn compare(work: Project) -> List<Entry> {
+  claim result.size == work.layouts.size
+  claim every entry in result {
+    work.layouts.get(entry.name) is some(drawn) and entry.counts == Plan(drawn).counts
+  }
+
   work.layouts
     .map((name, drawn) => Entry { name, counts: Plan(drawn).counts, angles: angles_in(drawn) })
     .sorted_by(entry => -entry.counts.total())
@@ -31,6 +36,12 @@ fn angles_in(drawn: Drawing) -> Text {
 }
 
 pub fn Entry.cell(self, column: Column) -> Text {
+  claim if column == :stalls {
+    result == signed_decimal(@counts.standard + @counts.accessible)
+  }
+
+  claim if column == :accessible { result == signed_decimal(@counts.accessible) }
+
   match column {
     :layout => @name
     :stalls => "{@counts.total()}"

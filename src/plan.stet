@@ -33,6 +33,12 @@ pub spec fn checked_spaces(parking: Parking?) -> [Space] {
   if parking is some(checked) { checked.spaces } else { [] }
 }
 
+// The total that's shown is the number of checked spaces that a car may park in.
+pub proof fn total_is_of_checked_stalls(plan: Plan) {
+  claim plan.counts.total()
+    == checked_spaces(plan.parking).count(space => space.kind != :side_space)
+}
+
 pub fn Plan.new(drawn: Drawing) -> Plan {
   claim if result.parking is some(parking) { is_site_of(parking.site, drawn) }
   claim (result.parking is none) == (drawn.boundary() is none)

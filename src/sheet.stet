@@ -55,6 +55,12 @@ pub fn save(path: Path, text: Str) {
 }
 
 fn summary(title: Str, plan: Plan) -> Text {
+  spec standard = plan.counts.standard
+  spec accessible = plan.counts.accessible
+  claim result.starts_with(
+    "STRIPING SHEET: {title}\n{plan.counts.total().with_noun("stall", "stalls")}: {standard} standard and {accessible} accessible\n"
+  )
+
   counts = plan.counts
   var text = "{first_words} {title}\n{counts.total().with_noun("stall", "stalls")}: "
   text.add("{counts.standard} standard and {counts.accessible} accessible\n")

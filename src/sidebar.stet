@@ -22,6 +22,14 @@ pub fn show(editor: Editor) {
 }
 
 fn counts(editor: Editor) {
+  spec shown = editor.history.plan.counts
+  claim any ui.label(text, _, _, _, _) returned _ {
+    text.starts_with(" {shown.total().with_noun("stall", "stalls")}")
+  }
+
+  claim any ui.label(text, _, _, _, _) returned _ { text == "{shown.standard} standard" }
+  claim any ui.text(text) returned _ { text.starts_with("{shown.accessible} accessible") }
+
   counted = editor.history.plan.counts
   gain = counted.total() - editor.history.earlier_total
   change = if gain > 0 { " (+{gain})" } else if gain < 0 { " ({gain})" } else { "" }

@@ -1,7 +1,7 @@
 import random
 import system { FakeDisk }
 import ./drawing { Drawing }
-import ./samples { aisle, empty_lot, island, single_aisle, spot }
+import ./samples { aisle, empty_lot, island, jumble, single_aisle, spot }
 
 with Fs, Disk, FileInfo, FileControl = FakeDisk.new()
 
@@ -26,6 +26,24 @@ test "the screen shows the lot, its counts and its problems" {
   expect screen_after(school(), "")
     .contains(each(" 39 stalls", "2 accessible, needs 2", "A1", "C4", "&"))
   expect screen_after(single_aisle(90), "").contains("Short of 1 accessible")
+}
+
+test "the map, the comparison and the sheet all give the number of stalls that are painted" (
+  seed: u16,
+) {
+  var app = App(Project { draft: jumble(seed) })
+  spaces = (app.editor.history.plan.parking else panic("it's a lot")).spaces
+  standard = spaces.count(space => space.kind == :standard)
+  accessible = spaces.count(space => space.kind == :accessible)
+  total = standard + accessible
+
+  on_map = render(edit app, "sMine\r")
+  expect on_map.contains(" {total} stall") and on_map.contains("{standard} standard")
+  expect on_map.contains("{accessible} accessible, needs")
+  expect render(edit app, "c").words().list().join(" ").contains("│Mine {total} {accessible} ")
+  expect render(edit app, "cp").contains(
+    "{total.with_noun("stall", "stalls")}: {standard} standard and {accessible} accessible"
+  )
 }
 
 test "the cursor moves by the step, or by ten with Shift, as far as the drawing area goes" {
