@@ -1,4 +1,6 @@
 // One side of an aisle, and the spaces that can be striped along it.
+part backing
+
 import ./drawing { Aisle, Side }
 import ./geometry { Axis, Point, leftness }
 import ./shape { Shape }
@@ -74,6 +76,35 @@ fn Row.shape(self, take corners: List<Point>) -> Shape {
   Shape(corners)
 }
 
+// The point is at that station, and `outward` inches from the aisle's edge.
+spec fn is_at(point: Point, row: Row, station: Int, outward: Int) -> Bool {
+  (origin, step, left) =
+    (row.axis.origin, row.axis.step, row.side.sign * (row.aisle.width() / 2 + outward))
+  point.x == origin.x + station * step.x - left * step.y
+    and point.y == origin.y + station * step.y + left * step.x
+}
+
+// Four corners in the order that they'd have on the left side.
+spec fn as_on_left(corners: [Point], side: Side) -> (Point, Point, Point, Point) {
+  require corners.size == 4
+
+  if side == :left {
+    (corners[0], corners[1], corners[2], corners[3])
+  } else {
+    (corners[3], corners[2], corners[1], corners[0])
+  }
+}
+
+// It opens on the aisle's edge between two stations, and has the depth and the lean of its angle.
+spec fn is_striped(corners: [Point], row: Row, start: Int, end: Int) -> Bool {
+  if corners.size != 4 { return false }
+  (a, b, c, d) = as_on_left(corners, row.side)
+  is_at(a, row, start, 0)
+    and is_at(b, row, end, 0)
+    and is_at(c, row, end + row.angle.lean, row.angle.depth)
+    and is_at(d, row, start + row.angle.lean, row.angle.depth)
+}
+
 pub type Space {
   pub readonly row: Row,
   pub readonly kind: Kind,
@@ -83,6 +114,7 @@ pub type Space {
 }
   claim @end == @start + frontage(@kind, @row.angle)
   claim @outline == @row.outline(@start, @end)
+  claim is_striped(@outline.corners, @row, @start, @end)
 
 pub fn Space.new(row: Row, kind: Kind, start: Int) -> Space {
   end = start + frontage(kind, row.angle)

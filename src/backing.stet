@@ -1,0 +1,147 @@
+// The ground that a car backs over, as the stripes and the aisle define it. The checks use
+// `Row.backing` for that ground, so this proves that it leaves none out. Nothing here is built.
+part of row
+
+// How far a point is down the aisle, and out from the aisle's edge. An inch is `scale` of either.
+spec fn down(row: Row, point: Point) -> Int {
+  (point.x - row.axis.origin.x) * row.axis.step.x + (point.y - row.axis.origin.y) * row.axis.step.y
+}
+
+spec fn out(row: Row, point: Point) -> Int {
+  left = (point.y - row.axis.origin.y) * row.axis.step.x
+    - (point.x - row.axis.origin.x) * row.axis.step.y
+  row.side.sign * left - row.aisle.width() / 2 * scale(row)
+}
+
+spec fn scale(row: Row) -> Int {
+  row.axis.step.x * row.axis.step.x + row.axis.step.y * row.axis.step.y
+}
+
+// The point is between the lines of the stall's stripes, which are the second and fourth sides of
+// its outline, and no farther into the aisle than a car needs.
+spec fn is_behind(point: Point, stall: Space) -> Bool {
+  (corners, row) = (stall.outline.corners, stall.row)
+  corners.size == 4
+    and leftness(corners[1], corners[2], point) >= 0
+    and leftness(corners[3], corners[0], point) >= 0
+    and -row.angle.backing * scale(row) <= out(row, point) <= 0
+}
+
+pub proof fn backing_has_all_that_is_behind(stall: Space, point: Point) {
+  require is_behind(point, stall)
+
+  spec corners = stall.row.backing(stall.start, stall.end).corners
+  claim corners.size == 4
+    and every at in 0..4 { leftness(corners[at], corners[(at + 1) % 4], point) >= 0 }
+
+  spec (row, start, end) = (stall.row, stall.start, stall.end)
+  spec (sign, inward) = (row.side.sign, -row.angle.backing)
+  spec near_end = start - row.first_station()
+  spec far_end = end - row.angle.lean * row.angle.backing / row.angle.depth
+  spec (a, b, c, d) = as_on_left(corners, row.side)
+  between_stripes(stall, point)
+  rounded_outward(
+    row.angle,
+    start,
+    end,
+    near_end,
+    far_end,
+    down(row, point),
+    out(row, point),
+    scale(row),
+  )
+  leftness_in_row(row, a, near_end, inward, b, far_end, inward, point)
+  leftness_in_row(row, b, far_end, inward, c, end, 0, point)
+  leftness_in_row(row, c, end, 0, d, start, 0, point)
+  leftness_in_row(row, d, start, 0, a, near_end, inward, point)
+  prove sign * leftness(a, b, point) >= 0 and sign * leftness(b, c, point) >= 0
+  prove sign * leftness(c, d, point) >= 0 and sign * leftness(d, a, point) >= 0
+}
+
+// For a stall that `is_usable`, all of that ground is between the aisle's edges, and between its
+// start and the stall's end.
+pub proof fn all_that_is_behind_is_aisle(stall: Space, point: Point) {
+  require stall.row.first_station() <= stall.start, is_behind(point, stall)
+
+  spec row = stall.row
+  claim 0 <= down(row, point) <= stall.end * scale(row) by {
+    between_stripes(stall, point)
+    mul_monotonic(row.first_station(), stall.start, scale(row))
+    cases row.angle
+  }
+
+  claim -row.aisle.width() * scale(row) <= out(row, point) <= 0 by {
+    mul_monotonic(row.angle.backing, row.aisle.width(), scale(row))
+  }
+}
+
+// The stripe through the point meets the aisle's edge between the two stations.
+spec fn is_between(
+  angle: Angle,
+  start: Int,
+  end: Int,
+  along: Int,
+  outward: Int,
+  inch: Int,
+) -> Bool {
+  angle.depth * start * inch
+    <= angle.depth * along - angle.lean * outward
+    <= angle.depth * end * inch
+}
+
+proof fn between_stripes(stall: Space, point: Point) {
+  require is_behind(point, stall)
+
+  spec row = stall.row
+  claim is_between(row.angle, stall.start, stall.end, down(row, point), out(row, point), scale(row))
+  claim scale(row) >= 0
+
+  spec (lean, depth, corners) = (row.angle.lean, row.angle.depth, stall.outline.corners)
+  spec (a, b, c, d) = as_on_left(corners, row.side)
+  leftness_in_row(row, a, stall.start, 0, d, stall.start + lean, depth, point)
+  leftness_in_row(row, b, stall.end, 0, c, stall.end + lean, depth, point)
+}
+
+// The point is inside each of the four sides, because both far corners are rounded outward.
+proof fn rounded_outward(
+  angle: Angle,
+  start: Int,
+  end: Int,
+  near_end: Int,
+  far_end: Int,
+  along: Int,
+  outward: Int,
+  inch: Int,
+) {
+  require start < end, inch >= 0, -angle.backing * inch <= outward <= 0
+  require is_between(angle, start, end, along, outward, inch)
+  require near_end == start - (angle.lean * angle.backing).ceil_div(angle.depth)
+  require far_end == end - angle.lean * angle.backing / angle.depth
+
+  spec beyond = outward + angle.backing * inch
+  claim (far_end - near_end) * beyond >= 0 by { cases angle }
+  claim (end - far_end) * beyond - angle.backing * (along - far_end * inch) >= 0 by { cases angle }
+  claim (start - end) * outward >= 0
+  claim (near_end - start) * outward + angle.backing * (along - start * inch) >= 0 by {
+    cases angle
+  }
+}
+
+// Which side of a line a point is on can be worked out from the row's own measurements.
+proof fn leftness_in_row(
+  row: Row,
+  from: Point,
+  station: Int,
+  outward: Int,
+  to: Point,
+  to_station: Int,
+  to_outward: Int,
+  point: Point,
+) {
+  require is_at(from, row, station, outward), is_at(to, row, to_station, to_outward)
+  claim row.side.sign * leftness(from, to, point)
+      == (to_station - station) * (out(row, point) - outward * scale(row))
+        - (to_outward - outward) * (down(row, point) - station * scale(row)) by {
+    cases row.side
+  }
+}
