@@ -5,33 +5,11 @@ import ./mazes { maze }
 import ./parking { Parking }
 import ./plan { Plan }
 import ./samples { jumble, thicket }
-import ./standards { Angle }
 import ./survey {
-  Line, Patch, Vector, cross, curb_of, departures, depth_in, dot, encloses, feet, length, lot_of,
-  overlap, paint, pieces_of, place, sides, slack, to_left, unit,
+  Line, Patch, Vector, cross, curb_of, departures, depth_in, dot, encloses, feet, is_one_way,
+  length, lot_of, overlap, paint, pieces_of, place, rule_for, sides, slack, to_left, unit, width_of,
 }
 import ./walkway { Walkway }
-
-// The degrees, and the feet of aisle behind, from the table in NOTES.md.
-table rule_for(angle: Angle) -> (F64, F64) {
-  :deg30 => (30.0, 12.0)
-  :deg45 => (45.0, 14.0)
-  :deg60 => (60.0, 18.0)
-  :deg75 => (75.0, 22.0)
-  :deg90 => (90.0, 24.0)
-}
-
-fn angles_of(aisle: Aisle) -> List<Angle> { [aisle.left, aisle.right].filter_map(angle => angle) }
-
-fn is_one_way(aisle: Aisle) -> Bool {
-  aisle.is_always_one_way or angles_of(aisle).any(angle => angle != :deg90)
-}
-
-fn width_of(aisle: Aisle) -> F64 {
-  var width = if is_one_way(aisle) { 12.0 } else { 24.0 }
-  for angle in angles_of(aisle) { width = max(width, rule_for(angle).1) }
-  width
-}
 
 fn pavement(aisle: Aisle) -> List<Vector> {
   (from, to) = (place(aisle.from), place(aisle.to))

@@ -1,6 +1,7 @@
 import ./drawing { Drawing }
 import ./mazes { maze }
 import ./samples { behind_strip, island, jumble, single_aisle, spot }
+import ./survey { is_one_way, rule_for, width_of }
 
 test "a row's pins and marks" {
   drawn = Drawing { ..single_aisle(45), islands: [island((9, 42), (20, 60))], door: spot(34, 65) }
@@ -30,7 +31,7 @@ test "a row's pins and marks" {
 
 test "a bend outside the lot has a pin" {
   sheet = crew_sheet("", Plan(behind_strip(150, 154, spot(100, 75))))
-  expect sheet.cut_text("centered on these pins\n").1?.trim_end() == """
+  expect sheet.cut_text("3'0\" wide, centered on these pins\n").1?.trim_end() == """
     Pin         From  To   Along  Offset         Check From  Check To
     side space  C3    C4   48'0"   19'0"  left        51'7"    153'2"
     bend 1      C3    C4   48'0"    1'9"  left        48'0"    152'0"
@@ -121,4 +122,43 @@ test "following the sheet puts every space and path within an inch of the plan" 
   for at, path in parking.walkways {
     expect path.points.all(point => paths[at].any(chalk => chalk.is_at(point)))
   }
+}
+
+test "each row's heading gives its aisle's width, and the way that traffic goes past its pins" (
+  seed: u16,
+) {
+  var drawn = jumble(seed)
+  is_marked = each(false, true)
+  for edit aisle in drawn.aisles { aisle.is_always_one_way = is_marked }
+  for section in crew_sheet("", Plan(drawn)).split_text("\n\nAISLE ").list()[1..] {
+    [heading_line, about, _, first, last, head, ..] = section.lines() else panic("it's too short")
+    aisle = drawn.aisles[(heading_line.cut(',').0.to_int() else panic("it has no number")) - 1]
+    pins = [first, last, head].map(line => set_pin(drawn, line) else panic("it's a pin"))
+    (along, outward) = (pins[1] - pins[0], pins[2] - pins[0])
+    expect along.x * F64(aisle.to.x - aisle.from.x) + along.y * F64(aisle.to.y - aisle.from.y) > 0.0
+
+    is_left = along.x * outward.y > along.y * outward.x
+    (degrees, _) =
+      rule_for((if is_left { aisle.left } else { aisle.right }) else panic("no stalls"))
+    expect heading_line.contains(if is_left { "LEFT SIDE" } else { "RIGHT SIDE" })
+    expect heading_line.ends_with("at {degrees} degrees")
+    traffic = if is_one_way(aisle) {
+      "one-way, from the first pins toward the last"
+    } else {
+      "two-way"
+    }
+
+    expect about == "The aisle is {width_of(aisle)}'0\" wide and {traffic}."
+  }
+}
+
+test "the corners are given from the first one, with the length of each side" {
+  drawn = Drawing { corners: [spot(10, 20), spot(40, -20), spot(40, 60), spot(-20, 60)] }
+  expect crew_sheet("", Plan(drawn)).cut_text("CORNERS OF THE LOT\n").1?.trim_end() == """
+    Corner  East of C1  North of C1  To the next
+    C1            0'0"         0'0"        50'0"
+    C2           30'0"       -40'0"        80'0"
+    C3           30'0"        40'0"        60'0"
+    C4          -30'0"        40'0"        50'0"
+    """
 }

@@ -1,9 +1,10 @@
 // The ground as someone with a tape would find it, for tests that judge a plan. This uses none of
 // the program's geometry or dimensions, so that it can catch a mistake in them. Lengths are in
 // feet.
-import ./drawing { Drawing, Island, Spot }
+import ./drawing { Aisle, Drawing, Island, Spot }
 import ./geometry { Point }
 import ./row { Space }
+import ./standards { Angle }
 import ./walkway { Walkway }
 
 // A fortieth of an inch, for the rounding of a long aisle's direction.
@@ -103,6 +104,27 @@ pub fn Patch.outline(self) -> List<Vector> {
 pub fn Patch.inner(self) -> List<Vector> {
   (a, b) = (unit(@opening) * slack, unit(@stripe) * slack)
   Patch { corner: @corner + (a + b) / 2, opening: @opening - a, stripe: @stripe - b }.outline()
+}
+
+// The degrees, and the feet of aisle behind, from the table in NOTES.md.
+pub table rule_for(angle: Angle) -> (F64, F64) {
+  :deg30 => (30.0, 12.0)
+  :deg45 => (45.0, 14.0)
+  :deg60 => (60.0, 18.0)
+  :deg75 => (75.0, 22.0)
+  :deg90 => (90.0, 24.0)
+}
+
+fn angles_of(aisle: Aisle) -> List<Angle> { [aisle.left, aisle.right].filter_map(angle => angle) }
+
+pub fn is_one_way(aisle: Aisle) -> Bool {
+  aisle.is_always_one_way or angles_of(aisle).any(angle => angle != :deg90)
+}
+
+pub fn width_of(aisle: Aisle) -> F64 {
+  var width = if is_one_way(aisle) { 12.0 } else { 24.0 }
+  for angle in angles_of(aisle) { width = max(width, rule_for(angle).1) }
+  width
 }
 
 pub fn lot_of(drawn: Drawing) -> List<Vector> { drawn.corners.map(spot => place(spot)) }

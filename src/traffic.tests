@@ -1,6 +1,6 @@
 import ./drawing { Drawing, Tree }
 import ./plan { Plan }
-import ./samples { aisle, empty_lot, single_aisle, spot }
+import ./samples { aisle, empty_lot, island, single_aisle, spot }
 
 fn cut_off(drawn: Drawing) -> Int { Plan(drawn).counts.cut_off }
 
@@ -18,6 +18,18 @@ test "a tree in the aisle cuts off what's beyond it" {
 
   expect cut_off(drawn) == 8
   expect Plan(drawn).problems.has("No way in or no way out for 8 stalls, on aisle 1.")
+}
+
+test "a car needs 4 ft on each side of an aisle's center line" {
+  var drawn = Drawing {
+    ..single_aisle(90),
+    entrances: [spot(0, 30)],
+    islands: [each(island((44, 34), (46, 40)), island((44, 26), (46, 20)))],
+  }
+
+  expect cut_off(drawn) == 0
+  drawn.islands[0].from.y += if drawn.islands[0].from.y > 360 { -1 } else { 1 }
+  expect cut_off(drawn) == 8
 }
 
 test "a one-way aisle needs a way out, which mustn't go against the traffic" {

@@ -1,6 +1,6 @@
 import random
 import system { FakeDisk }
-import ./drawing { Drawing }
+import ./drawing { Aisle, Drawing }
 import ./samples { aisle, empty_lot, island, jumble, single_aisle, spot }
 
 with Fs, Disk, FileInfo, FileControl = FakeDisk.new()
@@ -118,6 +118,28 @@ test "each side has its own angle, and an angle makes the aisle one-way" {
   expect not screen.contains("←")
   expect screen_after(single_aisle(180), "{onto_aisle}[o").contains("always one-way")
   expect draft_after(single_aisle(180), "{onto_aisle}o").aisles[0].is_one_way()
+}
+
+test "a one-way aisle's arrows all point the way that it was drawn" {
+  (east, north, ahead, back) = each(
+    (60, 0, "→", "←"),
+    (60, 60, "↗", "↙"),
+    (0, 60, "↑", "↓"),
+    (-60, 60, "↖", "↘"),
+    (-60, 0, "←", "→"),
+    (-60, -60, "↙", "↗"),
+    (0, -60, "↓", "↑"),
+    (60, -60, "↘", "↖"),
+  )
+  two_way = aisle((80 - east, 80 - north), (80 + east, 80 + north))
+  one_way = each(Aisle { ..two_way, is_always_one_way: true }, Aisle { ..two_way, right: :deg45 })
+  screen = screen_after(Drawing { ..empty_lot(160, 160), aisles: [one_way] }, "")
+  expect screen.contains(ahead) and not screen.contains(back)
+  expect screen_after(Drawing { ..empty_lot(160, 160), aisles: [two_way] }, "").contains(back)
+}
+
+test "a side's count leaves out its side space" {
+  expect screen_after(school(), onto_aisle).contains(each("Left 90°: 19", "Right 90°: 20"))
 }
 
 test "an aisle stays selected when it narrows away from the cursor" {
