@@ -247,11 +247,11 @@ pub fn Editor.save_layout(edit self, name: Name) {
 }
 
 pub fn Editor.open_layout(edit self, name: Name) {
-  @change_project((edit work) => work.draft = work.layouts.get(name) else panic("it was listed"))
+  @change_project((edit work) => work.open_layout(name))
 }
 
 pub fn Editor.delete_layout(edit self, name: Name) {
-  @change_project((edit work) => work.layouts.retain((other, _) => other != name))
+  @change_project((edit work) => work.delete_layout(name))
   @say("Deleted {name}. On the map, u brings it back.")
 }
 

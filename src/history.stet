@@ -32,12 +32,25 @@ pub fn History.revert(edit self) {
 }
 
 pub fn History.commit(edit self) {
+  // The version that's replaced is kept for undo.
+  claim @committed == @current and @current == old @current
+  claim @past == if @current == old @committed { old @past } else { old @past + [old @committed] }
+
   if @current == @committed { return }
   @past.push(replace(edit @committed, @current))
   @future.clear()
 }
 
+// Oldest first. Undo and redo move along these, and lose none.
+spec fn History.versions(self) -> [Frozen<Project>] { @past + [@committed] + @future.reversed() }
+
 pub fn History.undo(edit self) -> Bool {
+  claim result == ((old @past).size > 0)
+  claim @versions() == (old self).versions()
+  claim if result {
+    @past.size == (old @past).size - 1 and @current == @committed
+  }
+
   earlier = @past.pop() else return false
   @future.push(replace(edit @committed, earlier))
   @revert()
@@ -45,6 +58,12 @@ pub fn History.undo(edit self) -> Bool {
 }
 
 pub fn History.redo(edit self) -> Bool {
+  claim result == ((old @future).size > 0)
+  claim @versions() == (old self).versions()
+  claim if result {
+    @past.size == (old @past).size + 1 and @current == @committed
+  }
+
   later = @future.pop() else return false
   @past.push(replace(edit @committed, later))
   @revert()

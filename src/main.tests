@@ -100,6 +100,16 @@ test "work that can't be saved anywhere is printed" with scenarios {
   })
 }
 
+test "a move that's unfinished when the program ends isn't saved" with scenarios {
+  with_program(() => {
+    process = start()
+    press(process, "{small_lot}mKKK", " 1 stall (-21)")
+    process.signal(:hup)
+    expect process.wait_for_exit(5s) is not none
+    expect screen(start()).contains("22 stalls")
+  })
+}
+
 test "a saved layout can be compared and printed from the command line" with scenarios {
   with_program(() => {
     process = start()
@@ -121,6 +131,10 @@ test "the example's layouts keep their counts" with scenarios {
     compared = run_command("lot.json --compare").stdout
     expect compared.lines().map(line => line.words().list().first_items(3).join(" "))
       == ["Layout Stalls Accessible", "Mixed 58 3", "Sixty 55 3", "Square 54 3"]
+    for (name, total) in [("Mixed", 58), ("Sixty", 55), ("Square", 54)] {
+      sheet = run_command("lot.json --print {name}").stdout
+      expect sheet.starts_with("STRIPING SHEET: {name}\n{total} stalls: ")
+    }
   })
 }
 

@@ -23,6 +23,21 @@ pub fn Project.save_layout(edit self, name: Name) {
   @layouts[name] = @draft
 }
 
+pub fn Project.open_layout(edit self, name: Name) {
+  claim @draft == @layouts.get(name) and @layouts == old @layouts
+
+  @draft = @layouts.get(name) else panic("it was listed")
+}
+
+pub fn Project.delete_layout(edit self, name: Name) {
+  claim @layouts.get(name) is none and @draft == old @draft
+  claim every other: Name {
+    if other != name { @layouts.get(other) == (old @layouts).get(other) }
+  }
+
+  @layouts.retain((other, _) => other != name)
+}
+
 // The name of a saved layout that's the same as the draft.
 pub fn Project.draft_name(self) -> Name? {
   for name, layout in @layouts {

@@ -1,5 +1,6 @@
 import sim
 import system { FakeDisk }
+import ./drawing { Drawing }
 import ./samples { jumble, single_aisle }
 
 with Fs, Disk, FileInfo, FileControl = FakeDisk.new()
@@ -11,6 +12,13 @@ test "a project comes back as it was saved" (first: u16, second: u16, name: proj
   var work = Project { draft: jumble(first) }, file = ProjectFile.open("lot.json")
   work.save_layout(name)
   work.draft = jumble(second)
+  file.save("lot.json", work)
+  expect on_disk() == work
+}
+
+test "any drawing at all comes back as it was saved" (drawn: Drawing, name: project.Name) {
+  work = Project { draft: Drawing {}, layouts: Map.of_pairs([(name, drawn)]) }
+  var file = ProjectFile.open("lot.json")
   file.save("lot.json", work)
   expect on_disk() == work
 }

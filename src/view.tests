@@ -189,6 +189,13 @@ test "saving warns of a name that's taken, and needs one that isn't blank" {
   expect screen_after(school(), "s \r").contains("Save this layout as")
 }
 
+test "deleting a layout leaves the others, and the drawing" {
+  var app = App(Project { draft: school() })
+  _ = render(edit app, "{two_layouts}sSquare 2\rcx")
+  expect app.editor.project().layouts.keys() == ["Sixty", "Square 2"]
+  expect app.editor.draft() == draft_after(school(), two_layouts)
+}
+
 test "deleting a layout can be undone" {
   expect screen_after(school(), "{two_layouts}cxxx").contains("None yet")
   expect screen_after(school(), "{two_layouts}cxcuc").contains("Square")
