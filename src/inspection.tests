@@ -4,7 +4,7 @@ import ./drawing { Aisle, Drawing, Spot }
 import ./mazes { maze }
 import ./parking { Parking }
 import ./plan { Plan }
-import ./samples { jumble, thicket }
+import ./samples { gridiron, jumble, thicket }
 import ./survey {
   Line, Patch, Vector, cross, curb_of, departures, depth_in, dot, encloses, feet, is_one_way,
   length, lot_of, overlap, paint, pieces_of, place, rule_for, sides, slack, to_left, unit, width_of,
@@ -138,6 +138,8 @@ test "any lot passes inspection with an entrance across from the middle of each 
 }
 
 test "any lot with things around its door passes inspection" (seed: u16) { inspect(thicket(seed)) }
+
+test "any lot that's drawn on a grid passes inspection" (seed: u16) { inspect(gridiron(seed)) }
 
 test "any maze passes inspection" (seed: u16) { inspect(maze(seed)) }
 

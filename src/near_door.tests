@@ -3,7 +3,7 @@
 import ./drawing { Drawing }
 import ./parking { Parking }
 import ./plan { Plan }
-import ./samples { jumble, thicket }
+import ./samples { gridiron, jumble, thicket }
 import ./standards { Kind }
 import ./survey {
   Line, Patch, Vector, cross, departures, depth_in, dot, length, lot_of, overlap, paint, pieces_of,
@@ -168,7 +168,9 @@ fn Lot.is_reached(self) -> Bool {
     or not @free_places(1).any(other => not other.is_cut_off and @has_way_to_door(other))
 }
 
-fn random_lots(seed: u16) -> List<Lot> { [Lot(jumble(seed)), Lot(thicket(seed))] }
+fn random_lots(seed: u16) -> List<Lot> {
+  [Lot(jumble(seed)), Lot(thicket(seed)), Lot(gridiron(seed))]
+}
 
 test "no free place is nearer the door than an accessible stall" (seed: u16) {
   expect random_lots(seed).all(lot => lot.is_near_door())
@@ -185,6 +187,6 @@ test "an accessible stall is cut off only if every free place with a way to the 
 }
 
 test "most random lots have a free place with a way to the door, to be compared with" {
-  lots = List.filled_by(20, seed => random_lots(u16(seed))).flat_map(pair => pair)
-  expect lots.count(lot => lot.free_places(1).any(other => lot.has_way_to_door(other))) >= 30
+  lots = List.filled_by(20, seed => random_lots(u16(seed))).flat_map(some_lots => some_lots)
+  expect lots.count(lot => lot.free_places(1).any(other => lot.has_way_to_door(other))) >= 45
 }

@@ -97,3 +97,43 @@ pub fn thicket(seed: u16) -> Drawing {
 
   drawn
 }
+
+fn grid_spot(edit rng: random.Rng) -> Spot { spot(rng.below(35) * 5 - 10, rng.below(29) * 5 - 10) }
+
+// An L-shaped lot as the arrow keys would draw it. All is square and in steps of 5 ft, so things
+// often touch, line up or are equally near.
+pub fn gridiron(seed: u16) -> Drawing {
+  var rng = random.new(seed)
+  (x, y) = (60 + rng.below(18) * 5, 60 + rng.below(12) * 5)
+  corners = [(0, 0), (150, 0), (150, y), (x, y), (x, 120), (0, 120)]
+  var drawn = Drawing {
+    corners: corners.map(((east, north)) => spot(east, north)),
+    door: grid_spot(edit rng),
+  }
+
+  if rng.below(2) == 0 { drawn.corners.reverse() }
+  for _ in 0..rng.below(4) { drawn.trees.push(Tree { at: grid_spot(edit rng) }) }
+  for _ in 0..rng.below(6) {
+    from = grid_spot(edit rng)
+    drawn.islands.push(Island {
+      from,
+      to: Spot { x: from.x + 60 + rng.below(8) * 60, y: from.y + 60 + rng.below(4) * 60 },
+    })
+  }
+
+  for _ in 0..=rng.below(3) {
+    at = grid_spot(edit rng)
+    var (from, to) = if rng.below(2) == 0 {
+      (Spot { ..at, x: 0 }, Spot { ..at, x: 150 * 12 })
+    } else {
+      (Spot { ..at, y: 0 }, Spot { ..at, y: 120 * 12 })
+    }
+
+    if rng.below(2) == 0 { swap(edit from, edit to) }
+    (left, right) = (Angle.all.get(rng.below(7)) else :deg90, Angle.all.get(rng.below(7)))
+    drawn.aisles.push(Aisle { from, to, left, right })
+    drawn.entrances.extend([from, to].first_items(rng.below(3)))
+  }
+
+  drawn
+}

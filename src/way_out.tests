@@ -3,7 +3,7 @@
 import ./drawing { Drawing }
 import ./mazes { maze }
 import ./plan { Plan }
-import ./samples { jumble, thicket }
+import ./samples { gridiron, jumble, thicket }
 import ./survey { Line, Vector, departures, length, lot_of, paint, pieces_of, place, slack }
 import ./walks { Ground, Walk }
 
@@ -55,7 +55,7 @@ fn early_feet(drawn: Drawing) -> List<F64> {
 }
 
 test "a path leaves the lot as near the door as it can" (seed: u16) {
-  expect [jumble(seed), thicket(seed), maze(seed)].all(
+  expect [jumble(seed), thicket(seed), gridiron(seed), maze(seed)].all(
     drawn => early_feet(drawn).all(feet => feet < 1.0)
   )
 }
