@@ -50,10 +50,12 @@ pub proof fn backing_has_all_that_is_behind(stall: Space, point: Point) {
     out(row, point),
     scale(row),
   )
+
+  // These are the outline's four sides, in turn.
   leftness_in_row(row, a, near_end, inward, b, far_end, inward, point)
   leftness_in_row(row, b, far_end, inward, c, end, 0, point)
   leftness_in_row(row, c, end, 0, d, start, 0, point)
-  leftness_in_row(row, d, start, 0, a, near_end, inward, point)
+  leftness_in_row(row, d, start, 0, a, near_end, inward, point)  // the stall's first stripe
   prove sign * leftness(a, b, point) >= 0 and sign * leftness(b, c, point) >= 0
   prove sign * leftness(c, d, point) >= 0 and sign * leftness(d, a, point) >= 0
 }
@@ -64,15 +66,9 @@ pub proof fn all_that_is_behind_is_aisle(stall: Space, point: Point) {
   require stall.row.first_station() <= stall.start, is_behind(point, stall)
 
   spec row = stall.row
-  claim 0 <= down(row, point) <= stall.end * scale(row) by {
-    between_stripes(stall, point)
-    mul_monotonic(row.first_station(), stall.start, scale(row))
-    cases row.angle
-  }
+  claim 0 <= down(row, point) <= stall.end * scale(row) by { between_stripes(stall, point) }
 
-  claim -row.aisle.width() * scale(row) <= out(row, point) <= 0 by {
-    mul_monotonic(row.angle.backing, row.aisle.width(), scale(row))
-  }
+  claim -row.aisle.width() * scale(row) <= out(row, point) <= 0
 }
 
 // The stripe through the point meets the aisle's edge between the two stations.
@@ -119,12 +115,10 @@ proof fn rounded_outward(
   require far_end == end - angle.lean * angle.backing / angle.depth
 
   spec beyond = outward + angle.backing * inch
-  claim (far_end - near_end) * beyond >= 0 by { cases angle }
-  claim (end - far_end) * beyond - angle.backing * (along - far_end * inch) >= 0 by { cases angle }
+  claim (far_end - near_end) * beyond >= 0
+  claim (end - far_end) * beyond - angle.backing * (along - far_end * inch) >= 0
   claim (start - end) * outward >= 0
-  claim (near_end - start) * outward + angle.backing * (along - start * inch) >= 0 by {
-    cases angle
-  }
+  claim (near_end - start) * outward + angle.backing * (along - start * inch) >= 0
 }
 
 // Which side of a line a point is on can be worked out from the row's own measurements.
@@ -140,8 +134,6 @@ proof fn leftness_in_row(
 ) {
   require is_at(from, row, station, outward), is_at(to, row, to_station, to_outward)
   claim row.side.sign * leftness(from, to, point)
-      == (to_station - station) * (out(row, point) - outward * scale(row))
-        - (to_outward - outward) * (down(row, point) - station * scale(row)) by {
-    cases row.side
-  }
+    == (to_station - station) * (out(row, point) - outward * scale(row))
+      - (to_outward - outward) * (down(row, point) - station * scale(row))
 }

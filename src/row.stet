@@ -43,7 +43,6 @@ pub proof fn slanted_stripes_face_traffic(row: Row, station: Int) {
 
   // Going out from the aisle is square to the axis, so only the lean is left.
   prove advance == row.angle.lean * (step.x * step.x + step.y * step.y)
-  prove step.x * step.x + step.y * step.y > 0
 }
 
 // The station of the stripe that runs through a point, or ends across from it.

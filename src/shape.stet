@@ -63,9 +63,6 @@ pub fn Shape.around(from: Point, to: Point, radius: Int) -> Shape {
   length = if from == to { 0 } else { geometry.nearest_int(from.inches_to(to).ceil()) }
   half_side = (radius * 415).ceil_div(1000)  // just over the tangent of 22.5 degrees
   prove if radius > 0 { 1000 * (radius + half_side) >= 1415 * radius }
-  prove if radius > 0 {
-    (radius + half_side) * (radius + half_side) >= 2 * radius * radius
-  }
 
   Shape([
     axis.at(-radius, -half_side),
