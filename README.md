@@ -44,25 +44,47 @@ edge of the lot or between two corners. A path that's already lined up with it n
 
 ## What's proved
 Every stall is checked as it's added, and it's proved that none gets into a lot without these:
+- It's beside an aisle of the drawing, and has the frontage, depth and lean of its kind and angle.
 - It overlaps no other stall or side space, and no outline of an aisle, entrance, tree or island.
-- No edge of the boundary cuts into it or into the ground that it backs over, and no tree or island
-  does either. Its aisle is as wide as its angle needs.
+- No edge of the boundary cuts into it or into the outline of the ground that it backs over, and no tree
+  or island does either. That outline has every point between the lines of its stripes, as far into the
+  aisle as its angle needs, and the aisle is wide enough for that.
 - If it's angled, its aisle is one-way, and it leans the way that the traffic goes.
-- If it's accessible, it shares a stripe with a side space. An unbroken path runs from there to within
-  2 ft of the door, and overlaps no stall, tree or island, inside the lot or outside it.
+- If it's accessible, it shares a stripe with a side space, on the passenger's side if it's angled. An
+  unbroken path runs from there to within 2 ft of the door, and its outline overlaps no stall, tree or
+  island, inside the lot or outside it.
+- No edge of the boundary cuts into that path before its way out, which is a bend within 2 ft of the
+  boundary. A path with no such bend is never cut into at all.
 
-It's also proved that the table of dimensions leaves room for a 9 by 18 ft rectangle at every angle,
-and makes accessible stalls 11 ft wide and side spaces 5 ft; that the editor's plan always matches its
-drawing; and that saving a layout changes no layout with another name.
+It's also proved that:
+- Those checks are against the whole drawing: every edge of the boundary, tree, island, aisle and
+  entrance, and the door. An island's outline has its four corners, and a tree's has its whole radius.
+- The standard, accessible and total counts are those of the checked stalls. The sidebar's lines, the
+  sheet's heading and the comparison's Stalls and Accessible cells give those counts, and the editor's
+  plan always matches its drawing. A plan with too few accessible stalls has a warning.
+- The table of dimensions leaves room for a 9 by 18 ft rectangle at every angle, and makes accessible
+  stalls 11 ft wide and side spaces 5 ft.
+- Saving or deleting a layout changes no layout with another name, and opening one gives the drawing
+  that was saved. Each change is kept for undo, and undo and redo lose no version.
+
+A lot with no stalls would meet all of these, so the tests have to show that stalls are found.
 
 ## What's only tested
-- That those outlines have the right sizes and places, and that a stall is on the inner side of the
-  boundary. Random crooked lots are inspected with separate geometry.
-- That stalls appear wherever they fit, that there are enough accessible ones near the door, and which
-  stalls cars can reach. The count isn't promised to be the highest possible.
-- That a path is found whenever there's a way 4 ft wide. Random mazes are built around one or two stalls
-  that have such a way.
-- That a path leaves the lot as near the door as it can, and once at most. Its crossings of the boundary
-  are checked as it's added, but counting them is only tested.
-- That following the sheet puts every stripe within an inch of the plan.
+Random lots are inspected with separate geometry, and with dimensions copied from NOTES.md. Some are
+crooked, some have things all around the door, some are drawn on a grid and some are mazes.
+- That the outlines of aisles, entrances and paths have the right sizes and places, that an inch along
+  a slanting aisle is a true inch, and that a stall or a path is on the inner side of the boundary.
+- That stalls appear wherever they fit, and which of them cars can reach. The count isn't promised to be
+  the highest possible.
+- How many accessible stalls a lot needs, and that it has them. A random lot may be short only if no two
+  neighboring standard stalls could make room for one with a way to the door.
+- That they're near the door, and where cars can reach. No such place may be nearer to the way out, by
+  the allowances in NOTES.md and one more stall's if the walk from it bends.
+- That accessible stalls are found whenever they fit and have a way 4 ft wide. Mazes are built around one
+  stall, two, or as many as two rows of up to 66 ft will take. The search doesn't try every arrangement,
+  so it could still miss one in a lot that's unlike those.
+- That a path leaves the lot within a foot of as near the door as it can, and once at most. Its
+  crossings of the boundary are checked as it's added, but counting them is only tested.
+- That following the sheet puts every stripe within an inch of the plan, and that the sheet and the
+  map's arrows give each aisle's direction.
 - The keys, the screen and the file, including a failing disk and two people changing one file.
