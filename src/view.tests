@@ -201,6 +201,12 @@ test "deleting a layout can be undone" {
   expect screen_after(school(), "{two_layouts}cxcuc").contains("Square")
 }
 
+test "undoing a trial doesn't take away the layout that was saved from it" {
+  var app = App(Project { draft: school() })
+  _ = render(edit app, "{onto_aisle}]sAngled\ruu\x1bt")
+  expect app.editor.project().layouts.has("Angled")
+}
+
 test "p shows the crew's sheet, and w writes it or says why not" {
   expect screen_after(school(), "p").contains("39 stalls: 37 standard and 2 accessible")
   expect screen_after(school(), "sFront\rpw").contains("The sheet is in sheet.txt.")
