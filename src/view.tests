@@ -207,6 +207,26 @@ test "undoing a trial doesn't take away the layout that was saved from it" {
   expect app.editor.project().layouts.has("Angled")
 }
 
+const layout_keys = [
+  "lt", "sOak\r", "sElm\r", "u", "u", "U", "U", "c", "cx", "\r", "y", "n", "\x1b",
+]
+
+test "no key removes or changes a saved layout, unless a screen about it has named it" (seed: u16) {
+  var rng = random.new(seed), app = App(Project { draft: single_aisle(18) })
+  var screen = ""
+  for _ in 0..30 {
+    for key in layout_keys[rng.below(layout_keys.size)].chars {
+      before = copy app
+      shown = replace(edit screen, render(edit app, "{key}"))
+      for name, layout in before.editor.project().layouts {
+        if app.editor.project().layouts.get(name) != layout {
+          expect before.screen is not :map and shown.contains(name)
+        }
+      }
+    }
+  }
+}
+
 test "p shows the crew's sheet, and w writes it or says why not" {
   expect screen_after(school(), "p").contains("39 stalls: 37 standard and 2 accessible")
   expect screen_after(school(), "sFront\rpw").contains("The sheet is in sheet.txt.")
