@@ -2,6 +2,7 @@
 
 ## Open questions
 - **May a path come back into the lot?** The rule is that it leaves once at most. So if the door is in the lot, and islands cut it off from the stalls, the path goes out and back in, where the lot would otherwise be short.
+- **Should undo step over a save?** Today saving is a step like any other, so the changes before it can't be undone without giving up that layout. Undo could leave layouts alone instead, but then a replaced one couldn't be brought back.
 
 ## Rules that must always hold
 1. Every counted stall lies wholly inside the lot.
@@ -39,6 +40,6 @@ The dimensions are common US ones, and the number of accessible stalls is from t
 - A path ends within 2 ft of the door, on clear ground that's 3'6" across. So a door has none if it's inside an island, or in the very corner where two meet.
 - A lot with too few accessible stalls is still counted, and the map, the comparison and the sheet show the shortage.
 - The drawing area reaches 1,000 ft each way from where the cursor starts in a new file, in whole inches.
-- A saved layout is a snapshot. Undo covers saving, opening and deleting one, until the program ends.
+- A saved layout is a snapshot. Undo covers saving, opening and deleting one, until the program ends. An undo or a redo asks first if it would remove or change a saved layout.
 - A file that someone else has changed meanwhile isn't overwritten. Work that can't be saved at the end goes to rescued-lot.json, or is printed if that fails too, and the exit code is 1.
 - Writing the sheet replaces an earlier sheet or an empty file, but nothing else.

@@ -1,6 +1,6 @@
 // What the planner can do to a project. This knows nothing of keys or the screen.
 import ./drawing { Aisle, Drawing, Island, Radius, Side, Spot, Tree }
-import ./history { History }
+import ./history { History, Step }
 import ./parts { Part }
 import ./project { Name, Project }
 import ./standards { Angle, foot }
@@ -257,10 +257,11 @@ pub fn Editor.delete_layout(edit self, name: Name) {
 
 pub fn Editor.say(edit self, notice: Str) { @notice = notice }
 
-pub fn Editor.undo(edit self) {
-  if not @history.undo() { @say("There's nothing to undo.") }
-}
+pub fn Editor.retrace(edit self, step: Step) {
+  has_moved = match step {
+    :undo => @history.undo()
+    :redo => @history.redo()
+  }
 
-pub fn Editor.redo(edit self) {
-  if not @history.redo() { @say("There's nothing to redo.") }
+  if not has_moved { @say("There's nothing to {step.name}.") }
 }

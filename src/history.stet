@@ -1,6 +1,8 @@
 // The open project, with its plan, and the versions that undo and redo go to.
 import ./plan { Plan }
-import ./project { Project }
+import ./project { Name, Project }
+
+pub type Step = undo | redo
 
 // These are frozen because the interface copies its state at every key.
 pub type History {
@@ -68,6 +70,16 @@ pub fn History.redo(edit self) -> Bool {
   @past.push(replace(edit @committed, later))
   @revert()
   true
+}
+
+// The saved layout that the step would remove or change.
+pub fn History.layout_lost_by(self, step: Step) -> Name? {
+  next = match step {
+    :undo => try @past.last()
+    :redo => try @future.last()
+  }
+
+  @committed.value.layout_lost_in(next.value)
 }
 
 fn History.show(edit self, take next: Frozen<Project>) {

@@ -1,9 +1,10 @@
-// The screens for saving layouts and comparing them. Each `show` returns true when it's done.
+// The screens about saved layouts. Each `show` returns true when it's done.
 import unicode
 import extra/term_ui as ui
 import extra/tui { Style }
 import ./comparison { Column, Entry }
 import ./editor { Editor }
+import ./history { Step }
 import ./project { Name }
 import ./widgets { hint_lines, is_typed, warning }
 
@@ -29,6 +30,22 @@ pub fn SaveDialog.show(edit self, edit editor: Editor) -> Bool {
   })
 
   is_done
+}
+
+// Asks before an undo or a redo that would lose a saved layout.
+pub data LossDialog { step: Step, name: Name }
+
+pub fn LossDialog.show(self, edit editor: Editor) -> Bool {
+  var is_confirmed = false, is_declined = false
+  ui.dialog("loss", "Lose a saved layout?", () => {
+    ui.text("This {@step.name} would take away what's saved as:\n{@name}")
+    hint_lines("y {@step.name} anyway,n keep it")
+    is_confirmed = is_typed('y')
+    is_declined = is_typed('n') or ui.is_pressed(:escape)
+  })
+
+  if is_confirmed { editor.retrace(@step) }
+  is_confirmed or is_declined
 }
 
 pub data Comparison { entries: List<Entry>, selected: Size = 0, is_confirming: Bool = false }

@@ -38,6 +38,21 @@ pub fn Project.delete_layout(edit self, name: Name) {
   @layouts.retain((other, _) => other != name)
 }
 
+// A saved layout that `other` lacks, or has another drawing for.
+pub fn Project.layout_lost_in(self, other: Project) -> Name? {
+  claim if result is none {
+    every name: Name {
+      if @layouts.has(name) { other.layouts.get(name) == @layouts.get(name) }
+    }
+  }
+
+  for name, layout in @layouts {
+    if other.layouts.get(name) != layout { return name }
+  }
+
+  none
+}
+
 // The name of a saved layout that's the same as the draft.
 pub fn Project.draft_name(self) -> Name? {
   for name, layout in @layouts {

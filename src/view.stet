@@ -4,7 +4,8 @@ import extra/tui { Key, Style }
 import ./comparison
 import ./editor { Editor, Task }
 import ./geometry
-import ./layouts_view { Comparison, SaveDialog }
+import ./history { Step }
+import ./layouts_view { Comparison, LossDialog, SaveDialog }
 import ./map { Zoom }
 import ./project { Project }
 import ./sheet { crew_sheet }
@@ -16,6 +17,7 @@ import ./widgets { heading, hint_lines, is_typed, warning }
 pub type Screen =
   | map
   | saving(SaveDialog)
+  | losing(LossDialog)
   | comparing(Comparison)
   | sheet(Frozen<List<Text>>)
   | help
@@ -49,12 +51,13 @@ pub fn show(edit app: App, sheet_path: Path) {
     ui.text("NOT SAVED: {reason}", style: Style { color: :red, bold: true })
   }
 
-  if app.screen is :map | :saving(_) { map_screen(app) }
+  if app.screen is :map | :saving(_) | :losing(_) { map_screen(app) }
   if app.screen is :map { return map_keys(edit app) }
 
   is_done = match edit app.screen {
     :map => false
     :saving(dialog) => dialog.show(edit app.editor)
+    :losing(dialog) => dialog.show(edit app.editor)
     :comparing(layouts) => layouts.show(edit app.editor)
     :sheet(lines) => sheet_screen(edit app.editor, lines.value, sheet_path)
     :help => widgets.page("Keys", help_lines, "Up/Down scroll")
@@ -81,6 +84,8 @@ fn map_keys(edit app: App) {
 
   drawing_keys(edit app.editor)
   changing_keys(edit app.editor)
+  if is_typed('u') { retrace_or_ask(edit app, :undo) }
+  if is_typed('U') { retrace_or_ask(edit app, :redo) }
   if is_typed('s') { app.screen = :saving(SaveDialog {}) }
   if is_typed('c') {
     app.screen = :comparing(Comparison { entries: comparison.compare(app.editor.project()) })
@@ -93,6 +98,11 @@ fn map_keys(edit app: App) {
 
   if is_typed('?') { app.screen = :help }
   if is_typed('q') { ui.quit() }
+}
+
+fn retrace_or_ask(edit app: App, step: Step) {
+  name = app.editor.history.layout_lost_by(step) else return app.editor.retrace(step)
+  app.screen = :losing(LossDialog { step, name })
 }
 
 fn sheet_screen(edit editor: Editor, lines: [Text], path: Path) -> Bool {
@@ -148,8 +158,6 @@ fn changing_keys(edit editor: Editor) {
   if is_typed('o') { editor.toggle_one_way() }
   if is_typed('<') { editor.grow_tree(-1) }
   if is_typed('>') { editor.grow_tree(1) }
-  if is_typed('u') { editor.undo() }
-  if is_typed('U') { editor.redo() }
 }
 
 fn cursor_keys(edit editor: Editor) {

@@ -207,6 +207,18 @@ test "undoing a trial doesn't take away the layout that was saved from it" {
   expect app.editor.project().layouts.has("Angled")
 }
 
+test "undo and redo ask before they lose a saved layout, and y goes ahead" {
+  (keys, left) = each(("sOak\ru", 0), ("sOak\rtsOak\ru", 1), ("sOak\rcxcuU", 0))
+  var app = App(Project { draft: school() })
+  expect render(edit app, keys).contains("│ Oak ")
+  before = copy app.editor.project()
+  _ = render(edit app, "n")
+  expect app.screen is :map and app.editor.project() == before
+
+  _ = render(edit app, "{keys.last_bytes(1)}y")
+  expect app.screen is :map and app.editor.project().layouts.values() == List.filled(left, school())
+}
+
 const layout_keys = [
   "lt", "sOak\r", "sElm\r", "u", "u", "U", "U", "c", "cx", "\r", "y", "n", "\x1b",
 ]
