@@ -1,4 +1,4 @@
-import ./drawing { Drawing, Tree }
+import ./drawing { Drawing, Spot, Tree }
 import ./plan { Plan }
 import ./samples { aisle, empty_lot, island, single_aisle, spot }
 
@@ -45,6 +45,44 @@ test "a one-way aisle needs a way out, which mustn't go against the traffic" {
   expect cut_off(drawn) == 0
   drawn.aisles[3] = aisle((12, 90), (188, 90), :deg60, :deg60)
   expect cut_off(drawn) == Plan(drawn).counts.total()
+}
+
+// The two halves of this lot have 5 ft of other ground between them, but for a strip along the
+// south.
+fn split_lot(width: Int) -> Drawing {
+  corners = [(0, 0), (width, 0), (width, 200), (105, 200), (105, 5), (100, 5), (100, 200), (0, 200)]
+  Drawing { corners: corners.map(((x, y)) => spot(x, y)), aisles: [aisle((100, 100), (0, 100))] }
+}
+
+test "a car can't turn into an aisle across ground that's outside the lot" {
+  var drawn = Drawing { ..split_lot(200), entrances: [spot(110, 0)] }
+  drawn.aisles.push(aisle((110, 0), (110, 200), none, none))
+  expect cut_off(drawn) == Plan(drawn).counts.total() > 0
+}
+
+test "a car can't get from an entrance to an aisle across ground that's outside the lot" {
+  drawn = Drawing { ..split_lot(115), entrances: [spot(115, 100)] }
+  expect cut_off(drawn) == Plan(drawn).counts.total() > 0
+}
+
+test "a driveway has to be 8 ft wide" {
+  (width, is_open) = each((5, false), (7, false), (8, true))
+  var drawn = Drawing { ..empty_lot(100, 45), aisles: [aisle((0, 12), (100, 12), :deg90, none)] }
+  drawn.corners.extend([spot(0, 0), spot(48, 0), spot(48, -15), spot(48 + width, -15)])
+  drawn.corners[0] = spot(48 + width, 0)
+  drawn.entrances.push(Spot { ..spot(48, -15), x: 48 * 12 + width * 6 })
+  expect cut_off(drawn) == if is_open { 0 } else { 11 }
+}
+
+test "a car can't squeeze between two parked cars to get to an aisle" {
+  // The entrance only touches a corner of aisle 1, between its first stall and aisle 2's last.
+  drawn = Drawing {
+    ..empty_lot(150, 70),
+    entrances: [spot(15, 0)],
+    aisles: [aisle((25, 30), (150, 30)), aisle((7, 51), (25, 51), none, :deg90)],
+  }
+
+  expect cut_off(drawn) == Plan(drawn).counts.total() > 0
 }
 
 test "accessible stalls go where cars can get to, even if that's farther from the door" {
