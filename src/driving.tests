@@ -1,0 +1,118 @@
+// Checks that a car can get to each stall that isn't flagged, by flooding the ground from the
+// entrances. This knows nothing of aisles or lanes. Lengths are in feet.
+import random
+import ./drawing { Drawing }
+import ./plan { Plan }
+import ./samples { aisle, empty_lot, gridiron, spot }
+import ./survey { Patch, Vector, curb_of, depth_in, length, lot_of, paint, place, sides, unit }
+
+// No car is as narrow as this, so points that are a foot apart are sure to find any real way.
+const half_car = 2.25
+
+fn nearest_foot(feet: F64) -> Int { feet.round().to_int() else panic("it's finite") }
+fn peg_at(point: Vector) -> (Int, Int) { (nearest_foot(point.x), nearest_foot(point.y)) }
+fn ground_at(peg: (Int, Int)) -> Vector { Vector { x: F64(peg.0), y: F64(peg.1) } }
+
+// The whole feet in a box around the points.
+fn pegs_around(points: [Vector], margin: Int) -> List<(Int, Int)> {
+  xs = points.map(point => nearest_foot(point.x)).sorted()
+  ys = points.map(point => nearest_foot(point.y)).sorted()
+  var pegs = List<(Int, Int)>()
+  for x in xs[0] - margin..=xs[xs.size - 1] + margin {
+    for y in ys[0] - margin..=ys[ys.size - 1] + margin { pegs.push((x, y)) }
+  }
+
+  pegs
+}
+
+// Where the middle of a car can be, with all the stalls full.
+fn open_ground(drawn: Drawing, parked: [Patch]) -> Set<(Int, Int)> {
+  lot = lot_of(drawn)
+  var open = Set.of(pegs_around(lot, 0).filter(peg => depth_in(lot, ground_at(peg)) > half_car))
+  for polygon in parked.map(stall => stall.outline()) + drawn.islands.map(each => curb_of(each)) {
+    for peg in pegs_around(polygon, 3) {
+      if depth_in(polygon, ground_at(peg)) > -half_car { _ = open.swap_remove(peg) }
+    }
+  }
+
+  open.retain(
+    peg => drawn.trees.all(
+      tree => length(ground_at(peg) - place(tree.at)) > F64(tree.radius) / 12 + half_car
+    )
+  )
+  open
+}
+
+// A car may start anywhere within 10 ft of an entrance.
+fn reached_ground(drawn: Drawing, parked: [Patch]) -> Set<(Int, Int)> {
+  var open = open_ground(drawn, parked), reached = Set<(Int, Int)>()
+  var waiting = drawn.entrances.flat_map(entrance => {
+    edges = sides(lot_of(drawn))
+    least = depth_in(lot_of(drawn), place(entrance)).abs() + 0.1
+    nearest = edges.filter(edge => edge.feet_to(place(entrance)) < least)
+    nearest.flat_map(edge => pegs_around([edge.nearest(place(entrance))], 10))
+  })
+
+  while waiting.pop() is some((x, y)) {
+    if not open.has((x, y)) or reached.has((x, y)) { continue }
+    _ = reached.add((x, y))
+    waiting.extend([(x + 1, y), (x - 1, y), (x, y + 1), (x, y - 1)])
+  }
+
+  reached
+}
+
+// For each stall that isn't flagged, whether a car can get to the ground behind it.
+fn unflagged_stalls(drawn: Drawing) -> List<Bool> {
+  plan = Plan(drawn)
+  stalls = (plan.parking else panic("it's a lot")).spaces.filter(space => space.is_stall())
+  unflagged = stalls.filter(stall => not plan.cut_off.has(stall)).map(stall => paint(stall))
+  if unflagged.is_empty() { return [] }
+  reached = reached_ground(drawn, stalls.map(stall => paint(stall)))
+  unflagged.map(
+    stall => reached.has(peg_at(stall.corner + stall.opening / 2 - unit(stall.stripe) * 9.0))
+  )
+}
+
+// A lot that a slot cuts almost in two. Its stalls are west of the slot, and its entrance is east.
+fn slotted(seed: u16) -> Drawing {
+  var rng = random.new(seed)
+  (east, neck) = (61 + rng.below(8), 1 + rng.below(8))
+  (far, x, y) = (east + 8 + rng.below(20), east + 4 + rng.below(8), 30 + rng.below(30))
+  corners = [(0, 0), (far, 0), (far, 90), (east, 90), (east, neck), (60, neck), (60, 90), (0, 90)]
+  Drawing {
+    corners: corners.map(((a, b)) => spot(a, b)),
+    aisles: [aisle((0, y), (60, y)), aisle((x, 0), (x, 90), none, none)].first_items(
+      1 + rng.below(2)
+    ),
+    entrances: [if rng.below(2) == 0 { spot(x, 0) } else { spot(far, y) }],
+  }
+}
+
+// A lot whose entrance meets an aisle near its corner, with another aisle's stalls close by.
+fn staggered(seed: u16) -> Drawing {
+  var rng = random.new(seed)
+  (end, y) = (27 + rng.below(4), 51 + rng.below(6))
+  Drawing {
+    ..empty_lot(80, 70),
+    aisles: [aisle((end, 30), (80, 30)), aisle((end, y), (0, y), :deg90, none)],
+    entrances: [spot(end - rng.below(13), 0)],
+  }
+}
+
+test "a car can get to every stall that isn't flagged" (seed: u16) {
+  expect not unflagged_stalls(gridiron(seed)).has(false)
+}
+
+test "that holds where the lot's edge comes between a stall and the entrance" (seed: u16) {
+  expect not unflagged_stalls(slotted(seed)).has(false)
+}
+
+test "that holds where parked cars come between a stall and the entrance" (seed: u16) {
+  expect not unflagged_stalls(staggered(seed)).has(false)
+}
+
+test "the lots that are flooded have plenty of stalls that aren't flagged" {
+  expect List.filled_by(20, seed => unflagged_stalls(staggered(u16(seed))).size).sum() > 50
+  expect List.filled_by(20, seed => unflagged_stalls(gridiron(u16(seed))).size).sum() > 50
+}
