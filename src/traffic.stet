@@ -2,6 +2,7 @@
 import graph { Graph }
 import ./drawing { Aisle }
 import ./geometry { Axis, Point }
+import ./parking { Parking }
 import ./row { Space }
 import ./shape { Shape }
 import ./site { Site, throat }
@@ -10,12 +11,22 @@ import ./standards { foot }
 // A car drives down the middle of an aisle, and needs this much on each side of the center line.
 const half_lane = 4 * foot
 
+// A car comes straight in at an entrance, and may turn when it's this far in.
+const turning_depths = [5 * foot, 9 * foot, 13 * foot, 17 * foot, standards.entrance_depth]
+
 // Each foot of each aisle is a node of a graph. `first_nodes` has the first one of each aisle.
 pub type Traffic { first_nodes: List<Int>, is_served: List<Bool> }
 
 data Node { aisle_index: Size, station: Int, center: Point, lane: Shape, is_open: Bool }
 
-pub fn Traffic.new(aisles: [Aisle], site: Site) -> Traffic {
+// The lot as a driver finds it when every stall is taken.
+data Ground { site: read Site, parked: List<Shape> }
+
+data Entrance { throat: Shape, turning_points: List<Point> }
+
+pub fn Traffic.new(aisles: [Aisle], parking: Parking) -> Traffic {
+  site = parking.site
+  ground = Ground { site, parked: parking.stall_outlines() }
   var nodes = List<Node>(), first_nodes = List<Int>()
   for aisle_index, aisle in aisles {
     first_nodes.push(nodes.size)
@@ -28,13 +39,18 @@ pub fn Traffic.new(aisles: [Aisle], site: Site) -> Traffic {
     }
   }
 
-  moves = (moves_along(aisles, nodes) + turns(aisles, nodes, first_nodes, site)).filter(
+  moves = (moves_along(aisles, nodes) + turns(aisles, nodes, first_nodes, ground)).filter(
     ((from, to)) => nodes[from].is_open and nodes[to].is_open
   )
   roads = Graph.from_edges(nodes.size, moves) else panic("every move is between two nodes")
+  entrances = site.entrances.map(inward => Entrance {
+    throat: throat(inward),
+    turning_points: turning_points(inward, site),
+  })
+
   var gates = List<Int>()
   for at, node in nodes {
-    if is_at_entrance(node, aisles[node.aisle_index], site) { gates.push(at) }
+    if is_at_entrance(node, aisles[node.aisle_index], entrances, ground) { gates.push(at) }
   }
 
   (has_way_in, has_way_out) = (roads.reached(gates), roads.reversed().reached(gates))
@@ -60,7 +76,7 @@ fn moves_along(aisles: [Aisle], nodes: [Node]) -> List<(Int, Int)> {
 }
 
 // Two aisles meet wherever the lane of one reaches the pavement of the other.
-fn turns(aisles: [Aisle], nodes: [Node], first_nodes: [Int], site: Site) -> List<(Int, Int)> {
+fn turns(aisles: [Aisle], nodes: [Node], first_nodes: [Int], ground: Ground) -> List<(Int, Int)> {
   var moves = List<(Int, Int)>()
   for index, aisle in aisles {
     pavement = aisle.shape()
@@ -68,7 +84,7 @@ fn turns(aisles: [Aisle], nodes: [Node], first_nodes: [Int], site: Site) -> List
       if node.aisle_index == index or node.lane.avoids(pavement) { continue }
       station = aisle.axis().measure(node.center).0.to_int_clamped(0, aisle.length())
       nearest = first_nodes[index] + station / foot
-      if is_unobstructed(node.center, nodes[nearest].center, site) {
+      if ground.has_lane(node.center, nodes[nearest].center) {
         moves.extend([(at, nearest), (nearest, at)])
       }
     }
@@ -77,7 +93,7 @@ fn turns(aisles: [Aisle], nodes: [Node], first_nodes: [Int], site: Site) -> List
   moves
 }
 
-fn is_at_entrance(node: Node, aisle: Aisle, site: Site) -> Bool {
+fn is_at_entrance(node: Node, aisle: Aisle, entrances: [Entrance], ground: Ground) -> Bool {
   slice = Shape.strip(
     aisle.axis(),
     node.station - foot / 2,
@@ -85,13 +101,34 @@ fn is_at_entrance(node: Node, aisle: Aisle, site: Site) -> Bool {
     aisle.width() / 2 + 1,
   )
   node.is_open
-    and site.entrances.any(
-      inward => not slice.avoids(throat(inward))
-        and is_unobstructed(inward.origin, node.center, site)
+    and entrances.any(
+      entrance => not slice.avoids(entrance.throat)
+        and entrance.turning_points.any(point => ground.has_lane(point, node.center))
     )
 }
 
-fn is_unobstructed(from: Point, to: Point, site: Site) -> Bool {
+// Where a car that comes in at an entrance can turn. It keeps as near the middle as it can.
+fn turning_points(inward: Axis, site: Site) -> List<Point> {
+  leeway = standards.entrance_width / 2 - half_lane
+  lanes = List
+    .filled_by(2 * leeway + 1, at => at - leeway)
+    .sorted_by(left => left.abs())
+    .map(left => Axis { ..inward, origin: inward.at(0, left) })
+  lane = lanes.first_where(each => is_in_lot(each, turning_depths[0], site)) else return []
+  turning_depths
+    .filter(depth => is_in_lot(lane, depth, site))
+    .filter(depth => Shape.strip(lane, 0, depth, half_lane).avoids_all(site.obstacles))
+    .map(depth => lane.at(depth, 0))
+}
+
+// This leaves out the lane's first foot, since the entrance may be on a curve.
+fn is_in_lot(lane: Axis, depth: Int, site: Site) -> Bool {
+  site.boundary.holds(Shape.strip(lane, foot, depth, half_lane))
+}
+
+// Whether a car can drive straight from one point to another.
+fn Ground.has_lane(self, from: Point, to: Point) -> Bool {
   length = geometry.nearest_int(from.inches_to(to))
-  Shape.strip(Axis.between(from, to), 0, length, half_lane).avoids_all(site.obstacles)
+  lane = Shape.strip(Axis.between(from, to), 0, length, half_lane)
+  @site.has_pavement_under(lane) and lane.avoids_all(@parked)
 }

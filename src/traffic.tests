@@ -85,6 +85,11 @@ test "a car can't squeeze between two parked cars to get to an aisle" {
   expect cut_off(drawn) == Plan(drawn).counts.total() > 0
 }
 
+test "an entrance at a corner of the lot lets cars in by the half that's on it" {
+  entrance = each(spot(0, 0), spot(2, 0), spot(90, 0), spot(88, 60), spot(0, 60))
+  expect cut_off(Drawing { ..single_aisle(90), entrances: [entrance] }) == 0
+}
+
 test "accessible stalls go where cars can get to, even if that's farther from the door" {
   plan = Plan(Drawing {
     ..single_aisle(180),
