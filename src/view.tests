@@ -247,6 +247,10 @@ test "p shows the crew's sheet, and w writes it or says why not" {
   expect screen_after(school(), "pw").contains("The sheet wasn't written")
 }
 
+test "a layout that's saved again under a second name is printed under that one" {
+  expect screen_after(school(), "sOption 2\rsFinal\rp").contains("STRIPING SHEET: Final")
+}
+
 test "all of the help fits on a small terminal" {
   screen = screen_after(school(), "?")
   expect help_lines.all(line => screen.contains(line))
