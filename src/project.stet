@@ -16,6 +16,7 @@ pub fn Project.new() -> Project { Project { draft: Drawing {} } }
 
 pub fn Project.save_layout(edit self, name: Name) {
   claim @layouts.get(name) == @draft and @draft == old @draft
+  claim @draft_name() == name
   claim every other: Name {
     if other != name { @layouts.get(other) == (old @layouts).get(other) }
   }
@@ -25,6 +26,7 @@ pub fn Project.save_layout(edit self, name: Name) {
 
 pub fn Project.open_layout(edit self, name: Name) {
   claim @draft == @layouts.get(name) and @layouts == old @layouts
+  claim @draft_name() == name
 
   @draft = @layouts.get(name) else panic("it was listed")
 }
