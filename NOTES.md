@@ -41,5 +41,6 @@ The dimensions are common US ones, and the number of accessible stalls is from t
 - A lot with too few accessible stalls is still counted, and the map, the comparison and the sheet show the shortage.
 - The drawing area reaches 1,000 ft each way from where the cursor starts in a new file, in whole inches.
 - A saved layout is a snapshot. Undo covers saving, opening and deleting one, until the program ends. An undo or a redo asks first if it would remove or change a saved layout.
+- If several saved layouts are the same as the drawing, the sidebar and the sheet name the one that was last saved or opened.
 - A file that someone else has changed meanwhile isn't overwritten. Work that can't be saved at the end goes to rescued-lot.json, or is printed if that fails too, and the exit code is 1.
 - Writing the sheet replaces an earlier sheet or an empty file, but nothing else.

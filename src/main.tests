@@ -110,6 +110,16 @@ test "a move that's unfinished when the program ends isn't saved" with scenarios
   })
 }
 
+test "of two layouts that are the same, the one that was opened still names the sheet next time"
+    with scenarios {
+  with_program(() => {
+    process = start()
+    process.type_text("{small_lot}sOak\rsElm\rsAsh\rc\x1b[B\rq")
+    expect process.wait_for_exit(5s) == 0
+    press(start(), "p", "STRIPING SHEET: Elm")
+  })
+}
+
 test "a saved layout can be compared and printed from the command line" with scenarios {
   with_program(() => {
     process = start()

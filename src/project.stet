@@ -9,7 +9,12 @@ fn is_name(text: Str) -> Bool {
     and not text.char_list().any(char => char.is_unsafe_to_print() or char is '\n' | '\t')
 }
 
-pub data Project { draft: Drawing, layouts: Map<Name, Drawing> = Map() }
+pub data Project {
+  draft: Drawing,
+  layouts: Map<Name, Drawing> = Map(),
+  latest: Name? = none,  // the layout that was last saved or opened
+}
+
 pub Project is Json { is_saved = true }
 
 pub fn Project.new() -> Project { Project { draft: Drawing {} } }
@@ -22,6 +27,7 @@ pub fn Project.save_layout(edit self, name: Name) {
   }
 
   @layouts[name] = @draft
+  @latest = name
 }
 
 pub fn Project.open_layout(edit self, name: Name) {
@@ -29,6 +35,7 @@ pub fn Project.open_layout(edit self, name: Name) {
   claim @draft_name() == name
 
   @draft = @layouts.get(name) else panic("it was listed")
+  @latest = name
 }
 
 pub fn Project.delete_layout(edit self, name: Name) {
@@ -55,8 +62,12 @@ pub fn Project.layout_lost_in(self, other: Project) -> Name? {
   none
 }
 
-// The name of a saved layout that's the same as the draft.
+// The name of a saved layout that's the same as the draft. If several are, the latest is meant.
 pub fn Project.draft_name(self) -> Name? {
+  claim if result is some(name) { @layouts.get(name) == @draft }
+  claim if @latest is some(name) and @layouts.get(name) == @draft { result == name }
+
+  if @latest is some(name) and @layouts.get(name) == @draft { return name }
   for name, layout in @layouts {
     if layout == @draft { return name }
   }
