@@ -1,6 +1,6 @@
 import random
 import system { FakeDisk }
-import ./drawing { Aisle, Drawing }
+import ./drawing { Aisle, Drawing, Tree }
 import ./samples { aisle, empty_lot, island, jumble, single_aisle, spot }
 
 with Fs, Disk, FileInfo, FileControl = FakeDisk.new()
@@ -174,6 +174,12 @@ test "saved layouts are listed by their counts" {
   ]
 }
 
+test "two layouts whose long names start alike can be told apart" {
+  keys = "sMaple Elementary front lot, option 1\rtsMaple Elementary front lot, option 2\rc"
+  expect screen_after(school(), keys).contains("option 1")
+  expect screen_after(school(), "{keys}\x1b[B").contains("option 2")
+}
+
 test "a saved layout comes back as it was, whatever was drawn since" {
   expect draft_after(school(), "{two_layouts}c\r") == school()
   expect draft_after(school(), "{two_layouts}tc\ry") == school()
@@ -249,6 +255,14 @@ test "p shows the crew's sheet, and w writes it or says why not" {
 
 test "a layout that's saved again under a second name is printed under that one" {
   expect screen_after(school(), "sOption 2\rsFinal\rp").contains("STRIPING SHEET: Final")
+}
+
+test "the sheet's warnings and the key to quit can be read on a small terminal" {
+  expect screen_after(
+    Drawing { ..single_aisle(90), door: spot(900, 900), trees: [Tree { at: spot(900, 900) }] },
+    "p",
+  ).contains("door.")
+  expect screen_after(school(), "").contains("q quit")
 }
 
 test "all of the help fits on a small terminal" {
