@@ -265,6 +265,25 @@ test "the sheet's warnings and the key to quit can be read on a small terminal" 
   expect screen_after(school(), "").contains("q quit")
 }
 
+// Leaves out spaces and borders, so that it doesn't matter where a line wraps.
+fn ink(text: Str) -> Text { text.replace("│", " ").words().list().join("") }
+
+test "80 columns show all of a layout's name and of its sheet" (seed: u16, repeats: u8) {
+  name = "{"Maple School ".repeat(repeats / 16)}{seed}"
+  var app = App(Project { draft: jumble(seed) })
+  app.editor.save_layout(name)
+  app.editor.notice.clear()
+  expect ink(render(edit app, "c")).contains(ink(name))
+  expect ink(render(edit app, "cp", (80, 500)))
+    .contains(ink(crew_sheet(name, app.editor.history.plan.value)))
+}
+
+test "80 columns show every hint" {
+  var app = App(Project { draft: school() })
+  screen = render(edit app, each("", "b", "a", "i", "m"))
+  expect hints(app.editor.task).split(',').all(hint => screen.contains(hint))
+}
+
 test "all of the help fits on a small terminal" {
   screen = screen_after(school(), "?")
   expect help_lines.all(line => screen.contains(line))
