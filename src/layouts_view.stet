@@ -6,7 +6,7 @@ import ./comparison { Column, Entry }
 import ./editor { Editor }
 import ./history { Step }
 import ./project { Name }
-import ./widgets { hint_lines, is_typed, warning }
+import ./widgets { heading, hint_lines, is_typed, warning }
 
 pub data SaveDialog { typed: Text = "" }
 
@@ -59,6 +59,8 @@ pub fn Comparison.show(edit self, edit editor: Editor) -> Bool {
     }
   })
 
+  // The table may have cut its name short.
+  if @entries.get(@selected) is some(chosen) { ui.text(chosen.name, style: heading) }
   ui.label(
     "The drawing on the map has {editor.history.plan.counts.total().with_noun("stall", "stalls")}."
   )

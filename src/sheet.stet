@@ -13,13 +13,13 @@ const first_words = "STRIPING SHEET:"
 
 const instructions = """
   HOW TO LAY IT OUT
-  1. To set a pin, hook the tape on the corner under From, and run it toward the
-     corner under To, as far as Along. Turn square, and measure the Offset.
+  1. To set a pin, hook the tape on the corner under From, and run it toward
+     the corner under To, as far as Along. Turn square to measure the Offset.
      The two checks are straight pulls to the pin from those two corners.
-  2. Set a row's four pins. Chalk the aisle line between the two aisle pins, and
-     the head line between the two head pins.
-  3. Hook a tape on the first pin of each line. Make the same marks along both,
-     and paint a stripe centered between each pair of marks.
+  2. Set a row's four pins. Chalk the aisle line between the two aisle pins,
+     and the head line between the two head pins.
+  3. Hook a tape on the first pin of each line. Make the same marks along
+     both, and paint a stripe centered between each pair of marks.
   """
 
 table paint(kind: Kind) -> Str {

@@ -115,7 +115,7 @@ fn sheet_screen(edit editor: Editor, lines: [Text], path: Path) -> Bool {
 }
 
 table hints(task: Task?) -> Str {
-  none               => "b boundary,e entrance,d door,t tree,i island,a aisle,[ left angle,] right angle,m move,x remove,u undo,s save,c compare,p print,? help,q quit"
+  none               => "b boundary,e entrance,d door,t tree,i island,a aisle,[/] angles,m move,x remove,u undo,s save,c compare,p print,? help,q quit"
   some(:boundary(_)) => "Arrows go to the next corner,Enter fix it,b finish here,Backspace take one back,Esc cancel"
   some(:aisle(_))    => "Arrows go the way that cars will,Enter finish,Esc cancel"
   some(:island(_))   => "Arrows go to the opposite corner,Enter finish,Esc cancel"

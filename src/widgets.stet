@@ -23,11 +23,7 @@ pub fn hint_lines(text: Str) {
 
 // A page of text that scrolls. Returns true when it's closed.
 pub fn page(title: Str, lines: [Text], hints: Str) -> Bool {
-  ui.panel(
-    title,
-    height: :fill,
-    () => ui.scroll_list("page", lines.size, at => ui.label(lines[at])),
-  )
+  ui.panel(title, height: :fill, () => ui.scroll_list("page", lines.size, at => ui.text(lines[at])))
   hint_lines("{hints},Esc back to the map")
   ui.is_pressed(:escape) or is_typed('q')
 }
