@@ -174,6 +174,10 @@ test "saved layouts are listed by their counts" {
   ]
 }
 
+test "the comparison says so if cars can't reach the stalls of the drawing on the map" {
+  expect screen_after(school(), "sSquare\r{onto_aisle}tc").contains("No way in or no way out")
+}
+
 test "two layouts whose long names start alike can be told apart" {
   keys = "sMaple Elementary front lot, option 1\rtsMaple Elementary front lot, option 2\rc"
   expect screen_after(school(), keys).contains("option 1")
