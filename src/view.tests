@@ -1,5 +1,6 @@
 import random
 import system { FakeDisk }
+import unicode
 import ./drawing { Aisle, Drawing, Tree }
 import ./samples { aisle, empty_lot, island, jumble, single_aisle, spot }
 
@@ -270,7 +271,9 @@ test "the sheet's warnings and the key to quit can be read on a small terminal" 
 }
 
 // Leaves out spaces and borders, so that it doesn't matter where a line wraps.
-fn ink(text: Str) -> Text { text.replace("│", " ").words().list().join("") }
+fn ink(text: Str) -> Text {
+  text.replace("│", " ").replace("┃", " ").words().list().join("")
+}
 
 test "80 columns show all of a layout's name and of its sheet" (seed: u16, repeats: u8) {
   name = "{"Maple School ".repeat(repeats / 16)}{seed}"
@@ -280,6 +283,20 @@ test "80 columns show all of a layout's name and of its sheet" (seed: u16, repea
   expect ink(render(edit app, "c")).contains(ink(name))
   expect ink(render(edit app, "cp", (80, 500)))
     .contains(ink(crew_sheet(name, app.editor.history.plan.value)))
+}
+
+test "each screen that gives the drawing's count gives its problems too" (seed: u16) {
+  var app = App(Project { draft: jumble(seed) })
+  key = each("", "c", "p")
+  lines = render(edit app, key).lines()
+
+  // On the map they're in the sidebar.
+  shown = ink(
+    lines
+      .map(line => if key == "" { line[unicode.first_graphemes(line, 58).size..] } else { line })
+      .join(" ")
+  )
+  expect app.editor.history.plan.problems.all(problem => shown.contains(ink(problem)))
 }
 
 test "80 columns show every hint" {
