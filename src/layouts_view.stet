@@ -64,6 +64,7 @@ pub fn Comparison.show(edit self, edit editor: Editor) -> Bool {
   ui.label(
     "The drawing on the map has {editor.history.plan.counts.total().with_noun("stall", "stalls")}."
   )
+  for problem in editor.history.plan.problems { ui.text(problem, style: warning) }
   ui.label(editor.notice, style: warning)
   hint_lines("Up/Down choose,Enter open,x delete,Esc back to the map")
   if ui.is_pressed(:escape) or is_typed('c') or is_typed('q') { return true }

@@ -176,7 +176,7 @@ test "saved layouts are listed by their counts" {
 }
 
 test "the comparison says so if cars can't reach the stalls of the drawing on the map" {
-  expect screen_after(school(), "sSquare\r{onto_aisle}tc").contains("No way in or no way out")
+  expect screen_after(school(), "sSquare\r{onto_aisle}kktc").contains("No way in or no way out")
 }
 
 test "two layouts whose long names start alike can be told apart" {
