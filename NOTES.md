@@ -1,6 +1,8 @@
 # Notes
 
 ## Open questions
+- **May a path leave the lot sooner, if that's a much shorter walk?** The rule is that it leaves as near the door as it can, and the accessible stalls go near that way out. Take a U-shaped lot whose bus lane is 20 ft from the door, with stalls 25 ft away on the other side. Its accessible stalls go at the foot of the U, over 330 ft from the door on foot, with no warning. An island across the bus lane, or a boundary that leaves it out, brings them back.
+- **May a path stop more than 2 ft from the door?** Today a door that's in the very corner of an L-shaped building, or 4 inches inside a wall, gets no accessible stalls. The warning then blames a lack of room. Moving the door out by a foot cures it. Allowing 3 ft would reach the corner, but also doors that are behind a thicker wall.
 - **May a path come back into the lot?** The rule is that it leaves once at most. So if the door is in the lot, and islands cut it off from the stalls, the path goes out and back in, where the lot would otherwise be short.
 - **Should undo step over a save?** Today saving is a step like any other, so the changes before it can't be undone without giving up that layout. Undo could leave layouts alone instead, but then a replaced one couldn't be brought back.
 

@@ -65,7 +65,8 @@ It's also proved that:
 - The table of dimensions leaves room for a 9 by 18 ft rectangle at every angle, and makes accessible
   stalls 11 ft wide and side spaces 5 ft.
 - Saving or deleting a layout changes no layout with another name, and opening one gives the drawing
-  that was saved. Each change is kept for undo, and undo and redo lose no version.
+  that was saved, under its own name. Each change is kept for undo, and undo and redo lose no version.
+  A new change does drop whatever was undone.
 
 A lot with no stalls would meet all of these, so the tests have to show that stalls are found.
 
@@ -74,17 +75,21 @@ Random lots are inspected with separate geometry, and with dimensions copied fro
 crooked, some have things all around the door, some are drawn on a grid and some are mazes.
 - That the outlines of aisles, entrances and paths have the right sizes and places, that an inch along
   a slanting aisle is a true inch, and that a stall or a path is on the inner side of the boundary.
-- That stalls appear wherever they fit, and which of them cars can reach. The count isn't promised to be
-  the highest possible.
+- That stalls appear wherever they fit. The count isn't promised to be the highest possible.
+- That a car can get to every stall that isn't flagged, with the other stalls full. One-way traffic, the
+  lane's full 8 ft, and that a stall isn't flagged without cause, are tested on examples alone.
 - How many accessible stalls a lot needs, and that it has them. A random lot may be short only if no two
   neighboring standard stalls could make room for one with a way to the door.
-- That they're near the door, and where cars can reach. No such place may be nearer to the way out, by
-  the allowances in NOTES.md and one more stall's if the walk from it bends.
+- That they're near the path's way out of the lot, and where cars can reach. No such place may be nearer,
+  by the allowances in NOTES.md and one more stall's if the walk from it bends. In a lot that wraps around
+  the school, that can still be a long walk from the door.
 - That accessible stalls are found whenever they fit and have a way 4 ft wide. Mazes are built around one
   stall, two, or as many as two rows of up to 66 ft will take. The search doesn't try every arrangement,
   so it could still miss one in a lot that's unlike those.
 - That a path leaves the lot within a foot of as near the door as it can, and once at most. Its
   crossings of the boundary are checked as it's added, but counting them is only tested.
 - That following the sheet puts every stripe within an inch of the plan, and that the sheet and the
-  map's arrows give each aisle's direction.
+  map's arrows give each aisle's direction. An aisle with no stalls isn't on the sheet.
+- That undo and redo ask before they lose a saved layout, and that each screen with a count has its
+  warnings.
 - The keys, the screen and the file, including a failing disk and two people changing one file.
