@@ -32,7 +32,7 @@ The dimensions are common US ones, and the number of accessible stalls is from t
 - A car backs out along its stripes, so an angled row starts a little way down its aisle.
 - Rows fill from the start of their aisle. Where two want the same ground, the aisle that was drawn first has it.
 - An entrance is two-way, and keeps clear 24 ft along the boundary by 21 ft into the lot. If it or the boundary is moved, it opens the nearest point of the boundary.
-- A stall is cut off unless an 8 ft lane down the middle of the aisles leads to it from an entrance, and back to one. The lane comes straight in at the entrance, and then goes straight to an aisle that touches the entrance's ground. It keeps inside the lot, and off trees, islands and stalls. A stall that's cut off is still counted, and flagged wherever the count is shown.
+- A stall is cut off unless an 8 ft lane down the middle of the aisles leads to it from an entrance, and back to one. The lane comes straight in at the entrance, and then goes straight to an aisle that touches the entrance's ground. It keeps inside the lot, and off trees, islands and any ground where a stall could go. A stall that's cut off is still counted, and flagged wherever the count is shown.
 - A tree keeps an octagon clear, 4 ft from its trunk at first. An island is a rectangle that's square to the compass.
 - A new boundary replaces the old one. While a boundary runs into itself, the lot has no stalls.
 - Accessible stalls go where the walk to the door is shortest, after allowing 20 ft for each stall that a path displaces, 20 ft for a side space that isn't shared, and 9 ft for one that's out of step with its row. A path bends only to get around something, never just to spare a standard stall. Accessible stalls go where cars can't reach only as a last resort.

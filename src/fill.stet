@@ -1,6 +1,7 @@
 // Finds the room in the rows, and fills it with standard stalls.
 import ./parking { Parking }
 import ./row { Row, Space }
+import ./standards { Kind }
 
 // Each stall goes at the first inch where it fits, which gets the most into a row. Where two rows
 // want the same ground, the earlier one has it.
@@ -21,11 +22,12 @@ pub fn with_standard_stalls(take parking: Parking) -> Parking {
 // Part of a row, from one station to another.
 pub data Stretch { row: Row, start: Int, end: Int }
 
-// The unbroken stretches that have room for an accessible stall or more, each as long as it can be.
-pub fn free_stretches(parking: Parking) -> List<Stretch> {
+// The unbroken stretches that have room for a stall of that kind or more, each as long as it can
+// be.
+pub fn free_stretches(parking: Parking, kind: Kind) -> List<Stretch> {
   var stretches = List<Stretch>()
   for row in parking.site.rows {
-    var stall = Space(row, :accessible, row.first_station())
+    var stall = Space(row, kind, row.first_station())
     while stall.end <= row.aisle.length() {
       fits = parking.has_room(row, stall.start, stall.end)
       next = if fits { end_of_room(parking, stall) } else { past_obstruction(parking, stall) }
@@ -33,7 +35,7 @@ pub fn free_stretches(parking: Parking) -> List<Stretch> {
         stretches.push(Stretch { row, start: stall.start, end: next })
       }
 
-      stall = Space(row, :accessible, next)
+      stall = Space(row, kind, next)
     }
   }
 

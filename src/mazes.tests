@@ -233,8 +233,8 @@ test "a stall that fits, and has a way to the door that's 4 ft wide, is never mi
 
 fn places(drawn: Drawing, count: Int) -> Bool {
   site = Site.from_drawing(drawn) else panic("it's a lot")
-  plain = with_standard_stalls(Parking(site))
-  parking = accessible_stalls(plain, Traffic(drawn.aisles, plain), count)
+  parking =
+    accessible_stalls(with_standard_stalls(Parking(site)), Traffic(drawn.aisles, site), count)
   parking.count(:accessible) == count
 }
 

@@ -186,6 +186,10 @@ test "an accessible stall is cut off only if every free place with a way to the 
   expect random_lots(seed).all(lot => lot.is_reached())
 }
 
+test "an accessible stall doesn't block the turn that cars need to leave it" {
+  expect Lot(thicket(63779)).is_reached()
+}
+
 test "most random lots have a free place with a way to the door, to be compared with" {
   lots = List.filled_by(20, seed => random_lots(u16(seed))).flat_map(some_lots => some_lots)
   expect lots.count(lot => lot.free_places(1).any(other => lot.has_way_to_door(other))) >= 45

@@ -78,7 +78,7 @@ fn is_in(bay: Bay, stretch: Stretch) -> Bool {
 }
 
 fn stretches_with_a_way(site: Site) -> List<Stretch> {
-  stretches = free_stretches(Parking(site))
+  stretches = free_stretches(Parking(site), :accessible)
   var stranded = stretches.map(stretch => behind(stretch))
   while Approach.nearest_for(edit stranded, site, []) is not none {}
   stretches.filter(stretch => not stranded.has(behind(stretch)))

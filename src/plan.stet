@@ -1,6 +1,6 @@
 // All that follows from a drawing: its stalls, their counts and what's wrong with it.
 import ./accessible { accessible_stalls }
-import ./drawing { Aisle, Drawing }
+import ./drawing { Drawing }
 import ./fill { with_standard_stalls }
 import ./parking { Parking }
 import ./row { Space }
@@ -50,8 +50,8 @@ pub fn Plan.new(drawn: Drawing) -> Plan {
 
   if drawn.corners.size < 3 { return Plan { problems: ["The lot has no boundary yet."] } }
   site = Site.from_drawing(drawn) else return Plan { problems: ["The boundary runs into itself."] }
-  parking = striped(site, drawn.aisles)
-  traffic = Traffic(drawn.aisles, parking)
+  traffic = Traffic(drawn.aisles, site)
+  parking = striped(site, traffic)
   cut_off = parking.spaces.filter(space => space.is_stall() and not traffic.serves(space))
   counts = Counts {
     standard: parking.count(:standard),
@@ -68,11 +68,10 @@ fn shortfall(parking: Parking) -> Int {
 
 // The accessible stalls choose first. How many are needed depends on the total, which they change,
 // so this starts from the total without them, and corrects that if it crosses a threshold.
-fn striped(site: Site, aisles: [Aisle]) -> Parking {
+fn striped(site: Site, traffic: Traffic) -> Parking {
   claim result.site == site
 
   plain = with_standard_stalls(Parking(site))
-  traffic = Traffic(aisles, plain)
   var wanted = accessible_needed(plain.stall_count())
   var parking = restriped(plain, traffic, wanted)
   if shortfall(parking) < 0 {

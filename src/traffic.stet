@@ -1,6 +1,7 @@
 // Where a car can drive to from an entrance, and then get out again.
 import graph { Graph }
 import ./drawing { Aisle }
+import ./fill { free_stretches }
 import ./geometry { Axis, Point }
 import ./parking { Parking }
 import ./row { Space }
@@ -19,14 +20,14 @@ pub type Traffic { first_nodes: List<Int>, is_served: List<Bool> }
 
 data Node { aisle_index: Size, station: Int, center: Point, lane: Shape, is_open: Bool }
 
-// The lot as a driver finds it when every stall is taken.
+// `parked` is all the ground that a stall could have, so the lanes are open wherever the stalls go.
 data Ground { site: read Site, parked: List<Shape> }
 
 data Entrance { throat: Shape, turning_points: List<Point> }
 
-pub fn Traffic.new(aisles: [Aisle], parking: Parking) -> Traffic {
-  site = parking.site
-  ground = Ground { site, parked: parking.stall_outlines() }
+pub fn Traffic.new(aisles: [Aisle], site: Site) -> Traffic {
+  stretches = free_stretches(Parking(site), :standard)
+  ground = Ground { site, parked: stretches.map(each => each.row.outline(each.start, each.end)) }
   var nodes = List<Node>(), first_nodes = List<Int>()
   for aisle_index, aisle in aisles {
     first_nodes.push(nodes.size)
