@@ -1,11 +1,11 @@
 import ./drawing { Drawing, Spot, Tree }
 import ./plan { Plan }
-import ./samples { aisle, behind_strip, empty_lot, island, long_lot, spot }
+import ./samples { aisle, behind_strip, empty_lot, island, long_lot, spot, u_lot }
 
-// The points of each path, in feet, for a lot that has to get its two accessible stalls.
-fn paths(drawn: Drawing) -> List<List<(F64, F64)>> {
+// The points of each path, in feet, for a lot that has to get that many accessible stalls.
+fn paths(drawn: Drawing, stalls: Int = 2) -> List<List<(F64, F64)>> {
   plan = Plan(drawn)
-  expect plan.counts.accessible == 2 and plan.problems.is_empty()
+  expect plan.counts.accessible == stalls and plan.problems.is_empty()
   parking = plan.parking else panic("it's a lot")
   parking.walkways.map(path => path.points.map(point => (F64(point.x) / 12e6, F64(point.y) / 12e6)))
 }
@@ -15,6 +15,48 @@ fn east_at(path: [(F64, F64)], north: F64) -> F64 {
   at = path.find_where(((_, y)) => y >= north) else panic("it stays south of there")
   ((x0, y0), (x1, y1)) = (path[at - 1], path[at])
   x0 + (x1 - x0) * (north - y0) / (y1 - y0)
+}
+
+fn feet_along(path: [(F64, F64)]) -> F64 {
+  var feet = 0.0
+  for at in 1..path.size {
+    feet += (path[at].0 - path[at - 1].0).hypot(path[at].1 - path[at - 1].1)
+  }
+
+  feet
+}
+
+// The middle of the U's inner row of stalls, in its west arm.
+const inner_row = 51.0
+
+test "accessible stalls go opposite the door, though a bus lane is nearer to it" {
+  expect paths(u_lot(spot(85, 380)), 4)
+    .all(path => path[0].0 == inner_row and feet_along(path) < 60.0)
+}
+
+test "accessible stalls go opposite the door, though a driveway is nearer to it" {
+  corners = [(0, 0), (224, 0), (224, 200), (200, 200), (200, 60), (0, 60)]
+  drawn = Drawing {
+    corners: corners.map(((x, y)) => spot(x, y)),
+    entrances: [spot(0, 30), spot(212, 200)],
+    aisles: [aisle((0, 30), (212, 30)), aisle((212, 30), (212, 200), none, none)],
+    door: spot(120, 150),
+  }
+
+  expect paths(drawn) is [path] and path[0].1 == 51.0 and feet_along(path) < 105.0
+}
+
+test "a path leaves the lot and comes back, if that's the short way to a door that's in it" {
+  expect paths(u_lot(spot(110, 380)), 4)
+    .all(path => path[0].0 == inner_row and feet_along(path) < 80.0)
+}
+
+test "accessible stalls go by the gate in a fence that's between them and the door" {
+  fence = [island((70, 60), (72, 300)), island((70, 305), (72, 600))]
+  for path in paths(Drawing { ..u_lot(spot(85, 380)), islands: fence }, 4) {
+    expect feet_along(path) < 140.0
+    expect 301.5 <= east_at(path.map(((x, y)) => (y, x)), 71.0) <= 303.5
+  }
 }
 
 test "a path goes through the opening in a planting strip" {

@@ -45,6 +45,21 @@ pub fn behind_strip(west: Int, east: Int, door: Spot) -> Drawing {
   }
 }
 
+// A lot that wraps around the school. Its west arm has stalls, and its east arm is a bus lane.
+pub fn u_lot(door: Spot) -> Drawing {
+  corners = [(0, 0), (129, 0), (129, 400), (105, 400), (105, 60), (60, 60), (60, 400), (0, 400)]
+  Drawing {
+    corners: corners.map(((x, y)) => spot(x, y)),
+    entrances: [spot(30, 400), spot(117, 400)],
+    aisles: [
+      aisle((30, 400), (30, 30)),
+      aisle((30, 30), (117, 30), left: none),
+      aisle((117, 30), (117, 400), none, none),
+    ],
+    door,
+  }
+}
+
 pub fn spot_near(edit rng: random.Rng, x: Int, y: Int, feet: Int) -> Spot {
   Spot { x: (x - feet) * 12 + rng.below(feet * 24), y: (y - feet) * 12 + rng.below(feet * 24) }
 }
