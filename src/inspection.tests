@@ -4,7 +4,7 @@ import ./drawing { Aisle, Drawing, Spot }
 import ./mazes { maze }
 import ./parking { Parking }
 import ./plan { Plan }
-import ./samples { gridiron, jumble, thicket }
+import ./samples { gridiron, horseshoe, jumble, thicket }
 import ./survey {
   Line, Patch, Vector, cross, curb_of, departures, depth_in, dot, encloses, feet, is_one_way,
   length, lot_of, overlap, paint, pieces_of, place, rule_for, sides, slack, to_left, unit, width_of,
@@ -88,7 +88,7 @@ fn inspect_path(drawn: Drawing, parking: Parking, path: Walkway) {
   pieces = pieces_of(path)
   expect pieces.all(piece => is_clear(drawn, parked, piece))
 
-  // It can't have left the lot before a bend at the boundary. way_out.tests checks which one.
+  // It can't have left the lot before a bend at the boundary.
   lot = lot_of(drawn)
   way_out = points.find_where(point => depth_in(lot, point).abs() < 2.0) else pieces.size
   expect pieces[..way_out].all(piece => piece.feet_from(lot) > 1.5 - slack)
@@ -140,6 +140,10 @@ test "any lot passes inspection with an entrance across from the middle of each 
 test "any lot with things around its door passes inspection" (seed: u16) { inspect(thicket(seed)) }
 
 test "any lot that's drawn on a grid passes inspection" (seed: u16) { inspect(gridiron(seed)) }
+
+test "any lot that wraps around the school passes inspection" (seed: u16) {
+  inspect(horseshoe(seed))
+}
 
 test "any maze passes inspection" (seed: u16) { inspect(maze(seed)) }
 

@@ -1,13 +1,14 @@
 // Checks that there are enough accessible stalls, and that they're near the door, by looking for
 // other places where they could have gone. Lengths are in feet.
 import ./drawing { Drawing }
+import ./mazes { maze }
 import ./parking { Parking }
 import ./plan { Plan }
-import ./samples { gridiron, jumble, thicket }
+import ./row { Space }
+import ./samples { gridiron, horseshoe, jumble, thicket }
 import ./standards { Kind }
 import ./survey {
-  Line, Patch, Vector, cross, departures, depth_in, dot, length, lot_of, overlap, paint, pieces_of,
-  place, sides, slack, unit,
+  Line, Patch, Vector, cross, depth_in, dot, length, overlap, paint, pieces_of, place, slack,
 }
 import ./walks { Ground, Walk }
 import ./walkway { Walkway }
@@ -90,32 +91,42 @@ fn Lot.is_taken(self, ground: Patch, paths: [Walkway]) -> Bool {
   ) or paths.any(path => passes_over(pieces_of(path), ground.outline(), 2.0))
 }
 
-fn Lot.walk(self, from: Place, goal: Vector, is_fenced: Bool) -> Walk? {
-  parked = outlines(@plan, :accessible) + from.stalls.map(stall => stall.outline())
-  Ground(@drawn, parked, is_fenced).walks_to(goal).shortest_from(from.side_space.middle())
+fn Lot.door(self) -> Vector { place(@drawn.door else panic("it has one")) }
+
+// From a side space that has these `stalls` as well as the plan's own.
+fn Lot.walk(self, side_space: Patch, stalls: [Patch], goal: Vector) -> Walk? {
+  parked = outlines(@plan, :accessible) + stalls.map(stall => stall.outline())
+  Ground(@drawn, parked).walks_to(goal).shortest_from(side_space.middle())
+}
+
+// If the door is against a wall, a walk that's 4 ft wide has to stop just short of it.
+fn Lot.walk_to_door(self, side_space: Patch, stalls: [Patch]) -> Walk? {
+  for (x, y) in [(0.0, 0.0), (1.9, 0.0), (0.0, 1.9), (-1.9, 0.0), (0.0, -1.9)] {
+    walk = @walk(side_space, stalls, @door() + Vector { x, y }) else continue
+    return Walk { ..walk, feet: walk.feet + x.hypot(y) }
+  }
+
+  none
 }
 
 fn Lot.has_way_to_door(self, from: Place) -> Bool {
-  door = place(@drawn.door else return false)
-  [(0.0, 0.0), (1.9, 0.0), (0.0, 1.9), (-1.9, 0.0), (0.0, -1.9)].any(((x, y)) => {
-    walk = @walk(from, door + Vector { x, y }, is_fenced: false) else return false
-    departures(lot_of(@drawn), walk.pieces) <= 1
-  })
+  @walk_to_door(from.side_space, from.stalls) is not none
 }
 
-// The most that a path from a free place could cost. The program's bends aren't quite where this
-// walk's are, and it never adds one just to spare a stall, so one that bends may lose one more.
-fn Lot.most_cost(self, from: Place, walk: Walk) -> F64 {
-  own = from.stalls + [from.side_space]
+// The most that a path could cost, if it followed this walk from these spaces. The program's bends
+// aren't quite where the walk's are, and it needn't add one just to spare a stall, so one that
+// bends may lose one more.
+fn Lot.most_cost(self, own: [Patch], walk: Walk) -> F64 {
   spared =
     outlines(@plain, :standard).filter(stall => own.all(space => not overlap(space.inner(), stall)))
   displaced = walk.pieces.sum(piece => spared.count(stall => passes_over([piece], stall, 2.5)))
   walk.feet + allowance * F64(if walk.pieces.size > 1 { displaced + 1 } else { displaced })
 }
 
-// The least that these pieces of a path could cost, with the stalls that they alone displace.
-fn Lot.least_cost(self, path: Walkway, pieces: [Line]) -> F64 {
-  others = parking_of(@plan).walkways.filter(other => other != path)
+// The least that a path could cost, all the way to the door, with the stalls that it alone
+// displaces.
+fn Lot.least_cost(self, path: Walkway) -> F64 {
+  (pieces, others) = (pieces_of(path), parking_of(@plan).walkways.filter(other => other != path))
   displaced = parking_of(@plain).spaces
     .map(space => paint(space))
     .count(stall => passes_over(pieces, stall.outline(), 1.4) and not @is_taken(stall, others))
@@ -124,33 +135,36 @@ fn Lot.least_cost(self, path: Walkway, pieces: [Line]) -> F64 {
   cost
 }
 
-// The pieces of a path that are in the lot, and a point at their end that a wider walk can get to.
-fn before_leaving(lot: [Vector], pieces: [Line]) -> (List<Line>, Vector) {
-  inside = pieces[..pieces.find_where(piece => piece.feet_from(lot) < 1.5 - slack) else pieces.size]
-  end = inside[inside.size - 1].to
-  edge = sides(lot).min_by(side => side.feet_to(end)) else panic("it has sides")
-  (copy inside, end + unit(end - edge.nearest(end)) * 0.5)
+fn Lot.served_by(self, path: Walkway) -> List<Space> {
+  parking_of(@plan).spaces
+    .filter(space => space.kind == :accessible and space.adjoins(path.side_space))
 }
 
-// Whether the path's stalls would be nearer to its way out at a free place, by over a foot.
+// Whether the path's stalls would be nearer to the door at a free place, by over a foot.
 fn Lot.has_nearer_place(self, path: Walkway) -> Bool {
-  served = parking_of(@plan).spaces
-    .filter(space => space.kind == :accessible and space.adjoins(path.side_space))
+  served = @served_by(path)
   may_be_cut_off = served.any(stall => @plan.cut_off.has(stall))
-  (pieces, goal) = before_leaving(lot_of(@drawn), pieces_of(path))
-  cost = @least_cost(path, pieces) - 1.0
+  cost = @least_cost(path) - 1.0
   for stalls in 1..=served.size {
     limit = if stalls < served.size { cost - allowance } else { cost }
     for other in @free_places(stalls) {
       if other.is_cut_off and not may_be_cut_off { continue }
-      if length(other.side_space.middle() - goal) >= limit { continue }
-      if @walk(other, goal, is_fenced: true) is some(walk) and @most_cost(other, walk) < limit {
-        return true
-      }
+      if length(other.side_space.middle() - @door()) >= limit { continue }
+      walk = @walk_to_door(other.side_space, other.stalls) else continue
+      if @most_cost(other.stalls + [other.side_space], walk) < limit { return true }
     }
   }
 
   false
+}
+
+// For each path that has a way 4 ft wide to compare with, how much more it costs than it need.
+fn Lot.excess_costs(self) -> List<F64> {
+  parking_of(@plan).walkways.filter_map(path => {
+    walk = try @walk_to_door(paint(path.side_space), [])
+    own = (@served_by(path) + [path.side_space]).map(space => paint(space))
+    @least_cost(path) - @most_cost(own, walk)
+  })
 }
 
 fn Lot.is_near_door(self) -> Bool {
@@ -169,11 +183,17 @@ fn Lot.is_reached(self) -> Bool {
 }
 
 fn random_lots(seed: u16) -> List<Lot> {
-  [Lot(jumble(seed)), Lot(thicket(seed)), Lot(gridiron(seed))]
+  [Lot(jumble(seed)), Lot(thicket(seed)), Lot(gridiron(seed)), Lot(horseshoe(seed))]
 }
 
 test "no free place is nearer the door than an accessible stall" (seed: u16) {
   expect random_lots(seed).all(lot => lot.is_near_door())
+}
+
+test "a path takes the shortest way to the door, in the lot or out of it" (seed: u16) {
+  expect (random_lots(seed) + [Lot(maze(seed))]).all(
+    lot => lot.excess_costs().all(feet => feet < 1.0)
+  )
 }
 
 test "a lot is short of accessible stalls only if no free place has a way to the door" (seed: u16) {
@@ -192,5 +212,6 @@ test "an accessible stall doesn't block the turn that cars need to leave it" {
 
 test "most random lots have a free place with a way to the door, to be compared with" {
   lots = List.filled_by(20, seed => random_lots(u16(seed))).flat_map(some_lots => some_lots)
-  expect lots.count(lot => lot.free_places(1).any(other => lot.has_way_to_door(other))) >= 45
+  expect lots.count(lot => lot.free_places(1).any(other => lot.has_way_to_door(other))) >= 60
+  expect lots.count(lot => not lot.excess_costs().is_empty()) >= 60
 }

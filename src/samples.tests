@@ -152,3 +152,45 @@ pub fn gridiron(seed: u16) -> Drawing {
 
   drawn
 }
+
+// A lot whose two arms, of any length, go around the school. Each may have stalls or be a driveway,
+// and the door is between them or in one of them. Half of these lots are a little crooked.
+pub fn horseshoe(seed: u16) -> Drawing {
+  var rng = random.new(seed), drawn = Drawing {}
+  (west, east, inner) = (100 + rng.below(140), 100 + rng.below(140), 80 + rng.below(60))
+  outer = inner + [24, 44, 66][rng.below(3)]
+  is_crooked = rng.below(2) == 0
+  corners = [
+    (0, 0),
+    (outer, 0),
+    (outer, east),
+    (inner, east),
+    (inner, 60),
+    (60, 60),
+    (60, west),
+    (0, west),
+  ]
+  for (x, y) in corners {
+    drawn.corners.push(if is_crooked { spot_near(edit rng, x, y, 3) } else { spot(x, y) })
+  }
+
+  if rng.below(2) == 0 { drawn.corners.reverse() }
+  lane = (inner + outer) / 2
+  stops = [(30, west), (30, 30), (lane, 30), (lane, east)]
+  for at in 1..stops.size {
+    left = Angle.all.get(rng.below(8)) else :deg90
+    drawn.aisles.push(aisle(stops[at - 1], stops[at], left, Angle.all.get(rng.below(7))))
+  }
+
+  drawn.entrances = [spot(30, west), spot(lane, east)]
+  (x, y) = (50 + rng.below(outer - 50), 70 + rng.below(190))
+  drawn.door = spot_near(edit rng, x, y, 5)
+  for _ in 0..rng.below(3) { drawn.trees.push(Tree { at: spot_near(edit rng, x, y, 40) }) }
+  for _ in 0..rng.below(4) {
+    from = spot_near(edit rng, x, y - 30, 40)
+    to = Spot { x: from.x + 1 + rng.below(240), y: from.y + 1 + rng.below(1200) }
+    drawn.islands.push(Island { from, to })
+  }
+
+  drawn
+}

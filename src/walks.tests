@@ -1,19 +1,19 @@
 // Finds walks that are a little over 4 ft wide, by the survey's measurements alone. The program has
 // to find any such way, so these show what it could have done. Lengths are in feet.
-import ./drawing { Drawing, Tree }
-import ./samples { empty_lot, island }
+import ./drawing { Drawing, Spot, Tree }
+import ./samples { empty_lot, island, spot, u_lot }
 import ./survey {
-  Line, Vector, curb_of, depth_in, dot, length, lot_of, place, sides, slack, to_left,
+  Line, Vector, curb_of, departures, depth_in, dot, length, lot_of, place, sides, slack, to_left,
 }
 
 const half_way = 2.1
 
-// A walk keeps off the `blockers`, and if it's `fenced`, off the boundary too.
-pub data Ground { lot: List<Vector>, blockers: List<List<Vector>>, is_fenced: Bool }
+// A walk keeps off the `blockers`, and leaves the `lot` once at most.
+pub data Ground { lot: List<Vector>, blockers: List<List<Vector>> }
 
-pub fn Ground.new(drawn: Drawing, parked: [List<Vector>], is_fenced: Bool) -> Ground {
+pub fn Ground.new(drawn: Drawing, parked: [List<Vector>]) -> Ground {
   blockers = drawn.trees.map(tree => octagon(tree)) + drawn.islands.map(each => curb_of(each))
-  Ground { lot: lot_of(drawn), blockers: blockers + copy parked, is_fenced }
+  Ground { lot: lot_of(drawn), blockers: blockers + copy parked }
 }
 
 fn octagon(tree: Tree) -> List<Vector> {
@@ -26,13 +26,11 @@ fn octagon(tree: Tree) -> List<Vector> {
 
 fn Ground.has_room_at(self, point: Vector) -> Bool {
   @blockers.all(polygon => depth_in(polygon, point) < -half_way)
-    and (not @is_fenced or depth_in(@lot, point) > half_way)
 }
 
 // The line has to start where there's room.
 fn Ground.has_room_along(self, line: Line) -> Bool {
   @blockers.all(polygon => line.feet_from(polygon) > half_way)
-    and (not @is_fenced or line.feet_from(@lot) > half_way)
 }
 
 // The points that just clear each corner, on either side of it.
@@ -50,19 +48,6 @@ fn Ground.bends(self) -> List<Vector> {
   bends.filter(bend => @has_room_at(bend))
 }
 
-// The points all around the lot that just clear its boundary, a foot apart.
-pub fn Ground.edge_points(self) -> List<Vector> {
-  var points = List<Vector>()
-  for edge in sides(@lot) {
-    (feet, offset) = (length(edge.span()), to_left(edge.span()) * (half_way + slack))
-    for step in 0..feet.to_int_clamped(0, 4000) {
-      points.extend([edge.at(F64(step) / feet) + offset, edge.at(F64(step) / feet) - offset])
-    }
-  }
-
-  points.filter(point => depth_in(@lot, point) > half_way)
-}
-
 pub data Walk { start: Vector, pieces: List<Line> = [], feet: F64 = 0.0 }
 
 fn Walk.extended_to(self, start: Vector) -> Walk {
@@ -70,20 +55,31 @@ fn Walk.extended_to(self, start: Vector) -> Walk {
   Walk { start, pieces: [first] + @pieces, feet: @feet + length(first.span()) }
 }
 
-// The shortest walk to one goal from each bend that has one.
+// The shortest walk to one goal from each bend that has one, and the shortest that stays in the
+// lot.
 pub data Walks { ground: Ground, known: List<Walk> }
+
+// Whether the first piece of a walk is clear, and all of it leaves the lot no more than that often.
+fn Ground.allows(self, walk: Walk, max_departures: Int) -> Bool {
+  @has_room_along(walk.pieces[0]) and departures(@lot, walk.pieces) <= max_departures
+}
 
 pub fn Ground.walks_to(self, goal: Vector) -> Walks {
   if not @has_room_at(goal) { return Walks { ground: self, known: [] } }
-  var known = List<Walk>(), waiting = @bends().map(start => Walk { start, feet: F64.infinity() })
-  waiting.push(Walk { start: goal })
-  while waiting.find_min_by(walk => walk.feet) is some(at) and waiting[at].feet < F64.infinity() {
-    next = waiting.remove(at)
-    for edit walk in waiting {
-      first = Line { from: walk.start, to: next.start }
-      if next.feet + length(first.span()) < walk.feet and @has_room_along(first) {
-        walk = next.extended_to(first.from)
-      }
+  var known = List<Walk>(), waiting: List<(Walk, Int)> = [(Walk { start: goal }, 0)]
+  for start in @bends() {
+    unknown = Walk { start, feet: F64.infinity() }
+    waiting.push((unknown, 1))
+    if depth_in(@lot, goal) > 0.0 and depth_in(@lot, start) > 0.0 { waiting.push((unknown, 0)) }
+  }
+
+  while waiting.find_min_by(each => each.0.feet) is some(at)
+      and waiting[at].0.feet < F64.infinity() {
+    (next, _) = waiting.remove(at)
+    for edit each in waiting {
+      if next.feet + length(next.start - each.0.start) >= each.0.feet { continue }
+      walk = next.extended_to(each.0.start)
+      if @allows(walk, each.1) { each.0 = walk }
     }
 
     known.push(next)
@@ -95,13 +91,21 @@ pub fn Ground.walks_to(self, goal: Vector) -> Walks {
 pub fn Walks.shortest_from(self, start: Vector) -> Walk? {
   if not @ground.has_room_at(start) { return none }
   choices = @known.map(walk => walk.extended_to(start)).sorted_by(walk => walk.feet)
-  choices.first_where(walk => @ground.has_room_along(walk.pieces[0]))
+  choices.first_where(walk => @ground.allows(walk, 1))
 }
 
-test "a walk goes around an island, but not through a gap of 4 ft or through the fence" {
-  (start, goal) = (Vector { x: 10.0, y: 10.0 }, Vector { x: 10.0, y: 90.0 })
-  (east, is_fenced, feet) = each((95, true, 200.65), (96, true, 0.0), (96, false, 84.4))
-  drawn = Drawing { ..empty_lot(100, 100), islands: [island((0, 40), (east, 50))] }
-  walk = Ground(drawn, [], is_fenced).walks_to(goal).shortest_from(start)
-  expect ((walk?.feet else 0.0) - feet).abs() < 0.1
+fn feet_between(drawn: Drawing, start: Spot, goal: Spot) -> F64 {
+  (Ground(drawn, []).walks_to(place(goal)).shortest_from(place(start)) else panic("no way")).feet
+}
+
+test "a walk goes around an island, but not through a gap of 4 ft" {
+  (gap, feet) = each((5, 84.4), (4, 200.65))
+  islands = [island((-200, 40), (0 - gap, 50)), island((0, 40), (95, 50))]
+  drawn = Drawing { ..empty_lot(100, 100), islands }
+  expect (feet_between(drawn, spot(10, 10), spot(10, 90)) - feet).abs() < 0.1
+}
+
+test "a walk may come back into the lot, but not leave it again" {
+  expect feet_between(u_lot(spot(0, 0)), spot(50, 380), spot(110, 380)) == 60.0
+  expect 100.0 < feet_between(u_lot(spot(0, 0)), spot(50, 380), spot(135, 380)) < 120.0
 }
