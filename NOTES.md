@@ -1,9 +1,7 @@
 # Notes
 
 ## Open questions
-- **May a path leave the lot sooner, if that's a much shorter walk?** The rule is that it leaves as near the door as it can, and the accessible stalls go near that way out. Take a U-shaped lot whose bus lane is 20 ft from the door, with stalls 25 ft away on the other side. Its accessible stalls go at the foot of the U, over 330 ft from the door on foot, with no warning. An island across the bus lane, or a boundary that leaves it out, brings them back.
 - **May a path stop more than 2 ft from the door?** Today a door that's in the very corner of an L-shaped building, or 4 inches inside a wall, gets no accessible stalls. The warning then blames a lack of room. Moving the door out by a foot cures it. Allowing 3 ft would reach the corner, but also doors that are behind a thicker wall.
-- **May a path come back into the lot?** The rule is that it leaves once at most. So if the door is in the lot, and islands cut it off from the stalls, the path goes out and back in, where the lot would otherwise be short.
 - **Should undo step over a save?** Today saving is a step like any other, so the changes before it can't be undone without giving up that layout. Undo could leave layouts alone instead, but then a replaced one couldn't be brought back.
 
 ## Rules that must always hold
@@ -15,6 +13,8 @@
 6. A crew that follows the tape measurements paints the stalls that were counted.
 7. A saved layout comes back as it was saved, and no work is lost without a word.
 8. The program never says that there's no room with a path to the door while the missing accessible stalls would fit, and have a way to it that's 4 ft wide.
+9. No accessible stall has a longer walk than it would have at another place where it fits and cars can reach, beyond the allowances below. A walk is measured from the middle of the side space all the way to the door.
+10. A path leaves the lot once at most.
 
 ## Other rules
 The dimensions are common US ones, and the number of accessible stalls is from the 2010 ADA Standards, table 208.2. They're in src/standards.stet.
@@ -35,10 +35,10 @@ The dimensions are common US ones, and the number of accessible stalls is from t
 - A stall is cut off unless an 8 ft lane down the middle of the aisles leads to it from an entrance, and back to one. The lane comes straight in at the entrance, and then goes straight to an aisle that touches the entrance's ground. It keeps inside the lot, and off trees, islands and any ground where a stall could go. A stall that's cut off is still counted, and flagged wherever the count is shown.
 - A tree keeps an octagon clear, 4 ft from its trunk at first. An island is a rectangle that's square to the compass.
 - A new boundary replaces the old one. While a boundary runs into itself, the lot has no stalls.
-- Accessible stalls go where the walk to the door is shortest, after allowing 20 ft for each stall that a path displaces, 20 ft for a side space that isn't shared, and 9 ft for one that's out of step with its row. A path bends only to get around something, never just to spare a standard stall. Accessible stalls go where cars can't reach only as a last resort.
+- Accessible stalls go where the walk to the door is shortest, after allowing 20 ft for each stall that a path displaces, 20 ft for a side space that isn't shared, and 9 ft for one that's out of step with its row. A path needn't bend just to spare a standard stall. Accessible stalls go where cars can't reach only as a last resort.
 - Two square accessible stalls may share a side space. An angled one has its own, on the passenger's side.
 - A path may cross or follow an aisle, even behind parked cars.
-- The nearest way out is the one with the shortest walk to the door. A path has left the lot when its middle has. Outside, all ground is open but for the trees and islands that are drawn.
+- A foot outside the lot counts the same as a foot inside. A path has left the lot when its middle has, so its side may brush the boundary. Outside, all ground is open but for the trees and islands that are drawn.
 - A path ends within 2 ft of the door, on clear ground that's 3'6" across. So a door has none if it's inside an island, or in the very corner where two meet.
 - A lot with too few accessible stalls is still counted, and the map, the comparison and the sheet show the shortage.
 - The drawing area reaches 1,000 ft each way from where the cursor starts in a new file, in whole inches.

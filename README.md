@@ -34,9 +34,10 @@ A lot of 1,000 stalls is laid out again in about 50 ms. One that fills the whole
 can grow to a few seconds and a few minutes.
 
 ## The path to the door
-A path is 3 ft wide, and leaves the lot once at most, as near the door as it can. It bends around trees
-and islands, inside the lot and outside it, so draw the building as an island. If the nearest way out is
-walled in, it takes another. The map shows all of it, and the sheet has a pin for every bend.
+A path is 3 ft wide, and leaves the lot once at most, wherever that makes its walk shortest. If the door
+is in the lot, it may go out and come back. It bends around trees and islands, inside the lot and outside
+it, so draw the building as an island. The map shows all of it. The sheet has a pin for every bend, and one
+just before the path first reaches the boundary, which is its way out.
 
 An opening of 4 ft or more is always found, and one under 3 ft is never used. Between those, the limit
 is 3'6" for a path that has to turn into or out of the opening, and up to 4 ft if the opening is at the
@@ -72,7 +73,8 @@ A lot with no stalls would meet all of these, so the tests have to show that sta
 
 ## What's only tested
 Random lots are inspected with separate geometry, and with dimensions copied from NOTES.md. Some are
-crooked, some have things all around the door, some are drawn on a grid and some are mazes.
+crooked, some have things all around the door, some are drawn on a grid, some wrap around the school
+and some are mazes.
 - That the outlines of aisles, entrances and paths have the right sizes and places, that an inch along
   a slanting aisle is a true inch, and that a stall or a path is on the inner side of the boundary.
 - That stalls appear wherever they fit. The count isn't promised to be the highest possible.
@@ -80,13 +82,12 @@ crooked, some have things all around the door, some are drawn on a grid and some
   lane's full 8 ft, and that a stall isn't flagged without cause, are tested on examples alone.
 - How many accessible stalls a lot needs, and that it has them. A random lot may be short only if no two
   neighboring standard stalls could make room for one with a way to the door.
-- That they're near the path's way out of the lot, and where cars can reach. No such place may be nearer,
-  by the allowances in NOTES.md and one more stall's if the walk from it bends. In a lot that wraps around
-  the school, that can still be a long walk from the door.
+- That they have the shortest walk to the door, and are where cars can reach. No such place may be a foot
+  nearer, by the allowances in NOTES.md and one more stall's if the walk from it bends.
 - That accessible stalls are found whenever they fit and have a way 4 ft wide. Mazes are built around one
   stall, two, or as many as two rows of up to 66 ft will take. The search doesn't try every arrangement,
   so it could still miss one in a lot that's unlike those.
-- That a path leaves the lot within a foot of as near the door as it can, and once at most. Its
+- That a path is the shortest from its side space, by the same measure, and leaves the lot once at most. Its
   crossings of the boundary are checked as it's added, but counting them is only tested.
 - That following the sheet puts every stripe within an inch of the plan, and that the sheet and the
   map's arrows give each aisle's direction. An aisle with no stalls isn't on the sheet.

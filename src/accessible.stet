@@ -1,17 +1,21 @@
 // Places the accessible stalls, a bay at a time, where the walk to the door is shortest.
-import ./approach { Approach }
 import ./accessible_bay { Bay, arrangements, misaligned_handicap }
+import ./doorstep { doorsteps, doorsteps_left }
 import ./geometry { Point }
 import ./packing { packed_stalls }
 import ./parking { Parking }
-import ./routes { Routes }
-import ./row { Space }
+import ./routes { Routes, best_route }
+import ./row { Row, Space }
 import ./shape { Shape }
-import ./standards { frontage }
+import ./standards { foot, frontage }
 import ./traffic { Traffic }
 
-// The search looks near the door first, and goes farther only if it has to. These are in inches.
-const search_radii = [600.0, 1200.0, 2400.0, 4800.0, F64.infinity()]
+// The search tries short walks first, and longer ones only if it has to. These are in inches, over
+// the straight line from the door to the nearest bay.
+const detours = [600.0, 1200.0, 2400.0, 4800.0, 9600.0, 19200.0, F64.infinity()]
+
+// A path that touches a stall comes within this much of its middle.
+const stall_reach = 30 * foot
 
 // Places up to `wanted` accessible stalls. `standard` has the stalls that the lot would hold
 // without them, which show where there's room. A place that cars can't get to is the last resort.
@@ -19,118 +23,141 @@ pub fn accessible_stalls(standard: Parking, traffic: Traffic, wanted: Int) -> Pa
   claim result.site == standard.site
 
   var parking = Parking(standard.site)
-  nearest = Approach.nearest(parking.site) else return parking
+  door = standard.site.door else return parking
+  ends = doorsteps(standard.site, [])
+  if ends.is_empty() { return parking }
   for may_be_cut_off in [false, true] {
-    search = Search { standard, traffic, wanted, may_be_cut_off }
-    search.add_bays(edit parking, nearest)
-    if search.missing(parking) == 0 { break }
-    search.add_bays_by_other_ways(edit parking, nearest)
+    search = Search { standard, traffic, door, doorsteps: ends, wanted, may_be_cut_off }
+    search.add_bays(edit parking)
+    if search.missing(parking) == 0 { return parking }
   }
 
-  if parking.count(:accessible) == wanted { return parking }
   packed = packed_stalls(standard, traffic, wanted)
   if packed.count(:accessible) > parking.count(:accessible) { packed } else { parking }
 }
 
-data Search { standard: read Parking, traffic: read Traffic, wanted: Int, may_be_cut_off: Bool }
+data Search {
+  standard: read Parking,
+  traffic: read Traffic,
+  door: Point,
+  doorsteps: [Point],
+  wanted: Int,
+  may_be_cut_off: Bool,
+}
 
 fn Search.missing(self, parking: Parking) -> Int { @wanted - parking.count(:accessible) }
-fn Search.allows(self, stall: Space) -> Bool { @may_be_cut_off or @traffic.serves(stall) }
 
-// Islands may divide the lot, so this tries the nearest way out of each part that has stalls.
-fn Search.add_bays_by_other_ways(self, edit parking: Parking, tried: Approach) {
+fn Search.allows(self, bay: Bay, parking: Parking) -> Bool {
+  bay.stalls.size <= @missing(parking)
+    and bay.stalls.all(
+      stall => parking.has_room(stall.row, stall.start, stall.end)
+        and (@may_be_cut_off or @traffic.serves(stall))
+    )
+}
+
+fn Search.add_bays(self, edit parking: Parking) {
   claim parking.site == old parking.site
 
-  var starts = @standard.spaces
-    .filter(stall => @allows(stall))
-    .map(stall => stall.row.backing(stall.start, stall.end).center())
+  site = @standard.site
+  bays = (
+    @standard.spaces.flat_map(stall => bays_from(stall))
+      + site.rows.flat_map(row => bays_facing(row, @door))
+  ).sorted_by(bay => bay.middle().inches_to(@door))
+  beeline = (bays.first_where(bay => @allows(bay, parking)) else return).middle().inches_to(@door)
+  for detour in detours {
+    if @missing(parking) == 0 { return }
+    max_cost = beeline + detour
+    near = bays.partition_point(bay => bay.middle().inches_to(@door) < max_cost)
+    @add_bays_within(edit parking, bays[..near], max_cost)
+  }
+}
+
+// `least_cost` leaves out the tolls and the walk around accessible stalls, so it's a lower bound.
+// `heading` is the first point of that walk.
+data Choice { bay: Bay, least_cost: F64, heading: Point }
+
+fn Search.choices(self, bays: [Bay], parking: Parking, routes: Routes) -> List<Choice> {
+  bays.filter_map(bay => {
+    if not @allows(bay, parking) { return none }
+    route = try routes.best_from(bay.middle())
+    Choice { bay, least_cost: route.cost + F64(bay.handicap), heading: route.points[0] }
+  })
+}
+
+// A bay may be one of `bays`, face where a walk from its row is heading, or touch another bay.
+fn Search.add_bays_within(self, edit parking: Parking, bays: [Bay], max_cost: F64) {
+  claim parking.site == old parking.site
+
+  routes = Routes(@standard.site, @doorsteps, max_cost)
+  var choices = @choices(bays, parking, routes)
+  choices.append(@choices(bays_facing_their_way(choices), parking, routes))
+  var nearby = @standard.spaces.filter(
+    stall => stall.outline.center().inches_to(@door) < max_cost + F64(stall_reach)
+  )
   while @missing(parking) > 0 {
-    approach = Approach.nearest_for(edit starts, parking.site, parking.stall_outlines()) else return
-    if approach != tried { @add_bays(edit parking, approach) }
+    choices.retain(choice => @allows(choice.bay, parking))
+    nearby.retain(stall => parking.has_room(stall.row, stall.start, stall.end))
+    touching = @choices(parking.spaces.flat_map(space => bays_touching(space)), parking, routes)
+    hoped_for = nearby.map(stall => stall.outline)
+    parking = @with_best_bay(parking, copy choices + touching, hoped_for, max_cost) else return
   }
 }
 
-fn Search.add_bays(self, edit parking: Parking, approach: Approach) {
-  claim parking.site == old parking.site
-
-  for radius in search_radii {
-    nearby =
-      @standard.spaces.filter(stall => stall.outline.center().inches_to(approach.landing) < radius)
-    while @missing(parking) > 0 {
-      missing = @missing(parking)
-      var bays = possible_bays(approach.landing, parking, nearby)
-      bays.retain(bay => bay.stalls.size <= missing and bay.stalls.all(stall => @allows(stall)))
-      if bays.is_empty() { break }
-      hoped_for = nearby
-        .filter(stall => parking.has_room(stall.row, stall.start, stall.end))
-        .map(stall => stall.outline)
-      parking = with_best_bay(parking, bays, hoped_for, approach, radius) else break
-    }
-  }
+// Those that start where a standard stall would.
+fn bays_from(stall: Space) -> List<Bay> {
+  arrangements(stall.row).map(kinds => Bay(stall.row, kinds, stall.start))
 }
 
-// A bay may start where a standard stall would, touch another bay, or face the landing.
-fn possible_bays(landing: Point, parking: Parking, nearby: [Space]) -> List<Bay> {
+fn bays_touching(placed: Space) -> List<Bay> {
+  row = placed.row
   var bays = List<Bay>()
-  for row in parking.site.rows {
-    for kinds in arrangements(row) {
-      for stall in nearby {
-        if stall.row == row { bays.push(Bay(row, kinds, stall.start)) }
-      }
-
-      length = kinds.sum(kind => frontage(kind, row.angle))
-      for placed in parking.spaces {
-        if placed.row == row {
-          bays.extend([Bay(row, kinds, placed.end), Bay(row, kinds, placed.start - length)])
-        }
-      }
-
-      lead = if kinds[0] == :accessible { frontage(:accessible, row.angle) } else { 0 }
-      start = row.station_facing(landing) - frontage(:side_space, row.angle) / 2 - lead
-      bays.push(Bay(row, kinds, start, misaligned_handicap))
-    }
+  for kinds in arrangements(row) {
+    length = kinds.sum(kind => frontage(kind, row.angle))
+    bays.extend([Bay(row, kinds, placed.end), Bay(row, kinds, placed.start - length)])
   }
 
-  bays.filter(bay => bay.stalls.all(stall => parking.has_room(stall.row, stall.start, stall.end)))
+  bays
+}
+
+fn bays_facing(row: Row, point: Point) -> List<Bay> {
+  arrangements(row).map(kinds => {
+    lead = if kinds[0] == :accessible { frontage(:accessible, row.angle) } else { 0 }
+    start = row.station_facing(point) - frontage(:side_space, row.angle) / 2 - lead
+    Bay(row, kinds, start, misaligned_handicap)
+  })
+}
+
+fn bays_facing_their_way(choices: [Choice]) -> List<Bay> {
+  Set.of(choices.map(choice => (choice.bay.side_space.row, choice.heading)))
+    .keys()
+    .flat_map(((row, point)) => bays_facing(row, point))
 }
 
 // `hoped_for` has the standard stalls that there's still room for.
-fn with_best_bay(
+fn Search.with_best_bay(
+  self,
   parking: Parking,
-  bays: [Bay],
+  take choices: List<Choice>,
   hoped_for: [Shape],
-  approach: Approach,
-  radius: F64,
+  max_cost: F64,
 ) -> Parking? {
   claim if result is some(found) { found.site == parking.site }
 
-  placed = parking.stall_outlines()
-  routes = Routes(parking.site, :in_lot, approach.landing, placed, [], radius)
-  var ranked = List<(F64, Bay)>()
-  for bay in bays {
-    route = routes.best_from(bay.side_space.outline.center()) else continue
-    ranked.push((route.cost + F64(bay.handicap), bay))
-  }
-
-  // Those costs leave out the tolls and the walk around a bay's own stalls, so each is a lower
-  // bound.
-  var best: Parking? = none, best_cost = radius
-  for (least_cost, bay) in ranked.sorted_by(((cost, _)) => cost) {
-    if least_cost >= best_cost { break }
+  (site, placed) = (parking.site, parking.stall_outlines())
+  open_doorsteps = doorsteps_left(@doorsteps, site, placed)
+  var best: Parking? = none, best_cost = max_cost
+  choices.sort_by(choice => choice.least_cost)
+  for choice in choices {
+    if choice.least_cost >= best_cost { break }
+    (bay, handicap) = (choice.bay, F64(choice.bay.handicap))
     own = bay.stalls.map(stall => stall.outline)
     spared =
       hoped_for.filter(stall => stall.avoids_all(own) and stall.avoids(bay.side_space.outline))
-    exact = Routes(
-      parking.site,
-      :in_lot,
-      approach.landing,
-      own + copy placed,
-      spared,
-      best_cost - F64(bay.handicap),
-    )
-    route = exact.best_from(bay.side_space.outline.center()) else continue
-    best = bay.added_to(copy parking, route, approach) else continue
-    best_cost = route.cost + F64(bay.handicap)
+    stalls = own + copy placed
+    ends = doorsteps_left(open_doorsteps, site, stalls)
+    route = best_route(bay.middle(), site, ends, stalls, spared, best_cost - handicap) else continue
+    best = bay.added_to(copy parking, route) else continue
+    best_cost = route.cost + handicap
   }
 
   best

@@ -1,5 +1,5 @@
 // The groups in which accessible stalls are placed.
-import ./approach { Approach }
+import ./geometry { Point }
 import ./parking { Parking }
 import ./routes { Route }
 import ./row { Row, Space }
@@ -23,6 +23,9 @@ pub fn Bay.new(row: Row, kinds: [Kind], start: Int, handicap: Int = 0) -> Bay {
   }
 }
 
+// Where its path starts.
+pub fn Bay.middle(self) -> Point { @side_space.outline.center() }
+
 // The orders that `Space.is_side_space_for` allows. Only square stalls can share a side space.
 pub fn arrangements(row: Row) -> List<List<Kind>> {
   match (row.angle, row.side) {
@@ -36,11 +39,12 @@ pub fn arrangements(row: Row) -> List<List<Kind>> {
   }
 }
 
-// `route` goes from the side space to the landing. Returns none if any of it would break a rule.
-pub fn Bay.added_to(self, take parking: Parking, route: Route, approach: Approach) -> Parking? {
+// `route` goes from the side space to the door. Returns none if any of it would break a rule.
+pub fn Bay.added_to(self, take parking: Parking, route: Route) -> Parking? {
   claim if result is some(found) { found.site == old parking.site }
 
-  if not parking.add_walkway(Walkway(@side_space, route.points, approach.onward)) { return none }
+  path = Walkway.along(@side_space, route.points, parking.site.boundary)
+  if not parking.add_walkway(path) { return none }
   for stall in @stalls {
     if not parking.add_stall(stall) { return none }
   }

@@ -210,6 +210,11 @@ test "an accessible stall doesn't block the turn that cars need to leave it" {
   expect Lot(thicket(63779)).is_reached()
 }
 
+test "a path ends on the near side of a door that's among the stalls, or on the boundary" {
+  lot = Lot(each(jumble(54719), jumble(22055), gridiron(3534), gridiron(31930)))
+  expect lot.is_near_door() and lot.excess_costs().all(feet => feet < 1.0)
+}
+
 test "most random lots have a free place with a way to the door, to be compared with" {
   lots = List.filled_by(20, seed => random_lots(u16(seed))).flat_map(some_lots => some_lots)
   expect lots.count(lot => lot.free_places(1).any(other => lot.has_way_to_door(other))) >= 60

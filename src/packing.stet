@@ -2,12 +2,11 @@
 // fail there: a bay may block its own way out, or it and its path may split the room that two need.
 // So this pushes the bays to the ends of their stretches, and finds the paths afterward.
 import ./accessible_bay { Bay, arrangements }
-import ./approach { Approach }
+import ./doorstep { doorsteps }
 import ./fill { Stretch, free_stretches }
 import ./geometry { Point }
 import ./parking { Parking }
-import ./routes { Routes }
-import ./site { Site }
+import ./routes { Routes, best_route }
 import ./standards { frontage }
 import ./traffic { Traffic }
 
@@ -20,8 +19,10 @@ pub fn packed_stalls(standard: Parking, traffic: Traffic, wanted: Int) -> Parkin
   claim result.site == standard.site
 
   var parking = Parking(standard.site), chosen = List<Bay>()
-  door = standard.site.door else return parking
-  room = Room { stretches: stretches_with_a_way(standard.site), traffic, door, wanted }
+  routes = Routes(standard.site, doorsteps(standard.site, []), F64.infinity())
+  stretches = free_stretches(parking, :accessible)
+    .filter(stretch => routes.best_from(behind(stretch)) is not none)
+  room = Room { stretches, traffic, routes, wanted }
   while stall_count(chosen) < wanted {
     (chosen, parking) = first_with_paths(room.additions(chosen), standard)
       else first_with_paths(room.exchanges(chosen), standard)
@@ -34,19 +35,19 @@ pub fn packed_stalls(standard: Parking, traffic: Traffic, wanted: Int) -> Parkin
 
 fn stall_count(bays: [Bay]) -> Int { bays.sum(bay => bay.stalls.size) }
 
-data Room { stretches: List<Stretch>, traffic: read Traffic, door: Point, wanted: Int }
+data Room { stretches: List<Stretch>, traffic: read Traffic, routes: read Routes, wanted: Int }
 
 // The ways to add one bay, best first. The new bay comes first in each, since it's the likeliest to
 // have no path.
 fn Room.additions(self, chosen: [Bay]) -> List<List<Bay>> {
   var bays = @stretches.flat_map(stretch => bays_in(stretch, chosen))
   bays.retain(bay => stall_count(chosen) + bay.stalls.size <= @wanted)
-  bays.sort_by(bay => {
+  ranked = bays.filter_map(bay => {
     is_cut_off = not bay.stalls.all(stall => @traffic.serves(stall))
-    (is_cut_off, bay.handicap, bay.side_space.outline.center().inches_to(@door))
+    ((is_cut_off, bay.handicap, try @routes.best_from(bay.middle())?.cost), bay)
   })
 
-  bays.map(bay => [bay] + copy chosen)
+  ranked.sorted_by(((rank, _)) => rank).map(((_, bay)) => [bay] + copy chosen)
 }
 
 // The ways to gain stalls by giving up one bay for two others, or for one with a shared side space.
@@ -75,13 +76,6 @@ fn Room.repackings(self, chosen: [Bay]) -> List<List<Bay>> {
 
 fn is_in(bay: Bay, stretch: Stretch) -> Bool {
   bay.side_space.row == stretch.row and stretch.start <= bay.side_space.start < stretch.end
-}
-
-fn stretches_with_a_way(site: Site) -> List<Stretch> {
-  stretches = free_stretches(Parking(site), :accessible)
-  var stranded = stretches.map(stretch => behind(stretch))
-  while Approach.nearest_for(edit stranded, site, []) is not none {}
-  stretches.filter(stretch => not stranded.has(behind(stretch)))
 }
 
 fn behind(stretch: Stretch) -> Point { stretch.row.backing(stretch.start, stretch.end).center() }
@@ -136,13 +130,11 @@ fn with_paths(bays: [Bay], standard: Parking) -> Parking? {
   stalls = bays.flat_map(bay => bay.stalls.map(stall => stall.outline))
   taken = stalls + bays.map(bay => bay.side_space.outline)
   spared = standard.stall_outlines().filter(stall => stall.avoids_all(taken))
+  ends = doorsteps(site, stalls)
   var parking = Parking(site)
   for bay in bays {
-    start = bay.side_space.outline.center()
-    var starts: List<Point> = [start]
-    approach = try Approach.nearest_for(edit starts, site, stalls)
-    routes = Routes(site, :in_lot, approach.landing, stalls, spared, F64.infinity())
-    parking = try bay.added_to(parking, try routes.best_from(start), approach)
+    route = try best_route(bay.middle(), site, ends, stalls, spared, F64.infinity())
+    parking = try bay.added_to(parking, route)
   }
 
   parking

@@ -22,9 +22,9 @@ test "two square accessible stalls share a side space at the door" {
   expect Plan(drawn).counts.total() == 39
 }
 
-test "in a row against the boundary, the bay shifts so that its side space meets the path" {
+test "in a row against the boundary, a path leaves at the head of its side space, and wastes no ground" {
   expect pattern(Drawing { ..single_aisle(180), door: spot(52, 70) }, :left)
-    == "ssssA/Assssssssssss"
+    == "ssssA/Asssssssssssss"
 }
 
 test "the accessible stalls follow the door" {

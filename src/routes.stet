@@ -1,70 +1,119 @@
-// Finds the best ways on foot, which leave the lot once at most.
+// Finds the best ways on foot to the door, which leave the lot once at most.
 import ./geometry { Point }
 import ./shape { Shape }
 import ./site { Site }
 import ./standards { foot }
-import ./terrain { Range, Terrain }
+import ./terrain { Terrain }
 import ./walkway { clearance, leg }
 
 // A route costs its length in inches, and this much more for each stall that it would do away with.
 const toll = 20 * foot
 
-// `cost` and `crossings` of the boundary are those of the walk from here to the goal, and `next` is
-// the bend that it goes to first.
-data Bend { point: Point, cost: F64 = F64.infinity(), crossings: Int = 0, next: Size? = none }
-
-// `points` leaves out the start, and ends at the goal.
-pub data Route { points: List<Point>, cost: F64 }
-
-// All the routes from the lot to one goal that cost less than `max_cost`.
-pub type Routes {
-  terrain: Terrain,
-  max_cost: F64,
+// `cost` and `crossings` of the boundary are those of the walk from here to the door, and `next` is
+// the bend that it goes to first. `lead` is the least that it could cost to get here.
+data Bend {
+  point: Point,
   max_crossings: Int,
-  hoped_for: List<Shape>,
-  bends: List<Bend> = [],
+  lead: F64 = 0.0,
+  cost: F64 = F64.infinity(),
+  crossings: Int = 0,
+  next: Size? = none,
 }
 
-// Dijkstra's search, outward from the goal. A route has to go around the `placed` stalls, but
-// may cross those that are only `hoped_for`.
-pub fn Routes.new(
+// A route starts in the lot, so it may go out and come back, but no more.
+fn Bend.starting_at(point: Point) -> Bend { Bend { point, max_crossings: 2 } }
+
+fn Bend.least_total(self) -> F64 { @lead + @cost }
+
+// `points` leaves out the start, and ends at a doorstep.
+pub data Route { points: List<Point>, cost: F64 }
+
+// The routes from the lot to the door that cost less than `max_cost`.
+pub type Routes { terrain: Terrain, max_cost: F64, hoped_for: List<Shape>, bends: List<Bend> = [] }
+
+// The routes from anywhere, as if there were no stalls.
+pub fn Routes.new(site: Site, doorsteps: [Point], max_cost: F64) -> Routes {
+  from site
+
+  Routes.search(none, site, doorsteps, [], [], max_cost)
+}
+
+// A route has to go around the `placed` stalls, but may cross those that are only `hoped_for`.
+pub fn best_route(
+  start: Point,
   site: Site,
-  range: Range,
-  goal: Point,
+  doorsteps: [Point],
+  placed: [Shape],
+  hoped_for: [Shape],
+  max_cost: F64,
+) -> Route? {
+  Routes.search(start, site, doorsteps, placed, hoped_for, max_cost).best_from(start)
+}
+
+// Dijkstra's search, outward from the door. If there's just one start, it heads for that, as in A*.
+fn Routes.search(
+  start: Point?,
+  site: Site,
+  doorsteps: [Point],
   placed: [Shape],
   hoped_for: [Shape],
   max_cost: F64,
 ) -> Routes {
   from site
 
-  blockers = in_reach(placed, goal, max_cost) + in_reach(site.obstacles, goal, max_cost)
-  var routes = Routes {
-    terrain: Terrain { site, range, blockers },
-    max_cost,
-    max_crossings: if site.boundary.surrounds(goal) { 2 } else { 1 },
-    hoped_for: in_reach(hoped_for, goal, max_cost),
+  reach = Reach { start, door: site.door else panic("it has doorsteps"), max_cost }
+  terrain = Terrain { site, blockers: reach.filter(placed) + reach.filter(site.obstacles) }
+  var waiting = doorsteps.map(point => Bend {
+    point,
+    max_crossings: 0,
+    cost: cost_of_stopping(point, reach.door),
+  })
+
+  waiting.append(bends_in(terrain, doorsteps))
+  if start is some(point) {
+    waiting.push(Bend.starting_at(point))
+    for edit bend in waiting { bend.lead = point.inches_to(bend.point) }
   }
 
-  var waiting = routes.terrain.turning_points().map(point => Bend { point })
-  waiting.push(Bend { point: goal, cost: 0.0 })
-  while waiting.find_min_by(bend => bend.cost) is some(at) and waiting[at].cost < max_cost {
-    routes.bends.push(waiting.swap_remove(at))
+  var routes = Routes { terrain, max_cost, hoped_for: reach.filter(hoped_for) }
+  while waiting.find_min_by(bend => bend.least_total()) is some(at)
+      and waiting[at].least_total() < max_cost {
+    nearest = waiting.swap_remove(at)
+    routes.bends.push(nearest)
+    if nearest.point == start { break }
     for edit bend in waiting { routes.improve(edit bend, routes.bends.size - 1) }
   }
 
   routes
 }
 
-// Sends `bend` by way of bend number `next`, if that's cheaper than the way that it has.
-fn Routes.improve(self, edit bend: Bend, next: Size) {
-  (onward, limit) = (@bends[next], min(bend.cost, @max_cost))
-  var cost = onward.cost + bend.point.inches_to(onward.point), crossings = onward.crossings
-  if cost >= limit { return }
-  if @terrain.range is :anywhere {
-    crossings += @terrain.site.boundary.crossings(bend.point, onward.point)
+// The walk goes on to the door. The extra inch has a path go all the way if it can.
+fn cost_of_stopping(doorstep: Point, door: Point) -> F64 {
+  if doorstep == door { 0.0 } else { doorstep.inches_to(door) + 1.0 }
+}
+
+// If the door is in the lot, a bend that's in it too is listed twice. The second is for a route
+// that has already been outside, and so has to stay in.
+fn bends_in(terrain: Terrain, doorsteps: [Point]) -> List<Bend> {
+  lot = terrain.site.boundary
+  may_end_in_lot = doorsteps.any(point => lot.surrounds(point))
+  var bends = List<Bend>()
+  for point in terrain.turning_points() {
+    is_in_lot = lot.surrounds(point)
+    bends.push(Bend { point, max_crossings: if is_in_lot { 2 } else { 1 } })
+    if is_in_lot and may_end_in_lot { bends.push(Bend { point, max_crossings: 0 }) }
   }
 
-  if crossings > @max_crossings { return }
+  bends
+}
+
+// Sends `bend` by way of bend number `next`, if that's cheaper than the way that it has.
+fn Routes.improve(self, edit bend: Bend, next: Size) {
+  (onward, limit) = (@bends[next], min(bend.cost, @max_cost - bend.lead))
+  var cost = onward.cost + bend.point.inches_to(onward.point)
+  if cost >= limit { return }
+  crossings = onward.crossings + @terrain.site.boundary.crossings(bend.point, onward.point)
+  if crossings > bend.max_crossings { return }
   ground = leg(bend.point, onward.point)
   if not @terrain.is_open(ground) { return }
   cost += F64(toll * @hoped_for.count(stall => not ground.avoids(stall)))
@@ -74,7 +123,7 @@ fn Routes.improve(self, edit bend: Bend, next: Size) {
 }
 
 pub fn Routes.best_from(self, start: Point) -> Route? {
-  var bend = Bend { point: start }
+  var bend = Bend.starting_at(start)
   for next in 0..@bends.size { @improve(edit bend, next) }
   if bend.next is none { return none }
 
@@ -87,20 +136,18 @@ pub fn Routes.best_from(self, start: Point) -> Route? {
   route
 }
 
-pub fn Routes.can_start_at(self, start: Point) -> Bool {
-  var bend = Bend { point: start }
-  for next in 0..@bends.size {
-    @improve(edit bend, next)
-    if bend.next is not none { return true }
-  }
+// The ground that a walk to the door could cover, for less than `max_cost`.
+data Reach { start: Point?, door: Point, max_cost: F64 }
 
-  false
+fn Reach.filter(self, shapes: [Shape]) -> List<Shape> {
+  shapes.filter(shape => {
+    lead = if @start is some(point) { inches_to_brush(point, shape) } else { 0.0 }
+    lead + inches_to_brush(@door, shape) < @max_cost
+  })
 }
 
-// The shapes that a walk of `inches` from the point could meet.
-fn in_reach(shapes: [Shape], point: Point, inches: F64) -> List<Shape> {
-  shapes.filter(shape => {
-    (x, y) = (point.x.clamp(shape.low.x, shape.high.x), point.y.clamp(shape.low.y, shape.high.y))
-    point.inches_to(Point { x, y }) < inches + F64(clearance)
-  })
+// A walk from the point goes at least this far before its path touches the shape.
+fn inches_to_brush(point: Point, shape: Shape) -> F64 {
+  (x, y) = (point.x.clamp(shape.low.x, shape.high.x), point.y.clamp(shape.low.y, shape.high.y))
+  point.inches_to(Point { x, y }) - F64(clearance)
 }

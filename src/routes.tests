@@ -1,12 +1,10 @@
-import ./approach { Approach }
-import ./drawing { Drawing }
+import ./doorstep { doorsteps }
+import ./drawing { Drawing, Island }
 import ./samples { empty_lot, island, spot }
 
 fn route_from(drawn: Drawing, x: Int, y: Int) -> List<Point>? {
   site = try Site.from_drawing(drawn)
-  approach = try Approach.nearest(site)
-  routes = Routes(site, :in_lot, approach.landing, [], [], F64.infinity())
-  (try routes.best_from(spot(x, y).point())).points + approach.onward
+  best_route(spot(x, y).point(), site, doorsteps(site, []), [], [], F64.infinity())?.points
 }
 
 fn bends_from(drawn: Drawing, x: Int, y: Int) -> List<(Int, Int)> {
@@ -16,44 +14,47 @@ fn bends_from(drawn: Drawing, x: Int, y: Int) -> List<(Int, Int)> {
 
 fn school() -> Drawing { Drawing { ..empty_lot(100, 100), door: spot(50, 110) } }
 
-test "a path leaves the lot where that's nearest to the door" {
-  expect bends_from(school(), 10, 10) == [(600, 1179), (600, 1320)]
+test "a path goes straight to the door, and leaves the lot on the way" {
+  expect bends_from(school(), 10, 10) == [(600, 1320)]
 }
 
 test "a path goes the short way around an island" {
   drawn = Drawing { ..school(), islands: [island((10, 40), (60, 50))] }
-  expect bends_from(drawn, 50, 10) == [(741, 459), (741, 621), (600, 1179), (600, 1320)]
+  expect bends_from(drawn, 50, 10) == [(741, 459), (741, 621), (600, 1320)]
+}
+
+// A path can't go around these islands by leaving the lot.
+fn walled(islands: [Island]) -> Drawing {
+  walls = [island((-1, 0), (0, 100)), island((100, 0), (101, 100)), island((0, -1), (100, 0))]
+  Drawing { ..school(), islands: copy islands + copy walls[..] }
 }
 
 test "a path fits through a gap of 4 ft, but not of 2" {
-  expect route_from(Drawing { ..school(), islands: [island((0, 40), (96, 50))] }, 50, 10)
-    is not none
-  expect route_from(Drawing { ..school(), islands: [island((0, 40), (98, 50))] }, 50, 10) is none
+  expect route_from(walled([island((0, 40), (96, 50))]), 50, 10) is not none
+  expect route_from(walled([island((0, 40), (98, 50))]), 50, 10) is none
 }
 
 test "a path fits between two corners that are 4 ft apart, but not under 3" {
   for (inches, fits) in [(34, true), (25, false)] {
-    var drawn = Drawing {
-      ..school(),
-      islands: [island((0, 30), (50, 40)), island((50, 40), (100, 60))],
-    }
-
+    var drawn = walled([island((0, 30), (50, 40)), island((50, 40), (100, 60))])
     drawn.islands[1].from.x += inches
     drawn.islands[1].from.y += inches
     expect (route_from(drawn, 10, 10) is not none) == fits
   }
 }
 
-test "a path stays in an L-shaped lot" {
+test "a path cuts across an L-shaped lot, unless it would then leave a second time" {
   var corners =
     [(0, 0), (100, 0), (100, 20), (20, 20), (20, 100), (0, 100)].map(((x, y)) => spot(x, y))
   if each(false, true) { corners.reverse() }
-  expect bends_from(Drawing { corners, door: spot(10, 90) }, 90, 10)[0] == (219, 219)
+  expect bends_from(Drawing { corners, door: spot(10, 90) }, 90, 10) == [(120, 1080)]
+  expect bends_from(Drawing { corners, door: spot(-10, 40) }, 90, 10) == [(219, 219), (-120, 480)]
 }
 
 test "a door may be in the wall of an island, but not deep inside one" {
   drawn = Drawing { ..school(), islands: [island((30, 60), (70, 100))] }
   expect bends_from(Drawing { ..drawn, door: spot(50, 60) }, 10, 10).last() == (600, 699)
-  expect bends_from(Drawing { ..drawn, door: spot(50, 59) }, 10, 10).last() == (600, 687)
+  expect bends_from(Drawing { ..drawn, door: spot(50, 59) }, 50, 10).last() == (600, 687)
+  expect bends_from(Drawing { ..drawn, door: spot(50, 59) }, 10, 10).last() == (582, 699)
   expect route_from(Drawing { ..drawn, door: spot(50, 80) }, 10, 10) is none
 }

@@ -33,8 +33,8 @@ test "a bend outside the lot has a pin" {
   sheet = crew_sheet("", Plan(behind_strip(150, 154, spot(100, 75))))
   expect sheet.cut_text("3'0\" wide, centered on these pins\n").1?.trim_end() == """
     Pin         From  To   Along  Offset         Check From  Check To
-    side space  C3    C4   48'0"   19'0"  left        51'7"    153'2"
-    bend 1      C3    C4   48'0"    1'9"  left        48'0"    152'0"
+    side space  C3    C4   48'3"   19'0"  left       51'10"   152'11"
+    bend 1      C3    C4   48'3"    1'9"  left        48'3"    151'9"
     bend 2      C3    C4   48'3"    1'9"  right       48'3"    151'9"
     door        C3    C4  100'0"    5'0"  right      100'1"    100'1"
     """

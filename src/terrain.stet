@@ -6,27 +6,9 @@ import ./shape { Shape }
 import ./site { Site }
 import ./walkway { clearance, leg }
 
-pub type Range = in_lot | anywhere
+pub data Terrain { site: read Site, blockers: List<Shape> }
 
-pub data Terrain { site: read Site, range: Range, blockers: List<Shape> }
-
-pub fn Terrain.is_open(self, ground: Shape) -> Bool {
-  ground.avoids_all(@blockers) and (@range is :anywhere or @site.boundary.holds(ground))
-}
-
-// The starts, and every turning point that can be walked to from one.
-pub fn Terrain.reached_from(self, starts: [Point]) -> List<Point> {
-  var reached = copy starts, waiting = @turning_points(), at = 0
-  while reached.get(at) is some(from) {
-    for index in reverse 0..waiting.size {
-      if @is_open(leg(from, waiting[index])) { reached.push(waiting.swap_remove(index)) }
-    }
-
-    at += 1
-  }
-
-  reached
-}
+pub fn Terrain.is_open(self, ground: Shape) -> Bool { ground.avoids_all(@blockers) }
 
 pub fn Terrain.turning_points(self) -> List<Point> {
   lot = @site.boundary.edges.map(edge => edge.from)
@@ -48,13 +30,15 @@ fn Terrain.bends_around(self, turning: Corner) -> List<Point> {
   if @has_room_to_swing(turning) { return bends }
   for close in turning.close_bends(clearance) { bends.push_unique(close) }
 
-  // A path that has left the lot may brush its corner, so long as the middle stays outside.
-  if @range is :anywhere { bends.append(turning.close_bends(1)) }
-  bends
+  // A path may brush a corner of the lot, so long as its middle stays on one side.
+  bends + turning.close_bends(1)
 }
 
 fn Terrain.has_room_to_swing(self, turning: Corner) -> Bool {
   inches = clearance + 2  // enough that the corner's own edges don't count
   single = turning.single_bend(inches) else return false
-  turning.close_bends(inches).all(close => @is_open(Shape.around(close, single, clearance)))
+  turning.close_bends(inches).all(
+    close => @is_open(Shape.around(close, single, clearance))
+      and @site.boundary.crossings(close, single) == 0
+  )
 }

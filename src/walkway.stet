@@ -1,6 +1,6 @@
 // The path from a side space to the school door, and what it has to be.
 import ./boundary { Boundary, is_beside, is_inside }
-import ./geometry { Point, is_near, is_within, units_per_inch }
+import ./geometry { Axis, Point, is_near, is_within, units_per_inch }
 import ./row { Space }
 import ./shape { Shape, are_apart }
 import ./site { Site }
@@ -44,6 +44,39 @@ pub fn Walkway.new(side_space: Space, in_lot: [Point], onward: [Point]) -> Walkw
   for point in in_lot { walkway.extend_to(point) }
   for point in onward { walkway.extend_to(point) }
   walkway
+}
+
+// Follows the `bends`, and adds one for its way out, just before it first reaches the boundary.
+pub fn Walkway.along(side_space: Space, bends: [Point], lot: Boundary) -> Walkway {
+  var from = side_space.outline.center(), in_lot = List<Point>()
+  for at, to in bends {
+    if not lot.holds(leg(from, to)) {
+      in_lot.push_unique(last_in_lot(from, to, lot))
+      return Walkway(side_space, in_lot, bends[at..])
+    }
+
+    in_lot.push(to)
+    from = to
+  }
+
+  Walkway(side_space, in_lot, [])
+}
+
+// For a leg that reaches the boundary, finds where it's about to. It's `from` if that's at once.
+fn last_in_lot(from: Point, to: Point, lot: Boundary) -> Point {
+  axis = Axis.between(from, to)
+  var inside = 0, over = geometry.nearest_int(from.inches_to(to).ceil())
+  while over - inside > 1 {
+    middle = (inside + over) / 2
+    point = axis.at(middle, 0)
+    if lot.holds(leg(from, point)) and lot.holds(turning_room(point)) {
+      inside = middle
+    } else {
+      over = middle
+    }
+  }
+
+  axis.at(inside, 0)
 }
 
 fn Walkway.extend_to(edit self, point: Point) {

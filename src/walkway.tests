@@ -21,3 +21,16 @@ test "a path's way out is at the boundary, and isn't its start" {
   expect not is_passable([(100, each(780, 816))], [(100, 1020)])
   expect is_passable([(100, 817)], [(100, 1020)])
 }
+
+fn pins_along(bends: [(Int, Int)]) -> (List<(Int, Int)>, Size) {
+  site = Site.from_drawing(long_lot(70, spot(100, 85))) else panic("it's a lot")
+  points = bends.map(((x, y)) => Point.from_inches(x * 12, y))
+  path = Walkway.along(Space(site.rows[0], :side_space, 1170), points, site.boundary)
+  (path.points[1..].map(point => (point.x / 12_000_000, point.y / 1_000_000)), path.legs_in_lot)
+}
+
+test "a path gets a bend for its way out, unless it has one there or stays in the lot" {
+  expect pins_along([(100, 1020)]) == ([(100, 819), (100, 1020)], 1)
+  expect pins_along([(100, 820), (100, 1020)]) == ([(100, 820), (100, 1020)], 1)
+  expect pins_along([(100, 700), (50, 700)]) == ([(100, 700), (50, 700)], 2)
+}
