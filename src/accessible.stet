@@ -49,10 +49,8 @@ fn Search.missing(self, parking: Parking) -> Int { @wanted - parking.count(:acce
 
 fn Search.allows(self, bay: Bay, parking: Parking) -> Bool {
   bay.stalls.size <= @missing(parking)
-    and bay.stalls.all(
-      stall => parking.has_room(stall.row, stall.start, stall.end)
-        and (@may_be_cut_off or @traffic.serves(stall))
-    )
+    and bay.stalls.all(stall => parking.has_room(stall.row, stall.start, stall.end))
+    and (@may_be_cut_off or bay.stalls.all(stall => @traffic.serves(stall)))
 }
 
 fn Search.add_bays(self, edit parking: Parking) {
@@ -76,9 +74,8 @@ fn Search.add_bays(self, edit parking: Parking) {
 // `heading` is the first point of that walk.
 data Choice { bay: Bay, least_cost: F64, heading: Point }
 
-fn Search.choices(self, bays: [Bay], parking: Parking, routes: Routes) -> List<Choice> {
+fn choices_among(bays: [Bay], routes: Routes) -> List<Choice> {
   bays.filter_map(bay => {
-    if not @allows(bay, parking) { return none }
     route = try routes.best_from(bay.middle())
     Choice { bay, least_cost: route.cost + F64(bay.handicap), heading: route.points[0] }
   })
@@ -89,17 +86,22 @@ fn Search.add_bays_within(self, edit parking: Parking, bays: [Bay], max_cost: F6
   claim parking.site == old parking.site
 
   routes = Routes(@standard.site, @doorsteps, max_cost)
-  var choices = @choices(bays, parking, routes)
-  choices.append(@choices(bays_facing_their_way(choices), parking, routes))
-  var nearby = @standard.spaces.filter(
-    stall => stall.outline.center().inches_to(@door) < max_cost + F64(stall_reach)
-  )
+  var choices = choices_among(bays, routes)
+  choices.append(choices_among(bays_facing_their_way(choices), routes))
+  var hoped_for = @standard.stall_outlines()
+    .filter(stall => stall.center().inches_to(@door) < max_cost + F64(stall_reach))
   while @missing(parking) > 0 {
-    choices.retain(choice => @allows(choice.bay, parking))
-    nearby.retain(stall => parking.has_room(stall.row, stall.start, stall.end))
-    touching = @choices(parking.spaces.flat_map(space => bays_touching(space)), parking, routes)
-    hoped_for = nearby.map(stall => stall.outline)
-    parking = @with_best_bay(parking, copy choices + touching, hoped_for, max_cost) else return
+    taken =
+      parking.spaces.map(space => space.outline) + parking.walkways.flat_map(path => path.legs)
+    hoped_for.retain(stall => stall.avoids_all(taken))
+    touching =
+      parking.spaces.flat_map(space => bays_touching(space)).filter(bay => @allows(bay, parking))
+    parking = @with_best_bay(
+      parking,
+      copy choices + choices_among(touching, routes),
+      hoped_for,
+      max_cost,
+    ) else return
   }
 }
 
@@ -149,6 +151,7 @@ fn Search.with_best_bay(
   choices.sort_by(choice => choice.least_cost)
   for choice in choices {
     if choice.least_cost >= best_cost { break }
+    if not @allows(choice.bay, parking) { continue }
     (bay, handicap) = (choice.bay, F64(choice.bay.handicap))
     own = bay.stalls.map(stall => stall.outline)
     spared =

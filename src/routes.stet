@@ -62,7 +62,7 @@ fn Routes.search(
   from site
 
   reach = Reach { start, door: site.door else panic("it has doorsteps"), max_cost }
-  terrain = Terrain { site, blockers: reach.filter(placed) + reach.filter(site.obstacles) }
+  terrain = Terrain(site, reach.filter(placed) + reach.filter(site.obstacles))
   var waiting = doorsteps.map(point => Bend {
     point,
     max_crossings: 0,

@@ -8,6 +8,14 @@ import ./walkway { clearance, leg }
 
 pub data Terrain { site: read Site, blockers: List<Shape> }
 
+// The longest blockers are tested first, since they're the likeliest to be in the way.
+pub fn Terrain.new(site: Site, take blockers: List<Shape>) -> Terrain {
+  from site
+
+  blockers.sort_by(shape => -shape.low.inches_to(shape.high))
+  Terrain { site, blockers }
+}
+
 pub fn Terrain.is_open(self, ground: Shape) -> Bool { ground.avoids_all(@blockers) }
 
 pub fn Terrain.turning_points(self) -> List<Point> {
