@@ -83,7 +83,8 @@ and some are mazes.
 - How many accessible stalls a lot needs, and that it has them. A random lot may be short only if no two
   neighboring standard stalls could make room for one with a way to the door.
 - That they have the shortest walk to the door, and are where cars can reach. No such place may be a foot
-  nearer, by the allowances in NOTES.md and one more stall's if the walk from it bends.
+  nearer, by the allowances in NOTES.md and one more stall's if the walk from it bends. For a place that's
+  out of step with its row it's 3 ft, since the search doesn't try every inch.
 - That accessible stalls are found whenever they fit and have a way 4 ft wide. Mazes are built around one
   stall, two, or as many as two rows of up to 66 ft will take. The search doesn't try every arrangement,
   so it could still miss one in a lot that's unlike those.

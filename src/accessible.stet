@@ -1,6 +1,7 @@
 // Places the accessible stalls, a bay at a time, where the walk to the door is shortest.
 import ./accessible_bay { Bay, arrangements, misaligned_handicap }
 import ./doorstep { doorsteps, doorsteps_left }
+import ./fill { free_stretches }
 import ./geometry { Point }
 import ./packing { packed_stalls }
 import ./parking { Parking }
@@ -56,11 +57,7 @@ fn Search.allows(self, bay: Bay, parking: Parking) -> Bool {
 fn Search.add_bays(self, edit parking: Parking) {
   claim parking.site == old parking.site
 
-  site = @standard.site
-  bays = (
-    @standard.spaces.flat_map(stall => bays_from(stall))
-      + site.rows.flat_map(row => bays_facing(row, @door))
-  ).sorted_by(bay => bay.middle().inches_to(@door))
+  bays = possible_bays(@standard, @traffic).sorted_by(bay => bay.middle().inches_to(@door))
   beeline = (bays.first_where(bay => @allows(bay, parking)) else return).middle().inches_to(@door)
   for detour in detours {
     if @missing(parking) == 0 { return }
@@ -105,9 +102,38 @@ fn Search.add_bays_within(self, edit parking: Parking, bays: [Bay], max_cost: F6
   }
 }
 
-// Those that start where a standard stall would.
-fn bays_from(stall: Space) -> List<Bay> {
-  arrangements(stall.row).map(kinds => Bay(stall.row, kinds, stall.start))
+// A bay is in step with its row if it starts where a standard stall would. The others fit at the
+// far end of a stretch, on ground that another row's standard stalls would have, or in the last few
+// feet that cars can get to.
+fn possible_bays(standard: Parking, traffic: Traffic) -> List<Bay> {
+  var bays = List<Bay>()
+  for stretch in free_stretches(Parking(standard.site), :accessible) {
+    row = stretch.row
+    in_step = standard.spaces
+      .filter(stall => stretch.start <= stall.start < stretch.end and stall.row == row)
+      .map(stall => stall.start)
+    spacing = if traffic.serves_only_part_of(stretch) {
+      foot
+    } else {
+      frontage(:standard, row.angle)
+    }
+
+    for kinds in arrangements(row) {
+      last = stretch.end - kinds.sum(kind => frontage(kind, row.angle))
+      var starts = Set.of(in_step)
+      starts.add(last)
+      for start in stretch.start..last by spacing { starts.add(start) }
+      for start in starts {
+        if stretch.start <= start <= last {
+          bays.push(
+            Bay(row, kinds, start, if in_step.has(start) { 0 } else { misaligned_handicap })
+          )
+        }
+      }
+    }
+  }
+
+  bays
 }
 
 fn bays_touching(placed: Space) -> List<Bay> {

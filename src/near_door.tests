@@ -1,20 +1,25 @@
 // Checks that there are enough accessible stalls, and that they're near the door, by looking for
 // other places where they could have gone. Lengths are in feet.
+import ./accessible_bay { Bay, arrangements }
 import ./drawing { Drawing }
 import ./mazes { maze }
 import ./parking { Parking }
 import ./plan { Plan }
 import ./row { Space }
 import ./samples { gridiron, horseshoe, jumble, thicket }
-import ./standards { Kind }
+import ./standards { Kind, frontage }
 import ./survey {
   Line, Patch, Vector, cross, depth_in, dot, length, overlap, paint, pieces_of, place, slack,
 }
+import ./traffic { Traffic }
 import ./walks { Ground, Walk }
 import ./walkway { Walkway }
 
 // What NOTES.md allows for a stall that's displaced, or a side space that isn't shared.
 const allowance = 20.0
+
+// NOTES.md allows 9 ft. The program tries such places only a stall apart, which may cost 2 ft more.
+const out_of_step_allowance = 9.0 + 2.0
 
 fn parking_of(plan: Plan) -> Parking { plan.parking else panic("it's a lot") }
 
@@ -27,8 +32,14 @@ fn passes_over(pieces: [Line], polygon: [Vector], feet: F64) -> Bool {
   pieces.any(piece => piece.feet_from(polygon) < feet or depth_in(polygon, piece.from) > 0.0)
 }
 
-// A side space and its accessible stalls, on `ground` that's been left to standard stalls.
-data Place { ground: Patch, side_space: Patch, stalls: List<Patch>, is_cut_off: Bool }
+// A side space and its accessible stalls, which are on `ground`.
+data Place {
+  ground: Patch,
+  side_space: Patch,
+  stalls: List<Patch>,
+  is_cut_off: Bool,
+  handicap: F64 = 0.0,
+}
 
 // Two standard stalls make room for one accessible stall, and three square ones for two.
 fn Place.over(run: [Patch], is_cut_off: Bool) -> Place {
@@ -78,6 +89,37 @@ fn Lot.free_places(self, stalls: Int) -> List<Place> {
       places.push(
         Place.over(run, spaces[at - stalls..at + 1].any(space => @plain.cut_off.has(space)))
       )
+    }
+  }
+
+  places.filter(free => not @is_taken(free.ground, parking_of(@plan).walkways))
+}
+
+// The same for places that are out of step with their rows, 2 ft apart, and within `feet` of the
+// door. These go by the program's own word for what fits and what cars can reach.
+fn Lot.odd_places(self, stalls: Int, feet: F64) -> List<Place> {
+  site = parking_of(@plain).site
+  traffic = Traffic(@drawn.aisles, site)
+  var places = List<Place>()
+  for row in site.rows {
+    for kinds in arrangements(row).filter(kinds => kinds.size == stalls + 1) {
+      for start in 0..row.aisle.length() by 24 {
+        bay = Bay(row, kinds, start)
+        (side_space, end) =
+          (paint(bay.side_space), start + kinds.sum(kind => frontage(kind, row.angle)))
+        if length(side_space.middle() - @door()) >= feet or not site.allows(row, start, end) {
+          continue
+        }
+
+        corner = survey.feet(row.mouth(start))
+        places.push(Place {
+          ground: Patch { ..side_space, corner, opening: survey.feet(row.mouth(end)) - corner },
+          side_space,
+          stalls: bay.stalls.map(stall => paint(stall)),
+          is_cut_off: not bay.stalls.all(stall => traffic.serves(stall)),
+          handicap: out_of_step_allowance,
+        })
+      }
     }
   }
 
@@ -147,11 +189,13 @@ fn Lot.has_nearer_place(self, path: Walkway) -> Bool {
   cost = @least_cost(path) - 1.0
   for stalls in 1..=served.size {
     limit = if stalls < served.size { cost - allowance } else { cost }
-    for other in @free_places(stalls) {
+    for other in @free_places(stalls) + @odd_places(stalls, limit - out_of_step_allowance) {
       if other.is_cut_off and not may_be_cut_off { continue }
       if length(other.side_space.middle() - @door()) >= limit { continue }
       walk = @walk_to_door(other.side_space, other.stalls) else continue
-      if @most_cost(other.stalls + [other.side_space], walk) < limit { return true }
+      if @most_cost(other.stalls + [other.side_space], walk) + other.handicap < limit {
+        return true
+      }
     }
   }
 
@@ -213,6 +257,11 @@ test "an accessible stall doesn't block the turn that cars need to leave it" {
 test "a path ends on the near side of a door that's among the stalls, or on the boundary" {
   lot = Lot(each(jumble(54719), jumble(22055), gridiron(3534), gridiron(31930)))
   expect lot.is_near_door() and lot.excess_costs().all(feet => feet < 1.0)
+}
+
+test "a place counts though no standard stall would start there" {
+  expect Lot(each(jumble(701), jumble(18860), jumble(49567), gridiron(470), gridiron(552)))
+    .is_near_door()
 }
 
 test "most random lots have a free place with a way to the door, to be compared with" {

@@ -1,7 +1,7 @@
 // Where a car can drive to from an entrance, and then get out again.
 import graph { Graph }
 import ./drawing { Aisle }
-import ./fill { free_stretches }
+import ./fill { Stretch, free_stretches }
 import ./geometry { Axis, Point }
 import ./parking { Parking }
 import ./row { Space }
@@ -63,6 +63,12 @@ pub fn Traffic.new(aisles: [Aisle], site: Site) -> Traffic {
 
 pub fn Traffic.serves(self, stall: Space) -> Bool {
   @is_served[@first_nodes[stall.row.aisle_index] + (stall.start + stall.end) / 2 / foot]
+}
+
+pub fn Traffic.serves_only_part_of(self, stretch: Stretch) -> Bool {
+  first = @first_nodes[stretch.row.aisle_index]
+  behind = @is_served[first + stretch.start / foot..first + stretch.end / foot]
+  behind.has(true) and behind.has(false)
 }
 
 fn moves_along(aisles: [Aisle], nodes: [Node]) -> List<(Int, Int)> {
