@@ -231,12 +231,12 @@ test "a stall that fits, and has a way to the door that's 4 ft wide, is never mi
   expect not is_short(maze(seed))
 }
 
-fn places(drawn: Drawing, count: Int) -> Bool {
+fn placed(drawn: Drawing, count: Int) -> Parking {
   site = Site.from_drawing(drawn) else panic("it's a lot")
-  parking =
-    accessible_stalls(with_standard_stalls(Parking(site)), Traffic(drawn.aisles, site), count)
-  parking.count(:accessible) == count
+  accessible_stalls(with_standard_stalls(Parking(site)), Traffic(drawn.aisles, site), count)
 }
+
+fn places(drawn: Drawing, count: Int) -> Bool { placed(drawn, count).count(:accessible) == count }
 
 test "of two stalls that fit together, one never shuts the other out" (seed: u16) {
   expect places(maze(seed, has_two_stalls: true), 2)
@@ -253,6 +253,14 @@ test "of three or more stalls that fit together, none is shut out" (seed: u16) {
 
 test "a row is packed again if its first stall wasted the room" {
   expect places_all(each(15952, 17085, 32576))
+}
+
+test "stalls that are packed in tightly don't block their own short way to the door" {
+  // Where it's first put, one pair has a walk of over 500 ft.
+  (drawn, count) = crowded_maze(1955)
+  parking = placed(drawn, count)
+  expect parking.count(:accessible) == count
+  expect parking.walkways.all(path => path.length() < 100 * 12)
 }
 
 test "a stall gives way to two that share a side space" { expect places_all(each(6, 605, 1512)) }

@@ -30,6 +30,10 @@ pub fn packed_stalls(standard: Parking, traffic: Traffic, wanted: Int) -> Parkin
       else break
   }
 
+  while room.with_shorter_walk(chosen, parking, standard) is some(better) {
+    (chosen, parking) = better
+  }
+
   parking
 }
 
@@ -37,16 +41,17 @@ fn stall_count(bays: [Bay]) -> Int { bays.sum(bay => bay.stalls.size) }
 
 data Room { stretches: List<Stretch>, traffic: read Traffic, routes: read Routes, wanted: Int }
 
+fn Room.is_cut_off(self, bay: Bay) -> Bool { not bay.stalls.all(stall => @traffic.serves(stall)) }
+
+// This leaves out the way around accessible stalls, which can be long where there's little room.
+fn Room.least_walk(self, bay: Bay) -> F64? { @routes.best_from(bay.middle())?.cost }
+
 // The ways to add one bay, best first. The new bay comes first in each, since it's the likeliest to
 // have no path.
 fn Room.additions(self, chosen: [Bay]) -> List<List<Bay>> {
   var bays = @stretches.flat_map(stretch => bays_in(stretch, chosen))
   bays.retain(bay => stall_count(chosen) + bay.stalls.size <= @wanted)
-  ranked = bays.filter_map(bay => {
-    is_cut_off = not bay.stalls.all(stall => @traffic.serves(stall))
-    ((is_cut_off, bay.handicap, try @routes.best_from(bay.middle())?.cost), bay)
-  })
-
+  ranked = bays.filter_map(bay => ((@is_cut_off(bay), bay.handicap, try @least_walk(bay)), bay))
   ranked.sorted_by(((rank, _)) => rank).map(((_, bay)) => [bay] + copy chosen)
 }
 
@@ -73,6 +78,34 @@ fn Room.repackings(self, chosen: [Bay]) -> List<List<Bay>> {
 
   choices
 }
+
+// Moves one bay to a place where its walk is shorter. `parking` has the paths of those `chosen`.
+fn Room.with_shorter_walk(
+  self,
+  chosen: [Bay],
+  parking: Parking,
+  standard: Parking,
+) -> (List<Bay>, Parking)? {
+  claim if result is some((_, found)) { found.site == standard.site }
+
+  for at, moved in chosen {
+    for bays in @additions(chosen.filter(bay => bay != moved)) {
+      is_promising = stall_count(bays) == stall_count(chosen)
+        and (@is_cut_off(moved) or not @is_cut_off(bays[0]))
+        and @least_walk(bays[0]) is some(inches)
+        and inches < F64(parking.walkways[at].length())
+      if is_promising
+          and with_paths(bays, standard) is some(found)
+          and total_walk(found) < total_walk(parking) {
+        return (bays, found)
+      }
+    }
+  }
+
+  none
+}
+
+fn total_walk(parking: Parking) -> Int { parking.walkways.sum(path => path.length()) }
 
 fn is_in(bay: Bay, stretch: Stretch) -> Bool {
   bay.side_space.row == stretch.row and stretch.start <= bay.side_space.start < stretch.end

@@ -86,6 +86,13 @@ fn Walkway.extend_to(edit self, point: Point) {
 
 pub fn Walkway.end(self) -> Point { @points[@legs.size] }
 
+// To the nearest inch.
+pub fn Walkway.length(self) -> Int {
+  var inches = 0.0
+  for at in 1..@points.size { inches += @points[at - 1].inches_to(@points[at]) }
+  geometry.nearest_int(inches)
+}
+
 spec fn two_feet() -> Int { 24 * units_per_inch }
 
 pub fn is_at_door(point: Point, door: Point) -> Bool {
