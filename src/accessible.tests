@@ -1,6 +1,6 @@
 import ./drawing { Drawing, Spot, Tree }
 import ./plan { Plan }
-import ./samples { aisle, behind_strip, empty_lot, island, long_lot, spot, u_lot }
+import ./samples { aisle, behind_strip, beside_school, empty_lot, island, long_lot, spot, u_lot }
 
 // The points of each path, in feet, for a lot that has to get that many accessible stalls.
 fn paths(drawn: Drawing, stalls: Int = 2) -> List<List<(F64, F64)>> {
@@ -202,8 +202,32 @@ test "outside the lot, a path keeps off its corners if there's room" {
   expect paths(drawn).all(path => (east_at(path, 130.0) - 100.0).abs() >= 101.5)
 }
 
+const blocked_door = "Short of 2 accessible stalls: a tree or an island blocks the door. Move the door out to clear ground."
+
 test "a door in the middle of an island has no path" {
   plan = Plan(Drawing { ..long_lot(60, spot(100, 90)), islands: [island((50, 70), (150, 120))] })
+  expect plan.counts.standard == 44 and plan.counts.accessible == 0
+  expect plan.problems == [blocked_door]
+}
+
+test "the warning blames a door that's in the very corner of a building, or inside its wall" {
+  plan = Plan(beside_school(each(spot(100, 90), spot(50, 71))))
+  expect plan.counts.standard == 44 and plan.counts.accessible == 0
+  expect plan.problems == [blocked_door]
+}
+
+test "moving a blocked door out by a foot cures it" {
+  expect not paths(beside_school(spot(101, 89))).is_empty()
+}
+
+test "the warning doesn't blame a door that's on clear ground in a closed courtyard" {
+  walls = [
+    island((80, 70), (120, 75)),
+    island((80, 105), (120, 110)),
+    island((80, 75), (85, 105)),
+    island((115, 75), (120, 105)),
+  ]
+  plan = Plan(Drawing { ..long_lot(60, spot(100, 90)), islands: walls })
   expect plan.counts.standard == 44 and plan.counts.accessible == 0
   expect plan.problems == ["Short of 2 accessible stalls: there's no room with a path to the door."]
 }

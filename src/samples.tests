@@ -45,6 +45,14 @@ pub fn behind_strip(west: Int, east: Int, door: Spot) -> Drawing {
   }
 }
 
+// A long lot beside an L-shaped building, whose inner corner is at (100, 90).
+pub fn beside_school(door: Spot) -> Drawing {
+  Drawing {
+    ..long_lot(60, door),
+    islands: [island((0, 70), (100, 130)), island((100, 90), (200, 130))],
+  }
+}
+
 // A lot that wraps around the school. Its west arm has stalls, and its east arm is a bus lane.
 pub fn u_lot(door: Spot) -> Drawing {
   corners = [(0, 0), (129, 0), (129, 400), (105, 400), (105, 60), (60, 60), (60, 400), (0, 400)]

@@ -2,7 +2,7 @@ import random
 import system { FakeDisk }
 import unicode
 import ./drawing { Aisle, Drawing, Tree }
-import ./samples { aisle, empty_lot, island, jumble, single_aisle, spot }
+import ./samples { aisle, beside_school, empty_lot, island, jumble, single_aisle, spot }
 
 with Fs, Disk, FileInfo, FileControl = FakeDisk.new()
 
@@ -285,18 +285,36 @@ test "80 columns show all of a layout's name and of its sheet" (seed: u16, repea
     .contains(ink(crew_sheet(name, app.editor.history.plan.value)))
 }
 
-test "each screen that gives the drawing's count gives its problems too" (seed: u16) {
-  var app = App(Project { draft: jumble(seed) })
-  key = each("", "c", "p")
+// The ink of the map's sidebar, or of the screen that the key leads to.
+fn warning_ink(edit app: App, key: Str) -> Text {
   lines = render(edit app, key).lines()
-
-  // On the map they're in the sidebar.
-  shown = ink(
+  ink(
     lines
-      .map(line => if key == "" { line[unicode.first_graphemes(line, 58).size..] } else { line })
+      .map(line => if app.screen is :map {
+        line[unicode.first_graphemes(line, 58).size..]
+      } else {
+        line
+      })
       .join(" ")
   )
+}
+
+test "each screen that gives the drawing's count gives its problems too" (seed: u16) {
+  var app = App(Project { draft: jumble(seed) })
+  shown = warning_ink(edit app, each("", "c", "p"))
   expect app.editor.history.plan.problems.all(problem => shown.contains(ink(problem)))
+}
+
+test "80 columns show all of the warning about a blocked door, and the one after it" {
+  var drawn = beside_school(spot(100, 90))
+  drawn.entrances = [spot(100, 0)]
+  drawn.trees = [Tree { at: spot(100, 10) }]
+  var app = App(Project { draft: drawn })
+  shown = warning_ink(edit app, each("", onto_aisle, "c", "sOak\rc", "p"))
+  expect shown.contains(
+    ink("a tree or an island blocks the door. Move the door out to clear ground.")
+  )
+  expect shown.contains(ink("No way in or no way out")) and shown.contains(ink("on aisle 1."))
 }
 
 test "80 columns show every hint" {
