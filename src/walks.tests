@@ -28,6 +28,24 @@ fn Ground.has_room_at(self, point: Vector) -> Bool {
   @blockers.all(polygon => depth_in(polygon, point) < -half_way)
 }
 
+// The width of the widest clear ground whose middle is within `feet` of the point, going by a grid of
+// 1 inch. It's given as 4 ft if it's more.
+pub fn Ground.widest_near(self, point: Vector, feet: F64) -> F64 {
+  near = @blockers.filter(polygon => depth_in(polygon, point) > -feet - 2.0)
+  var widest = 0.0
+  for east in -30..=30 {
+    for north in -30..=30 {
+      offset = Vector { x: F64(east), y: F64(north) } / 12
+      if length(offset) >= feet { continue }
+      var width = 4.0
+      for polygon in near { width = min(width, -2.0 * depth_in(polygon, point + offset)) }
+      widest = max(widest, width)
+    }
+  }
+
+  widest
+}
+
 // The line has to start where there's room.
 fn Ground.has_room_along(self, line: Line) -> Bool {
   @blockers.all(polygon => line.feet_from(polygon) > half_way)
