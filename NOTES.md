@@ -1,7 +1,6 @@
 # Notes
 
 ## Open questions
-- **May a path stop more than 2 ft from the door?** Today a door that's in the very corner of an L-shaped building, or 4 inches inside a wall, gets no accessible stalls. The warning then blames a lack of room. Moving the door out by a foot cures it. Allowing 3 ft would reach the corner, but also doors that are behind a thicker wall.
 - **Should undo step over a save?** Today saving is a step like any other, so the changes before it can't be undone without giving up that layout. Undo could leave layouts alone instead, but then a replaced one couldn't be brought back.
 
 ## Rules that must always hold
@@ -39,7 +38,7 @@ The dimensions are common US ones, and the number of accessible stalls is from t
 - Two square accessible stalls may share a side space. An angled one has its own, on the passenger's side.
 - A path may cross or follow an aisle, even behind parked cars.
 - A foot outside the lot counts the same as a foot inside. A path has left the lot when its middle has, so its side may brush the boundary. Outside, all ground is open but for the trees and islands that are drawn.
-- A path ends within 2 ft of the door, on clear ground that's 3'6" across. So a door has none if it's inside an island, or in the very corner where two meet.
+- A path ends within 2 ft of the door, on clear ground that's 3'6" across. If trees and islands leave none, as they do inside a wall or in the very corner where two meet, a shortage is blamed on the door and not on a lack of room.
 - A lot with too few accessible stalls is still counted, and the map, the comparison and the sheet show the shortage.
 - The drawing area reaches 1,000 ft each way from where the cursor starts in a new file, in whole inches.
 - A saved layout is a snapshot. Undo covers saving, opening and deleting one, until the program ends. An undo or a redo asks first if it would remove or change a saved layout.

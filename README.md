@@ -90,6 +90,7 @@ and some are mazes.
   so it could still miss one in a lot that's unlike those.
 - That a path is the shortest from its side space, by the same measure, and leaves the lot once at most. Its
   crossings of the boundary are checked as it's added, but counting them is only tested.
+- That a shortage is blamed on the door just when trees and islands leave it no clear ground.
 - That following the sheet puts every stripe within an inch of the plan, and that the sheet and the
   map's arrows give each aisle's direction. An aisle with no stalls isn't on the sheet.
 - That undo and redo ask before they lose a saved layout, and that each screen with a count has its

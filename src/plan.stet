@@ -1,5 +1,6 @@
 // All that follows from a drawing: its stalls, their counts and what's wrong with it.
 import ./accessible { accessible_stalls }
+import ./doorstep { doorsteps }
 import ./drawing { Drawing }
 import ./fill { with_standard_stalls }
 import ./parking { Parking }
@@ -59,7 +60,7 @@ pub fn Plan.new(drawn: Drawing) -> Plan {
     cut_off: cut_off.size,
   }
 
-  Plan { parking, counts, problems: problems(drawn, counts, cut_off), cut_off }
+  Plan { parking, counts, problems: problems(site, counts, cut_off), cut_off }
 }
 
 fn shortfall(parking: Parking) -> Int {
@@ -93,20 +94,25 @@ fn restriped(plain: Parking, traffic: Traffic, accessible: Int) -> Parking {
   with_standard_stalls(accessible_stalls(plain, traffic, accessible))
 }
 
-fn problems(drawn: Drawing, counts: Counts, cut_off: [Space]) -> List<Text> {
+fn reason_for_shortage(site: Site) -> Str {
+  if site.door is none {
+    "there's no door"
+  } else if doorsteps(site, []).is_empty() {
+    "a tree or an island blocks the door. Move the door out to clear ground"
+  } else {
+    "there's no room with a path to the door"
+  }
+}
+
+fn problems(site: Site, counts: Counts, cut_off: [Space]) -> List<Text> {
   var found = List<Text>()
   missing = counts.accessible_needed() - counts.accessible
   if missing > 0 {
-    reason = if drawn.door is none {
-      "there's no door"
-    } else {
-      "there's no room with a path to the door"
-    }
-
+    reason = reason_for_shortage(site)
     found.push("Short of {missing.with_noun("accessible stall", "accessible stalls")}: {reason}.")
   }
 
-  if drawn.entrances.is_empty() {
+  if site.entrances.is_empty() {
     found.push("The lot has no entrance.")
   } else if not cut_off.is_empty() {
     numbers = Set.of(cut_off.map(stall => stall.row.aisle_index + 1)).keys().sorted()

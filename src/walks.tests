@@ -28,8 +28,8 @@ fn Ground.has_room_at(self, point: Vector) -> Bool {
   @blockers.all(polygon => depth_in(polygon, point) < -half_way)
 }
 
-// The width of the widest clear ground whose middle is within `feet` of the point, going by a grid of
-// 1 inch. It's given as 4 ft if it's more.
+// The width of the widest clear ground whose middle is within `feet` of the point, going by a grid
+// of 1 inch. It's given as 4 ft if it's more.
 pub fn Ground.widest_near(self, point: Vector, feet: F64) -> F64 {
   near = @blockers.filter(polygon => depth_in(polygon, point) > -feet - 2.0)
   var widest = 0.0
