@@ -1,7 +1,7 @@
 # Notes
 
 ## Open questions
-- **Should undo step over a save?** Today saving is a step like any other, so the changes before it can't be undone without giving up that layout. Undo could leave layouts alone instead, but then a replaced one couldn't be brought back.
+None.
 
 ## Rules that must always hold
 1. Every counted stall lies wholly inside the lot.
@@ -10,7 +10,7 @@
 4. Angled stalls face the way that the aisle's traffic goes.
 5. Every accessible stall has its striped side space, and a path from there to the door that overlaps no stall, tree or island, inside the lot or outside it.
 6. A crew that follows the tape measurements paints the stalls that were counted.
-7. A saved layout comes back as it was saved, and no work is lost without a word.
+7. A saved layout comes back as it was saved. It's never lost or changed without a word, and nor is other work.
 8. The program never says that there's no room with a path to the door while the missing accessible stalls would fit, and have a way to it that's 4 ft wide.
 9. No accessible stall has a longer walk than it would have at another place where it fits and cars can reach, beyond the allowances below. A walk is measured from the middle of the side space all the way to the door.
 10. A path leaves the lot once at most.
@@ -41,7 +41,8 @@ The dimensions are common US ones, and the number of accessible stalls is from t
 - A path ends within 2 ft of the door, on clear ground that's 3'6" across. If trees and islands leave none, as they do inside a wall or in the very corner where two meet, a shortage is blamed on the door and not on a lack of room.
 - A lot with too few accessible stalls is still counted, and the map, the comparison and the sheet show the shortage.
 - The drawing area reaches 1,000 ft each way from where the cursor starts in a new file, in whole inches.
-- A saved layout is a snapshot. Undo covers saving, opening and deleting one, until the program ends. An undo or a redo asks first if it would remove or change a saved layout.
+- A saved layout is a snapshot. Saving over one, opening one and deleting one are steps for undo, until the program ends. Saving under a new name isn't: undo and redo pass over it, and it drops nothing that can be redone. An undo or a redo asks first if it would remove or change a saved layout.
+- A deleted layout's name is new again. If it's reused, undoing the deletion asks before it brings back the earlier layout.
 - If several saved layouts are the same as the drawing, the sidebar and the sheet name the one that was last saved or opened.
 - A file that someone else has changed meanwhile isn't overwritten. Work that can't be saved at the end goes to rescued-lot.json, or is printed if that fails too, and the exit code is 1.
 - Writing the sheet replaces an earlier sheet or an empty file, but nothing else.
