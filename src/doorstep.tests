@@ -32,17 +32,27 @@ fn says(drawn: Drawing, words: Str) -> Bool {
   Plan(drawn).problems.any(problem => problem.contains(words))
 }
 
+fn clear_feet(drawn: Drawing) -> F64 { Ground(drawn, []).widest_near(place(spot(100, 90)), 2.0) }
+
+// A tree's octagon is rounded outward to whole inches. The last half inch of the clear ground isn't
+// certain either, since the program's circles have corners.
+fn check_blame(drawn: Drawing) {
+  trees = drawn.trees.map(tree => Tree { ..tree, radius: tree.radius + 1 })
+  if says(drawn, "blocks the door") {
+    expect clear_feet(Drawing { ..drawn, trees }) < 3.5 and not says(drawn, "no room")
+  } else {
+    expect clear_feet(drawn) >= 3.5 - 1.0 / 24
+  }
+}
+
 test "the warning blames the door just when it has no clear ground that's 3'6\" across" (
   seed: u16,
 ) {
-  drawn = crowded_door(seed)
-  feet = Ground(drawn, []).widest_near(place(spot(100, 90)), 2.0)
+  check_blame(crowded_door(seed))
+}
 
-  // The last half inch isn't certain, since the program's circles have corners.
-  if feet >= 3.5 { expect not says(drawn, "blocks the door") }
-  if feet < 3.5 - 1.0 / 24 {
-    expect says(drawn, "blocks the door") and not says(drawn, "no room")
-  }
+test "a tree's rounded corners may take the last of a door's clear ground" {
+  check_blame(crowded_door(each(535, 3920, 18297)))
 }
 
 test "the crowded doors have plenty of each warning, and of none" {
