@@ -20,7 +20,8 @@ arrows or `hjkl` move 5 ft, or 50 ft with Shift. For a first lot of 43 stalls, t
 | `LLK` `d` | place the school door |
 
 Then press `J` to get back on the aisle, and try `]` for another angle on its right. `s` saves a layout,
-`c` compares them, and `p` shows the crew's sheet. There's also a finished example:
+`c` compares them, and `p` shows the crew's sheet. A layout with a new name stays when you undo, so you can
+try something, save it, and take it back with `u`. There's also a finished example:
 
     cp examples/maple-school.json tmp/maple.json
     tmp/main tmp/maple.json
@@ -67,7 +68,8 @@ It's also proved that:
   stalls 11 ft wide and side spaces 5 ft.
 - Saving or deleting a layout changes no layout with another name, and opening one gives the drawing
   that was saved, under its own name. Each change is kept for undo, and undo and redo lose no version.
-  A new change does drop whatever was undone.
+  A new change does drop whatever was undone. Saving under a new name drops nothing and adds no step. It
+  puts that layout in every version that has none by that name, and changes no drawing or other layout.
 
 A lot with no stalls would meet all of these, so the tests have to show that stalls are found.
 

@@ -242,7 +242,12 @@ pub fn Editor.toggle_one_way(edit self) {
 }
 
 pub fn Editor.save_layout(edit self, name: Name) {
-  @change_project((edit work) => work.save_layout(name))
+  if @project().layouts.has(name) {
+    @change_project((edit work) => work.save_layout(name))
+  } else {
+    @history.add_layout(name)
+  }
+
   @say("Saved as {name}. Press c to compare layouts.")
 }
 

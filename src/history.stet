@@ -1,4 +1,5 @@
 // The open project, with its plan, and the versions that undo and redo go to.
+import ./drawing { Drawing }
 import ./plan { Plan }
 import ./project { Name, Project }
 
@@ -70,6 +71,49 @@ pub fn History.redo(edit self) -> Bool {
   @past.push(replace(edit @committed, later))
   @revert()
   true
+}
+
+// Saves the drawing under a name that's free. That isn't a step, so every version gets the layout.
+pub fn History.add_layout(edit self, name: Name) {
+  require not @committed.layouts.has(name)
+  claim @current == @committed and @committed.draft == (old @committed).draft
+  claim @committed.layouts.get(name) == @committed.draft
+  claim @committed.value.draft_name() == name
+
+  // Undo and redo go to the same drawings, and the same layouts but for this one.
+  claim has_gained(@committed.value, (old @committed).value, name, @committed.draft)
+  claim have_gained(@past, old @past, name, @committed.draft)
+  claim have_gained(@future, old @future, name, @committed.draft)
+
+  layout = copy @committed.draft
+  @past = @past.map(version => with_layout(version.value, name, layout))
+  @future = @future.map(version => with_layout(version.value, name, layout))
+  @committed.edit_value((edit work) => work.save_layout(name))
+  @revert()
+}
+
+fn with_layout(take version: Project, name: Name, layout: Drawing) -> Frozen<Project> {
+  version.adopt_layout(name, layout)
+  Frozen.of(version)
+}
+
+// A version from before a deletion keeps the layout that it had by that name.
+spec fn has_gained(after: Project, before: Project, name: Name, layout: Drawing) -> Bool {
+  after.draft == before.draft
+    and after.layouts.get(name) == (before.layouts.get(name) else layout)
+    and every other: Name {
+      if other != name { after.layouts.get(other) == before.layouts.get(other) }
+    }
+}
+
+spec fn have_gained(
+  after: [Frozen<Project>],
+  before: [Frozen<Project>],
+  name: Name,
+  layout: Drawing,
+) -> Bool {
+  after.size == before.size
+    and every at, version in after { has_gained(version.value, before[at].value, name, layout) }
 }
 
 // The saved layout that the step would remove or change.

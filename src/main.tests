@@ -120,6 +120,19 @@ test "of two layouts that are the same, the one that was opened still names the 
   })
 }
 
+test "layouts that undo has passed over are in the file" with scenarios {
+  with_program(() => {
+    process = start()
+    process.type_text("{small_lot}]sAngled\rusSquare\rUutq")
+    expect process.wait_for_exit(5s) == 0
+    saved = json.try_decode<Project>(read_file("lot.json") else "") else panic("it was saved")
+    expect saved.draft.trees.size == 1
+    expect saved.layouts.map(
+      (name, drawn) => "{name} {drawn.aisles[0].right?.degrees else 0} {drawn.trees.size}"
+    ) == ["Angled 75 0", "Square 90 0"]
+  })
+}
+
 test "a saved layout can be compared and printed from the command line" with scenarios {
   with_program(() => {
     process = start()
@@ -144,7 +157,19 @@ test "the example's layouts keep their counts" with scenarios {
     for (name, total) in [("Mixed", 58), ("Sixty", 55), ("Square", 54)] {
       sheet = run_command("lot.json --print {name}").stdout
       expect sheet.starts_with("STRIPING SHEET: {name}\n{total} stalls: ")
+      expect not sheet.contains("WARNING")
     }
+  })
+}
+
+test "deleting one of the example's layouts can be undone, and undoing a save over one asks"
+    with scenarios {
+  with_program(() => {
+    write_file("lot.json", maple_school)
+    process = start()
+    press(process, "cx", "Deleted Mixed")
+    press(process, "cuc", "│Mixed")
+    press(process, "ctsMixed\ru", "Lose a saved layout?")
   })
 }
 

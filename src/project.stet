@@ -30,6 +30,19 @@ pub fn Project.save_layout(edit self, name: Name) {
   @latest = name
 }
 
+// Takes in a layout that was saved from another version, unless this one has its own by that name.
+pub fn Project.adopt_layout(edit self, name: Name, layout: Drawing) {
+  claim @draft == old @draft
+  claim @layouts.get(name) == ((old @layouts).get(name) else layout)
+  claim every other: Name {
+    if other != name { @layouts.get(other) == (old @layouts).get(other) }
+  }
+
+  if @layouts.has(name) { return }
+  @layouts[name] = layout
+  if layout == @draft { @latest = name }
+}
+
 pub fn Project.open_layout(edit self, name: Name) {
   claim @draft == @layouts.get(name) and @layouts == old @layouts
   claim @draft_name() == name
@@ -62,17 +75,19 @@ pub fn Project.layout_lost_in(self, other: Project) -> Name? {
   none
 }
 
-// The name of a saved layout that's the same as the draft. If several are, the latest is meant.
+// The name of a saved layout that's the same as the draft. If several are, the latest is meant, or
+// else the newest.
 pub fn Project.draft_name(self) -> Name? {
   claim if result is some(name) { @layouts.get(name) == @draft }
   claim if @latest is some(name) and @layouts.get(name) == @draft { result == name }
 
   if @latest is some(name) and @layouts.get(name) == @draft { return name }
+  var newest: Name? = none
   for name, layout in @layouts {
-    if layout == @draft { return name }
+    if layout == @draft { newest = name }
   }
 
-  none
+  newest
 }
 
 pub fn Project.draft_title(self) -> Text {

@@ -2,6 +2,7 @@ import random
 import system { FakeDisk }
 import unicode
 import ./drawing { Aisle, Drawing, Tree }
+import ./project { Name }
 import ./samples { aisle, beside_school, empty_lot, island, jumble, single_aisle, spot }
 
 with Fs, Disk, FileInfo, FileControl = FakeDisk.new()
@@ -218,8 +219,48 @@ test "undoing a trial doesn't take away the layout that was saved from it" {
   expect app.editor.project().layouts.has("Angled")
 }
 
+test "undo and redo pass over a save under a new name, and change only the drawing" {
+  var app = App(Project.new())
+  expect render(edit app, "bLLLLKkkkbjjjjjjjeaHHHH\reLLKd").contains(" 43 stalls")
+  square = copy app.editor.draft()
+  var angled = copy square
+  angled.aisles[0].right = :deg75
+
+  _ = render(edit app, "J]sAngled\ru")
+  expect app.screen is :map and app.editor.draft() == square
+  expect render(edit app, "c").contains(each("Angled", "75/90"))
+
+  expect render(edit app, "csSquare\rU").lines()[0].ends_with(" Angled")
+  expect app.screen is :map and app.editor.draft() == angled
+
+  _ = render(edit app, "ut")
+  expect app.editor.project().layouts == Map.of_pairs([("Angled", angled), ("Square", square)])
+}
+
+test "after an undo or a redo, the drawing goes by the name that it was last saved under" {
+  keys = each(
+    "sOak\rsFinal\rtsElm\ru",
+    "sOak\rsFinal\rtsElm\rsAsh\rx",
+    "sFinal\rsOak\rc\rtsElm\ru",
+    "sOak\rtxsFinal\ruu",
+    "sOak\rtxuusFinal\rUU",
+    "sOak\rtsElm\rsFinal\rut",
+  )
+  expect screen_after(school(), keys).lines()[0].ends_with(" Final")
+}
+
+test "undoing a deletion asks first if the name has been used again" {
+  var app = App(Project { draft: school() })
+  expect render(edit app, "sOak\rcxctsOak\ruu").contains("│ Oak ")
+  _ = render(edit app, "y")
+  expect app.editor.project().layouts.values() == [school()]
+
+  _ = render(edit app, "Uy")
+  expect app.editor.project().layouts.values() == [draft_after(school(), "t")]
+}
+
 test "undo and redo ask before they lose a saved layout, and y goes ahead" {
-  (keys, left) = each(("sOak\ru", 0), ("sOak\rtsOak\ru", 1), ("sOak\rcxcuU", 0))
+  (keys, left) = each(("sOak\rtsOak\ru", 1), ("sOak\rcxcuU", 0))
   var app = App(Project { draft: school() })
   expect render(edit app, keys).contains("│ Oak ")
   before = copy app.editor.project()
@@ -247,6 +288,24 @@ test "no key removes or changes a saved layout, unless a screen about it has nam
         }
       }
     }
+  }
+}
+
+test "saves under new names make no difference to what undo and redo do to the drawing" (
+  seed: u16,
+) {
+  var rng = random.new(seed), plain = App(Project { draft: single_aisle(18) })
+  var saving = copy plain, saved = Map<Name, Drawing>()
+  for at in 0..20 {
+    if rng.below(3) == 0 {
+      _ = render(edit saving, "sTrial {at}\r")
+      saved["Trial {at}"] = plain.editor.draft()
+    }
+
+    keys = ["lt", "u", "U"][rng.below(3)]
+    _ = (render(edit plain, keys), render(edit saving, keys))
+    expect saving.screen is :map and saving.editor.draft() == plain.editor.draft()
+    expect saving.editor.project().layouts == saved
   }
 }
 
@@ -336,12 +395,14 @@ test "no keys crash it on any screen, and undo leads back to the start" (
   rows: u8,
 ) {
   var rng = random.new(seed), app = App(Project { draft: school() })
+  var first_saved = Map<Name, Drawing>()
   for _ in 0..40 {
     key = Char(every_key[rng.below(every_key.size)])
     _ = render(edit app, "{key}", (columns / 4, rows / 16))
+    for name, layout in app.editor.project().layouts { _ = first_saved.get_or_insert(name, layout) }
   }
 
   app.editor.cancel_task()
   while app.editor.history.undo() {}
-  expect app.editor.project() == Project { draft: school() }
+  expect app.editor.draft() == school() and app.editor.project().layouts == first_saved
 }
