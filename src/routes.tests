@@ -1,6 +1,6 @@
 import ./doorstep { doorsteps }
 import ./drawing { Drawing, Island }
-import ./samples { empty_lot, island, spot }
+import ./samples { empty_lot, island, spot, u_lot }
 
 fn route_from(drawn: Drawing, x: Int, y: Int) -> List<Point>? {
   site = try Site.from_drawing(drawn)
@@ -49,6 +49,12 @@ test "a path cuts across an L-shaped lot, unless it would then leave a second ti
   if each(false, true) { corners.reverse() }
   expect bends_from(Drawing { corners, door: spot(10, 90) }, 90, 10) == [(120, 1080)]
   expect bends_from(Drawing { corners, door: spot(-10, 40) }, 90, 10) == [(219, 219), (-120, 480)]
+}
+
+test "a path that has come back into the lot stays in, though going out again would be shorter" {
+  islands = [island((103, 60), (105, 370)), island((109, 300), (128, 302))]
+  bends = bends_from(Drawing { ..u_lot(spot(127, 290)), islands }, 50, 380)
+  expect bends.first() == (1281, 4461) and bends.all(((x, _)) => 105 * 12 < x < 129 * 12)
 }
 
 test "a door may be in the wall of an island, but not deep inside one" {
