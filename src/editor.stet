@@ -242,6 +242,13 @@ pub fn Editor.toggle_one_way(edit self) {
 }
 
 pub fn Editor.save_layout(edit self, name: Name) {
+  // Only a save over another layout is a step for undo.
+  claim if (old self).project().layouts.has(name) {
+    History.commit called
+  } else {
+    History.add_layout called and History.commit never called
+  }
+
   if @project().layouts.has(name) {
     @change_project((edit work) => work.save_layout(name))
   } else {
