@@ -35,6 +35,7 @@ The dimensions are common US ones, and the number of accessible stalls is from t
 - A tree keeps an octagon clear, 4 ft from its trunk at first. An island is a rectangle that's square to the compass.
 - A new boundary replaces the old one. While a boundary runs into itself, the lot has no stalls.
 - Accessible stalls go where the walk to the door is shortest, after allowing 20 ft for each stall that a path displaces, 20 ft for a side space that isn't shared, and 9 ft for one that's out of step with its row. A path needn't bend just to spare a standard stall. Accessible stalls go where cars can't reach only as a last resort.
+- The nearest accessible stalls are placed first. They don't move when a later path clears standard stalls from a shorter way.
 - Two square accessible stalls may share a side space. An angled one has its own, on the passenger's side.
 - A path may cross or follow an aisle, even behind parked cars.
 - A foot outside the lot counts the same as a foot inside. A path has left the lot when its middle has, so its side may brush the boundary. Outside, all ground is open but for the trees and islands that are drawn.

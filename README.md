@@ -20,8 +20,8 @@ arrows or `hjkl` move 5 ft, or 50 ft with Shift. For a first lot of 43 stalls, t
 | `LLK` `d` | place the school door |
 
 Then press `J` to get back on the aisle, and try `]` for another angle on its right. `s` saves a layout,
-`c` compares them, and `p` shows the crew's sheet. A layout with a new name stays when you undo, so you can
-try something, save it, and take it back with `u`. There's also a finished example:
+`c` compares them, and `p` shows the crew's sheet. A layout with a new name stays when you undo, so you
+can try something, save it, and take it back with `u`. There's also a finished example:
 
     cp examples/maple-school.json tmp/maple.json
     tmp/main tmp/maple.json
@@ -31,14 +31,13 @@ try something, save it, and take it back with `u`. There's also a finished examp
 [NOTES.md](NOTES.md) has the dimensions that it uses. Check them against your local code.
 
 A lot of 1,000 stalls is laid out again in about 50 ms. One that fills the whole drawing area, with
-13,000, takes up to half a minute for each change. If islands wall in the nearest way to the door, those
-can grow to a few seconds and a few minutes.
+13,000, takes up to 10 s for each change. A long fence between the lot and the door can double those.
 
 ## The path to the door
 A path is 3 ft wide, and leaves the lot once at most, wherever that makes its walk shortest. If the door
 is in the lot, it may go out and come back. It bends around trees and islands, inside the lot and outside
-it, so draw the building as an island. The map shows all of it. The sheet has a pin for every bend, and one
-just before the path first reaches the boundary, which is its way out.
+it, so draw the building as an island. The map shows all of it. The sheet has a pin for every bend, and
+one just before the path first reaches the boundary, which is its way out.
 
 An opening of 4 ft or more is always found, and one under 3 ft is never used. Between those, the limit
 is 3'6" for a path that has to turn into or out of the opening, and up to 4 ft if the opening is at the
@@ -86,12 +85,13 @@ and some are mazes.
   neighboring standard stalls could make room for one with a way to the door.
 - That they have the shortest walk to the door, and are where cars can reach. No such place may be a foot
   nearer, by the allowances in NOTES.md and one more stall's if the walk from it bends. For a place that's
-  out of step with its row it's 3 ft, since the search doesn't try every inch.
+  out of step with its row it's 3 ft, since the search doesn't try every inch. A lot that's so cramped that
+  its accessible stalls have to be packed in is tested for this on one example alone.
 - That accessible stalls are found whenever they fit and have a way 4 ft wide. Mazes are built around one
   stall, two, or as many as two rows of up to 66 ft will take. The search doesn't try every arrangement,
   so it could still miss one in a lot that's unlike those.
-- That a path is the shortest from its side space, by the same measure, and leaves the lot once at most. Its
-  crossings of the boundary are checked as it's added, but counting them is only tested.
+- That a path is the shortest from its side space, by the same measure, and leaves the lot once at most.
+  Its crossings of the boundary are checked as it's added, but counting them is only tested.
 - That a shortage is blamed on the door just when trees and islands leave it no clear ground.
 - That following the sheet puts every stripe within an inch of the plan, and that the sheet and the
   map's arrows give each aisle's direction. An aisle with no stalls isn't on the sheet.

@@ -1,4 +1,4 @@
 #!/bin/sh
-# Fills the whole drawing area, which takes about a minute. PROGRAM is the built program.
+# Fills the whole drawing area. PROGRAM is the built program.
 set -e
 "$(dirname "$0")/../test/large_lot.py" 2000
