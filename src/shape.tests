@@ -30,14 +30,26 @@ test "a segment may run along a shape, but not through it or inside it" {
   expect not square.avoids(shape_of([(2, 2), (2, 2)]))
 }
 
-test "the shape around a segment covers a full circle at each end" (x: i8, y: i8, dx: i8, dy: i8) {
+fn check_rims(x: Int, y: Int, dx: Int, dy: Int) {
   (from, to) = (Point.from_inches(0, 0), Point.from_inches(x, y))
   heading = Axis.between(from, Point.from_inches(dx, dy))
   for origin in [from, to] {
     rim = Axis { ..heading, origin }.at(18, 0)
 
-    // An axis's inch is up to two millionths long, which this takes back.
-    inside = Point { x: rim.x - heading.step.x / 10_000, y: rim.y - heading.step.y / 10_000 }
+    // An axis's inch is off by up to two millionths, in length or in direction. This takes back
+    // what that adds up to, along the segment and out to the rim.
+    share = 2 * (18 + if origin == to { geometry.nearest_int(from.inches_to(to)) } else { 0 })
+    inside = Point {
+      x: rim.x - heading.step.x * share / 1_000_000,
+      y: rim.y - heading.step.y * share / 1_000_000,
+    }
+
     expect Shape.around(from, to, 18).covers(inside)
   }
 }
+
+test "the shape around a segment covers a full circle at each end" (x: i8, y: i8, dx: i8, dy: i8) {
+  check_rims(x, y, dx, dy)
+}
+
+test "a long segment's far end is covered squarely to its side" { check_rims(118, 101, 107, -125) }
