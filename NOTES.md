@@ -4,6 +4,8 @@
 None.
 
 ## Rules that must always hold
+These hold at all allowed sizes, and for compact stalls too.
+
 1. Every counted stall lies wholly inside the lot.
 2. No stall overlaps another stall, an aisle, a tree, an island or an entrance.
 3. Every stall holds a car, and has enough clear aisle behind it to back out.
@@ -14,36 +16,49 @@ None.
 8. The program never says that there's no room with a path to the door while the missing accessible stalls would fit, and have a way to it that's 4 ft wide.
 9. No accessible stall has a longer walk than it would have at another place where it fits and cars can reach, beyond the allowances below. A walk is measured from the middle of the side space all the way to the door.
 10. A path leaves the lot once at most.
+11. Every stall and aisle is at least as large as its own layout's sizes say.
+12. No compact stall is ever counted or painted as a standard one.
+13. With the first sizes and no compact side, a layout has exactly the stalls and paths that it had before sizes could be changed.
 
 ## Other rules
-The dimensions are common US ones, and the number of accessible stalls is from the 2010 ADA Standards, table 208.2. They're in src/standards.stet.
+The first sizes are common US ones, and the number of accessible stalls is from the 2010 ADA Standards, table 208.2.
 
-| Angle | Depth of the row | Aisle behind it |
-|-|-|-|
-| 90° | 18'0" | 24 ft |
-| 75° | 19'9" | 22 ft |
-| 60° | 20'2" | 18 ft |
-| 45° | 19'2" | 14 ft |
-| 30° | 16'10" | 12 ft |
+| Size | At first | Range | Step |
+|-|-|-|-|
+| Standard stall's width | 9'0" | 8'0" to 10'0" | 1" |
+| Its length | 18'0" | 16'0" to 20'0" | 1" |
+| Compact stall's width | 8'0" | 7'6" to the standard's | 1" |
+| Its length | 16'0" | 15'0" to the standard's | 1" |
+| Aisle behind 90°, 75°, 60°, 45° and 30° | 24, 22, 18, 14, 12 ft | from 20, 18, 14, 11, 11 ft, to 30 ft | 6" |
+| Narrowest two-way aisle | 24 ft | 20 to 30 ft | 6" |
+| Narrowest one-way aisle | 12 ft | 11 to 30 ft | 6" |
+| Most stalls that may be compact | 25% | 0 to 100% | 1% |
 
+- A change that would put any size outside its range is refused, with the reason. A file with such a size, or with one between two steps, is a bad file. A file with no sizes has the first ones.
+- Sizes belong to the drawing. Each change of one is a step for undo, they outlast a new boundary, and each saved layout keeps its own.
+- A row is just deep enough to hold its stall's rectangle: length × sin + width × cos. A stall's frontage is width / sin. Both round up to the inch. A stripe ends on a whole inch too, and at a few sizes, at 30° or 60°, the row needs one inch more for that.
+- Either side of an aisle may be compact, and then needs the same aisle behind it as a standard one. It stays compact at every angle, even while it has no stalls, and stays with its ground when the aisle is reversed.
 - Stalls are parallelograms, so the heads of two angled rows don't interlock.
-- An aisle is straight, and as wide as its needier side asks: at least 12 ft if it's one-way, and 24 ft if it's two-way. Any angled side makes it one-way, in the direction that it was drawn.
+- An aisle is straight, as wide as its needier side asks, and no less than the narrowest one-way or two-way aisle. Any angled side makes it one-way, in the direction that it was drawn.
 - A car backs out along its stripes, so an angled row starts a little way down its aisle.
 - Rows fill from the start of their aisle. Where two want the same ground, the aisle that was drawn first has it.
-- An entrance is two-way, and keeps clear 24 ft along the boundary by 21 ft into the lot. If it or the boundary is moved, it opens the nearest point of the boundary.
+- An entrance is two-way, and keeps clear ground that's as wide as the narrowest two-way aisle, and 3 ft deeper than a standard stall is long. If it or the boundary is moved, it opens the nearest point of the boundary.
 - A stall is cut off unless an 8 ft lane down the middle of the aisles leads to it from an entrance, and back to one. The lane comes straight in at the entrance, and then goes straight to an aisle that touches the entrance's ground. It keeps inside the lot, and off trees, islands and any ground where a stall could go. A stall that's cut off is still counted, and flagged wherever the count is shown.
 - A tree keeps an octagon clear, 4 ft from its trunk at first. An island is a rectangle that's square to the compass.
 - A new boundary replaces the old one. While a boundary runs into itself, the lot has no stalls.
 - Accessible stalls go where the walk to the door is shortest, after allowing 20 ft for each stall that a path displaces, 20 ft for a side space that isn't shared, and 9 ft for one that's out of step with its row. A path needn't bend just to spare a standard stall. Accessible stalls go where cars can't reach only as a last resort.
 - The nearest accessible stalls are placed first. They don't move when a later path clears standard stalls from a shorter way.
+- Accessible stalls are 11 ft wide with 5 ft side spaces, are never compact, and are as deep as a standard row at their angle. They may go in a compact row wherever that depth fits. Compact stalls count toward how many are needed.
 - Two square accessible stalls may share a side space. An angled one has its own, on the passenger's side.
 - A path may cross or follow an aisle, even behind parked cars.
 - A foot outside the lot counts the same as a foot inside. A path has left the lot when its middle has, so its side may brush the boundary. Outside, all ground is open but for the trees and islands that are drawn.
 - A path ends within 2 ft of the door, on clear ground that's 3'6" across. If trees and islands leave none, as they do inside a wall or in the very corner where two meet, a shortage is blamed on the door and not on a lack of room.
 - A lot with too few accessible stalls is still counted, and the map, the comparison and the sheet show the shortage.
+- The share of compact stalls is taken of all counted stalls, and rounded down. A lot that's over it is still counted, and the map, the comparison and the sheet warn of it.
 - The drawing area reaches 1,000 ft each way from where the cursor starts in a new file, in whole inches.
 - A saved layout is a snapshot. Saving over one, opening one and deleting one are steps for undo, until the program ends. Saving under a new name isn't: undo and redo pass over it, and it drops nothing that can be redone. An undo or a redo asks first if it would remove or change a saved layout.
 - A deleted layout's name is new again. If it's reused, undoing the deletion asks before it brings back the earlier layout.
 - If several saved layouts are the same as the drawing, the sidebar and the sheet name the one that was last saved or opened.
 - A file that someone else has changed meanwhile isn't overwritten. Work that can't be saved at the end goes to rescued-lot.json, or is printed if that fails too, and the exit code is 1.
+- On the sheet, a row with two depths is in parts, each with its own pins and marks. The sheet lists only the sizes that its layout uses, and no line of it is over 80 characters.
 - Writing the sheet replaces an earlier sheet or an empty file, but nothing else.
