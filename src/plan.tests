@@ -1,6 +1,8 @@
 import ./drawing
 import ./standards
-import ./samples { aisle, empty_lot, island, jumble, single_aisle, spot }
+import ./samples {
+  aisle, empty_lot, gridiron, horseshoe, island, jumble, single_aisle, spot, thicket,
+}
 
 // One letter for each space of the first aisle's side, in order.
 fn pattern(drawn: Drawing, side: drawing.Side) -> Text {
@@ -109,4 +111,25 @@ test "paths follow a slanted side space, and don't cut through the row" {
 
   // Each of the three takes less room than two standard stalls.
   expect counts.accessible == 3 and counts.total() >= Plan(plain).counts.total() - 4
+}
+
+// Changes if any corner of a space, or any bend of a path, moves at all.
+fn fingerprint(drawings: [Drawing]) -> Int {
+  var numbers = List<Int>(), print = 0
+  for drawn in drawings {
+    parking = Plan(drawn).parking else panic("it's a lot")
+    points = parking.spaces.flat_map(space => space.outline.corners)
+      + parking.walkways.flat_map(path => path.points)
+    numbers.append(points.flat_map(point => [point.x, point.y]))
+  }
+
+  for number in numbers { print = (print * 31 + number).floor_mod(1_000_000_007) }
+  print
+}
+
+test "lots with the first sizes keep exactly the stalls and paths that they've always had" {
+  expect fingerprint(List.filled_by(40, seed => jumble(u16(seed)))) == 422757602
+  expect fingerprint(List.filled_by(40, seed => thicket(u16(seed)))) == 22769861
+  expect fingerprint(List.filled_by(40, seed => gridiron(u16(seed)))) == 492373241
+  expect fingerprint(List.filled_by(40, seed => horseshoe(u16(seed)))) == 631946829
 }
