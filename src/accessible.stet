@@ -8,7 +8,7 @@ import ./parking { Parking }
 import ./routes { Routes, best_route }
 import ./row { Row, Space }
 import ./shape { Shape }
-import ./standards { foot, frontage }
+import ./standards { foot }
 import ./traffic { Traffic }
 
 // The search tries short walks first, and longer ones only if it has to. These are in inches, over
@@ -112,14 +112,10 @@ fn possible_bays(standard: Parking, traffic: Traffic) -> List<Bay> {
     in_step = standard.spaces
       .filter(stall => stretch.start <= stall.start < stretch.end and stall.row == row)
       .map(stall => stall.start)
-    spacing = if traffic.serves_only_part_of(stretch) {
-      foot
-    } else {
-      frontage(:standard, row.angle)
-    }
+    spacing = if traffic.serves_only_part_of(stretch) { foot } else { row.frontage(:standard) }
 
     for kinds in arrangements(row) {
-      last = stretch.end - kinds.sum(kind => frontage(kind, row.angle))
+      last = stretch.end - kinds.sum(kind => row.frontage(kind))
       var starts = Set.of(in_step)
       starts.add(last)
       for start in stretch.start..last by spacing { starts.add(start) }
@@ -140,7 +136,7 @@ fn bays_touching(placed: Space) -> List<Bay> {
   row = placed.row
   var bays = List<Bay>()
   for kinds in arrangements(row) {
-    length = kinds.sum(kind => frontage(kind, row.angle))
+    length = kinds.sum(kind => row.frontage(kind))
     bays.extend([Bay(row, kinds, placed.end), Bay(row, kinds, placed.start - length)])
   }
 
@@ -149,8 +145,8 @@ fn bays_touching(placed: Space) -> List<Bay> {
 
 fn bays_facing(row: Row, point: Point) -> List<Bay> {
   arrangements(row).map(kinds => {
-    lead = if kinds[0] == :accessible { frontage(:accessible, row.angle) } else { 0 }
-    start = row.station_facing(point) - frontage(:side_space, row.angle) / 2 - lead
+    lead = if kinds[0] == :accessible { row.frontage(:accessible) } else { 0 }
+    start = row.station_facing(point) - row.frontage(:side_space) / 2 - lead
     Bay(row, kinds, start, misaligned_handicap)
   })
 }

@@ -37,11 +37,12 @@ pub proof fn backing_has_all_that_is_behind(stall: Space, point: Point) {
   spec (row, start, end) = (stall.row, stall.start, stall.end)
   spec (sign, inward) = (row.side.sign, -row.angle.backing)
   spec near_end = start - row.first_station()
-  spec far_end = end - row.angle.lean * row.angle.backing / row.angle.depth
+  spec far_end = end - row.stripe.lean * row.angle.backing / row.stripe.depth
   spec (a, b, c, d) = as_on_left(corners, row.side)
   between_stripes(stall, point)
   rounded_outward(
-    row.angle,
+    row.stripe,
+    row.angle.backing,
     start,
     end,
     near_end,
@@ -73,26 +74,33 @@ pub proof fn all_that_is_behind_is_aisle(stall: Space, point: Point) {
 
 // The stripe through the point meets the aisle's edge between the two stations.
 spec fn is_between(
-  angle: Angle,
+  stripe: Stripe,
   start: Int,
   end: Int,
   along: Int,
   outward: Int,
   inch: Int,
 ) -> Bool {
-  angle.depth * start * inch
-    <= angle.depth * along - angle.lean * outward
-    <= angle.depth * end * inch
+  stripe.depth * start * inch
+    <= stripe.depth * along - stripe.lean * outward
+    <= stripe.depth * end * inch
 }
 
 proof fn between_stripes(stall: Space, point: Point) {
   require is_behind(point, stall)
 
   spec row = stall.row
-  claim is_between(row.angle, stall.start, stall.end, down(row, point), out(row, point), scale(row))
+  claim is_between(
+    row.stripe,
+    stall.start,
+    stall.end,
+    down(row, point),
+    out(row, point),
+    scale(row),
+  )
   claim scale(row) >= 0
 
-  spec (lean, depth, corners) = (row.angle.lean, row.angle.depth, stall.outline.corners)
+  spec (lean, depth, corners) = (row.stripe.lean, row.stripe.depth, stall.outline.corners)
   spec (a, b, c, d) = as_on_left(corners, row.side)
   leftness_in_row(row, a, stall.start, 0, d, stall.start + lean, depth, point)
   leftness_in_row(row, b, stall.end, 0, c, stall.end + lean, depth, point)
@@ -100,7 +108,8 @@ proof fn between_stripes(stall: Space, point: Point) {
 
 // The point is inside each of the four sides, because both far corners are rounded outward.
 proof fn rounded_outward(
-  angle: Angle,
+  stripe: Stripe,
+  width: Int,
   start: Int,
   end: Int,
   near_end: Int,
@@ -109,16 +118,16 @@ proof fn rounded_outward(
   outward: Int,
   inch: Int,
 ) {
-  require start < end, inch >= 0, -angle.backing * inch <= outward <= 0
-  require is_between(angle, start, end, along, outward, inch)
-  require near_end == start - (angle.lean * angle.backing).ceil_div(angle.depth)
-  require far_end == end - angle.lean * angle.backing / angle.depth
+  require start < end, inch >= 0, -width * inch <= outward <= 0
+  require is_between(stripe, start, end, along, outward, inch)
+  require near_end == start - (stripe.lean * width).ceil_div(stripe.depth)
+  require far_end == end - stripe.lean * width / stripe.depth
 
-  spec beyond = outward + angle.backing * inch
+  spec beyond = outward + width * inch
   claim (far_end - near_end) * beyond >= 0
-  claim (end - far_end) * beyond - angle.backing * (along - far_end * inch) >= 0
+  claim (end - far_end) * beyond - width * (along - far_end * inch) >= 0
   claim (start - end) * outward >= 0
-  claim (near_end - start) * outward + angle.backing * (along - start * inch) >= 0
+  claim (near_end - start) * outward + width * (along - start * inch) >= 0
 }
 
 // Which side of a line a point is on can be worked out from the row's own measurements.

@@ -7,7 +7,7 @@ import ./parking { Parking }
 import ./plan { Plan }
 import ./row { Space }
 import ./samples { gridiron, horseshoe, jumble, thicket }
-import ./standards { Kind, frontage }
+import ./standards { Kind }
 import ./survey {
   Line, Patch, Vector, cross, depth_in, dot, length, overlap, paint, pieces_of, place, slack,
 }
@@ -105,8 +105,7 @@ fn Lot.odd_places(self, stalls: Int, feet: F64) -> List<Place> {
     for kinds in arrangements(row).filter(kinds => kinds.size == stalls + 1) {
       for start in 0..row.aisle.length() by 24 {
         bay = Bay(row, kinds, start)
-        (side_space, end) =
-          (paint(bay.side_space), start + kinds.sum(kind => frontage(kind, row.angle)))
+        (side_space, end) = (paint(bay.side_space), start + kinds.sum(kind => row.frontage(kind)))
         if length(side_space.middle() - @door()) >= feet or not site.allows(row, start, end) {
           continue
         }

@@ -7,7 +7,6 @@ import ./fill { Stretch, free_stretches }
 import ./geometry { Point }
 import ./parking { Parking }
 import ./routes { Routes, best_route }
-import ./standards { frontage }
 import ./traffic { Traffic }
 
 // A shared side space is tried this many inches apart, to line it up with an opening behind it.
@@ -119,14 +118,14 @@ fn bays_in(stretch: Stretch, chosen: [Bay]) -> List<Bay> {
   taken = chosen.flat_map(bay => bay.stalls + [bay.side_space])
   var bays = List<Bay>()
   for kinds in arrangements(row) {
-    length = kinds.sum(kind => frontage(kind, row.angle))
+    length = kinds.sum(kind => row.frontage(kind))
     var starts: List<Int> = [stretch.start, stretch.end - length]
     for space in taken {
       if space.row == row { starts.extend([space.end, space.start - length]) }
     }
 
     // With more room than this to shift in, each stall could have a side space of its own.
-    max_shift = if kinds.size == 3 { frontage(:side_space, row.angle) } else { 0 }
+    max_shift = if kinds.size == 3 { row.frontage(:side_space) } else { 0 }
     if stretch.end - stretch.start - length < max_shift {
       for start in stretch.start + shift_step..stretch.end - length by shift_step {
         starts.push(start)

@@ -1,6 +1,6 @@
 import ./drawing { Drawing, Side }
 import ./samples { aisle, empty_lot, spot }
-import ./standards { Angle, frontage }
+import ./standards { Angle }
 
 // The door is in the middle of the aisle.
 fn unstriped(angle: Angle) -> Parking {
@@ -21,7 +21,7 @@ test "an accessible stall is refused on the wrong side of a slanted side space, 
   in_aisle = row.backing(side_space.start, side_space.end).center()
   expect parking.add_walkway(Walkway(side_space, [in_aisle, spot(100, 40).point()], []))
 
-  (before, after) = (1200 - frontage(:accessible, angle), side_space.end)
+  (before, after) = (1200 - row.frontage(:accessible), side_space.end)
   expect not parking.add_stall(Space(row, :accessible, each(before - 1, after + 1)))
   expect parking.add_stall(Space(row, :accessible, before)) == (angle == :deg90 or side == :left)
   expect parking.add_stall(Space(row, :accessible, after)) == (angle == :deg90 or side == :right)

@@ -48,7 +48,7 @@ test "a slanted accessible stall has its side space on the passenger's side" {
 
 test "wherever the door is, and whatever the angle, a tight lot gets its accessible stalls" {
   angle = each(standards.Angle.all)
-  half = (angle.depth + angle.backing / 2).ceil_div(12)
+  half = (angle.stripe(standards.standard_stall).depth + angle.backing / 2).ceil_div(12)
   drawn = Drawing {
     ..empty_lot(300, 2 * half),
     aisles: [aisle((0, half), (300, half), angle, angle)],

@@ -4,7 +4,7 @@ part backing
 import ./drawing { Aisle, Side }
 import ./geometry { Axis, Point, leftness }
 import ./shape { Shape }
-import ./standards { Angle, Kind, frontage }
+import ./standards { Angle, Kind, Stripe, has_room_for, is_as_wide_as, standard_stall, width_of }
 
 // Places in a row are stations: inches from the aisle's start, measured along its edge.
 pub type Row {
@@ -13,9 +13,11 @@ pub type Row {
   pub readonly side: Side,
   pub readonly angle: Angle,
   pub readonly axis: Axis,
+  pub readonly stripe: Stripe,
 }
   claim @aisle.angle(@side) == @angle and @axis == @aisle.axis()
   claim @aisle.width() >= @angle.backing
+  claim has_room_for(standard_stall, @stripe, @frontage(:standard))
   // Traffic beside slanted stalls goes only the way that the axis points.
   claim if @angle != :deg90 { @aisle.is_one_way() }
   claim (@aisle.to.x - @aisle.from.x) * @axis.step.x + (@aisle.to.y - @aisle.from.y) * @axis.step.y
@@ -23,8 +25,11 @@ pub type Row {
 
 // Returns none for a side that has no stalls.
 pub fn Row.beside(aisle_index: Size, aisle: Aisle, side: Side) -> Row? {
-  Row { aisle_index, aisle, side, angle: try aisle.angle(side), axis: aisle.axis() }
+  angle = try aisle.angle(side)
+  Row { aisle_index, aisle, side, angle, axis: aisle.axis(), stripe: angle.stripe(standard_stall) }
 }
+
+pub fn Row.frontage(self, kind: Kind) -> Int { @angle.frontage(width_of(kind)) }
 
 // The point that's `outward` inches from the aisle's edge.
 fn Row.at(self, station: Int, outward: Int) -> Point {
@@ -33,7 +38,7 @@ fn Row.at(self, station: Int, outward: Int) -> Point {
 
 // The two ends of the stripe at a station. The mouth is on the aisle.
 pub fn Row.mouth(self, station: Int) -> Point { @at(station, 0) }
-pub fn Row.head(self, station: Int) -> Point { @at(station + @angle.lean, @angle.depth) }
+pub fn Row.head(self, station: Int) -> Point { @at(station + @stripe.lean, @stripe.depth) }
 
 // A car that turns in along a slanted stripe keeps moving the way that the axis points.
 pub proof fn slanted_stripes_face_traffic(row: Row, station: Int) {
@@ -42,14 +47,14 @@ pub proof fn slanted_stripes_face_traffic(row: Row, station: Int) {
   claim if row.angle == :deg90 { advance == 0 } else { advance > 0 }
 
   // Going out from the aisle is square to the axis, so only the lean is left.
-  prove advance == row.angle.lean * (step.x * step.x + step.y * step.y)
+  prove advance == row.stripe.lean * (step.x * step.x + step.y * step.y)
 }
 
 // The station of the stripe that runs through a point, or ends across from it.
 pub fn Row.station_facing(self, point: Point) -> Int {
   (along, left) = @axis.measure(point)
   outward = left * F64(@side.sign) - F64(@aisle.width() / 2)
-  geometry.nearest_int(along - F64(@angle.lean) * (outward / F64(@angle.depth)).clamp(0.0, 1.0))
+  geometry.nearest_int(along - F64(@stripe.lean) * (outward / F64(@stripe.depth)).clamp(0.0, 1.0))
 }
 
 // The ground between the stripes at two stations.
@@ -61,13 +66,13 @@ pub fn Row.outline(self, start: Int, end: Int) -> Shape {
 // corners are rounded outward.
 pub fn Row.backing(self, start: Int, end: Int) -> Shape {
   (back, inward) = (@first_station(), -@angle.backing)
-  far_end = end - @angle.lean * @angle.backing / @angle.depth
+  far_end = end - @stripe.lean * @angle.backing / @stripe.depth
   @shape([@at(start - back, inward), @at(far_end, inward), @mouth(end), @mouth(start)])
 }
 
 // A car backs out of a slanted stall toward the aisle's start, so it needs this much aisle before
 // it.
-pub fn Row.first_station(self) -> Int { (@angle.lean * @angle.backing).ceil_div(@angle.depth) }
+pub fn Row.first_station(self) -> Int { (@stripe.lean * @angle.backing).ceil_div(@stripe.depth) }
 
 // Takes corners that would go counterclockwise on the left side.
 fn Row.shape(self, take corners: List<Point>) -> Shape {
@@ -94,14 +99,14 @@ spec fn as_on_left(corners: [Point], side: Side) -> (Point, Point, Point, Point)
   }
 }
 
-// It opens on the aisle's edge between two stations, and has the depth and the lean of its angle.
+// It opens on the aisle's edge between two stations, and has the depth and the lean of its row.
 spec fn is_striped(corners: [Point], row: Row, start: Int, end: Int) -> Bool {
   if corners.size != 4 { return false }
   (a, b, c, d) = as_on_left(corners, row.side)
   is_at(a, row, start, 0)
     and is_at(b, row, end, 0)
-    and is_at(c, row, end + row.angle.lean, row.angle.depth)
-    and is_at(d, row, start + row.angle.lean, row.angle.depth)
+    and is_at(c, row, end + row.stripe.lean, row.stripe.depth)
+    and is_at(d, row, start + row.stripe.lean, row.stripe.depth)
 }
 
 pub type Space {
@@ -111,12 +116,13 @@ pub type Space {
   pub readonly end: Int,
   pub readonly outline: Shape,
 }
-  claim @end == @start + frontage(@kind, @row.angle)
+  claim @end == @start + @row.frontage(@kind)
+  claim is_as_wide_as(width_of(@kind), @row.stripe, @end - @start)
   claim @outline == @row.outline(@start, @end)
   claim is_striped(@outline.corners, @row, @start, @end)
 
 pub fn Space.new(row: Row, kind: Kind, start: Int) -> Space {
-  end = start + frontage(kind, row.angle)
+  end = start + row.frontage(kind)
   Space { row, kind, start, end, outline: row.outline(start, end) }
 }
 
@@ -144,6 +150,6 @@ pub proof fn side_space_is_on_passengers_side(side_space: Space, stall: Space) {
   claim leftness(mouth, head, row.mouth(far)) < 0
 
   prove leftness(mouth, head, row.mouth(far))
-    == row.side.sign * row.angle.depth * (stall.start - far) * (step.x * step.x + step.y * step.y)
+    == row.side.sign * row.stripe.depth * (stall.start - far) * (step.x * step.x + step.y * step.y)
   prove step.x * step.x + step.y * step.y > 0
 }

@@ -32,7 +32,7 @@ test "the ground behind a stall has all of both its stripes, carried on across t
   station = each(300, 500)
   (mouth, head) = (row.mouth(station), row.head(station))
   expect row.backing(300, 500).covers(Point {
-    x: mouth.x - (head.x - mouth.x) * angle.backing / angle.depth,
-    y: mouth.y - (head.y - mouth.y) * angle.backing / angle.depth,
+    x: mouth.x - (head.x - mouth.x) * angle.backing / row.stripe.depth,
+    y: mouth.y - (head.y - mouth.y) * angle.backing / row.stripe.depth,
   })
 }

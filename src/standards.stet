@@ -11,58 +11,101 @@ pub const entrance_depth = 21 * foot
 
 pub const walkway_width = 3 * foot
 
-// A stall is a parallelogram. `depth` is how far it reaches from the aisle, and `lean` is how far
-// down the aisle its head is from its mouth. `backing` is the width of aisle that it needs.
-pub table Angle | degrees: Int | depth: Int | lean: Int | backing: Int {
-  deg30         | 30           | 202        | 349       | 12 * foot
-  deg45         | 45           | 230        | 230       | 14 * foot
-  deg60         | 60           | 242        | 139       | 18 * foot
-  deg75         | 75           | 237        | 63        | 22 * foot
-  deg90         | 90           | 216        | 0         | 24 * foot
-}
-
 // What lies between two stripes. A side space is the hatched one beside an accessible stall.
 pub type Kind = standard | accessible | side_space
 
-// How much of the aisle's edge a space takes up.
-pub table frontage(kind: Kind, angle: Angle) -> Int {
-  :standard   | :deg30 => 216
-  :standard   | :deg45 => 153
-  :standard   | :deg60 => 125
-  :standard   | :deg75 => 112
-  :standard   | :deg90 => 108
-  :accessible | :deg30 => 264
-  :accessible | :deg45 => 187
-  :accessible | :deg60 => 153
-  :accessible | :deg75 => 137
-  :accessible | :deg90 => 132
-  :side_space | :deg30 => 120
-  :side_space | :deg45 => 85
-  :side_space | :deg60 => 70
-  :side_space | :deg75 => 63
-  :side_space | :deg90 => 60
+pub const standard_stall = Rectangle { width: 9 * foot, length: 18 * foot }
+
+pub table width_of(kind: Kind) -> Int {
+  :standard   => standard_stall.width
+  :accessible => 11 * foot
+  :side_space => 5 * foot
+}
+
+const billion = 1_000_000_000
+
+// `sine` and `cosine` are in billionths, rounded down. `backing` is the width of aisle that a stall
+// needs.
+pub table Angle | degrees: Int | sine: Int   | cosine: Int | backing: Int {
+  deg30         | 30           | 500_000_000 | 866_025_403 | 12 * foot
+  deg45         | 45           | 707_106_781 | 707_106_781 | 14 * foot
+  deg60         | 60           | 866_025_403 | 500_000_000 | 18 * foot
+  deg75         | 75           | 965_925_826 | 258_819_045 | 22 * foot
+  deg90         | 90           | billion     | 0           | 24 * foot
+}
+
+// How much of the aisle's edge a space of that width takes up.
+pub fn Angle.frontage(self, width: Int) -> Int { (width * billion).ceil_div(@sine) }
+
+// The room that a stall has for a car.
+pub data Rectangle { width: Int, length: Int }
+
+// A stall is a parallelogram between two of these. `depth` is how far it reaches from the aisle,
+// and `lean` is how far down the aisle its head is from its mouth.
+pub data Stripe { depth: Int, lean: Int } where depth > 0 and lean >= 0
+
+// The stripe of a row that's just deep enough to hold the stall's rectangle.
+pub fn Angle.stripe(self, stall: Rectangle) -> Stripe {
+  claim has_room_for(stall, result, @frontage(stall.width))
+
+  var stripe = @stripe_to((stall.length * @sine + stall.width * @cosine).ceil_div(billion))
+  while not stripe.holds(stall, @frontage(stall.width)) { stripe = @stripe_to(stripe.depth + 1) }
+  stripe
+}
+
+// Rounding the lean down never makes a stall narrower, but may make it a hair shorter.
+fn Angle.stripe_to(self, depth: Int) -> Stripe { Stripe { depth, lean: depth * @cosine / @sine } }
+
+// The rectangle needn't be quite parallel to the stripes. It's tried at each sixteenth of the inch
+// that rounding may have taken off their lean.
+fn Stripe.holds(self, stall: Rectangle, frontage: Int) -> Bool {
+  claim if result { has_room_for(stall, self, frontage) }
+
+  for sixteenths in 0..=16 {
+    (along, outward) = (@lean * 16 + sixteenths, @depth * 16)
+    deep = stall.length * outward + stall.width * along
+    wide = stall.width * (along * @lean + outward * @depth) + stall.length * sixteenths * @depth
+    limit = @depth * @depth * (along * along + outward * outward)
+    if deep * deep <= limit and wide * wide <= frontage * frontage * limit {
+      prove fits_pointing(stall, self, frontage, along, outward)
+      return true
+    }
+  }
+
+  false
 }
 
 spec fn squared(n: Int) -> Int { n * n }
-spec fn stripe_squared(angle: Angle) -> Int { squared(angle.depth) + squared(angle.lean) }
+
+// Pointing that way, the rectangle is no deeper than the row, and fits between the stripes.
+spec fn fits_pointing(
+  stall: Rectangle,
+  stripe: Stripe,
+  frontage: Int,
+  along: Int,
+  outward: Int,
+) -> Bool {
+  scale = squared(along) + squared(outward)
+  cosine = along * stripe.lean + outward * stripe.depth
+  sine = along * stripe.depth - outward * stripe.lean
+  along >= 0
+    and outward > 0
+    and sine >= 0
+    and squared(stall.length * outward + stall.width * along) <= squared(stripe.depth) * scale
+    and squared(stall.width * cosine + stall.length * sine)
+      <= squared(frontage * stripe.depth) * scale
+}
+
+pub spec fn has_room_for(stall: Rectangle, stripe: Stripe, frontage: Int) -> Bool {
+  any along: Int {
+    any outward: Int { fits_pointing(stall, stripe, frontage, along, outward) }
+  }
+}
 
 // The width between two stripes is frontage * depth / stripe.
-spec fn is_as_wide_as(kind: Kind, angle: Angle, feet: Int) -> Bool {
-  squared(frontage(kind, angle) * angle.depth) >= squared(feet * 12) * stripe_squared(angle)
-}
-
-claim every angle: Angle {
-  is_as_wide_as(:standard, angle, 9)
-    and is_as_wide_as(:accessible, angle, 11)
-    and is_as_wide_as(:side_space, angle, 5)
-}
-
-// A rectangle as wide as a standard stall and 18 ft long fits in it. The longest that does is
-// stripe - frontage * lean / stripe.
-claim every angle: Angle {
-  stripe_squared(angle) > frontage(:standard, angle) * angle.lean
-    and squared(stripe_squared(angle) - frontage(:standard, angle) * angle.lean)
-      >= squared(18 * 12) * stripe_squared(angle)
+pub spec fn is_as_wide_as(width: Int, stripe: Stripe, frontage: Int) -> Bool {
+  squared(frontage * stripe.depth)
+    >= squared(width) * (squared(stripe.depth) + squared(stripe.lean))
 }
 
 // How many of a lot's stalls have to be accessible, by table 208.2 of the 2010 ADA Standards.
