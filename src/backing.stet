@@ -10,7 +10,7 @@ spec fn down(row: Row, point: Point) -> Int {
 spec fn out(row: Row, point: Point) -> Int {
   left = (point.y - row.axis.origin.y) * row.axis.step.x
     - (point.x - row.axis.origin.x) * row.axis.step.y
-  row.side.sign * left - row.aisle.width() / 2 * scale(row)
+  row.side.sign * left - row.aisle_width() / 2 * scale(row)
 }
 
 spec fn scale(row: Row) -> Int {
@@ -24,7 +24,7 @@ spec fn is_behind(point: Point, stall: Space) -> Bool {
   corners.size == 4
     and leftness(corners[1], corners[2], point) >= 0
     and leftness(corners[3], corners[0], point) >= 0
-    and -row.angle.backing * scale(row) <= out(row, point) <= 0
+    and -row.backing_width() * scale(row) <= out(row, point) <= 0
 }
 
 pub proof fn backing_has_all_that_is_behind(stall: Space, point: Point) {
@@ -35,14 +35,14 @@ pub proof fn backing_has_all_that_is_behind(stall: Space, point: Point) {
     and every at in 0..4 { leftness(corners[at], corners[(at + 1) % 4], point) >= 0 }
 
   spec (row, start, end) = (stall.row, stall.start, stall.end)
-  spec (sign, inward) = (row.side.sign, -row.angle.backing)
+  spec (sign, inward) = (row.side.sign, -row.backing_width())
   spec near_end = start - row.first_station()
-  spec far_end = end - row.stripe.lean * row.angle.backing / row.stripe.depth
+  spec far_end = end - row.stripe.lean * row.backing_width() / row.stripe.depth
   spec (a, b, c, d) = as_on_left(corners, row.side)
   between_stripes(stall, point)
   rounded_outward(
     row.stripe,
-    row.angle.backing,
+    row.backing_width(),
     start,
     end,
     near_end,
@@ -69,7 +69,7 @@ pub proof fn all_that_is_behind_is_aisle(stall: Space, point: Point) {
   spec row = stall.row
   claim 0 <= down(row, point) <= stall.end * scale(row) by { between_stripes(stall, point) }
 
-  claim -row.aisle.width() * scale(row) <= out(row, point) <= 0
+  claim -row.aisle_width() * scale(row) <= out(row, point) <= 0
 }
 
 // The stripe through the point meets the aisle's edge between the two stations.

@@ -2,6 +2,7 @@
 import ./boundary { Boundary }
 import ./geometry { Axis, Point, units_per_inch }
 import ./shape { Shape, is_octagon }
+import ./sizes { Sizes }
 import ./standards { Angle, foot }
 
 // The drawing area is this far each way from its middle.
@@ -57,13 +58,15 @@ pub fn Aisle.has_slanted_stalls(self) -> Bool { is_slanted(@left) or is_slanted(
 fn is_slanted(angle: Angle?) -> Bool { angle is some(chosen) and chosen != :deg90 }
 
 // An aisle is just as wide as its traffic and its stalls need.
-pub fn Aisle.width(self) -> Int {
-  claim result >= if @is_one_way() { 12 * 12 } else { 24 * 12 }
+pub fn Aisle.width(self, sizes: Sizes) -> Int {
+  claim result >= if @is_one_way() { sizes.one_way } else { sizes.two_way }
   claim result % 2 == 0  // Each side has exactly half.
 
-  lanes = if @is_one_way() { standards.one_way_width } else { standards.two_way_width }
-  max(lanes, max(@left?.backing else 0, @right?.backing else 0))
+  lanes = if @is_one_way() { sizes.one_way } else { sizes.two_way }
+  max(lanes, max(room_behind(@left, sizes), room_behind(@right, sizes)))
 }
+
+fn room_behind(angle: Angle?, sizes: Sizes) -> Int { sizes.behind(angle else return 0) }
 
 fn Aisle.exact_length(self) -> F64 { @from.point().inches_to(@to.point()) }
 pub fn Aisle.axis(self) -> Axis { Axis.between(@from.point(), @to.point()) }
@@ -72,8 +75,8 @@ pub fn Aisle.axis(self) -> Axis { Axis.between(@from.point(), @to.point()) }
 // up.
 pub fn Aisle.length(self) -> Int { geometry.nearest_int(@exact_length().floor()) }
 
-pub fn Aisle.shape(self) -> Shape {
-  Shape.strip(@axis(), 0, geometry.nearest_int(@exact_length().ceil()), @width() / 2)
+pub fn Aisle.shape(self, sizes: Sizes) -> Shape {
+  Shape.strip(@axis(), 0, geometry.nearest_int(@exact_length().ceil()), @width(sizes) / 2)
 }
 
 pub type Radius = Int where foot <= it <= max_coordinate
@@ -113,6 +116,7 @@ pub data Drawing {
   trees: List<Tree> = [],
   islands: List<Island> = [],
   aisles: List<Aisle> = [],
+  sizes: Sizes = Sizes {},
 }
 
 pub fn Drawing.obstacles(self) -> List<Shape> {

@@ -3,7 +3,7 @@
 import random
 import ./drawing { Drawing }
 import ./plan { Plan }
-import ./samples { aisle, empty_lot, gridiron, spot }
+import ./samples { aisle, empty_lot, gridiron, spot, varied }
 import ./survey { Patch, Vector, curb_of, depth_in, length, lot_of, paint, place, sides, unit }
 
 // No car is as narrow as this, so points that are a foot apart are sure to find any real way.
@@ -110,6 +110,11 @@ test "that holds where the lot's edge comes between a stall and the entrance" (s
 
 test "that holds where parked cars come between a stall and the entrance" (seed: u16) {
   expect not unflagged_stalls(staggered(seed)).has(false)
+}
+
+test "that holds at any sizes" (seed: u16) {
+  drawn = [gridiron(seed), slotted(seed), staggered(seed)][each(0..3)]
+  expect not unflagged_stalls(varied(drawn, seed)).has(false)
 }
 
 test "the lots that are flooded have plenty of stalls that aren't flagged" {

@@ -195,7 +195,7 @@ pub fn Editor.grow_tree(edit self, feet: Int) {
 // The selected aisle, or else the one that's under whatever is selected.
 pub fn Editor.selected_aisle(self) -> Size? {
   if @selected() is some(:aisle(at, _)) { return at }
-  @draft().aisles.find_last_where(aisle => aisle.shape().covers(@cursor.point()))
+  @draft().aisles.find_last_where(aisle => aisle.shape(@draft().sizes).covers(@cursor.point()))
 }
 
 fn Editor.change_aisle(edit self, changed: fn(Aisle) -> Aisle) {

@@ -4,16 +4,18 @@ import ./drawing { Aisle, Drawing, Spot }
 import ./mazes { maze }
 import ./parking { Parking }
 import ./plan { Plan }
-import ./samples { gridiron, horseshoe, jumble, thicket }
+import ./samples { gridiron, horseshoe, jumble, thicket, varied }
+import ./sizes { Sizes }
+import ./standards { Angle }
 import ./survey {
   Line, Patch, Vector, cross, curb_of, departures, depth_in, dot, encloses, feet, is_one_way,
   length, lot_of, overlap, paint, pieces_of, place, rule_for, sides, slack, to_left, unit, width_of,
 }
 import ./walkway { Walkway }
 
-fn pavement(aisle: Aisle) -> List<Vector> {
+fn pavement(aisle: Aisle, sizes: Sizes) -> List<Vector> {
   (from, to) = (place(aisle.from), place(aisle.to))
-  left = to_left(to - from) * width_of(aisle) / 2
+  left = to_left(to - from) * width_of(aisle, sizes) / 2
   [from - left, to - left, to + left, from + left]
 }
 
@@ -26,35 +28,44 @@ fn is_paved(drawn: Drawing, ground: Patch) -> Bool {
 fn inspect_ground(drawn: Drawing, painted: [Patch]) {
   for at, space in painted {
     neighbors = painted[..at].filter(other => length(other.middle() - space.middle()) < 60.0)
-    taken = neighbors.map(other => other.outline()) + drawn.aisles.map(aisle => pavement(aisle))
+    taken = neighbors.map(other => other.outline())
+      + drawn.aisles.map(aisle => pavement(aisle, drawn.sizes))
     expect is_paved(drawn, space) and taken.all(polygon => not overlap(space.inner(), polygon))
   }
 }
 
 // An entrance is at a whole inch of its edge, so the last half inch on each side isn't certain. Nor
 // is the edge, where two are as near.
-fn inspect_entrance(lot: [Vector], entrance: Spot, painted: [Patch]) {
-  at = place(entrance)
+fn inspect_entrance(drawn: Drawing, entrance: Spot, painted: [Patch]) {
+  (lot, at) = (lot_of(drawn), place(entrance))
   nearest = sides(lot).filter(edge => edge.feet_to(at) < depth_in(lot, at).abs() + 1.0 / 24)
   expect nearest.any(edge => {
     left = to_left(edge.span())
     inward = if depth_in(lot, edge.at(0.5) + left * slack) > 0.0 { left } else { -left }
-    opening = unit(edge.span()) * (24.0 - 1.0 / 12)
-    clear = Patch { corner: edge.nearest(at) - opening / 2, opening, stripe: inward * 21.0 }
+    opening = unit(edge.span()) * (F64(drawn.sizes.two_way - 1) / 12)
+    stripe = inward * (F64(drawn.sizes.standard_length) / 12 + 3.0)
+    clear = Patch { corner: edge.nearest(at) - opening / 2, opening, stripe }
     painted.all(space => not overlap(space.inner(), clear.outline()))
   })
 }
 
-fn inspect_backing(drawn: Drawing, aisle: Aisle, stall: Patch) {
-  expect stall.width() > 9.0 - slack and length(stall.stripe) > 18.0 - slack
+// A slanted stall has to be deep enough for the whole of a rectangle at its angle.
+fn inspect_size(stall: Patch, angle: Angle, sizes: Sizes) {
+  (wide, long) = (F64(sizes.standard_width) / 12, F64(sizes.standard_length) / 12)
+  turn = rule_for(angle, sizes).0.to_radians()
+  expect stall.width() > wide - slack and length(stall.stripe) > long - slack
+  expect cross(unit(stall.opening), stall.stripe).abs()
+    > long * turn.sin() + wide * turn.cos() - slack
+}
 
+fn inspect_backing(drawn: Drawing, aisle: Aisle, stall: Patch) {
   (travel, heading) = (unit(place(aisle.to) - place(aisle.from)), unit(stall.stripe))
   angle = if cross(travel, heading) > 0.0 { aisle.left } else { aisle.right }
-  (degrees, needed) = rule_for(angle else panic("that side has no stalls"))
+  (degrees, needed) = rule_for(angle else panic("that side has no stalls"), drawn.sizes)
   expect (dot(travel, heading).acos().to_degrees() - degrees).abs() < 0.5
 
   behind = Patch { ..stall, stripe: -heading * needed / cross(travel, heading).abs() }
-  expect is_paved(drawn, behind) and encloses(pavement(aisle), behind.inner())
+  expect is_paved(drawn, behind) and encloses(pavement(aisle, drawn.sizes), behind.inner())
 }
 
 // Whether 3 ft of path along this line misses the trees, the islands and the `parked` cars.
@@ -101,15 +112,17 @@ fn inspect(drawn: Drawing) {
   parking = Plan(drawn).parking else panic("it's a lot")
   painted = parking.spaces.map(space => paint(space))
   inspect_ground(drawn, painted)
-  for entrance in drawn.entrances { inspect_entrance(lot_of(drawn), entrance, painted) }
+  for entrance in drawn.entrances { inspect_entrance(drawn, entrance, painted) }
 
   // These two are what the map and the sheet show.
   for aisle in drawn.aisles {
-    expect aisle.is_one_way() == is_one_way(aisle) and F64(aisle.width()) == width_of(aisle) * 12
+    expect aisle.is_one_way() == is_one_way(aisle)
+      and F64(aisle.width(drawn.sizes)) == width_of(aisle, drawn.sizes) * 12
   }
 
   for space in parking.spaces {
     if space.kind != :side_space {
+      inspect_size(paint(space), space.row.angle, drawn.sizes)
       inspect_backing(drawn, drawn.aisles[space.row.aisle_index], paint(space))
     }
 
@@ -146,6 +159,12 @@ test "any lot that wraps around the school passes inspection" (seed: u16) {
 }
 
 test "any maze passes inspection" (seed: u16) { inspect(maze(seed)) }
+
+test "a lot of any kind passes inspection at any sizes" (seed: u16) {
+  inspect(varied([jumble(seed), thicket(seed), gridiron(seed), horseshoe(seed)][each(0..4)], seed))
+}
+
+test "any maze passes inspection at any sizes" (seed: u16) { inspect(maze(seed, is_varied: true)) }
 
 test "no stall takes the last fraction of an inch of a skewed aisle" { inspect(jumble(4)) }
 

@@ -79,7 +79,7 @@ fn draw_ground(edit canvas: Canvas, drawn: Drawing, plan: Plan) {
   roadways = if plan.parking is some(parking) {
     parking.site.roadways
   } else {
-    drawn.aisles.map(aisle => aisle.shape())
+    drawn.aisles.map(aisle => aisle.shape(drawn.sizes))
   }
 
   for shape in roadways { canvas.fill(shape, roadway) }

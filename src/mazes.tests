@@ -10,7 +10,7 @@ import ./geometry { Axis, Point }
 import ./parking { Parking }
 import ./plan { Plan }
 import ./row { Space }
-import ./samples { spot, spot_near }
+import ./samples { spot, spot_near, varied }
 import ./shape { Shape }
 import ./site { Site }
 import ./standards { Angle }
@@ -44,7 +44,7 @@ data Maze {
 }
 
 // A lot that's small enough to need just one accessible stall, with one row of any length.
-fn small_lot(edit rng: Rng) -> Drawing {
+fn small_lot(edit rng: Rng, is_varied: Bool) -> Drawing {
   (angle, length) = (Angle.all[rng.below(5)], 192 + rng.below(600))
   (left, right): (Angle?, Angle?) = if rng.below(2) == 0 { (angle, none) } else { (none, angle) }
   var corners = [(0, 0), (70, 0), (70, 45), (45, 45), (45, 70), (0, 70)].map(((x, y)) => spot(x, y))
@@ -60,7 +60,8 @@ fn small_lot(edit rng: Rng) -> Drawing {
 
   if rng.below(2) == 0 { corners.reverse() }
   to = Spot.nearest_to(Axis.between(from.point(), toward.point()).at(length, 0))
-  Drawing { corners, entrances: [from], aisles: [Aisle { from, to, left, right }] }
+  drawn = Drawing { corners, entrances: [from], aisles: [Aisle { from, to, left, right }] }
+  if is_varied { varied(drawn, u16(rng.below(65536))) } else { drawn }
 }
 
 // A stall and its side space, anywhere in a row that they fit.
@@ -189,10 +190,10 @@ fn Maze.overgrown(take self, edit rng: Rng) -> Drawing {
   @drawn
 }
 
-pub fn maze(seed: u16, has_two_stalls: Bool = false) -> Drawing {
+pub fn maze(seed: u16, has_two_stalls: Bool = false, is_varied: Bool = false) -> Drawing {
   var rng = random.new(seed)
   loop {
-    drawn = small_lot(edit rng)
+    drawn = small_lot(edit rng, is_varied)
     var chosen = Maze.pick(edit rng, drawn) else continue
     if has_two_stalls { chosen = chosen.with_another_stall(edit rng) else continue }
     return chosen.overgrown(edit rng)
@@ -201,10 +202,10 @@ pub fn maze(seed: u16, has_two_stalls: Bool = false) -> Drawing {
 
 // A maze with a row on each side of its aisle, built around as many stalls as could be got into
 // them. Returns that number too, which is three or more.
-fn crowded_maze(seed: u16) -> (Drawing, Int) {
+fn crowded_maze(seed: u16, is_varied: Bool = false) -> (Drawing, Int) {
   var rng = random.new(seed)
   loop {
-    var drawn = small_lot(edit rng)
+    var drawn = small_lot(edit rng, is_varied)
     edit aisle = drawn.aisles[0]
     other = if rng.below(2) == 0 { Angle.deg90 } else { Angle.all[rng.below(5)] }
     (aisle.left, aisle.right) = (aisle.left else other, aisle.right else other)
@@ -242,13 +243,19 @@ test "of two stalls that fit together, one never shuts the other out" (seed: u16
   expect places(maze(seed, has_two_stalls: true), 2)
 }
 
-fn places_all(seed: u16) -> Bool {
-  (drawn, count) = crowded_maze(seed)
+fn places_all(seed: u16, is_varied: Bool = false) -> Bool {
+  (drawn, count) = crowded_maze(seed, is_varied)
   places(drawn, count)
 }
 
 test "of three or more stalls that fit together, none is shut out" (seed: u16) {
   expect places_all(seed)
+}
+
+test "at any sizes, stalls that fit and have a way to the door are never missing" (seed: u16) {
+  expect not is_short(maze(seed, is_varied: true))
+  expect places(maze(seed, has_two_stalls: true, is_varied: true), 2)
+  expect places_all(seed, is_varied: true)
 }
 
 test "a row is packed again if its first stall wasted the room" {

@@ -6,7 +6,7 @@ import ./mazes { maze }
 import ./parking { Parking }
 import ./plan { Plan }
 import ./row { Space }
-import ./samples { gridiron, horseshoe, jumble, thicket }
+import ./samples { gridiron, horseshoe, jumble, thicket, varied }
 import ./standards { Kind }
 import ./survey {
   Line, Patch, Vector, cross, depth_in, dot, length, overlap, paint, pieces_of, place, slack,
@@ -41,11 +41,11 @@ data Place {
   handicap: F64 = 0.0,
 }
 
-// Two standard stalls make room for one accessible stall, and three square ones for two.
-fn Place.over(run: [Patch], is_cut_off: Bool) -> Place {
+// A run of stalls that makes room for `count` accessible ones.
+fn Place.over(run: [Patch], count: Int, is_cut_off: Bool) -> Place {
   first = run[0]
   foot = first.opening / first.width()
-  (side_space, stalls): (F64, List<F64>) = if run.size == 3 {
+  (side_space, stalls): (F64, List<F64>) = if count == 2 {
     (11.0, [0.0, 16.0])
   } else if cross(first.opening, first.stripe) > 0.0 {
     (11.0, [0.0])
@@ -81,14 +81,14 @@ fn Lot.new(drawn: Drawing) -> Lot {
 // The places for that many stalls that the plan's own, and their paths, have left alone.
 fn Lot.free_places(self, stalls: Int) -> List<Place> {
   spaces = parking_of(@plain).spaces
+  run_size = ((5 + 11 * stalls) * 12).ceil_div(@drawn.sizes.standard_width)
   var places = List<Place>()
-  for at in stalls..spaces.size {
-    run = spaces[at - stalls..at + 1].map(space => paint(space))
+  for end in run_size..=spaces.size {
+    replaced = spaces[end - run_size..end]
+    run = replaced.map(space => paint(space))
     is_square = dot(run[0].opening, run[0].stripe).abs() < 0.1
     if is_unbroken(run) and (stalls == 1 or is_square) {
-      places.push(
-        Place.over(run, spaces[at - stalls..at + 1].any(space => @plain.cut_off.has(space)))
-      )
+      places.push(Place.over(run, stalls, replaced.any(space => @plain.cut_off.has(space))))
     }
   }
 
@@ -247,6 +247,21 @@ test "an accessible stall is cut off only if every free place with a way to the 
   seed: u16,
 ) {
   expect random_lots(seed).all(lot => lot.is_reached())
+}
+
+fn varied_lots(seed: u16) -> List<Lot> {
+  [jumble(seed), thicket(seed), gridiron(seed), horseshoe(seed)].map(
+    drawn => Lot(varied(drawn, seed))
+  )
+}
+
+test "at any sizes, there are enough accessible stalls, near the door and where cars can reach" (
+  seed: u16,
+) {
+  for lot in varied_lots(seed) {
+    expect lot.has_enough() and lot.is_reached()
+    expect lot.is_near_door() and lot.excess_costs().all(feet => feet < 1.0)
+  }
 }
 
 test "an accessible stall doesn't block the turn that cars need to leave it" {

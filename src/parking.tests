@@ -29,6 +29,7 @@ test "an accessible stall is refused on the wrong side of a slanted side space, 
 
 test "a stall is refused beside an aisle that isn't in the drawing" {
   var parking = unstriped(:deg90)
-  row = Row.beside(0, aisle((0, 41), (200, 41)), :left) else panic("it has stalls")
+  row = Row.beside(0, aisle((0, 41), (200, 41)), :left, parking.site.sizes)
+    else panic("it has stalls")
   expect parking.has_room(row, 0, 108) and not parking.add_stall(Space(row, :standard, 0))
 }

@@ -40,7 +40,7 @@ pub fn part_at(drawn: Drawing, spot: Spot) -> Part? {
   nearest = try parts.min_by(each => each.handle(drawn).point().inches_to(point))
   if nearest.handle(drawn).point().inches_to(point) <= F64(pick_distance) { return nearest }
   parts.last_where(each => match each {
-    :aisle(at, :whole) => drawn.aisles[at].shape().covers(point)
+    :aisle(at, :whole) => drawn.aisles[at].shape(drawn.sizes).covers(point)
     :island(at, :whole) => drawn.islands[at].shape().covers(point)
     :tree(at) => drawn.trees[at].shape().covers(point)
     else => false

@@ -1,7 +1,8 @@
 import ./drawing
+import ./sizes { Sizes }
 import ./standards
 import ./samples {
-  aisle, empty_lot, gridiron, horseshoe, island, jumble, single_aisle, spot, thicket,
+  aisle, empty_lot, gridiron, horseshoe, island, jumble, single_aisle, spot, strip, thicket,
 }
 
 // One letter for each space of the first aisle's side, in order.
@@ -48,7 +49,8 @@ test "a slanted accessible stall has its side space on the passenger's side" {
 
 test "wherever the door is, and whatever the angle, a tight lot gets its accessible stalls" {
   angle = each(standards.Angle.all)
-  half = (angle.stripe(standards.standard_stall).depth + angle.backing / 2).ceil_div(12)
+  sizes = Sizes {}
+  half = (angle.stripe(sizes.standard_stall()).depth + sizes.behind(angle) / 2).ceil_div(12)
   drawn = Drawing {
     ..empty_lot(300, 2 * half),
     aisles: [aisle((0, half), (300, half), angle, angle)],
@@ -111,6 +113,35 @@ test "paths follow a slanted side space, and don't cut through the row" {
 
   // Each of the three takes less room than two standard stalls.
   expect counts.accessible == 3 and counts.total() >= Plan(plain).counts.total() - 4
+}
+
+test "narrower stalls fit more into a strip, and an inch of length may fit none" {
+  (sizes, total) = each(
+    (Sizes {}, 43),
+    (Sizes { standard_width: 102 }, 45),
+    (Sizes { standard_width: 120 }, 39),
+    (Sizes { standard_length: 217 }, 0),
+  )
+  expect Plan(strip(60, 30, sizes)).counts.total() == total
+}
+
+test "narrow stalls leave the accessible ones as wide as ever" {
+  drawn = strip(60, 30, Sizes { standard_width: 102 })
+  expect pattern(drawn, :left) == "s".repeat(23)
+  expect pattern(drawn, :right) == "ssssssssssA/Assssssssss"
+}
+
+test "an aisle goes by its angle and its traffic, and an entrance by the two-way width" {
+  (sizes, is_one_way, total) = each(
+    (Sizes {}, false, 0),
+    (Sizes { behind_90: 264 }, false, 0),
+    (Sizes { behind_90: 264 }, true, 33),
+    (Sizes { behind_90: 264, one_way: 270 }, true, 0),
+    (Sizes { behind_90: 264, two_way: 264 }, false, 43),
+  )
+  var drawn = strip(58, 29, sizes)
+  drawn.aisles[0].is_always_one_way = is_one_way
+  expect Plan(drawn).counts.total() == total
 }
 
 // Changes if any corner of a space, or any bend of a path, moves at all.

@@ -52,6 +52,11 @@ test "a file that isn't a valid project is refused" {
     `{"draft":{"lamps":[]}}`,
     `{"draft":{"door":{"x":12001,"y":0}}}`,
     `{"draft":{"aisles":[{"from":{"x":1,"y":1},"to":{"x":1,"y":1}}]}}`,
+    `{"draft":{},"layouts":{"Narrow":{"sizes":{"standard_width":84}}}}`,
+    `{"draft":{"sizes":{"behind_90":366}}}`,
+    `{"draft":{"sizes":{"two_way":289}}}`,
+    `{"draft":{"sizes":{"compact_width":109}}}`,
+    `{"draft":{"sizes":{"compact_length":217}}}`,
     `{"draft":{},"layouts":{"\u001b[2J":{}}}`,
   ).bytes
   expect on_disk() fails json.Error { .. }

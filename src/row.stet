@@ -4,7 +4,8 @@ part backing
 import ./drawing { Aisle, Side }
 import ./geometry { Axis, Point, leftness }
 import ./shape { Shape }
-import ./standards { Angle, Kind, Stripe, has_room_for, is_as_wide_as, standard_stall, width_of }
+import ./sizes { Sizes }
+import ./standards { Angle, Kind, Stripe, has_room_for, is_as_wide_as }
 
 // Places in a row are stations: inches from the aisle's start, measured along its edge.
 pub type Row {
@@ -13,27 +14,40 @@ pub type Row {
   pub readonly side: Side,
   pub readonly angle: Angle,
   pub readonly axis: Axis,
+  pub readonly sizes: Sizes,
   pub readonly stripe: Stripe,
 }
   claim @aisle.angle(@side) == @angle and @axis == @aisle.axis()
-  claim @aisle.width() >= @angle.backing
-  claim has_room_for(standard_stall, @stripe, @frontage(:standard))
+  claim @aisle.width(@sizes) >= @sizes.behind(@angle)
+  claim has_room_for(@sizes.standard_stall(), @stripe, @frontage(:standard))
   // Traffic beside slanted stalls goes only the way that the axis points.
   claim if @angle != :deg90 { @aisle.is_one_way() }
   claim (@aisle.to.x - @aisle.from.x) * @axis.step.x + (@aisle.to.y - @aisle.from.y) * @axis.step.y
     > 0
 
 // Returns none for a side that has no stalls.
-pub fn Row.beside(aisle_index: Size, aisle: Aisle, side: Side) -> Row? {
+pub fn Row.beside(aisle_index: Size, aisle: Aisle, side: Side, sizes: Sizes) -> Row? {
   angle = try aisle.angle(side)
-  Row { aisle_index, aisle, side, angle, axis: aisle.axis(), stripe: angle.stripe(standard_stall) }
+  Row {
+    aisle_index,
+    aisle,
+    side,
+    angle,
+    axis: aisle.axis(),
+    sizes,
+    stripe: angle.stripe(sizes.standard_stall()),
+  }
 }
 
-pub fn Row.frontage(self, kind: Kind) -> Int { @angle.frontage(width_of(kind)) }
+pub fn Row.frontage(self, kind: Kind) -> Int { @angle.frontage(@sizes.width_of(kind)) }
+pub fn Row.aisle_width(self) -> Int { @aisle.width(@sizes) }
+
+// How far a car backs into the aisle.
+pub fn Row.backing_width(self) -> Int { @sizes.behind(@angle) }
 
 // The point that's `outward` inches from the aisle's edge.
 fn Row.at(self, station: Int, outward: Int) -> Point {
-  @axis.at(station, @side.sign * (@aisle.width() / 2 + outward))
+  @axis.at(station, @side.sign * (@aisle_width() / 2 + outward))
 }
 
 // The two ends of the stripe at a station. The mouth is on the aisle.
@@ -53,7 +67,7 @@ pub proof fn slanted_stripes_face_traffic(row: Row, station: Int) {
 // The station of the stripe that runs through a point, or ends across from it.
 pub fn Row.station_facing(self, point: Point) -> Int {
   (along, left) = @axis.measure(point)
-  outward = left * F64(@side.sign) - F64(@aisle.width() / 2)
+  outward = left * F64(@side.sign) - F64(@aisle_width() / 2)
   geometry.nearest_int(along - F64(@stripe.lean) * (outward / F64(@stripe.depth)).clamp(0.0, 1.0))
 }
 
@@ -65,14 +79,14 @@ pub fn Row.outline(self, start: Int, end: Int) -> Shape {
 // The ground that a car backs over: the same stripes, carried on into the aisle. Both far
 // corners are rounded outward.
 pub fn Row.backing(self, start: Int, end: Int) -> Shape {
-  (back, inward) = (@first_station(), -@angle.backing)
-  far_end = end - @stripe.lean * @angle.backing / @stripe.depth
+  (back, inward) = (@first_station(), -@backing_width())
+  far_end = end - @stripe.lean * @backing_width() / @stripe.depth
   @shape([@at(start - back, inward), @at(far_end, inward), @mouth(end), @mouth(start)])
 }
 
 // A car backs out of a slanted stall toward the aisle's start, so it needs this much aisle before
 // it.
-pub fn Row.first_station(self) -> Int { (@stripe.lean * @angle.backing).ceil_div(@stripe.depth) }
+pub fn Row.first_station(self) -> Int { (@stripe.lean * @backing_width()).ceil_div(@stripe.depth) }
 
 // Takes corners that would go counterclockwise on the left side.
 fn Row.shape(self, take corners: List<Point>) -> Shape {
@@ -83,7 +97,7 @@ fn Row.shape(self, take corners: List<Point>) -> Shape {
 // The point is at that station, and `outward` inches from the aisle's edge.
 spec fn is_at(point: Point, row: Row, station: Int, outward: Int) -> Bool {
   (origin, step, left) =
-    (row.axis.origin, row.axis.step, row.side.sign * (row.aisle.width() / 2 + outward))
+    (row.axis.origin, row.axis.step, row.side.sign * (row.aisle_width() / 2 + outward))
   point.x == origin.x + station * step.x - left * step.y
     and point.y == origin.y + station * step.y + left * step.x
 }
@@ -117,7 +131,7 @@ pub type Space {
   pub readonly outline: Shape,
 }
   claim @end == @start + @row.frontage(@kind)
-  claim is_as_wide_as(width_of(@kind), @row.stripe, @end - @start)
+  claim is_as_wide_as(@row.sizes.width_of(@kind), @row.stripe, @end - @start)
   claim @outline == @row.outline(@start, @end)
   claim is_striped(@outline.corners, @row, @start, @end)
 

@@ -1,7 +1,7 @@
 import ./samples { aisle, spot }
 
 fn row_of(drawn: Aisle, side: Side) -> Row {
-  Row.beside(0, drawn, side) else panic("it has stalls")
+  Row.beside(0, drawn, side, Sizes {}) else panic("it has stalls")
 }
 
 test "a square stall is 9 by 18 ft, with 24 ft behind it" {
@@ -18,21 +18,22 @@ test "stalls on both sides of a westbound aisle lean west" {
 }
 
 test "an aisle is as wide as its needier side asks" {
-  expect aisle((0, 0), (9, 0), :deg45, :deg60).width() == 18 * 12
-  expect aisle((0, 0), (9, 0), :deg90, :deg30).width() == 24 * 12
-  expect aisle((0, 0), (9, 0), :deg45, none).width() == 14 * 12
+  expect aisle((0, 0), (9, 0), :deg45, :deg60).width(Sizes {}) == 18 * 12
+  expect aisle((0, 0), (9, 0), :deg90, :deg30).width(Sizes {}) == 24 * 12
+  expect aisle((0, 0), (9, 0), :deg45, none).width(Sizes {}) == 14 * 12
   lane = aisle((0, 0), (9, 0), none, none)
-  expect lane.width() == 24 * 12 and Aisle { ..lane, is_always_one_way: true }.width() == 12 * 12
+  expect lane.width(Sizes {}) == 24 * 12
+    and Aisle { ..lane, is_always_one_way: true }.width(Sizes {}) == 12 * 12
 }
 
 test "the ground behind a stall has all of both its stripes, carried on across the aisle" {
   angle = each(Angle.all)
-  row = Row.beside(0, aisle((0, 0), (100, 0), angle, angle), each(Side.all))
+  row = Row.beside(0, aisle((0, 0), (100, 0), angle, angle), each(Side.all), Sizes {})
     else panic("it's a row")
   station = each(300, 500)
   (mouth, head) = (row.mouth(station), row.head(station))
   expect row.backing(300, 500).covers(Point {
-    x: mouth.x - (head.x - mouth.x) * angle.backing / row.stripe.depth,
-    y: mouth.y - (head.y - mouth.y) * angle.backing / row.stripe.depth,
+    x: mouth.x - (head.x - mouth.x) * row.backing_width() / row.stripe.depth,
+    y: mouth.y - (head.y - mouth.y) * row.backing_width() / row.stripe.depth,
   })
 }

@@ -1,6 +1,7 @@
 // Drawings for tests, in feet.
 import random
 import ./drawing { Aisle, Drawing, Island, Spot, Tree }
+import ./sizes { Sizes }
 import ./standards { Angle }
 
 pub fn spot(x: Int, y: Int) -> Spot { Spot { x: x * 12, y: y * 12 } }
@@ -34,6 +35,17 @@ pub fn long_lot(depth: Int, door: Spot) -> Drawing {
     entrances: [spot(200, 30), spot(0, 30)],
     aisles: [aisle((200, 30), (0, 30))],
     door,
+  }
+}
+
+// A long lot whose aisle is that far north, with the door 20 ft north of its middle.
+pub fn strip(depth: Int, north: Int, sizes: Sizes = Sizes {}) -> Drawing {
+  Drawing {
+    ..empty_lot(200, depth),
+    entrances: [spot(200, north), spot(0, north)],
+    aisles: [aisle((200, north), (0, north))],
+    door: spot(100, depth + 20),
+    sizes,
   }
 }
 
@@ -198,6 +210,33 @@ pub fn horseshoe(seed: u16) -> Drawing {
     from = spot_near(edit rng, x, y - 30, 40)
     to = Spot { x: from.x + 1 + rng.below(240), y: from.y + 1 + rng.below(1200) }
     drawn.islands.push(Island { from, to })
+  }
+
+  drawn
+}
+
+// Half of the time, it's at an end of its range.
+fn any_size(edit rng: random.Rng, low: Int, high: Int, step: Int = 1) -> Int {
+  [low, high].get(rng.below(4)) else (low + rng.below((high - low) / step + 1) * step)
+}
+
+// The same drawing, with any sizes that NOTES.md allows.
+pub fn varied(take drawn: Drawing, seed: u16) -> Drawing {
+  var rng = random.new(u64(seed) + 2 * 65536)
+  (standard_width, standard_length) = (any_size(edit rng, 96, 120), any_size(edit rng, 192, 240))
+  drawn.sizes = Sizes {
+    standard_width,
+    standard_length,
+    compact_width: any_size(edit rng, 90, standard_width),
+    compact_length: any_size(edit rng, 180, standard_length),
+    behind_90: any_size(edit rng, 240, 360, 6),
+    behind_75: any_size(edit rng, 216, 360, 6),
+    behind_60: any_size(edit rng, 168, 360, 6),
+    behind_45: any_size(edit rng, 132, 360, 6),
+    behind_30: any_size(edit rng, 132, 360, 6),
+    two_way: any_size(edit rng, 240, 360, 6),
+    one_way: any_size(edit rng, 132, 360, 6),
+    compact_percent: any_size(edit rng, 0, 100),
   }
 
   drawn

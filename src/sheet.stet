@@ -103,7 +103,7 @@ fn row_section(row: Row, parking: Parking) -> Text? {
 
   """
     AISLE {row.aisle_index + 1}, {row.side.name.upper_ascii()} SIDE: {stalls} at {row.angle.degrees} degrees
-    The aisle is {feet_and_inches(row.aisle.width())} wide and {traffic}.
+    The aisle is {feet_and_inches(row.aisle_width())} wide and {traffic}.
     {pin_table(pins, parking.site.boundary)}
     {mark_table(spaces, first)}
     """

@@ -1,6 +1,6 @@
 import ./drawing { Drawing }
 import ./mazes { maze }
-import ./samples { behind_strip, island, jumble, single_aisle, spot }
+import ./samples { behind_strip, island, jumble, single_aisle, spot, varied }
 import ./survey { is_one_way, rule_for, width_of }
 
 test "a row's pins and marks" {
@@ -98,7 +98,13 @@ fn paint_space(pins: [Chalk], line: Str) -> Painted? {
 }
 
 test "following the sheet puts every space and path within an inch of the plan" (seed: u16) {
-  drawn = if each(false, true) { maze(seed) } else { jumble(seed) }
+  drawn = match each(0..4) {
+    0 => maze(seed)
+    1 => jumble(seed)
+    2 => maze(seed, is_varied: true)
+    else => varied(jumble(seed), seed)
+  }
+
   plan = Plan(drawn)
   parking = plan.parking else panic("it's a lot")
   var painted = List<Painted>(), paths = List<List<Chalk>>()
@@ -127,7 +133,7 @@ test "following the sheet puts every space and path within an inch of the plan" 
 test "each row's heading gives its aisle's width, and the way that traffic goes past its pins" (
   seed: u16,
 ) {
-  var drawn = jumble(seed)
+  var drawn = if each(false, true) { varied(jumble(seed), seed) } else { jumble(seed) }
   is_marked = each(false, true)
   for edit aisle in drawn.aisles { aisle.is_always_one_way = is_marked }
   for section in crew_sheet("", Plan(drawn)).split_text("\n\nAISLE ").list()[1..] {
@@ -138,8 +144,10 @@ test "each row's heading gives its aisle's width, and the way that traffic goes 
     expect along.x * F64(aisle.to.x - aisle.from.x) + along.y * F64(aisle.to.y - aisle.from.y) > 0.0
 
     is_left = along.x * outward.y > along.y * outward.x
-    (degrees, _) =
-      rule_for((if is_left { aisle.left } else { aisle.right }) else panic("no stalls"))
+    (degrees, _) = rule_for(
+      (if is_left { aisle.left } else { aisle.right }) else panic("no stalls"),
+      drawn.sizes,
+    )
     expect heading_line.contains(if is_left { "LEFT SIDE" } else { "RIGHT SIDE" })
     expect heading_line.ends_with("at {degrees} degrees")
     traffic = if is_one_way(aisle) {
@@ -148,7 +156,8 @@ test "each row's heading gives its aisle's width, and the way that traffic goes 
       "two-way"
     }
 
-    expect about == "The aisle is {width_of(aisle)}'0\" wide and {traffic}."
+    width = width_of(aisle, drawn.sizes)
+    expect about == "The aisle is {width.floor()}'{width % 1.0 * 12}\" wide and {traffic}."
   }
 }
 

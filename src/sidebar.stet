@@ -49,7 +49,7 @@ fn details(editor: Editor, selected: Part) -> List<Text> {
     :aisle(at, _) => {
       aisle = drawn.aisles[at]
       [
-        "{if aisle.is_one_way() { "One" } else { "Two" }}-way, {feet_and_inches(aisle.width())} wide",
+        "{if aisle.is_one_way() { "One" } else { "Two" }}-way, {feet_and_inches(aisle.width(drawn.sizes))} wide",
         "[ Left {side_summary(editor, at, :left)}",
         "] Right {side_summary(editor, at, :right)}",
       ]

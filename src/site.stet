@@ -4,7 +4,7 @@ import ./drawing { Drawing, Side }
 import ./geometry { Axis, Point }
 import ./row { Row }
 import ./shape { Shape, are_apart }
-import ./standards
+import ./sizes { Sizes }
 
 pub data Site {
   boundary: Boundary,
@@ -13,19 +13,23 @@ pub data Site {
   obstacles: List<Shape>,  // trees and islands
   roadways: List<Shape>,   // aisles, and the ground just inside each entrance
   rows: List<Row>,
+  sizes: Sizes,
 }
 
-// Nothing of the drawing is left out, and every row is beside one of its aisles.
+// Nothing of the drawing is left out, and every row is beside one of its aisles and has its sizes.
 pub spec fn is_site_of(site: Site, drawn: Drawing) -> Bool {
   runs_through(site.boundary, drawn.corners.map(corner => corner.point()))
     and site.door == drawn.door.map(door => door.point())
     and (every tree in drawn.trees { site.obstacles.has(tree.shape()) })
     and (every island in drawn.islands { site.obstacles.has(island.shape()) })
-    and (every aisle in drawn.aisles { site.roadways.has(aisle.shape()) })
+    and (every aisle in drawn.aisles { site.roadways.has(aisle.shape(drawn.sizes)) })
     and (every entrance in drawn.entrances {
-      site.roadways.has(throat(site.boundary.inward_near(entrance.point())))
+      site.roadways.has(throat(site.boundary.inward_near(entrance.point()), drawn.sizes))
     })
-    and every row in site.rows { drawn.aisles.get(row.aisle_index) == row.aisle }
+    and site.sizes == drawn.sizes
+    and every row in site.rows {
+      drawn.aisles.get(row.aisle_index) == row.aisle and row.sizes == drawn.sizes
+    }
 }
 
 // Returns none if the drawing has no usable boundary.
@@ -36,7 +40,7 @@ pub fn Site.from_drawing(drawn: Drawing) -> Site? {
   entrances = drawn.entrances.map(entrance => boundary.inward_near(entrance.point()))
   var rows = List<Row>()
   for index, aisle in drawn.aisles {
-    rows.append(Side.all.filter_map(side => Row.beside(index, aisle, side)))
+    rows.append(Side.all.filter_map(side => Row.beside(index, aisle, side, drawn.sizes)))
   }
 
   Site {
@@ -44,14 +48,16 @@ pub fn Site.from_drawing(drawn: Drawing) -> Site? {
     entrances,
     door: drawn.door.map(door => door.point()),
     obstacles: drawn.obstacles(),
-    roadways: drawn.aisles.map(aisle => aisle.shape()) + entrances.map(inward => throat(inward)),
+    roadways: drawn.aisles.map(aisle => aisle.shape(drawn.sizes))
+      + entrances.map(inward => throat(inward, drawn.sizes)),
     rows,
+    sizes: drawn.sizes,
   }
 }
 
 // The ground that's kept clear inside an entrance.
-pub fn throat(inward: Axis) -> Shape {
-  Shape.strip(inward, 0, standards.entrance_depth, standards.entrance_width / 2)
+pub fn throat(inward: Axis, sizes: Sizes) -> Shape {
+  Shape.strip(inward, 0, sizes.entrance_depth(), sizes.entrance_width() / 2)
 }
 
 // The shape is wholly inside the lot, and off every tree and island.

@@ -1,37 +1,22 @@
-// The dimensions that stalls and aisles have to meet, in inches.
+// The dimensions that are the same in every town, and how a stall's size shapes its row. Lengths
+// are in inches.
 
 pub const foot = 12
-
-pub const one_way_width = 12 * foot
-pub const two_way_width = 24 * foot
-
-// Nobody parks on this much ground inside an entrance, which is enough to get through any row.
-pub const entrance_width = 24 * foot
-pub const entrance_depth = 21 * foot
 
 pub const walkway_width = 3 * foot
 
 // What lies between two stripes. A side space is the hatched one beside an accessible stall.
 pub type Kind = standard | accessible | side_space
 
-pub const standard_stall = Rectangle { width: 9 * foot, length: 18 * foot }
-
-pub table width_of(kind: Kind) -> Int {
-  :standard   => standard_stall.width
-  :accessible => 11 * foot
-  :side_space => 5 * foot
-}
-
 const billion = 1_000_000_000
 
-// `sine` and `cosine` are in billionths, rounded down. `backing` is the width of aisle that a stall
-// needs.
-pub table Angle | degrees: Int | sine: Int   | cosine: Int | backing: Int {
-  deg30         | 30           | 500_000_000 | 866_025_403 | 12 * foot
-  deg45         | 45           | 707_106_781 | 707_106_781 | 14 * foot
-  deg60         | 60           | 866_025_403 | 500_000_000 | 18 * foot
-  deg75         | 75           | 965_925_826 | 258_819_045 | 22 * foot
-  deg90         | 90           | billion     | 0           | 24 * foot
+// `sine` and `cosine` are in billionths, rounded down.
+pub table Angle | degrees: Int | sine: Int   | cosine: Int {
+  deg30         | 30           | 500_000_000 | 866_025_403
+  deg45         | 45           | 707_106_781 | 707_106_781
+  deg60         | 60           | 866_025_403 | 500_000_000
+  deg75         | 75           | 965_925_826 | 258_819_045
+  deg90         | 90           | billion     | 0
 }
 
 // How much of the aisle's edge a space of that width takes up.

@@ -4,6 +4,7 @@
 import ./drawing { Aisle, Drawing, Island, Spot }
 import ./geometry { Point }
 import ./row { Space }
+import ./sizes { Sizes }
 import ./standards { Angle }
 import ./walkway { Walkway }
 
@@ -106,13 +107,15 @@ pub fn Patch.inner(self) -> List<Vector> {
   Patch { corner: @corner + (a + b) / 2, opening: @opening - a, stripe: @stripe - b }.outline()
 }
 
-// The degrees, and the feet of aisle behind, from the table in NOTES.md.
-pub table rule_for(angle: Angle) -> (F64, F64) {
-  :deg30 => (30.0, 12.0)
-  :deg45 => (45.0, 14.0)
-  :deg60 => (60.0, 18.0)
-  :deg75 => (75.0, 22.0)
-  :deg90 => (90.0, 24.0)
+// The degrees, and the feet of aisle behind that the drawing asks for.
+pub fn rule_for(angle: Angle, sizes: Sizes) -> (F64, F64) {
+  match angle {
+    :deg30 => (30.0, F64(sizes.behind_30) / 12)
+    :deg45 => (45.0, F64(sizes.behind_45) / 12)
+    :deg60 => (60.0, F64(sizes.behind_60) / 12)
+    :deg75 => (75.0, F64(sizes.behind_75) / 12)
+    :deg90 => (90.0, F64(sizes.behind_90) / 12)
+  }
 }
 
 fn angles_of(aisle: Aisle) -> List<Angle> { [aisle.left, aisle.right].filter_map(angle => angle) }
@@ -121,9 +124,9 @@ pub fn is_one_way(aisle: Aisle) -> Bool {
   aisle.is_always_one_way or angles_of(aisle).any(angle => angle != :deg90)
 }
 
-pub fn width_of(aisle: Aisle) -> F64 {
-  var width = if is_one_way(aisle) { 12.0 } else { 24.0 }
-  for angle in angles_of(aisle) { width = max(width, rule_for(angle).1) }
+pub fn width_of(aisle: Aisle, sizes: Sizes) -> F64 {
+  var width = F64(if is_one_way(aisle) { sizes.one_way } else { sizes.two_way }) / 12
+  for angle in angles_of(aisle) { width = max(width, rule_for(angle, sizes).1) }
   width
 }
 

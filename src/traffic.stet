@@ -12,8 +12,9 @@ import ./standards { foot }
 // A car drives down the middle of an aisle, and needs this much on each side of the center line.
 const half_lane = 4 * foot
 
-// A car comes straight in at an entrance, and may turn when it's this far in.
-const turning_depths = [5 * foot, 9 * foot, 13 * foot, 17 * foot, standards.entrance_depth]
+// A car comes straight in at an entrance, and may turn when it's this far in, or at the far end of
+// the entrance's ground.
+const turning_depths = [5 * foot, 9 * foot, 13 * foot, 17 * foot, 21 * foot]
 
 // Each foot of each aisle is a node of a graph. `first_nodes` has the first one of each aisle.
 pub type Traffic { first_nodes: List<Int>, is_served: List<Bool> }
@@ -45,7 +46,7 @@ pub fn Traffic.new(aisles: [Aisle], site: Site) -> Traffic {
   )
   roads = Graph.from_edges(nodes.size, moves) else panic("every move is between two nodes")
   entrances = site.entrances.map(inward => Entrance {
-    throat: throat(inward),
+    throat: throat(inward, site.sizes),
     turning_points: turning_points(inward, site),
   })
 
@@ -86,7 +87,7 @@ fn moves_along(aisles: [Aisle], nodes: [Node]) -> List<(Int, Int)> {
 fn turns(aisles: [Aisle], nodes: [Node], first_nodes: [Int], ground: Ground) -> List<(Int, Int)> {
   var moves = List<(Int, Int)>()
   for index, aisle in aisles {
-    pavement = aisle.shape()
+    pavement = aisle.shape(ground.site.sizes)
     for at, node in nodes {
       if node.aisle_index == index or node.lane.avoids(pavement) { continue }
       station = aisle.axis().measure(node.center).0.to_int_clamped(0, aisle.length())
@@ -105,7 +106,7 @@ fn is_at_entrance(node: Node, aisle: Aisle, entrances: [Entrance], ground: Groun
     aisle.axis(),
     node.station - foot / 2,
     node.station + foot / 2,
-    aisle.width() / 2 + 1,
+    aisle.width(ground.site.sizes) / 2 + 1,
   )
   node.is_open
     and entrances.any(
@@ -116,13 +117,14 @@ fn is_at_entrance(node: Node, aisle: Aisle, entrances: [Entrance], ground: Groun
 
 // Where a car that comes in at an entrance can turn. It keeps as near the middle as it can.
 fn turning_points(inward: Axis, site: Site) -> List<Point> {
-  leeway = standards.entrance_width / 2 - half_lane
+  leeway = site.sizes.entrance_width() / 2 - half_lane
   lanes = List
     .filled_by(2 * leeway + 1, at => at - leeway)
     .sorted_by(left => left.abs())
     .map(left => Axis { ..inward, origin: inward.at(0, left) })
   lane = lanes.first_where(each => is_in_lot(each, turning_depths[0], site)) else return []
-  turning_depths
+  far_end = site.sizes.entrance_depth()
+  (turning_depths.filter(depth => depth < far_end) + [far_end])
     .filter(depth => is_in_lot(lane, depth, site))
     .filter(depth => Shape.strip(lane, 0, depth, half_lane).avoids_all(site.obstacles))
     .map(depth => lane.at(depth, 0))
