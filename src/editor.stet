@@ -3,6 +3,7 @@ import ./drawing { Aisle, Drawing, Island, Radius, Side, Spot, Tree }
 import ./history { History, Step }
 import ./parts { Part }
 import ./project { Name, Project }
+import ./sizes { Setting }
 import ./standards { Angle, foot }
 
 // What the cursor is in the middle of. Each holds the spots that are fixed so far.
@@ -239,6 +240,19 @@ pub fn Editor.toggle_one_way(edit self) {
   }
 
   @change_aisle(aisle => Aisle { ..aisle, is_always_one_way: not aisle.is_always_one_way })
+}
+
+pub fn Editor.change_size(edit self, setting: Setting, steps: Int) {
+  var sizes = @draft().sizes
+  sizes.set(setting, sizes.get(setting) + steps * setting.step) catch refusal {
+    return @say(match refusal {
+      :out_of_range => "{setting.title} has to be from {sizes.range(setting)}."
+      :compact_is_wider => "A compact stall can't be wider than a standard one."
+      :compact_is_longer => "A compact stall can't be longer than a standard one."
+    })
+  }
+
+  @change((edit drawn) => drawn.sizes = sizes)
 }
 
 pub fn Editor.save_layout(edit self, name: Name) {

@@ -10,6 +10,7 @@ CHANGE   [ ]  the angle on the driver's left or right: 90 75 60 45 30 none
          r  reverse an aisle                   o  one-way or two-way
          m  move what's at the cursor          x  remove it
          < >  a tree's clear ground            u U  undo, redo
+         z  your town's sizes: Up and Down choose, Left and Right change
 LAYOUTS  s  save under a name                  c  compare, open or delete
          p  tape measurements for the crew     q  quit; the drawing is kept
 

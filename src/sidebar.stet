@@ -16,12 +16,14 @@ pub fn show(editor: Editor) {
     })
   }
 
-  ui.column(() => {
-    for problem in editor.history.plan.problems { ui.text(problem, style: warning) }
-  })
+  ui.column(() => problems(editor))
 }
 
-fn counts(editor: Editor) {
+pub fn problems(editor: Editor) {
+  for problem in editor.history.plan.problems { ui.text(problem, style: warning) }
+}
+
+pub fn counts(editor: Editor) {
   spec shown = editor.history.plan.counts
   claim any ui.label(text, _, _, _, _) returned _ {
     text.starts_with(" {shown.total().with_noun("stall", "stalls")}")

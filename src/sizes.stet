@@ -1,5 +1,6 @@
 // The sizes that a town's parking code asks for, which the planner can change.
 import ./standards { Angle, Kind, Rectangle, foot }
+import ./tape { feet_and_inches }
 
 // Lengths are in inches. A compact stall is also no wider or longer than a standard one.
 pub table Setting | title: Str                        | low: Int     | high: Int | step: Int {
@@ -19,6 +20,10 @@ pub table Setting | title: Str                        | low: Int     | high: Int
 
 pub fn Setting.allows(self, value: Int) -> Bool { @low <= value <= @high and value % @step == 0 }
 
+pub fn Setting.shown(self, value: Int) -> Text {
+  if self is :compact_percent { "{value}%" } else { feet_and_inches(value) }
+}
+
 pub data Sizes {
   standard_width: Int where Setting.standard_width.allows(it) = 9 * foot,
   standard_length: Int where Setting.standard_length.allows(it) = 18 * foot,
@@ -35,6 +40,63 @@ pub data Sizes {
 }
   where compact_width <= standard_width, "a compact stall can't be wider than a standard one",
     compact_length <= standard_length, "a compact stall can't be longer than a standard one"
+
+pub fn Sizes.get(self, setting: Setting) -> Int {
+  match setting {
+    :standard_width => @standard_width
+    :standard_length => @standard_length
+    :compact_width => @compact_width
+    :compact_length => @compact_length
+    :behind_90 => @behind_90
+    :behind_75 => @behind_75
+    :behind_60 => @behind_60
+    :behind_45 => @behind_45
+    :behind_30 => @behind_30
+    :two_way => @two_way
+    :one_way => @one_way
+    :compact_percent => @compact_percent
+  }
+}
+
+pub fn Sizes.range(self, setting: Setting) -> Text {
+  high = match setting {
+    :compact_width => @standard_width
+    :compact_length => @standard_length
+    else => setting.high
+  }
+
+  "{setting.shown(setting.low)} to {setting.shown(high)}"
+}
+
+pub type Refusal = out_of_range | compact_is_wider | compact_is_longer
+
+// Fails, and changes nothing, if that would put any size outside its range.
+pub fn Sizes.set(edit self, setting: Setting, value: Int) {
+  claim if fails { self == old self } else { @get(setting) == value }
+  claim every other: Setting {
+    if other != setting { @get(other) == (old self).get(other) }
+  }
+
+  if not setting.allows(value) { fail Refusal.out_of_range }
+  match setting {
+    :standard_width if value < @compact_width => fail Refusal.compact_is_wider
+    :compact_width if value > @standard_width => fail Refusal.compact_is_wider
+    :standard_length if value < @compact_length => fail Refusal.compact_is_longer
+    :compact_length if value > @standard_length => fail Refusal.compact_is_longer
+    :standard_width => @standard_width = value
+    :standard_length => @standard_length = value
+    :compact_width => @compact_width = value
+    :compact_length => @compact_length = value
+    :behind_90 => @behind_90 = value
+    :behind_75 => @behind_75 = value
+    :behind_60 => @behind_60 = value
+    :behind_45 => @behind_45 = value
+    :behind_30 => @behind_30 = value
+    :two_way => @two_way = value
+    :one_way => @one_way = value
+    :compact_percent => @compact_percent = value
+  }
+}
 
 pub fn Sizes.standard_stall(self) -> Rectangle {
   Rectangle { width: @standard_width, length: @standard_length }

@@ -10,6 +10,7 @@ import ./map { Zoom }
 import ./project { Project }
 import ./sheet { crew_sheet }
 import ./sidebar
+import ./sizes_view { SizesScreen }
 import ./standards { foot }
 import ./tape { feet_and_inches }
 import ./widgets { heading, hint_lines, is_typed, warning }
@@ -19,6 +20,7 @@ pub type Screen =
   | saving(SaveDialog)
   | losing(LossDialog)
   | comparing(Comparison)
+  | sizing(SizesScreen)
   | sheet(Frozen<List<Text>>)
   | help
 
@@ -59,11 +61,13 @@ pub fn show(edit app: App, sheet_path: Path) {
     :saving(dialog) => dialog.show(edit app.editor)
     :losing(dialog) => dialog.show(edit app.editor)
     :comparing(layouts) => layouts.show(edit app.editor)
+    :sizing(list) => list.show(edit app.editor)
     :sheet(lines) => sheet_screen(edit app.editor, lines.value, sheet_path)
     :help => widgets.page("Keys", help_lines, "Up/Down scroll")
   }
 
   if is_done { app.screen = :map }
+  if app.screen is :sizing(_) { undo_keys(edit app) }
 }
 
 fn map_screen(app: App) {
@@ -84,8 +88,8 @@ fn map_keys(edit app: App) {
 
   drawing_keys(edit app.editor)
   changing_keys(edit app.editor)
-  if is_typed('u') { retrace_or_ask(edit app, :undo) }
-  if is_typed('U') { retrace_or_ask(edit app, :redo) }
+  undo_keys(edit app)
+  if is_typed('z') { app.screen = :sizing(SizesScreen {}) }
   if is_typed('s') { app.screen = :saving(SaveDialog {}) }
   if is_typed('c') {
     app.screen = :comparing(Comparison { entries: comparison.compare(app.editor.project()) })
@@ -98,6 +102,11 @@ fn map_keys(edit app: App) {
 
   if is_typed('?') { app.screen = :help }
   if is_typed('q') { ui.quit() }
+}
+
+fn undo_keys(edit app: App) {
+  if is_typed('u') { retrace_or_ask(edit app, :undo) }
+  if is_typed('U') { retrace_or_ask(edit app, :redo) }
 }
 
 fn retrace_or_ask(edit app: App, step: Step) {
@@ -115,7 +124,7 @@ fn sheet_screen(edit editor: Editor, lines: [Text], path: Path) -> Bool {
 }
 
 table hints(task: Task?) -> Str {
-  none               => "b boundary,e entrance,d door,t tree,i island,a aisle,[/] angles,m move,x remove,u undo,s save,c compare,p print,? help,q quit"
+  none               => "b boundary,e entrance,d door,t tree,i island,a aisle,[/] angles,m move,x remove,u undo,z sizes,s save,c compare,p print,? help,q quit"
   some(:boundary(_)) => "Arrows go to the next corner,Enter fix it,b finish here,Backspace take one back,Esc cancel"
   some(:aisle(_))    => "Arrows go the way that cars will,Enter finish,Esc cancel"
   some(:island(_))   => "Arrows go to the opposite corner,Enter finish,Esc cancel"
