@@ -8,7 +8,7 @@ import ./parking { Parking }
 import ./routes { Routes, best_route }
 import ./row { Row, Space }
 import ./shape { Shape }
-import ./standards { foot }
+import ./standards { Kind, foot }
 import ./traffic { Traffic }
 
 // The search tries short walks first, and longer ones only if it has to. These are in inches, over
@@ -102,17 +102,19 @@ fn Search.add_bays_within(self, edit parking: Parking, bays: [Bay], max_cost: F6
   }
 }
 
-// A bay is in step with its row if it starts where a standard stall would. The others fit at the
-// far end of a stretch, on ground that another row's standard stalls would have, or in the last few
-// feet that cars can get to.
+// A bay is in step with its row if it starts where a standard or compact stall would. The others
+// fit at the far end of a stretch, on ground that another row's stalls would have, or in the last
+// few feet that cars can get to.
 fn possible_bays(standard: Parking, traffic: Traffic) -> List<Bay> {
   var bays = List<Bay>()
   for stretch in free_stretches(Parking(standard.site), :accessible) {
     row = stretch.row
     in_step = standard.spaces
-      .filter(stall => stretch.start <= stall.start < stretch.end and stall.row == row)
-      .map(stall => stall.start)
-    spacing = if traffic.serves_only_part_of(stretch) { foot } else { row.frontage(:standard) }
+      .filter(stall => stall.row.is_on(row.aisle_index, row.side))
+      .map(stall => start_in_step(stall, row))
+      .filter(start => stretch.start <= start < stretch.end)
+    usual: Kind = if row.aisle.is_compact(row.side) { :compact } else { :standard }
+    spacing = if traffic.serves_only_part_of(stretch) { foot } else { row.frontage(usual) }
 
     for kinds in arrangements(row) {
       last = stretch.end - kinds.sum(kind => row.frontage(kind))
@@ -130,6 +132,13 @@ fn possible_bays(standard: Parking, traffic: Traffic) -> List<Bay> {
   }
 
   bays
+}
+
+// A stripe ends on a whole inch, so a compact one may lean a hair more than the bay's. The bay then
+// starts an inch later, to spare the stall before it.
+fn start_in_step(stall: Space, row: Row) -> Int {
+  (own, bays) = (stall.row.stripe, row.stripe)
+  stall.start + if own.lean * bays.depth > bays.lean * own.depth { 1 } else { 0 }
 }
 
 fn bays_touching(placed: Space) -> List<Bay> {
@@ -157,7 +166,7 @@ fn bays_facing_their_way(choices: [Choice]) -> List<Bay> {
     .flat_map(((row, point)) => bays_facing(row, point))
 }
 
-// `hoped_for` has the standard stalls that there's still room for.
+// `hoped_for` has the other stalls that there's still room for.
 fn Search.with_best_bay(
   self,
   parking: Parking,

@@ -37,7 +37,7 @@ fn angles_in(drawn: Drawing) -> Text {
 
 pub fn Entry.cell(self, column: Column) -> Text {
   claim if column == :stalls {
-    result == signed_decimal(@counts.standard + @counts.accessible)
+    result == signed_decimal(@counts.standard + @counts.compact + @counts.accessible)
   }
 
   claim if column == :accessible { result == signed_decimal(@counts.accessible) }

@@ -42,12 +42,21 @@ pub data Aisle {
   left: Angle?,
   right: Angle?,
   is_always_one_way: Bool = false,
+  is_left_compact: Bool = false,
+  is_right_compact: Bool = false,
 } where from != to, "an aisle can't end where it starts"
 
 pub fn Aisle.angle(self, side: Side) -> Angle? {
   match side {
     :left => @left
     :right => @right
+  }
+}
+
+pub fn Aisle.is_compact(self, side: Side) -> Bool {
+  match side {
+    :left => @is_left_compact
+    :right => @is_right_compact
   }
 }
 

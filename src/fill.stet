@@ -1,18 +1,18 @@
-// Finds the room in the rows, and fills it with standard stalls.
+// Finds the room in the rows, and fills it with standard or compact stalls.
 import ./parking { Parking }
 import ./row { Row, Space }
 import ./standards { Kind }
 
 // Each stall goes at the first inch where it fits, which gets the most into a row. Where two rows
 // want the same ground, the earlier one has it.
-pub fn with_standard_stalls(take parking: Parking) -> Parking {
+pub fn with_rows_filled(take parking: Parking) -> Parking {
   claim result.site == old parking.site
 
-  for row in copy parking.site.rows {
-    var stall = Space(row, :standard, row.first_station())
+  for row in parking.site.rows.filter(row => row.kind != :accessible) {
+    var stall = Space(row, row.kind, row.first_station())
     while stall.end <= row.aisle.length() {
       next = if parking.add_stall(stall) { stall.end } else { past_obstruction(parking, stall) }
-      stall = Space(row, :standard, next)
+      stall = Space(row, row.kind, next)
     }
   }
 
@@ -22,11 +22,13 @@ pub fn with_standard_stalls(take parking: Parking) -> Parking {
 // Part of a row, from one station to another.
 pub data Stretch { row: Row, start: Int, end: Int }
 
-// The unbroken stretches that have room for a stall of that kind or more, each as long as it can
-// be.
-pub fn free_stretches(parking: Parking, kind: Kind) -> List<Stretch> {
+// The unbroken stretches that have room for a stall or more, each as long as it can be. The stall
+// is of the `wanted` kind, or else of each row's own.
+pub fn free_stretches(parking: Parking, wanted: Kind? = none) -> List<Stretch> {
   var stretches = List<Stretch>()
   for row in parking.site.rows {
+    kind = wanted else row.kind
+    if not row.takes(kind) { continue }
     var stall = Space(row, kind, row.first_station())
     while stall.end <= row.aisle.length() {
       fits = parking.has_room(row, stall.start, stall.end)

@@ -1,12 +1,12 @@
 import ./drawing { Drawing, Spot, Tree }
-import ./samples { aisle, empty_lot, island, jumble, single_aisle, spot }
+import ./samples { aisle, empty_lot, island, jumble, single_aisle, spot, varied }
 import ./site { Site }
 
 fn unstriped(drawn: Drawing) -> Parking {
   Parking(Site.from_drawing(drawn) else panic("it's a lot"))
 }
 
-fn count(drawn: Drawing) -> Int { with_standard_stalls(unstriped(drawn)).stall_count() }
+fn count(drawn: Drawing) -> Int { with_rows_filled(unstriped(drawn)).stall_count() }
 
 test "a lot of exactly the right size is filled, and an inch less loses a row" {
   var drawn = single_aisle(90)
@@ -39,10 +39,11 @@ test "an entrance and a crossing aisle are kept clear" {
 }
 
 test "skipping past obstructions finds the same stalls as trying every inch" {
-  var slow = unstriped(jumble(u16(each(0..25))))
-  fast = with_standard_stalls(slow)
-  for row in fast.site.rows {
-    for start in 0..row.aisle.length() { _ = slow.add_stall(Space(row, :standard, start)) }
+  seed = u16(each(0..25))
+  var slow = unstriped(if each(false, true) { varied(jumble(seed), seed) } else { jumble(seed) })
+  fast = with_rows_filled(slow)
+  for row in fast.site.rows.filter(row => row.kind != :accessible) {
+    for start in 0..row.aisle.length() { _ = slow.add_stall(Space(row, row.kind, start)) }
   }
 
   expect fast.spaces == slow.spaces

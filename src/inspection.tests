@@ -6,7 +6,7 @@ import ./parking { Parking }
 import ./plan { Plan }
 import ./samples { gridiron, horseshoe, jumble, thicket, varied }
 import ./sizes { Sizes }
-import ./standards { Angle }
+import ./standards { Kind }
 import ./survey {
   Line, Patch, Vector, cross, curb_of, departures, depth_in, dot, encloses, feet, is_one_way,
   length, lot_of, overlap, paint, pieces_of, place, rule_for, sides, slack, to_left, unit, width_of,
@@ -50,9 +50,24 @@ fn inspect_entrance(drawn: Drawing, entrance: Spot, painted: [Patch]) {
 }
 
 // A slanted stall has to be deep enough for the whole of a rectangle at its angle.
-fn inspect_size(stall: Patch, angle: Angle, sizes: Sizes) {
-  (wide, long) = (F64(sizes.standard_width) / 12, F64(sizes.standard_length) / 12)
-  turn = rule_for(angle, sizes).0.to_radians()
+fn inspect_size(sizes: Sizes, aisle: Aisle, kind: Kind, stall: Patch) {
+  is_left = cross(place(aisle.to) - place(aisle.from), stall.stripe) > 0.0
+  (angle, is_compact) = if is_left {
+    (aisle.left, aisle.is_left_compact)
+  } else {
+    (aisle.right, aisle.is_right_compact)
+  }
+
+  expect kind == :accessible or kind == if is_compact { :compact } else { :standard }
+
+  inches = if kind == :compact {
+    (sizes.compact_width, sizes.compact_length)
+  } else {
+    (sizes.standard_width, sizes.standard_length)
+  }
+
+  (wide, long) = (F64(inches.0) / 12, F64(inches.1) / 12)
+  turn = rule_for(angle else panic("that side has no stalls"), sizes).0.to_radians()
   expect stall.width() > wide - slack and length(stall.stripe) > long - slack
   expect cross(unit(stall.opening), stall.stripe).abs()
     > long * turn.sin() + wide * turn.cos() - slack
@@ -122,7 +137,7 @@ fn inspect(drawn: Drawing) {
 
   for space in parking.spaces {
     if space.kind != :side_space {
-      inspect_size(paint(space), space.row.angle, drawn.sizes)
+      inspect_size(drawn.sizes, drawn.aisles[space.row.aisle_index], space.kind, paint(space))
       inspect_backing(drawn, drawn.aisles[space.row.aisle_index], paint(space))
     }
 
@@ -172,4 +187,13 @@ test "the lots that are inspected have plenty to inspect" {
   counts = List.filled_by(50, seed => Plan(jumble(u16(seed))).counts)
   expect counts.sum(each => each.standard) > 500
   expect counts.all(each => each.accessible >= each.accessible_needed())
+}
+
+test "the lots of any sizes have plenty of compact stalls, and of accessible ones among them" {
+  plans = List.filled_by(50, seed => Plan(varied(jumble(u16(seed)), u16(seed))))
+  spaces = plans.flat_map(plan => (plan.parking else panic("it's a lot")).spaces)
+  expect spaces.count(space => space.kind == :compact) > 200
+  expect spaces.count(
+    space => space.kind == :accessible and space.row.aisle.is_compact(space.row.side)
+  ) > 10
 }

@@ -117,7 +117,7 @@ fn draw_spaces(edit canvas: Canvas, plan: Plan) {
   for path in parking.walkways { canvas.lines(path.points, footpath) }
   for space in parking.spaces {
     match space.kind {
-      :standard => {}
+      :standard | :compact => {}
       :accessible => {
         canvas.fill(space.outline, accessible_blue)
         canvas.label(space.outline.center(), "&", stripe)
@@ -129,7 +129,7 @@ fn draw_spaces(edit canvas: Canvas, plan: Plan) {
   // Until there's an entrance, every stall is cut off, which isn't worth showing.
   if parking.site.entrances.is_empty() { return }
   for stall in plan.cut_off {
-    if stall.kind == :standard { canvas.fill(stall.outline, cut_off_red) }
+    if stall.kind != :accessible { canvas.fill(stall.outline, cut_off_red) }
     canvas.label(stall.outline.center(), "!", marking)
   }
 }

@@ -5,7 +5,7 @@ import random { Rng }
 import ./accessible { accessible_stalls }
 import ./boundary { Edge }
 import ./drawing { Aisle, Drawing, Island, Side, Spot, Tree }
-import ./fill { with_standard_stalls }
+import ./fill { with_rows_filled }
 import ./geometry { Axis, Point }
 import ./parking { Parking }
 import ./plan { Plan }
@@ -66,7 +66,8 @@ fn small_lot(edit rng: Rng, is_varied: Bool) -> Drawing {
 
 // A stall and its side space, anywhere in a row that they fit.
 fn pick_spaces(edit rng: Rng, site: Site) -> (Space, Space)? {
-  row = site.rows[if site.rows.size > 1 { rng.below(site.rows.size) } else { 0 }]
+  rows = site.rows.filter(row => row.takes(:accessible))
+  row = rows[if rows.size > 1 { rng.below(rows.size) } else { 0 }]
   start = rng.below(row.aisle.length())
   first = Space(row, if row.side is :left { :accessible } else { :side_space }, start)
   second = Space(row, if row.side is :left { :side_space } else { :accessible }, first.end)
@@ -234,7 +235,7 @@ test "a stall that fits, and has a way to the door that's 4 ft wide, is never mi
 
 fn placed(drawn: Drawing, count: Int) -> Parking {
   site = Site.from_drawing(drawn) else panic("it's a lot")
-  accessible_stalls(with_standard_stalls(Parking(site)), Traffic(drawn.aisles, site), count)
+  accessible_stalls(with_rows_filled(Parking(site)), Traffic(drawn.aisles, site), count)
 }
 
 fn places(drawn: Drawing, count: Int) -> Bool { placed(drawn, count).count(:accessible) == count }

@@ -5,7 +5,7 @@ import ./drawing { Drawing }
 import ./mazes { maze }
 import ./parking { Parking }
 import ./plan { Plan }
-import ./row { Space }
+import ./row { Row, Space }
 import ./samples { gridiron, horseshoe, jumble, thicket, varied }
 import ./standards { Kind }
 import ./survey {
@@ -71,16 +71,17 @@ fn is_unbroken(run: [Patch]) -> Bool {
       < slack
 }
 
-// `plain` has the standard stalls that the lot would hold with no door, and so no accessible ones.
-data Lot { drawn: Drawing, plan: Plan, plain: Plan }
+// `plain` has the stalls that the lot would hold with no door, and so no accessible ones.
+data Lot { drawn: Drawing, plan: Plan, plain: Plan, traffic: Traffic }
 
 fn Lot.new(drawn: Drawing) -> Lot {
-  Lot { drawn, plan: Plan(drawn), plain: Plan(Drawing { ..drawn, door: none }) }
+  plain = Plan(Drawing { ..drawn, door: none })
+  Lot { drawn, plan: Plan(drawn), traffic: Traffic(drawn.aisles, parking_of(plain).site), plain }
 }
 
 // The places for that many stalls that the plan's own, and their paths, have left alone.
 fn Lot.free_places(self, stalls: Int) -> List<Place> {
-  spaces = parking_of(@plain).spaces
+  spaces = parking_of(@plain).spaces.filter(space => space.kind == :standard)
   run_size = ((5 + 11 * stalls) * 12).ceil_div(@drawn.sizes.standard_width)
   var places = List<Place>()
   for end in run_size..=spaces.size {
@@ -92,37 +93,57 @@ fn Lot.free_places(self, stalls: Int) -> List<Place> {
     }
   }
 
-  places.filter(free => not @is_taken(free.ground, parking_of(@plan).walkways))
+  (places + @compact_places(stalls)).filter(
+    free => not @is_taken(free.ground, parking_of(@plan).walkways)
+  )
 }
 
-// The same for places that are out of step with their rows, 2 ft apart, and within `feet` of the
-// door. These go by the program's own word for what fits and what cars can reach.
-fn Lot.odd_places(self, stalls: Int, feet: F64) -> List<Place> {
-  site = parking_of(@plain).site
-  traffic = Traffic(@drawn.aisles, site)
+// The places in a row that start at these stations. This goes by the program's own word for what
+// fits and what cars can reach.
+fn Lot.places_at(self, row: Row, starts: [Int], stalls: Int) -> List<Place> {
   var places = List<Place>()
-  for row in site.rows {
-    for kinds in arrangements(row).filter(kinds => kinds.size == stalls + 1) {
-      for start in 0..row.aisle.length() by 24 {
-        bay = Bay(row, kinds, start)
-        (side_space, end) = (paint(bay.side_space), start + kinds.sum(kind => row.frontage(kind)))
-        if length(side_space.middle() - @door()) >= feet or not site.allows(row, start, end) {
-          continue
-        }
-
-        corner = survey.feet(row.mouth(start))
-        places.push(Place {
-          ground: Patch { ..side_space, corner, opening: survey.feet(row.mouth(end)) - corner },
-          side_space,
-          stalls: bay.stalls.map(stall => paint(stall)),
-          is_cut_off: not bay.stalls.all(stall => traffic.serves(stall)),
-          handicap: out_of_step_allowance,
-        })
-      }
+  for kinds in arrangements(row).filter(kinds => kinds.size == stalls + 1) {
+    for start in starts {
+      end = start + kinds.sum(kind => row.frontage(kind))
+      if not parking_of(@plain).site.allows(row, start, end) { continue }
+      bay = Bay(row, kinds, start)
+      (side_space, corner) = (paint(bay.side_space), survey.feet(row.mouth(start)))
+      places.push(Place {
+        ground: Patch { ..side_space, corner, opening: survey.feet(row.mouth(end)) - corner },
+        side_space,
+        stalls: bay.stalls.map(stall => paint(stall)),
+        is_cut_off: not bay.stalls.all(stall => @traffic.serves(stall)),
+      })
     }
   }
 
-  places.filter(free => not @is_taken(free.ground, parking_of(@plan).walkways))
+  places
+}
+
+// The places that start where a compact stall would, and have a standard row's depth. A slanted one
+// needs an inch to spare, since its stripes aren't quite parallel to the compact ones.
+fn Lot.compact_places(self, stalls: Int) -> List<Place> {
+  parking = parking_of(@plain)
+  parking.site.rows.filter(row => row.kind == :accessible).flat_map(row => {
+    inch = if row.angle == :deg90 { 0 } else { 1 }
+    starts = parking.spaces
+      .filter(space => space.row.is_on(row.aisle_index, row.side))
+      .filter(space => parking.site.allows(row, space.start, space.end))
+      .map(space => space.start + inch)
+    @places_at(row, starts, stalls)
+  })
+}
+
+// The free places that are out of step with their rows, 2 ft apart, and within `feet` of the door.
+fn Lot.odd_places(self, stalls: Int, feet: F64) -> List<Place> {
+  parking_of(@plain).site.rows
+    .filter(row => row.takes(:accessible))
+    .flat_map(
+      row => @places_at(row, List.filled_by(row.aisle.length().ceil_div(24), at => at * 24), stalls)
+    )
+    .filter(odd => length(odd.side_space.middle() - @door()) < feet)
+    .filter(odd => not @is_taken(odd.ground, parking_of(@plan).walkways))
+    .map(odd => Place { ..odd, handicap: out_of_step_allowance })
 }
 
 // Whether an accessible stall, a side space or one of these paths is on the ground.
@@ -158,8 +179,9 @@ fn Lot.has_way_to_door(self, from: Place) -> Bool {
 // aren't quite where the walk's are, and it needn't add one just to spare a stall, so one that
 // bends may lose one more.
 fn Lot.most_cost(self, own: [Patch], walk: Walk) -> F64 {
-  spared =
-    outlines(@plain, :standard).filter(stall => own.all(space => not overlap(space.inner(), stall)))
+  spared = (outlines(@plain, :standard) + outlines(@plain, :compact)).filter(
+    stall => own.all(space => not overlap(space.inner(), stall))
+  )
   displaced = walk.pieces.sum(piece => spared.count(stall => passes_over([piece], stall, 2.5)))
   walk.feet + allowance * F64(if walk.pieces.size > 1 { displaced + 1 } else { displaced })
 }
@@ -221,7 +243,7 @@ fn Lot.has_enough(self) -> Bool {
 }
 
 fn Lot.is_reached(self) -> Bool {
-  @plan.cut_off.all(stall => stall.kind == :standard)
+  @plan.cut_off.all(stall => stall.kind != :accessible)
     or not @free_places(1).any(other => not other.is_cut_off and @has_way_to_door(other))
 }
 

@@ -1,4 +1,5 @@
 import ./drawing { Drawing, Side }
+import ./row { rows_beside }
 import ./samples { aisle, empty_lot, spot }
 import ./standards { Angle }
 
@@ -29,7 +30,6 @@ test "an accessible stall is refused on the wrong side of a slanted side space, 
 
 test "a stall is refused beside an aisle that isn't in the drawing" {
   var parking = unstriped(:deg90)
-  row = Row.beside(0, aisle((0, 41), (200, 41)), :left, parking.site.sizes)
-    else panic("it has stalls")
+  row = rows_beside(0, aisle((0, 41), (200, 41)), :left, parking.site.sizes)[0]
   expect parking.has_room(row, 0, 108) and not parking.add_stall(Space(row, :standard, 0))
 }

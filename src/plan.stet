@@ -2,7 +2,7 @@
 import ./accessible { accessible_stalls }
 import ./doorstep { doorsteps }
 import ./drawing { Drawing }
-import ./fill { with_standard_stalls }
+import ./fill { with_rows_filled }
 import ./parking { Parking }
 import ./row { Space }
 import ./site { Site, is_site_of }
@@ -10,9 +10,9 @@ import ./standards { accessible_needed }
 import ./traffic { Traffic }
 
 // `cut_off` is how many of the stalls a car can't drive to, or can't leave the lot from.
-pub data Counts { standard: Size = 0, accessible: Size = 0, cut_off: Size = 0 }
+pub data Counts { standard: Size = 0, compact: Size = 0, accessible: Size = 0, cut_off: Size = 0 }
 
-pub fn Counts.total(self) -> Size { @standard + @accessible }
+pub fn Counts.total(self) -> Size { @standard + @compact + @accessible }
 pub fn Counts.accessible_needed(self) -> Int { accessible_needed(@total()) }
 
 // `parking` is none until the drawing has a usable boundary.
@@ -24,6 +24,7 @@ pub type Plan {
 }
   // Every stall that passed the checks is counted once, and nothing else is.
   claim @counts.standard == checked_spaces(@parking).count(space => space.kind == :standard)
+  claim @counts.compact == checked_spaces(@parking).count(space => space.kind == :compact)
   claim @counts.accessible == checked_spaces(@parking).count(space => space.kind == :accessible)
   claim @counts.cut_off == @cut_off.size
   claim every stall in @cut_off {
@@ -56,6 +57,7 @@ pub fn Plan.new(drawn: Drawing) -> Plan {
   cut_off = parking.spaces.filter(space => space.is_stall() and not traffic.serves(space))
   counts = Counts {
     standard: parking.count(:standard),
+    compact: parking.count(:compact),
     accessible: parking.count(:accessible),
     cut_off: cut_off.size,
   }
@@ -72,7 +74,7 @@ fn shortfall(parking: Parking) -> Int {
 fn striped(site: Site, traffic: Traffic) -> Parking {
   claim result.site == site
 
-  plain = with_standard_stalls(Parking(site))
+  plain = with_rows_filled(Parking(site))
   var wanted = accessible_needed(plain.stall_count())
   var parking = restriped(plain, traffic, wanted)
   if shortfall(parking) < 0 {
@@ -91,7 +93,7 @@ fn striped(site: Site, traffic: Traffic) -> Parking {
 }
 
 fn restriped(plain: Parking, traffic: Traffic, accessible: Int) -> Parking {
-  with_standard_stalls(accessible_stalls(plain, traffic, accessible))
+  with_rows_filled(accessible_stalls(plain, traffic, accessible))
 }
 
 fn reason_for_shortage(site: Site) -> Str {

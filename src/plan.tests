@@ -3,6 +3,7 @@ import ./sizes { Sizes }
 import ./standards
 import ./samples {
   aisle, empty_lot, gridiron, horseshoe, island, jumble, single_aisle, spot, strip, thicket,
+  with_compact,
 }
 
 // One letter for each space of the first aisle's side, in order.
@@ -13,6 +14,7 @@ fn pattern(drawn: Drawing, side: drawing.Side) -> Text {
     .sorted_by(space => space.start)
     .map(space => match space.kind {
       :standard => "s"
+      :compact => "c"
       :accessible => "A"
       :side_space => "/"
     })
@@ -50,7 +52,7 @@ test "a slanted accessible stall has its side space on the passenger's side" {
 test "wherever the door is, and whatever the angle, a tight lot gets its accessible stalls" {
   angle = each(standards.Angle.all)
   sizes = Sizes {}
-  half = (angle.stripe(sizes.standard_stall()).depth + sizes.behind(angle) / 2).ceil_div(12)
+  half = (angle.stripe(sizes.rectangle(:standard)).depth + sizes.behind(angle) / 2).ceil_div(12)
   drawn = Drawing {
     ..empty_lot(300, 2 * half),
     aisles: [aisle((0, half), (300, half), angle, angle)],
@@ -142,6 +144,29 @@ test "an aisle goes by its angle and its traffic, and an entrance by the two-way
   var drawn = strip(58, 29, sizes)
   drawn.aisles[0].is_always_one_way = is_one_way
   expect Plan(drawn).counts.total() == total
+}
+
+test "a compact row fits where a standard one doesn't" {
+  expect Plan(strip(58, 28)).counts.total() == 21
+  drawn = with_compact(strip(58, 28), :left)
+  expect Plan(drawn).counts == Counts { standard: 19, compact: 25, accessible: 2 }
+  expect pattern(drawn, :left) == "c".repeat(25)
+}
+
+test "accessible stalls stay out of a compact row that's too shallow, and their path crosses it" {
+  drawn = Drawing { ..with_compact(strip(58, 28), :left), door: spot(100, -20) }
+  expect pattern(drawn, :right).contains("A/A") and pattern(drawn, :left) == "c".repeat(24)
+}
+
+test "accessible stalls go in a compact row that has the depth" {
+  drawn = with_compact(strip(60, 30), :right)
+  expect Plan(drawn).counts == Counts { standard: 22, compact: 21, accessible: 2 }
+  expect pattern(drawn, :right).contains("cA/Ac")
+}
+
+test "compact stalls count toward how many accessible ones are needed" {
+  drawn = with_compact(with_compact(strip(60, 30, Sizes { compact_width: 90 }), :left), :right)
+  expect Plan(Drawing { ..drawn, door: none }).counts.accessible_needed() == 3
 }
 
 // Changes if any corner of a space, or any bend of a path, moves at all.

@@ -15,28 +15,37 @@ pub type Row {
   pub readonly angle: Angle,
   pub readonly axis: Axis,
   pub readonly sizes: Sizes,
+  pub readonly kind: Kind,  // the stall that it's made for
   pub readonly stripe: Stripe,
 }
   claim @aisle.angle(@side) == @angle and @axis == @aisle.axis()
   claim @aisle.width(@sizes) >= @sizes.behind(@angle)
-  claim has_room_for(@sizes.standard_stall(), @stripe, @frontage(:standard))
+  claim @stripe == @angle.stripe(@sizes.rectangle(@kind))
+  claim (@kind == :standard) != @aisle.is_compact(@side)
   // Traffic beside slanted stalls goes only the way that the axis points.
   claim if @angle != :deg90 { @aisle.is_one_way() }
   claim (@aisle.to.x - @aisle.from.x) * @axis.step.x + (@aisle.to.y - @aisle.from.y) * @axis.step.y
     > 0
 
-// Returns none for a side that has no stalls.
-pub fn Row.beside(aisle_index: Size, aisle: Aisle, side: Side, sizes: Sizes) -> Row? {
-  angle = try aisle.angle(side)
-  Row {
-    aisle_index,
-    aisle,
-    side,
-    angle,
-    axis: aisle.axis(),
-    sizes,
-    stripe: angle.stripe(sizes.standard_stall()),
+// A compact side has a second, deeper row on the same ground, for accessible stalls alone.
+pub fn rows_beside(aisle_index: Size, aisle: Aisle, side: Side, sizes: Sizes) -> List<Row> {
+  angle = aisle.angle(side) else return []
+  kinds: List<Kind> = if aisle.is_compact(side) { [:compact, :accessible] } else { [:standard] }
+  kinds.map(kind => {
+    stripe = angle.stripe(sizes.rectangle(kind))
+    Row { aisle_index, aisle, side, angle, axis: aisle.axis(), sizes, kind, stripe }
+  })
+}
+
+pub fn Row.takes(self, kind: Kind) -> Bool {
+  match kind {
+    :standard | :compact => kind == @kind
+    :accessible | :side_space => @kind != :compact
   }
+}
+
+pub fn Row.is_on(self, aisle_index: Size, side: Side) -> Bool {
+  @aisle_index == aisle_index and @side == side
 }
 
 pub fn Row.frontage(self, kind: Kind) -> Int { @angle.frontage(@sizes.width_of(kind)) }
@@ -132,10 +141,17 @@ pub type Space {
 }
   claim @end == @start + @row.frontage(@kind)
   claim is_as_wide_as(@row.sizes.width_of(@kind), @row.stripe, @end - @start)
+  claim if @kind != :side_space {
+    has_room_for(@row.sizes.rectangle(@kind), @row.stripe, @end - @start)
+  }
+  // A compact side has no standard stalls, and a standard side has no compact ones.
+  claim if @kind is :standard | :compact { (@kind == :compact) == @row.aisle.is_compact(@row.side) }
   claim @outline == @row.outline(@start, @end)
   claim is_striped(@outline.corners, @row, @start, @end)
 
 pub fn Space.new(row: Row, kind: Kind, start: Int) -> Space {
+  require row.takes(kind)
+
   end = start + row.frontage(kind)
   Space { row, kind, start, end, outline: row.outline(start, end) }
 }

@@ -1,8 +1,6 @@
 import ./samples { aisle, spot }
 
-fn row_of(drawn: Aisle, side: Side) -> Row {
-  Row.beside(0, drawn, side, Sizes {}) else panic("it has stalls")
-}
+fn row_of(drawn: Aisle, side: Side) -> Row { rows_beside(0, drawn, side, Sizes {})[0] }
 
 test "a square stall is 9 by 18 ft, with 24 ft behind it" {
   row = row_of(aisle((0, 0), (100, 0)), :left)
@@ -28,8 +26,7 @@ test "an aisle is as wide as its needier side asks" {
 
 test "the ground behind a stall has all of both its stripes, carried on across the aisle" {
   angle = each(Angle.all)
-  row = Row.beside(0, aisle((0, 0), (100, 0), angle, angle), each(Side.all), Sizes {})
-    else panic("it's a row")
+  row = row_of(aisle((0, 0), (100, 0), angle, angle), each(Side.all))
   station = each(300, 500)
   (mouth, head) = (row.mouth(station), row.head(station))
   expect row.backing(300, 500).covers(Point {

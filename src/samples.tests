@@ -1,6 +1,6 @@
 // Drawings for tests, in feet.
 import random
-import ./drawing { Aisle, Drawing, Island, Spot, Tree }
+import ./drawing { Aisle, Drawing, Island, Side, Spot, Tree }
 import ./sizes { Sizes }
 import ./standards { Angle }
 
@@ -47,6 +47,17 @@ pub fn strip(depth: Int, north: Int, sizes: Sizes = Sizes {}) -> Drawing {
     door: spot(100, depth + 20),
     sizes,
   }
+}
+
+// Makes one side of the first aisle compact.
+pub fn with_compact(take drawn: Drawing, side: Side) -> Drawing {
+  if side is :left {
+    drawn.aisles[0].is_left_compact = true
+  } else {
+    drawn.aisles[0].is_right_compact = true
+  }
+
+  drawn
 }
 
 // A long lot with a planting strip along its north side, which is open from `west` to `east`.
@@ -220,7 +231,7 @@ fn any_size(edit rng: random.Rng, low: Int, high: Int, step: Int = 1) -> Int {
   [low, high].get(rng.below(4)) else (low + rng.below((high - low) / step + 1) * step)
 }
 
-// The same drawing, with any sizes that NOTES.md allows.
+// The same drawing, with any sizes that NOTES.md allows, and about half of its sides compact.
 pub fn varied(take drawn: Drawing, seed: u16) -> Drawing {
   var rng = random.new(u64(seed) + 2 * 65536)
   (standard_width, standard_length) = (any_size(edit rng, 96, 120), any_size(edit rng, 192, 240))
@@ -237,6 +248,10 @@ pub fn varied(take drawn: Drawing, seed: u16) -> Drawing {
     two_way: any_size(edit rng, 240, 360, 6),
     one_way: any_size(edit rng, 132, 360, 6),
     compact_percent: any_size(edit rng, 0, 100),
+  }
+
+  for edit each in drawn.aisles {
+    (each.is_left_compact, each.is_right_compact) = (rng.below(2) == 0, rng.below(2) == 0)
   }
 
   drawn

@@ -24,6 +24,7 @@ const instructions = """
 
 table paint(kind: Kind) -> Str {
   :standard   => "stall"
+  :compact    => "COMPACT stall"
   :accessible => "ACCESSIBLE stall"
   :side_space => "side space: hatch it"
 }

@@ -82,6 +82,7 @@ fn paint_space(pins: [Chalk], line: Str) -> Painted? {
   [start, end, what, ..] = line.words().list() else return none
   kind: Kind = match what {
     "stall" => :standard
+    "COMPACT" => :compact
     "ACCESSIBLE" => :accessible
     "side" => :side_space
     else => return none

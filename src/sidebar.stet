@@ -68,8 +68,6 @@ fn details(editor: Editor, selected: Part) -> List<Text> {
 fn side_summary(editor: Editor, aisle_index: Size, side: Side) -> Text {
   angle = editor.draft().aisles[aisle_index].angle(side) else return "has no stalls"
   parking = editor.history.plan.parking else return "{angle.degrees}°"
-  count = parking.spaces.count(
-    space => space.is_stall() and space.row.aisle_index == aisle_index and space.row.side == side
-  )
+  count = parking.spaces.count(space => space.is_stall() and space.row.is_on(aisle_index, side))
   "{angle.degrees}°: {count}"
 }

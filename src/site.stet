@@ -2,7 +2,7 @@
 import ./boundary { Boundary, is_inside, runs_through }
 import ./drawing { Drawing, Side }
 import ./geometry { Axis, Point }
-import ./row { Row }
+import ./row { Row, rows_beside }
 import ./shape { Shape, are_apart }
 import ./sizes { Sizes }
 
@@ -40,7 +40,7 @@ pub fn Site.from_drawing(drawn: Drawing) -> Site? {
   entrances = drawn.entrances.map(entrance => boundary.inward_near(entrance.point()))
   var rows = List<Row>()
   for index, aisle in drawn.aisles {
-    rows.append(Side.all.filter_map(side => Row.beside(index, aisle, side, drawn.sizes)))
+    rows.append(Side.all.flat_map(side => rows_beside(index, aisle, side, drawn.sizes)))
   }
 
   Site {

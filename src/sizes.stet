@@ -98,13 +98,19 @@ pub fn Sizes.set(edit self, setting: Setting, value: Int) {
   }
 }
 
-pub fn Sizes.standard_stall(self) -> Rectangle {
-  Rectangle { width: @standard_width, length: @standard_length }
+// The rectangle that sets the depth of a row. An accessible stall is as deep as a standard one.
+pub fn Sizes.rectangle(self, kind: Kind) -> Rectangle {
+  if kind is :compact {
+    Rectangle { width: @compact_width, length: @compact_length }
+  } else {
+    Rectangle { width: @standard_width, length: @standard_length }
+  }
 }
 
 pub fn Sizes.width_of(self, kind: Kind) -> Int {
   match kind {
     :standard => @standard_width
+    :compact => @compact_width
     :accessible => 11 * foot
     :side_space => 5 * foot
   }

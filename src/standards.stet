@@ -6,7 +6,7 @@ pub const foot = 12
 pub const walkway_width = 3 * foot
 
 // What lies between two stripes. A side space is the hatched one beside an accessible stall.
-pub type Kind = standard | accessible | side_space
+pub type Kind = standard | compact | accessible | side_space
 
 const billion = 1_000_000_000
 

@@ -27,7 +27,7 @@ data Ground { site: read Site, parked: List<Shape> }
 data Entrance { throat: Shape, turning_points: List<Point> }
 
 pub fn Traffic.new(aisles: [Aisle], site: Site) -> Traffic {
-  stretches = free_stretches(Parking(site), :standard)
+  stretches = free_stretches(Parking(site))
   ground = Ground { site, parked: stretches.map(each => each.row.outline(each.start, each.end)) }
   var nodes = List<Node>(), first_nodes = List<Int>()
   for aisle_index, aisle in aisles {
