@@ -223,7 +223,14 @@ pub fn Editor.cycle_angle(edit self, side: Side) {
   })
 }
 
-// Left and right swap too, so that each angle stays on the same ground.
+pub fn Editor.toggle_compact(edit self, side: Side) {
+  @change_aisle(aisle => match side {
+    :left => Aisle { ..aisle, is_left_compact: not aisle.is_left_compact }
+    :right => Aisle { ..aisle, is_right_compact: not aisle.is_right_compact }
+  })
+}
+
+// Left and right swap too, so that each row stays on the same ground.
 pub fn Editor.reverse_aisle(edit self) {
   @change_aisle(aisle => Aisle {
     ..aisle,
@@ -231,6 +238,8 @@ pub fn Editor.reverse_aisle(edit self) {
     to: aisle.from,
     left: aisle.right,
     right: aisle.left,
+    is_left_compact: aisle.is_right_compact,
+    is_right_compact: aisle.is_left_compact,
   })
 }
 

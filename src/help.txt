@@ -7,6 +7,7 @@ DRAW     b  boundary: Enter at each corner, and b at the last.
          i  island, and Enter at its far corner
          e  entrance         d  school door    t  tree
 CHANGE   [ ]  the angle on the driver's left or right: 90 75 60 45 30 none
+         { }  standard or compact stalls on the driver's left or right
          r  reverse an aisle                   o  one-way or two-way
          m  move what's at the cursor          x  remove it
          < >  a tree's clear ground            u U  undo, redo
@@ -14,6 +15,6 @@ CHANGE   [ ]  the angle on the driver's left or right: 90 75 60 45 30 none
 LAYOUTS  s  save under a name                  c  compare, open or delete
          p  tape measurements for the crew     q  quit; the drawing is kept
 
-THE MAP  C1 corner    A1 aisle    E entrance    D door    ♣ tree
+THE MAP  C1 corner    A1 aisle    E entrance    D door    ♣ tree    c compact
          &  accessible stall, beside its side space and a light blue path
          !  a stall that cars can't get to, or can't get out from

@@ -18,6 +18,7 @@ const accessible_blue: Color = :numbered(26)
 const hatching: Color = :numbered(17)
 const cut_off_red: Color = :numbered(52)
 const stripe: Color = :numbered(255)
+const compact_stripe: Color = :numbered(215)
 const curb: Color = :numbered(180)
 const leaves: Color = :numbered(77)
 const marking: Color = :numbered(220)
@@ -111,7 +112,9 @@ fn draw_spaces(edit canvas: Canvas, plan: Plan) {
   parking = plan.parking else return
   for space in parking.spaces {
     (row, start, end) = (space.row, space.start, space.end)
-    canvas.lines([row.mouth(start), row.head(start), row.head(end), row.mouth(end)], stripe)
+    color = if space.kind == :compact { compact_stripe } else { stripe }
+    canvas.lines([row.mouth(start), row.head(start), row.head(end), row.mouth(end)], color)
+    if space.kind == :compact { canvas.label(space.outline.center(), "c", color) }
   }
 
   for path in parking.walkways { canvas.lines(path.points, footpath) }

@@ -4,7 +4,7 @@ import unicode
 import ./boundary { Boundary }
 import ./geometry { Point, nearest_int }
 import ./parking { Parking }
-import ./plan { Plan }
+import ./plan { Counts, Plan }
 import ./row { Row, Space }
 import ./standards { Kind }
 import ./tape { Pin, corner_name, feet_and_inches }
@@ -56,17 +56,27 @@ pub fn save(path: Path, text: Str) {
 }
 
 fn summary(title: Str, plan: Plan) -> Text {
-  spec standard = plan.counts.standard
-  spec accessible = plan.counts.accessible
-  claim result.starts_with(
-    "STRIPING SHEET: {title}\n{plan.counts.total().with_noun("stall", "stalls")}: {standard} standard and {accessible} accessible\n"
-  )
+  claim result.starts_with("STRIPING SHEET: {title}\n{count_line(plan.counts)}\n")
 
-  counts = plan.counts
-  var text = "{first_words} {title}\n{counts.total().with_noun("stall", "stalls")}: "
-  text.add("{counts.standard} standard and {counts.accessible} accessible\n")
+  var text = "{first_words} {title}\n{count_line(plan.counts)}\n"
   for problem in plan.problems { text.add("WARNING: {problem}\n") }
   text
+}
+
+fn count_line(counts: Counts) -> Text {
+  spec standard = counts.standard
+  spec compact = counts.compact
+  spec accessible = counts.accessible
+  claim result
+    == if compact == 0 {
+      "{counts.total().with_noun("stall", "stalls")}: {standard} standard and {accessible} accessible"
+    } else {
+      "{counts.total().with_noun("stall", "stalls")}: {standard} standard, {compact} compact and {accessible} accessible"
+    }
+
+  var line = "{counts.total().with_noun("stall", "stalls")}: {counts.standard} standard"
+  if counts.compact > 0 { line.add(", {counts.compact} compact") }
+  "{line} and {counts.accessible} accessible"
 }
 
 fn corner_table(lot: Boundary) -> Text {

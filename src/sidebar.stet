@@ -30,6 +30,10 @@ pub fn counts(editor: Editor) {
   }
 
   claim any ui.label(text, _, _, _, _) returned _ { text == "{shown.standard} standard" }
+  claim if shown.compact > 0 {
+    any ui.label(text, _, _, _, _) returned _ { text == "{shown.compact} compact" }
+  }
+
   claim any ui.text(text) returned _ { text.starts_with("{shown.accessible} accessible") }
 
   counted = editor.history.plan.counts
@@ -42,6 +46,7 @@ pub fn counts(editor: Editor) {
   })
 
   ui.label("{counted.standard} standard")
+  if counted.compact > 0 { ui.label("{counted.compact} compact") }
   ui.text("{counted.accessible} accessible, needs {counted.accessible_needed()}")
 }
 
@@ -50,11 +55,16 @@ fn details(editor: Editor, selected: Part) -> List<Text> {
   match selected {
     :aisle(at, _) => {
       aisle = drawn.aisles[at]
-      [
+      var lines: List<Text> = [
         "{if aisle.is_one_way() { "One" } else { "Two" }}-way, {feet_and_inches(aisle.width(drawn.sizes))} wide",
         "[ Left {side_summary(editor, at, :left)}",
         "] Right {side_summary(editor, at, :right)}",
       ]
+      if compact_sides(aisle.is_left_compact, aisle.is_right_compact) is some(sides) {
+        lines.push("Compact on {sides}")
+      }
+
+      lines
     }
     :island(at, _) => {
       (from, to) = (drawn.islands[at].from, drawn.islands[at].to)
@@ -63,6 +73,13 @@ fn details(editor: Editor, selected: Part) -> List<Text> {
     :tree(at) => ["Keeps {feet_and_inches(drawn.trees[at].radius)} clear", "< less  > more"]
     :door | :entrance(_) | :corner(_) => []
   }
+}
+
+table compact_sides(left: Bool, right: Bool) -> Str? {
+  true  | true  => "both sides"
+  true  | false => "the left"
+  false | true  => "the right"
+  false | false => none
 }
 
 fn side_summary(editor: Editor, aisle_index: Size, side: Side) -> Text {

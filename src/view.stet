@@ -124,7 +124,7 @@ fn sheet_screen(edit editor: Editor, lines: [Text], path: Path) -> Bool {
 }
 
 table hints(task: Task?) -> Str {
-  none               => "b boundary,e entrance,d door,t tree,i island,a aisle,[/] angles,m move,x remove,u undo,z sizes,s save,c compare,p print,? help,q quit"
+  none               => "b boundary,e entrance,d door,t tree,i island,a aisle,[] angles,\{} compact,m move,x remove,u undo,z sizes,s save,c compare,p print,? help,q quit"
   some(:boundary(_)) => "Arrows go to the next corner,Enter fix it,b finish here,Backspace take one back,Esc cancel"
   some(:aisle(_))    => "Arrows go the way that cars will,Enter finish,Esc cancel"
   some(:island(_))   => "Arrows go to the opposite corner,Enter finish,Esc cancel"
@@ -163,6 +163,8 @@ fn changing_keys(edit editor: Editor) {
   if is_typed('x') or ui.is_pressed(:delete) { editor.remove() }
   if is_typed('[') { editor.cycle_angle(:left) }
   if is_typed(']') { editor.cycle_angle(:right) }
+  if is_typed('{') { editor.toggle_compact(:left) }
+  if is_typed('}') { editor.toggle_compact(:right) }
   if is_typed('r') { editor.reverse_aisle() }
   if is_typed('o') { editor.toggle_one_way() }
   if is_typed('<') { editor.grow_tree(-1) }

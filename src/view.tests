@@ -1,9 +1,12 @@
 import random
 import system { FakeDisk }
 import unicode
-import ./drawing { Aisle, Drawing, Tree }
+import ./drawing { Aisle, Drawing, Side, Tree }
+import ./plan { Plan }
 import ./project { Name }
-import ./samples { aisle, beside_school, empty_lot, island, jumble, single_aisle, spot, strip }
+import ./samples {
+  aisle, beside_school, empty_lot, island, jumble, single_aisle, spot, strip, varied, with_compact,
+}
 import ./sizes { Sizes }
 
 with Fs, Disk, FileInfo, FileControl = FakeDisk.new()
@@ -34,18 +37,22 @@ test "the screen shows the lot, its counts and its problems" {
 test "the map, the comparison and the sheet all give the number of stalls that are painted" (
   seed: u16,
 ) {
-  var app = App(Project { draft: jumble(seed) })
+  drawn = if each(false, true) { varied(jumble(seed), seed) } else { jumble(seed) }
+  var app = App(Project { draft: drawn })
   spaces = (app.editor.history.plan.parking else panic("it's a lot")).spaces
   standard = spaces.count(space => space.kind == :standard)
   accessible = spaces.count(space => space.kind == :accessible)
-  total = standard + accessible
+  compact = spaces.count(space => space.kind == :compact)
+  total = standard + compact + accessible
 
   on_map = render(edit app, "sMine\r")
   expect on_map.contains(" {total} stall") and on_map.contains("{standard} standard")
   expect on_map.contains("{accessible} accessible, needs")
+  expect compact == 0 or on_map.contains("{compact} compact")
   expect render(edit app, "c").words().list().join(" ").contains("│Mine {total} {accessible} ")
+  others = if compact > 0 { ", {compact} compact" } else { "" }
   expect render(edit app, "cp").contains(
-    "{total.with_noun("stall", "stalls")}: {standard} standard and {accessible} accessible"
+    "{total.with_noun("stall", "stalls")}: {standard} standard{others} and {accessible} accessible"
   )
 }
 
@@ -152,6 +159,39 @@ test "an aisle stays selected when it narrows away from the cursor" {
 test "reversing an aisle leaves each angle on the same ground" {
   expect draft_after(single_aisle(90), "{onto_aisle}[r").aisles
     == [aisle((90, 30), (0, 30), :deg90, :deg75)]
+}
+
+const onto_strip = "Lkkkkk"
+
+test "\{ and } switch a side between standard and compact, at any angle" {
+  (key, side, words) = each(("\{", Side.left, "on the left"), ("}", Side.right, "on the right"))
+  expect draft_after(strip(60, 30), "{onto_strip}{key}") == with_compact(strip(60, 30), side)
+  expect draft_after(strip(60, 30), "{onto_strip}{key}{each(key, "u")}") == strip(60, 30)
+  expect screen_after(strip(60, 30), "{onto_strip}{key}[[]]").contains("Compact {words}")
+  expect screen_after(strip(60, 30), key).contains("Put the cursor on an aisle first.")
+}
+
+test "the sidebar and the sheet count compact stalls, if there are any" {
+  var app = App(Project { draft: strip(58, 28) })
+  expect not has_line(render(edit app, onto_strip), "0 compact")
+  expect render(edit app, "\{").contains(each(" 46 stalls (+25)", "19 standard", "25 compact"))
+  expect render(edit app, "p").contains("46 stalls: 19 standard, 25 compact and 2 accessible")
+}
+
+test "a compact side stays with its ground when its aisle is reversed" {
+  parking = Plan(draft_after(strip(58, 28), "{onto_strip}\{r")).parking else panic("it's a lot")
+  compact = parking.spaces.filter(space => space.kind == :compact)
+  expect compact.size == 25 and compact.all(stall => stall.outline.low.y == 0)
+}
+
+test "the map marks each compact stall, and no other" {
+  (drawn, count) = each(
+    (with_compact(strip(58, 28), :left), 25),
+    (with_compact(strip(60, 30), :right), 21),
+    (strip(60, 30), 0),
+  )
+  map_lines = screen_after(drawn, "").lines()[..21].map(line => unicode.first_graphemes(line, 57))
+  expect map_lines.sum(line => line.count("c")) == count
 }
 
 test "Tab tells apart things that are at the same spot" {
@@ -454,7 +494,7 @@ test "all of the help fits on a small terminal" {
   expect help_lines.all(line => screen.contains(line))
 }
 
-const every_key = "hjklHJKLhjklHJKL123+-baivetdmx[]ro<>uUzzscpwyn?\t\t\r\r\r\x1b\x7f"
+const every_key = "hjklHJKLhjklHJKL123+-baivetdmx[]\{}ro<>uUzzscpwyn?\t\t\r\r\r\x1b\x7f"
 
 test "no keys crash it on any screen, and undo leads back to the start" (
   seed: u16,
