@@ -15,6 +15,16 @@ pub data Counts { standard: Size = 0, compact: Size = 0, accessible: Size = 0, c
 pub fn Counts.total(self) -> Size { @standard + @compact + @accessible }
 pub fn Counts.accessible_needed(self) -> Int { accessible_needed(@total()) }
 
+// Returns none unless more of the stalls are compact than that share of them.
+pub fn Counts.compact_warning(self, percent: Int) -> Text? {
+  require percent >= 0
+  claim (result is none) == (@compact * 100 <= (@standard + @compact + @accessible) * percent)
+
+  allowed = @total() * percent / 100
+  if @compact <= allowed { return none }
+  "Too many compact stalls: {@compact} of {@total()}, and {percent}% allows {allowed}."
+}
+
 // `parking` is none until the drawing has a usable boundary.
 pub type Plan {
   pub readonly parking: Parking? = none,
@@ -48,6 +58,11 @@ pub fn Plan.new(drawn: Drawing) -> Plan {
   // A shortage of accessible stalls is never passed over in silence.
   claim if result.counts.accessible < result.counts.accessible_needed() {
     result.problems.size > 0 and result.problems[0].starts_with("Short of ")
+  }
+
+  // Nor are too many compact ones.
+  claim if result.counts.compact_warning(drawn.sizes.compact_percent) is some(warning) {
+    result.problems.has(warning)
   }
 
   if drawn.corners.size < 3 { return Plan { problems: ["The lot has no boundary yet."] } }
@@ -114,6 +129,7 @@ fn problems(site: Site, counts: Counts, cut_off: [Space]) -> List<Text> {
     found.push("Short of {missing.with_noun("accessible stall", "accessible stalls")}: {reason}.")
   }
 
+  if counts.compact_warning(site.sizes.compact_percent) is some(warning) { found.push(warning) }
   if site.entrances.is_empty() {
     found.push("The lot has no entrance.")
   } else if not cut_off.is_empty() {

@@ -153,6 +153,16 @@ test "a compact row fits where a standard one doesn't" {
   expect pattern(drawn, :left) == "c".repeat(25)
 }
 
+test "the share of compact stalls is of all the stalls, and is rounded down" {
+  (compact_percent, warnings): (Int, List<Text>) = each(
+    (0, ["Too many compact stalls: 25 of 46, and 0% allows 0."]),
+    (25, ["Too many compact stalls: 25 of 46, and 25% allows 11."]),
+    (54, ["Too many compact stalls: 25 of 46, and 54% allows 24."]),
+    (55, []),
+  )
+  expect Plan(with_compact(strip(58, 28, Sizes { compact_percent }), :left)).problems == warnings
+}
+
 test "accessible stalls stay out of a compact row that's too shallow, and their path crosses it" {
   drawn = Drawing { ..with_compact(strip(58, 28), :left), door: spot(100, -20) }
   expect pattern(drawn, :right).contains("A/A") and pattern(drawn, :left) == "c".repeat(24)

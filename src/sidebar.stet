@@ -8,6 +8,12 @@ import ./tape { feet_and_inches }
 import ./widgets { heading, warning }
 
 pub fn show(editor: Editor) {
+  // On a small terminal, three warnings need the rows between the sections.
+  gap = if editor.history.plan.problems.size > 2 { 0 } else { 1 }
+  ui.column(width: :fixed(22), gap: gap, () => sections(editor))
+}
+
+fn sections(editor: Editor) {
   ui.column(() => counts(editor))
   if editor.selected() is some(selected) {
     ui.column(() => {

@@ -73,7 +73,7 @@ pub fn show(edit app: App, sheet_path: Path) {
 fn map_screen(app: App) {
   ui.row(height: :fill, gap: 1, () => {
     ui.canvas((edit frame) => map.draw(edit frame, app.editor, app.zoom))
-    ui.column(width: :fixed(22), gap: 1, () => sidebar.show(app.editor))
+    sidebar.show(app.editor)
   })
 
   status_line(app.editor)

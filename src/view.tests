@@ -466,7 +466,8 @@ fn warning_ink(edit app: App, key: Str) -> Text {
 }
 
 test "each screen that gives the drawing's count gives its problems too" (seed: u16) {
-  var app = App(Project { draft: jumble(seed) })
+  drawn = if each(false, true) { varied(jumble(seed), seed) } else { jumble(seed) }
+  var app = App(Project { draft: drawn })
   shown = warning_ink(edit app, each("", "c", "p", "z"))
   expect app.editor.history.plan.problems.all(problem => shown.contains(ink(problem)))
 }
@@ -481,6 +482,25 @@ test "80 columns show all of the warning about a blocked door, and the one after
     ink("a tree or an island blocks the door. Move the door out to clear ground.")
   )
   expect shown.contains(ink("No way in or no way out")) and shown.contains(ink("on aisle 1."))
+}
+
+test "every screen with a count warns of too many compact stalls, until the share allows them" {
+  var app = App(Project { draft: strip(58, 28) })
+  shown = warning_ink(edit app, "{onto_strip}\{{each("", "c", "p", "z")}")
+  expect shown.contains(ink("Too many compact stalls: 25 of 46, and 25% allows 11."))
+  app.screen = :map
+  expect warning_ink(edit app, "z{"j".repeat(11)}{"l".repeat(29)}").contains(ink("54% allows 24."))
+  expect not render(edit app, "l").contains("Too many")
+}
+
+test "80 columns show three warnings at once, beside a compact aisle" {
+  var drawn = with_compact(beside_school(spot(100, 90)), :left)
+  drawn.entrances = [spot(100, 0)]
+  drawn.trees = [Tree { at: spot(100, 10) }]
+  var app = App(Project { draft: drawn })
+  shown = warning_ink(edit app, each("", onto_aisle, "c", "sOak\rc", "p", "z"))
+  problems = app.editor.history.plan.problems
+  expect problems.size == 3 and problems.all(problem => shown.contains(ink(problem)))
 }
 
 test "80 columns show every hint" {
