@@ -6,7 +6,8 @@ import ./geometry { Point, nearest_int }
 import ./parking { Parking }
 import ./plan { Counts, Plan }
 import ./row { Row, Space }
-import ./standards { Kind }
+import ./sizes { Setting }
+import ./standards { Angle, Kind }
 import ./tape { Pin, corner_name, feet_and_inches }
 
 const first_words = "STRIPING SHEET:"
@@ -22,6 +23,12 @@ const instructions = """
      both, and paint a stripe centered between each pair of marks.
   """
 
+const compact_instructions = """
+  4. A row with two depths is in parts, each with its own pins and marks.
+     Where two parts meet, paint the longer stripe.
+  5. Stencil the word "compact" in each stall that's labeled with it.
+  """
+
 table paint(kind: Kind) -> Str {
   :standard   => "stall"
   :compact    => "COMPACT stall"
@@ -32,9 +39,15 @@ table paint(kind: Kind) -> Str {
 pub fn crew_sheet(title: Str, plan: Plan) -> Text {
   var sections: List<Text> = [summary(title, plan)]
   if plan.parking is some(parking) {
-    sections.push(instructions)
+    sections.push(size_table(parking))
+    sections.push(
+      if plan.counts.compact > 0 { "{instructions}\n{compact_instructions}" } else { instructions }
+    )
     sections.push(corner_table(parking.site.boundary))
-    sections.append(parking.site.rows.filter_map(row => row_section(row, parking)))
+    for row in parking.site.rows {
+      if row.kind != :accessible { sections.append(side_sections(row, parking)) }
+    }
+
     for index, path in parking.walkways {
       sections.push(path_section(index, path.points, parking.site.boundary))
     }
@@ -79,6 +92,34 @@ fn count_line(counts: Counts) -> Text {
   "{line} and {counts.accessible} accessible"
 }
 
+fn size_table(parking: Parking) -> Text {
+  lines: List<List<Text>> = Setting.all
+    .filter(setting => is_used(setting, parking))
+    .map(setting => [
+      setting.title.replace("°", " degrees"),
+      setting.shown(parking.site.sizes.get(setting)),
+    ])
+  "SIZES\n{unicode.format_table(lines, [:left, :right])}"
+}
+
+// An entrance goes by the standard stall and the two-way aisle, so every lot uses those.
+fn is_used(setting: Setting, parking: Parking) -> Bool {
+  match setting {
+    :standard_width | :standard_length | :two_way => true
+    :compact_width | :compact_length | :compact_percent => parking.count(:compact) > 0
+    :behind_90 => has_angle(parking, :deg90)
+    :behind_75 => has_angle(parking, :deg75)
+    :behind_60 => has_angle(parking, :deg60)
+    :behind_45 => has_angle(parking, :deg45)
+    :behind_30 => has_angle(parking, :deg30)
+    :one_way => parking.site.rows.any(row => row.aisle.is_one_way())
+  }
+}
+
+fn has_angle(parking: Parking, angle: Angle) -> Bool {
+  parking.site.rows.any(row => row.angle == angle)
+}
+
 fn corner_table(lot: Boundary) -> Text {
   var lines: List<List<Text>> = [["Corner", "East of C1", "North of C1", "To the next"]]
   origin = lot.edges[0].from
@@ -94,10 +135,22 @@ fn corner_table(lot: Boundary) -> Text {
   "CORNERS OF THE LOT\n{unicode.format_table(lines, [:left, :right, :right, :right])}"
 }
 
-// Returns none for a row in which nothing fits.
-fn row_section(row: Row, parking: Parking) -> Text? {
-  spaces = parking.spaces.filter(space => space.row == row).sorted_by(space => space.start)
-  (first, last) = (try spaces.first()?.start, try spaces.last()?.end)
+// All the spaces on the row's side of its aisle, in a new part wherever their depth changes.
+fn side_sections(row: Row, parking: Parking) -> List<Text> {
+  spaces = parking.spaces
+    .filter(space => space.row.is_on(row.aisle_index, row.side))
+    .sorted_by(space => space.start)
+  parts = spaces.chunks_by(space => space.row.stripe)
+  name = "AISLE {row.aisle_index + 1}, {row.side.name.upper_ascii()} SIDE"
+  List.filled_by(parts.size, at => {
+    title = if parts.size == 1 { name } else { "{name}, PART {at + 1} OF {parts.size}" }
+    row_section(title, parts[at], parking.site.boundary)
+  })
+}
+
+// The spaces are in order, and all have the same stripe.
+fn row_section(title: Str, spaces: [Space], lot: Boundary) -> Text {
+  (row, first, last) = (spaces[0].row, spaces[0].start, spaces[spaces.size - 1].end)
   pins: List<(Text, Point)> = [
     ("first aisle pin", row.mouth(first)),
     ("last aisle pin", row.mouth(last)),
@@ -113,9 +166,10 @@ fn row_section(row: Row, parking: Parking) -> Text? {
   }
 
   """
-    AISLE {row.aisle_index + 1}, {row.side.name.upper_ascii()} SIDE: {stalls} at {row.angle.degrees} degrees
+    {title}: {stalls} at {row.angle.degrees} degrees
     The aisle is {feet_and_inches(row.aisle_width())} wide and {traffic}.
-    {pin_table(pins, parking.site.boundary)}
+    The row is {feet_and_inches(row.stripe.depth)} deep.
+    {pin_table(pins, lot)}
     {mark_table(spaces, first)}
     """
 }

@@ -1,6 +1,7 @@
 import ./drawing { Drawing }
 import ./mazes { maze }
-import ./samples { behind_strip, island, jumble, single_aisle, spot, varied }
+import ./samples { behind_strip, island, jumble, single_aisle, spot, strip, varied, with_compact }
+import ./sizes { Sizes }
 import ./survey { is_one_way, rule_for, width_of }
 
 test "a row's pins and marks" {
@@ -14,6 +15,7 @@ test "a row's pins and marks" {
   expect sheet.cut_text("AISLE 1, LEFT SIDE: ").1?.cut_text("\n\nAISLE").0 == """
     3 stalls at 90 degrees
     The aisle is 24'0" wide and two-way.
+    The row is 18'0" deep.
     Pin              From  To  Along  Offset     Check From  Check To
     first aisle pin  C4    C1  18'0"    0'0"  -       18'0"     42'0"
     last aisle pin   C3    C2  18'0"    0'0"  -       18'0"     42'0"
@@ -98,6 +100,89 @@ fn paint_space(pins: [Chalk], line: Str) -> Painted? {
   Painted { kind, corners }
 }
 
+// The spaces, and the pins of each path.
+fn follow_sheet(drawn: Drawing) -> (List<Painted>, List<List<Chalk>>) {
+  var painted = List<Painted>(), paths = List<List<Chalk>>()
+  for section in crew_sheet("", Plan(drawn)).split_text("\n\nAISLE") {
+    for at, part in section.split_text("\n\nPATH").list() {
+      pins = part.lines().filter_map(line => set_pin(drawn, line))
+      painted.append(part.lines().filter_map(line => paint_space(pins, line)))
+      if at > 0 { paths.push(pins) }
+    }
+  }
+
+  (painted, paths)
+}
+
+// The inches between its marks, and how deep it is, beside an aisle that runs east or west.
+fn Painted.size(self) -> (F64, F64) {
+  (distance(@corners[0], @corners[1]), (@corners[2].y - @corners[0].y).abs())
+}
+
+test "in a row with two depths, the crew paints each space to its own" {
+  (painted, _) = follow_sheet(with_compact(strip(60, 30), :right))
+  north_row = painted.filter(each => each.corners[0].y > 360.0)
+  (kind, count, size) = each(
+    (Kind.compact, 21, (96.0, 192.0)),
+    (Kind.accessible, 2, (132.0, 216.0)),
+    (Kind.side_space, 1, (60.0, 216.0)),
+  )
+  expect north_row.size == 24
+    and north_row.count(each => each.kind == kind and each.size() == size) == count
+}
+
+test "a row with two depths is in parts, and none of it is marked as no parking" {
+  sheet = crew_sheet("", Plan(with_compact(strip(60, 30), :right)))
+  expect sheet.lines().filter(line => line.starts_with("AISLE")) == [
+    "AISLE 1, LEFT SIDE: 22 stalls at 90 degrees",
+    "AISLE 1, RIGHT SIDE, PART 1 OF 3: 11 stalls at 90 degrees",
+    "AISLE 1, RIGHT SIDE, PART 2 OF 3: 2 stalls at 90 degrees",
+    "AISLE 1, RIGHT SIDE, PART 3 OF 3: 10 stalls at 90 degrees",
+  ]
+  expect sheet.count("COMPACT stall") == 21 and not sheet.contains("no parking")
+}
+
+fn slanted_strip() -> Drawing {
+  var drawn = with_compact(strip(60, 30, Sizes { standard_width: 102 }), :right)
+  (drawn.aisles[0].left, drawn.aisles[0].right) = (:deg60, :deg45)
+  drawn
+}
+
+test "slanted stalls have the frontage and the depth of their own size" {
+  (kind, size, depth) =
+    each((Kind.standard, (118.0, 239.0), `19'11"`), (Kind.compact, (136.0, 204.0), `17'0"`))
+  stalls = follow_sheet(slanted_strip()).0.filter(each => each.kind == kind)
+  expect not stalls.is_empty() and stalls.all(stall => stall.size() == size)
+  expect crew_sheet("", Plan(slanted_strip()))
+    .contains(each("The row is {depth} deep.", `The aisle is 18'0" wide and one-way`))
+}
+
+fn sizes_on_sheet(drawn: Drawing) -> Text {
+  (crew_sheet("", Plan(drawn)).cut_text("SIZES\n").1 else "").cut_text("\n\n").0
+}
+
+test "the sheet states the sizes that are used" {
+  expect sizes_on_sheet(slanted_strip()) == """
+    Standard stall's width            8'6"
+    Standard stall's length          18'0"
+    Compact stall's width             8'0"
+    Compact stall's length           16'0"
+    Aisle behind 60 degrees          18'0"
+    Aisle behind 45 degrees          14'0"
+    Narrowest two-way aisle          24'0"
+    Narrowest one-way aisle          12'0"
+    Most stalls that may be compact    25%
+    """
+  narrow = strip(58, 29, Sizes { behind_90: 264, two_way: 264 })
+  expect crew_sheet("", Plan(narrow)).contains(`The aisle is 22'0" wide and two-way.`)
+  expect sizes_on_sheet(narrow) == """
+    Standard stall's width    9'0"
+    Standard stall's length  18'0"
+    Aisle behind 90 degrees  22'0"
+    Narrowest two-way aisle  22'0"
+    """
+}
+
 test "following the sheet puts every space and path within an inch of the plan" (seed: u16) {
   drawn = match each(0..4) {
     0 => maze(seed)
@@ -108,15 +193,7 @@ test "following the sheet puts every space and path within an inch of the plan" 
 
   plan = Plan(drawn)
   parking = plan.parking else panic("it's a lot")
-  var painted = List<Painted>(), paths = List<List<Chalk>>()
-  for section in crew_sheet("", plan).split_text("\n\nAISLE") {
-    for at, part in section.split_text("\n\nPATH").list() {
-      pins = part.lines().filter_map(line => set_pin(drawn, line))
-      painted.append(part.lines().filter_map(line => paint_space(pins, line)))
-      if at > 0 { paths.push(pins) }
-    }
-  }
-
+  (painted, paths) = follow_sheet(drawn)
   expect painted.size == parking.spaces.size and paths.size == parking.walkways.size
   expect painted.count(each => each.kind != :side_space) == plan.counts.total()
   for space in parking.spaces {
@@ -138,7 +215,8 @@ test "each row's heading gives its aisle's width, and the way that traffic goes 
   is_marked = each(false, true)
   for edit aisle in drawn.aisles { aisle.is_always_one_way = is_marked }
   for section in crew_sheet("", Plan(drawn)).split_text("\n\nAISLE ").list()[1..] {
-    [heading_line, about, _, first, last, head, ..] = section.lines() else panic("it's too short")
+    [heading_line, about, _, _, first, last, head, ..] =
+      section.lines() else panic("it's too short")
     aisle = drawn.aisles[(heading_line.cut(',').0.to_int() else panic("it has no number")) - 1]
     pins = [first, last, head].map(line => set_pin(drawn, line) else panic("it's a pin"))
     (along, outward) = (pins[1] - pins[0], pins[2] - pins[0])
