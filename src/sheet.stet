@@ -12,6 +12,8 @@ import ./tape { Pin, corner_name, feet_and_inches }
 
 const first_words = "STRIPING SHEET:"
 
+const max_line_size = 80
+
 const instructions = """
   HOW TO LAY IT OUT
   1. To set a pin, hook the tape on the corner under From, and run it toward
@@ -69,11 +71,27 @@ pub fn save(path: Path, text: Str) {
 }
 
 fn summary(title: Str, plan: Plan) -> Text {
-  claim result.starts_with("STRIPING SHEET: {title}\n{count_line(plan.counts)}\n")
+  claim result.starts_with("{title_lines(title)}\n{count_line(plan.counts)}\n")
 
-  var text = "{first_words} {title}\n{count_line(plan.counts)}\n"
-  for problem in plan.problems { text.add("WARNING: {problem}\n") }
+  var text = "{title_lines(title)}\n{count_line(plan.counts)}\n"
+  for problem in plan.problems { text.add("{wrapped("WARNING: {problem}")}\n") }
   text
+}
+
+fn title_lines(title: Str) -> Text { wrapped("{first_words} {title}") }
+
+// Breaks a long line at spaces where it can, and indents what's carried over. This counts bytes, so
+// a line fits however wide its characters are.
+fn wrapped(line: Str) -> Text {
+  var text = "", rest = line.trim_end(), room = max_line_size
+  while rest.size > room {
+    (words, after) = rest.first_bytes(room + 1).cut_last(' ')
+    piece = if after is none { rest.first_bytes(room) } else { words }
+    text.add("{piece}\n  ")
+    (rest, room) = (rest[piece.size..].trim_start(), max_line_size - 2)
+  }
+
+  text + rest
 }
 
 fn count_line(counts: Counts) -> Text {

@@ -1,6 +1,10 @@
 import ./drawing { Drawing }
 import ./mazes { maze }
-import ./samples { behind_strip, island, jumble, single_aisle, spot, strip, varied, with_compact }
+import ./project { Name }
+import ./samples {
+  aisle, behind_strip, beside_school, island, jumble, single_aisle, spot, strip, varied,
+  with_compact,
+}
 import ./sizes { Sizes }
 import ./survey { is_one_way, rule_for, width_of }
 
@@ -40,6 +44,46 @@ test "a bend outside the lot has a pin" {
     bend 2      C3    C4   48'3"    1'9"  right       48'3"    151'9"
     door        C3    C4  100'0"    5'0"  right      100'1"    100'1"
     """
+}
+
+fn fits_page(sheet: Str) -> Bool {
+  sheet.lines().all(line => line.char_count() <= 80 and unicode.display_width(line) <= 80)
+}
+
+fn ink(text: Str) -> Text { text.words().list().join("") }
+
+test "a long warning is carried over to another line" {
+  expect crew_sheet("Oak", Plan(beside_school(spot(100, 90)))).lines()[2..4] == [
+    "WARNING: Short of 2 accessible stalls: a tree or an island blocks the door. Move",
+    "  the door out to clear ground.",
+  ]
+}
+
+test "no line is over 80 characters, and none of a name or a warning is lost" (
+  seed: u16,
+  word: Name,
+  repeats: u8,
+) {
+  (name, plan) = (word.repeat(repeats / 4 + 1), Plan(varied(jumble(seed), seed)))
+  sheet = crew_sheet(name, plan)
+  expect fits_page(sheet) and sheet.starts_with("STRIPING SHEET:")
+  expect ink(sheet).contains(ink(name))
+  expect plan.problems.all(problem => ink(sheet).contains(ink(problem)))
+}
+
+test "the lines fit with many aisles cut off, and pins that are as far as can be from the corners" {
+  var drawn = Drawing {
+    corners: [spot(-1000, -1000), spot(1000, -1000), spot(1000, 1000), spot(-1000, 1000)],
+    entrances: [spot(0, 1000)],
+    door: spot(999, 999),
+  }
+
+  for at in 0..20 {
+    drawn.aisles.push(aisle((0, at * 70 - 700), (20, at * 70 - 700)))
+  }
+
+  sheet = crew_sheet("学校".repeat(50), Plan(drawn))
+  expect fits_page(sheet) and sheet.contains("aisle 20.")
 }
 
 // The rest plays the crew, who have only the sheet and the lot's corners. Lengths are in inches.
