@@ -3,28 +3,39 @@ import unicode
 import ./drawing { Drawing, Side }
 import ./plan { Counts, Plan }
 import ./project { Name, Project }
+import ./sizes { Sizes }
 import ./standards { Angle }
+import ./tape { feet_and_inches }
 
-pub data Entry { name: Name, counts: Counts, angles: Text }
+pub data Entry { name: Name, counts: Counts, angles: Text, sizes: Sizes }
 
-pub table Column | title: Str   | is_number: Bool {
-  layout         | "Layout"     | false
-  stalls         | "Stalls"     | true
-  accessible     | "Accessible" | true
-  needed         | "Needed"     | true
-  cut_off        | "Cut off"    | true
-  angles         | "Angles"     | false
+pub table Column | title: Str      | is_number: Bool {
+  layout         | "Layout"        | false
+  stalls         | "Stalls"        | true
+  accessible     | "Accessible"    | true
+  needed         | "Needed"        | true
+  cut_off        | "Cut off"       | true
+  angles         | "Angles"        | false
+  compact        | "Compact"       | true
+  stall_size     | "Standard size" | false
 }
 
 // The layout with the most stalls comes first.
 pub fn compare(work: Project) -> List<Entry> {
   claim result.size == work.layouts.size
   claim every entry in result {
-    work.layouts.get(entry.name) is some(drawn) and entry.counts == Plan(drawn).counts
+    work.layouts.get(entry.name) is some(drawn)
+      and entry.counts == Plan(drawn).counts
+      and entry.sizes == drawn.sizes
   }
 
   work.layouts
-    .map((name, drawn) => Entry { name, counts: Plan(drawn).counts, angles: angles_in(drawn) })
+    .map((name, drawn) => Entry {
+      name,
+      counts: Plan(drawn).counts,
+      angles: angles_in(drawn),
+      sizes: drawn.sizes,
+    })
     .sorted_by(entry => -entry.counts.total())
 }
 
@@ -41,6 +52,7 @@ pub fn Entry.cell(self, column: Column) -> Text {
   }
 
   claim if column == :accessible { result == signed_decimal(@counts.accessible) }
+  claim if column == :compact { result == signed_decimal(@counts.compact) }
 
   match column {
     :layout => @name
@@ -49,12 +61,22 @@ pub fn Entry.cell(self, column: Column) -> Text {
     :needed => "{@counts.accessible_needed()}"
     :cut_off => "{@counts.cut_off}"
     :angles => @angles
+    :compact => "{@counts.compact}"
+    :stall_size =>
+      "{feet_and_inches(@sizes.standard_width)} by {feet_and_inches(@sizes.standard_length)}"
   }
 }
+
+pub fn Entry.compact_warning(self) -> Text? { @counts.compact_warning(@sizes.compact_percent) }
 
 pub fn as_text(entries: [Entry]) -> Text {
   var lines: List<List<Text>> = [Column.all.map(column => "{column.title}")]
   for entry in entries { lines.push(Column.all.map(column => entry.cell(column))) }
   alignments = Column.all.map(column => if column.is_number { unicode.Align.right } else { :left })
-  unicode.format_table(lines, alignments)
+  var text = unicode.format_table(lines, alignments)
+  for entry in entries {
+    if entry.compact_warning() is some(warning) { text.add("{entry.name}: {warning}\n") }
+  }
+
+  text
 }

@@ -60,7 +60,11 @@ pub fn Comparison.show(edit self, edit editor: Editor) -> Bool {
   })
 
   // The table may have cut its name short.
-  if @entries.get(@selected) is some(chosen) { ui.text(chosen.name, style: heading) }
+  if @entries.get(@selected) is some(chosen) {
+    ui.text(chosen.name, style: heading)
+    if chosen.compact_warning() is some(problem) { ui.text(problem, style: warning) }
+  }
+
   ui.label(
     "The drawing on the map has {editor.history.plan.counts.total().with_noun("stall", "stalls")}."
   )
@@ -89,20 +93,23 @@ pub fn Comparison.show(edit self, edit editor: Editor) -> Bool {
 fn Comparison.show_table(edit self) {
   columns = Column.all.map(column => ui.TableColumn {
     title: column.title,
-    width: match column {
-      :layout => :percent(30)
-      :angles => :fixed(14)
-      else => :fixed(column.title.size + 1)
-    },
+    width: if column is :layout { :fill } else { :fixed(@width_of(column)) },
     align: if column.is_number { :right } else { :left },
   })
 
   @selected = ui.table_list("layouts", columns, @entries.size, @selected, (row, column) => {
     counts = @entries[row].counts
-    is_flawed = counts.cut_off > 0 or counts.accessible < counts.accessible_needed()
+    is_flawed = counts.cut_off > 0
+      or counts.accessible < counts.accessible_needed()
+      or @entries[row].compact_warning() is not none
     style = if is_flawed { warning } else { Style {} }
     ui.label(@entries[row].cell(Column.all[column]), style: style, align: columns[column].align)
   })
+}
+
+// The names get all the room that the other columns can spare.
+fn Comparison.width_of(self, column: Column) -> Size {
+  max(column.title.size, @entries.map(entry => entry.cell(column).size).max() else 0)
 }
 
 fn Comparison.confirm_opening(edit self, edit editor: Editor, name: Name) -> Bool {

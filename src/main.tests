@@ -1,5 +1,6 @@
 // These tests run the real main on a simulated machine.
 import extra/tui
+import ./samples { strip, with_compact }
 import server/scenarios {
   HostProcess, becomes_true, read_file, run_command, start_command, write_file,
 }
@@ -34,11 +35,12 @@ test "q quits, and Ctrl-C isn't a success" with scenarios {
 }
 
 test "a file that isn't a project is left alone" with scenarios {
+  contents = each("lunch menu", `{"draft":{},"layouts":{"Narrow":{"sizes":{"standard_width":84}}}}`)
   with_program(() => {
-    write_file("lot.json", "lunch menu")
+    write_file("lot.json", contents)
     outcome = run_command("lot.json")
     expect outcome.exit_code == 1 and outcome.stderr.contains("can't open the project")
-    expect read_file("lot.json") == "lunch menu"
+    expect read_file("lot.json") == contents
   })
 }
 
@@ -151,14 +153,59 @@ const maple_school: Str = embed "../examples/maple-school.json"
 test "the example's layouts keep their counts" with scenarios {
   with_program(() => {
     write_file("lot.json", maple_school)
-    compared = run_command("lot.json --compare").stdout
-    expect compared.lines().map(line => line.words().list().first_items(3).join(" "))
+    printed = run_command("lot.json --compare").stdout
+    expect printed.lines().map(line => line.words().list().first_items(3).join(" "))
       == ["Layout Stalls Accessible", "Mixed 58 3", "Sixty 55 3", "Square 54 3"]
     for (name, total) in [("Mixed", 58), ("Sixty", 55), ("Square", 54)] {
       sheet = run_command("lot.json --print {name}").stdout
       expect sheet.starts_with("STRIPING SHEET: {name}\n{total} stalls: ")
       expect not sheet.contains("WARNING")
     }
+  })
+}
+
+// The cells of each saved layout's line.
+fn compared(text: Str) -> List<Text> {
+  text.replace("│", "")
+    .lines()
+    .filter(line => line.contains(" by "))
+    .map(line => line.words().list().join(" "))
+}
+
+test "each saved layout keeps its own sizes, and opening it brings them back" with scenarios {
+  with_program(() => {
+    write_file("lot.json", maple_school)
+    first = start()
+    first.type_text("c\x1b[B\x1b[B\rzhhhhhhzsNarrow\rq")
+    expect first.wait_for_exit(5s) == 0
+
+    second = start()
+    press(second, "c", "Saved layouts")
+    expect compared(screen(second)) == compared(run_command("lot.json --compare").stdout) == [
+      `Mixed 58 3 3 0 45/90 0 9'0" by 18'0"`,
+      `Narrow 57 3 3 0 90 0 8'6" by 18'0"`,
+      `Sixty 55 3 3 0 60 0 9'0" by 18'0"`,
+      `Square 54 3 3 0 90 0 9'0" by 18'0"`,
+    ]
+    press(second, "cz", `8'6" 8'0" to 10'0"`)
+    press(second, "zc\x1b[B\x1b[B\x1b[B\rz", `9'0" 8'0" to 10'0"`)
+  })
+}
+
+test "the printed comparison and sheet warn of too many compact stalls" with scenarios {
+  with_program(() => {
+    var work = Project { draft: with_compact(strip(58, 28), :left) }
+    work.save_layout("Tight")
+    work.draft.sizes.compact_percent = 55
+    work.save_layout("Allowed")
+    write_file("lot.json", json.encode(work))
+
+    warning = "Too many compact stalls: 25 of 46, and 25% allows 11."
+    printed = run_command("lot.json --compare").stdout
+    expect compared(printed)[0] == `Tight 46 2 2 0 90 25 9'0" by 18'0"`
+    expect printed.lines()[3..] == ["Tight: {warning}"]
+    expect run_command("lot.json --print Tight").stdout.contains("WARNING: {warning}\n")
+    expect not run_command("lot.json --print Allowed").stdout.contains("WARNING")
   })
 }
 

@@ -277,10 +277,30 @@ const two_layouts = "{onto_aisle}[[sSixty\r[[[[sSquare\r[["
 
 test "saved layouts are listed by their counts" {
   expect squeezed(screen_after(school(), "{two_layouts}c"))[1..4] == [
-    "│Layout Stalls Accessible Needed Cut off Angles │",
-    "│Square 39 2 2 0 90 │",
-    "│Sixty 19 1 1 17 60/90 │",  // The slanted row is too deep to fit, and the aisle has no exit.
+    "│Layout Stalls Accessible Needed Cut off Angles Compact Standard size │",
+    `│Square 39 2 2 0 90 0 9'0" by 18'0" │`,
+    // The slanted row is too deep to fit, and the aisle has no exit.
+    `│Sixty 19 1 1 17 60/90 0 9'0" by 18'0" │`,
   ]
+}
+
+test "the comparison warns of a saved layout's compact stalls, by that layout's own share" {
+  var app = App(Project { draft: strip(58, 28) })
+  screen = render(edit app, "{onto_strip}\{sTight\ruz{"j".repeat(11)}{"l".repeat(30)}zc")
+  expect has_line(screen, `│Tight 46 2 2 0 90 25 9'0" by 18'0"`)
+  expect screen.contains("Too many compact stalls: 25 of 46, and 25% allows 11.")
+}
+
+test "80 columns show all of the widest figures in the comparison" {
+  var drawn = strip(60, 30, Sizes { standard_width: 120, standard_length: 240 })
+  drawn.aisles.extend([
+    aisle((0, 90), (9, 90), :deg30, :deg45),
+    aisle((0, 150), (9, 150), :deg60, :deg75),
+  ])
+  expect has_line(
+    screen_after(drawn, "sWidest\rc"),
+    `│Widest 0 0 0 0 30/45/60/75/90 0 10'0" by 20'0"`,
+  )
 }
 
 test "the comparison says so if cars can't reach the stalls of the drawing on the map" {
