@@ -82,7 +82,9 @@ fn Lot.new(drawn: Drawing) -> Lot {
 // The places for that many stalls that the plan's own, and their paths, have left alone.
 fn Lot.free_places(self, stalls: Int) -> List<Place> {
   spaces = parking_of(@plain).spaces.filter(space => space.kind == :standard)
-  run_size = ((5 + 11 * stalls) * 12).ceil_div(@drawn.sizes.standard_width)
+
+  // A slanted stall and its side space are each rounded up to the inch.
+  run_size = (if stalls == 1 { 16 * 12 + 2 } else { 27 * 12 }).ceil_div(@drawn.sizes.standard_width)
   var places = List<Place>()
   for end in run_size..=spaces.size {
     replaced = spaces[end - run_size..end]
@@ -120,16 +122,19 @@ fn Lot.places_at(self, row: Row, starts: [Int], stalls: Int) -> List<Place> {
   places
 }
 
-// The places that start where a compact stall would, and have a standard row's depth. A slanted one
-// needs an inch to spare, since its stripes aren't quite parallel to the compact ones.
+// The places that start where a compact stall would, and have a standard row's depth. One starts an
+// inch later if its stripe would cut into the stall before it.
 fn Lot.compact_places(self, stalls: Int) -> List<Place> {
   parking = parking_of(@plain)
   parking.site.rows.filter(row => row.kind == :accessible).flat_map(row => {
-    inch = if row.angle == :deg90 { 0 } else { 1 }
     starts = parking.spaces
       .filter(space => space.row.is_on(row.aisle_index, row.side))
       .filter(space => parking.site.allows(row, space.start, space.end))
-      .map(space => space.start + inch)
+      .map(space => {
+        before = space.row.outline(space.start - 60, space.start)
+        space.start + if before.avoids(row.outline(space.start, space.end)) { 0 } else { 1 }
+      })
+
     @places_at(row, starts, stalls)
   })
 }
@@ -284,6 +289,10 @@ test "at any sizes, there are enough accessible stalls, near the door and where 
     expect lot.has_enough() and lot.is_reached()
     expect lot.is_near_door() and lot.excess_costs().all(feet => feet < 1.0)
   }
+}
+
+test "a place that's an inch after a compact stall's start isn't taken to be in step" {
+  expect varied_lots(5251).all(lot => lot.is_near_door())
 }
 
 test "an accessible stall doesn't block the turn that cars need to leave it" {
