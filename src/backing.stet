@@ -67,9 +67,40 @@ pub proof fn all_that_is_behind_is_aisle(stall: Space, point: Point) {
   require stall.row.first_station() <= stall.start, is_behind(point, stall)
 
   spec row = stall.row
-  claim 0 <= down(row, point) <= stall.end * scale(row) by { between_stripes(stall, point) }
+  claim 0 <= down(row, point) <= stall.end * scale(row) by {
+    between_stripes(stall, point)
+    within_aisle(
+      row.stripe,
+      row.backing_width(),
+      stall.start,
+      stall.end,
+      down(row, point),
+      out(row, point),
+      scale(row),
+    )
+  }
 
   claim -row.aisle_width() * scale(row) <= out(row, point) <= 0
+}
+
+proof fn within_aisle(
+  stripe: Stripe,
+  width: Int,
+  start: Int,
+  end: Int,
+  along: Int,
+  outward: Int,
+  inch: Int,
+) {
+  require inch >= 0,
+    -width * inch <= outward <= 0,
+    is_between(stripe, start, end, along, outward, inch)
+  require (stripe.lean * width).ceil_div(stripe.depth) <= start
+  claim 0 <= along <= end * inch
+
+  prove stripe.lean * width <= stripe.depth * start
+  prove stripe.lean * width * inch <= stripe.depth * start * inch
+  prove -stripe.lean * width * inch <= stripe.lean * outward <= 0
 }
 
 // The stripe through the point meets the aisle's edge between the two stations.

@@ -29,14 +29,13 @@ pub fn compare(work: Project) -> List<Entry> {
       and entry.sizes == drawn.sizes
   }
 
-  work.layouts
-    .map((name, drawn) => Entry {
-      name,
-      counts: Plan(drawn).counts,
-      angles: angles_in(drawn),
-      sizes: drawn.sizes,
-    })
-    .sorted_by(entry => -entry.counts.total())
+  work.layouts.map((name, drawn) => Entry(name, drawn)).sorted_by(entry => -entry.counts.total())
+}
+
+fn Entry.new(name: Name, drawn: Drawing) -> Entry {
+  claim result.name == name and result.counts == Plan(drawn).counts and result.sizes == drawn.sizes
+
+  Entry { name, counts: Plan(drawn).counts, angles: angles_in(drawn), sizes: drawn.sizes }
 }
 
 fn angles_in(drawn: Drawing) -> Text {

@@ -69,6 +69,10 @@ fn is_slanted(angle: Angle?) -> Bool { angle is some(chosen) and chosen != :deg9
 // An aisle is just as wide as its traffic and its stalls need.
 pub fn Aisle.width(self, sizes: Sizes) -> Int {
   claim result >= if @is_one_way() { sizes.one_way } else { sizes.two_way }
+  claim every side: Side {
+    if @angle(side) is some(angle) { result >= sizes.behind(angle) }
+  }
+
   claim result % 2 == 0  // Each side has exactly half.
 
   lanes = if @is_one_way() { sizes.one_way } else { sizes.two_way }

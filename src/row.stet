@@ -5,7 +5,7 @@ import ./drawing { Aisle, Side }
 import ./geometry { Axis, Point, leftness }
 import ./shape { Shape }
 import ./sizes { Sizes }
-import ./standards { Angle, Kind, Stripe, has_room_for, is_as_wide_as }
+import ./standards { Angle, Kind, Rectangle, Stripe, has_room_for, is_as_wide_as, is_at_angle }
 
 // Places in a row are stations: inches from the aisle's start, measured along its edge.
 pub type Row {
@@ -21,6 +21,12 @@ pub type Row {
   claim @aisle.angle(@side) == @angle and @axis == @aisle.axis()
   claim @aisle.width(@sizes) >= @sizes.behind(@angle)
   claim @stripe == @angle.stripe(@sizes.rectangle(@kind))
+  claim is_at_angle(@stripe, @angle)
+  claim has_room_for(
+    @sizes.rectangle(@kind),
+    @stripe,
+    @angle.frontage(@sizes.rectangle(@kind).width),
+  )
   claim (@kind == :standard) != @aisle.is_compact(@side)
   // Traffic beside slanted stalls goes only the way that the axis points.
   claim if @angle != :deg90 { @aisle.is_one_way() }
@@ -29,6 +35,10 @@ pub type Row {
 
 // A compact side has a second, deeper row on the same ground, for accessible stalls alone.
 pub fn rows_beside(aisle_index: Size, aisle: Aisle, side: Side, sizes: Sizes) -> List<Row> {
+  claim every row in result {
+    row.aisle_index == aisle_index and row.aisle == aisle and row.sizes == sizes
+  }
+
   angle = aisle.angle(side) else return []
   kinds: List<Kind> = if aisle.is_compact(side) { [:compact, :accessible] } else { [:standard] }
   kinds.map(kind => {
@@ -71,6 +81,20 @@ pub proof fn slanted_stripes_face_traffic(row: Row, station: Int) {
 
   // Going out from the aisle is square to the axis, so only the lean is left.
   prove advance == row.stripe.lean * (step.x * step.x + step.y * step.y)
+  step_has_length(row)
+  prove (row.stripe.lean == 0) == (row.angle == :deg90)
+  product_sign(row.stripe.lean, step.x * step.x + step.y * step.y)
+}
+
+proof fn step_has_length(row: Row) {
+  claim row.axis.step.x * row.axis.step.x + row.axis.step.y * row.axis.step.y > 0
+
+  prove row.axis.step.x != 0 or row.axis.step.y != 0
+}
+
+proof fn product_sign(a: Int, b: Int) {
+  require a >= 0, b > 0
+  claim if a == 0 { a * b == 0 } else { a * b > 0 }
 }
 
 // The station of the stripe that runs through a point, or ends across from it.
@@ -132,6 +156,20 @@ spec fn is_striped(corners: [Point], row: Row, start: Int, end: Int) -> Bool {
     and is_at(d, row, start + row.stripe.lean, row.stripe.depth)
 }
 
+spec fn is_large_enough(kind: Kind, sizes: Sizes, stripe: Stripe, frontage: Int) -> Bool {
+  standard = Rectangle { width: sizes.standard_width, length: sizes.standard_length }
+  compact = Rectangle { width: sizes.compact_width, length: sizes.compact_length }
+  match kind {
+    :standard =>
+      is_as_wide_as(standard.width, stripe, frontage) and has_room_for(standard, stripe, frontage)
+    :compact =>
+      is_as_wide_as(compact.width, stripe, frontage) and has_room_for(compact, stripe, frontage)
+    :accessible =>
+      is_as_wide_as(11 * 12, stripe, frontage) and has_room_for(standard, stripe, frontage)
+    :side_space => is_as_wide_as(5 * 12, stripe, frontage)
+  }
+}
+
 pub type Space {
   pub readonly row: Row,
   pub readonly kind: Kind,
@@ -140,10 +178,7 @@ pub type Space {
   pub readonly outline: Shape,
 }
   claim @end == @start + @row.frontage(@kind)
-  claim is_as_wide_as(@row.sizes.width_of(@kind), @row.stripe, @end - @start)
-  claim if @kind != :side_space {
-    has_room_for(@row.sizes.rectangle(@kind), @row.stripe, @end - @start)
-  }
+  claim is_large_enough(@kind, @row.sizes, @row.stripe, @end - @start)
   // A compact side has no standard stalls, and a standard side has no compact ones.
   claim if @kind is :standard | :compact { (@kind == :compact) == @row.aisle.is_compact(@row.side) }
   claim @outline == @row.outline(@start, @end)
@@ -153,6 +188,12 @@ pub fn Space.new(row: Row, kind: Kind, start: Int) -> Space {
   require row.takes(kind)
 
   end = start + row.frontage(kind)
+  spec stall = row.sizes.rectangle(row.kind)
+  proof standards.frontage_gives_width(row.angle, row.stripe, row.sizes.width_of(kind))
+  prove if kind != :side_space { has_room_for(stall, row.stripe, end - start) } by {
+    standards.wider_has_room(stall, row.stripe, row.angle.frontage(stall.width), end - start)
+  }
+
   Space { row, kind, start, end, outline: row.outline(start, end) }
 }
 
@@ -181,5 +222,5 @@ pub proof fn side_space_is_on_passengers_side(side_space: Space, stall: Space) {
 
   prove leftness(mouth, head, row.mouth(far))
     == row.side.sign * row.stripe.depth * (stall.start - far) * (step.x * step.x + step.y * step.y)
-  prove step.x * step.x + step.y * step.y > 0
+  step_has_length(row)
 }

@@ -31,10 +31,17 @@ pub data Stripe { depth: Int, lean: Int } where depth > 0 and lean >= 0
 
 // The stripe of a row that's just deep enough to hold the stall's rectangle.
 pub fn Angle.stripe(self, stall: Rectangle) -> Stripe {
+  require stall.width > 0 and stall.length >= 15 * foot
   claim has_room_for(stall, result, @frontage(stall.width))
+  claim is_at_angle(result, self)
 
   var stripe = @stripe_to((stall.length * @sine + stall.width * @cosine).ceil_div(billion))
-  while not stripe.holds(stall, @frontage(stall.width)) { stripe = @stripe_to(stripe.depth + 1) }
+  while not stripe.holds(stall, @frontage(stall.width)) {
+    invariant stripe.depth >= 90 and stripe.lean == stripe.depth * @cosine / @sine
+
+    stripe = @stripe_to(stripe.depth + 1)
+  }
+
   stripe
 }
 
@@ -58,6 +65,12 @@ fn Stripe.holds(self, stall: Rectangle, frontage: Int) -> Bool {
   }
 
   false
+}
+
+// Its head is less than an inch short of where the angle would put it.
+pub spec fn is_at_angle(stripe: Stripe, angle: Angle) -> Bool {
+  stripe.lean * angle.sine <= stripe.depth * angle.cosine < (stripe.lean + 1) * angle.sine
+    and (stripe.lean == 0) == (angle == :deg90)
 }
 
 spec fn squared(n: Int) -> Int { n * n }
@@ -91,6 +104,57 @@ pub spec fn has_room_for(stall: Rectangle, stripe: Stripe, frontage: Int) -> Boo
 pub spec fn is_as_wide_as(width: Int, stripe: Stripe, frontage: Int) -> Bool {
   squared(frontage * stripe.depth)
     >= squared(width) * (squared(stripe.depth) + squared(stripe.lean))
+}
+
+pub proof fn frontage_gives_width(angle: Angle, stripe: Stripe, width: Int) {
+  require is_at_angle(stripe, angle), 0 < width <= 11 * foot
+  claim is_as_wide_as(width, stripe, angle.frontage(width))
+
+  prove squared(angle.sine) + squared(angle.cosine) <= squared(billion) by { cases angle }
+
+  steeper_is_wider(
+    width,
+    angle.frontage(width),
+    stripe.depth,
+    stripe.lean,
+    angle.sine,
+    angle.cosine,
+    billion,
+  )
+}
+
+proof fn steeper_is_wider(
+  width: Int,
+  frontage: Int,
+  depth: Int,
+  lean: Int,
+  sine: Int,
+  cosine: Int,
+  one: Int,
+) {
+  require sine > 0, squared(sine) + squared(cosine) <= squared(one)
+  require 0 <= lean * sine <= depth * cosine, 0 <= width * one <= frontage * sine
+  claim squared(frontage * depth) >= squared(width) * (squared(depth) + squared(lean))
+
+  spec stripe = squared(depth) + squared(lean)
+  prove squared(lean * sine) <= squared(depth * cosine)
+  prove stripe * squared(sine) <= squared(depth) * squared(one)
+  prove squared(width * one) <= squared(frontage * sine)
+  prove squared(width) * stripe * squared(sine) <= squared(depth) * squared(width * one)
+  prove squared(depth) * squared(width * one) <= squared(frontage * depth) * squared(sine)
+}
+
+pub proof fn wider_has_room(stall: Rectangle, stripe: Stripe, frontage: Int, wider: Int) {
+  require has_room_for(stall, stripe, frontage), 0 <= frontage <= wider
+  claim has_room_for(stall, stripe, wider)
+
+  prove every along: Int {
+    every outward: Int {
+      if fits_pointing(stall, stripe, frontage, along, outward) {
+        fits_pointing(stall, stripe, wider, along, outward)
+      }
+    }
+  }
 }
 
 // How many of a lot's stalls have to be accessible, by table 208.2 of the 2010 ADA Standards.
