@@ -195,7 +195,11 @@ fn Lot.most_cost(self, own: [Patch], walk: Walk) -> F64 {
 // displaces.
 fn Lot.least_cost(self, path: Walkway) -> F64 {
   (pieces, others) = (pieces_of(path), parking_of(@plan).walkways.filter(other => other != path))
+
+  // A bay may take a compact stall by a sliver that's too thin for the survey to see.
+  bay = (@served_by(path) + [path.side_space]).map(space => space.outline)
   displaced = parking_of(@plain).spaces
+    .filter(space => space.kind != :compact or space.outline.avoids_all(bay))
     .map(space => paint(space))
     .count(stall => passes_over(pieces, stall.outline(), 1.4) and not @is_taken(stall, others))
   var cost = allowance * F64(displaced)
@@ -293,6 +297,10 @@ test "at any sizes, there are enough accessible stalls, near the door and where 
 
 test "a place that's an inch after a compact stall's start isn't taken to be in step" {
   expect varied_lots(5251).all(lot => lot.is_near_door())
+}
+
+test "a path isn't charged for a compact stall that its bay takes by a sliver" {
+  expect varied_lots(56940).all(lot => lot.is_near_door())
 }
 
 test "an accessible stall doesn't block the turn that cars need to leave it" {
