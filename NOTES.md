@@ -1,7 +1,7 @@
 # Notes
 
 ## Open questions
-None.
+- May a better search move accessible stalls in layouts with the first sizes? Rules 9 and 13 clash in one rare case. The search doesn't try a place that's out of step with its row and right against an earlier stall's path, and in one of 262,144 random lots that cost 3'5" of walk. Trying those places could change today's layouts, so for now rule 13 wins, and all sizes use the same search.
 
 ## Rules that must always hold
 These hold at all allowed sizes, and for compact stalls too.
@@ -46,9 +46,9 @@ The first sizes are common US ones, and the number of accessible stalls is from 
 - A stall is cut off unless an 8 ft lane down the middle of the aisles leads to it from an entrance, and back to one. The lane comes straight in at the entrance, and then goes straight to an aisle that touches the entrance's ground. It keeps inside the lot, and off trees, islands and any ground where a stall could go. A stall that's cut off is still counted, and flagged wherever the count is shown.
 - A tree keeps an octagon clear, 4 ft from its trunk at first. An island is a rectangle that's square to the compass.
 - A new boundary replaces the old one. While a boundary runs into itself, the lot has no stalls.
-- Accessible stalls go where the walk to the door is shortest, after allowing 20 ft for each stall that a path displaces, 20 ft for a side space that isn't shared, and 9 ft for one that's out of step with its row. A path needn't bend just to spare a standard stall. Accessible stalls go where cars can't reach only as a last resort.
+- Accessible stalls go where the walk to the door is shortest, after allowing 20 ft for each stall that a path displaces, 20 ft for a side space that isn't shared, and 9 ft for one that's out of step with its row. In an angled compact row, one that's in step may start an inch after the stall before it. A path needn't bend just to spare a standard stall. Accessible stalls go where cars can't reach only as a last resort.
 - The nearest accessible stalls are placed first. They don't move when a later path clears standard stalls from a shorter way.
-- Accessible stalls are 11 ft wide with 5 ft side spaces, are never compact, and are as deep as a standard row at their angle. They may go in a compact row wherever that depth fits. Compact stalls count toward how many are needed.
+- Accessible stalls are 11 ft wide with 5 ft side spaces, are never compact, and are as deep as a standard row at their angle. They may go in a compact row wherever that depth fits, even on ground that the row behind would have had. Compact stalls count toward how many are needed.
 - Two square accessible stalls may share a side space. An angled one has its own, on the passenger's side.
 - A path may cross or follow an aisle, even behind parked cars.
 - A foot outside the lot counts the same as a foot inside. A path has left the lot when its middle has, so its side may brush the boundary. Outside, all ground is open but for the trees and islands that are drawn.

@@ -28,10 +28,25 @@ can try something, save it, and take it back with `u`. There's also a finished e
     tmp/main tmp/maple.json --compare
     tmp/main tmp/maple.json --print Mixed
 
-[NOTES.md](NOTES.md) has the dimensions that it uses. Check them against your local code.
+## Your town's sizes
+`z` opens the sizes of the stalls and aisles, and the share of stalls that may be compact. They start as
+common US ones, so check them against your local code. [NOTES.md](NOTES.md) has their ranges.
 
+| Keys | To |
+|-|-|
+| Up and Down, or `k` and `j` | choose a size |
+| Left and Right, or `h` and `l`, or `-` and `+` | change it by a step, and see the count follow |
+| `u` and `U` | undo and redo |
+| Esc or `z` | go back to the map |
+
+Each saved layout keeps its own sizes. On an aisle, `{` and `}` switch the driver's left and right side
+between standard and compact. The map marks a compact stall with an orange `c`. In the comparison, a
+layout that has too many is yellow, and its warning shows when you choose it.
+
+## Speed
 A lot of 1,000 stalls is laid out again in about 50 ms. One that fills the whole drawing area, with
 13,000, takes up to 10 s for each change. A long fence between the lot and the door can double those.
+With the smallest sizes and every side compact, that area holds 18,700, and takes about 40 s.
 
 ## The path to the door
 A path is 3 ft wide, and leaves the lot once at most, wherever that makes its walk shortest. If the door
@@ -45,11 +60,15 @@ edge of the lot or between two corners. A path that's already lined up with it n
 
 ## What's proved
 Every stall is checked as it's added, and it's proved that none gets into a lot without these:
-- It's beside an aisle of the drawing, and has the frontage, depth and lean of its kind and angle.
+- It's beside an aisle of the drawing, and leans at that side's angle, to the inch.
+- It's as wide as the drawing's own sizes say for its kind, and holds the whole rectangle of that kind.
+  An accessible stall is 11 ft wide and holds a standard rectangle, and a side space is 5 ft wide. The
+  rectangle is checked as a row's depth is worked out.
+- Unless it's accessible, it's compact on a compact side and standard on any other.
 - It overlaps no other stall or side space, and no outline of an aisle, entrance, tree or island.
 - No edge of the boundary cuts into it or into the outline of the ground that it backs over, and no tree
   or island does either. That outline has every point between the lines of its stripes, as far into the
-  aisle as its angle needs, and the aisle is wide enough for that.
+  aisle as its angle needs, and the aisle is wide enough for that and for its traffic.
 - If it's angled, its aisle is one-way, and it leans the way that the traffic goes.
 - If it's accessible, it shares a stripe with a side space, on the passenger's side if it's angled. An
   unbroken path runs from there to within 2 ft of the door, and its outline overlaps no stall, tree or
@@ -60,11 +79,11 @@ Every stall is checked as it's added, and it's proved that none gets into a lot 
 It's also proved that:
 - Those checks are against the whole drawing: every edge of the boundary, tree, island, aisle and
   entrance, and the door. An island's outline has its four corners, and a tree's has its whole radius.
-- The standard, accessible and total counts are those of the checked stalls. The sidebar's lines, the
-  sheet's heading and the comparison's Stalls and Accessible cells give those counts, and the editor's
-  plan always matches its drawing. A plan with too few accessible stalls has a warning.
-- The table of dimensions leaves room for a 9 by 18 ft rectangle at every angle, and makes accessible
-  stalls 11 ft wide and side spaces 5 ft.
+- The standard, compact, accessible and total counts are those of the checked stalls. The sidebar's
+  lines, the sheet's heading and the comparison's Stalls, Accessible and Compact cells give those counts,
+  and the editor's plan always matches its drawing. A plan with too few accessible stalls has a warning,
+  and so has one with more than its share of compact ones.
+- Changing a size changes no other, and a change that's refused changes none.
 - Saving or deleting a layout changes no layout with another name, and opening one gives the drawing
   that was saved, under its own name. Each change is kept for undo, and undo and redo lose no version.
   A new change does drop whatever was undone. Saving under a new name drops nothing and adds no step. It
@@ -73,9 +92,12 @@ It's also proved that:
 A lot with no stalls would meet all of these, so the tests have to show that stalls are found.
 
 ## What's only tested
-Random lots are inspected with separate geometry, and with dimensions copied from NOTES.md. Some are
-crooked, some have things all around the door, some are drawn on a grid, some wrap around the school
-and some are mazes.
+Random lots are inspected with separate geometry, at the first sizes and at random ones with compact
+sides. Some are crooked, some have things all around the door, some are drawn on a grid, some wrap around
+the school and some are mazes.
+- That lots with the first sizes have the stalls and paths that they had before sizes could change.
+- That each size has its range and step, that each angle goes by its own aisle's size, and that a row is
+  no deeper than it needs to be. Every size of stall is tried at every angle.
 - That the outlines of aisles, entrances and paths have the right sizes and places, that an inch along
   a slanting aisle is a true inch, and that a stall or a path is on the inner side of the boundary.
 - That stalls appear wherever they fit. The count isn't promised to be the highest possible.
@@ -86,7 +108,9 @@ and some are mazes.
 - That they have the shortest walk to the door, and are where cars can reach. No such place may be a foot
   nearer, by the allowances in NOTES.md and one more stall's if the walk from it bends. For a place that's
   out of step with its row it's 3 ft, since the search doesn't try every inch. A lot that's so cramped that
-  its accessible stalls have to be packed in is tested for this on one example alone.
+  its accessible stalls have to be packed in is tested for this on one example alone. Of 262,144 lots with
+  random sizes, one missed by 3'5" (see NOTES.md). In one other, the test asks a path to bend just to
+  spare two stalls, which it needn't.
 - That accessible stalls are found whenever they fit and have a way 4 ft wide. Mazes are built around one
   stall, two, or as many as two rows of up to 66 ft will take. The search doesn't try every arrangement,
   so it could still miss one in a lot that's unlike those.
@@ -95,6 +119,7 @@ and some are mazes.
 - That a shortage is blamed on the door just when trees and islands leave it no clear ground.
 - That following the sheet puts every stripe within an inch of the plan, and that the sheet and the
   map's arrows give each aisle's direction. An aisle with no stalls isn't on the sheet.
+- That the sheet labels each compact stall, states its sizes, and has no line over 80 characters.
 - That undo and redo ask before they lose a saved layout, and that each screen with a count has its
   warnings.
 - The keys, the screen and the file, including a failing disk and two people changing one file.
