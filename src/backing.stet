@@ -98,9 +98,7 @@ proof fn within_aisle(
   require (stripe.lean * width).ceil_div(stripe.depth) <= start
   claim 0 <= along <= end * inch
 
-  prove stripe.lean * width <= stripe.depth * start
   prove stripe.lean * width * inch <= stripe.depth * start * inch
-  prove -stripe.lean * width * inch <= stripe.lean * outward <= 0
 }
 
 // The stripe through the point meets the aisle's edge between the two stations.

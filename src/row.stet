@@ -82,19 +82,12 @@ pub proof fn slanted_stripes_face_traffic(row: Row, station: Int) {
   // Going out from the aisle is square to the axis, so only the lean is left.
   prove advance == row.stripe.lean * (step.x * step.x + step.y * step.y)
   step_has_length(row)
-  prove (row.stripe.lean == 0) == (row.angle == :deg90)
-  product_sign(row.stripe.lean, step.x * step.x + step.y * step.y)
 }
 
 proof fn step_has_length(row: Row) {
   claim row.axis.step.x * row.axis.step.x + row.axis.step.y * row.axis.step.y > 0
 
   prove row.axis.step.x != 0 or row.axis.step.y != 0
-}
-
-proof fn product_sign(a: Int, b: Int) {
-  require a >= 0, b > 0
-  claim if a == 0 { a * b == 0 } else { a * b > 0 }
 }
 
 // The station of the stripe that runs through a point, or ends across from it.

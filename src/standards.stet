@@ -36,11 +36,7 @@ pub fn Angle.stripe(self, stall: Rectangle) -> Stripe {
   claim is_at_angle(result, self)
 
   var stripe = @stripe_to((stall.length * @sine + stall.width * @cosine).ceil_div(billion))
-  while not stripe.holds(stall, @frontage(stall.width)) {
-    invariant stripe.depth >= 90 and stripe.lean == stripe.depth * @cosine / @sine
-
-    stripe = @stripe_to(stripe.depth + 1)
-  }
+  while not stripe.holds(stall, @frontage(stall.width)) { stripe = @stripe_to(stripe.depth + 1) }
 
   stripe
 }
@@ -110,8 +106,6 @@ pub proof fn frontage_gives_width(angle: Angle, stripe: Stripe, width: Int) {
   require is_at_angle(stripe, angle), 0 < width <= 11 * foot
   claim is_as_wide_as(width, stripe, angle.frontage(width))
 
-  prove squared(angle.sine) + squared(angle.cosine) <= squared(billion) by { cases angle }
-
   steeper_is_wider(
     width,
     angle.frontage(width),
@@ -123,6 +117,7 @@ pub proof fn frontage_gives_width(angle: Angle, stripe: Stripe, width: Int) {
   )
 }
 
+// The stripe is no longer than depth / sine, and the frontage is at least width / sine.
 proof fn steeper_is_wider(
   width: Int,
   frontage: Int,
@@ -139,7 +134,6 @@ proof fn steeper_is_wider(
   spec stripe = squared(depth) + squared(lean)
   prove squared(lean * sine) <= squared(depth * cosine)
   prove stripe * squared(sine) <= squared(depth) * squared(one)
-  prove squared(width * one) <= squared(frontage * sine)
   prove squared(width) * stripe * squared(sine) <= squared(depth) * squared(width * one)
   prove squared(depth) * squared(width * one) <= squared(frontage * depth) * squared(sine)
 }
