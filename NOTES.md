@@ -1,7 +1,7 @@
 # Notes
 
 ## Open questions
-- May a better search move accessible stalls in layouts with the first sizes? Rules 9 and 13 clash in one rare case. The search doesn't try a place that's out of step with its row and right against an earlier stall's path, and in one of 262,144 random lots that cost 3'5" of walk. Trying those places could change today's layouts, so for now rule 13 wins, and all sizes use the same search.
+- What should `z` do when the copy's name is taken, as it is after the sizes change again? The ticket gives the copy one name, and rule 7 forbids replacing a layout without a word. For now it asks before it replaces a layout that differs from the copy. It could instead keep both, as "Mixed resized 2".
 
 ## Rules that must always hold
 These hold at all allowed sizes, and for compact stalls too.
@@ -14,11 +14,13 @@ These hold at all allowed sizes, and for compact stalls too.
 6. A crew that follows the tape measurements paints the stalls that were counted.
 7. A saved layout comes back as it was saved. It's never lost or changed without a word, and nor is other work.
 8. The program never says that there's no room with a path to the door while the missing accessible stalls would fit, and have a way to it that's 4 ft wide.
-9. No accessible stall has a longer walk than it would have at another place where it fits and cars can reach, beyond the allowances below. A walk is measured from the middle of the side space all the way to the door.
+9. No accessible stall has a longer walk than it would have at another place where it fits and cars can reach, beyond the allowances below. A walk is measured from the middle of the side space all the way to the door. In a rare lot it may be a few feet longer, 4 ft at most, than from a place that's out of step with its row and right against an earlier stall's path, since the search doesn't try those.
 10. A path leaves the lot once at most.
 11. Every stall and aisle is at least as large as its own layout's sizes say.
 12. No compact stall is ever counted or painted as a standard one.
 13. With the first sizes and no compact side, a layout has exactly the stalls and paths that it had before sizes could be changed.
+14. A resized copy has exactly the stalls and paths that opening its layout and entering the same sizes by hand would give.
+15. Making a copy doesn't change the drawing on the map, even if that isn't saved.
 
 ## Other rules
 The first sizes are common US ones, and the number of accessible stalls is from the 2010 ADA Standards, table 208.2.
@@ -57,8 +59,11 @@ The first sizes are common US ones, and the number of accessible stalls is from 
 - The share of compact stalls is taken of all counted stalls, and rounded down. A lot that's over it is still counted, and the map, the comparison and the sheet warn of it.
 - The drawing area reaches 1,000 ft each way from where the cursor starts in a new file, in whole inches.
 - A saved layout is a snapshot. Saving over one, opening one and deleting one are steps for undo, until the program ends. Saving under a new name isn't: undo and redo pass over it, and it drops nothing that can be redone. An undo or a redo asks first if it would remove or change a saved layout.
+- A resized copy of Mixed is called "Mixed resized", and a copy of that is "Mixed resized resized". It has all twelve sizes of the drawing on the map, and all else is Mixed's, unmoved. There's no copy if Mixed has those twelve sizes already.
+- A copy is saved like any other layout, so it's a step for undo only if its name was taken. If a different layout has that name, the program asks before it replaces it.
+- In the comparison, layouts with the same count are in the order that they were first saved.
 - A deleted layout's name is new again. If it's reused, undoing the deletion asks before it brings back the earlier layout.
-- If several saved layouts are the same as the drawing, the sidebar and the sheet name the one that was last saved or opened.
+- If several saved layouts are the same as the drawing, the sidebar and the sheet name the one that was last saved or opened. A copy that differs from the drawing doesn't count as that.
 - A file that someone else has changed meanwhile isn't overwritten. Work that can't be saved at the end goes to rescued-lot.json, or is printed if that fails too, and the exit code is 1.
 - On the sheet, a row with two depths is in parts, each with its own pins and marks. The sheet lists only the sizes that its layout uses, and no line of it is over 80 characters.
 - Writing the sheet replaces an earlier sheet or an empty file, but nothing else.
