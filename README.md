@@ -107,10 +107,10 @@ the school and some are mazes.
   neighboring standard stalls could make room for one with a way to the door.
 - That they have the shortest walk to the door, and are where cars can reach. No such place may be a foot
   nearer, by the allowances in NOTES.md and one more stall's if the walk from it bends. For a place that's
-  out of step with its row it's 3 ft, since the search doesn't try every inch. A lot that's so cramped that
-  its accessible stalls have to be packed in is tested for this on one example alone. Of 262,144 lots with
-  random sizes, one missed by 3'5" (see NOTES.md). In one other, the test asks a path to bend just to
-  spare two stalls, which it needn't.
+  out of step with its row it's 3 ft, since the search doesn't try every inch, or 4 ft if it's also right
+  against an earlier stall's path. Of 262,144 lots with random sizes, one needed that, at 3'5". In one
+  other, the test asks a path to bend just to spare two stalls, which it needn't. A lot that's so cramped
+  that its accessible stalls have to be packed in is tested for this on one example alone.
 - That accessible stalls are found whenever they fit and have a way 4 ft wide. Mazes are built around one
   stall, two, or as many as two rows of up to 66 ft will take. The search doesn't try every arrangement,
   so it could still miss one in a lot that's unlike those.

@@ -21,6 +21,10 @@ const allowance = 20.0
 // NOTES.md allows 9 ft. The program tries such places only a stall apart, which may cost 2 ft more.
 const out_of_step_allowance = 9.0 + 2.0
 
+// It doesn't try one that's right against an earlier path, for which rule 9 allows 4 ft more. One
+// of those is the foot that every place gets.
+const against_path_allowance = 9.0 + 3.0
+
 fn parking_of(plan: Plan) -> Parking { plan.parking else panic("it's a lot") }
 
 fn outlines(plan: Plan, kind: Kind) -> List<List<Vector>> {
@@ -140,7 +144,8 @@ fn Lot.compact_places(self, stalls: Int) -> List<Place> {
 }
 
 // The free places that are out of step with their rows, 2 ft apart, and within `feet` of the door.
-fn Lot.odd_places(self, stalls: Int, feet: F64) -> List<Place> {
+// `earlier` has the paths that were there when the stalls were placed.
+fn Lot.odd_places(self, stalls: Int, feet: F64, earlier: [Walkway]) -> List<Place> {
   parking_of(@plain).site.rows
     .filter(row => row.takes(:accessible))
     .flat_map(
@@ -148,7 +153,19 @@ fn Lot.odd_places(self, stalls: Int, feet: F64) -> List<Place> {
     )
     .filter(odd => length(odd.side_space.middle() - @door()) < feet)
     .filter(odd => not @is_taken(odd.ground, parking_of(@plan).walkways))
-    .map(odd => Place { ..odd, handicap: out_of_step_allowance })
+    .map(odd => Place {
+      ..odd,
+      handicap: if odd.is_against(earlier) {
+        against_path_allowance
+      } else {
+        out_of_step_allowance
+      },
+    })
+}
+
+// Ground within 2 ft of a path's middle is taken, so the first free place is within 4 ft of it.
+fn Place.is_against(self, paths: [Walkway]) -> Bool {
+  paths.any(path => passes_over(pieces_of(path), @ground.outline(), 4.0))
 }
 
 // Whether an accessible stall, a side space or one of these paths is on the ground.
@@ -216,10 +233,13 @@ fn Lot.served_by(self, path: Walkway) -> List<Space> {
 fn Lot.has_nearer_place(self, path: Walkway) -> Bool {
   served = @served_by(path)
   may_be_cut_off = served.any(stall => @plan.cut_off.has(stall))
+  paths = parking_of(@plan).walkways
+  earlier = paths[..paths.find(path) else panic("it's the plan's")]
   cost = @least_cost(path) - 1.0
   for stalls in 1..=served.size {
     limit = if stalls < served.size { cost - allowance } else { cost }
-    for other in @free_places(stalls) + @odd_places(stalls, limit - out_of_step_allowance) {
+    odd = @odd_places(stalls, limit - out_of_step_allowance, earlier)
+    for other in @free_places(stalls) + odd {
       if other.is_cut_off and not may_be_cut_off { continue }
       if length(other.side_space.middle() - @door()) >= limit { continue }
       walk = @walk_to_door(other.side_space, other.stalls) else continue
@@ -301,6 +321,10 @@ test "a place that's an inch after a compact stall's start isn't taken to be in 
 
 test "a path isn't charged for a compact stall that its bay takes by a sliver" {
   expect varied_lots(56940).all(lot => lot.is_near_door())
+}
+
+test "a place that's right against an earlier path is less than 4 ft nearer" {
+  expect varied_lots(64239).all(lot => lot.is_near_door())
 }
 
 test "an accessible stall doesn't block the turn that cars need to leave it" {
