@@ -264,7 +264,7 @@ pub fn Editor.change_size(edit self, setting: Setting, steps: Int) {
   @change((edit drawn) => drawn.sizes = sizes)
 }
 
-pub fn Editor.save_layout(edit self, name: Name) {
+fn Editor.store_layout(edit self, name: Name, layout: Drawing) {
   // Only a save over another layout is a step for undo.
   claim if (old self).project().layouts.has(name) {
     History.commit called
@@ -273,11 +273,14 @@ pub fn Editor.save_layout(edit self, name: Name) {
   }
 
   if @project().layouts.has(name) {
-    @change_project((edit work) => work.save_layout(name))
+    @change_project((edit work) => work.save_layout(name, layout))
   } else {
-    @history.add_layout(name)
+    @history.add_layout(name, layout)
   }
+}
 
+pub fn Editor.save_layout(edit self, name: Name) {
+  @store_layout(name, @draft())
   @say("Saved as {name}. Press c to compare layouts.")
 }
 

@@ -73,22 +73,21 @@ pub fn History.redo(edit self) -> Bool {
   true
 }
 
-// Saves the drawing under a name that's free. That isn't a step, so every version gets the layout.
-pub fn History.add_layout(edit self, name: Name) {
+// Saves a layout under a name that's free. That isn't a step, so every version gets the layout.
+pub fn History.add_layout(edit self, name: Name, layout: Drawing) {
   require not @committed.layouts.has(name)
   claim @current == @committed and @committed.draft == (old @committed).draft
-  claim @committed.layouts.get(name) == @committed.draft
-  claim @committed.value.draft_name() == name
+  claim @committed.layouts.get(name) == layout
+  claim if layout == @committed.draft { @committed.value.draft_name() == name }
 
   // Undo and redo go to the same drawings, and the same layouts but for this one.
-  claim has_gained(@committed.value, (old @committed).value, name, @committed.draft)
-  claim have_gained(@past, old @past, name, @committed.draft)
-  claim have_gained(@future, old @future, name, @committed.draft)
+  claim has_gained(@committed.value, (old @committed).value, name, layout)
+  claim have_gained(@past, old @past, name, layout)
+  claim have_gained(@future, old @future, name, layout)
 
-  layout = copy @committed.draft
   @past = @past.map(version => with_layout(version.value, name, layout))
   @future = @future.map(version => with_layout(version.value, name, layout))
-  @committed.edit_value((edit work) => work.save_layout(name))
+  @committed.edit_value((edit work) => work.save_layout(name, layout))
   @revert()
 }
 

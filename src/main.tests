@@ -195,9 +195,9 @@ test "each saved layout keeps its own sizes, and opening it brings them back" wi
 test "the printed comparison and sheet warn of too many compact stalls" with scenarios {
   with_program(() => {
     var work = Project { draft: with_compact(strip(58, 28), :left) }
-    work.save_layout("Tight")
+    work.save_layout("Tight", work.draft)
     work.draft.sizes.compact_percent = 55
-    work.save_layout("Allowed")
+    work.save_layout("Allowed", work.draft)
     write_file("lot.json", json.encode(work))
 
     warning = "Too many compact stalls: 25 of 46, and 25% allows 11."

@@ -12,22 +12,22 @@ fn is_name(text: Str) -> Bool {
 pub data Project {
   draft: Drawing,
   layouts: Map<Name, Drawing> = Map(),
-  latest: Name? = none,  // the layout that was last saved or opened
+  latest: Name? = none,  // the layout that the draft was last saved as or opened from
 }
 
 pub Project is Json { is_saved = true }
 
 pub fn Project.new() -> Project { Project { draft: Drawing {} } }
 
-pub fn Project.save_layout(edit self, name: Name) {
-  claim @layouts.get(name) == @draft and @draft == old @draft
-  claim @draft_name() == name
+pub fn Project.save_layout(edit self, name: Name, layout: Drawing) {
+  claim @layouts.get(name) == layout and @draft == old @draft
+  claim if layout == @draft { @draft_name() == name } else { @latest == old @latest }
   claim every other: Name {
     if other != name { @layouts.get(other) == (old @layouts).get(other) }
   }
 
-  @layouts[name] = @draft
-  @latest = name
+  @layouts[name] = layout
+  if layout == @draft { @latest = name }
 }
 
 // Takes in a layout that was saved from another version, unless this one has its own by that name.
@@ -38,9 +38,7 @@ pub fn Project.adopt_layout(edit self, name: Name, layout: Drawing) {
     if other != name { @layouts.get(other) == (old @layouts).get(other) }
   }
 
-  if @layouts.has(name) { return }
-  @layouts[name] = layout
-  if layout == @draft { @latest = name }
+  if not @layouts.has(name) { @save_layout(name, layout) }
 }
 
 pub fn Project.open_layout(edit self, name: Name) {

@@ -10,7 +10,7 @@ fn on_disk() -> Project { ProjectFile.open("lot.json").saved }
 
 test "a project comes back as it was saved" (first: u16, second: u16, name: project.Name) {
   var work = Project { draft: jumble(first) }, file = ProjectFile.open("lot.json")
-  work.save_layout(name)
+  work.save_layout(name, work.draft)
   work.draft = jumble(second)
   file.save("lot.json", work)
   expect on_disk() == work
