@@ -3,11 +3,11 @@ import unicode
 import ./drawing { Drawing, Side }
 import ./plan { Counts, Plan }
 import ./project { Name, Project }
-import ./sizes { Sizes }
 import ./standards { Angle }
 import ./tape { feet_and_inches }
 
-pub data Entry { name: Name, counts: Counts, angles: Text, sizes: Sizes }
+pub type Entry { pub readonly name: Name, pub readonly counts: Counts, drawn: Drawing }
+  claim @counts == Plan(@drawn).counts
 
 pub table Column | title: Str      | is_number: Bool {
   layout         | "Layout"        | false
@@ -20,22 +20,26 @@ pub table Column | title: Str      | is_number: Bool {
   stall_size     | "Standard size" | false
 }
 
-// The layout with the most stalls comes first.
-pub fn compare(work: Project) -> List<Entry> {
+// The layout with the most stalls comes first. A large lot takes seconds to count, so the `earlier`
+// entries are used again for the layouts that haven't changed.
+pub fn compare(work: Project, earlier: [Entry] = []) -> List<Entry> {
   claim result.size == work.layouts.size
   claim every entry in result {
     work.layouts.get(entry.name) is some(drawn)
       and entry.counts == Plan(drawn).counts
-      and entry.sizes == drawn.sizes
+      and entry.drawn == drawn
   }
 
-  work.layouts.map((name, drawn) => Entry(name, drawn)).sorted_by(entry => -entry.counts.total())
+  work.layouts
+    .map((name, drawn) => entry_for(name, drawn, earlier))
+    .sorted_by(entry => -entry.counts.total())
 }
 
-fn Entry.new(name: Name, drawn: Drawing) -> Entry {
-  claim result.name == name and result.counts == Plan(drawn).counts and result.sizes == drawn.sizes
+fn entry_for(name: Name, drawn: Drawing, earlier: [Entry]) -> Entry {
+  claim result.name == name and result.counts == Plan(drawn).counts and result.drawn == drawn
 
-  Entry { name, counts: Plan(drawn).counts, angles: angles_in(drawn), sizes: drawn.sizes }
+  known = earlier.first_where(entry => entry.drawn == drawn)
+  Entry { name, counts: known?.counts else Plan(drawn).counts, drawn }
 }
 
 fn angles_in(drawn: Drawing) -> Text {
@@ -59,14 +63,15 @@ pub fn Entry.cell(self, column: Column) -> Text {
     :accessible => "{@counts.accessible}"
     :needed => "{@counts.accessible_needed()}"
     :cut_off => "{@counts.cut_off}"
-    :angles => @angles
+    :angles => angles_in(@drawn)
     :compact => "{@counts.compact}"
-    :stall_size =>
-      "{feet_and_inches(@sizes.standard_width)} by {feet_and_inches(@sizes.standard_length)}"
+    :stall_size => "{feet_and_inches(@drawn.sizes.standard_width)} by {feet_and_inches(@drawn.sizes.standard_length)}"
   }
 }
 
-pub fn Entry.compact_warning(self) -> Text? { @counts.compact_warning(@sizes.compact_percent) }
+pub fn Entry.compact_warning(self) -> Text? {
+  @counts.compact_warning(@drawn.sizes.compact_percent)
+}
 
 pub fn as_text(entries: [Entry]) -> Text {
   var lines: List<List<Text>> = [Column.all.map(column => "{column.title}")]
