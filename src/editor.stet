@@ -2,7 +2,7 @@
 import ./drawing { Aisle, Drawing, Island, Radius, Side, Spot, Tree }
 import ./history { History, Step }
 import ./parts { Part }
-import ./project { Name, Project }
+import ./project { Name, Project, resized_name }
 import ./sizes { Setting }
 import ./standards { Angle, foot }
 
@@ -282,6 +282,10 @@ fn Editor.store_layout(edit self, name: Name, layout: Drawing) {
 pub fn Editor.save_layout(edit self, name: Name) {
   @store_layout(name, @draft())
   @say("Saved as {name}. Press c to compare layouts.")
+}
+
+pub fn Editor.save_resized_copy(edit self, name: Name) {
+  @store_layout(resized_name(name), @project().resized(name))
 }
 
 pub fn Editor.open_layout(edit self, name: Name) {

@@ -14,7 +14,7 @@ CHANGE   [ ]  the angle on the driver's left or right: 90 75 60 45 30 none
          z  your town's sizes: Up and Down choose, Left and Right change
 LAYOUTS  s  save under a name                  c  compare, open or delete
          p  tape measurements for the crew     q  quit; the drawing is kept
-
+         c then z  copy the chosen layout to the drawing's sizes
 THE MAP  C1 corner    A1 aisle    E entrance    D door    ♣ tree    c compact
          &  accessible stall, beside its side space and a light blue path
          !  a stall that cars can't get to, or can't get out from

@@ -5,7 +5,7 @@ import extra/tui { Style }
 import ./comparison { Column, Entry }
 import ./editor { Editor }
 import ./history { Step }
-import ./project { Name }
+import ./project { Name, resized_name }
 import ./widgets { heading, hint_lines, is_typed, warning }
 
 pub data SaveDialog { typed: Text = "" }
@@ -48,7 +48,10 @@ pub fn LossDialog.show(self, edit editor: Editor) -> Bool {
   is_confirmed or is_declined
 }
 
-pub data Comparison { entries: List<Entry>, selected: Size = 0, is_confirming: Bool = false }
+// What the planner has asked for with the chosen layout, and has yet to confirm.
+pub type Request = open | replace_copy
+
+pub data Comparison { entries: List<Entry>, selected: Size = 0, pending: Request? = none }
 
 pub fn Comparison.show(edit self, edit editor: Editor) -> Bool {
   ui.panel("Saved layouts", height: :fill, () => {
@@ -69,8 +72,8 @@ pub fn Comparison.show(edit self, edit editor: Editor) -> Bool {
     "The drawing on the map has {editor.history.plan.counts.total().with_noun("stall", "stalls")}."
   )
   for problem in editor.history.plan.problems { ui.text(problem, style: warning) }
-  ui.label(editor.notice, style: warning)
-  hint_lines("Up/Down choose,Enter open,x delete,Esc back to the map")
+  ui.text(editor.notice, style: warning)
+  hint_lines("Up/Down choose,Enter open,x delete,z copy to the drawing's sizes,Esc back to the map")
   if ui.is_pressed(:escape) or is_typed('c') or is_typed('q') { return true }
 
   name = (@entries.get(@selected) else return false).name
@@ -79,15 +82,18 @@ pub fn Comparison.show(edit self, edit editor: Editor) -> Bool {
     _ = @entries.remove(@selected)
   }
 
+  if is_typed('z') { @copy_or_ask(edit editor, name) }
   if ui.is_pressed(:enter) {
-    @is_confirming = editor.project().draft_name() is none
-    if not @is_confirming {
+    if editor.project().draft_name() is not none {
       editor.open_layout(name)
       return true
     }
+
+    @pending = :open
   }
 
-  @is_confirming and @confirm_opening(edit editor, name)
+  if @pending is some(:replace_copy) { @confirm_replacing(edit editor, name) }
+  @pending is some(:open) and @confirm_opening(edit editor, name)
 }
 
 fn Comparison.show_table(edit self) {
@@ -112,15 +118,48 @@ fn Comparison.width_of(self, column: Column) -> Size {
   max(column.title.size, @entries.map(entry => entry.cell(column).size).max() else 0)
 }
 
-fn Comparison.confirm_opening(edit self, edit editor: Editor, name: Name) -> Bool {
-  var is_opened = false
-  ui.dialog("open", "Replace the drawing on the map?", () => {
-    ui.text("It isn't saved as a layout.")
-    hint_lines("y replace it,n keep it")
-    is_opened = is_typed('y')
-    if is_typed('n') or ui.is_pressed(:escape) { @is_confirming = false }
-  })
+fn Comparison.copy_or_ask(edit self, edit editor: Editor, name: Name) {
+  resized = editor.project().resized(name)
+  if editor.project().layouts.get(name) == resized {
+    editor.say("{name} already has these sizes.")
+  } else if editor.project().layouts.get(resized_name(name)) is some(taken) and taken != resized {
+    @pending = :replace_copy
+  } else {
+    @save_copy(edit editor, name)
+  }
+}
 
+fn Comparison.save_copy(edit self, edit editor: Editor, name: Name) {
+  original_total = @entries[@selected].counts.total()
+  editor.save_resized_copy(name)
+  @entries = comparison.compare(editor.project(), @entries)
+
+  copy_name = resized_name(name)
+  @selected = @entries.find_where(entry => entry.name == copy_name) else panic("it was saved")
+  stalls = @entries[@selected].counts.total().with_noun("stall", "stalls")
+  editor.say("Saved {copy_name}: {stalls}, where {name} has {original_total.with_commas()}.")
+}
+
+fn Comparison.confirm_replacing(edit self, edit editor: Editor, name: Name) {
+  reason = "A different layout is already saved as:\n{resized_name(name)}"
+  if @confirm("Replace a saved layout?", reason) { @save_copy(edit editor, name) }
+}
+
+fn Comparison.confirm_opening(edit self, edit editor: Editor, name: Name) -> Bool {
+  is_opened = @confirm("Replace the drawing on the map?", "It isn't saved as a layout.")
   if is_opened { editor.open_layout(name) }
   is_opened
+}
+
+// Asks about the pending request, and returns true when the planner agrees to it.
+fn Comparison.confirm(edit self, question: Str, reason: Str) -> Bool {
+  var is_confirmed = false
+  ui.dialog("confirm", question, () => {
+    ui.text(reason)
+    hint_lines("y replace it,n keep it")
+    is_confirmed = is_typed('y')
+    if is_confirmed or is_typed('n') or ui.is_pressed(:escape) { @pending = none }
+  })
+
+  is_confirmed
 }

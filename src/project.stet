@@ -58,6 +58,13 @@ pub fn Project.delete_layout(edit self, name: Name) {
   @layouts.retain((other, _) => other != name)
 }
 
+pub fn resized_name(name: Name) -> Name { "{name} resized" }
+
+// A saved layout, as it would be with the draft's sizes.
+pub fn Project.resized(self, name: Name) -> Drawing {
+  Drawing { ..@layouts.get(name) else panic("it was listed"), sizes: @draft.sizes }
+}
+
 // A saved layout that `other` lacks, or has another drawing for.
 pub fn Project.layout_lost_in(self, other: Project) -> Name? {
   claim if result is none {

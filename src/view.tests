@@ -1,3 +1,4 @@
+import json
 import random
 import system { FakeDisk }
 import unicode
@@ -434,6 +435,127 @@ test "saves under new names make no difference to what undo and redo do to the d
     expect saving.screen is :map and saving.editor.draft() == plain.editor.draft()
     expect saving.editor.project().layouts == saved
   }
+}
+
+const maple_school: Str = embed "../examples/maple-school.json"
+const up = "\x1b[A"
+const down = "\x1b[B"
+
+fn maple_app() -> App {
+  App(json.try_decode<Project>(maple_school) else panic("it's a project"))
+}
+
+// Sets the standard width to 8'6", and copies Mixed.
+const resize_mixed = "zhhhhhhzcz"
+
+// The name and the count of each layout in the comparison, from the top.
+fn listed(app: App) -> List<Text> {
+  :comparing(layouts) = app.screen else panic("the comparison isn't open")
+  layouts.entries.map(entry => "{entry.name} {entry.counts.total()}")
+}
+
+// The chosen layout's name is just below the table.
+fn chosen_on(screen: Text) -> Text {
+  lines = squeezed(screen)
+  lines[
+    (lines.find_where(line => line.starts_with("╰") or line.starts_with("└"))
+        else panic("no table"))
+      + 1
+  ]
+}
+
+test "z saves a copy with the drawing's sizes, which takes its place and is chosen" {
+  var app = maple_app()
+  expect render(edit app, "zhhhhhhz").contains(" 58 stalls")
+  drawn = copy app.editor.draft()
+
+  screen = render(edit app, "cz")
+  expect screen.contains("Saved Mixed resized: 62 stalls, where Mixed has 58.")
+  expect squeezed(screen)[2..4] == [
+    `│Mixed resized 62 3 3 0 45/90 0 8'6" by 18'0" │`,
+    `│Mixed 58 3 3 0 45/90 0 9'0" by 18'0" │`,
+  ]
+  expect chosen_on(screen) == "Mixed resized"
+  expect screen.contains("The drawing on the map has 58 stalls.") and app.editor.draft() == drawn
+  expect drawn.aisles.any(each => each.right == :deg60)
+}
+
+test "every layout can be copied, and the drawing goes by the copy that it's the same as" {
+  var app = maple_app()
+  expect chosen_on(render(edit app, "{resize_mixed}{down}{down}z")) == "Sixty resized"
+  expect chosen_on(render(edit app, "{down}{down}z")) == "Square resized"
+  expect listed(app) == [
+    "Mixed resized 62", "Mixed 58", "Sixty resized 58", "Square resized 57", "Sixty 55",
+    "Square 54",
+  ]
+  expect render(edit app, "\x1b").lines()[0].ends_with(" Sixty resized")
+}
+
+test "nothing in a copy is moved to suit its sizes" {
+  var app = maple_app()
+  screen = render(edit app, "zj{"l".repeat(12)}zc{down}{down}z")
+  expect screen.contains("Saved Square resized: 19 stalls, where Square has 54.")
+  expect listed(app).last() == "Square resized 19" and chosen_on(screen) == "Square resized"
+
+  expect render(edit app, "\ry").contains(" 19 stalls")
+  aisles = app.editor.draft().aisles
+  expect aisles.size == 3 and aisles == app.editor.project().layouts["Square"].aisles
+}
+
+test "there's no copy of a layout that has the drawing's sizes, or of none" {
+  var app = maple_app()
+  expect render(edit app, "cz").contains("Mixed already has these sizes.")
+  expect listed(app).size == 3 and app.editor.project() == maple_app().editor.project()
+  expect screen_after(Drawing {}, "cz") == screen_after(Drawing {}, "c")
+}
+
+test "a copy has its own share of compact stalls, and the aisle that the drawing has lost" {
+  var app = App(Project.new())
+  lot = "bLLLLK2kkkkkkkkbJJJeaHHHHHHHHHHHHHHHHHHHH\re3LLKdJ\{"
+  _ = render(edit app, "{lot}sTight\r")
+  expect app.editor.draft() == with_compact(strip(58, 28), :left)
+
+  screen = render(edit app, "z{"j".repeat(11)}{"l".repeat(30)}zxcz")
+  expect screen.contains("Saved Tight resized: 46 stalls, where Tight has 46.")
+  expect has_line(screen, "│Tight resized 46 2 2 0 90 25 ") and not screen.contains("Too many")
+  expect render(edit app, up).contains("Too many compact stalls: 25 of 46, and 25% allows 11.")
+  expect app.editor.draft().aisles.is_empty()
+}
+
+test "a copy asks before it replaces a different layout, and that's a step for undo" {
+  var app = maple_app()
+  _ = render(edit app, "{resize_mixed}czhzc{down}")
+  before = copy app.editor.project()
+  expect render(edit app, "z").contains(each("Replace a saved layout?", "│ Mixed resized "))
+  expect chosen_on(render(edit app, "xz\r{down}{each("n", "\x1b")}")) == "Mixed"
+  expect app.editor.project() == before
+
+  screen = render(edit app, "zy")
+  expect screen.contains("Saved Mixed resized: ") and chosen_on(screen) == "Mixed resized"
+  expect listed(app).size == 4 and has_line(screen, `8'5" by 18'0"`)
+  expect not has_line(screen, `8'6" by 18'0"`) and app.editor.draft() == before.draft
+
+  expect render(edit app, "cu").contains("Lose a saved layout?")
+  _ = render(edit app, "y")
+  expect app.editor.project() == before
+}
+
+test "the same copy is made again without a question" {
+  var app = maple_app()
+  first = render(edit app, resize_mixed)
+  expect render(edit app, "{down}z") == first
+}
+
+test "a copy that differs from the drawing leaves the drawing its name" {
+  var app = App(Project { draft: single_aisle(18) })
+  expect render(edit app, "sOak\rtzhzsFinal\rsElm\rc{down}\rcz").contains("Saved Oak resized")
+  expect render(edit app, "c").lines()[0].ends_with(" Final")
+}
+
+test "the comparison's hints and the help give the key for a copy" {
+  expect screen_after(school(), "c")
+    .contains(each("z copy to the drawing's sizes", "Esc back to the map"))
+  expect screen_after(school(), "?").contains("c then z  copy the chosen layout")
 }
 
 test "p shows the crew's sheet, and w writes it or says why not" {
