@@ -192,6 +192,24 @@ test "each saved layout keeps its own sizes, and opening it brings them back" wi
   })
 }
 
+test "a resized copy stays when its sizes are undone, and can be printed" with scenarios {
+  with_program(() => {
+    write_file("lot.json", maple_school)
+    process = start()
+    press(process, "zhhhhhhzcz", "Saved Mixed resized: 62 stalls, where Mixed has 58.")
+    press(process, "cuuuuuu", " 55 stalls")
+    press(process, "z", `9'0" 8'0" to 10'0"`)
+    press(process, "zc", "The drawing on the map has 55 stalls.")
+    expect compared(screen(process))[0] == `Mixed resized 62 3 3 0 45/90 0 8'6" by 18'0"`
+    process.type_text("cq")
+    expect process.wait_for_exit(5s) == 0
+
+    sheet = run_command(`lot.json --print "Mixed resized"`).stdout
+    expect sheet.contains("62 stalls: 59 standard and 3 accessible")
+    expect sheet.words().list().join(" ").contains(`Standard stall's width 8'6"`)
+  })
+}
+
 test "the printed comparison and sheet warn of too many compact stalls" with scenarios {
   with_program(() => {
     var work = Project { draft: with_compact(strip(58, 28), :left) }

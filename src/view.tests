@@ -400,7 +400,8 @@ test "undo and redo ask before they lose a saved layout, and y goes ahead" {
 }
 
 const layout_keys = [
-  "lt", "sOak\r", "sElm\r", "u", "u", "U", "U", "c", "cx", "\r", "y", "n", "\x1b",
+  "lt", "sOak\r", "sElm\r", "u", "u", "U", "U", "c", "cx", "\r", "y", "n", "\x1b", "zlz", "cz",
+  "z",
 ]
 
 test "no key removes or changes a saved layout, unless a screen about it has named it" (seed: u16) {
@@ -550,6 +551,94 @@ test "a copy that differs from the drawing leaves the drawing its name" {
   var app = App(Project { draft: single_aisle(18) })
   expect render(edit app, "sOak\rtzhzsFinal\rsElm\rc{down}\rcz").contains("Saved Oak resized")
   expect render(edit app, "c").lines()[0].ends_with(" Final")
+}
+
+// Keys in the sizes from the map, a step at a time. A standard stall may have to wait for a compact
+// one to shrink, so it goes down the list twice.
+fn enter_by_hand(edit app: App, wanted: Sizes) {
+  for _ in 0..2 {
+    var keys = "z"
+    for setting in sizes.Setting.all {
+      change = (wanted.get(setting) - app.editor.draft().sizes.get(setting)) / setting.step
+      keys.add("{(if change < 0 { "h" } else { "l" }).repeat(change.abs())}j")
+    }
+
+    _ = render(edit app, "{keys}z")
+  }
+}
+
+// Small, since it's laid out again at every step of every size.
+fn cluttered_lot() -> Drawing {
+  Drawing {
+    ..empty_lot(60, 70),
+    entrances: [spot(0, 35)],
+    door: spot(50, 80),
+    trees: [Tree { at: spot(58, 2) }],
+    islands: [island((0, 65), (5, 70))],
+    aisles: [aisle((0, 35), (60, 35), :deg90, :deg60)],
+  }
+}
+
+test "a copy is what opening the layout and entering the sizes by hand gives" {
+  seed = each(0..4)
+  var work = Project { draft: varied(school(), u16(seed)) }
+  work.save_layout("Oak", varied(cluttered_lot(), u16(seed + 100)))
+  var by_key = App(work), by_hand = App(work)
+  _ = render(edit by_key, "cz\ry")
+  _ = render(edit by_hand, "c\ry")
+  enter_by_hand(edit by_hand, work.draft.sizes)
+
+  expect by_key.editor.project().draft_name() == "Oak resized"
+  expect by_key.editor.draft() == by_hand.editor.draft()
+  expect by_key.editor.history.plan == by_hand.editor.history.plan
+  expect by_hand.editor.history.plan.counts.accessible > 0
+}
+
+test "any one of the twelve sizes is enough for a copy" {
+  row = each(0..12)
+  expect screen_after(single_aisle(18), "sOak\rz{"j".repeat(row)}lzcz")
+    .contains("Saved Oak resized")
+}
+
+test "a copy is opened, printed, deleted and copied like any other layout" {
+  var app = maple_app()
+  expect render(edit app, "{resize_mixed}\ryp").contains("STRIPING SHEET: Mixed resized")
+  expect render(edit app, "qzhzcz").contains("Saved Mixed resized resized: ")
+  expect render(edit app, "x").contains("Deleted Mixed resized resized.") and listed(app).size == 4
+  expect chosen_on(render(edit app, "cuc{down}")) == "Mixed resized resized"
+}
+
+test "copies make no difference to what undo and redo do to the drawing" (seed: u16) {
+  var rng = random.new(seed), plain = App(Project { draft: single_aisle(18) })
+  for at in 0..20 { plain.editor.save_layout("Trial {at}") }
+  var copying = copy plain, saved = copy plain.editor.project().layouts
+  for at in 0..20 {
+    if rng.below(3) == 0 {
+      _ = render(edit copying, "c")
+      row = listed(copying).find("Trial {at} 4") else panic("it was saved")
+      _ = render(edit copying, "{down.repeat(row)}zc")
+      town = plain.editor.draft().sizes
+      if town != Sizes {} {
+        saved["Trial {at} resized"] = Drawing { ..single_aisle(18), sizes: town }
+      }
+    }
+
+    keys = ["lt", "zlz", "u", "U"][rng.below(4)]
+    _ = (render(edit plain, keys), render(edit copying, keys))
+    expect copying.screen is :map and copying.editor.draft() == plain.editor.draft()
+    expect copying.editor.project().layouts == saved
+  }
+}
+
+test "a copy at the end of a long list is in view, and so is all of its message" {
+  name = "Maple Elementary front lot, option 1"
+  var work = Project { draft: Drawing { sizes: Sizes { standard_length: 240 } } }
+  work.save_layout(name, strip(60, 30))
+  for at in 0..30 { work.save_layout("Trial {at}", single_aisle(18)) }
+  var app = App(work)
+  screen = render(edit app, "cz")
+  expect ink(screen).contains(ink("Saved {name} resized: 0 stalls, where {name} has 43."))
+  expect has_line(screen, `0 0 0 0 90 0 9'0" by 20'0"`)
 }
 
 test "the comparison's hints and the help give the key for a copy" {
