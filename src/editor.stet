@@ -285,6 +285,21 @@ pub fn Editor.save_layout(edit self, name: Name) {
 }
 
 pub fn Editor.save_resized_copy(edit self, name: Name) {
+  require @history.current == @history.committed  // Nothing is being drawn or moved.
+  spec before = (old self).project()
+
+  // The copy is the layout in all but its sizes, which are the drawing's.
+  claim before.layouts.get(name) is some(original)
+    and @project().layouts.get(resized_name(name))
+      == Drawing { ..original, sizes: before.draft.sizes }
+
+  // The drawing on the map, the original and every other layout are left alone.
+  claim @draft() == before.draft
+  claim @project().layouts.get(name) == before.layouts.get(name)
+  claim every other: Name {
+    if other != resized_name(name) { @project().layouts.get(other) == before.layouts.get(other) }
+  }
+
   @store_layout(resized_name(name), @project().resized(name))
 }
 

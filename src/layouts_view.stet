@@ -119,6 +119,15 @@ fn Comparison.width_of(self, column: Column) -> Size {
 }
 
 fn Comparison.copy_or_ask(edit self, edit editor: Editor, name: Name) {
+  // The key alone never changes the drawing, or a layout that was saved.
+  spec before = (old editor).project()
+  claim editor.draft() == before.draft
+  claim every other: Name {
+    if before.layouts.has(other) {
+      editor.project().layouts.get(other) == before.layouts.get(other)
+    }
+  }
+
   resized = editor.project().resized(name)
   if editor.project().layouts.get(name) == resized {
     editor.say("{name} already has these sizes.")
