@@ -43,6 +43,11 @@ Each saved layout keeps its own sizes. On an aisle, `{` and `}` switch the drive
 between standard and compact. The map marks a compact stall with an orange `c`. In the comparison, a
 layout that has too many is yellow, and its warning shows when you choose it.
 
+To bring a saved layout to your sizes, enter them on the map, press `c`, choose the layout and press `z`.
+That saves a copy of it with all twelve sizes of the drawing on the map, and leaves that drawing alone.
+The copy of Mixed is called "Mixed resized". If a different layout has that name, you're asked before it's
+replaced. Nothing is moved to suit the sizes, so the copy may have fewer stalls, or warnings of its own.
+
 ## Speed
 A lot of 1,000 stalls is laid out again in about 50 ms. One that fills the whole drawing area, with
 13,000, takes up to 10 s for each change. A long fence between the lot and the door can double those.
@@ -88,6 +93,9 @@ It's also proved that:
   that was saved, under its own name. Each change is kept for undo, and undo and redo lose no version.
   A new change does drop whatever was undone. Saving under a new name drops nothing and adds no step. It
   puts that layout in every version that has none by that name, and changes no drawing or other layout.
+- A resized copy is its layout in all but the sizes, which are those of the drawing on the map. Saving it
+  changes neither that drawing nor any layout with another name. Asking for a copy replaces no saved
+  layout by itself. The question that comes first, if the name is taken, is only tested.
 
 A lot with no stalls would meet all of these, so the tests have to show that stalls are found.
 
@@ -120,6 +128,8 @@ the school and some are mazes.
 - That following the sheet puts every stripe within an inch of the plan, and that the sheet and the
   map's arrows give each aisle's direction. An aisle with no stalls isn't on the sheet.
 - That the sheet labels each compact stall, states its sizes, and has no line over 80 characters.
+- That a copy has the stalls and paths that keying in its sizes by hand gives, and that the comparison
+  puts it in order, chooses it and gives both counts in its message.
 - That undo and redo ask before they lose a saved layout, and that each screen with a count has its
   warnings.
 - The keys, the screen and the file, including a failing disk and two people changing one file.
