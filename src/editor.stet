@@ -280,6 +280,8 @@ fn Editor.store_layout(edit self, name: Name, layout: Drawing) {
 }
 
 pub fn Editor.save_layout(edit self, name: Name) {
+  claim @project().layouts.get(name) == (old self).draft()
+
   @store_layout(name, @draft())
   @say("Saved as {name}. Press c to compare layouts.")
 }
