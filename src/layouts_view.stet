@@ -140,6 +140,8 @@ fn Comparison.copy_or_ask(edit self, edit editor: Editor, name: Name) {
 
 fn Comparison.save_copy(edit self, edit editor: Editor, name: Name) {
   original_total = @entries[@selected].counts.total()
+
+  // allow(slow-guard): it compares two versions once for a key, which is far less than counting.
   editor.save_resized_copy(name)
   @entries = comparison.compare(editor.project(), @entries)
 
