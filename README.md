@@ -66,38 +66,45 @@ edge of the lot or between two corners. A path that's already lined up with it n
 ## What's proved
 Every stall is checked as it's added, and it's proved that none gets into a lot without these:
 - It's beside an aisle of the drawing, and leans at that side's angle, to the inch.
-- It's as wide as the drawing's own sizes say for its kind, and holds the whole rectangle of that kind.
-  An accessible stall is 11 ft wide and holds a standard rectangle, and a side space is 5 ft wide. The
-  rectangle is checked as a row's depth is worked out.
+- It's as wide and as long as the drawing's own sizes say for its kind. An accessible stall is 11 ft wide
+  and has room for a whole standard one, and a side space is 5 ft wide.
 - Unless it's accessible, it's compact on a compact side and standard on any other.
-- It overlaps no other stall or side space, and no outline of an aisle, entrance, tree or island.
-- No edge of the boundary cuts into it or into the outline of the ground that it backs over, and no tree
-  or island does either. That outline has every point between the lines of its stripes, as far into the
-  aisle as its angle needs, and the aisle is wide enough for that and for its traffic.
-- If it's angled, its aisle is one-way, and it leans the way that the traffic goes.
+- It overlaps no other stall or side space, and no outline of an aisle, entrance, tree or island. The
+  boundary doesn't cut into it.
+- It has room to back out, along its stripes and as far into the aisle as its angle needs. No tree, island
+  or edge of the boundary cuts into that ground.
+- Its aisle is drawn as wide as the sizes say for one-way or two-way traffic. But only the room to back out
+  is proved to be clear. The boundary, a tree or an island may narrow the rest with no warning.
+- If it's angled, its aisle is one-way, and it leans the way that that aisle's traffic goes. Nothing checks
+  the direction of a second aisle that's drawn over the first.
 - If it's accessible, it shares a stripe with a side space, on the passenger's side if it's angled. An
   unbroken path runs from there to within 2 ft of the door, and its outline overlaps no stall, tree or
   island, inside the lot or outside it.
-- No edge of the boundary cuts into that path before its way out, which is a bend within 2 ft of the
-  boundary. A path with no such bend is never cut into at all.
+- If the boundary cuts into that path, the path first has a bend within 2 ft of the boundary, as its way out.
+
+A lot with no stalls would meet all of those, so the tests have to show that stalls are found. It isn't
+proved that a car can get to a stall and out again, and [REVIEWS.md](REVIEWS.md) has a lot where that
+warning is missing.
 
 It's also proved that:
 - Those checks are against the whole drawing: every edge of the boundary, tree, island, aisle and
   entrance, and the door. An island's outline has its four corners, and a tree's has its whole radius.
-- The standard, compact, accessible and total counts are those of the checked stalls. The sidebar's
-  lines, the sheet's heading and the comparison's Stalls, Accessible and Compact cells give those counts,
-  and the editor's plan always matches its drawing. A plan with too few accessible stalls has a warning,
-  and so has one with more than its share of compact ones.
+- The standard, compact, accessible and total counts are those of the checked stalls, and are never out of
+  date. The sidebar, the sheet's heading and the comparison give those counts.
+- A lot with more than its share of compact stalls has a warning, and so has one with too few accessible
+  stalls. How many it needs is only tested.
 - Changing a size changes no other, and a change that's refused changes none.
 - Saving or deleting a layout changes no layout with another name, and opening one gives the drawing
-  that was saved, under its own name. Each change is kept for undo, and undo and redo lose no version.
-  A new change does drop whatever was undone. Saving under a new name drops nothing and adds no step. It
-  puts that layout in every version that has none by that name, and changes no drawing or other layout.
+  that was saved, under its own name.
+- Each change is kept for undo, and what's undone can be redone, until you make a new change.
+- Saving under a new name isn't a step for undo, and the layout stays when you undo or redo. The exception
+  is a deleted layout's name: undoing that deletion brings back the earlier layout in its place.
 - A resized copy is its layout in all but the sizes, which are those of the drawing on the map. Saving it
-  changes neither that drawing nor any layout with another name. Asking for a copy replaces no saved
-  layout by itself. The question that comes first, if the name is taken, is only tested.
+  changes neither that drawing nor any layout with another name. Asking for a copy is never enough to
+  replace a saved layout. That you're then asked whether to replace it is only tested.
 
-A lot with no stalls would meet all of these, so the tests have to show that stalls are found.
+These proofs stop short of the keys and the file. It's only tested that each key does the right one of
+these things, and that the file keeps your work.
 
 ## What's only tested
 Random lots are inspected with separate geometry, at the first sizes and at random ones with compact
