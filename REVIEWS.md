@@ -51,5 +51,5 @@ I saw each of these. The rules allow them, or don't speak of them, but they coul
   spaces and paths. Nothing was off by more than rounding to the inch explains. The slowest took 0.4 s.
 - Rule 8, by brute force, on 450 lots with no trees or islands that had "no room" for any accessible stall.
   Only two had room, and in both the door was drawn on that very ground.
-- Fenced, enclosed and distant doors among 112 trees, and compact lots of 2,100 stalls. None was slow. I
-  didn't run the lot that fills the whole drawing area.
+- Fenced, enclosed and distant doors among 112 trees, and compact lots of 2,100 stalls. None was slow.
+- The lot that fills the whole drawing area, by slow/largest_lot.sh, which passes in 50 s.
