@@ -2,7 +2,8 @@
 import extra/tui
 import ./samples { strip, with_compact }
 import server/scenarios {
-  HostProcess, becomes_true, read_file, run_command, start_command, write_file,
+  HostProcess, becomes_true, read_file, run_command, set_disk_fault, start_command, wait,
+  write_file,
 }
 
 fn with_program(scene: fn()) { scenarios.run(main, autostart: false, scene) }
@@ -207,6 +208,62 @@ test "a resized copy stays when its sizes are undone, and can be printed" with s
     sheet = run_command(`lot.json --print "Mixed resized"`).stdout
     expect sheet.contains("62 stalls: 59 standard and 3 accessible")
     expect sheet.words().list().join(" ").contains(`Standard stall's width 8'6"`)
+  })
+}
+
+fn in_file() -> Project {
+  json.decode_saved<Project>(read_file("lot.json") else return Project())
+}
+
+// `press` looks too seldom to catch the screen ahead of the file.
+fn press_and_watch(process: HostProcess, keys: Str, expected: Str) {
+  process.type_text(keys)
+  for _ in 0..1000 {
+    if screen(process).contains(expected) { return }
+    wait(5ms)
+  }
+
+  expect screen(process).contains(expected)
+}
+
+// The lot that README.md draws.
+const first_lot = "bLLLLKkkkbjjjjjjjeaHHHH\reLLKd"
+
+test "a layout is in the file when the screen first says that it's saved" with scenarios {
+  (keys, message, name) = each(
+    ("{first_lot}sNew\r", "Saved as New", "New"),
+    ("zhzcz", "Saved Mixed resized", "Mixed resized"),
+  )
+  with_program(() => {
+    write_file("lot.json", maple_school)
+    process = start()
+    press_and_watch(process, keys, message)
+    shown = in_file()
+    expect shown.layouts.has(name) and shown.draft != shown.layouts.get("Sixty")
+
+    // It gets no more chances to save, as if the next key took for ever.
+    process.type_text("c")
+    process.signal(:kill)
+    expect process.wait_for_exit(5s) is not none and in_file() == shown
+  })
+}
+
+test "the screen doesn't say that a layout is saved until the disk takes it" with scenarios {
+  (keys, message, name) = each(
+    ("sNew\r", "Saved as New", "New"),
+    ("sNew\rsNew\r", "Saved as New", "New"),
+    ("zhzcz", "Saved Mixed resized", "Mixed resized"),
+  )
+  with_program(() => {
+    write_file("lot.json", maple_school)
+    process = start()
+    set_disk_fault(:full)
+    press(process, keys, "NOT SAVED")
+    expect not process.terminal_output().contains(message) and not screen(process).contains(message)
+
+    set_disk_fault(:ok)
+    press(process, "", message)
+    expect in_file().layouts.has(name) and not screen(process).contains("NOT SAVED")
   })
 }
 
