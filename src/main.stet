@@ -38,16 +38,20 @@ const time_to_stop = 5s
 
 const save_delay = 250ms
 
-data Session { app: App, file: ProjectFile }
-
 // What's still being drawn or moved isn't saved.
-fn Session.save(edit self, path: Path) { @file.save(path, @app.editor.history.committed.value) }
+fn work_in(app: App) -> read Project { app.editor.history.committed.value }
+
+type Session { app: App, file: ProjectFile }
+  // Whenever the screen is painted or a key is read, the file has all of the work, or else the
+  // planner is told that it hasn't.
+  claim @file.holds(work_in(@app)) or @app.save_failure is not none
 
 // After a failure the planner can go on working, and this keeps trying.
-fn Session.save_soon(edit self, path: Path) {
-  if not @file.holds(@app.editor.history.committed.value) and ui.every("save", save_delay) {
+fn Session.show(edit self, options: Options) {
+  view.show(edit @app, options.sheet_path())
+  if not @file.holds(work_in(@app)) and ui.every("save", save_delay) {
     @app.save_failure = none
-    @save(path) catch e { @app.save_failure = "{e}" }
+    @file.save(options.file.path(), work_in(@app)) catch e { @app.save_failure = "{e}" }
   }
 }
 
@@ -55,8 +59,7 @@ fn run_on_screen(edit session: Session, options: Options) -> ui.Ending {
   input = ui.Options { uses_mouse: false, uses_alt: false }
   (ending, received) = terminal.full_screen(time_to_stop, screen => with ScreenIo = screen.io() {
     ui.run(edit session, input, (edit draft, edit provider) => with ui.View = edit provider {
-      view.show(edit draft.app, options.sheet_path())
-      draft.save_soon(options.file.path())
+      draft.show(options)
     })
   })
 
@@ -84,14 +87,17 @@ fn rescue(unsaved: Project) -> u8 {
 }
 
 fn edit_project(take file: ProjectFile, options: Options) -> u8 {
+  require file.holds(file.saved)
+
   var session = Session { app: App(file.saved), file }
   code = exit_code(run_on_screen(edit session, options)) catch e {
     io.report(1, "stripes: can't use the terminal: {e}")
   }
 
-  session.save(options.file.path()) catch e {
+  var last_file = copy session.file
+  last_file.save(options.file.path(), work_in(session.app)) catch e {
     Log.line("stripes: can't save the project: {e}")
-    return rescue(session.app.editor.history.committed.value)
+    return rescue(work_in(session.app))
   }
 
   code

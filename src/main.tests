@@ -267,6 +267,50 @@ test "the screen doesn't say that a layout is saved until the disk takes it" wit
   })
 }
 
+table Action   | keys: Str {
+  plant        | "lt"
+  resize       | "zlz"
+  save         | "sOak\r"
+  save_another | "sElm\r"
+  copy_chosen  | "czyc"
+  open_chosen  | "c\ry"
+  delete       | "cxc"
+  undo         | "uy"
+  fill_disk    | ""
+  free_disk    | ""
+}
+
+type Actions = List<Action> where it.size <= 10
+
+// `model` gets the same keys as the program, and has no file.
+test "whatever the keys, the file has all that they did, or else the screen says that it hasn't" (
+  actions: Actions,
+) with scenarios {
+  with_program(() => {
+    process = start()
+    var model = App(Project()), keyboard = ui.Session.new((80, 24))
+    for action in actions {
+      if action is :fill_disk { set_disk_fault(:full, optional: true) }
+      if action is :free_disk { set_disk_fault(:ok) }
+      for key in action.keys.chars {
+        keyboard.send_keys("{key}")
+        _ = keyboard.render((edit provider) => with ui.View = edit provider {
+          view.show(edit model, "sheet.txt")
+        })
+
+        process.type_text("{key}")
+        wait(20ms)
+        shown = screen(process)
+        if shown.contains("NOT SAVED") {
+          expect not shown.replace("Saved layouts", "").contains("Saved ")
+        } else {
+          expect in_file() == work_in(model)
+        }
+      }
+    }
+  })
+}
+
 test "the printed comparison and sheet warn of too many compact stalls" with scenarios {
   with_program(() => {
     var work = Project { draft: with_compact(strip(58, 28), :left) }

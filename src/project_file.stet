@@ -23,6 +23,10 @@ pub fn ProjectFile.holds(self, current: Project) -> Bool { current == @saved and
 
 // Fails with `changed`, and leaves the file alone, if someone else has written to it.
 pub fn ProjectFile.save(edit self, path: Path, current: Project) {
+  claim if succeeds { @holds(current) }
+  claim if succeeds and not (old self).holds(current) { io.update returned _ }
+  claim if fails { not @holds(current) }
+
   if @holds(current) { return }
   contents = "{json.pretty(json.encode(current))}\n".into_bytes()
   @own_contents.push_unique(contents)
