@@ -1,7 +1,7 @@
 # Notes
 
 ## Open questions
-- What should `z` do when the copy's name is taken, as it is after the sizes change again? The ticket gives the copy one name, and rule 7 forbids replacing a layout without a word. For now it asks before it replaces a layout that differs from the copy. It could instead keep both, as "Mixed resized 2".
+None.
 
 ## Rules that must always hold
 These hold at all allowed sizes, and for compact stalls too.
@@ -21,6 +21,7 @@ These hold at all allowed sizes, and for compact stalls too.
 13. With the first sizes and no compact side, a layout has exactly the stalls and paths that it had before sizes could be changed.
 14. A resized copy has exactly the stalls and paths that opening its layout and entering the same sizes by hand would give.
 15. Making a copy doesn't change the drawing on the map, even if that isn't saved.
+16. Once the screen says that a layout is saved, it's in the file. Any change that the screen has shown is in the file too, or else the screen says NOT SAVED.
 
 ## Other rules
 The first sizes are common US ones, and the number of accessible stalls is from the 2010 ADA Standards, table 208.2.
@@ -64,6 +65,7 @@ The first sizes are common US ones, and the number of accessible stalls is from 
 - In the comparison, layouts with the same count are in the order that they were first saved.
 - A deleted layout's name is new again. If it's reused, undoing the deletion asks before it brings back the earlier layout.
 - If several saved layouts are the same as the drawing, the sidebar and the sheet name the one that was last saved or opened. A copy that differs from the drawing doesn't count as that.
+- While the file can't be written, the program keeps trying. If it succeeds before the next key, the screen then says that the layout is saved.
 - A file that someone else has changed meanwhile isn't overwritten. Work that can't be saved at the end goes to rescued-lot.json, or is printed if that fails too, and the exit code is 1.
 - On the sheet, a row with two depths is in parts, each with its own pins and marks. The sheet lists only the sizes that its layout uses, and no line of it is over 80 characters.
 - Writing the sheet replaces an earlier sheet or an empty file, but nothing else.

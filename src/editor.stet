@@ -16,6 +16,8 @@ pub data Editor {
   task: Task? = none,
   preferred: Part? = none,  // which part is meant, where several have their handles at the cursor
   notice: Text = "",
+  // says that a layout is saved, and becomes the notice once the file has it
+  receipt: Text? = none,
 }
 
 pub fn Editor.new(take opened: Project) -> Editor {
@@ -283,7 +285,7 @@ pub fn Editor.save_layout(edit self, name: Name) {
   claim @project().layouts.get(name) == (old self).draft()
 
   @store_layout(name, @draft())
-  @say("Saved as {name}. Press c to compare layouts.")
+  @receipt = "Saved as {name}. Press c to compare layouts."
 }
 
 pub fn Editor.save_resized_copy(edit self, name: Name) {

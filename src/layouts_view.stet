@@ -148,7 +148,7 @@ fn Comparison.save_copy(edit self, edit editor: Editor, name: Name) {
   copy_name = resized_name(name)
   @selected = @entries.find_where(entry => entry.name == copy_name) else panic("it was saved")
   stalls = @entries[@selected].counts.total().with_noun("stall", "stalls")
-  editor.say("Saved {copy_name}: {stalls}, where {name} has {original_total.with_commas()}.")
+  editor.receipt = "Saved {copy_name}: {stalls}, where {name} has {original_total.with_commas()}."
 }
 
 fn Comparison.confirm_replacing(edit self, edit editor: Editor, name: Name) {

@@ -36,7 +36,7 @@ fn Options.sheet_path(self) -> Path {
 // How long the program has to finish after a signal such as SIGTERM.
 const time_to_stop = 5s
 
-const save_delay = 250ms
+const retry_delay = 250ms
 
 // What's still being drawn or moved isn't saved.
 fn work_in(app: App) -> read Project { app.editor.history.committed.value }
@@ -46,10 +46,11 @@ type Session { app: App, file: ProjectFile }
   // planner is told that it hasn't.
   claim @file.holds(work_in(@app)) or @app.save_failure is not none
 
-// After a failure the planner can go on working, and this keeps trying.
+// A change is saved before it's painted, since the next key may take long. After a failure the
+// planner can go on working, and this keeps trying.
 fn Session.show(edit self, options: Options) {
   view.show(edit @app, options.sheet_path())
-  if not @file.holds(work_in(@app)) and ui.every("save", save_delay) {
+  if @app.save_failure is none or ui.every("save", retry_delay) {
     @app.save_failure = none
     @file.save(options.file.path(), work_in(@app)) catch e { @app.save_failure = "{e}" }
   }

@@ -43,9 +43,12 @@ const steps: List<(Char, Int)> = [('1', 1), ('2', foot), ('3', 5 * foot)]
 const steps_per_leap = 10
 
 pub fn show(edit app: App, sheet_path: Path) {
+  // The file has all that earlier passes did, unless there's a failure.
+  if app.save_failure is none and app.editor.receipt.take() is some(text) { app.editor.say(text) }
+
   // A notice lasts until the next key.
   ui.intercept_keys(_ => {
-    app.editor.notice.clear()
+    (app.editor.notice, app.editor.receipt) = ("", none)
     false
   })
 

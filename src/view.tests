@@ -676,7 +676,7 @@ test "80 columns show all of a layout's name and of its sheet" (seed: u16, repea
   name = "{"Maple School ".repeat(repeats / 16)}{seed}"
   var app = App(Project { draft: jumble(seed) })
   app.editor.save_layout(name)
-  app.editor.notice.clear()
+  app.editor.receipt = none
   expect ink(render(edit app, "c")).contains(ink(name))
   expect ink(render(edit app, "cp", (80, 500)))
     .contains(ink(crew_sheet(name, app.editor.history.plan.value)))
