@@ -146,6 +146,28 @@ test "an aisle goes by its angle and its traffic, and an entrance by the two-way
   expect Plan(drawn).counts.total() == total
 }
 
+test "a stall counts only where the narrowest two-way aisle is clear behind it" {
+  (depth, islands, total): (Int, List<drawing.Island>, Int) =
+    each((42, [], 0), (44, [], 21), (44, [island((20, 42), (56, 44))], 17))
+  drawn = strip(depth, 31, Sizes { two_way: 26 * 12 })
+  expect Plan(Drawing { ..drawn, islands, door: spot(100, 80) }).counts.total() == total
+}
+
+test "the same goes for a one-way aisle, and one that's wholly clear loses no stall" {
+  (depth, angle, total) = each(
+    (35, standards.Angle.deg45, 0),
+    (40, standards.Angle.deg45, 11),
+    (40, standards.Angle.deg30, 7),
+  )
+  drawn = Drawing {
+    ..strip(depth, 30, Sizes { one_way: 20 * 12 }),
+    aisles: [aisle((200, 30), (0, 30), angle, angle)],
+    door: spot(100, 80),
+  }
+
+  expect Plan(drawn).counts.total() == total
+}
+
 test "a compact row fits where a standard one doesn't" {
   expect Plan(strip(58, 28)).counts.total() == 21
   drawn = with_compact(strip(58, 28), :left)
