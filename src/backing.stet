@@ -1,5 +1,6 @@
 // The ground that a car backs over, as the stripes and the aisle define it. The checks use
-// `Row.backing` for that ground, so this proves that it leaves none out. Nothing here is built.
+// `Row.backing` for that ground, and `Row.beyond_backing` for the rest of the aisle's least width,
+// so this proves that they leave none out. Nothing here is built.
 part of row
 
 // How far a point is down the aisle, and out from the aisle's edge. An inch is `scale` of either.
@@ -81,6 +82,35 @@ pub proof fn all_that_is_behind_is_aisle(stall: Space, point: Point) {
   }
 
   claim -row.aisle_width() * scale(row) <= out(row, point) <= 0
+}
+
+// The point is across from the stall or from the ground that its car backs over. It's farther into
+// the aisle than the car needs, but within the narrowest aisle of that kind.
+spec fn is_across(point: Point, stall: Space) -> Bool {
+  (row, inch) = (stall.row, scale(stall.row))
+  narrowest = if row.aisle.is_one_way() { row.sizes.one_way } else { row.sizes.two_way }
+  (stall.start - row.first_station()) * inch <= down(row, point) <= stall.end * inch
+    and -narrowest * inch <= out(row, point) < -row.sizes.behind(row.angle) * inch
+}
+
+pub proof fn beyond_backing_has_all_that_is_across(stall: Space, point: Point) {
+  require is_across(point, stall)
+
+  claim stall.row.beyond_backing(stall.start, stall.end) is some(rest)
+    and rest.corners.size == 4
+    and every at in 0..4 { leftness(rest.corners[at], rest.corners[(at + 1) % 4], point) >= 0 }
+
+  spec (row, first, end) = (stall.row, stall.start - stall.row.first_station(), stall.end)
+  spec (near, far) = (-row.backing_width(), -row.aisle.least_width(row.sizes))
+  step_has_length(row)
+  prove far < near and first < end
+  spec (a, b, c, d) = (row.at(first, far), row.at(end, far), row.at(end, near), row.at(first, near))
+  leftness_in_row(row, a, first, far, b, end, far, point)
+  leftness_in_row(row, b, end, far, c, end, near, point)
+  leftness_in_row(row, c, end, near, d, first, near, point)
+  leftness_in_row(row, d, first, near, a, first, far, point)
+  prove row.side.sign * leftness(a, b, point) >= 0 and row.side.sign * leftness(b, c, point) >= 0
+  prove row.side.sign * leftness(c, d, point) >= 0 and row.side.sign * leftness(d, a, point) >= 0
 }
 
 proof fn within_aisle(

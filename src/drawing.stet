@@ -66,6 +66,11 @@ pub fn Aisle.is_one_way(self) -> Bool { @is_always_one_way or @has_slanted_stall
 pub fn Aisle.has_slanted_stalls(self) -> Bool { is_slanted(@left) or is_slanted(@right) }
 fn is_slanted(angle: Angle?) -> Bool { angle is some(chosen) and chosen != :deg90 }
 
+// The narrowest that an aisle with its traffic may be.
+pub fn Aisle.least_width(self, sizes: Sizes) -> Int {
+  if @is_one_way() { sizes.one_way } else { sizes.two_way }
+}
+
 // An aisle is just as wide as its traffic and its stalls need.
 pub fn Aisle.width(self, sizes: Sizes) -> Int {
   claim result >= if @is_one_way() { sizes.one_way } else { sizes.two_way }
@@ -75,8 +80,7 @@ pub fn Aisle.width(self, sizes: Sizes) -> Int {
 
   claim result % 2 == 0  // Each side has exactly half.
 
-  lanes = if @is_one_way() { sizes.one_way } else { sizes.two_way }
-  max(lanes, max(room_behind(@left, sizes), room_behind(@right, sizes)))
+  max(@least_width(sizes), max(room_behind(@left, sizes), room_behind(@right, sizes)))
 }
 
 fn room_behind(angle: Angle?, sizes: Sizes) -> Int { sizes.behind(angle else return 0) }

@@ -9,7 +9,8 @@ import ./sizes { Sizes }
 import ./standards { Kind }
 import ./survey {
   Line, Patch, Vector, cross, curb_of, departures, depth_in, dot, encloses, feet, is_one_way,
-  length, lot_of, overlap, paint, pieces_of, place, rule_for, sides, slack, to_left, unit, width_of,
+  length, lot_of, narrowest, overlap, paint, pieces_of, place, rule_for, sides, slack, to_left,
+  unit, width_of,
 }
 import ./walkway { Walkway }
 
@@ -81,6 +82,18 @@ fn inspect_backing(drawn: Drawing, aisle: Aisle, stall: Patch) {
 
   behind = Patch { ..stall, stripe: -heading * needed / cross(travel, heading).abs() }
   expect is_paved(drawn, behind) and encloses(pavement(aisle, drawn.sizes), behind.inner())
+
+  // From the stall's mouth to where its car stops, a tape goes on across the narrowest aisle.
+  more = narrowest(aisle, drawn.sizes) - needed
+  if more <= 0.0 { return }
+  back = travel * dot(behind.stripe, travel)
+  rest = Patch {
+    corner: stall.corner + behind.stripe,
+    opening: stall.opening - back,
+    stripe: unit(behind.stripe - back) * more,
+  }
+
+  expect is_paved(drawn, rest)
 }
 
 // Whether 3 ft of path along this line misses the trees, the islands and the `parked` cars.
@@ -177,6 +190,13 @@ test "any maze passes inspection" (seed: u16) { inspect(maze(seed)) }
 
 test "a lot of any kind passes inspection at any sizes" (seed: u16) {
   inspect(varied([jumble(seed), thicket(seed), gridiron(seed), horseshoe(seed)][each(0..4)], seed))
+}
+
+test "a lot of any kind passes inspection where aisles have to be wider than cars need" (
+  seed: u16,
+) {
+  drawn = [jumble(seed), thicket(seed), gridiron(seed), horseshoe(seed)][each(0..4)]
+  inspect(Drawing { ..drawn, sizes: Sizes { behind_90: 240, two_way: 360, one_way: 300 } })
 }
 
 test "any maze passes inspection at any sizes" (seed: u16) { inspect(maze(seed, is_varied: true)) }

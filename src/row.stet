@@ -110,6 +110,14 @@ pub fn Row.backing(self, start: Int, end: Int) -> Shape {
   @shape([@at(start - back, inward), @at(far_end, inward), @mouth(end), @mouth(start)])
 }
 
+// The rest of the narrowest aisle that's allowed, all along the ground that a car backs over. It's
+// none if that ground is as wide already.
+pub fn Row.beyond_backing(self, start: Int, end: Int) -> Shape? {
+  (near, far, first) = (-@backing_width(), -@aisle.least_width(@sizes), start - @first_station())
+  if far >= near { return none }
+  @shape([@at(first, far), @at(end, far), @at(end, near), @at(first, near)])
+}
+
 // A car backs out of a slanted stall toward the aisle's start, so it needs this much aisle before
 // it.
 pub fn Row.first_station(self) -> Int { (@stripe.lean * @backing_width()).ceil_div(@stripe.depth) }

@@ -79,6 +79,7 @@ pub spec fn is_usable(row: Row, start: Int, end: Int, site: Site) -> Bool {
     and row.first_station() <= start
     and end <= row.aisle.length()
     and is_paved(row.backing(start, end), site)
+    and if row.beyond_backing(start, end) is some(rest) { is_paved(rest, site) }
 }
 
 pub fn Site.allows(self, row: Row, start: Int, end: Int) -> Bool {

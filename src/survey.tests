@@ -124,8 +124,12 @@ pub fn is_one_way(aisle: Aisle) -> Bool {
   aisle.is_always_one_way or angles_of(aisle).any(angle => angle != :deg90)
 }
 
+pub fn narrowest(aisle: Aisle, sizes: Sizes) -> F64 {
+  F64(if is_one_way(aisle) { sizes.one_way } else { sizes.two_way }) / 12
+}
+
 pub fn width_of(aisle: Aisle, sizes: Sizes) -> F64 {
-  var width = F64(if is_one_way(aisle) { sizes.one_way } else { sizes.two_way }) / 12
+  var width = narrowest(aisle, sizes)
   for angle in angles_of(aisle) { width = max(width, rule_for(angle, sizes).1) }
   width
 }
