@@ -8,7 +8,7 @@ These hold at all allowed sizes, and for compact stalls too.
 
 1. Every counted stall lies wholly inside the lot.
 2. No stall overlaps another stall, an aisle, a tree, an island or an entrance.
-3. Every stall holds a car, and has enough clear aisle behind it to back out.
+3. Every stall holds a car, and has enough clear aisle behind it to back out. There, the aisle is also clear for the narrowest two-way or one-way width, whichever it is.
 4. Angled stalls face the way that the aisle's traffic goes.
 5. Every accessible stall has its striped side space, and a path from there to the door that overlaps no stall, tree or island, inside the lot or outside it.
 6. A crew that follows the tape measurements paints the stalls that were counted.
@@ -16,7 +16,7 @@ These hold at all allowed sizes, and for compact stalls too.
 8. The program never says that there's no room with a path to the door while the missing accessible stalls would fit, and have a way to it that's 4 ft wide.
 9. No accessible stall has a longer walk than it would have at another place where it fits and cars can reach, beyond the allowances below. A walk is measured from the middle of the side space all the way to the door. In a rare lot it may be a few feet longer, 4 ft at most, than from a place that's out of step with its row and right against an earlier stall's path, since the search doesn't try those.
 10. A path leaves the lot once at most.
-11. Every stall and aisle is at least as large as its own layout's sizes say.
+11. Every stall is at least as large as its own layout's sizes say, and so is every aisle, behind each counted stall. Elsewhere only the 8 ft lane has to be clear.
 12. No compact stall is ever counted or painted as a standard one.
 13. With the first sizes and no compact side, a layout has exactly the stalls and paths that it had before sizes could be changed.
 14. A resized copy has exactly the stalls and paths that opening its layout and entering the same sizes by hand would give.
@@ -44,6 +44,7 @@ The first sizes are common US ones, and the number of accessible stalls is from 
 - Stalls are parallelograms, so the heads of two angled rows don't interlock.
 - An aisle is straight, as wide as its needier side asks, and no less than the narrowest one-way or two-way aisle. Any angled side makes it one-way, in the direction that it was drawn.
 - A car backs out along its stripes, so an angled row starts a little way down its aisle.
+- If the narrowest aisle is wider than a car needs, the rest of that width has to be clear too, square across from the stall's mouth and from all the ground that its car backs over. The same goes for a side space.
 - Rows fill from the start of their aisle. Where two want the same ground, the aisle that was drawn first has it.
 - An entrance is two-way, and keeps clear ground that's as wide as the narrowest two-way aisle, and 3 ft deeper than a standard stall is long. If it or the boundary is moved, it opens the nearest point of the boundary.
 - A stall is cut off unless an 8 ft lane down the middle of the aisles leads to it from an entrance, and back to one. The lane comes straight in at the entrance, and then goes straight to an aisle that touches the entrance's ground. It keeps inside the lot, and off trees, islands and any ground where a stall could go. A stall that's cut off is still counted, and flagged wherever the count is shown.

@@ -39,6 +39,9 @@ common US ones, so check them against your local code. [NOTES.md](NOTES.md) has 
 | `u` and `U` | undo and redo |
 | Esc or `z` | go back to the map |
 
+An aisle's width is only enforced behind each counted stall. Elsewhere only an 8 ft lane is checked, so the
+boundary, a tree or an island may narrow the aisle there with no warning. The sheet gives the width as drawn.
+
 Each saved layout keeps its own sizes. On an aisle, `{` and `}` switch the driver's left and right side
 between standard and compact. The map marks a compact stall with an orange `c`. In the comparison, a
 layout that has too many is yellow, and its warning shows when you choose it.
@@ -73,8 +76,8 @@ Every stall is checked as it's added, and it's proved that none gets into a lot 
   boundary doesn't cut into it.
 - It has room to back out, along its stripes and as far into the aisle as its angle needs. No tree, island
   or edge of the boundary cuts into that ground.
-- Its aisle is drawn as wide as the sizes say for one-way or two-way traffic. But only the room to back out
-  is proved to be clear. The boundary, a tree or an island may narrow the rest with no warning.
+- Its aisle is drawn as wide as the sizes say for one-way or two-way traffic. If that's more than the car
+  needs, the rest of that width is clear too, all along the ground that it backs over.
 - If it's angled, its aisle is one-way, and it leans the way that that aisle's traffic goes. Nothing checks
   the direction of a second aisle that's drawn over the first.
 - If it's accessible, it shares a stripe with a side space, on the passenger's side if it's angled. An

@@ -96,21 +96,40 @@ spec fn is_across(point: Point, stall: Space) -> Bool {
 pub proof fn beyond_backing_has_all_that_is_across(stall: Space, point: Point) {
   require is_across(point, stall)
 
-  claim stall.row.beyond_backing(stall.start, stall.end) is some(rest)
-    and rest.corners.size == 4
-    and every at in 0..4 { leftness(rest.corners[at], rest.corners[(at + 1) % 4], point) >= 0 }
+  spec rest = stall.row.beyond_backing(stall.start, stall.end)
+  claim rest is some(ground) and ground.corners.size == 4 and every at in 0..4 {
+    leftness(ground.corners[at], ground.corners[(at + 1) % 4], point) >= 0
+  }
 
   spec (row, first, end) = (stall.row, stall.start - stall.row.first_station(), stall.end)
   spec (near, far) = (-row.backing_width(), -row.aisle.least_width(row.sizes))
   step_has_length(row)
   prove far < near and first < end
-  spec (a, b, c, d) = (row.at(first, far), row.at(end, far), row.at(end, near), row.at(first, near))
+  some(ground) = rest else return
+  spec (a, b, c, d) = as_on_left(ground.corners, row.side)
+  inside_rectangle(first, end, far, near, down(row, point), out(row, point), scale(row))
   leftness_in_row(row, a, first, far, b, end, far, point)
   leftness_in_row(row, b, end, far, c, end, near, point)
   leftness_in_row(row, c, end, near, d, first, near, point)
   leftness_in_row(row, d, first, near, a, first, far, point)
   prove row.side.sign * leftness(a, b, point) >= 0 and row.side.sign * leftness(b, c, point) >= 0
-  prove row.side.sign * leftness(c, d, point) >= 0 and row.side.sign * leftness(d, a, point) >= 0
+  prove row.side.sign * leftness(c, d, point) >= 0
+  prove row.side.sign * leftness(d, a, point) >= 0
+}
+
+proof fn inside_rectangle(
+  first: Int,
+  end: Int,
+  far: Int,
+  near: Int,
+  along: Int,
+  outward: Int,
+  inch: Int,
+) {
+  require first < end, far < near
+  require first * inch <= along <= end * inch, far * inch <= outward <= near * inch
+  claim (end - first) * (outward - far * inch) >= 0 and (near - far) * (along - end * inch) <= 0
+  claim (first - end) * (outward - near * inch) >= 0 and (far - near) * (along - first * inch) <= 0
 }
 
 proof fn within_aisle(

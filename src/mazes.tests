@@ -77,6 +77,13 @@ fn pick_spaces(edit rng: Rng, site: Site) -> (Space, Space)? {
 
 fn behind(space: Space) -> Shape { space.row.backing(space.start, space.end) }
 
+// The ground that has to stay clear for a space to count.
+fn ground_for(space: Space) -> List<Shape> {
+  var ground: List<Shape> = [space.outline, behind(space)]
+  if space.row.beyond_backing(space.start, space.end) is some(rest) { ground.push(rest) }
+  ground
+}
+
 // Returns none if the stall or the way that it picks would break a rule.
 fn Maze.pick(edit rng: Rng, drawn: Drawing) -> Maze? {
   site = try Site.from_drawing(drawn)
@@ -100,7 +107,7 @@ fn Maze.pick(edit rng: Rng, drawn: Drawing) -> Maze? {
     drawn: Drawing { ..drawn, door: Spot.nearest_to(end.at(rng.below(24), 0)) },
     stalls: [stall.outline],
     side_spaces: [side_space],
-    kept: [stall.outline, side_space.outline, behind(stall), behind(side_space)],
+    kept: ground_for(stall) + ground_for(side_space),
     way,
   }
 }
@@ -121,7 +128,7 @@ fn Maze.with_another_stall(take self, edit rng: Rng) -> Maze? {
   @way.append(branch)
   @stalls.push(stall.outline)
   @side_spaces.push(side_space)
-  @kept.extend([stall.outline, side_space.outline, behind(stall), behind(side_space)])
+  @kept.append(ground_for(stall) + ground_for(side_space))
   if @stalls.all(each => passes(@way, each)) { self } else { none }
 }
 
@@ -138,7 +145,7 @@ fn Maze.with_sharing_stall(take self, edit rng: Rng) -> Maze? {
   if not stall.outline.avoids_all(@kept) or not passes(@way, stall.outline) { return none }
 
   @stalls.push(stall.outline)
-  @kept.extend([stall.outline, behind(stall)])
+  @kept.append(ground_for(stall))
   self
 }
 

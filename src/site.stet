@@ -90,4 +90,5 @@ pub fn Site.allows(self, row: Row, start: Int, end: Int) -> Bool {
   outline.avoids_all(@roadways)
     and @has_pavement_under(outline)
     and @has_pavement_under(row.backing(start, end))
+    and (row.beyond_backing(start, end).map(rest => @has_pavement_under(rest)) else true)
 }
