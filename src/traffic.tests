@@ -1,6 +1,7 @@
 import ./drawing { Drawing, Spot, Tree }
 import ./plan { Plan }
 import ./samples { aisle, empty_lot, island, single_aisle, spot }
+import ./sheet { crew_sheet }
 
 fn cut_off(drawn: Drawing) -> Int { Plan(drawn).counts.cut_off }
 
@@ -45,6 +46,40 @@ test "a one-way aisle needs a way out, which mustn't go against the traffic" {
   expect cut_off(drawn) == 0
   drawn.aisles[3] = aisle((12, 90), (188, 90), :deg60, :deg60)
   expect cut_off(drawn) == Plan(drawn).counts.total()
+}
+
+// Two one-way aisles that run west. The first starts at the only entrance.
+fn two_dead_ends(depth: Int, second: Aisle) -> Drawing {
+  Drawing {
+    ..empty_lot(200, depth),
+    entrances: [spot(200, 30)],
+    door: spot(100, depth + 15),
+    aisles: [
+      aisle((200, 30), (0, 30), :deg45, :deg45),
+      Aisle { ..second, left: :deg45, right: :deg45 },
+    ],
+  }
+}
+
+test "a one-way dead end is still one when another overlaps it" {
+  var drawn = two_dead_ends(65, aisle((200, 30), (0, 35)))
+  expect cut_off(drawn) == Plan(drawn).counts.total() == 23
+  expect Plan(drawn).problems == ["No way in or no way out for 23 stalls, on aisle 1, aisle 2."]
+  expect crew_sheet("Lot", Plan(drawn)).contains("WARNING: No way in or no way out for 23 stalls")
+
+  drawn.entrances.push(spot(0, 30))
+  expect Plan(drawn).counts.total() == 23 and Plan(drawn).problems.is_empty()
+}
+
+test "it's still one if the other is 6 inches farther on, or forks from it" {
+  shifted = Aisle {
+    ..aisle((0, 0), (1, 0)),
+    from: Spot { x: 2394, y: 360 },
+    to: Spot { x: -6, y: 360 },
+  }
+
+  drawn = each(two_dead_ends(65, shifted), two_dead_ends(90, aisle((200, 30), (0, 55))))
+  expect cut_off(drawn) == Plan(drawn).counts.total() > 0
 }
 
 // The two halves of this lot have 5 ft of other ground between them, but for a strip along the
