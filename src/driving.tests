@@ -1,9 +1,11 @@
 // Checks that a car can get to each stall that isn't flagged, by flooding the ground from the
-// entrances. This knows nothing of aisles or lanes. Lengths are in feet.
+// entrances, and that the right stalls are flagged in lots that are built to have a way out or to
+// have none. This knows nothing of the program's lanes. Lengths are in feet.
 import random
-import ./drawing { Drawing }
+import ./drawing { Aisle, Drawing, Spot }
 import ./plan { Plan }
-import ./samples { aisle, empty_lot, gridiron, spot, varied }
+import ./samples { aisle, empty_lot, gridiron, spot, spot_near, varied }
+import ./standards { Angle }
 import ./survey { Patch, Vector, curb_of, depth_in, length, lot_of, paint, place, sides, unit }
 
 // No car is as narrow as this, so points that are a foot apart are sure to find any real way.
@@ -120,4 +122,76 @@ test "that holds at any sizes" (seed: u16) {
 test "the lots that are flooded have plenty of stalls that aren't flagged" {
   expect List.filled_by(20, seed => unflagged_stalls(staggered(u16(seed))).size).sum() > 50
   expect List.filled_by(20, seed => unflagged_stalls(gridiron(u16(seed))).size).sum() > 50
+}
+
+fn spot_at(point: Vector) -> Spot {
+  Spot { x: nearest_foot(point.x * 12), y: nearest_foot(point.y * 12) }
+}
+
+// A foot in the direction that's so many degrees to the left of east.
+fn heading(degrees: Int) -> Vector {
+  Vector { x: F64(degrees).to_radians().cos(), y: F64(degrees).to_radians().sin() }
+}
+
+fn one_way(edit rng: random.Rng, from: Vector, to: Vector) -> Aisle {
+  (left, right) = (Angle.all.get(rng.below(6)), Angle.all.get(rng.below(6)))
+  Aisle { from: spot_at(from), to: spot_at(to), left, right, is_always_one_way: true }
+}
+
+// One-way aisles that all run away from the only entrance, on the west side. Each starts on or near
+// an earlier one, and overlaps it or forks from it.
+fn delta(seed: u16) -> Drawing {
+  var rng = random.new(seed), drawn = Drawing { ..empty_lot(200, 200), entrances: [spot(0, 100)] }
+  drawn.aisles.push(one_way(edit rng, place(spot(0, 100)), place(spot(200, 100))))
+  for _ in 0..=rng.below(3) {
+    earlier = drawn.aisles[rng.below(drawn.aisles.size)]
+    share = [0.0, 0.0, 0.1].get(rng.below(5)) else rng.float()
+    fork = place(earlier.from) + (place(earlier.to) - place(earlier.from)) * share
+    from = fork + place(spot_near(edit rng, 0, 0, 1 + rng.below(8)))
+    most = [0, 2, 10, 40][rng.below(4)]
+    drawn.aisles.push(
+      one_way(edit rng, from, from + heading(rng.below(2 * most + 1) - most) * 180.0)
+    )
+  }
+
+  drawn
+}
+
+// A car that's beside the entrance's ground may turn out there, so this leaves out the first 50 ft.
+test "where all the traffic goes away from the only entrance, every stall is flagged" (seed: u16) {
+  plan = Plan(if each(false, true) { varied(delta(seed), seed) } else { delta(seed) })
+  stalls = (plan.parking else panic("it's a lot")).spaces
+  expect stalls.all(stall => paint(stall).corner.x < 50.0 or plan.cut_off.has(stall))
+}
+
+// A route from one entrance to another, which may turn sharply. Each of its one-way aisles starts
+// within 2 ft of the end of the last, and most go on a little way past where they meet.
+fn relay(seed: u16) -> Drawing {
+  var rng = random.new(seed), stops: List<Vector> = [place(spot(0, 200)), place(spot(200, 200))]
+  var degrees = 0
+  for _ in 0..2 {
+    most = [0, 5, 90, 175][rng.below(4)]
+    degrees += [-most, most].get(rng.below(4)) else (rng.below(2 * most + 1) - most)
+    stops.push(stops[stops.size - 1] + heading(degrees) * 80.0)
+  }
+
+  stops.push(Vector { ..stops[stops.size - 1], x: 400.0 })
+  var drawn = Drawing { ..empty_lot(400, 400), entrances: [spot(0, 200), spot_at(stops[4])] }
+  for at in 1..stops.size {
+    along = unit(stops[at] - stops[at - 1])
+    from = stops[at - 1] - along * F64(rng.below(4)) + survey.to_left(along) * F64(rng.below(5) - 2)
+    drawn.aisles.push(one_way(edit rng, from, stops[at] + along * F64(rng.below(4))))
+  }
+
+  drawn
+}
+
+test "where one-way aisles lead from one entrance to another, no stall is flagged" (seed: u16) {
+  counts = Plan(if each(false, true) { varied(relay(seed), seed) } else { relay(seed) }).counts
+  expect counts.cut_off == 0
+}
+
+test "the lots with one-way traffic have plenty of stalls" {
+  expect List.filled_by(10, seed => Plan(delta(u16(seed))).counts.total()).sum() > 200
+  expect List.filled_by(10, seed => Plan(relay(u16(seed))).counts.total()).sum() > 200
 }
