@@ -22,6 +22,7 @@ These hold at all allowed sizes, and for compact stalls too.
 14. A resized copy has exactly the stalls and paths that opening its layout and entering the same sizes by hand would give.
 15. Making a copy doesn't change the drawing on the map, even if that isn't saved.
 16. Once the screen says that a layout is saved, it's in the file. Any change that the screen has shown is in the file too, or else the screen says NOT SAVED.
+17. Stalls with no way in or out are always flagged. A change from one one-way aisle to another never takes a car back against their traffic.
 
 ## Other rules
 The first sizes are common US ones, and the number of accessible stalls is from the 2010 ADA Standards, table 208.2.
@@ -48,6 +49,7 @@ The first sizes are common US ones, and the number of accessible stalls is from 
 - Rows fill from the start of their aisle. Where two want the same ground, the aisle that was drawn first has it.
 - An entrance is two-way, and keeps clear ground that's as wide as the narrowest two-way aisle, and 3 ft deeper than a standard stall is long. If it or the boundary is moved, it opens the nearest point of the boundary.
 - A stall is cut off unless an 8 ft lane down the middle of the aisles leads to it from an entrance, and back to one. The lane comes straight in at the entrance, and then goes straight to an aisle that touches the entrance's ground. It keeps inside the lot, and off trees, islands and any ground where a stall could go. A stall that's cut off is still counted, and flagged wherever the count is shown.
+- Aisles are joined wherever the lane of one reaches the pavement of the other. Between one-way aisles a car only changes going forward, unless they head 135° or more apart. Then each may be the other's way back.
 - A tree keeps an octagon clear, 4 ft from its trunk at first. An island is a rectangle that's square to the compass.
 - A new boundary replaces the old one. While a boundary runs into itself, the lot has no stalls.
 - Accessible stalls go where the walk to the door is shortest, after allowing 20 ft for each stall that a path displaces, 20 ft for a side space that isn't shared, and 9 ft for one that's out of step with its row. In an angled compact row, one that's in step may start an inch after the stall before it. A path needn't bend just to spare a standard stall. Accessible stalls go where cars can't reach only as a last resort.

@@ -19,7 +19,16 @@ const turning_depths = [5 * foot, 9 * foot, 13 * foot, 17 * foot, 21 * foot]
 // Each foot of each aisle is a node of a graph. `first_nodes` has the first one of each aisle.
 pub type Traffic { first_nodes: List<Int>, is_served: List<Bool> }
 
-data Node { aisle_index: Size, station: Int, center: Point, lane: Shape, is_open: Bool }
+// `slice` is that foot of the aisle from edge to edge, and an inch more, so that it meets what the
+// aisle touches.
+data Node {
+  aisle_index: Size,
+  station: Int,
+  center: Point,
+  lane: Shape,
+  slice: Shape,
+  is_open: Bool,
+}
 
 // `parked` is all the ground that a stall could have, so the lanes are open wherever the stalls go.
 data Ground { site: read Site, parked: List<Shape> }
@@ -32,12 +41,13 @@ pub fn Traffic.new(aisles: [Aisle], site: Site) -> Traffic {
   var nodes = List<Node>(), first_nodes = List<Int>()
   for aisle_index, aisle in aisles {
     first_nodes.push(nodes.size)
-    axis = aisle.axis()
+    (axis, half_width) = (aisle.axis(), aisle.width(site.sizes) / 2)
     for feet in 0..=aisle.length().ceil_div(foot) {
       station = min(feet * foot, aisle.length())
       lane = Shape.strip(axis, station - foot / 2, station + foot / 2, half_lane)
+      slice = Shape.strip(axis, station - foot / 2, station + foot / 2, half_width + 1)
       is_open = site.has_pavement_under(lane)
-      nodes.push(Node { aisle_index, station, center: axis.at(station, 0), lane, is_open })
+      nodes.push(Node { aisle_index, station, center: axis.at(station, 0), lane, slice, is_open })
     }
   }
 
@@ -52,7 +62,7 @@ pub fn Traffic.new(aisles: [Aisle], site: Site) -> Traffic {
 
   var gates = List<Int>()
   for at, node in nodes {
-    if is_at_entrance(node, aisles[node.aisle_index], entrances, ground) { gates.push(at) }
+    if is_at_entrance(node, entrances, ground) { gates.push(at) }
   }
 
   (has_way_in, has_way_out) = (roads.reached(gates), roads.reversed().reached(gates))
@@ -92,25 +102,60 @@ fn turns(aisles: [Aisle], nodes: [Node], first_nodes: [Int], ground: Ground) -> 
       if node.aisle_index == index or node.lane.avoids(pavement) { continue }
       station = aisle.axis().measure(node.center).0.to_int_clamped(0, aisle.length())
       nearest = first_nodes[index] + station / foot
-      if ground.has_lane(node.center, nodes[nearest].center) {
+      if not ground.has_lane(node.center, nodes[nearest].center) { continue }
+      other = aisles[node.aisle_index]
+      if not go_the_same_way(aisle, other) {
         moves.extend([(at, nearest), (nearest, at)])
+        continue
       }
+
+      change = Change {
+        nodes,
+        at,
+        nearest,
+        axes: [aisle.axis(), other.axis()],
+        pavement: other.shape(ground.site.sizes),
+      }
+
+      if change.other_end(1) is some(joined) { moves.push((at, joined)) }
+      if change.other_end(-1) is some(left) { moves.push((left, at)) }
     }
   }
 
   moves
 }
 
-fn is_at_entrance(node: Node, aisle: Aisle, entrances: [Entrance], ground: Ground) -> Bool {
-  slice = Shape.strip(
-    aisle.axis(),
-    node.station - foot / 2,
-    node.station + foot / 2,
-    aisle.width(ground.site.sizes) / 2 + 1,
-  )
+// Both are one-way, and they head less than 135 degrees apart. Otherwise, a car may go back on one
+// of them.
+fn go_the_same_way(a: Aisle, b: Aisle) -> Bool {
+  (along, left) = a.axis().measure(Axis { ..b.axis(), origin: a.from.point() }.at(1, 0))
+  a.is_one_way() and b.is_one_way() and along > -left.abs()
+}
+
+// A change between two such aisles. Node `at` is on the one that has this `pavement`, and `nearest`
+// is on the other.
+data Change { nodes: [Node], at: Int, nearest: Int, axes: [Axis; 2], pavement: Shape }
+
+// Going to the nearest node and back could gain a little ground against the traffic, again and
+// again. So a car joins the other aisle farther on (1), or leaves it sooner (-1). That's where it
+// goes forward on both, or else where they've parted, so that it can't change straight back.
+fn Change.other_end(self, way: Int) -> Int? {
+  (start, aisle_index) = (@nodes[@at].center, @nodes[@nearest].aisle_index)
+  var tried = @nearest
+  while @nodes.get(tried) is some(node) and node.aisle_index == aisle_index and node.is_open {
+    is_forward =
+      @axes.all(axis => F64(way) * (axis.measure(node.center).0 - axis.measure(start).0) >= 0.0)
+    if is_forward or node.slice.avoids(@pavement) { return tried }
+    tried += way
+  }
+
+  none
+}
+
+fn is_at_entrance(node: Node, entrances: [Entrance], ground: Ground) -> Bool {
   node.is_open
     and entrances.any(
-      entrance => not slice.avoids(entrance.throat)
+      entrance => not node.slice.avoids(entrance.throat)
         and entrance.turning_points.any(point => ground.has_lane(point, node.center))
     )
 }
