@@ -1,4 +1,4 @@
-import ./drawing { Drawing, Spot, Tree }
+import ./drawing { Drawing, Island, Spot, Tree }
 import ./plan { Plan }
 import ./samples { aisle, empty_lot, island, single_aisle, spot }
 import ./sheet { crew_sheet }
@@ -123,6 +123,33 @@ test "a car can't squeeze between two parked cars to get to an aisle" {
 test "an entrance at a corner of the lot lets cars in by the half that's on it" {
   entrance = each(spot(0, 0), spot(2, 0), spot(90, 0), spot(88, 60), spot(0, 60))
   expect cut_off(Drawing { ..single_aisle(90), entrances: [entrance] }) == 0
+}
+
+// The only entrance leads through a row, from the middle of the south side.
+fn side_entrance() -> Drawing {
+  Drawing {
+    ..empty_lot(200, 65),
+    entrances: [spot(100, 0)],
+    door: spot(100, 80),
+    aisles: [aisle((200, 30), (0, 30))],
+  }
+}
+
+test "a median or a tree in an entrance cuts off nothing, if it leaves 8 ft clear" {
+  plan = Plan(
+    each(
+      Drawing { ..side_entrance(), islands: [island((99, 0), (101, 10))] },
+      Drawing { ..side_entrance(), islands: [island((96, 0), (104, 10))] },
+      Drawing { ..side_entrance(), trees: [Tree { at: spot(107, 3) }] },
+    )
+  )
+  expect plan.counts.total() == 39 and plan.problems.is_empty()
+}
+
+test "a median that leaves less on each side cuts off every stall" {
+  narrow = Island { from: Spot { x: 96 * 12 - 1, y: 0 }, to: Spot { x: 104 * 12 + 1, y: 120 } }
+  expect cut_off(Drawing { ..side_entrance(), islands: [each(island((95, 0), (105, 10)), narrow)] })
+    == 39
 }
 
 test "accessible stalls go where cars can get to, even if that's farther from the door" {
