@@ -2,7 +2,7 @@
 // entrances, and that the right stalls are flagged in lots that are built to have a way out or to
 // have none. This knows nothing of the program's lanes. Lengths are in feet.
 import random
-import ./drawing { Aisle, Drawing, Spot }
+import ./drawing { Aisle, Drawing, Island, Spot, Tree }
 import ./plan { Plan }
 import ./samples { aisle, empty_lot, gridiron, spot, spot_near, varied }
 import ./standards { Angle }
@@ -195,4 +195,65 @@ test "where one-way aisles lead from one entrance to another, no stall is flagge
 test "the lots with one-way traffic have plenty of stalls" {
   expect List.filled_by(10, seed => Plan(delta(u16(seed))).counts.total()).sum() > 200
   expect List.filled_by(10, seed => Plan(relay(u16(seed))).counts.total()).sum() > 200
+}
+
+// A lot with one entrance, on its south side at x = 0. That leads through a row, or straight into
+// the end of a two-way aisle, or into a one-way aisle that has another entrance at its north end.
+// `clear` inches of the opening are left, anywhere across it, between islands and trees.
+fn obstructed(seed: u16, clear: Int) -> Drawing {
+  var rng = random.new(seed)
+  var drawn = Drawing {
+    corners: [spot(-60, 0), spot(60, 0), spot(60, 120), spot(-60, 120)],
+    entrances: [spot(0, 0)],
+    aisles: [aisle((0, 0), (0, 120))],
+  }
+
+  if rng.below(2) == 0 { drawn = varied(drawn, seed) }
+  (half_opening, depth) = (drawn.sizes.two_way / 2, drawn.sizes.standard_length + 36)
+  var far = depth
+  match rng.below(3) {
+    0 => {
+      y = drawn.sizes.standard_length + max(drawn.sizes.two_way, drawn.sizes.behind_90) / 2
+      (drawn.aisles[0].from, drawn.aisles[0].to) =
+        (Spot { x: -720 + rng.below(12), y }, Spot { x: 720, y })
+      far = drawn.sizes.standard_length
+    }
+    1 => {
+      (drawn.aisles[0].left, drawn.aisles[0].right) =
+        (Angle.all[rng.below(4)], Angle.all[rng.below(4)])
+      drawn.entrances.push(spot(0, 120))
+      far = depth - 9 * 12  // A car needs room to get over, before the stalls start.
+    }
+    else => {}
+  }
+
+  if rng.below(2) == 0 { swap(edit drawn.aisles[0].from, edit drawn.aisles[0].to) }
+  if rng.below(2) == 0 { far = 24 + rng.below(far - 23) }
+  near = if rng.below(2) == 0 { 0 } else { rng.below(far - 23) }
+  spare = 2 * half_opening - clear
+  west = ([0, spare].get(rng.below(4)) else rng.below(spare + 1)) - half_opening
+  for (edge, way) in [(west, -1), (west + clear, 1)] {
+    radius = (far - near) / 2
+    if clear >= 96 and rng.below(3) == 0 {
+      drawn.trees.push(Tree { at: Spot { x: edge + way * radius, y: near + radius }, radius })
+    } else {
+      drawn.islands.push(Island {
+        from: Spot { x: edge, y: near },
+        to: Spot { x: way * 720, y: far },
+      })
+    }
+  }
+
+  drawn
+}
+
+test "whatever stands in an entrance cuts off no stall, if it leaves 8 ft clear" (seed: u16) {
+  counts = Plan(obstructed(seed, 96 + each(0, 1, 7, 60))).counts
+  expect counts.cut_off == 0 and counts.total() > 0
+}
+
+test "if it leaves less, every stall between the two ends of the lot is cut off" (seed: u16) {
+  plan = Plan(obstructed(seed, each(1, 60, 95)))
+  stalls = (plan.parking else panic("it's a lot")).spaces
+  expect stalls.all(stall => not 23.0 < paint(stall).middle().y < 80.0 or plan.cut_off.has(stall))
 }
