@@ -18,11 +18,11 @@ These hold at all allowed sizes, and for compact stalls too.
 10. A path leaves the lot once at most.
 11. Every stall is at least as large as its own layout's sizes say, and so is every aisle, behind each counted stall. Elsewhere only the 8 ft lane has to be clear.
 12. No compact stall is ever counted or painted as a standard one.
-13. With the first sizes and no compact side, a layout has exactly the stalls and paths that it had before sizes could be changed.
+13. With the first sizes and no compact side, a layout has exactly the stalls and paths that it had before sizes could be changed. The exception is where rule 17 has changed which stalls cars can reach, and so where the accessible ones go.
 14. A resized copy has exactly the stalls and paths that opening its layout and entering the same sizes by hand would give.
 15. Making a copy doesn't change the drawing on the map, even if that isn't saved.
 16. Once the screen says that a layout is saved, it's in the file. Any change that the screen has shown is in the file too, or else the screen says NOT SAVED.
-17. Stalls with no way in or out are always flagged. A change from one one-way aisle to another never takes a car back against their traffic.
+17. Stalls with no way in or out are always flagged, and an obstacle that leaves an entrance 8 ft clear cuts off none. A change from one one-way aisle to another never takes a car back against their traffic.
 
 ## Other rules
 The first sizes are common US ones, and the number of accessible stalls is from the 2010 ADA Standards, table 208.2.
@@ -48,7 +48,8 @@ The first sizes are common US ones, and the number of accessible stalls is from 
 - If the narrowest aisle is wider than a car needs, the rest of that width has to be clear too, square across from the stall's mouth and from all the ground that its car backs over. The same goes for a side space.
 - Rows fill from the start of their aisle. Where two want the same ground, the aisle that was drawn first has it.
 - An entrance is two-way, and keeps clear ground that's as wide as the narrowest two-way aisle, and 3 ft deeper than a standard stall is long. If it or the boundary is moved, it opens the nearest point of the boundary.
-- A stall is cut off unless an 8 ft lane down the middle of the aisles leads to it from an entrance, and back to one. The lane comes straight in at the entrance, and then goes straight to an aisle that touches the entrance's ground. It keeps inside the lot, and off trees, islands and any ground where a stall could go. A stall that's cut off is still counted, and flagged wherever the count is shown.
+- A stall is cut off unless an 8 ft lane down the middle of the aisles leads to it from an entrance, and back to one. The lane comes straight in, anywhere across the entrance's opening, and then goes straight to an aisle that touches the entrance's ground. It keeps inside the lot, and off trees, islands and any ground where a stall could go. A stall that's cut off is still counted, and flagged wherever the count is shown.
+- To get around a tree or an island on an entrance's ground, the lane may come 4 ft farther in, and a car may go either way on that ground. Beyond it, and square behind a stall, whatever stands in the middle of an aisle still blocks its lane.
 - Aisles are joined wherever the lane of one reaches the pavement of the other. Between one-way aisles a car only changes going forward, unless they head 135° or more apart. Then each may be the other's way back.
 - A tree keeps an octagon clear, 4 ft from its trunk at first. An island is a rectangle that's square to the compass.
 - A new boundary replaces the old one. While a boundary runs into itself, the lot has no stalls.

@@ -33,7 +33,11 @@ data Node {
 // `parked` is all the ground that a stall could have, so the lanes are open wherever the stalls go.
 data Ground { site: read Site, parked: List<Shape> }
 
-data Entrance { throat: Shape, turning_points: List<Point> }
+// It's obstructed if a tree or an island stands on its `throat`.
+data Entrance { throat: Shape, turning_points: List<Point>, is_obstructed: Bool }
+
+// The graph has one more node, for all that's outside the entrances.
+fn street(nodes: [Node]) -> Int { nodes.size }
 
 pub fn Traffic.new(aisles: [Aisle], site: Site) -> Traffic {
   stretches = free_stretches(Parking(site))
@@ -51,21 +55,16 @@ pub fn Traffic.new(aisles: [Aisle], site: Site) -> Traffic {
     }
   }
 
-  moves = (moves_along(aisles, nodes) + turns(aisles, nodes, first_nodes, ground)).filter(
+  var moves = (moves_along(aisles, nodes) + turns(aisles, nodes, first_nodes, ground)).filter(
     ((from, to)) => nodes[from].is_open and nodes[to].is_open
   )
-  roads = Graph.from_edges(nodes.size, moves) else panic("every move is between two nodes")
-  entrances = site.entrances.map(inward => Entrance {
-    throat: throat(inward, site.sizes),
-    turning_points: turning_points(inward, site),
-  })
-
-  var gates = List<Int>()
-  for at, node in nodes {
-    if is_at_entrance(node, entrances, ground) { gates.push(at) }
+  for entrance in site.entrances.map(inward => Entrance(inward, ground)) {
+    for index, aisle in aisles { moves.append(entrance.moves(index, aisle, nodes, ground)) }
   }
 
-  (has_way_in, has_way_out) = (roads.reached(gates), roads.reversed().reached(gates))
+  roads = Graph.from_edges(nodes.size + 1, moves) else panic("every move is between two nodes")
+  (has_way_in, has_way_out) =
+    (roads.reached([street(nodes)]), roads.reversed().reached([street(nodes)]))
   Traffic {
     first_nodes,
     is_served: List.filled_by(nodes.size, at => has_way_in[at] and has_way_out[at]),
@@ -152,32 +151,80 @@ fn Change.other_end(self, way: Int) -> Int? {
   none
 }
 
-fn is_at_entrance(node: Node, entrances: [Entrance], ground: Ground) -> Bool {
-  node.is_open
-    and entrances.any(
-      entrance => not node.slice.avoids(entrance.throat)
-        and entrance.turning_points.any(point => ground.has_lane(point, node.center))
+fn Entrance.new(inward: Axis, ground: Ground) -> Entrance {
+  (kept_clear, far_end) = (throat(inward, ground.site.sizes), ground.site.sizes.entrance_depth())
+  is_obstructed = not kept_clear.avoids_all(ground.site.obstacles)
+
+  // To get around something, a car may have to turn at any foot, or just beyond the far end.
+  depths = if is_obstructed {
+    List.filled_by(
+      far_end.ceil_div(foot),
+      at => min(turning_depths[0] + at * foot, far_end + half_lane),
     )
+  } else {
+    turning_depths.filter(depth => depth < far_end) + [far_end]
+  }
+
+  Entrance {
+    throat: kept_clear,
+    turning_points: turning_points(inward, depths, ground),
+    is_obstructed,
+  }
 }
 
-// Where a car that comes in at an entrance can turn. It keeps as near the middle as it can.
-fn turning_points(inward: Axis, site: Site) -> List<Point> {
-  leeway = site.sizes.entrance_width() / 2 - half_lane
-  lanes = List
-    .filled_by(2 * leeway + 1, at => at - leeway)
-    .sorted_by(left => left.abs())
-    .map(left => Axis { ..inward, origin: inward.at(0, left) })
-  lane = lanes.first_where(each => is_in_lot(each, turning_depths[0], site)) else return []
-  far_end = site.sizes.entrance_depth()
-  (turning_depths.filter(depth => depth < far_end) + [far_end])
-    .filter(depth => is_in_lot(lane, depth, site))
-    .filter(depth => Shape.strip(lane, 0, depth, half_lane).avoids_all(site.obstacles))
-    .map(depth => lane.at(depth, 0))
+// The moves between the `street` and the part of an aisle that touches the entrance's ground. To
+// get around something there, a car may go either way on that part, join the aisle a little after
+// it, or leave a little before it.
+fn Entrance.moves(
+  self,
+  aisle_index: Size,
+  aisle: Aisle,
+  nodes: [Node],
+  ground: Ground,
+) -> List<(Int, Int)> {
+  first = nodes.find_where(node => @touches(node, aisle_index)) else return []
+  last = nodes.find_last_where(node => @touches(node, aisle_index)) else panic("one does")
+  overrun = if @is_obstructed { half_lane / foot + 1 } else { 0 }
+  var moves = List<(Int, Int)>()
+  for at in first - overrun..=last + overrun {
+    node = nodes.get(at) else continue
+    if node.aisle_index != aisle_index or not node.is_open { continue }
+    if @is_obstructed and first < at <= last and nodes[at - 1].is_open { moves.push((at, at - 1)) }
+    if not @turning_points.any(point => ground.has_lane(point, node.center)) { continue }
+    if at >= first or not aisle.is_one_way() { moves.push((street(nodes), at)) }
+    if at <= last or not aisle.is_one_way() { moves.push((at, street(nodes))) }
+  }
+
+  moves
 }
 
-// This leaves out the lane's first foot, since the entrance may be on a curve.
-fn is_in_lot(lane: Axis, depth: Int, site: Site) -> Bool {
-  site.boundary.holds(Shape.strip(lane, foot, depth, half_lane))
+fn Entrance.touches(self, node: Node, aisle_index: Size) -> Bool {
+  node.aisle_index == aisle_index and not node.slice.avoids(@throat)
+}
+
+// Where a car can turn, at these depths, after it has come straight in anywhere across the opening.
+// This has a lane at every foot, and one at the very inch where something starts to be in the way.
+fn turning_points(inward: Axis, depths: [Int], ground: Ground) -> List<Point> {
+  leeway = ground.site.sizes.entrance_width() / 2 - half_lane
+  lanes = List.filled_by(2 * leeway + 1, at => Axis { ..inward, origin: inward.at(0, at - leeway) })
+  clear = lanes.map(lane => depths.partition_point(depth => ground.has_way_in(lane, depth)))
+  var points = List<Point>()
+  for at, lane in lanes {
+    is_at_edge = clear.get(at - 1) != clear[at] or clear.get(at + 1) != clear[at]
+    if is_at_edge or (at - leeway) % foot == 0 {
+      points.append(depths[..clear[at]].map(depth => lane.at(depth, 0)))
+    }
+  }
+
+  points
+}
+
+// The lane's first foot needn't be in the lot, since the entrance may be on a curve.
+fn Ground.has_way_in(self, lane: Axis, depth: Int) -> Bool {
+  strip = Shape.strip(lane, 0, depth, half_lane)
+  strip.avoids_all(@site.obstacles)
+    and strip.avoids_all(@parked)
+    and @site.boundary.holds(Shape.strip(lane, foot, depth, half_lane))
 }
 
 // Whether a car can drive straight from one point to another.

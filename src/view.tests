@@ -706,7 +706,7 @@ test "each screen that gives the drawing's count gives its problems too" (seed: 
 test "80 columns show all of the warning about a blocked door, and the one after it" {
   var drawn = beside_school(spot(100, 90))
   drawn.entrances = [spot(100, 0)]
-  drawn.trees = [Tree { at: spot(100, 10) }]
+  drawn.trees = [Tree { at: spot(100, 10), radius: 5 * 12 }]
   var app = App(Project { draft: drawn })
   shown = warning_ink(edit app, each("", onto_aisle, "c", "sOak\rc", "p"))
   expect shown.contains(
@@ -727,7 +727,7 @@ test "every screen with a count warns of too many compact stalls, until the shar
 test "80 columns show three warnings at once, beside a compact aisle" {
   var drawn = with_compact(beside_school(spot(100, 90)), :left)
   drawn.entrances = [spot(100, 0)]
-  drawn.trees = [Tree { at: spot(100, 10) }]
+  drawn.trees = [Tree { at: spot(100, 10), radius: 5 * 12 }]
   var app = App(Project { draft: drawn })
   shown = warning_ink(edit app, each("", onto_aisle, "c", "sOak\rc", "p", "z"))
   problems = app.editor.history.plan.problems
