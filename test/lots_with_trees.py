@@ -1,9 +1,14 @@
 #!/usr/bin/env python3
-"""Counts lots that have a tree every 20 ft between their rows. Each may take 3 s at most."""
+"""Counts lots that have a tree every 20 ft between their rows. Each may take 3 s at most.
+
+The number of random lots may be given as an argument.
+"""
 import json
 import os
+import random
 import resource
 import subprocess
+import sys
 import tempfile
 
 
@@ -28,6 +33,19 @@ def lot_with_trees(angle, pitch, aisles, door, building=None):
     }
 
 
+def any_lot(draw):
+    angle, pitch = draw.choice([("deg90", 60), ("deg75", 62), ("deg60", 59)])
+    aisles = draw.randint(7, 10)
+    depth = pitch * aisles
+    x = draw.randrange(-30, 440, 20) + draw.randint(-2, 2)  # between two trees
+    y = draw.choice([depth - 66, depth + 9, depth // 2, draw.randint(-200, depth + 200)])
+    middle = draw.randint(50, 350)
+    building = draw.choice([None, ((middle - 11, depth - 66), (middle + 11, depth - 16))])
+    if building and abs(x - middle) < 14 and depth - 66 < y < depth - 16:
+        y = depth - 66
+    return lot_with_trees(angle, pitch, aisles, (x, y), building)
+
+
 def count(lot):
     """Returns the stalls, the accessible ones and how many of those are needed."""
     with tempfile.TemporaryDirectory() as folder:
@@ -48,3 +66,11 @@ school = ((181, 465), (203, 515))
 assert count(lot_with_trees("deg60", 59, 9, (193, 465), school)) == (316, 8, 8)
 assert count(lot_with_trees("deg60", 59, 9, (193, 540), school)) == (322, 8, 8)
 assert count(lot_with_trees("deg90", 60, 10, (110, 285))) == (389, 8, 8)
+
+# The same goes wherever the door is, in the lot or outside it. The building may stand across the
+# last aisle, so that cars can't reach the row that's nearest.
+draw = random.Random(0)
+for _ in range(int(sys.argv[1]) if len(sys.argv) > 1 else 16):
+    lot = any_lot(draw)
+    total, accessible, needed = count(lot)
+    assert total > 200 and accessible >= needed, (total, accessible, needed, lot["door"])
