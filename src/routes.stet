@@ -1,4 +1,5 @@
 // Finds the best ways on foot to the door, which leave the lot once at most.
+import ./discs { Discs }
 import ./geometry { Point }
 import ./shape { Shape }
 import ./site { Site }
@@ -29,7 +30,14 @@ fn Bend.least_total(self) -> F64 { @lead + @cost }
 pub data Route { points: List<Point>, cost: F64 }
 
 // The routes from the lot to the door that cost less than `max_cost`.
-pub type Routes { terrain: Terrain, max_cost: F64, hoped_for: List<Shape>, bends: List<Bend> = [] }
+pub type Routes {
+  terrain: Terrain,
+  max_cost: F64,
+  hoped_for: List<Shape>,
+  in_blockers: Discs,
+  in_stalls: Discs,
+  bends: List<Bend> = [],
+}
 
 // The routes from anywhere, as if there were no stalls.
 pub fn Routes.new(site: Site, doorsteps: [Point], max_cost: F64) -> Routes {
@@ -75,7 +83,15 @@ fn Routes.search(
     for edit bend in waiting { bend.lead = point.inches_to(bend.point) }
   }
 
-  var routes = Routes { terrain, max_cost, hoped_for: reach.filter(hoped_for) }
+  near = reach.filter(hoped_for)
+  var routes = Routes {
+    in_blockers: Discs.inside(terrain.blockers),
+    in_stalls: Discs.inside(near),
+    terrain,
+    max_cost,
+    hoped_for: near,
+  }
+
   while waiting.find_min_by(bend => bend.least_total()) is some(at)
       and waiting[at].least_total() < max_cost {
     nearest = waiting.swap_remove(at)
@@ -112,6 +128,10 @@ fn Routes.improve(self, edit bend: Bend, next: Size) {
   (onward, limit) = (@bends[next], min(bend.cost, @max_cost - bend.lead))
   var cost = onward.cost + bend.point.inches_to(onward.point)
   if cost >= limit { return }
+
+  // The discs rule out most legs, in far less time than the shapes would.
+  if @in_blockers.hits(bend.point, onward.point) > 0 { return }
+  if cost + F64(toll * @in_stalls.hits(bend.point, onward.point)) >= limit { return }
   crossings = onward.crossings + @terrain.site.boundary.crossings(bend.point, onward.point)
   if crossings > bend.max_crossings { return }
   ground = leg(bend.point, onward.point)
