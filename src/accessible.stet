@@ -3,11 +3,11 @@ import ./accessible_bay { Bay, arrangements, misaligned_handicap }
 import ./doorstep { doorsteps, doorsteps_left }
 import ./fill { free_stretches }
 import ./geometry { Point }
+import ./legs { Legs }
 import ./packing { packed_stalls }
 import ./parking { Parking }
-import ./routes { Routes, best_route }
+import ./routes { Routes, Stalls, best_route }
 import ./row { Row, Space }
-import ./shape { Shape }
 import ./standards { Kind, foot }
 import ./traffic { Traffic }
 
@@ -27,13 +27,14 @@ pub fn accessible_stalls(standard: Parking, traffic: Traffic, wanted: Int) -> Pa
   door = standard.site.door else return parking
   ends = doorsteps(standard.site, [])
   if ends.is_empty() { return parking }
+  var legs = Legs(standard.site, standard.stall_outlines())
   for may_be_cut_off in [false, true] {
     search = Search { standard, traffic, door, doorsteps: ends, wanted, may_be_cut_off }
-    search.add_bays(edit parking)
+    search.add_bays(edit parking, edit legs)
     if search.missing(parking) == 0 { return parking }
   }
 
-  packed = packed_stalls(standard, traffic, wanted)
+  packed = packed_stalls(standard, traffic, wanted, edit legs)
   if packed.count(:accessible) > parking.count(:accessible) { packed } else { parking }
 }
 
@@ -54,7 +55,7 @@ fn Search.allows(self, bay: Bay, parking: Parking) -> Bool {
     and (@may_be_cut_off or bay.stalls.all(stall => @traffic.serves(stall)))
 }
 
-fn Search.add_bays(self, edit parking: Parking) {
+fn Search.add_bays(self, edit parking: Parking, edit legs: Legs) {
   claim parking.site == old parking.site
 
   bays = possible_bays(@standard, @traffic).sorted_by(bay => bay.middle().inches_to(@door))
@@ -63,7 +64,7 @@ fn Search.add_bays(self, edit parking: Parking) {
     if @missing(parking) == 0 { return }
     max_cost = beeline + detour
     near = bays.partition_point(bay => bay.middle().inches_to(@door) < max_cost)
-    @add_bays_within(edit parking, bays[..near], max_cost)
+    @add_bays_within(edit parking, edit legs, bays[..near], max_cost)
   }
 }
 
@@ -79,22 +80,29 @@ fn choices_among(bays: [Bay], routes: Routes) -> List<Choice> {
 }
 
 // A bay may be one of `bays`, face where a walk from its row is heading, or touch another bay.
-fn Search.add_bays_within(self, edit parking: Parking, bays: [Bay], max_cost: F64) {
+fn Search.add_bays_within(
+  self,
+  edit parking: Parking,
+  edit legs: Legs,
+  bays: [Bay],
+  max_cost: F64,
+) {
   claim parking.site == old parking.site
 
-  routes = Routes(@standard.site, @doorsteps, max_cost)
+  routes = Routes(@standard.site, edit legs, @doorsteps, Stalls {}, max_cost)
   var choices = choices_among(bays, routes)
   choices.append(choices_among(bays_facing_their_way(choices), routes))
-  var hoped_for = @standard.stall_outlines()
-    .filter(stall => stall.center().inches_to(@door) < max_cost + F64(stall_reach))
+  var hoped_for =
+    legs.stall_numbers(stall => stall.center().inches_to(@door) < max_cost + F64(stall_reach))
   while @missing(parking) > 0 {
     taken =
       parking.spaces.map(space => space.outline) + parking.walkways.flat_map(path => path.legs)
-    hoped_for.retain(stall => stall.avoids_all(taken))
+    hoped_for.retain(number => legs.stalls[number].avoids_all(taken))
     touching =
       parking.spaces.flat_map(space => bays_touching(space)).filter(bay => @allows(bay, parking))
     parking = @with_best_bay(
       parking,
+      edit legs,
       copy choices + choices_among(touching, routes),
       hoped_for,
       max_cost,
@@ -166,12 +174,13 @@ fn bays_facing_their_way(choices: [Choice]) -> List<Bay> {
     .flat_map(((row, point)) => bays_facing(row, point))
 }
 
-// `hoped_for` has the other stalls that there's still room for.
+// `hoped_for` has the numbers of the other stalls that there's still room for.
 fn Search.with_best_bay(
   self,
   parking: Parking,
+  edit legs: Legs,
   take choices: List<Choice>,
-  hoped_for: [Shape],
+  hoped_for: [Size],
   max_cost: F64,
 ) -> Parking? {
   claim if result is some(found) { found.site == parking.site }
@@ -185,11 +194,15 @@ fn Search.with_best_bay(
     if not @allows(choice.bay, parking) { continue }
     (bay, handicap) = (choice.bay, F64(choice.bay.handicap))
     own = bay.stalls.map(stall => stall.outline)
-    spared =
-      hoped_for.filter(stall => stall.avoids_all(own) and stall.avoids(bay.side_space.outline))
-    stalls = own + copy placed
-    ends = doorsteps_left(open_doorsteps, site, stalls)
-    route = best_route(bay.middle(), site, ends, stalls, spared, best_cost - handicap) else continue
+    taken = copy own + [bay.side_space.outline]
+    stalls = Stalls {
+      placed: own + copy placed,
+      hoped_for: hoped_for.filter(number => legs.stalls[number].avoids_all(taken)),
+    }
+
+    ends = doorsteps_left(open_doorsteps, site, stalls.placed)
+    route =
+      best_route(bay.middle(), site, edit legs, ends, stalls, best_cost - handicap) else continue
     best = bay.added_to(copy parking, route) else continue
     best_cost = route.cost + handicap
   }

@@ -5,8 +5,9 @@ import ./accessible_bay { Bay, arrangements }
 import ./doorstep { doorsteps }
 import ./fill { Stretch, free_stretches }
 import ./geometry { Point }
+import ./legs { Legs }
 import ./parking { Parking }
-import ./routes { Routes, best_route }
+import ./routes { Routes, Stalls, best_route }
 import ./traffic { Traffic }
 
 // A shared side space is tried this many inches apart, to line it up with an opening behind it.
@@ -14,22 +15,22 @@ const shift_step = 3
 
 // Places up to `wanted` accessible stalls. `standard` has the stalls that the lot would hold
 // without them.
-pub fn packed_stalls(standard: Parking, traffic: Traffic, wanted: Int) -> Parking {
+pub fn packed_stalls(standard: Parking, traffic: Traffic, wanted: Int, edit legs: Legs) -> Parking {
   claim result.site == standard.site
 
   var parking = Parking(standard.site), chosen = List<Bay>()
-  routes = Routes(standard.site, doorsteps(standard.site, []), F64.infinity())
+  routes = Routes(standard.site, edit legs, doorsteps(standard.site, []), Stalls {}, F64.infinity())
   stretches = free_stretches(parking, :accessible)
     .filter(stretch => routes.best_from(behind(stretch)) is not none)
   room = Room { stretches, traffic, routes, wanted }
   while stall_count(chosen) < wanted {
-    (chosen, parking) = first_with_paths(room.additions(chosen), standard)
-      else first_with_paths(room.exchanges(chosen), standard)
-      else first_with_paths(room.repackings(chosen), standard)
+    (chosen, parking) = first_with_paths(room.additions(chosen), standard, edit legs)
+      else first_with_paths(room.exchanges(chosen), standard, edit legs)
+      else first_with_paths(room.repackings(chosen), standard, edit legs)
       else break
   }
 
-  while room.with_shorter_walk(chosen, parking, standard) is some(better) {
+  while room.with_shorter_walk(chosen, parking, standard, edit legs) is some(better) {
     (chosen, parking) = better
   }
 
@@ -84,6 +85,7 @@ fn Room.with_shorter_walk(
   chosen: [Bay],
   parking: Parking,
   standard: Parking,
+  edit legs: Legs,
 ) -> (List<Bay>, Parking)? {
   claim if result is some((_, found)) { found.site == standard.site }
 
@@ -94,7 +96,7 @@ fn Room.with_shorter_walk(
         and @least_walk(bays[0]) is some(inches)
         and inches < F64(parking.walkways[at].length())
       if is_promising
-          and with_paths(bays, standard) is some(found)
+          and with_paths(bays, standard, edit legs) is some(found)
           and total_walk(found) < total_walk(parking) {
         return (bays, found)
       }
@@ -144,28 +146,32 @@ fn bays_in(stretch: Stretch, chosen: [Bay]) -> List<Bay> {
   bays
 }
 
-fn first_with_paths(choices: [List<Bay>], standard: Parking) -> (List<Bay>, Parking)? {
+fn first_with_paths(
+  choices: [List<Bay>],
+  standard: Parking,
+  edit legs: Legs,
+) -> (List<Bay>, Parking)? {
   claim if result is some((_, found)) { found.site == standard.site }
 
   for bays in choices {
-    if with_paths(bays, standard) is some(parking) { return (bays, parking) }
+    if with_paths(bays, standard, edit legs) is some(parking) { return (bays, parking) }
   }
 
   none
 }
 
 // Returns none unless every bay has a path that goes around all of their stalls.
-fn with_paths(bays: [Bay], standard: Parking) -> Parking? {
+fn with_paths(bays: [Bay], standard: Parking, edit legs: Legs) -> Parking? {
   claim if result is some(found) { found.site == standard.site }
 
   site = standard.site
-  stalls = bays.flat_map(bay => bay.stalls.map(stall => stall.outline))
-  taken = stalls + bays.map(bay => bay.side_space.outline)
-  spared = standard.stall_outlines().filter(stall => stall.avoids_all(taken))
-  ends = doorsteps(site, stalls)
+  placed = bays.flat_map(bay => bay.stalls.map(stall => stall.outline))
+  taken = placed + bays.map(bay => bay.side_space.outline)
+  ends = doorsteps(site, placed)
+  stalls = Stalls { placed, hoped_for: legs.stall_numbers(stall => stall.avoids_all(taken)) }
   var parking = Parking(site)
   for bay in bays {
-    route = try best_route(bay.middle(), site, ends, stalls, spared, F64.infinity())
+    route = try best_route(bay.middle(), site, edit legs, ends, stalls, F64.infinity())
     parking = try bay.added_to(parking, route)
   }
 

@@ -1,6 +1,7 @@
 // Finds the best ways on foot to the door, which leave the lot once at most.
 import ./discs { Discs }
 import ./geometry { Point }
+import ./legs { Legs }
 import ./shape { Shape }
 import ./site { Site }
 import ./standards { foot }
@@ -15,6 +16,7 @@ const toll = 20 * foot
 data Bend {
   point: Point,
   max_crossings: Int,
+  number: Size? = none,  // its point's, in `Legs`
   lead: F64 = 0.0,
   cost: F64 = F64.infinity(),
   crossings: Int = 0,
@@ -29,78 +31,89 @@ fn Bend.least_total(self) -> F64 { @lead + @cost }
 // `points` leaves out the start, and ends at a doorstep.
 pub data Route { points: List<Point>, cost: F64 }
 
+// The stalls that a route has to go around, and the numbers in `Legs` of those that it may cross.
+pub data Stalls { placed: List<Shape> = [], hoped_for: List<Size> = [] }
+
 // The routes from the lot to the door that cost less than `max_cost`.
 pub type Routes {
   terrain: Terrain,
   max_cost: F64,
+  placed: List<Shape>,
   hoped_for: List<Shape>,
+  is_hoped_for: List<Bool>,  // by a stall's number
   in_blockers: Discs,
-  in_stalls: Discs,
+  in_hoped_for: Discs,
   bends: List<Bend> = [],
 }
 
-// The routes from anywhere, as if there were no stalls.
-pub fn Routes.new(site: Site, doorsteps: [Point], max_cost: F64) -> Routes {
+// The routes from anywhere.
+pub fn Routes.new(
+  site: Site,
+  edit legs: Legs,
+  doorsteps: [Point],
+  stalls: Stalls,
+  max_cost: F64,
+) -> Routes {
   from site
 
-  Routes.search(none, site, doorsteps, [], [], max_cost)
+  var routes = Routes.unsearched(none, site, legs, stalls, max_cost)
+  waiting = bends_in(routes.terrain, doorsteps)
+  for bend in waiting { legs.add(bend.point) }
+  routes.search(none, waiting, edit legs)
+  routes
 }
 
-// A route has to go around the `placed` stalls, but may cross those that are only `hoped_for`.
 pub fn best_route(
   start: Point,
   site: Site,
+  edit legs: Legs,
   doorsteps: [Point],
-  placed: [Shape],
-  hoped_for: [Shape],
+  stalls: Stalls,
   max_cost: F64,
 ) -> Route? {
-  Routes.search(start, site, doorsteps, placed, hoped_for, max_cost).best_from(start)
+  var routes = Routes.unsearched(start, site, legs, stalls, max_cost)
+  routes.search(start, bends_in(routes.terrain, doorsteps), edit legs)
+  routes.best_from(start)
 }
 
-// Dijkstra's search, outward from the door. If there's just one start, it heads for that, as in A*.
-fn Routes.search(
+// This leaves out all that's too far from the way between `start` and the door to matter.
+fn Routes.unsearched(
   start: Point?,
   site: Site,
-  doorsteps: [Point],
-  placed: [Shape],
-  hoped_for: [Shape],
+  legs: Legs,
+  stalls: Stalls,
   max_cost: F64,
 ) -> Routes {
   from site
 
   reach = Reach { start, door: site.door else panic("it has doorsteps"), max_cost }
-  terrain = Terrain(site, reach.filter(placed) + reach.filter(site.obstacles))
-  var waiting = doorsteps.map(point => Bend {
-    point,
-    max_crossings: 0,
-    cost: cost_of_stopping(point, reach.door),
-  })
+  placed = stalls.placed.filter(stall => reach.has(stall))
+  terrain = Terrain(site, copy placed + site.obstacles.filter(obstacle => reach.has(obstacle)))
+  var hoped_for = List<Shape>(), is_hoped_for = List.filled(legs.stalls.size, false)
+  for number in stalls.hoped_for {
+    is_hoped_for[number] = true
+    if reach.has(legs.stalls[number]) { hoped_for.push(legs.stalls[number]) }
+  }
 
-  waiting.append(bends_in(terrain, doorsteps))
+  (in_blockers, in_hoped_for) = (Discs.inside(terrain.blockers), Discs.inside(hoped_for))
+  Routes { terrain, max_cost, placed, hoped_for, is_hoped_for, in_blockers, in_hoped_for }
+}
+
+// Dijkstra's search, outward from the door. If there's just one start, it heads for that, as in A*.
+fn Routes.search(edit self, start: Point?, take waiting: List<Bend>, edit legs: Legs) {
+  for edit bend in waiting { bend.number = legs.number_of(bend.point) }
   if start is some(point) {
     waiting.push(Bend.starting_at(point))
     for edit bend in waiting { bend.lead = point.inches_to(bend.point) }
   }
 
-  near = reach.filter(hoped_for)
-  var routes = Routes {
-    in_blockers: Discs.inside(terrain.blockers),
-    in_stalls: Discs.inside(near),
-    terrain,
-    max_cost,
-    hoped_for: near,
-  }
-
   while waiting.find_min_by(bend => bend.least_total()) is some(at)
-      and waiting[at].least_total() < max_cost {
+      and waiting[at].least_total() < @max_cost {
     nearest = waiting.swap_remove(at)
-    routes.bends.push(nearest)
+    @bends.push(nearest)
     if nearest.point == start { break }
-    for edit bend in waiting { routes.improve(edit bend, routes.bends.size - 1) }
+    for edit bend in waiting { @improve_from_memory(edit bend, @bends.size - 1, edit legs) }
   }
-
-  routes
 }
 
 // The walk goes on to the door. The extra inch has a path go all the way if it can.
@@ -113,7 +126,9 @@ fn cost_of_stopping(doorstep: Point, door: Point) -> F64 {
 fn bends_in(terrain: Terrain, doorsteps: [Point]) -> List<Bend> {
   lot = terrain.site.boundary
   may_end_in_lot = doorsteps.any(point => lot.surrounds(point))
-  var bends = List<Bend>()
+  door = terrain.site.door else panic("it has doorsteps")
+  var bends =
+    doorsteps.map(point => Bend { point, max_crossings: 0, cost: cost_of_stopping(point, door) })
   for point in terrain.turning_points() {
     is_in_lot = lot.surrounds(point)
     bends.push(Bend { point, max_crossings: if is_in_lot { 2 } else { 1 } })
@@ -123,21 +138,40 @@ fn bends_in(terrain: Terrain, doorsteps: [Point]) -> List<Bend> {
   bends
 }
 
+// The most that a walk from the bend may cost, to be of any use.
+fn Routes.limit(self, bend: Bend) -> F64 { min(bend.cost, @max_cost - bend.lead) }
+
 // Sends `bend` by way of bend number `next`, if that's cheaper than the way that it has.
 fn Routes.improve(self, edit bend: Bend, next: Size) {
-  (onward, limit) = (@bends[next], min(bend.cost, @max_cost - bend.lead))
+  (onward, limit) = (@bends[next], @limit(bend))
   var cost = onward.cost + bend.point.inches_to(onward.point)
   if cost >= limit { return }
 
   // The discs rule out most legs, in far less time than the shapes would.
   if @in_blockers.hits(bend.point, onward.point) > 0 { return }
-  if cost + F64(toll * @in_stalls.hits(bend.point, onward.point)) >= limit { return }
+  if cost + F64(toll * @in_hoped_for.hits(bend.point, onward.point)) >= limit { return }
   crossings = onward.crossings + @terrain.site.boundary.crossings(bend.point, onward.point)
   if crossings > bend.max_crossings { return }
   ground = leg(bend.point, onward.point)
   if not @terrain.is_open(ground) { return }
   cost += F64(toll * @hoped_for.count(stall => not ground.avoids(stall)))
   if cost < limit {
+    (bend.cost, bend.crossings, bend.next) = (cost, crossings, next)
+  }
+}
+
+// The same, but much quicker if `legs` has both points.
+fn Routes.improve_from_memory(self, edit bend: Bend, next: Size, edit legs: Legs) {
+  (onward, limit) = (@bends[next], @limit(bend))
+  (some(from), some(to)) = (bend.number, onward.number) else return @improve(edit bend, next)
+  var cost = onward.cost + bend.point.inches_to(onward.point)
+  if cost >= limit { return }
+  at = legs.find(from, to) else return
+  known = legs.open[at]
+  crossings = onward.crossings + known.crossings
+  if crossings > bend.max_crossings { return }
+  cost += F64(toll * known.stalls.count(number => @is_hoped_for[number]))
+  if cost < limit and leg(bend.point, onward.point).avoids_all(@placed) {
     (bend.cost, bend.crossings, bend.next) = (cost, crossings, next)
   }
 }
@@ -159,11 +193,9 @@ pub fn Routes.best_from(self, start: Point) -> Route? {
 // The ground that a walk to the door could cover, for less than `max_cost`.
 data Reach { start: Point?, door: Point, max_cost: F64 }
 
-fn Reach.filter(self, shapes: [Shape]) -> List<Shape> {
-  shapes.filter(shape => {
-    lead = if @start is some(point) { inches_to_brush(point, shape) } else { 0.0 }
-    lead + inches_to_brush(@door, shape) < @max_cost
-  })
+fn Reach.has(self, shape: Shape) -> Bool {
+  lead = if @start is some(point) { inches_to_brush(point, shape) } else { 0.0 }
+  lead + inches_to_brush(@door, shape) < @max_cost
 }
 
 // A walk from the point goes at least this far before its path touches the shape.

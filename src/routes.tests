@@ -1,10 +1,21 @@
+import random
 import ./doorstep { doorsteps }
 import ./drawing { Drawing, Island }
-import ./samples { empty_lot, island, spot, u_lot }
+import ./fill { with_rows_filled }
+import ./parking { Parking }
+import ./samples { empty_lot, island, spot, spot_near, thicket, u_lot }
 
 fn route_from(drawn: Drawing, x: Int, y: Int) -> List<Point>? {
   site = try Site.from_drawing(drawn)
-  best_route(spot(x, y).point(), site, doorsteps(site, []), [], [], F64.infinity())?.points
+  var legs = Legs(site, [])
+  best_route(
+    spot(x, y).point(),
+    site,
+    edit legs,
+    doorsteps(site, []),
+    Stalls {},
+    F64.infinity(),
+  )?.points
 }
 
 fn bends_from(drawn: Drawing, x: Int, y: Int) -> List<(Int, Int)> {
@@ -63,4 +74,21 @@ test "a door may be in the wall of an island, but not deep inside one" {
   expect bends_from(Drawing { ..drawn, door: spot(50, 59) }, 50, 10).last() == (600, 687)
   expect bends_from(Drawing { ..drawn, door: spot(50, 59) }, 10, 10).last() == (582, 699)
   expect route_from(Drawing { ..drawn, door: spot(50, 80) }, 10, 10) is none
+}
+
+test "legs that are remembered give the same routes, whichever stalls are left" (seed: u16) {
+  site = Site.from_drawing(thicket(seed)) else panic("it's a lot")
+  (outlines, ends) = (with_rows_filled(Parking(site)).stall_outlines(), doorsteps(site, []))
+  var rng = random.new(seed), known = Legs(site, outlines), unknown = Legs(site, outlines)
+  _ = Routes(site, edit known, ends, Stalls {}, F64.infinity())
+  for _ in 0..3 {
+    stalls = Stalls {
+      placed: outlines.filter(_ => rng.below(10) == 0),
+      hoped_for: known.stall_numbers(_ => rng.below(3) > 0),
+    }
+
+    start = spot_near(edit rng, 60, 60, 40).point()
+    expect best_route(start, site, edit known, ends, stalls, F64.infinity())
+      == best_route(start, site, edit unknown, ends, stalls, F64.infinity())
+  }
 }

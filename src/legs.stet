@@ -1,0 +1,71 @@
+// Remembers what's in the way between the bends that every search has, such as those around trees.
+import ./boundary { Boundary }
+import ./discs { Discs }
+import ./geometry { Point }
+import ./shape { Shape }
+import ./site { Site }
+import ./walkway { leg }
+
+// A leg that misses the trees and islands. `stalls` has the numbers of those that it overlaps.
+pub data OpenLeg { crossings: Size, stalls: List<Size> }
+
+// `table` has a row for each point that a leg goes to. Its entries are positions in `open`, or else
+// these. A variant would take four times the memory, and there may be millions.
+const untried = i32(-1)
+const blocked = i32(-2)
+
+// `stalls` are those that the lot would hold without accessible ones, and are numbered by position.
+pub type Legs {
+  boundary: Boundary,
+  obstacles: List<Shape>,
+  pub readonly stalls: List<Shape>,
+  in_obstacles: Discs,
+  numbers: Map<Point, Size> = Map(),
+  points: List<Point> = [],
+  table: List<List<i32>> = [],
+  pub readonly open: List<OpenLeg> = [],
+}
+
+pub fn Legs.new(site: Site, take stalls: List<Shape>) -> Legs {
+  Legs {
+    boundary: site.boundary,
+    obstacles: site.obstacles,
+    stalls,
+    in_obstacles: Discs.inside(site.obstacles),
+  }
+}
+
+pub fn Legs.stall_numbers(self, is_wanted: fn(Shape) -> Bool) -> List<Size> {
+  var numbers = List<Size>()
+  for number, stall in @stalls {
+    if is_wanted(stall) { numbers.push(number) }
+  }
+
+  numbers
+}
+
+// Gives the point a number, unless it has one.
+pub fn Legs.add(edit self, point: Point) {
+  if @numbers.has(point) { return }
+  @numbers[point] = @points.size
+  @points.push(point)
+  @table.push([])
+}
+
+pub fn Legs.number_of(self, point: Point) -> Size? { @numbers.get(point) }
+
+// Where `open` has the leg between the points with these numbers. It's none if that's blocked.
+pub fn Legs.find(edit self, from: Size, to: Size) -> Int? {
+  if from >= @table[to].size { @table[to].grow_to(@points.size, untried) }
+  if @table[to][from] == untried { @table[to][from] = @try_leg(@points[from], @points[to]) }
+  if @table[to][from] == blocked { none } else { Int(@table[to][from]) }
+}
+
+fn Legs.try_leg(edit self, from: Point, to: Point) -> i32 {
+  if @in_obstacles.hits(from, to) > 0 { return blocked }
+  ground = leg(from, to)
+  if not ground.avoids_all(@obstacles) { return blocked }
+  stalls = @stall_numbers(stall => not ground.avoids(stall))
+  @open.push(OpenLeg { crossings: @boundary.crossings(from, to), stalls })
+  i32(@open.size - 1)
+}
