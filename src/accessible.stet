@@ -20,7 +20,13 @@ const stall_reach = 30 * foot
 
 // Places up to `wanted` accessible stalls. `standard` has the stalls that the lot would hold
 // without them, which show where there's room. A place that cars can't get to is the last resort.
-pub fn accessible_stalls(standard: Parking, traffic: Traffic, wanted: Int) -> Parking {
+// Among more than `few_bends`, a search for each bay takes too long, so they're estimated first.
+pub fn accessible_stalls(
+  standard: Parking,
+  traffic: Traffic,
+  wanted: Int,
+  few_bends: Int = 500,
+) -> Parking {
   claim result.site == standard.site
 
   var parking = Parking(standard.site)
@@ -29,7 +35,7 @@ pub fn accessible_stalls(standard: Parking, traffic: Traffic, wanted: Int) -> Pa
   if ends.is_empty() { return parking }
   var legs = Legs(standard.site, standard.stall_outlines())
   for may_be_cut_off in [false, true] {
-    search = Search { standard, traffic, door, doorsteps: ends, wanted, may_be_cut_off }
+    search = Search { standard, traffic, door, doorsteps: ends, wanted, may_be_cut_off, few_bends }
     search.add_bays(edit parking, edit legs)
     if search.missing(parking) == 0 { return parking }
   }
@@ -45,6 +51,7 @@ data Search {
   doorsteps: [Point],
   wanted: Int,
   may_be_cut_off: Bool,
+  few_bends: Int,
 }
 
 fn Search.missing(self, parking: Parking) -> Int { @wanted - parking.count(:accessible) }
@@ -53,6 +60,10 @@ fn Search.allows(self, bay: Bay, parking: Parking) -> Bool {
   bay.stalls.size <= @missing(parking)
     and bay.stalls.all(stall => parking.has_room(stall.row, stall.start, stall.end))
     and (@may_be_cut_off or bay.stalls.all(stall => @traffic.serves(stall)))
+}
+
+fn Search.fits(self, bay: Bay, parking: Parking) -> Bool {
+  @allows(bay, parking) and parking.has_room_beside(bay.side_space)
 }
 
 fn Search.add_bays(self, edit parking: Parking, edit legs: Legs) {
@@ -99,14 +110,18 @@ fn Search.add_bays_within(
       parking.spaces.map(space => space.outline) + parking.walkways.flat_map(path => path.legs)
     hoped_for.retain(number => legs.stalls[number].avoids_all(taken))
     touching =
-      parking.spaces.flat_map(space => bays_touching(space)).filter(bay => @allows(bay, parking))
-    parking = @with_best_bay(
-      parking,
-      edit legs,
-      copy choices + choices_among(touching, routes),
-      hoped_for,
-      max_cost,
-    ) else return
+      parking.spaces.flat_map(space => bays_touching(space)).filter(bay => @fits(bay, parking))
+    choices.retain(choice => @fits(choice.bay, parking))
+    open = (copy choices + choices_among(touching, routes)).sorted_by(choice => choice.least_cost)
+    round = Round(parking, @doorsteps, hoped_for)
+    best = if routes.bend_count() > @few_bends and open.size > 2 {
+      round.best_by_estimate(open, edit legs, max_cost)
+    } else {
+      round.best_of(open, edit legs, max_cost)
+    }
+
+    (with_bay, _) = best else return
+    parking = with_bay
   }
 }
 
@@ -174,38 +189,74 @@ fn bays_facing_their_way(choices: [Choice]) -> List<Bay> {
     .flat_map(((row, point)) => bays_facing(row, point))
 }
 
-// `hoped_for` has the numbers of the other stalls that there's still room for.
-fn Search.with_best_bay(
-  self,
-  parking: Parking,
-  edit legs: Legs,
-  take choices: List<Choice>,
-  hoped_for: [Size],
-  max_cost: F64,
-) -> Parking? {
-  claim if result is some(found) { found.site == parking.site }
+// The choice of the next bay. `stalls` and `doorsteps` are as they are before it's placed.
+data Round { parking: read Parking, stalls: Stalls, doorsteps: List<Point> }
 
-  (site, placed) = (parking.site, parking.stall_outlines())
-  open_doorsteps = doorsteps_left(@doorsteps, site, placed)
-  var best: Parking? = none, best_cost = max_cost
-  choices.sort_by(choice => choice.least_cost)
+fn Round.new(parking: Parking, doorsteps: [Point], hoped_for: [Size]) -> Round {
+  from parking
+
+  stalls = Stalls { placed: parking.stall_outlines(), hoped_for }
+  Round { parking, doorsteps: doorsteps_left(doorsteps, parking.site, stalls.placed), stalls }
+}
+
+// The stalls and the doorsteps that there would be with the bay.
+fn Round.after(self, bay: Bay, legs: Legs) -> (Stalls, List<Point>) {
+  own = bay.stalls.map(stall => stall.outline)
+  taken = copy own + [bay.side_space.outline]
+  stalls = Stalls {
+    placed: own + copy @stalls.placed,
+    hoped_for: @stalls.hoped_for.filter(number => legs.stalls[number].avoids_all(taken)),
+  }
+
+  (stalls, doorsteps_left(@doorsteps, @parking.site, stalls.placed))
+}
+
+// Searches for each bay's own route. Returns the lot with the best of them, and what that costs.
+fn Round.best_of(self, choices: [Choice], edit legs: Legs, max_cost: F64) -> (Parking, F64)? {
+  claim if result is some((found, _)) { found.site == @parking.site }
+
+  var best: (Parking, F64)? = none, best_cost = max_cost
   for choice in choices {
     if choice.least_cost >= best_cost { break }
-    if not @allows(choice.bay, parking) { continue }
     (bay, handicap) = (choice.bay, F64(choice.bay.handicap))
-    own = bay.stalls.map(stall => stall.outline)
-    taken = copy own + [bay.side_space.outline]
-    stalls = Stalls {
-      placed: own + copy placed,
-      hoped_for: hoped_for.filter(number => legs.stalls[number].avoids_all(taken)),
-    }
-
-    ends = doorsteps_left(open_doorsteps, site, stalls.placed)
-    route =
-      best_route(bay.middle(), site, edit legs, ends, stalls, best_cost - handicap) else continue
-    best = bay.added_to(copy parking, route) else continue
+    (stalls, ends) = @after(bay, legs)
+    route = best_route(bay.middle(), @parking.site, edit legs, ends, stalls, best_cost - handicap)
+      else continue
+    with_bay = bay.added_to(copy @parking, route) else continue
     best_cost = route.cost + handicap
+    best = (with_bay, best_cost)
   }
 
   best
+}
+
+// The same, but it only searches for the bays whose estimates are within an inch of the lowest. If
+// they don't bear that out, it goes back to all of them.
+fn Round.best_by_estimate(
+  self,
+  choices: [Choice],
+  edit legs: Legs,
+  max_cost: F64,
+) -> (Parking, F64)? {
+  claim if result is some((found, _)) { found.site == @parking.site }
+
+  routes = Routes(@parking.site, edit legs, @doorsteps, @stalls, max_cost)
+
+  // `to_beat` is the limit that `best_of` would have come to the finalists with. A tighter one
+  // would leave out some bends, and could change their routes.
+  var finalists = List<Choice>(), lowest = max_cost, to_beat = max_cost
+  for choice in choices {
+    if choice.least_cost >= lowest + 1.0 { break }
+    (bay, handicap) = (choice.bay, F64(choice.bay.handicap))
+    (stalls, ends) = @after(bay, legs)
+    walk =
+      routes.estimate(bay.middle(), edit legs, ends, stalls, lowest + 1.0 - handicap) else continue
+    if walk + handicap < lowest - 1.0 { (finalists, to_beat) = ([], lowest) }
+    finalists.push(choice)
+    lowest = min(lowest, walk + handicap)
+  }
+
+  best = @best_of(finalists, edit legs, to_beat)
+  if (best.map(((_, cost)) => cost) else max_cost) <= lowest + 1.0 { return best }
+  @best_of(choices, edit legs, max_cost)
 }

@@ -54,6 +54,9 @@ pub fn Legs.add(edit self, point: Point) {
 
 pub fn Legs.number_of(self, point: Point) -> Size? { @numbers.get(point) }
 
+// Most legs are, so this is worth asking first. It's false for one that hasn't been tried.
+pub fn Legs.is_blocked(self, from: Size, to: Size) -> Bool { @table[to].get(from) == blocked }
+
 // Where `open` has the leg between the points with these numbers. It's none if that's blocked.
 pub fn Legs.find(edit self, from: Size, to: Size) -> Int? {
   if from >= @table[to].size { @table[to].grow_to(@points.size, untried) }

@@ -1,12 +1,15 @@
 // Checks that there are enough accessible stalls, and that they're near the door, by looking for
 // other places where they could have gone. Lengths are in feet.
+import ./accessible { accessible_stalls }
 import ./accessible_bay { Bay, arrangements }
 import ./drawing { Drawing }
+import ./fill { with_rows_filled }
 import ./mazes { maze }
 import ./parking { Parking }
 import ./plan { Plan }
 import ./row { Row, Space }
 import ./samples { gridiron, horseshoe, jumble, thicket, varied }
+import ./site { Site }
 import ./standards { Kind }
 import ./survey {
   Line, Patch, Vector, cross, depth_in, dot, length, overlap, paint, pieces_of, place, slack,
@@ -345,4 +348,15 @@ test "most random lots have a free place with a way to the door, to be compared 
   lots = List.filled_by(20, seed => random_lots(u16(seed))).flat_map(some_lots => some_lots)
   expect lots.count(lot => lot.free_places(1).any(other => lot.has_way_to_door(other))) >= 60
   expect lots.count(lot => not lot.excess_costs().is_empty()) >= 60
+}
+
+fn placed(drawn: Drawing, few_bends: Int) -> Parking {
+  site = Site.from_drawing(drawn) else panic("it's a lot")
+  accessible_stalls(with_rows_filled(Parking(site)), Traffic(drawn.aisles, site), 4, few_bends)
+}
+
+test "estimating the walks first changes no stall and no path" (seed: u16) {
+  lot = [jumble(seed), thicket(seed), gridiron(seed), horseshoe(seed), maze(seed)][each(0..5)]
+  drawn = if seed % 2 == 0 { lot } else { varied(lot, seed) }
+  expect placed(drawn, few_bends: 0) == placed(drawn, few_bends: Int.max_value())
 }

@@ -63,6 +63,11 @@ pub fn Parking.has_room(self, row: Row, start: Int, end: Int) -> Bool {
   @site.allows(row, start, end) and @is_off_walkways(outline) and @is_vacant(outline)
 }
 
+// Whether a side space could have its ground. Unlike a stall, it may be on a path.
+pub fn Parking.has_room_beside(self, side_space: Space) -> Bool {
+  @site.allows(side_space.row, side_space.start, side_space.end) and @is_vacant(side_space.outline)
+}
+
 // Returns false, and changes nothing, if the stall would break a rule. An accessible stall's side
 // space has to be added first.
 pub fn Parking.add_stall(edit self, stall: Space) -> Bool {
@@ -86,8 +91,7 @@ pub fn Parking.add_walkway(edit self, path: Walkway) -> Bool {
   side_space = path.side_space
   is_allowed = side_space.kind == :side_space
     and @site.rows.has(side_space.row)
-    and @site.allows(side_space.row, side_space.start, side_space.end)
-    and @is_vacant(side_space.outline)
+    and @has_room_beside(side_space)
     and path.is_passable(@site)
     and @spaces.all(space => not space.is_stall() or space.outline.avoids_all(path.legs))
   if not is_allowed { return false }

@@ -11,6 +11,9 @@ import ./walkway { clearance, leg }
 // A route costs its length in inches, and this much more for each stall that it would do away with.
 const toll = 20 * foot
 
+// In inches from its middle, this takes in a bay, the stalls that it displaces, and 30 ft more.
+const near_bay = 60.0 * F64(foot)
+
 // `cost` and `crossings` of the boundary are those of the walk from here to the door, and `next` is
 // the bend that it goes to first. `lead` is the least that it could cost to get here.
 data Bend {
@@ -76,6 +79,34 @@ pub fn best_route(
   routes.best_from(start)
 }
 
+// What `best_route` would cost, with `stalls` that only differ from these routes' own in one bay at
+// `start`. Only the bends near it are searched again, so this takes a walk that has got farther off
+// not to come back past the bay.
+pub fn Routes.estimate(
+  self,
+  start: Point,
+  edit legs: Legs,
+  doorsteps: [Point],
+  stalls: Stalls,
+  max_cost: F64,
+) -> F64? {
+  var routes = Routes.unsearched(start, @terrain.site, legs, stalls, max_cost)
+  routes.bends = @bends.filter(bend => {
+    lead = start.inches_to(bend.point)
+    lead >= near_bay and lead + bend.cost < max_cost
+  })
+
+  // A bend only depends on what's within about 12 ft of it.
+  around = routes.terrain.blockers.filter(shape => inches_to_brush(start, shape) < 1.5 * near_bay)
+  near = bends_in(Terrain(@terrain.site, around), doorsteps)
+    .filter(bend => start.inches_to(bend.point) < near_bay)
+  routes.search(start, near, edit legs)
+  last = try routes.bends.last()
+  if last.point == start { last.cost } else { none }
+}
+
+pub fn Routes.bend_count(self) -> Size { @bends.size }
+
 // This leaves out all that's too far from the way between `start` and the door to matter.
 fn Routes.unsearched(
   start: Point?,
@@ -105,6 +136,10 @@ fn Routes.search(edit self, start: Point?, take waiting: List<Bend>, edit legs: 
   if start is some(point) {
     waiting.push(Bend.starting_at(point))
     for edit bend in waiting { bend.lead = point.inches_to(bend.point) }
+  }
+
+  for next in reverse 0..@bends.size {
+    for edit bend in waiting { @improve_from_memory(edit bend, next, edit legs) }
   }
 
   while waiting.find_min_by(bend => bend.least_total()) is some(at)
@@ -162,8 +197,10 @@ fn Routes.improve(self, edit bend: Bend, next: Size) {
 
 // The same, but much quicker if `legs` has both points.
 fn Routes.improve_from_memory(self, edit bend: Bend, next: Size, edit legs: Legs) {
-  (onward, limit) = (@bends[next], @limit(bend))
+  onward = @bends[next]
   (some(from), some(to)) = (bend.number, onward.number) else return @improve(edit bend, next)
+  if legs.is_blocked(from, to) { return }
+  limit = @limit(bend)
   var cost = onward.cost + bend.point.inches_to(onward.point)
   if cost >= limit { return }
   at = legs.find(from, to) else return
