@@ -14,11 +14,15 @@ pub data OpenLeg { crossings: Size, stalls: List<Size> }
 const untried = i32(-1)
 const blocked = i32(-2)
 
+// A leg that misses the box around this many stalls needn't be tried against each.
+const stalls_per_box = 32
+
 // `stalls` are those that the lot would hold without accessible ones, and are numbered by position.
 pub type Legs {
   boundary: Boundary,
   obstacles: List<Shape>,
   pub readonly stalls: List<Shape>,
+  boxes: List<Shape>,
   in_obstacles: Discs,
   numbers: Map<Point, Size> = Map(),
   points: List<Point> = [],
@@ -30,9 +34,15 @@ pub fn Legs.new(site: Site, take stalls: List<Shape>) -> Legs {
   Legs {
     boundary: site.boundary,
     obstacles: site.obstacles,
+    boxes: stalls.chunks(stalls_per_box).map(some_stalls => box_around(some_stalls)),
     stalls,
     in_obstacles: Discs.inside(site.obstacles),
   }
+}
+
+fn box_around(shapes: [Shape]) -> Shape {
+  all = Shape(shapes.flat_map(shape => shape.corners))
+  Shape([all.low, Point { ..all.low, x: all.high.x }, all.high, Point { ..all.high, x: all.low.x }])
 }
 
 pub fn Legs.stall_numbers(self, is_wanted: fn(Shape) -> Bool) -> List<Size> {
@@ -68,7 +78,14 @@ fn Legs.try_leg(edit self, from: Point, to: Point) -> i32 {
   if @in_obstacles.hits(from, to) > 0 { return blocked }
   ground = leg(from, to)
   if not ground.avoids_all(@obstacles) { return blocked }
-  stalls = @stall_numbers(stall => not ground.avoids(stall))
+  var stalls = List<Size>()
+  for at, box in @boxes {
+    if ground.avoids(box) { continue }
+    for number in at * stalls_per_box..min((at + 1) * stalls_per_box, @stalls.size) {
+      if not ground.avoids(@stalls[number]) { stalls.push(number) }
+    }
+  }
+
   @open.push(OpenLeg { crossings: @boundary.crossings(from, to), stalls })
   i32(@open.size - 1)
 }
