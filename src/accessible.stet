@@ -25,7 +25,7 @@ pub fn accessible_stalls(
   standard: Parking,
   traffic: Traffic,
   wanted: Int,
-  few_bends: Int = 500,
+  few_bends: Int = 400,
 ) -> Parking {
   claim result.site == standard.site
 

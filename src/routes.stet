@@ -31,6 +31,10 @@ fn Bend.starting_at(point: Point) -> Bend { Bend { point, max_crossings: 2 } }
 
 fn Bend.least_total(self) -> F64 { @lead + @cost }
 
+fn Bend.has_walk_of(self, other: Bend) -> Bool {
+  (@point, @cost, @crossings) == (other.point, other.cost, other.crossings)
+}
+
 // `points` leaves out the start, and ends at a doorstep.
 pub data Route { points: List<Point>, cost: F64 }
 
@@ -145,8 +149,11 @@ fn Routes.search(edit self, start: Point?, take waiting: List<Bend>, edit legs: 
   while waiting.find_min_by(bend => bend.least_total()) is some(at)
       and waiting[at].least_total() < @max_cost {
     nearest = waiting.swap_remove(at)
+    if nearest.point == start { return @bends.push(nearest) }
+
+    // A bend that's listed twice mostly has the same walk both times, and the second adds nothing.
+    if @bends.last() is some(last) and last.has_walk_of(nearest) { continue }
     @bends.push(nearest)
-    if nearest.point == start { break }
     for edit bend in waiting { @improve_from_memory(edit bend, @bends.size - 1, edit legs) }
   }
 }
