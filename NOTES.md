@@ -1,7 +1,7 @@
 # Notes
 
 ## Open questions
-None.
+- Should an obstacle that starts in an entrance be passed even where it stands in the middle of an aisle, beyond the entrance's ground? A median 30 ft long does, if an aisle is drawn straight in over it. Rule 17 says that it cuts off nothing, and the rule on the 8 ft lane says that it blocks that aisle. For now the lane's rule wins there, so the planner gets a warning, and can draw an aisle down each side.
 
 ## Rules that must always hold
 These hold at all allowed sizes, and for compact stalls too.

@@ -9,8 +9,9 @@ Build it with `stet build`. It needs a terminal of 80 by 24 or more that shows b
 
     tmp/main tmp/lot.json
 
-The file is made if it's missing, and every change is saved to it. Press `?` for all the keys. The
-arrows or `hjkl` move 5 ft, or 50 ft with Shift. For a first lot of 43 stalls, type:
+The file is made if it's missing, and every change is saved to it before the screen shows it. If that
+fails, the screen says NOT SAVED. Press `?` for all the keys. The arrows or `hjkl` move 5 ft, or 50 ft
+with Shift. For a first lot of 43 stalls, type:
 
 | Keys | To |
 |-|-|
@@ -56,6 +57,9 @@ A lot of 1,000 stalls is laid out again in about 50 ms. One that fills the whole
 13,000, takes up to 10 s for each change. A long fence between the lot and the door can double those.
 With the smallest sizes and every side compact, that area holds 18,700, and takes about 40 s.
 
+Many trees between the door and the nearest room for accessible stalls take longer. With one every 20 ft
+between the rows, a lot of 300 to 400 stalls takes up to 2 s, and one of 550 up to 3 s.
+
 ## The path to the door
 A path is 3 ft wide, and leaves the lot once at most, wherever that makes its walk shortest. If the door
 is in the lot, it may go out and come back. It bends around trees and islands, inside the lot and outside
@@ -86,8 +90,7 @@ Every stall is checked as it's added, and it's proved that none gets into a lot 
 - If the boundary cuts into that path, the path first has a bend within 2 ft of the boundary, as its way out.
 
 A lot with no stalls would meet all of those, so the tests have to show that stalls are found. It isn't
-proved that a car can get to a stall and out again, and [REVIEWS.md](REVIEWS.md) has a lot where that
-warning is missing.
+proved that a car can get to a stall and out again.
 
 It's also proved that:
 - Those checks are against the whole drawing: every edge of the boundary, tree, island, aisle and
@@ -105,9 +108,11 @@ It's also proved that:
 - A resized copy is its layout in all but the sizes, which are those of the drawing on the map. Saving it
   changes neither that drawing nor any layout with another name. Asking for a copy is never enough to
   replace a saved layout. That you're then asked whether to replace it is only tested.
+- After every key, either a save of all your finished work has succeeded, or the program has noted that
+  it failed. That the screen then says NOT SAVED, and doesn't say "Saved", is only tested.
 
-These proofs stop short of the keys and the file. It's only tested that each key does the right one of
-these things, and that the file keeps your work.
+These proofs stop short of the keys and of what's in the file. It's only tested that each key does the
+right one of these things, and that the file gives your work back.
 
 ## What's only tested
 Random lots are inspected with separate geometry, at the first sizes and at random ones with compact
@@ -119,8 +124,11 @@ the school and some are mazes.
 - That the outlines of aisles, entrances and paths have the right sizes and places, that an inch along
   a slanting aisle is a true inch, and that a stall or a path is on the inner side of the boundary.
 - That stalls appear wherever they fit. The count isn't promised to be the highest possible.
-- That a car can get to every stall that isn't flagged, with the other stalls full. One-way traffic, the
-  lane's full 8 ft, and that a stall isn't flagged without cause, are tested on examples alone.
+- That a car can get to every stall that isn't flagged, with the other stalls full.
+- That one-way aisles that all lead away from the only entrance are flagged, however they overlap or fork,
+  and that ones that lead on to another entrance aren't. A car beside an entrance's ground may turn out there.
+- That trees and islands on an entrance's ground cut off no stall if they leave 8 ft clear, and do if they
+  leave less. NOTES.md has the limits of that. Along an aisle, the lane's 8 ft is tested on examples alone.
 - How many accessible stalls a lot needs, and that it has them. A random lot may be short only if no two
   neighboring standard stalls could make room for one with a way to the door.
 - That they have the shortest walk to the door, and are where cars can reach. No such place may be a foot
@@ -129,6 +137,8 @@ the school and some are mazes.
   against an earlier stall's path. Of 262,144 lots with random sizes, one needed that, at 3'5". In one
   other, the test asks a path to bend just to spare two stalls, which it needn't. A lot that's so cramped
   that its accessible stalls have to be packed in is tested for this on one example alone.
+- That lots with many trees are counted in 3 s, and that the shortcut for them moves no stall or path. It
+  assumes that a walk that has got 60 ft from its side space doesn't come back past it.
 - That accessible stalls are found whenever they fit and have a way 4 ft wide. Mazes are built around one
   stall, two, or as many as two rows of up to 66 ft will take. The search doesn't try every arrangement,
   so it could still miss one in a lot that's unlike those.

@@ -1,4 +1,6 @@
 # Reviews
+Of the bugs below, only the later review's fourth is still there. The owner chose to leave it, and the points
+under "For the owner to decide".
 
 ## 2027-01-09, at a8eda71
 Four more bugs. The code is the same as at the review below, so its two are still open. Type keys into a new
