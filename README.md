@@ -4,6 +4,10 @@ A full-screen terminal program for laying out a school's parking lot. Draw the b
 trees, islands and aisles, and stalls fill in wherever they fit, with the accessible ones near the
 school door. Save layouts, compare their counts, and print tape measurements for the painting crew.
 
+The program warns of stalls that a car can't get to or can't leave, of too few accessible stalls and of
+too many compact ones. Such a lot is still counted, and the map, the comparison and the sheet show the
+warning with the count.
+
 ## Running it
 Build it with `stet build`. It needs a terminal of 80 by 24 or more that shows braille characters.
 

@@ -24,7 +24,7 @@ const allowance = 20.0
 // NOTES.md allows 9 ft. The program tries such places only a stall apart, which may cost 2 ft more.
 const out_of_step_allowance = 9.0 + 2.0
 
-// It doesn't try one that's right against an earlier path, for which rule 9 allows 4 ft more. One
+// It doesn't try one that's right against an earlier path, for which rule 7 allows 4 ft more. One
 // of those is the foot that every place gets.
 const against_path_allowance = 9.0 + 3.0
 
