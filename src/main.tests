@@ -35,6 +35,26 @@ test "q quits, and Ctrl-C isn't a success" with scenarios {
   })
 }
 
+test "a key that has nothing to act on says so, and makes no file" with scenarios {
+  with_program(() => {
+    process = start()
+    for (key, notice) in [
+      ("e", "Draw the boundary first."),
+      ("\t", "Nothing is drawn yet."),
+      ("v", "Draw the boundary first."),
+      ("m", "There's nothing here to move."),
+      ("x", "There's nothing here to remove."),
+      (">", "Put the cursor on a tree first."),
+      ("U", "There's nothing to redo."),
+    ] {
+      press(process, key, notice)
+    }
+
+    process.type_text("q")
+    expect process.wait_for_exit(5s) == 0 and read_file("lot.json") is none
+  })
+}
+
 test "a file that isn't a project is left alone" with scenarios {
   contents = each("lunch menu", `{"draft":{},"layouts":{"Narrow":{"sizes":{"standard_width":84}}}}`)
   with_program(() => {
@@ -267,6 +287,24 @@ test "the screen doesn't say that a layout is saved until the disk takes it" wit
   })
 }
 
+test "a save that only works after another key doesn't say that the layout is saved"
+    with scenarios {
+  with_program(() => {
+    process = start("later/lot.json")
+    press(process, "tsNew\r", "NOT SAVED")
+    press(process, "l", `East 5'0"`)
+    expect screen(process).contains("NOT SAVED") and read_file("later/lot.json") is none
+
+    write_file("later/other.txt", "This makes the folder.")
+    expect becomes_true(5s, () => not screen(process).contains("NOT SAVED"))
+    saved = json.decode_saved<Project>(read_file("later/lot.json") else panic("it was saved"))
+    expect saved.layouts.has("New") and not screen(process).contains("Saved as New")
+    expect not process.terminal_output().contains("Saved as New")
+    process.type_text("q")
+    expect process.wait_for_exit(5s) == 0
+  })
+}
+
 table Action   | keys: Str {
   plant        | "lt"
   resize       | "zlz"
@@ -344,5 +382,25 @@ test "the sheet never replaces the project" with scenarios {
     write_file("lot.json", `{"draft":{}}`)
     press(start("lot.json --sheet lot.json"), "pw", "The sheet wasn't written")
     expect read_file("lot.json") == `{"draft":{}}`
+  })
+}
+
+test "the sheet goes to the file that --sheet names, if that's missing or empty" with scenarios {
+  is_missing = each(true, false)
+  with_program(() => {
+    write_file("lot.json", maple_school)
+    if not is_missing { write_file("north.txt", "") }
+    press(start("lot.json --sheet north.txt"), "pw", "The sheet is in north.txt.")
+    expect read_file("north.txt") == run_command("lot.json --print Sixty").stdout
+    expect read_file("crew-sheet.txt") is none
+  })
+}
+
+test "the sheet isn't written anywhere if that file has something else" with scenarios {
+  with_program(() => {
+    write_file("lot.json", maple_school)
+    write_file("north.txt", "lunch menu")
+    press(start("lot.json --sheet north.txt"), "pw", "The sheet wasn't written")
+    expect read_file("north.txt") == "lunch menu" and read_file("crew-sheet.txt") is none
   })
 }

@@ -1,4 +1,5 @@
 import ./drawing
+import ./sheet { crew_sheet }
 import ./sizes { Sizes }
 import ./standards
 import ./samples {
@@ -194,6 +195,24 @@ test "accessible stalls go in a compact row that has the depth" {
   drawn = with_compact(strip(60, 30), :right)
   expect Plan(drawn).counts == Counts { standard: 22, compact: 21, accessible: 2 }
   expect pattern(drawn, :right).contains("cA/Ac")
+}
+
+test "accessible stalls in a compact row may cost the row behind it several stalls" {
+  var drawn = Drawing {
+    ..empty_lot(200, 116),
+    entrances: [spot(0, 30), spot(0, 86)],
+    aisles: [aisle((0, 30), (200, 30)), aisle((0, 86), (200, 86))],
+    door: spot(100, -20),
+  }
+
+  (drawn.aisles[0].is_left_compact, drawn.aisles[1].is_right_compact) = (true, true)
+  expect Plan(drawn).counts == Counts { standard: 38, compact: 50, accessible: 4 }
+  drawn.door = spot(-15, 30)
+  expect Plan(drawn).counts == Counts { standard: 41, compact: 42, accessible: 4 }
+  expect crew_sheet("", Plan(drawn)).lines().filter(line => line.starts_with("AISLE 1, LEFT")) == [
+    "AISLE 1, LEFT SIDE, PART 1 OF 2: 2 stalls at 90 degrees",
+    "AISLE 1, LEFT SIDE, PART 2 OF 2: 21 stalls at 90 degrees",
+  ]
 }
 
 test "compact stalls count toward how many accessible ones are needed" {

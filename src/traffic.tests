@@ -152,6 +152,35 @@ test "a median that leaves less on each side cuts off every stall" {
     == 39
 }
 
+fn total_and_cut_off(drawn: Drawing) -> (Int, Int) {
+  counts = Plan(drawn).counts
+  (counts.total(), counts.cut_off)
+}
+
+test "a median that runs past the entrance's ground blocks its aisle, until one goes down each side" {
+  var drawn = Drawing {
+    ..empty_lot(60, 120),
+    entrances: [spot(30, 0)],
+    aisles: [aisle((30, 0), (30, 120))],
+    islands: [island((29, 0), (31, 10))],
+  }
+
+  expect total_and_cut_off(drawn) == (24, 0)
+  drawn.islands = [island((29, 0), (31, 30))]
+  expect total_and_cut_off(drawn) == (20, 20)
+  drawn.aisles.extend([aisle((24, 0), (24, 45), none, none), aisle((36, 0), (36, 45), none, none)])
+  expect total_and_cut_off(drawn) == (16, 0)
+}
+
+test "opposite one-way aisles on the same pavement count as each other's way out" {
+  expect total_and_cut_off(two_dead_ends(65, aisle((0, 30), (200, 30)))) == (23, 0)
+}
+
+test "an entrance that's walled off outside the lot counts as open" {
+  walled = Drawing { ..side_entrance(), islands: [island((70, -20), (130, 0))] }
+  expect total_and_cut_off(walled) == (39, 0)
+}
+
 test "accessible stalls go where cars can get to, even if that's farther from the door" {
   plan = Plan(Drawing {
     ..single_aisle(180),

@@ -97,6 +97,16 @@ test "a boundary that crosses itself can't be finished until a corner is taken b
     == [spot(0, 0), spot(50, 0), spot(50, 50)]
 }
 
+test "a corner that's moved across the boundary leaves no stalls, until that's undone" {
+  var app = App(Project.new())
+  expect render(edit app, "bLLLLKkkkbjjjjjjjeaHHHH\reLLKd").contains(" 43 stalls")
+  expect render(edit app, "HHJjjjjjjv").contains("There's a corner here already.")
+  expect render(edit app, "mLLLLLkkkkkk\r").contains(" 0 stalls")
+  expect app.editor.draft().corners[0] == spot(250, 30)
+  expect warning_ink(edit app, "").contains(ink("The boundary runs into itself."))
+  expect render(edit app, "u").contains(" 43 stalls")
+}
+
 test "stalls fill in while an aisle is being drawn, and Esc takes it away" {
   expect screen_after(empty_lot(100, 60), "kkkkkkaL").contains(" 10 stalls")
   expect screen_after(empty_lot(100, 60), "kkkkkkaLL").contains(" 22 stalls")
@@ -204,6 +214,14 @@ test "Tab tells apart things that are at the same spot" {
 test "a tree's clear ground grows and shrinks by the foot" {
   expect draft_after(school(), "llt>><").trees[0].radius == 60
   expect draft_after(school(), "llt<<<<<").trees[0].radius == 12
+}
+
+test "a tree keeps at least a foot clear, and asking for less isn't a step for undo" {
+  var app = App(Project.new())
+  expect render(edit app, "t").contains(`Keeps 4'0" clear`)
+  expect render(edit app, "<<<").contains(`Keeps 1'0" clear`)
+  expect render(edit app, "<").contains("A tree can't be that size.")
+  expect render(edit app, "u").contains(`Keeps 2'0" clear`)
 }
 
 // The lines of a screen, with single spaces between their words.
