@@ -18,34 +18,34 @@ const detours = [600.0, 1200.0, 2400.0, 4800.0, 9600.0, 19200.0, F64.infinity()]
 // A path that touches a stall comes within this much of its middle.
 const stall_reach = 30 * foot
 
-// Places up to `wanted` accessible stalls. `standard` has the stalls that the lot would hold
-// without them, which show where there's room. A place that cars can't get to is the last resort.
+// Places up to `wanted` accessible stalls. `plain` is the lot as it would be without them, and its
+// stalls show where there's room. A place that cars can't get to is the last resort.
 // Among more than `few_bends`, a search for each bay takes too long, so they're estimated first.
 pub fn accessible_stalls(
-  standard: Parking,
+  plain: Parking,
   traffic: Traffic,
   wanted: Int,
   few_bends: Int = 400,
 ) -> Parking {
-  claim result.site == standard.site
+  claim result.site == plain.site
 
-  var parking = Parking(standard.site)
-  door = standard.site.door else return parking
-  ends = doorsteps(standard.site, [])
+  var parking = Parking(plain.site)
+  door = plain.site.door else return parking
+  ends = doorsteps(plain.site, [])
   if ends.is_empty() { return parking }
-  var legs = Legs(standard.site, standard.stall_outlines())
+  var legs = Legs(plain.site, plain.stall_outlines())
   for may_be_cut_off in [false, true] {
-    search = Search { standard, traffic, door, doorsteps: ends, wanted, may_be_cut_off, few_bends }
+    search = Search { plain, traffic, door, doorsteps: ends, wanted, may_be_cut_off, few_bends }
     search.add_bays(edit parking, edit legs)
     if search.missing(parking) == 0 { return parking }
   }
 
-  packed = packed_stalls(standard, traffic, wanted, edit legs)
+  packed = packed_stalls(plain.site, traffic, wanted, edit legs)
   if packed.count(:accessible) > parking.count(:accessible) { packed } else { parking }
 }
 
 data Search {
-  standard: read Parking,
+  plain: read Parking,
   traffic: read Traffic,
   door: Point,
   doorsteps: [Point],
@@ -69,7 +69,7 @@ fn Search.fits(self, bay: Bay, parking: Parking) -> Bool {
 fn Search.add_bays(self, edit parking: Parking, edit legs: Legs) {
   claim parking.site == old parking.site
 
-  bays = possible_bays(@standard, @traffic).sorted_by(bay => bay.middle().inches_to(@door))
+  bays = possible_bays(@plain, @traffic).sorted_by(bay => bay.middle().inches_to(@door))
   beeline = (bays.first_where(bay => @allows(bay, parking)) else return).middle().inches_to(@door)
   for detour in detours {
     if @missing(parking) == 0 { return }
@@ -100,20 +100,20 @@ fn Search.add_bays_within(
 ) {
   claim parking.site == old parking.site
 
-  routes = Routes(@standard.site, edit legs, @doorsteps, Stalls {}, max_cost)
+  routes = Routes(@plain.site, edit legs, @doorsteps, Stalls {}, max_cost)
   var choices = choices_among(bays, routes)
   choices.append(choices_among(bays_facing_their_way(choices), routes))
-  var hoped_for =
+  var displaceable =
     legs.stall_numbers(stall => stall.center().inches_to(@door) < max_cost + F64(stall_reach))
   while @missing(parking) > 0 {
     taken =
       parking.spaces.map(space => space.outline) + parking.walkways.flat_map(path => path.legs)
-    hoped_for.retain(number => legs.stalls[number].avoids_all(taken))
+    displaceable.retain(number => legs.stalls[number].avoids_all(taken))
     touching =
       parking.spaces.flat_map(space => bays_touching(space)).filter(bay => @fits(bay, parking))
     choices.retain(choice => @fits(choice.bay, parking))
     open = (copy choices + choices_among(touching, routes)).sorted_by(choice => choice.least_cost)
-    round = Round(parking, @doorsteps, hoped_for)
+    round = Round(parking, @doorsteps, displaceable)
     best = if routes.bend_count() > @few_bends and open.size > 2 {
       round.best_by_estimate(open, edit legs, max_cost)
     } else {
@@ -128,11 +128,11 @@ fn Search.add_bays_within(
 // A bay is in step with its row if it starts where a standard or compact stall would. The others
 // fit at the far end of a stretch, on ground that another row's stalls would have, or in the last
 // few feet that cars can get to.
-fn possible_bays(standard: Parking, traffic: Traffic) -> List<Bay> {
+fn possible_bays(plain: Parking, traffic: Traffic) -> List<Bay> {
   var bays = List<Bay>()
-  for stretch in free_stretches(Parking(standard.site), :accessible) {
+  for stretch in free_stretches(Parking(plain.site), :accessible) {
     row = stretch.row
-    in_step = standard.spaces
+    in_step = plain.spaces
       .filter(stall => stall.row.is_on(row.aisle_index, row.side))
       .map(stall => start_in_step(stall, row))
       .filter(start => stretch.start <= start < stretch.end)
@@ -192,10 +192,10 @@ fn bays_facing_their_way(choices: [Choice]) -> List<Bay> {
 // The choice of the next bay. `stalls` and `doorsteps` are as they are before it's placed.
 data Round { parking: read Parking, stalls: Stalls, doorsteps: List<Point> }
 
-fn Round.new(parking: Parking, doorsteps: [Point], hoped_for: [Size]) -> Round {
+fn Round.new(parking: Parking, doorsteps: [Point], displaceable: [Size]) -> Round {
   from parking
 
-  stalls = Stalls { placed: parking.stall_outlines(), hoped_for }
+  stalls = Stalls { placed: parking.stall_outlines(), displaceable }
   Round { parking, doorsteps: doorsteps_left(doorsteps, parking.site, stalls.placed), stalls }
 }
 
@@ -205,7 +205,7 @@ fn Round.after(self, bay: Bay, legs: Legs) -> (Stalls, List<Point>) {
   taken = copy own + [bay.side_space.outline]
   stalls = Stalls {
     placed: own + copy @stalls.placed,
-    hoped_for: @stalls.hoped_for.filter(number => legs.stalls[number].avoids_all(taken)),
+    displaceable: @stalls.displaceable.filter(number => legs.stalls[number].avoids_all(taken)),
   }
 
   (stalls, doorsteps_left(@doorsteps, @parking.site, stalls.placed))

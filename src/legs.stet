@@ -17,7 +17,7 @@ const blocked = i32(-2)
 // A leg that misses the box around this many stalls needn't be tried against each.
 const stalls_per_box = 32
 
-// `stalls` are those that the lot would hold without accessible ones, and are numbered by position.
+// `stalls` are those of the plain lot, which has no accessible ones. They're numbered by position.
 pub type Legs {
   boundary: Boundary,
   obstacles: List<Shape>,

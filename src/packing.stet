@@ -8,29 +8,29 @@ import ./geometry { Point }
 import ./legs { Legs }
 import ./parking { Parking }
 import ./routes { Routes, Stalls, best_route }
+import ./site { Site }
 import ./traffic { Traffic }
 
 // A shared side space is tried this many inches apart, to line it up with an opening behind it.
 const shift_step = 3
 
-// Places up to `wanted` accessible stalls. `standard` has the stalls that the lot would hold
-// without them.
-pub fn packed_stalls(standard: Parking, traffic: Traffic, wanted: Int, edit legs: Legs) -> Parking {
-  claim result.site == standard.site
+// Places up to `wanted` accessible stalls in an empty lot.
+pub fn packed_stalls(site: Site, traffic: Traffic, wanted: Int, edit legs: Legs) -> Parking {
+  claim result.site == site
 
-  var parking = Parking(standard.site), chosen = List<Bay>()
-  routes = Routes(standard.site, edit legs, doorsteps(standard.site, []), Stalls {}, F64.infinity())
+  var parking = Parking(site), chosen = List<Bay>()
+  routes = Routes(site, edit legs, doorsteps(site, []), Stalls {}, F64.infinity())
   stretches = free_stretches(parking, :accessible)
     .filter(stretch => routes.best_from(behind(stretch)) is not none)
   room = Room { stretches, traffic, routes, wanted }
   while stall_count(chosen) < wanted {
-    (chosen, parking) = first_with_paths(room.additions(chosen), standard, edit legs)
-      else first_with_paths(room.exchanges(chosen), standard, edit legs)
-      else first_with_paths(room.repackings(chosen), standard, edit legs)
+    (chosen, parking) = first_with_paths(room.additions(chosen), site, edit legs)
+      else first_with_paths(room.exchanges(chosen), site, edit legs)
+      else first_with_paths(room.repackings(chosen), site, edit legs)
       else break
   }
 
-  while room.with_shorter_walk(chosen, parking, standard, edit legs) is some(better) {
+  while room.with_shorter_walk(chosen, parking, site, edit legs) is some(better) {
     (chosen, parking) = better
   }
 
@@ -84,10 +84,10 @@ fn Room.with_shorter_walk(
   self,
   chosen: [Bay],
   parking: Parking,
-  standard: Parking,
+  site: Site,
   edit legs: Legs,
 ) -> (List<Bay>, Parking)? {
-  claim if result is some((_, found)) { found.site == standard.site }
+  claim if result is some((_, found)) { found.site == site }
 
   for at, moved in chosen {
     for bays in @additions(chosen.filter(bay => bay != moved)) {
@@ -96,7 +96,7 @@ fn Room.with_shorter_walk(
         and @least_walk(bays[0]) is some(inches)
         and inches < F64(parking.walkways[at].length())
       if is_promising
-          and with_paths(bays, standard, edit legs) is some(found)
+          and with_paths(bays, site, edit legs) is some(found)
           and total_walk(found) < total_walk(parking) {
         return (bays, found)
       }
@@ -146,29 +146,24 @@ fn bays_in(stretch: Stretch, chosen: [Bay]) -> List<Bay> {
   bays
 }
 
-fn first_with_paths(
-  choices: [List<Bay>],
-  standard: Parking,
-  edit legs: Legs,
-) -> (List<Bay>, Parking)? {
-  claim if result is some((_, found)) { found.site == standard.site }
+fn first_with_paths(choices: [List<Bay>], site: Site, edit legs: Legs) -> (List<Bay>, Parking)? {
+  claim if result is some((_, found)) { found.site == site }
 
   for bays in choices {
-    if with_paths(bays, standard, edit legs) is some(parking) { return (bays, parking) }
+    if with_paths(bays, site, edit legs) is some(parking) { return (bays, parking) }
   }
 
   none
 }
 
 // Returns none unless every bay has a path that goes around all of their stalls.
-fn with_paths(bays: [Bay], standard: Parking, edit legs: Legs) -> Parking? {
-  claim if result is some(found) { found.site == standard.site }
+fn with_paths(bays: [Bay], site: Site, edit legs: Legs) -> Parking? {
+  claim if result is some(found) { found.site == site }
 
-  site = standard.site
   placed = bays.flat_map(bay => bay.stalls.map(stall => stall.outline))
   taken = placed + bays.map(bay => bay.side_space.outline)
   ends = doorsteps(site, placed)
-  stalls = Stalls { placed, hoped_for: legs.stall_numbers(stall => stall.avoids_all(taken)) }
+  stalls = Stalls { placed, displaceable: legs.stall_numbers(stall => stall.avoids_all(taken)) }
   var parking = Parking(site)
   for bay in bays {
     route = try best_route(bay.middle(), site, edit legs, ends, stalls, F64.infinity())

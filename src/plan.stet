@@ -85,7 +85,8 @@ fn shortfall(parking: Parking) -> Int {
 }
 
 // The accessible stalls choose first. How many are needed depends on the total, which they change,
-// so this starts from the total without them, and corrects that if it crosses a threshold.
+// so this starts from the `plain` lot, which has only standard and compact stalls, and corrects
+// the number if the total crosses a threshold.
 fn striped(site: Site, traffic: Traffic) -> Parking {
   claim result.site == site
 

@@ -38,18 +38,19 @@ fn Bend.has_walk_of(self, other: Bend) -> Bool {
 // `points` leaves out the start, and ends at a doorstep.
 pub data Route { points: List<Point>, cost: F64 }
 
-// The stalls that a route has to go around, and the numbers in `Legs` of those that it may cross.
-pub data Stalls { placed: List<Shape> = [], hoped_for: List<Size> = [] }
+// The stalls that a route has to go around, and the numbers in `Legs` of those that it may
+// displace.
+pub data Stalls { placed: List<Shape> = [], displaceable: List<Size> = [] }
 
 // The routes from the lot to the door that cost less than `max_cost`.
 pub type Routes {
   terrain: Terrain,
   max_cost: F64,
   placed: List<Shape>,
-  hoped_for: List<Shape>,
-  is_hoped_for: List<Bool>,  // by a stall's number
+  displaceable: List<Shape>,
+  is_displaceable: List<Bool>,  // by a stall's number
   in_blockers: Discs,
-  in_hoped_for: Discs,
+  in_displaceable: Discs,
   bends: List<Bend> = [],
 }
 
@@ -124,14 +125,14 @@ fn Routes.unsearched(
   reach = Reach { start, door: site.door else panic("it has doorsteps"), max_cost }
   placed = stalls.placed.filter(stall => reach.has(stall))
   terrain = Terrain(site, copy placed + site.obstacles.filter(obstacle => reach.has(obstacle)))
-  var hoped_for = List<Shape>(), is_hoped_for = List.filled(legs.stalls.size, false)
-  for number in stalls.hoped_for {
-    is_hoped_for[number] = true
-    if reach.has(legs.stalls[number]) { hoped_for.push(legs.stalls[number]) }
+  var displaceable = List<Shape>(), is_displaceable = List.filled(legs.stalls.size, false)
+  for number in stalls.displaceable {
+    is_displaceable[number] = true
+    if reach.has(legs.stalls[number]) { displaceable.push(legs.stalls[number]) }
   }
 
-  (in_blockers, in_hoped_for) = (Discs.inside(terrain.blockers), Discs.inside(hoped_for))
-  Routes { terrain, max_cost, placed, hoped_for, is_hoped_for, in_blockers, in_hoped_for }
+  (in_blockers, in_displaceable) = (Discs.inside(terrain.blockers), Discs.inside(displaceable))
+  Routes { terrain, max_cost, placed, displaceable, is_displaceable, in_blockers, in_displaceable }
 }
 
 // Dijkstra's search, outward from the door. If there's just one start, it heads for that, as in A*.
@@ -191,12 +192,12 @@ fn Routes.improve(self, edit bend: Bend, next: Size) {
 
   // The discs rule out most legs, in far less time than the shapes would.
   if @in_blockers.hits(bend.point, onward.point) > 0 { return }
-  if cost + F64(toll * @in_hoped_for.hits(bend.point, onward.point)) >= limit { return }
+  if cost + F64(toll * @in_displaceable.hits(bend.point, onward.point)) >= limit { return }
   crossings = onward.crossings + @terrain.site.boundary.crossings(bend.point, onward.point)
   if crossings > bend.max_crossings { return }
   ground = leg(bend.point, onward.point)
   if not @terrain.is_open(ground) { return }
-  cost += F64(toll * @hoped_for.count(stall => not ground.avoids(stall)))
+  cost += F64(toll * @displaceable.count(stall => not ground.avoids(stall)))
   if cost < limit {
     (bend.cost, bend.crossings, bend.next) = (cost, crossings, next)
   }
@@ -214,7 +215,7 @@ fn Routes.improve_from_memory(self, edit bend: Bend, next: Size, edit legs: Legs
   known = legs.open[at]
   crossings = onward.crossings + known.crossings
   if crossings > bend.max_crossings { return }
-  cost += F64(toll * known.stalls.count(number => @is_hoped_for[number]))
+  cost += F64(toll * known.stalls.count(number => @is_displaceable[number]))
   if cost < limit and leg(bend.point, onward.point).avoids_all(@placed) {
     (bend.cost, bend.crossings, bend.next) = (cost, crossings, next)
   }

@@ -84,7 +84,7 @@ test "legs that are remembered give the same routes, whichever stalls are left" 
   for _ in 0..3 {
     stalls = Stalls {
       placed: outlines.filter(_ => rng.below(10) == 0),
-      hoped_for: known.stall_numbers(_ => rng.below(3) > 0),
+      displaceable: known.stall_numbers(_ => rng.below(3) > 0),
     }
 
     start = spot_near(edit rng, 60, 60, 40).point()
