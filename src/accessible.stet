@@ -1,12 +1,11 @@
 // Places the accessible stalls, a bay at a time, where the walk to the door is shortest.
 import ./accessible_bay { Bay, arrangements, misaligned_handicap }
-import ./doorstep { doorsteps, doorsteps_left }
 import ./fill { free_stretches }
 import ./geometry { Point }
 import ./legs { Legs }
 import ./packing { packed_stalls }
 import ./parking { Parking }
-import ./routes { Routes, Stalls, best_route }
+import ./routes { RouteQuery, Routes, best_route }
 import ./row { Row, Space }
 import ./standards { Kind, foot }
 import ./traffic { Traffic }
@@ -31,11 +30,11 @@ pub fn accessible_stalls(
 
   var parking = Parking(plain.site)
   door = plain.site.door else return parking
-  ends = doorsteps(plain.site, [])
-  if ends.is_empty() { return parking }
+  query = RouteQuery(plain.site)
+  if query.doorsteps.is_empty() { return parking }
   var legs = Legs(plain.site, plain.stall_outlines())
   for may_be_cut_off in [false, true] {
-    search = Search { plain, traffic, door, doorsteps: ends, wanted, may_be_cut_off, few_bends }
+    search = Search { plain, traffic, door, query, wanted, may_be_cut_off, few_bends }
     search.add_bays(edit parking, edit legs)
     if search.missing(parking) == 0 { return parking }
   }
@@ -48,7 +47,7 @@ data Search {
   plain: read Parking,
   traffic: read Traffic,
   door: Point,
-  doorsteps: [Point],
+  query: read RouteQuery,  // for the empty lot
   wanted: Int,
   may_be_cut_off: Bool,
   few_bends: Int,
@@ -100,7 +99,8 @@ fn Search.add_bays_within(
 ) {
   claim parking.site == old parking.site
 
-  routes = Routes(@plain.site, edit legs, @doorsteps, Stalls {}, max_cost)
+  query = @query.within(max_cost)
+  routes = Routes(query, edit legs)
   var choices = choices_among(bays, routes)
   choices.append(choices_among(bays_facing_their_way(choices), routes))
   var displaceable =
@@ -113,11 +113,11 @@ fn Search.add_bays_within(
       parking.spaces.flat_map(space => bays_touching(space)).filter(bay => @fits(bay, parking))
     choices.retain(choice => @fits(choice.bay, parking))
     open = (copy choices + choices_among(touching, routes)).sorted_by(choice => choice.least_cost)
-    round = Round(parking, @doorsteps, displaceable)
+    round = Round { parking, query: query.with_stalls(parking.stall_outlines(), copy displaceable) }
     best = if routes.bend_count() > @few_bends and open.size > 2 {
-      round.best_by_estimate(open, edit legs, max_cost)
+      round.best_by_estimate(open, edit legs)
     } else {
-      round.best_of(open, edit legs, max_cost)
+      round.best_of(open, edit legs)
     }
 
     (with_bay, _) = best else return
@@ -189,39 +189,29 @@ fn bays_facing_their_way(choices: [Choice]) -> List<Bay> {
     .flat_map(((row, point)) => bays_facing(row, point))
 }
 
-// The choice of the next bay. `stalls` and `doorsteps` are as they are before it's placed.
-data Round { parking: read Parking, stalls: Stalls, doorsteps: List<Point> }
+// The choice of the next bay. `parking` and `query` are as they are before it's placed.
+data Round { parking: read Parking, query: RouteQuery }
 
-fn Round.new(parking: Parking, doorsteps: [Point], displaceable: [Size]) -> Round {
-  from parking
+// The query for the bay's own route, which has to go around its stalls.
+fn Round.query_for(self, bay: Bay, legs: Legs) -> RouteQuery {
+  from self
 
-  stalls = Stalls { placed: parking.stall_outlines(), displaceable }
-  Round { parking, doorsteps: doorsteps_left(doorsteps, parking.site, stalls.placed), stalls }
-}
-
-// The stalls and the doorsteps that there would be with the bay.
-fn Round.after(self, bay: Bay, legs: Legs) -> (Stalls, List<Point>) {
   own = bay.stalls.map(stall => stall.outline)
   taken = copy own + [bay.side_space.outline]
-  stalls = Stalls {
-    placed: own + copy @stalls.placed,
-    displaceable: @stalls.displaceable.filter(number => legs.stalls[number].avoids_all(taken)),
-  }
-
-  (stalls, doorsteps_left(@doorsteps, @parking.site, stalls.placed))
+  displaceable = @query.displaceable.filter(number => legs.stalls[number].avoids_all(taken))
+  @query.with_stalls(own + copy @query.placed, displaceable)
 }
 
 // Searches for each bay's own route. Returns the lot with the best of them, and what that costs.
-fn Round.best_of(self, choices: [Choice], edit legs: Legs, max_cost: F64) -> (Parking, F64)? {
+fn Round.best_of(self, choices: [Choice], edit legs: Legs) -> (Parking, F64)? {
   claim if result is some((found, _)) { found.site == @parking.site }
 
-  var best: (Parking, F64)? = none, best_cost = max_cost
+  var best: (Parking, F64)? = none, best_cost = @query.max_cost
   for choice in choices {
     if choice.least_cost >= best_cost { break }
     (bay, handicap) = (choice.bay, F64(choice.bay.handicap))
-    (stalls, ends) = @after(bay, legs)
-    route = best_route(bay.middle(), @parking.site, edit legs, ends, stalls, best_cost - handicap)
-      else continue
+    query = @query_for(bay, legs).within(best_cost - handicap)
+    route = best_route(bay.middle(), query, edit legs) else continue
     with_bay = bay.added_to(copy @parking, route) else continue
     best_cost = route.cost + handicap
     best = (with_bay, best_cost)
@@ -232,31 +222,25 @@ fn Round.best_of(self, choices: [Choice], edit legs: Legs, max_cost: F64) -> (Pa
 
 // The same, but it only searches for the bays whose estimates are within an inch of the lowest. If
 // they don't bear that out, it goes back to all of them.
-fn Round.best_by_estimate(
-  self,
-  choices: [Choice],
-  edit legs: Legs,
-  max_cost: F64,
-) -> (Parking, F64)? {
+fn Round.best_by_estimate(self, choices: [Choice], edit legs: Legs) -> (Parking, F64)? {
   claim if result is some((found, _)) { found.site == @parking.site }
 
-  routes = Routes(@parking.site, edit legs, @doorsteps, @stalls, max_cost)
+  routes = Routes(@query, edit legs)
 
   // `to_beat` is the limit that `best_of` would have come to the finalists with. A tighter one
   // would leave out some bends, and could change their routes.
-  var finalists = List<Choice>(), lowest = max_cost, to_beat = max_cost
+  var finalists = List<Choice>(), lowest = @query.max_cost, to_beat = @query.max_cost
   for choice in choices {
     if choice.least_cost >= lowest + 1.0 { break }
     (bay, handicap) = (choice.bay, F64(choice.bay.handicap))
-    (stalls, ends) = @after(bay, legs)
-    walk =
-      routes.estimate(bay.middle(), edit legs, ends, stalls, lowest + 1.0 - handicap) else continue
+    query = @query_for(bay, legs).within(lowest + 1.0 - handicap)
+    walk = routes.estimate(bay.middle(), query, edit legs) else continue
     if walk + handicap < lowest - 1.0 { (finalists, to_beat) = ([], lowest) }
     finalists.push(choice)
     lowest = min(lowest, walk + handicap)
   }
 
-  best = @best_of(finalists, edit legs, to_beat)
-  if (best.map(((_, cost)) => cost) else max_cost) <= lowest + 1.0 { return best }
-  @best_of(choices, edit legs, max_cost)
+  best = Round { parking: @parking, query: @query.within(to_beat) }.best_of(finalists, edit legs)
+  if (best.map(((_, cost)) => cost) else @query.max_cost) <= lowest + 1.0 { return best }
+  @best_of(choices, edit legs)
 }

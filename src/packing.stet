@@ -2,12 +2,11 @@
 // fail there: a bay may block its own way out, or it and its path may split the room that two need.
 // So this pushes the bays to the ends of their stretches, and finds the paths afterward.
 import ./accessible_bay { Bay, arrangements }
-import ./doorstep { doorsteps }
 import ./fill { Stretch, free_stretches }
 import ./geometry { Point }
 import ./legs { Legs }
 import ./parking { Parking }
-import ./routes { Routes, Stalls, best_route }
+import ./routes { RouteQuery, Routes, best_route }
 import ./site { Site }
 import ./traffic { Traffic }
 
@@ -19,7 +18,8 @@ pub fn packed_stalls(site: Site, traffic: Traffic, wanted: Int, edit legs: Legs)
   claim result.site == site
 
   var parking = Parking(site), chosen = List<Bay>()
-  routes = Routes(site, edit legs, doorsteps(site, []), Stalls {}, F64.infinity())
+  query = RouteQuery(site)
+  routes = Routes(query, edit legs)
   stretches = free_stretches(parking, :accessible)
     .filter(stretch => routes.best_from(behind(stretch)) is not none)
   room = Room { stretches, traffic, routes, wanted }
@@ -162,11 +162,10 @@ fn with_paths(bays: [Bay], site: Site, edit legs: Legs) -> Parking? {
 
   placed = bays.flat_map(bay => bay.stalls.map(stall => stall.outline))
   taken = placed + bays.map(bay => bay.side_space.outline)
-  ends = doorsteps(site, placed)
-  stalls = Stalls { placed, displaceable: legs.stall_numbers(stall => stall.avoids_all(taken)) }
+  query = RouteQuery(site, placed, legs.stall_numbers(stall => stall.avoids_all(taken)))
   var parking = Parking(site)
   for bay in bays {
-    route = try best_route(bay.middle(), site, edit legs, ends, stalls, F64.infinity())
+    route = try best_route(bay.middle(), query, edit legs)
     parking = try bay.added_to(parking, route)
   }
 

@@ -1,5 +1,6 @@
 // Finds the best ways on foot to the door, which leave the lot once at most.
 import ./discs { Discs }
+import ./doorstep { doorsteps, doorsteps_left }
 import ./geometry { Point }
 import ./legs { Legs }
 import ./shape { Shape }
@@ -38,9 +39,37 @@ fn Bend.has_walk_of(self, other: Bend) -> Bool {
 // `points` leaves out the start, and ends at a doorstep.
 pub data Route { points: List<Point>, cost: F64 }
 
-// The stalls that a route has to go around, and the numbers in `Legs` of those that it may
-// displace.
-pub data Stalls { placed: List<Shape> = [], displaceable: List<Size> = [] }
+// What a search is asked for: routes across the `site` to one of the `doorsteps`, that cost less
+// than `max_cost`.
+pub data RouteQuery {
+  site: read Site,
+  doorsteps: List<Point>,
+  placed: List<Shape>,       // the stalls that a route has to go around
+  displaceable: List<Size>,  // the stalls that it may cross for a toll, by their numbers in `Legs`
+  max_cost: F64 = F64.infinity(),
+}
+
+pub fn RouteQuery.new(
+  site: Site,
+  take placed: List<Shape> = [],
+  take displaceable: List<Size> = [],
+) -> RouteQuery {
+  from site
+
+  RouteQuery { site, doorsteps: doorsteps(site, placed), placed, displaceable }
+}
+
+// The same query after more stalls have been placed, which may cover some of its doorsteps.
+pub fn RouteQuery.with_stalls(
+  self,
+  take placed: List<Shape>,
+  take displaceable: List<Size>,
+) -> RouteQuery {
+  left = doorsteps_left(@doorsteps, @site, placed)
+  RouteQuery { site: @site, doorsteps: left, placed, displaceable, max_cost: @max_cost }
+}
+
+pub fn RouteQuery.within(take self, max_cost: F64) -> RouteQuery { RouteQuery { ..self, max_cost } }
 
 // The routes from the lot to the door that cost less than `max_cost`.
 pub type Routes {
@@ -55,55 +84,35 @@ pub type Routes {
 }
 
 // The routes from anywhere.
-pub fn Routes.new(
-  site: Site,
-  edit legs: Legs,
-  doorsteps: [Point],
-  stalls: Stalls,
-  max_cost: F64,
-) -> Routes {
-  from site
+pub fn Routes.new(query: RouteQuery, edit legs: Legs) -> Routes {
+  from query
 
-  var routes = Routes.unsearched(none, site, legs, stalls, max_cost)
-  waiting = bends_in(routes.terrain, doorsteps)
+  var routes = Routes.unsearched(none, query, legs)
+  waiting = bends_in(routes.terrain, query.doorsteps)
   for bend in waiting { legs.add(bend.point) }
   routes.search(none, waiting, edit legs)
   routes
 }
 
-pub fn best_route(
-  start: Point,
-  site: Site,
-  edit legs: Legs,
-  doorsteps: [Point],
-  stalls: Stalls,
-  max_cost: F64,
-) -> Route? {
-  var routes = Routes.unsearched(start, site, legs, stalls, max_cost)
-  routes.search(start, bends_in(routes.terrain, doorsteps), edit legs)
+pub fn best_route(start: Point, query: RouteQuery, edit legs: Legs) -> Route? {
+  var routes = Routes.unsearched(start, query, legs)
+  routes.search(start, bends_in(routes.terrain, query.doorsteps), edit legs)
   routes.best_from(start)
 }
 
-// What `best_route` would cost, with `stalls` that only differ from these routes' own in one bay at
-// `start`. Only the bends near it are searched again, so this takes a walk that has got farther off
-// not to come back past the bay.
-pub fn Routes.estimate(
-  self,
-  start: Point,
-  edit legs: Legs,
-  doorsteps: [Point],
-  stalls: Stalls,
-  max_cost: F64,
-) -> F64? {
-  var routes = Routes.unsearched(start, @terrain.site, legs, stalls, max_cost)
+// What `best_route` would cost, for a query whose stalls only differ from these routes' own in one
+// bay at `start`. Only the bends near it are searched again, so this takes a walk that has got
+// farther off not to come back past the bay.
+pub fn Routes.estimate(self, start: Point, query: RouteQuery, edit legs: Legs) -> F64? {
+  var routes = Routes.unsearched(start, query, legs)
   routes.bends = @bends.filter(bend => {
     lead = start.inches_to(bend.point)
-    lead >= near_bay and lead + bend.cost < max_cost
+    lead >= near_bay and lead + bend.cost < query.max_cost
   })
 
   // A bend only depends on what's within about 12 ft of it.
   around = routes.terrain.blockers.filter(shape => inches_to_brush(start, shape) < 1.5 * near_bay)
-  near = bends_in(Terrain(@terrain.site, around), doorsteps)
+  near = bends_in(Terrain(query.site, around), query.doorsteps)
     .filter(bend => start.inches_to(bend.point) < near_bay)
   routes.search(start, near, edit legs)
   last = try routes.bends.last()
@@ -113,20 +122,15 @@ pub fn Routes.estimate(
 pub fn Routes.bend_count(self) -> Size { @bends.size }
 
 // This leaves out all that's too far from the way between `start` and the door to matter.
-fn Routes.unsearched(
-  start: Point?,
-  site: Site,
-  legs: Legs,
-  stalls: Stalls,
-  max_cost: F64,
-) -> Routes {
-  from site
+fn Routes.unsearched(start: Point?, query: RouteQuery, legs: Legs) -> Routes {
+  from query
 
+  (site, max_cost) = (query.site, query.max_cost)
   reach = Reach { start, door: site.door else panic("it has doorsteps"), max_cost }
-  placed = stalls.placed.filter(stall => reach.has(stall))
+  placed = query.placed.filter(stall => reach.has(stall))
   terrain = Terrain(site, copy placed + site.obstacles.filter(obstacle => reach.has(obstacle)))
   var displaceable = List<Shape>(), is_displaceable = List.filled(legs.stalls.size, false)
-  for number in stalls.displaceable {
+  for number in query.displaceable {
     is_displaceable[number] = true
     if reach.has(legs.stalls[number]) { displaceable.push(legs.stalls[number]) }
   }

@@ -1,5 +1,4 @@
 import random
-import ./doorstep { doorsteps }
 import ./drawing { Drawing, Island }
 import ./fill { with_rows_filled }
 import ./parking { Parking }
@@ -8,14 +7,7 @@ import ./samples { empty_lot, island, spot, spot_near, thicket, u_lot }
 fn route_from(drawn: Drawing, x: Int, y: Int) -> List<Point>? {
   site = try Site.from_drawing(drawn)
   var legs = Legs(site, [])
-  best_route(
-    spot(x, y).point(),
-    site,
-    edit legs,
-    doorsteps(site, []),
-    Stalls {},
-    F64.infinity(),
-  )?.points
+  best_route(spot(x, y).point(), RouteQuery(site), edit legs)?.points
 }
 
 fn bends_from(drawn: Drawing, x: Int, y: Int) -> List<(Int, Int)> {
@@ -78,17 +70,17 @@ test "a door may be in the wall of an island, but not deep inside one" {
 
 test "legs that are remembered give the same routes, whichever stalls are left" (seed: u16) {
   site = Site.from_drawing(thicket(seed)) else panic("it's a lot")
-  (outlines, ends) = (with_rows_filled(Parking(site)).stall_outlines(), doorsteps(site, []))
+  (outlines, empty) = (with_rows_filled(Parking(site)).stall_outlines(), RouteQuery(site))
   var rng = random.new(seed), known = Legs(site, outlines), unknown = Legs(site, outlines)
-  _ = Routes(site, edit known, ends, Stalls {}, F64.infinity())
+  _ = Routes(empty, edit known)
   for _ in 0..3 {
-    stalls = Stalls {
+    query = RouteQuery {
+      ..empty,
       placed: outlines.filter(_ => rng.below(10) == 0),
       displaceable: known.stall_numbers(_ => rng.below(3) > 0),
     }
 
     start = spot_near(edit rng, 60, 60, 40).point()
-    expect best_route(start, site, edit known, ends, stalls, F64.infinity())
-      == best_route(start, site, edit unknown, ends, stalls, F64.infinity())
+    expect best_route(start, query, edit known) == best_route(start, query, edit unknown)
   }
 }
