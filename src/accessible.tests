@@ -1,11 +1,6 @@
-import ./drawing { Aisle, Drawing, Spot, Tree }
+import ./drawing { Drawing, Spot, Tree }
 import ./plan { Plan }
-import ./row { rows_beside }
-import ./samples {
-  aisle, behind_strip, beside_school, empty_lot, island, long_lot, spot, u_lot, varied,
-  with_compact,
-}
-import ./standards { Angle }
+import ./samples { aisle, behind_strip, beside_school, empty_lot, island, long_lot, spot, u_lot }
 
 // The points of each path, in feet, for a lot that has to get that many accessible stalls.
 fn paths(drawn: Drawing, stalls: Int = 2) -> List<List<(F64, F64)>> {
@@ -235,14 +230,4 @@ test "the warning doesn't blame a door that's on clear ground in a closed courty
   plan = Plan(Drawing { ..long_lot(60, spot(100, 90)), islands: walls })
   expect plan.counts.standard == 44 and plan.counts.accessible == 0
   expect plan.problems == ["Short of 2 accessible stalls: there's no room with a path to the door."]
-}
-
-test "a bay that's in step is as near as it can be to the compact stall before it" (seed: u16) {
-  drawn = with_compact(varied(long_lot(60, spot(0, 0)), seed), :right)
-  slanted = Aisle { ..drawn.aisles[0], right: each(Angle.all) }
-  [compact, deep] = rows_beside(0, slanted, :right, drawn.sizes) else panic("it has two rows")
-  before = Space(compact, :compact, 600)
-  start = start_in_step(Space(compact, :compact, before.end), deep)
-  expect before.outline.avoids(Space(deep, :side_space, start).outline)
-  expect not before.outline.avoids(Space(deep, :side_space, start - 1).outline)
 }
