@@ -1,23 +1,17 @@
 // Where a car can drive to from an entrance, and then get out again.
 import graph { Graph }
 import ./drawing { Aisle }
+import ./entrance { Entrance }
 import ./fill { Stretch }
-import ./geometry { Axis, Point }
-import ./roads { Move, Node, Roads, half_lane }
+import ./geometry { Axis }
+import ./roads { Move, Node, Roads }
 import ./row { Space }
 import ./shape { Shape }
-import ./site { Site, throat }
+import ./site { Site }
 import ./standards { foot }
-
-// A car comes straight in at an entrance, and may turn when it's this far in, or at the far end of
-// the entrance's ground.
-const turning_depths = [5 * foot, 9 * foot, 13 * foot, 17 * foot, 21 * foot]
 
 // `is_served` has an entry for each node of the lot's `Roads`, and `first_nodes` is theirs.
 pub type Traffic { first_nodes: List<Int>, is_served: List<Bool> }
-
-// It's obstructed if a tree or an island stands on its `throat`.
-data Entrance { throat: Shape, turning_points: List<Point>, is_obstructed: Bool }
 
 pub fn Traffic.new(aisles: [Aisle], site: Site) -> Traffic {
   roads = Roads(aisles, site)
@@ -124,67 +118,4 @@ fn Change.other_end(self, maneuver: Maneuver) -> Int? {
   }
 
   none
-}
-
-fn Entrance.new(inward: Axis, roads: Roads) -> Entrance {
-  (kept_clear, far_end) = (throat(inward, roads.site.sizes), roads.site.sizes.entrance_depth())
-  is_obstructed = not kept_clear.avoids_all(roads.site.obstacles)
-
-  // To get around something, a car may have to turn at any foot, or just beyond the far end.
-  depths = if is_obstructed {
-    List.filled_by(
-      far_end.ceil_div(foot),
-      at => min(turning_depths[0] + at * foot, far_end + half_lane),
-    )
-  } else {
-    turning_depths.filter(depth => depth < far_end) + [far_end]
-  }
-
-  Entrance {
-    throat: kept_clear,
-    turning_points: turning_points(inward, depths, roads),
-    is_obstructed,
-  }
-}
-
-// The moves between the `street` and the part of an aisle that touches the entrance's ground. To
-// get around something there, a car may go either way on that part, join the aisle a little after
-// it, or leave a little before it.
-fn Entrance.moves(self, aisle_index: Size, roads: Roads) -> List<Move> {
-  (aisle, nodes) = (roads.aisles[aisle_index], roads.nodes)
-  first = nodes.find_where(node => @touches(node, aisle_index)) else return []
-  last = nodes.find_last_where(node => @touches(node, aisle_index)) else panic("one does")
-  overrun = if @is_obstructed { half_lane / foot + 1 } else { 0 }
-  var moves = List<Move>()
-  for at in first - overrun..=last + overrun {
-    node = nodes.get(at) else continue
-    if node.aisle_index != aisle_index or not node.is_open { continue }
-    if @is_obstructed and first < at <= last and nodes[at - 1].is_open { moves.push((at, at - 1)) }
-    if not @turning_points.any(point => roads.has_lane(point, node.center)) { continue }
-    if at >= first or not aisle.is_one_way() { moves.push((roads.street(), at)) }
-    if at <= last or not aisle.is_one_way() { moves.push((at, roads.street())) }
-  }
-
-  moves
-}
-
-fn Entrance.touches(self, node: Node, aisle_index: Size) -> Bool {
-  node.aisle_index == aisle_index and not node.slice.avoids(@throat)
-}
-
-// Where a car can turn, at these depths, after it has come straight in anywhere across the opening.
-// This has a lane at every foot, and one at the very inch where something starts to be in the way.
-fn turning_points(inward: Axis, depths: [Int], roads: Roads) -> List<Point> {
-  leeway = roads.site.sizes.entrance_width() / 2 - half_lane
-  lanes = List.filled_by(2 * leeway + 1, at => Axis { ..inward, origin: inward.at(0, at - leeway) })
-  clear = lanes.map(lane => depths.partition_point(depth => roads.has_way_in(lane, depth)))
-  var points = List<Point>()
-  for at, lane in lanes {
-    is_at_edge = clear.get(at - 1) != clear[at] or clear.get(at + 1) != clear[at]
-    if is_at_edge or (at - leeway) % foot == 0 {
-      points.append(depths[..clear[at]].map(depth => lane.at(depth, 0)))
-    }
-  }
-
-  points
 }
