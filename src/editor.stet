@@ -1,6 +1,7 @@
 // What the planner can do to a project. This knows nothing of keys or the screen.
 import ./drawing { Aisle, Drawing, Island, Radius, Side, Spot, Tree }
 import ./history { History, Step }
+import ./messages { Messages }
 import ./parts { Part }
 import ./project { Name, Project, resized_name }
 import ./sizes { Setting }
@@ -15,9 +16,7 @@ pub data Editor {
   step: Int = 5 * foot,
   task: Task? = none,
   preferred: Part? = none,  // which part is meant, where several have their handles at the cursor
-  notice: Text = "",
-  // says that a layout is saved, and becomes the notice once the file has it
-  receipt: Text? = none,
+  messages: Messages = Messages(),
 }
 
 pub fn Editor.new(take opened: Project) -> Editor {
@@ -285,7 +284,7 @@ pub fn Editor.save_layout(edit self, name: Name) {
   claim @project().layouts.get(name) == (old self).draft()
 
   @store_layout(name, @draft())
-  @receipt = "Saved as {name}. Press c to compare layouts."
+  @messages.say_once_saved("Saved as {name}. Press c to compare layouts.")
 }
 
 pub fn Editor.save_resized_copy(edit self, name: Name) {
@@ -316,7 +315,7 @@ pub fn Editor.delete_layout(edit self, name: Name) {
   @say("Deleted {name}. On the map, u brings it back.")
 }
 
-pub fn Editor.say(edit self, notice: Str) { @notice = notice }
+pub fn Editor.say(edit self, notice: Str) { @messages.say(notice) }
 
 pub fn Editor.retrace(edit self, step: Step) {
   has_moved = match step {

@@ -72,7 +72,7 @@ pub fn Comparison.show(edit self, edit editor: Editor) -> Bool {
     "The drawing on the map has {editor.history.plan.counts.total().with_noun("stall", "stalls")}."
   )
   for problem in editor.history.plan.problems { ui.text(problem, style: warning) }
-  ui.text(editor.notice, style: warning)
+  ui.text(editor.messages.notice, style: warning)
   hint_lines("Up/Down choose,Enter open,x delete,z copy to the drawing's sizes,Esc back to the map")
   if ui.is_pressed(:escape) or is_typed('c') or is_typed('q') { return true }
 
@@ -148,7 +148,9 @@ fn Comparison.save_copy(edit self, edit editor: Editor, name: Name) {
   copy_name = resized_name(name)
   @selected = @entries.find_where(entry => entry.name == copy_name) else panic("it was saved")
   stalls = @entries[@selected].counts.total().with_noun("stall", "stalls")
-  editor.receipt = "Saved {copy_name}: {stalls}, where {name} has {original_total.with_commas()}."
+  editor.messages.say_once_saved(
+    "Saved {copy_name}: {stalls}, where {name} has {original_total.with_commas()}."
+  )
 }
 
 fn Comparison.confirm_replacing(edit self, edit editor: Editor, name: Name) {

@@ -8,6 +8,7 @@ import screen_io { ScreenIo }
 import terminal
 import extra/term_ui as ui
 import ./comparison
+import ./history { History }
 import ./plan { Plan }
 import ./project { Name, Project }
 import ./project_file { ProjectFile }
@@ -39,20 +40,20 @@ const time_to_stop = 5s
 const retry_delay = 250ms
 
 // What's still being drawn or moved isn't saved.
-fn work_in(app: App) -> read Project { app.editor.history.committed.value }
+fn work_in(history: History) -> read Project { history.committed.value }
 
 type Session { app: App, file: ProjectFile }
   // Whenever the screen is painted or a key is read, the file has all of the work, or else the
   // planner is told that it hasn't.
-  claim @file.holds(work_in(@app)) or @app.save_failure is not none
+  claim @file.holds(work_in(@app.editor.history)) or @app.editor.messages.save_failure is not none
 
 // A change is saved before it's painted, since the next key may take long. After a failure the
 // planner can go on working, and this keeps trying.
 fn Session.show(edit self, options: Options) {
   view.show(edit @app, options.sheet_path())
-  if @app.save_failure is none or ui.every("save", retry_delay) {
-    @app.save_failure = none
-    @file.save(options.file.path(), work_in(@app)) catch e { @app.save_failure = "{e}" }
+  edit editor = @app.editor
+  if editor.messages.save_failure is none or ui.every("save", retry_delay) {
+    editor.messages.save(work_in(editor.history), edit @file, options.file.path())
   }
 }
 
@@ -95,10 +96,11 @@ fn edit_project(take file: ProjectFile, options: Options) -> u8 {
     io.report(1, "stripes: can't use the terminal: {e}")
   }
 
+  work = work_in(session.app.editor.history)
   var last_file = copy session.file
-  last_file.save(options.file.path(), work_in(session.app)) catch e {
+  last_file.save(options.file.path(), work) catch e {
     Log.line("stripes: can't save the project: {e}")
-    return rescue(work_in(session.app))
+    return rescue(work)
   }
 
   code

@@ -342,7 +342,7 @@ test "whatever the keys, the file has all that they did, or else the screen says
         if shown.contains("NOT SAVED") {
           expect not shown.replace("Saved layouts", "").contains("Saved ")
         } else {
-          expect in_file() == work_in(model)
+          expect in_file() == work_in(model.editor.history)
         }
       }
     }

@@ -23,7 +23,7 @@ pub fn SizesScreen.show(edit self, edit editor: Editor) -> Bool {
     })
   })
 
-  ui.label(editor.notice, style: warning)
+  ui.label(editor.messages.notice, style: warning)
   hint_lines("Up/Down choose,Left/Right less or more,u undo,U redo,Esc back to the map")
   if is_typed('k') and @selected > 0 { @selected -= 1 }
   if is_typed('j') and @selected < Setting.all.size - 1 { @selected += 1 }

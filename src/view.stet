@@ -24,8 +24,7 @@ pub type Screen =
   | sheet(Frozen<List<Text>>)
   | help
 
-// `save_failure` stays on the screen until a save works.
-pub data App { editor: Editor, screen: Screen = :map, zoom: Zoom = 0, save_failure: Text? = none }
+pub data App { editor: Editor, screen: Screen = :map, zoom: Zoom = 0 }
 
 pub fn App.new(take opened: Project) -> App { App { editor: Editor(opened) } }
 
@@ -43,16 +42,12 @@ const steps: List<(Char, Int)> = [('1', 1), ('2', foot), ('3', 5 * foot)]
 const steps_per_leap = 10
 
 pub fn show(edit app: App, sheet_path: Path) {
-  // The file has all that earlier passes did, unless there's a failure.
-  if app.save_failure is none and app.editor.receipt.take() is some(text) { app.editor.say(text) }
-
-  // A notice lasts until the next key.
   ui.intercept_keys(_ => {
-    (app.editor.notice, app.editor.receipt) = ("", none)
+    app.editor.messages.clear_for_key()
     false
   })
 
-  if app.save_failure is some(reason) {
+  if app.editor.messages.save_failure is some(reason) {
     ui.text("NOT SAVED: {reason}", style: Style { color: :red, bold: true })
   }
 
@@ -188,7 +183,8 @@ fn cursor_keys(edit editor: Editor) {
 }
 
 fn status_line(editor: Editor) {
-  if not editor.notice.is_empty() { return ui.text(editor.notice, style: warning) }
+  notice = editor.messages.notice
+  if not notice.is_empty() { return ui.text(notice, style: warning) }
   (x, y) = (feet_and_inches(editor.cursor.x), feet_and_inches(editor.cursor.y))
   var status = "East {x}  North {y}  Step {feet_and_inches(editor.step)}"
   if editor.task is some(task) {

@@ -3,6 +3,7 @@ import random
 import system { FakeDisk }
 import unicode
 import ./drawing { Aisle, Drawing, Side, Tree }
+import ./messages { pretend_to_save }
 import ./plan { Plan }
 import ./project { Name }
 import ./samples {
@@ -15,9 +16,12 @@ with Fs, Disk, FileInfo, FileControl = FakeDisk.new()
 fn render(edit app: App, keys: Str, size: (Int, Int) = (80, 24)) -> Text {
   var session = ui.Session.new(size)
   session.send_keys(keys, uses_alt: false)
-  session
-    .render((edit provider) => with ui.View = edit provider { show(edit app, "sheet.txt") })
-    .text()
+  frame = session.render((edit provider) => with ui.View = edit provider {
+    show(edit app, "sheet.txt")
+    pretend_to_save(edit app.editor.messages)
+  })
+
+  frame.text()
 }
 
 fn screen_after(drawn: Drawing, keys: Str) -> Text {
@@ -694,7 +698,7 @@ test "80 columns show all of a layout's name and of its sheet" (seed: u16, repea
   name = "{"Maple School ".repeat(repeats / 16)}{seed}"
   var app = App(Project { draft: jumble(seed) })
   app.editor.save_layout(name)
-  app.editor.receipt = none
+  app.editor.messages.clear_for_key()
   expect ink(render(edit app, "c")).contains(ink(name))
   expect ink(render(edit app, "cp", (80, 500)))
     .contains(ink(crew_sheet(name, app.editor.history.plan.value)))
