@@ -6,7 +6,7 @@ import ./comparison { Column, Entry }
 import ./editor { Editor }
 import ./history { Step }
 import ./project { Name, resized_name }
-import ./widgets { heading, hint_lines, is_typed, warning }
+import ./widgets { ask, heading, hint_lines, is_typed, warning }
 
 pub data SaveDialog { typed: Text = "" }
 
@@ -36,24 +36,24 @@ pub fn SaveDialog.show(edit self, edit editor: Editor) -> Bool {
 pub data LossDialog { step: Step, name: Name }
 
 pub fn LossDialog.show(self, edit editor: Editor) -> Bool {
-  var is_confirmed = false, is_declined = false
-  ui.dialog("loss", "Lose a saved layout?", () => {
-    ui.text("This {@step.name} would take away what's saved as:\n{@name}")
-    hint_lines("y {@step.name} anyway,n keep it")
-    is_confirmed = is_typed('y')
-    is_declined = is_typed('n') or ui.is_pressed(:escape)
-  })
-
-  if is_confirmed { editor.retrace(@step) }
-  is_confirmed or is_declined
+  reason = "This {@step.name} would take away what's saved as:\n{@name}"
+  answer = ask("Lose a saved layout?", reason, "{@step.name} anyway")
+  if answer is some(:yes) { editor.retrace(@step) }
+  answer is not none
 }
 
 // What the planner has asked for with the chosen layout, and has yet to confirm.
-pub type Request = open | replace_copy
+pub type Request = open(Name) | replace_copy(Name)
 
 pub data Comparison { entries: List<Entry>, selected: Size = 0, pending: Request? = none }
 
 pub fn Comparison.show(edit self, edit editor: Editor) -> Bool {
+  @paint(editor)
+  @handle_keys(edit editor) or @ask_about_request(edit editor)
+}
+
+// The table handles Up and Down itself, so this may change which layout is chosen.
+fn Comparison.paint(edit self, editor: Editor) {
   ui.panel("Saved layouts", height: :fill, () => {
     if @entries.is_empty() {
       ui.text("None yet. Press s on the map to save one.")
@@ -74,26 +74,6 @@ pub fn Comparison.show(edit self, edit editor: Editor) -> Bool {
   for problem in editor.history.plan.problems { ui.text(problem, style: warning) }
   ui.text(editor.messages.notice, style: warning)
   hint_lines("Up/Down choose,Enter open,x delete,z copy to the drawing's sizes,Esc back to the map")
-  if ui.is_pressed(:escape) or is_typed('c') or is_typed('q') { return true }
-
-  name = (@entries.get(@selected) else return false).name
-  if is_typed('x') {
-    editor.delete_layout(name)
-    _ = @entries.remove(@selected)
-  }
-
-  if is_typed('z') { @copy_or_ask(edit editor, name) }
-  if ui.is_pressed(:enter) {
-    if editor.project().draft_name() is not none {
-      editor.open_layout(name)
-      return true
-    }
-
-    @pending = :open
-  }
-
-  if @pending is some(:replace_copy) { @confirm_replacing(edit editor, name) }
-  @pending is some(:open) and @confirm_opening(edit editor, name)
 }
 
 fn Comparison.show_table(edit self) {
@@ -118,6 +98,29 @@ fn Comparison.width_of(self, column: Column) -> Size {
   max(column.title.size, @entries.map(entry => entry.cell(column).size).max() else 0)
 }
 
+// Returns true if the key closes the comparison.
+fn Comparison.handle_keys(edit self, edit editor: Editor) -> Bool {
+  if ui.is_pressed(:escape) or is_typed('c') or is_typed('q') { return true }
+
+  name = (@entries.get(@selected) else return false).name
+  if is_typed('x') {
+    editor.delete_layout(name)
+    _ = @entries.remove(@selected)
+  }
+
+  if is_typed('z') { @copy_or_ask(edit editor, name) }
+  if ui.is_pressed(:enter) {
+    if editor.project().draft_name() is not none {
+      editor.open_layout(name)
+      return true
+    }
+
+    @pending = :open(name)
+  }
+
+  false
+}
+
 fn Comparison.copy_or_ask(edit self, edit editor: Editor, name: Name) {
   // The key alone never changes the drawing, or a layout that was saved.
   spec before = (old editor).project()
@@ -132,7 +135,7 @@ fn Comparison.copy_or_ask(edit self, edit editor: Editor, name: Name) {
   if editor.project().layouts.get(name) == resized {
     editor.say("{name} already has these sizes.")
   } else if editor.project().layouts.get(resized_name(name)) is some(taken) and taken != resized {
-    @pending = :replace_copy
+    @pending = :replace_copy(name)
   } else {
     @save_copy(edit editor, name)
   }
@@ -153,26 +156,22 @@ fn Comparison.save_copy(edit self, edit editor: Editor, name: Name) {
   )
 }
 
-fn Comparison.confirm_replacing(edit self, edit editor: Editor, name: Name) {
-  reason = "A different layout is already saved as:\n{resized_name(name)}"
-  if @confirm("Replace a saved layout?", reason) { @save_copy(edit editor, name) }
-}
+// Returns true if the answer closes the comparison.
+fn Comparison.ask_about_request(edit self, edit editor: Editor) -> Bool {
+  request = @pending else return false
+  (question, reason): (Str, Text) = match request {
+    :open(_) => ("Replace the drawing on the map?", "It isn't saved as a layout.")
+    :replace_copy(name) =>
+      ("Replace a saved layout?", "A different layout is already saved as:\n{resized_name(name)}")
+  }
 
-fn Comparison.confirm_opening(edit self, edit editor: Editor, name: Name) -> Bool {
-  is_opened = @confirm("Replace the drawing on the map?", "It isn't saved as a layout.")
-  if is_opened { editor.open_layout(name) }
-  is_opened
-}
+  answer = ask(question, reason, "replace it") else return false
+  @pending = none
+  if answer is :no { return false }
+  match request {
+    :open(name) => editor.open_layout(name)
+    :replace_copy(name) => @save_copy(edit editor, name)
+  }
 
-// Asks about the pending request, and returns true when the planner agrees to it.
-fn Comparison.confirm(edit self, question: Str, reason: Str) -> Bool {
-  var is_confirmed = false
-  ui.dialog("confirm", question, () => {
-    ui.text(reason)
-    hint_lines("y replace it,n keep it")
-    is_confirmed = is_typed('y')
-    if is_confirmed or is_typed('n') or ui.is_pressed(:escape) { @pending = none }
-  })
-
-  is_confirmed
+  request is :open(_)
 }

@@ -27,3 +27,18 @@ pub fn page(title: Str, lines: [Text], hints: Str) -> Bool {
   hint_lines("{hints},Esc back to the map")
   ui.is_pressed(:escape) or is_typed('q')
 }
+
+pub type Answer = yes | no
+
+// A dialog that asks a question. `action` is what y does. Returns none until it's answered.
+pub fn ask(question: Str, reason: Str, action: Str) -> Answer? {
+  var answer: Answer? = none
+  ui.dialog("ask", question, () => {
+    ui.text(reason)
+    hint_lines("y {action},n keep it")
+    if is_typed('y') { answer = :yes }
+    if is_typed('n') or ui.is_pressed(:escape) { answer = :no }
+  })
+
+  answer
+}
