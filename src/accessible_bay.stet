@@ -10,34 +10,44 @@ import ./walkway { Walkway }
 const unshared_handicap = 20 * foot
 pub const misaligned_handicap = 9 * foot
 
+// The order of a bay's spaces, from the start of their aisle.
+pub table Arrangement | kinds: [Kind] {
+  shared              | [:accessible, :side_space, :accessible]
+  stall_first         | [:accessible, :side_space]
+  side_space_first    | [:side_space, :accessible]
+}
+
+// Those that `Space.is_side_space_for` allows. Only square stalls can share a side space.
+pub fn arrangements(row: Row) -> List<Arrangement> {
+  match (row.angle, row.side) {
+    (:deg90, _) => [:shared, :stall_first, :side_space_first]
+    (_, :left) => [:stall_first]
+    (_, :right) => [:side_space_first]
+  }
+}
+
+pub fn Arrangement.length_in(self, row: Row) -> Int { @kinds.sum(kind => row.frontage(kind)) }
+
+// The two stations where a bay would start if it were just after the space, or just before it.
+pub fn Arrangement.starts_touching(self, space: Space) -> [Int; 2] {
+  [space.end, space.start - @length_in(space.row)]
+}
+
 // A side space, and the one or two accessible stalls that it serves.
 pub data Bay { side_space: Space, stalls: List<Space>, handicap: Int }
 
-pub fn Bay.new(row: Row, kinds: [Kind], start: Int, handicap: Int = 0) -> Bay {
+pub fn Bay.new(row: Row, arrangement: Arrangement, start: Int, handicap: Int = 0) -> Bay {
   var spaces = List<Space>()
-  for kind in kinds { spaces.push(Space(row, kind, spaces.last()?.end else start)) }
+  for kind in arrangement.kinds { spaces.push(Space(row, kind, spaces.last()?.end else start)) }
   Bay {
     side_space: spaces.first_where(space => not space.is_stall()) else panic("every bay has one"),
     stalls: spaces.filter(space => space.is_stall()),
-    handicap: handicap + if kinds.size == 2 { unshared_handicap } else { 0 },
+    handicap: handicap + if arrangement is :shared { 0 } else { unshared_handicap },
   }
 }
 
 // Where its path starts.
 pub fn Bay.middle(self) -> Point { @side_space.outline.center() }
-
-// The orders that `Space.is_side_space_for` allows. Only square stalls can share a side space.
-pub fn arrangements(row: Row) -> List<List<Kind>> {
-  match (row.angle, row.side) {
-    (:deg90, _) => [
-      [:accessible, :side_space, :accessible],
-      [:accessible, :side_space],
-      [:side_space, :accessible],
-    ]
-    (_, :left) => [[:accessible, :side_space]]
-    (_, :right) => [[:side_space, :accessible]]
-  }
-}
 
 // `route` goes from the side space to the door. Returns none if any of it would break a rule.
 pub fn Bay.added_to(self, take parking: Parking, route: Route) -> Parking? {

@@ -22,16 +22,15 @@ pub fn possible_bays(plain: Parking, traffic: Traffic) -> List<Bay> {
     usual: Kind = if row.aisle.is_compact(row.side) { :compact } else { :standard }
     spacing = if traffic.serves_only_part_of(stretch) { foot } else { row.frontage(usual) }
 
-    for kinds in arrangements(row) {
-      last = stretch.end - kinds.sum(kind => row.frontage(kind))
+    for arrangement in arrangements(row) {
+      last = stretch.end - arrangement.length_in(row)
       var starts = Set.of(in_step)
       starts.add(last)
       for start in stretch.start..last by spacing { starts.add(start) }
       for start in starts {
         if stretch.start <= start <= last {
-          bays.push(
-            Bay(row, kinds, start, if in_step.has(start) { 0 } else { misaligned_handicap })
-          )
+          handicap = if in_step.has(start) { 0 } else { misaligned_handicap }
+          bays.push(Bay(row, arrangement, start, handicap))
         }
       }
     }
@@ -48,21 +47,17 @@ fn start_in_step(stall: Space, row: Row) -> Int {
 }
 
 pub fn bays_touching(placed: Space) -> List<Bay> {
-  row = placed.row
-  var bays = List<Bay>()
-  for kinds in arrangements(row) {
-    length = kinds.sum(kind => row.frontage(kind))
-    bays.extend([Bay(row, kinds, placed.end), Bay(row, kinds, placed.start - length)])
-  }
-
-  bays
+  arrangements(placed.row).flat_map(
+    arrangement => arrangement.starts_touching(placed)
+      .map(start => Bay(placed.row, arrangement, start))
+  )
 }
 
 fn bays_facing(row: Row, point: Point) -> List<Bay> {
-  arrangements(row).map(kinds => {
-    lead = if kinds[0] == :accessible { row.frontage(:accessible) } else { 0 }
+  arrangements(row).map(arrangement => {
+    lead = if arrangement is :side_space_first { 0 } else { row.frontage(:accessible) }
     start = row.station_facing(point) - row.frontage(:side_space) / 2 - lead
-    Bay(row, kinds, start, misaligned_handicap)
+    Bay(row, arrangement, start, misaligned_handicap)
   })
 }
 

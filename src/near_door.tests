@@ -111,11 +111,11 @@ fn Lot.free_places(self, stalls: Int) -> List<Place> {
 // fits and what cars can reach.
 fn Lot.places_at(self, row: Row, starts: [Int], stalls: Int) -> List<Place> {
   var places = List<Place>()
-  for kinds in arrangements(row).filter(kinds => kinds.size == stalls + 1) {
+  for arrangement in arrangements(row).filter(each => each.kinds.size == stalls + 1) {
     for start in starts {
-      end = start + kinds.sum(kind => row.frontage(kind))
+      end = start + arrangement.kinds.sum(kind => row.frontage(kind))
       if not parking_of(@plain).site.allows(row, start, end) { continue }
-      bay = Bay(row, kinds, start)
+      bay = Bay(row, arrangement, start)
       (side_space, corner) = (paint(bay.side_space), survey.feet(row.mouth(start)))
       places.push(Place {
         ground: Patch { ..side_space, corner, opening: survey.feet(row.mouth(end)) - corner },

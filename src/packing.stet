@@ -119,15 +119,15 @@ fn bays_in(stretch: Stretch, chosen: [Bay]) -> List<Bay> {
   row = stretch.row
   taken = chosen.flat_map(bay => bay.stalls + [bay.side_space])
   var bays = List<Bay>()
-  for kinds in arrangements(row) {
-    length = kinds.sum(kind => row.frontage(kind))
+  for arrangement in arrangements(row) {
+    length = arrangement.length_in(row)
     var starts: List<Int> = [stretch.start, stretch.end - length]
     for space in taken {
-      if space.row == row { starts.extend([space.end, space.start - length]) }
+      if space.row == row { starts.extend(arrangement.starts_touching(space)) }
     }
 
     // With more room than this to shift in, each stall could have a side space of its own.
-    max_shift = if kinds.size == 3 { row.frontage(:side_space) } else { 0 }
+    max_shift = if arrangement is :shared { row.frontage(:side_space) } else { 0 }
     if stretch.end - stretch.start - length < max_shift {
       for start in stretch.start + shift_step..stretch.end - length by shift_step {
         starts.push(start)
@@ -138,7 +138,7 @@ fn bays_in(stretch: Stretch, chosen: [Bay]) -> List<Bay> {
       outline = row.outline(start, start + length)
       if stretch.start <= start <= stretch.end - length
           and taken.all(space => space.outline.avoids(outline)) {
-        bays.push(Bay(row, kinds, start))
+        bays.push(Bay(row, arrangement, start))
       }
     }
   }
