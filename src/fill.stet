@@ -8,7 +8,7 @@ import ./standards { Kind }
 pub fn with_rows_filled(take parking: Parking) -> Parking {
   claim result.site == old parking.site
 
-  for row in parking.site.rows.filter(row => row.kind != :accessible) {
+  for row in parking.site.main_rows() {
     var stall = Space(row, row.kind, row.first_station())
     while stall.end <= row.aisle.length() {
       next = if parking.add_stall(stall) { stall.end } else { past_obstruction(parking, stall) }

@@ -47,6 +47,9 @@ pub fn rows_beside(aisle_index: Size, aisle: Aisle, side: Side, sizes: Sizes) ->
   })
 }
 
+// Whether it's that second row, which never has standard or compact stalls.
+pub fn Row.is_only_for_accessible(self) -> Bool { @kind == :accessible }
+
 pub fn Row.takes(self, kind: Kind) -> Bool {
   match kind {
     :standard | :compact => kind == @kind

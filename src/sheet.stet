@@ -46,10 +46,7 @@ pub fn crew_sheet(title: Str, plan: Plan) -> Text {
       if plan.counts.compact > 0 { "{instructions}\n{compact_instructions}" } else { instructions }
     )
     sections.push(corner_table(parking.site.boundary))
-    for row in parking.site.rows {
-      if row.kind != :accessible { sections.append(side_sections(row, parking)) }
-    }
-
+    for row in parking.site.main_rows() { sections.append(side_sections(row, parking)) }
     for index, path in parking.walkways {
       sections.push(path_section(index, path.points, parking.site.boundary))
     }
@@ -153,7 +150,8 @@ fn corner_table(lot: Boundary) -> Text {
   "CORNERS OF THE LOT\n{unicode.format_table(lines, [:left, :right, :right, :right])}"
 }
 
-// All the spaces on the row's side of its aisle, in a new part wherever their depth changes.
+// All the spaces on the row's side of its aisle, with those of a compact side's second row. A new
+// part starts wherever their depth changes.
 fn side_sections(row: Row, parking: Parking) -> List<Text> {
   spaces = parking.spaces
     .filter(space => space.row.is_on(row.aisle_index, row.side))

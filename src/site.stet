@@ -55,6 +55,9 @@ pub fn Site.from_drawing(drawn: Drawing) -> Site? {
   }
 }
 
+// One row for each side that has stalls: the one that its standard or compact stalls go in.
+pub fn Site.main_rows(self) -> List<Row> { @rows.filter(row => not row.is_only_for_accessible()) }
+
 // The ground that's kept clear inside an entrance.
 pub fn throat(inward: Axis, sizes: Sizes) -> Shape {
   Shape.strip(inward, 0, sizes.entrance_depth(), sizes.entrance_width() / 2)
