@@ -18,14 +18,17 @@ const detours = [600.0, 1200.0, 2400.0, 4800.0, 9600.0, 19200.0, F64.infinity()]
 // A path that touches a stall comes within this much of its middle.
 const stall_reach = 30 * foot
 
+// Up to this many bends, it's quick enough to search for each bay's own route.
+pub const usual_few_bends = 400
+
 // Places up to `wanted` accessible stalls. `plain` is the lot as it would be without them, and its
 // stalls show where there's room. A place that cars can't get to is the last resort.
-// Among more than `few_bends`, a search for each bay takes too long, so they're estimated first.
+// Among more than `few_bends`, each round takes the shortcut, and estimates its bays first.
 pub fn accessible_stalls(
   plain: Parking,
   traffic: Traffic,
   wanted: Int,
-  few_bends: Int = 400,
+  few_bends: Int = usual_few_bends,
 ) -> Parking {
   claim result.site == plain.site
 

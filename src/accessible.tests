@@ -1,4 +1,5 @@
 import ./drawing { Drawing, Spot, Tree }
+import ./helpers { parking_of }
 import ./plan { Plan }
 import ./samples { aisle, behind_strip, beside_school, empty_lot, island, long_lot, spot, u_lot }
 
@@ -6,7 +7,7 @@ import ./samples { aisle, behind_strip, beside_school, empty_lot, island, long_l
 fn paths(drawn: Drawing, stalls: Int = 2) -> List<List<(F64, F64)>> {
   plan = Plan(drawn)
   expect plan.counts.accessible == stalls and plan.problems.is_empty()
-  parking = plan.parking else panic("it's a lot")
+  parking = parking_of(plan)
   parking.walkways.map(path => path.points.map(point => (F64(point.x) / 12e6, F64(point.y) / 12e6)))
 }
 

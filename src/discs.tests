@@ -1,12 +1,12 @@
 import random
 import ./fill { with_rows_filled }
+import ./helpers { site_of }
 import ./parking { Parking }
 import ./samples { spot, spot_near, thicket }
-import ./site { Site }
 import ./walkway { leg }
 
 test "a leg overlaps every shape whose disc it hits" (seed: u16) {
-  site = Site.from_drawing(thicket(seed)) else panic("it's a lot")
+  site = site_of(thicket(seed))
   shapes = site.obstacles + with_rows_filled(Parking(site)).stall_outlines()
   discs = Discs.inside(shapes)
   var rng = random.new(seed)

@@ -3,6 +3,7 @@
 // have none. This knows nothing of the program's lanes. Lengths are in feet.
 import random
 import ./drawing { Aisle, Drawing, Island, Spot, Tree }
+import ./helpers { parking_of }
 import ./plan { Plan }
 import ./samples { aisle, empty_lot, gridiron, spot, spot_near, varied }
 import ./standards { Angle }
@@ -67,7 +68,7 @@ fn reached_ground(drawn: Drawing, parked: [Patch]) -> Set<(Int, Int)> {
 // For each stall that isn't flagged, whether a car can get to the ground behind it.
 fn unflagged_stalls(drawn: Drawing) -> List<Bool> {
   plan = Plan(drawn)
-  stalls = (plan.parking else panic("it's a lot")).spaces.filter(space => space.is_stall())
+  stalls = parking_of(plan).spaces.filter(space => space.is_stall())
   unflagged = stalls.filter(stall => not plan.cut_off.has(stall)).map(stall => paint(stall))
   if unflagged.is_empty() { return [] }
   reached = reached_ground(drawn, stalls.map(stall => paint(stall)))
@@ -160,7 +161,7 @@ fn delta(seed: u16) -> Drawing {
 // A car that's beside the entrance's ground may turn out there, so this leaves out the first 50 ft.
 test "where all the traffic goes away from the only entrance, every stall is flagged" (seed: u16) {
   plan = Plan(if each(false, true) { varied(delta(seed), seed) } else { delta(seed) })
-  stalls = (plan.parking else panic("it's a lot")).spaces
+  stalls = parking_of(plan).spaces
   expect stalls.all(stall => paint(stall).corner.x < 50.0 or plan.cut_off.has(stall))
 }
 
@@ -266,6 +267,6 @@ test "whatever stands in an entrance cuts off no stall, if it leaves 8 ft clear"
 
 test "if it leaves less, every stall between the two ends of the lot is cut off" (seed: u16) {
   plan = Plan(obstructed(seed, each(1, 60, 95)))
-  stalls = (plan.parking else panic("it's a lot")).spaces
+  stalls = parking_of(plan).spaces
   expect stalls.all(stall => not 23.0 < paint(stall).middle().y < 80.0 or plan.cut_off.has(stall))
 }

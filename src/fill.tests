@@ -1,10 +1,8 @@
-import ./drawing { Drawing, Spot, Tree }
+import ./drawing { Drawing, Tree }
+import ./helpers { site_of }
 import ./samples { aisle, empty_lot, island, jumble, single_aisle, spot, varied }
-import ./site { Site }
 
-fn unstriped(drawn: Drawing) -> Parking {
-  Parking(Site.from_drawing(drawn) else panic("it's a lot"))
-}
+fn unstriped(drawn: Drawing) -> Parking { Parking(site_of(drawn)) }
 
 fn count(drawn: Drawing) -> Int { with_rows_filled(unstriped(drawn)).stall_count() }
 

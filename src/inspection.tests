@@ -1,10 +1,11 @@
 // Inspects whole plans against SPEC.md. It takes only the corners of what's painted, and measures
 // them with survey.tests. Lengths are in feet.
 import ./drawing { Aisle, Drawing, Spot }
+import ./helpers { parking_of }
 import ./mazes { maze }
 import ./parking { Parking }
 import ./plan { Plan }
-import ./samples { gridiron, horseshoe, jumble, thicket, varied }
+import ./samples { gridiron, horseshoe, jumble, random_lots, thicket, varied }
 import ./sizes { Sizes }
 import ./standards { Kind }
 import ./survey {
@@ -137,7 +138,7 @@ fn inspect_path(drawn: Drawing, parking: Parking, path: Walkway) {
 }
 
 fn inspect(drawn: Drawing) {
-  parking = Plan(drawn).parking else panic("it's a lot")
+  parking = parking_of(Plan(drawn))
   painted = parking.spaces.map(space => paint(space))
   inspect_ground(drawn, painted)
   for entrance in drawn.entrances { inspect_entrance(drawn, entrance, painted) }
@@ -189,13 +190,13 @@ test "any lot that wraps around the school passes inspection" (seed: u16) {
 test "any maze passes inspection" (seed: u16) { inspect(maze(seed)) }
 
 test "a lot of any kind passes inspection at any sizes" (seed: u16) {
-  inspect(varied([jumble(seed), thicket(seed), gridiron(seed), horseshoe(seed)][each(0..4)], seed))
+  inspect(varied(random_lots(seed)[each(0..4)], seed))
 }
 
 test "a lot of any kind passes inspection where aisles have to be wider than cars need" (
   seed: u16,
 ) {
-  drawn = [jumble(seed), thicket(seed), gridiron(seed), horseshoe(seed)][each(0..4)]
+  drawn = random_lots(seed)[each(0..4)]
   inspect(Drawing { ..drawn, sizes: Sizes { behind_90: 240, two_way: 360, one_way: 300 } })
 }
 
@@ -211,7 +212,7 @@ test "the lots that are inspected have plenty to inspect" {
 
 test "the lots of any sizes have plenty of compact stalls, and of accessible ones among them" {
   plans = List.filled_by(50, seed => Plan(varied(jumble(u16(seed)), u16(seed))))
-  spaces = plans.flat_map(plan => (plan.parking else panic("it's a lot")).spaces)
+  spaces = plans.flat_map(plan => parking_of(plan).spaces)
   expect spaces.count(space => space.kind == :compact) > 200
   expect spaces.count(
     space => space.kind == :accessible and space.row.aisle.is_compact(space.row.side)

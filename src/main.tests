@@ -1,6 +1,6 @@
 // These tests run the real main on a simulated machine.
 import extra/tui
-import ./samples { strip, with_compact }
+import ./samples { maple_school, strip, with_compact }
 import server/scenarios {
   HostProcess, becomes_true, read_file, run_command, set_disk_fault, start_command, wait,
   write_file,
@@ -168,8 +168,6 @@ test "a saved layout can be compared and printed from the command line" with sce
     expect run_command("lot.json --print Front --compare").exit_code == 2
   })
 }
-
-const maple_school: Str = embed "../examples/maple-school.json"
 
 test "the example's layouts keep their counts" with scenarios {
   with_program(() => {

@@ -1,4 +1,5 @@
 import ./drawing { Tree }
+import ./helpers { parking_of }
 import ./project { Project }
 import ./samples { long_lot, spot }
 
@@ -9,7 +10,7 @@ test "the whole path is in view, even where it swings wide of all that's drawn" 
   }
 
   editor = Editor(Project { draft: drawn })
-  parking = editor.history.plan.parking else panic("it's a lot")
+  parking = parking_of(editor.history.plan.value)
   for point in parking.walkways[0].points {
     var canvas = aimed_canvas(160, 20, editor, 0), frame = Frame.new((160, 20))
     canvas.label(point, "X", footpath)

@@ -2,19 +2,16 @@
 // ft wide. The stall and the way are chosen first, and then trees and islands are grown up against
 // them. This knows nothing of how the program looks for either.
 import random { Rng }
-import ./accessible { accessible_stalls }
 import ./boundary { Edge }
-import ./drawing { Aisle, Drawing, Island, Side, Spot, Tree }
-import ./fill { with_rows_filled }
+import ./drawing { Aisle, Drawing, Island, Spot, Tree }
 import ./geometry { Axis, Point }
-import ./parking { Parking }
+import ./helpers { with_accessible_stalls }
 import ./plan { Plan }
 import ./row { Space }
 import ./samples { spot, spot_near, varied }
 import ./shape { Shape }
 import ./site { Site }
 import ./standards { Angle }
-import ./traffic { Traffic }
 
 const half_way = 24.0
 
@@ -240,12 +237,9 @@ test "a stall that fits, and has a way to the door that's 4 ft wide, is never mi
   expect not is_short(maze(seed))
 }
 
-fn placed(drawn: Drawing, count: Int) -> Parking {
-  site = Site.from_drawing(drawn) else panic("it's a lot")
-  accessible_stalls(with_rows_filled(Parking(site)), Traffic(drawn.aisles, site), count)
+fn places(drawn: Drawing, count: Int) -> Bool {
+  with_accessible_stalls(drawn, count).count(:accessible) == count
 }
-
-fn places(drawn: Drawing, count: Int) -> Bool { placed(drawn, count).count(:accessible) == count }
 
 test "of two stalls that fit together, one never shuts the other out" (seed: u16) {
   expect places(maze(seed, has_two_stalls: true), 2)
@@ -273,7 +267,7 @@ test "a row is packed again if its first stall wasted the room" {
 test "stalls that are packed in tightly don't block their own short way to the door" {
   // Where it's first put, one pair has a walk of over 500 ft.
   (drawn, count) = crowded_maze(1955)
-  parking = placed(drawn, count)
+  parking = with_accessible_stalls(drawn, count)
   expect parking.count(:accessible) == count
   expect parking.walkways.all(path => path.length() < 100 * 12)
 }

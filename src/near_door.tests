@@ -1,15 +1,12 @@
 // Checks that there are enough accessible stalls, and that they're near the door, by looking for
 // other places where they could have gone. Lengths are in feet.
-import ./accessible { accessible_stalls }
 import ./accessible_bay { Bay, arrangements }
 import ./drawing { Drawing }
-import ./fill { with_rows_filled }
+import ./helpers { parking_of, with_accessible_stalls }
 import ./mazes { maze }
-import ./parking { Parking }
 import ./plan { Plan }
 import ./row { Row, Space }
-import ./samples { gridiron, horseshoe, jumble, thicket, varied }
-import ./site { Site }
+import ./samples { gridiron, jumble, random_lots, thicket, varied }
 import ./standards { Kind }
 import ./survey {
   Line, Patch, Vector, cross, depth_in, dot, length, overlap, paint, pieces_of, place, slack,
@@ -27,8 +24,6 @@ const out_of_step_allowance = 9.0 + 2.0
 // It doesn't try one that's right against an earlier path, for which rule 7 allows 4 ft more. One
 // of those is the foot that every place gets.
 const against_path_allowance = 9.0 + 3.0
-
-fn parking_of(plan: Plan) -> Parking { plan.parking else panic("it's a lot") }
 
 fn outlines(plan: Plan, kind: Kind) -> List<List<Vector>> {
   parking_of(plan).spaces.filter(space => space.kind == kind).map(space => paint(space).outline())
@@ -279,35 +274,29 @@ fn Lot.is_reached(self) -> Bool {
     or not @free_places(1).any(other => not other.is_cut_off and @has_way_to_door(other))
 }
 
-fn random_lots(seed: u16) -> List<Lot> {
-  [Lot(jumble(seed)), Lot(thicket(seed)), Lot(gridiron(seed)), Lot(horseshoe(seed))]
-}
+fn first_sized_lots(seed: u16) -> List<Lot> { random_lots(seed).map(drawn => Lot(drawn)) }
 
 test "no free place is nearer the door than an accessible stall" (seed: u16) {
-  expect random_lots(seed).all(lot => lot.is_near_door())
+  expect first_sized_lots(seed).all(lot => lot.is_near_door())
 }
 
 test "a path takes the shortest way to the door, in the lot or out of it" (seed: u16) {
-  expect (random_lots(seed) + [Lot(maze(seed))]).all(
+  expect (first_sized_lots(seed) + [Lot(maze(seed))]).all(
     lot => lot.excess_costs().all(feet => feet < 1.0)
   )
 }
 
 test "a lot is short of accessible stalls only if no free place has a way to the door" (seed: u16) {
-  expect random_lots(seed).all(lot => lot.has_enough())
+  expect first_sized_lots(seed).all(lot => lot.has_enough())
 }
 
 test "an accessible stall is cut off only if every free place with a way to the door is" (
   seed: u16,
 ) {
-  expect random_lots(seed).all(lot => lot.is_reached())
+  expect first_sized_lots(seed).all(lot => lot.is_reached())
 }
 
-fn varied_lots(seed: u16) -> List<Lot> {
-  [jumble(seed), thicket(seed), gridiron(seed), horseshoe(seed)].map(
-    drawn => Lot(varied(drawn, seed))
-  )
-}
+fn varied_lots(seed: u16) -> List<Lot> { random_lots(seed).map(drawn => Lot(varied(drawn, seed))) }
 
 test "at any sizes, there are enough accessible stalls, near the door and where cars can reach" (
   seed: u16,
@@ -345,18 +334,14 @@ test "a place counts though no standard stall would start there" {
 }
 
 test "most random lots have a free place with a way to the door, to be compared with" {
-  lots = List.filled_by(20, seed => random_lots(u16(seed))).flat_map(some_lots => some_lots)
+  lots = List.filled_by(20, seed => first_sized_lots(u16(seed))).flat_map(some_lots => some_lots)
   expect lots.count(lot => lot.free_places(1).any(other => lot.has_way_to_door(other))) >= 60
   expect lots.count(lot => not lot.excess_costs().is_empty()) >= 60
 }
 
-fn placed(drawn: Drawing, few_bends: Int) -> Parking {
-  site = Site.from_drawing(drawn) else panic("it's a lot")
-  accessible_stalls(with_rows_filled(Parking(site)), Traffic(drawn.aisles, site), 4, few_bends)
-}
-
 test "estimating the walks first changes no stall and no path" (seed: u16) {
-  lot = [jumble(seed), thicket(seed), gridiron(seed), horseshoe(seed), maze(seed)][each(0..5)]
+  lot = (random_lots(seed) + [maze(seed)])[each(0..5)]
   drawn = if seed % 2 == 0 { lot } else { varied(lot, seed) }
-  expect placed(drawn, few_bends: 0) == placed(drawn, few_bends: Int.max_value())
+  expect with_accessible_stalls(drawn, 4, few_bends: 0)
+    == with_accessible_stalls(drawn, 4, few_bends: Int.max_value())
 }

@@ -1,4 +1,5 @@
 import ./drawing { Drawing, Side }
+import ./helpers { site_of }
 import ./row { rows_beside }
 import ./samples { aisle, empty_lot, spot }
 import ./standards { Angle }
@@ -11,7 +12,7 @@ fn unstriped(angle: Angle) -> Parking {
     door: spot(100, 40),
   }
 
-  Parking(Site.from_drawing(drawn) else panic("it's a lot"))
+  Parking(site_of(drawn))
 }
 
 test "an accessible stall is refused on the wrong side of a slanted side space, or apart from it" {

@@ -1,4 +1,5 @@
 import ./drawing
+import ./helpers { parking_of }
 import ./sheet { crew_sheet }
 import ./sizes { Sizes }
 import ./standards
@@ -9,7 +10,7 @@ import ./samples {
 
 // One letter for each space of the first aisle's side, in order.
 fn pattern(drawn: Drawing, side: drawing.Side) -> Text {
-  parking = Plan(drawn).parking else panic("it's a lot")
+  parking = parking_of(Plan(drawn))
   parking.spaces
     .filter(space => space.row.aisle_index == 0 and space.row.side == side)
     .sorted_by(space => space.start)
@@ -224,7 +225,7 @@ test "compact stalls count toward how many accessible ones are needed" {
 fn fingerprint(drawings: [Drawing]) -> Int {
   var numbers = List<Int>(), print = 0
   for drawn in drawings {
-    parking = Plan(drawn).parking else panic("it's a lot")
+    parking = parking_of(Plan(drawn))
     points = parking.spaces.flat_map(space => space.outline.corners)
       + parking.walkways.flat_map(path => path.points)
     numbers.append(points.flat_map(point => [point.x, point.y]))

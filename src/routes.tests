@@ -1,6 +1,7 @@
 import random
 import ./drawing { Drawing, Island }
 import ./fill { with_rows_filled }
+import ./helpers { site_of }
 import ./parking { Parking }
 import ./samples { empty_lot, island, spot, spot_near, thicket, u_lot }
 
@@ -69,7 +70,7 @@ test "a door may be in the wall of an island, but not deep inside one" {
 }
 
 test "legs that are remembered give the same routes, whichever stalls are left" (seed: u16) {
-  site = Site.from_drawing(thicket(seed)) else panic("it's a lot")
+  site = site_of(thicket(seed))
   (outlines, empty) = (with_rows_filled(Parking(site)).stall_outlines(), RouteQuery(site))
   var rng = random.new(seed), known = Legs(site, outlines), unknown = Legs(site, outlines)
   _ = Routes(empty, edit known)

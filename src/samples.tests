@@ -4,6 +4,9 @@ import ./drawing { Aisle, Drawing, Island, Side, Spot, Tree }
 import ./sizes { Sizes }
 import ./standards { Angle }
 
+// The contents of the example's file.
+pub const maple_school: Str = embed "../examples/maple-school.json"
+
 pub fn spot(x: Int, y: Int) -> Spot { Spot { x: x * 12, y: y * 12 } }
 
 pub fn aisle(
@@ -224,6 +227,11 @@ pub fn horseshoe(seed: u16) -> Drawing {
   }
 
   drawn
+}
+
+// One random lot of each of those four kinds.
+pub fn random_lots(seed: u16) -> List<Drawing> {
+  [jumble(seed), thicket(seed), gridiron(seed), horseshoe(seed)]
 }
 
 // Half of the time, it's at an end of its range.

@@ -1,4 +1,5 @@
 import ./drawing { Drawing }
+import ./helpers { ink, parking_of }
 import ./mazes { maze }
 import ./project { Name }
 import ./samples {
@@ -49,8 +50,6 @@ test "a bend outside the lot has a pin" {
 fn fits_page(sheet: Str) -> Bool {
   sheet.lines().all(line => line.char_count() <= 80 and unicode.display_width(line) <= 80)
 }
-
-fn ink(text: Str) -> Text { text.words().list().join("") }
 
 test "a long warning is carried over to another line" {
   expect crew_sheet("Oak", Plan(beside_school(spot(100, 90)))).lines()[2..4] == [
@@ -236,7 +235,7 @@ test "following the sheet puts every space and path within an inch of the plan" 
   }
 
   plan = Plan(drawn)
-  parking = plan.parking else panic("it's a lot")
+  parking = parking_of(plan)
   (painted, paths) = follow_sheet(drawn)
   expect painted.size == parking.spaces.size and paths.size == parking.walkways.size
   expect painted.count(each => each.kind != :side_space) == plan.counts.total()

@@ -3,11 +3,13 @@ import random
 import system { FakeDisk }
 import unicode
 import ./drawing { Aisle, Drawing, Side, Tree }
+import ./helpers { ink, parking_of }
 import ./messages { pretend_to_save }
 import ./plan { Plan }
 import ./project { Name }
 import ./samples {
-  aisle, beside_school, empty_lot, island, jumble, single_aisle, spot, strip, varied, with_compact,
+  aisle, beside_school, empty_lot, island, jumble, maple_school, single_aisle, spot, strip, varied,
+  with_compact,
 }
 import ./sizes { Sizes }
 
@@ -44,7 +46,7 @@ test "the map, the comparison and the sheet all give the number of stalls that a
 ) {
   drawn = if each(false, true) { varied(jumble(seed), seed) } else { jumble(seed) }
   var app = App(Project { draft: drawn })
-  spaces = (app.editor.history.plan.parking else panic("it's a lot")).spaces
+  spaces = parking_of(app.editor.history.plan.value).spaces
   standard = spaces.count(space => space.kind == :standard)
   accessible = spaces.count(space => space.kind == :accessible)
   compact = spaces.count(space => space.kind == :compact)
@@ -194,7 +196,7 @@ test "the sidebar and the sheet count compact stalls, if there are any" {
 }
 
 test "a compact side stays with its ground when its aisle is reversed" {
-  parking = Plan(draft_after(strip(58, 28), "{onto_strip}\{r")).parking else panic("it's a lot")
+  parking = parking_of(Plan(draft_after(strip(58, 28), "{onto_strip}\{r")))
   compact = parking.spaces.filter(space => space.kind == :compact)
   expect compact.size == 25 and compact.all(stall => stall.outline.low.y == 0)
 }
@@ -460,7 +462,6 @@ test "saves under new names make no difference to what undo and redo do to the d
   }
 }
 
-const maple_school: Str = embed "../examples/maple-school.json"
 const up = "\x1b[A"
 const down = "\x1b[B"
 
@@ -659,7 +660,7 @@ test "a copy at the end of a long list is in view, and so is all of its message"
   for at in 0..30 { work.save_layout("Trial {at}", single_aisle(18)) }
   var app = App(work)
   screen = render(edit app, "cz")
-  expect ink(screen).contains(ink("Saved {name} resized: 0 stalls, where {name} has 43."))
+  expect screen_ink(screen).contains(ink("Saved {name} resized: 0 stalls, where {name} has 43."))
   expect has_line(screen, `0 0 0 0 90 0 9'0" by 20'0"`)
 }
 
@@ -689,25 +690,23 @@ test "the sheet's warnings and the key to quit can be read on a small terminal" 
   expect screen_after(school(), "").contains("q quit")
 }
 
-// Leaves out spaces and borders, so that it doesn't matter where a line wraps.
-fn ink(text: Str) -> Text {
-  text.replace("│", " ").replace("┃", " ").words().list().join("")
-}
+// Leaves out the borders too.
+fn screen_ink(screen: Str) -> Text { ink(screen.replace("│", " ").replace("┃", " ")) }
 
 test "80 columns show all of a layout's name and of its sheet" (seed: u16, repeats: u8) {
   name = "{"Maple School ".repeat(repeats / 16)}{seed}"
   var app = App(Project { draft: jumble(seed) })
   app.editor.save_layout(name)
   app.editor.messages.clear_for_key()
-  expect ink(render(edit app, "c")).contains(ink(name))
-  expect ink(render(edit app, "cp", (80, 500)))
+  expect screen_ink(render(edit app, "c")).contains(ink(name))
+  expect screen_ink(render(edit app, "cp", (80, 500)))
     .contains(ink(crew_sheet(name, app.editor.history.plan.value)))
 }
 
 // The ink of the map's sidebar, or of the screen that the key leads to.
 fn warning_ink(edit app: App, key: Str) -> Text {
   lines = render(edit app, key).lines()
-  ink(
+  screen_ink(
     lines
       .map(line => if app.screen is :map | :sizing(_) {
         line[unicode.first_graphemes(line, 58).size..]

@@ -1,8 +1,9 @@
+import ./helpers { site_of }
 import ./samples { long_lot, spot }
 
 // Points are in feet east, and inches north. The lot's north side is at 840.
 fn is_passable(in_lot: [(Int, Int)], onward: [(Int, Int)]) -> Bool {
-  site = Site.from_drawing(long_lot(70, spot(100, 85))) else panic("it's a lot")
+  site = site_of(long_lot(70, spot(100, 85)))
   Walkway(
     Space(site.rows[0], :side_space, 1200),
     in_lot.map(((x, y)) => Point.from_inches(x * 12, y)),
@@ -23,7 +24,7 @@ test "a path's way out is at the boundary, and isn't its start" {
 }
 
 fn pins_along(bends: [(Int, Int)]) -> (List<(Int, Int)>, Size) {
-  site = Site.from_drawing(long_lot(70, spot(100, 85))) else panic("it's a lot")
+  site = site_of(long_lot(70, spot(100, 85)))
   points = bends.map(((x, y)) => Point.from_inches(x * 12, y))
   path = Walkway.along(Space(site.rows[0], :side_space, 1170), points, site.boundary)
   (path.points[1..].map(point => (point.x / 12_000_000, point.y / 1_000_000)), path.legs_in_lot)
