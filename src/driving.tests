@@ -12,14 +12,14 @@ import ./survey { Patch, Vector, curb_of, depth_in, length, lot_of, paint, place
 // No car is as narrow as this, so points that are a foot apart are sure to find any real way.
 const half_car = 2.25
 
-fn nearest_foot(feet: F64) -> Int { feet.round().to_int() else panic("it's finite") }
-fn peg_at(point: Vector) -> (Int, Int) { (nearest_foot(point.x), nearest_foot(point.y)) }
+fn rounded(number: F64) -> Int { number.round().to_int() else panic("it's finite") }
+fn peg_at(point: Vector) -> (Int, Int) { (rounded(point.x), rounded(point.y)) }
 fn ground_at(peg: (Int, Int)) -> Vector { Vector { x: F64(peg.0), y: F64(peg.1) } }
 
 // The whole feet in a box around the points.
 fn pegs_around(points: [Vector], margin: Int) -> List<(Int, Int)> {
-  xs = points.map(point => nearest_foot(point.x)).sorted()
-  ys = points.map(point => nearest_foot(point.y)).sorted()
+  xs = points.map(point => rounded(point.x)).sorted()
+  ys = points.map(point => rounded(point.y)).sorted()
   var pegs = List<(Int, Int)>()
   for x in xs[0] - margin..=xs[xs.size - 1] + margin {
     for y in ys[0] - margin..=ys[ys.size - 1] + margin { pegs.push((x, y)) }
@@ -125,9 +125,7 @@ test "the lots that are flooded have plenty of stalls that aren't flagged" {
   expect List.filled_by(20, seed => unflagged_stalls(gridiron(u16(seed))).size).sum() > 50
 }
 
-fn spot_at(point: Vector) -> Spot {
-  Spot { x: nearest_foot(point.x * 12), y: nearest_foot(point.y * 12) }
-}
+fn spot_at(point: Vector) -> Spot { Spot { x: rounded(point.x * 12), y: rounded(point.y * 12) } }
 
 // A foot in the direction that's so many degrees to the left of east.
 fn heading(degrees: Int) -> Vector {

@@ -1,6 +1,6 @@
 // These tests run the real main on a simulated machine.
 import extra/tui
-import ./samples { maple_school, strip, with_compact }
+import ./samples { first_lot, long_lot, maple_school, with_compact }
 import server/scenarios {
   HostProcess, becomes_true, read_file, run_command, set_disk_fault, start_command, wait,
   write_file,
@@ -14,9 +14,16 @@ fn screen(process: HostProcess) -> Text {
   pane.frame(0).text()
 }
 
+// Waits up to 5 s for the screen to show what's `expected`. It looks often, so that a test can
+// catch the screen ahead of the file.
 fn press(process: HostProcess, keys: Str, expected: Str) {
   process.type_text(keys)
-  expect becomes_true(5s, () => screen(process).contains(expected))
+  for _ in 0..1000 {
+    if screen(process).contains(expected) { break }
+    wait(5ms)
+  }
+
+  expect screen(process).contains(expected)
 }
 
 fn start(arguments: Str = "lot.json") -> HostProcess {
@@ -233,20 +240,6 @@ fn in_file() -> Project {
   json.decode_saved<Project>(read_file("lot.json") else return Project())
 }
 
-// `press` looks too seldom to catch the screen ahead of the file.
-fn press_and_watch(process: HostProcess, keys: Str, expected: Str) {
-  process.type_text(keys)
-  for _ in 0..1000 {
-    if screen(process).contains(expected) { return }
-    wait(5ms)
-  }
-
-  expect screen(process).contains(expected)
-}
-
-// The lot that README.md draws.
-const first_lot = "bLLLLKkkkbjjjjjjjeaHHHH\reLLKd"
-
 test "a layout is in the file when the screen first says that it's saved" with scenarios {
   (keys, message, name) = each(
     ("{first_lot}sNew\r", "Saved as New", "New"),
@@ -255,7 +248,7 @@ test "a layout is in the file when the screen first says that it's saved" with s
   with_program(() => {
     write_file("lot.json", maple_school)
     process = start()
-    press_and_watch(process, keys, message)
+    press(process, keys, message)
     shown = in_file()
     expect shown.layouts.has(name) and shown.draft != shown.layouts.get("Sixty")
 
@@ -349,7 +342,7 @@ test "whatever the keys, the file has all that they did, or else the screen says
 
 test "the printed comparison and sheet warn of too many compact stalls" with scenarios {
   with_program(() => {
-    var work = Project { draft: with_compact(strip(58, 28), :left) }
+    var work = Project { draft: with_compact(long_lot(58, aisle_at: 28), :left) }
     work.save_layout("Tight", work.draft)
     work.draft.sizes.compact_percent = 55
     work.save_layout("Allowed", work.draft)

@@ -4,7 +4,7 @@ import ./sheet { crew_sheet }
 import ./sizes { Sizes }
 import ./standards
 import ./samples {
-  aisle, empty_lot, gridiron, horseshoe, island, jumble, single_aisle, spot, strip, thicket,
+  aisle, empty_lot, gridiron, horseshoe, island, jumble, long_lot, single_aisle, spot, thicket,
   with_compact,
 }
 
@@ -126,11 +126,11 @@ test "narrower stalls fit more into a strip, and an inch of length may fit none"
     (Sizes { standard_width: 120 }, 39),
     (Sizes { standard_length: 217 }, 0),
   )
-  expect Plan(strip(60, 30, sizes)).counts.total() == total
+  expect Plan(long_lot(60, sizes: sizes)).counts.total() == total
 }
 
 test "narrow stalls leave the accessible ones as wide as ever" {
-  drawn = strip(60, 30, Sizes { standard_width: 102 })
+  drawn = long_lot(60, sizes: Sizes { standard_width: 102 })
   expect pattern(drawn, :left) == "s".repeat(23)
   expect pattern(drawn, :right) == "ssssssssssA/Assssssssss"
 }
@@ -143,7 +143,7 @@ test "an aisle goes by its angle and its traffic, and an entrance by the two-way
     (Sizes { behind_90: 264, one_way: 270 }, true, 0),
     (Sizes { behind_90: 264, two_way: 264 }, false, 43),
   )
-  var drawn = strip(58, 29, sizes)
+  var drawn = long_lot(58, aisle_at: 29, sizes: sizes)
   drawn.aisles[0].is_always_one_way = is_one_way
   expect Plan(drawn).counts.total() == total
 }
@@ -151,7 +151,7 @@ test "an aisle goes by its angle and its traffic, and an entrance by the two-way
 test "a stall counts only where the narrowest two-way aisle is clear behind it" {
   (depth, islands, total): (Int, List<drawing.Island>, Int) =
     each((42, [], 0), (44, [], 21), (44, [island((20, 42), (56, 44))], 17))
-  drawn = strip(depth, 31, Sizes { two_way: 26 * 12 })
+  drawn = long_lot(depth, aisle_at: 31, sizes: Sizes { two_way: 26 * 12 })
   expect Plan(Drawing { ..drawn, islands, door: spot(100, 80) }).counts.total() == total
 }
 
@@ -162,7 +162,7 @@ test "the same goes for a one-way aisle, and one that's wholly clear loses no st
     (40, standards.Angle.deg30, 7),
   )
   drawn = Drawing {
-    ..strip(depth, 30, Sizes { one_way: 20 * 12 }),
+    ..long_lot(depth, sizes: Sizes { one_way: 20 * 12 }),
     aisles: [aisle((200, 30), (0, 30), angle, angle)],
     door: spot(100, 80),
   }
@@ -171,8 +171,8 @@ test "the same goes for a one-way aisle, and one that's wholly clear loses no st
 }
 
 test "a compact row fits where a standard one doesn't" {
-  expect Plan(strip(58, 28)).counts.total() == 21
-  drawn = with_compact(strip(58, 28), :left)
+  expect Plan(long_lot(58, aisle_at: 28)).counts.total() == 21
+  drawn = with_compact(long_lot(58, aisle_at: 28), :left)
   expect Plan(drawn).counts == Counts { standard: 19, compact: 25, accessible: 2 }
   expect pattern(drawn, :left) == "c".repeat(25)
 }
@@ -184,16 +184,18 @@ test "the share of compact stalls is of all the stalls, and is rounded down" {
     (54, ["Too many compact stalls: 25 of 46, and 54% allows 24."]),
     (55, []),
   )
-  expect Plan(with_compact(strip(58, 28, Sizes { compact_percent }), :left)).problems == warnings
+  expect Plan(
+    with_compact(long_lot(58, aisle_at: 28, sizes: Sizes { compact_percent }), :left)
+  ).problems == warnings
 }
 
 test "accessible stalls stay out of a compact row that's too shallow, and their path crosses it" {
-  drawn = Drawing { ..with_compact(strip(58, 28), :left), door: spot(100, -20) }
+  drawn = Drawing { ..with_compact(long_lot(58, aisle_at: 28), :left), door: spot(100, -20) }
   expect pattern(drawn, :right).contains("A/A") and pattern(drawn, :left) == "c".repeat(24)
 }
 
 test "accessible stalls go in a compact row that has the depth" {
-  drawn = with_compact(strip(60, 30), :right)
+  drawn = with_compact(long_lot(60), :right)
   expect Plan(drawn).counts == Counts { standard: 22, compact: 21, accessible: 2 }
   expect pattern(drawn, :right).contains("cA/Ac")
 }
@@ -217,7 +219,8 @@ test "accessible stalls in a compact row may cost the row behind it several stal
 }
 
 test "compact stalls count toward how many accessible ones are needed" {
-  drawn = with_compact(with_compact(strip(60, 30, Sizes { compact_width: 90 }), :left), :right)
+  drawn =
+    with_compact(with_compact(long_lot(60, sizes: Sizes { compact_width: 90 }), :left), :right)
   expect Plan(Drawing { ..drawn, door: none }).counts.accessible_needed() == 3
 }
 

@@ -7,6 +7,9 @@ import ./standards { Angle }
 // The contents of the example's file.
 pub const maple_school: Str = embed "../examples/maple-school.json"
 
+// The keys for the lot of 43 stalls that README.md draws.
+pub const first_lot = "bLLLLKkkkbjjjjjjjeaHHHH\reLLKd"
+
 pub fn spot(x: Int, y: Int) -> Spot { Spot { x: x * 12, y: y * 12 } }
 
 pub fn aisle(
@@ -31,23 +34,19 @@ pub fn single_aisle(length: Int) -> Drawing {
   Drawing { ..empty_lot(length, 60), aisles: [aisle((0, 30), (length, 30))] }
 }
 
-// A lot of 200 ft, with an aisle from an entrance on its east side to one on its west.
-pub fn long_lot(depth: Int, door: Spot) -> Drawing {
+// A lot of 200 ft, with an aisle from an entrance on its east side to one on its west. Unless it's
+// given, the door is 20 ft outside the middle of its north side.
+pub fn long_lot(
+  depth: Int,
+  door: Spot? = none,
+  aisle_at: Int = 30,
+  sizes: Sizes = Sizes {},
+) -> Drawing {
   Drawing {
     ..empty_lot(200, depth),
-    entrances: [spot(200, 30), spot(0, 30)],
-    aisles: [aisle((200, 30), (0, 30))],
-    door,
-  }
-}
-
-// A long lot whose aisle is that far north, with the door 20 ft north of its middle.
-pub fn strip(depth: Int, north: Int, sizes: Sizes = Sizes {}) -> Drawing {
-  Drawing {
-    ..empty_lot(200, depth),
-    entrances: [spot(200, north), spot(0, north)],
-    aisles: [aisle((200, north), (0, north))],
-    door: spot(100, depth + 20),
+    entrances: [spot(200, aisle_at), spot(0, aisle_at)],
+    aisles: [aisle((200, aisle_at), (0, aisle_at))],
+    door: door else spot(100, depth + 20),
     sizes,
   }
 }

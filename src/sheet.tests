@@ -3,7 +3,7 @@ import ./helpers { ink, parking_of }
 import ./mazes { maze }
 import ./project { Name }
 import ./samples {
-  aisle, behind_strip, beside_school, island, jumble, single_aisle, spot, strip, varied,
+  aisle, behind_strip, beside_school, island, jumble, long_lot, single_aisle, spot, varied,
   with_compact,
 }
 import ./sizes { Sizes }
@@ -163,7 +163,7 @@ fn Painted.size(self) -> (F64, F64) {
 }
 
 test "in a row with two depths, the crew paints each space to its own" {
-  (painted, _) = follow_sheet(with_compact(strip(60, 30), :right))
+  (painted, _) = follow_sheet(with_compact(long_lot(60), :right))
   north_row = painted.filter(each => each.corners[0].y > 360.0)
   (kind, count, size) = each(
     (Kind.compact, 21, (96.0, 192.0)),
@@ -175,7 +175,7 @@ test "in a row with two depths, the crew paints each space to its own" {
 }
 
 test "a row with two depths is in parts, and none of it is marked as no parking" {
-  sheet = crew_sheet("", Plan(with_compact(strip(60, 30), :right)))
+  sheet = crew_sheet("", Plan(with_compact(long_lot(60), :right)))
   expect sheet.lines().filter(line => line.starts_with("AISLE")) == [
     "AISLE 1, LEFT SIDE: 22 stalls at 90 degrees",
     "AISLE 1, RIGHT SIDE, PART 1 OF 3: 11 stalls at 90 degrees",
@@ -186,7 +186,7 @@ test "a row with two depths is in parts, and none of it is marked as no parking"
 }
 
 fn slanted_strip() -> Drawing {
-  var drawn = with_compact(strip(60, 30, Sizes { standard_width: 102 }), :right)
+  var drawn = with_compact(long_lot(60, sizes: Sizes { standard_width: 102 }), :right)
   (drawn.aisles[0].left, drawn.aisles[0].right) = (:deg60, :deg45)
   drawn
 }
@@ -216,7 +216,7 @@ test "the sheet states the sizes that are used" {
     Narrowest one-way aisle          12'0"
     Most stalls that may be compact    25%
     """
-  narrow = strip(58, 29, Sizes { behind_90: 264, two_way: 264 })
+  narrow = long_lot(58, aisle_at: 29, sizes: Sizes { behind_90: 264, two_way: 264 })
   expect crew_sheet("", Plan(narrow)).contains(`The aisle is 22'0" wide and two-way.`)
   expect sizes_on_sheet(narrow) == """
     Standard stall's width    9'0"

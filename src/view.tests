@@ -8,8 +8,8 @@ import ./messages { pretend_to_save }
 import ./plan { Plan }
 import ./project { Name }
 import ./samples {
-  aisle, beside_school, empty_lot, island, jumble, maple_school, single_aisle, spot, strip, varied,
-  with_compact,
+  aisle, beside_school, empty_lot, first_lot, island, jumble, long_lot, maple_school, single_aisle,
+  spot, varied, with_compact,
 }
 import ./sizes { Sizes }
 
@@ -105,7 +105,7 @@ test "a boundary that crosses itself can't be finished until a corner is taken b
 
 test "a corner that's moved across the boundary leaves no stalls, until that's undone" {
   var app = App(Project.new())
-  expect render(edit app, "bLLLLKkkkbjjjjjjjeaHHHH\reLLKd").contains(" 43 stalls")
+  expect render(edit app, first_lot).contains(" 43 stalls")
   expect render(edit app, "HHJjjjjjjv").contains("There's a corner here already.")
   expect render(edit app, "mLLLLLkkkkkk\r").contains(" 0 stalls")
   expect app.editor.draft().corners[0] == spot(250, 30)
@@ -178,34 +178,34 @@ test "reversing an aisle leaves each angle on the same ground" {
     == [aisle((90, 30), (0, 30), :deg90, :deg75)]
 }
 
-const onto_strip = "Lkkkkk"
+const onto_long_lot = "Lkkkkk"
 
 test "\{ and } switch a side between standard and compact, at any angle" {
   (key, side, words) = each(("\{", Side.left, "on the left"), ("}", Side.right, "on the right"))
-  expect draft_after(strip(60, 30), "{onto_strip}{key}") == with_compact(strip(60, 30), side)
-  expect draft_after(strip(60, 30), "{onto_strip}{key}{each(key, "u")}") == strip(60, 30)
-  expect screen_after(strip(60, 30), "{onto_strip}{key}[[]]").contains("Compact {words}")
-  expect screen_after(strip(60, 30), key).contains("Put the cursor on an aisle first.")
+  expect draft_after(long_lot(60), "{onto_long_lot}{key}") == with_compact(long_lot(60), side)
+  expect draft_after(long_lot(60), "{onto_long_lot}{key}{each(key, "u")}") == long_lot(60)
+  expect screen_after(long_lot(60), "{onto_long_lot}{key}[[]]").contains("Compact {words}")
+  expect screen_after(long_lot(60), key).contains("Put the cursor on an aisle first.")
 }
 
 test "the sidebar and the sheet count compact stalls, if there are any" {
-  var app = App(Project { draft: strip(58, 28) })
-  expect not has_line(render(edit app, onto_strip), "0 compact")
+  var app = App(Project { draft: long_lot(58, aisle_at: 28) })
+  expect not has_line(render(edit app, onto_long_lot), "0 compact")
   expect render(edit app, "\{").contains(each(" 46 stalls (+25)", "19 standard", "25 compact"))
   expect render(edit app, "p").contains("46 stalls: 19 standard, 25 compact and 2 accessible")
 }
 
 test "a compact side stays with its ground when its aisle is reversed" {
-  parking = parking_of(Plan(draft_after(strip(58, 28), "{onto_strip}\{r")))
+  parking = parking_of(Plan(draft_after(long_lot(58, aisle_at: 28), "{onto_long_lot}\{r")))
   compact = parking.spaces.filter(space => space.kind == :compact)
   expect compact.size == 25 and compact.all(stall => stall.outline.low.y == 0)
 }
 
 test "the map marks each compact stall, and no other" {
   (drawn, count) = each(
-    (with_compact(strip(58, 28), :left), 25),
-    (with_compact(strip(60, 30), :right), 21),
-    (strip(60, 30), 0),
+    (with_compact(long_lot(58, aisle_at: 28), :left), 25),
+    (with_compact(long_lot(60), :right), 21),
+    (long_lot(60), 0),
   )
   map_lines = screen_after(drawn, "").lines()[..21].map(line => unicode.first_graphemes(line, 57))
   expect map_lines.sum(line => line.count("c")) == count
@@ -264,12 +264,12 @@ test "each size starts as NOTES.md says, and goes by its step to each end of its
 }
 
 test "the count follows a size, and undo takes back an inch" {
-  var app = App(Project { draft: strip(60, 30) })
+  var app = App(Project { draft: long_lot(60) })
   expect render(edit app, "z{"\x1b[D".repeat(6)}").contains(" 45 stalls")
   expect render(edit app, "\x1b[C".repeat(18)).contains(" 39 stalls")
   expect render(edit app, "{"-".repeat(12)}\x1b[B+").contains(" 0 stalls (-43)")
   expect render(edit app, each("u", "zu", "\x1bu", "qu", "uUu")).contains(" 43 stalls")
-  expect app.editor.draft() == strip(60, 30)
+  expect app.editor.draft() == long_lot(60)
 }
 
 test "a size that's out of range is refused with the reason, and isn't a step for undo" {
@@ -284,10 +284,10 @@ test "a size that's out of range is refused with the reason, and isn't a step fo
       "can't be longer than a standard one.",
     ),
   )
-  var app = App(Project { draft: strip(60, 30, first) })
+  var app = App(Project { draft: long_lot(60, sizes: first) })
   expect render(edit app, "z{keys}").contains(reason)
   expect render(edit app, "u").contains("nothing to undo")
-  expect app.editor.draft() == strip(60, 30, first)
+  expect app.editor.draft() == long_lot(60, sizes: first)
 }
 
 test "sizes outlast a new boundary" {
@@ -310,14 +310,14 @@ test "saved layouts are listed by their counts" {
 }
 
 test "the comparison warns of a saved layout's compact stalls, by that layout's own share" {
-  var app = App(Project { draft: strip(58, 28) })
-  screen = render(edit app, "{onto_strip}\{sTight\ruz{"j".repeat(11)}{"l".repeat(30)}zc")
+  var app = App(Project { draft: long_lot(58, aisle_at: 28) })
+  screen = render(edit app, "{onto_long_lot}\{sTight\ruz{"j".repeat(11)}{"l".repeat(30)}zc")
   expect has_line(screen, `│Tight 46 2 2 0 90 25 9'0" by 18'0"`)
   expect screen.contains("Too many compact stalls: 25 of 46, and 25% allows 11.")
 }
 
 test "80 columns show all of the widest figures in the comparison" {
-  var drawn = strip(60, 30, Sizes { standard_width: 120, standard_length: 240 })
+  var drawn = long_lot(60, sizes: Sizes { standard_width: 120, standard_length: 240 })
   drawn.aisles.extend([
     aisle((0, 90), (9, 90), :deg30, :deg45),
     aisle((0, 150), (9, 150), :deg60, :deg75),
@@ -373,7 +373,7 @@ test "undoing a trial doesn't take away the layout that was saved from it" {
 
 test "undo and redo pass over a save under a new name, and change only the drawing" {
   var app = App(Project.new())
-  expect render(edit app, "bLLLLKkkkbjjjjjjjeaHHHH\reLLKd").contains(" 43 stalls")
+  expect render(edit app, first_lot).contains(" 43 stalls")
   square = copy app.editor.draft()
   var angled = copy square
   angled.aisles[0].right = :deg75
@@ -537,7 +537,7 @@ test "a copy has its own share of compact stalls, and the aisle that the drawing
   var app = App(Project.new())
   lot = "bLLLLK2kkkkkkkkbJJJeaHHHHHHHHHHHHHHHHHHHH\re3LLKdJ\{"
   _ = render(edit app, "{lot}sTight\r")
-  expect app.editor.draft() == with_compact(strip(58, 28), :left)
+  expect app.editor.draft() == with_compact(long_lot(58, aisle_at: 28), :left)
 
   screen = render(edit app, "z{"j".repeat(11)}{"l".repeat(30)}zxcz")
   expect screen.contains("Saved Tight resized: 46 stalls, where Tight has 46.")
@@ -656,7 +656,7 @@ test "copies make no difference to what undo and redo do to the drawing" (seed: 
 test "a copy at the end of a long list is in view, and so is all of its message" {
   name = "Maple Elementary front lot, option 1"
   var work = Project { draft: Drawing { sizes: Sizes { standard_length: 240 } } }
-  work.save_layout(name, strip(60, 30))
+  work.save_layout(name, long_lot(60))
   for at in 0..30 { work.save_layout("Trial {at}", single_aisle(18)) }
   var app = App(work)
   screen = render(edit app, "cz")
@@ -737,8 +737,8 @@ test "80 columns show all of the warning about a blocked door, and the one after
 }
 
 test "every screen with a count warns of too many compact stalls, until the share allows them" {
-  var app = App(Project { draft: strip(58, 28) })
-  shown = warning_ink(edit app, "{onto_strip}\{{each("", "c", "p", "z")}")
+  var app = App(Project { draft: long_lot(58, aisle_at: 28) })
+  shown = warning_ink(edit app, "{onto_long_lot}\{{each("", "c", "p", "z")}")
   expect shown.contains(ink("Too many compact stalls: 25 of 46, and 25% allows 11."))
   app.screen = :map
   expect warning_ink(edit app, "z{"j".repeat(11)}{"l".repeat(29)}").contains(ink("54% allows 24."))
