@@ -4,36 +4,19 @@ import system { FakeDisk }
 import unicode
 import ./drawing { Aisle, Drawing, Side, Tree }
 import ./helpers { ink, parking_of }
-import ./messages { pretend_to_save }
 import ./plan { Plan }
 import ./project { Name }
 import ./samples {
   aisle, beside_school, empty_lot, first_lot, island, jumble, long_lot, maple_school, single_aisle,
   spot, varied, with_compact,
 }
+import ./screens {
+  down, draft_after, has_line, onto_aisle, onto_long_lot, render, school, screen_after, screen_ink,
+  squeezed, up, warning_ink,
+}
 import ./sizes { Sizes }
 
 with Fs, Disk, FileInfo, FileControl = FakeDisk.new()
-
-fn render(edit app: App, keys: Str, size: (Int, Int) = (80, 24)) -> Text {
-  var session = ui.Session.new(size)
-  session.send_keys(keys, uses_alt: false)
-  frame = session.render((edit provider) => with ui.View = edit provider {
-    show(edit app, "sheet.txt")
-    pretend_to_save(edit app.editor.messages)
-  })
-
-  frame.text()
-}
-
-fn screen_after(drawn: Drawing, keys: Str) -> Text {
-  var app = App(Project { draft: drawn })
-  render(edit app, keys)
-}
-
-fn school() -> Drawing {
-  Drawing { ..single_aisle(180), entrances: [spot(0, 30)], door: spot(50, 70) }
-}
 
 test "the screen shows the lot, its counts and its problems" {
   expect screen_after(school(), "")
@@ -72,12 +55,6 @@ test "the cursor moves by the step, or by ten with Shift, as far as the drawing 
 test "zooming in leaves the far corners out" {
   expect not screen_after(school(), "++").contains("C3")
   expect screen_after(school(), "++---") == screen_after(school(), "")
-}
-
-fn draft_after(drawn: Drawing, keys: Str) -> Drawing {
-  var app = App(Project { draft: drawn })
-  _ = render(edit app, keys)
-  app.editor.draft()
 }
 
 test "a whole lot is drawn from the keyboard" {
@@ -137,8 +114,6 @@ test "the count follows an island as it moves, and says what the move has cost" 
   expect draft_after(drawn, each("llllkkmll\x1b", "llllkkmll\ru")) == drawn
 }
 
-const onto_aisle = "Lkkkk"
-
 test "each side has its own angle, and an angle makes the aisle one-way" {
   screen = screen_after(single_aisle(180), "{onto_aisle}[[]]]")
   expect screen.contains(each("Left 60°: 15", "Right 45°: 11", `One-way, 18'0" wide`))
@@ -177,8 +152,6 @@ test "reversing an aisle leaves each angle on the same ground" {
   expect draft_after(single_aisle(90), "{onto_aisle}[r").aisles
     == [aisle((90, 30), (0, 30), :deg90, :deg75)]
 }
-
-const onto_long_lot = "Lkkkkk"
 
 test "\{ and } switch a side between standard and compact, at any angle" {
   (key, side, words) = each(("\{", Side.left, "on the left"), ("}", Side.right, "on the right"))
@@ -228,74 +201,6 @@ test "a tree keeps at least a foot clear, and asking for less isn't a step for u
   expect render(edit app, "<<<").contains(`Keeps 1'0" clear`)
   expect render(edit app, "<").contains("A tree can't be that size.")
   expect render(edit app, "u").contains(`Keeps 2'0" clear`)
-}
-
-// The lines of a screen, with single spaces between their words.
-fn squeezed(screen: Text) -> List<Text> {
-  screen.lines().map(line => line.words().list().join(" "))
-}
-
-fn has_line(screen: Text, words: Str) -> Bool { squeezed(screen).any(line => line.contains(words)) }
-
-test "each size starts as NOTES.md says, and goes by its step to each end of its range" {
-  (row, line, step, below, above) = each(
-    (0, `Standard stall's width 9'0" 8'0" to 10'0"`, 1, 12, 12),
-    (1, `Standard stall's length 18'0" 16'0" to 20'0"`, 1, 24, 24),
-    (2, `Compact stall's width 8'0" 7'6" to 9'0"`, 1, 6, 12),
-    (3, `Compact stall's length 16'0" 15'0" to 18'0"`, 1, 12, 24),
-    (4, `Aisle behind 90° 24'0" 20'0" to 30'0"`, 6, 8, 12),
-    (5, `Aisle behind 75° 22'0" 18'0" to 30'0"`, 6, 8, 16),
-    (6, `Aisle behind 60° 18'0" 14'0" to 30'0"`, 6, 8, 24),
-    (7, `Aisle behind 45° 14'0" 11'0" to 30'0"`, 6, 6, 32),
-    (8, `Aisle behind 30° 12'0" 11'0" to 30'0"`, 6, 2, 36),
-    (9, `Narrowest two-way aisle 24'0" 20'0" to 30'0"`, 6, 8, 12),
-    (10, `Narrowest one-way aisle 12'0" 11'0" to 30'0"`, 6, 2, 36),
-    (11, "Most stalls that may be compact 25% 0% to 100%", 1, 25, 75),
-  )
-  var app = App(Project.new())
-  expect has_line(render(edit app, "z{"j".repeat(row)}"), line)
-
-  (key, count) = each(("h", -below), ("l", above))
-  setting = sizes.Setting.all[row]
-  expect not render(edit app, key.repeat(count.abs())).contains(each("has to be", "can't be"))
-  refused = render(edit app, key)
-  expect refused.contains("has to be from") or refused.contains("can't be")
-  expect app.editor.draft().sizes.get(setting) == Sizes {}.get(setting) + count * step
-}
-
-test "the count follows a size, and undo takes back an inch" {
-  var app = App(Project { draft: long_lot(60) })
-  expect render(edit app, "z{"\x1b[D".repeat(6)}").contains(" 45 stalls")
-  expect render(edit app, "\x1b[C".repeat(18)).contains(" 39 stalls")
-  expect render(edit app, "{"-".repeat(12)}\x1b[B+").contains(" 0 stalls (-43)")
-  expect render(edit app, each("u", "zu", "\x1bu", "qu", "uUu")).contains(" 43 stalls")
-  expect app.editor.draft() == long_lot(60)
-}
-
-test "a size that's out of range is refused with the reason, and isn't a step for undo" {
-  (first, keys, reason) = each(
-    (Sizes { standard_width: 120 }, "l", `Standard stall's width has to be from 8'0" to 10'0".`),
-    (Sizes { behind_90: 240 }, "jjjjh", `Aisle behind 90° has to be from 20'0" to 30'0".`),
-    (Sizes { compact_width: 108 }, "jjl", "A compact stall can't be wider than a standard one."),
-    (Sizes { standard_width: 102, compact_width: 102 }, "h", "can't be wider than a standard one."),
-    (
-      Sizes { standard_length: 204, compact_length: 204 },
-      "jh",
-      "can't be longer than a standard one.",
-    ),
-  )
-  var app = App(Project { draft: long_lot(60, sizes: first) })
-  expect render(edit app, "z{keys}").contains(reason)
-  expect render(edit app, "u").contains("nothing to undo")
-  expect app.editor.draft() == long_lot(60, sizes: first)
-}
-
-test "sizes outlast a new boundary" {
-  expect draft_after(school(), "zhzbLLKb").sizes == Sizes { standard_width: 107 }
-}
-
-test "undo asks on the screen of sizes too, before it loses a saved layout" {
-  expect screen_after(school(), "sOak\rtsOak\rzu").contains("Lose a saved layout?")
 }
 
 const two_layouts = "{onto_aisle}[[sSixty\r[[[[sSquare\r[["
@@ -461,9 +366,6 @@ test "saves under new names make no difference to what undo and redo do to the d
     expect saving.editor.project().layouts == saved
   }
 }
-
-const up = "\x1b[A"
-const down = "\x1b[B"
 
 fn maple_app() -> App {
   App(json.try_decode<Project>(maple_school) else panic("it's a project"))
@@ -690,9 +592,6 @@ test "the sheet's warnings and the key to quit can be read on a small terminal" 
   expect screen_after(school(), "").contains("q quit")
 }
 
-// Leaves out the borders too.
-fn screen_ink(screen: Str) -> Text { ink(screen.replace("│", " ").replace("┃", " ")) }
-
 test "80 columns show all of a layout's name and of its sheet" (seed: u16, repeats: u8) {
   name = "{"Maple School ".repeat(repeats / 16)}{seed}"
   var app = App(Project { draft: jumble(seed) })
@@ -701,20 +600,6 @@ test "80 columns show all of a layout's name and of its sheet" (seed: u16, repea
   expect screen_ink(render(edit app, "c")).contains(ink(name))
   expect screen_ink(render(edit app, "cp", (80, 500)))
     .contains(ink(crew_sheet(name, app.editor.history.plan.value)))
-}
-
-// The ink of the map's sidebar, or of the screen that the key leads to.
-fn warning_ink(edit app: App, key: Str) -> Text {
-  lines = render(edit app, key).lines()
-  screen_ink(
-    lines
-      .map(line => if app.screen is :map | :sizing(_) {
-        line[unicode.first_graphemes(line, 58).size..]
-      } else {
-        line
-      })
-      .join(" ")
-  )
 }
 
 test "each screen that gives the drawing's count gives its problems too" (seed: u16) {
