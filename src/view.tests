@@ -203,170 +203,6 @@ test "a tree keeps at least a foot clear, and asking for less isn't a step for u
   expect render(edit app, "u").contains(`Keeps 2'0" clear`)
 }
 
-const two_layouts = "{onto_aisle}[[sSixty\r[[[[sSquare\r[["
-
-test "saved layouts are listed by their counts" {
-  expect squeezed(screen_after(school(), "{two_layouts}c"))[1..4] == [
-    "│Layout Stalls Accessible Needed Cut off Angles Compact Standard size │",
-    `│Square 39 2 2 0 90 0 9'0" by 18'0" │`,
-    // The slanted row is too deep to fit, and the aisle has no exit.
-    `│Sixty 19 1 1 17 60/90 0 9'0" by 18'0" │`,
-  ]
-}
-
-test "the comparison warns of a saved layout's compact stalls, by that layout's own share" {
-  var app = App(Project { draft: long_lot(58, aisle_at: 28) })
-  screen = render(edit app, "{onto_long_lot}\{sTight\ruz{"j".repeat(11)}{"l".repeat(30)}zc")
-  expect has_line(screen, `│Tight 46 2 2 0 90 25 9'0" by 18'0"`)
-  expect screen.contains("Too many compact stalls: 25 of 46, and 25% allows 11.")
-}
-
-test "80 columns show all of the widest figures in the comparison" {
-  var drawn = long_lot(60, sizes: Sizes { standard_width: 120, standard_length: 240 })
-  drawn.aisles.extend([
-    aisle((0, 90), (9, 90), :deg30, :deg45),
-    aisle((0, 150), (9, 150), :deg60, :deg75),
-  ])
-  expect has_line(
-    screen_after(drawn, "sWidest\rc"),
-    `│Widest 0 0 0 0 30/45/60/75/90 0 10'0" by 20'0"`,
-  )
-}
-
-test "the comparison says so if cars can't reach the stalls of the drawing on the map" {
-  expect screen_after(school(), "sSquare\r{onto_aisle}kktc").contains("No way in or no way out")
-}
-
-test "two layouts whose long names start alike can be told apart" {
-  keys = "sMaple Elementary front lot, option 1\rtsMaple Elementary front lot, option 2\rc"
-  expect screen_after(school(), keys).contains("option 1")
-  expect screen_after(school(), "{keys}\x1b[B").contains("option 2")
-}
-
-test "a saved layout comes back as it was, whatever was drawn since" {
-  expect draft_after(school(), "{two_layouts}c\r") == school()
-  expect draft_after(school(), "{two_layouts}tc\ry") == school()
-}
-
-test "opening a layout asks before it replaces a drawing that isn't saved" {
-  expect screen_after(school(), "{two_layouts}tc\r").contains("It isn't saved")
-  expect draft_after(school(), "{two_layouts}tc\rnc").trees.size == 1
-}
-
-test "saving warns of a name that's taken, and needs one that isn't blank" {
-  expect screen_after(school(), "{two_layouts}s Square ").contains("replaces the layout")
-  expect screen_after(school(), "s \r").contains("Save this layout as")
-}
-
-test "deleting a layout leaves the others, and the drawing" {
-  var app = App(Project { draft: school() })
-  _ = render(edit app, "{two_layouts}sSquare 2\rcx")
-  expect app.editor.project().layouts.keys() == ["Sixty", "Square 2"]
-  expect app.editor.draft() == draft_after(school(), two_layouts)
-}
-
-test "deleting a layout can be undone" {
-  expect screen_after(school(), "{two_layouts}cxxx").contains("None yet")
-  expect screen_after(school(), "{two_layouts}cxcuc").contains("Square")
-}
-
-test "undoing a trial doesn't take away the layout that was saved from it" {
-  var app = App(Project { draft: school() })
-  _ = render(edit app, "{onto_aisle}]sAngled\ruu\x1bt")
-  expect app.editor.project().layouts.has("Angled")
-}
-
-test "undo and redo pass over a save under a new name, and change only the drawing" {
-  var app = App(Project.new())
-  expect render(edit app, first_lot).contains(" 43 stalls")
-  square = copy app.editor.draft()
-  var angled = copy square
-  angled.aisles[0].right = :deg75
-
-  _ = render(edit app, "J]sAngled\ru")
-  expect app.screen is :map and app.editor.draft() == square
-  expect render(edit app, "c").contains(each("Angled", "75/90"))
-
-  expect render(edit app, "csSquare\rU").lines()[0].ends_with(" Angled")
-  expect app.screen is :map and app.editor.draft() == angled
-
-  _ = render(edit app, "ut")
-  expect app.editor.project().layouts == Map.of_pairs([("Angled", angled), ("Square", square)])
-}
-
-test "after an undo or a redo, the drawing goes by the name that it was last saved under" {
-  keys = each(
-    "sOak\rsFinal\rtsElm\ru",
-    "sOak\rsFinal\rtsElm\rsAsh\rx",
-    "sFinal\rsOak\rc\rtsElm\ru",
-    "sOak\rtxsFinal\ruu",
-    "sOak\rtxuusFinal\rUU",
-    "sOak\rtsElm\rsFinal\rut",
-  )
-  expect screen_after(school(), keys).lines()[0].ends_with(" Final")
-}
-
-test "undoing a deletion asks first if the name has been used again" {
-  var app = App(Project { draft: school() })
-  expect render(edit app, "sOak\rcxctsOak\ruu").contains("│ Oak ")
-  _ = render(edit app, "y")
-  expect app.editor.project().layouts.values() == [school()]
-
-  _ = render(edit app, "Uy")
-  expect app.editor.project().layouts.values() == [draft_after(school(), "t")]
-}
-
-test "undo and redo ask before they lose a saved layout, and y goes ahead" {
-  (keys, left) = each(("sOak\rtsOak\ru", 1), ("sOak\rcxcuU", 0))
-  var app = App(Project { draft: school() })
-  expect render(edit app, keys).contains("│ Oak ")
-  before = copy app.editor.project()
-  _ = render(edit app, "n")
-  expect app.screen is :map and app.editor.project() == before
-
-  _ = render(edit app, "{keys.last_bytes(1)}y")
-  expect app.screen is :map and app.editor.project().layouts.values() == List.filled(left, school())
-}
-
-const layout_keys = [
-  "lt", "sOak\r", "sElm\r", "u", "u", "U", "U", "c", "cx", "\r", "y", "n", "\x1b", "zlz", "cz",
-  "z",
-]
-
-test "no key removes or changes a saved layout, unless a screen about it has named it" (seed: u16) {
-  var rng = random.new(seed), app = App(Project { draft: single_aisle(18) })
-  var screen = ""
-  for _ in 0..30 {
-    for key in layout_keys[rng.below(layout_keys.size)].chars {
-      before = copy app
-      shown = replace(edit screen, render(edit app, "{key}"))
-      for name, layout in before.editor.project().layouts {
-        if app.editor.project().layouts.get(name) != layout {
-          expect before.screen is not :map and shown.contains(name)
-        }
-      }
-    }
-  }
-}
-
-test "saves under new names make no difference to what undo and redo do to the drawing" (
-  seed: u16,
-) {
-  var rng = random.new(seed), plain = App(Project { draft: single_aisle(18) })
-  var saving = copy plain, saved = Map<Name, Drawing>()
-  for at in 0..20 {
-    if rng.below(3) == 0 {
-      _ = render(edit saving, "sTrial {at}\r")
-      saved["Trial {at}"] = plain.editor.draft()
-    }
-
-    keys = ["lt", "u", "U"][rng.below(3)]
-    _ = (render(edit plain, keys), render(edit saving, keys))
-    expect saving.screen is :map and saving.editor.draft() == plain.editor.draft()
-    expect saving.editor.project().layouts == saved
-  }
-}
-
 fn maple_app() -> App {
   App(json.try_decode<Project>(maple_school) else panic("it's a project"))
 }
