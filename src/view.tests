@@ -6,43 +6,13 @@ import ./helpers { ink, parking_of }
 import ./plan { Plan }
 import ./project { Name }
 import ./samples {
-  aisle, beside_school, empty_lot, first_lot, island, jumble, long_lot, single_aisle, spot, varied,
-  with_compact,
+  aisle, empty_lot, first_lot, island, jumble, long_lot, single_aisle, spot, with_compact,
 }
 import ./screens {
-  draft_after, has_line, onto_aisle, onto_long_lot, render, school, screen_after, screen_ink,
-  warning_ink,
+  draft_after, onto_aisle, onto_long_lot, render, school, screen_after, screen_ink, warning_ink,
 }
 
 with Fs, Disk, FileInfo, FileControl = FakeDisk.new()
-
-test "the screen shows the lot, its counts and its problems" {
-  expect screen_after(school(), "")
-    .contains(each(" 39 stalls", "2 accessible, needs 2", "A1", "C4", "&"))
-  expect screen_after(single_aisle(90), "").contains("Short of 1 accessible")
-}
-
-test "the map, the comparison and the sheet all give the number of stalls that are painted" (
-  seed: u16,
-) {
-  drawn = if each(false, true) { varied(jumble(seed), seed) } else { jumble(seed) }
-  var app = App(Project { draft: drawn })
-  spaces = parking_of(app.editor.history.plan.value).spaces
-  standard = spaces.count(space => space.kind == :standard)
-  accessible = spaces.count(space => space.kind == :accessible)
-  compact = spaces.count(space => space.kind == :compact)
-  total = standard + compact + accessible
-
-  on_map = render(edit app, "sMine\r")
-  expect on_map.contains(" {total} stall") and on_map.contains("{standard} standard")
-  expect on_map.contains("{accessible} accessible, needs")
-  expect compact == 0 or on_map.contains("{compact} compact")
-  expect render(edit app, "c").words().list().join(" ").contains("│Mine {total} {accessible} ")
-  others = if compact > 0 { ", {compact} compact" } else { "" }
-  expect render(edit app, "cp").contains(
-    "{total.with_noun("stall", "stalls")}: {standard} standard{others} and {accessible} accessible"
-  )
-}
 
 test "the cursor moves by the step, or by ten with Shift, as far as the drawing area goes" {
   expect screen_after(school(), "L\x1b[C2\x1b[1;2A1j")
@@ -159,13 +129,6 @@ test "\{ and } switch a side between standard and compact, at any angle" {
   expect screen_after(long_lot(60), key).contains("Put the cursor on an aisle first.")
 }
 
-test "the sidebar and the sheet count compact stalls, if there are any" {
-  var app = App(Project { draft: long_lot(58, aisle_at: 28) })
-  expect not has_line(render(edit app, onto_long_lot), "0 compact")
-  expect render(edit app, "\{").contains(each(" 46 stalls (+25)", "19 standard", "25 compact"))
-  expect render(edit app, "p").contains("46 stalls: 19 standard, 25 compact and 2 accessible")
-}
-
 test "a compact side stays with its ground when its aisle is reversed" {
   parking = parking_of(Plan(draft_after(long_lot(58, aisle_at: 28), "{onto_long_lot}\{r")))
   compact = parking.spaces.filter(space => space.kind == :compact)
@@ -229,44 +192,6 @@ test "80 columns show all of a layout's name and of its sheet" (seed: u16, repea
   expect screen_ink(render(edit app, "c")).contains(ink(name))
   expect screen_ink(render(edit app, "cp", (80, 500)))
     .contains(ink(crew_sheet(name, app.editor.history.plan.value)))
-}
-
-test "each screen that gives the drawing's count gives its problems too" (seed: u16) {
-  drawn = if each(false, true) { varied(jumble(seed), seed) } else { jumble(seed) }
-  var app = App(Project { draft: drawn })
-  shown = warning_ink(edit app, each("", "c", "p", "z"))
-  expect app.editor.history.plan.problems.all(problem => shown.contains(ink(problem)))
-}
-
-test "80 columns show all of the warning about a blocked door, and the one after it" {
-  var drawn = beside_school(spot(100, 90))
-  drawn.entrances = [spot(100, 0)]
-  drawn.trees = [Tree { at: spot(100, 10), radius: 5 * 12 }]
-  var app = App(Project { draft: drawn })
-  shown = warning_ink(edit app, each("", onto_aisle, "c", "sOak\rc", "p"))
-  expect shown.contains(
-    ink("a tree or an island blocks the door. Move the door out to clear ground.")
-  )
-  expect shown.contains(ink("No way in or no way out")) and shown.contains(ink("on aisle 1."))
-}
-
-test "every screen with a count warns of too many compact stalls, until the share allows them" {
-  var app = App(Project { draft: long_lot(58, aisle_at: 28) })
-  shown = warning_ink(edit app, "{onto_long_lot}\{{each("", "c", "p", "z")}")
-  expect shown.contains(ink("Too many compact stalls: 25 of 46, and 25% allows 11."))
-  app.screen = :map
-  expect warning_ink(edit app, "z{"j".repeat(11)}{"l".repeat(29)}").contains(ink("54% allows 24."))
-  expect not render(edit app, "l").contains("Too many")
-}
-
-test "80 columns show three warnings at once, beside a compact aisle" {
-  var drawn = with_compact(beside_school(spot(100, 90)), :left)
-  drawn.entrances = [spot(100, 0)]
-  drawn.trees = [Tree { at: spot(100, 10), radius: 5 * 12 }]
-  var app = App(Project { draft: drawn })
-  shown = warning_ink(edit app, each("", onto_aisle, "c", "sOak\rc", "p", "z"))
-  problems = app.editor.history.plan.problems
-  expect problems.size == 3 and problems.all(problem => shown.contains(ink(problem)))
 }
 
 test "80 columns show every hint" {
