@@ -1,21 +1,23 @@
 # School Parking Stripes
 
-A full-screen terminal program for laying out a school's parking lot. Draw the boundary, entrances,
-trees, islands and aisles, and stalls fill in wherever they fit, with the accessible ones near the
-school door. Save layouts, compare their counts, and print tape measurements for the painting crew.
+This is a full-screen terminal program for planning a school's parking lot before it's repaved. You draw
+the boundary, entrances, trees, islands and aisles, and stalls fill in wherever they fit, with the
+accessible ones near the school door. You can save several layouts, compare their counts, and print tape
+measurements for the painting crew.
 
 The program warns of stalls that a car can't get to or can't leave, of too few accessible stalls and of
 too many compact ones. Such a lot is still counted, and the map, the comparison and the sheet show the
 warning with the count.
 
-## Running it
-Build it with `stet build`. It needs a terminal of 80 by 24 or more that shows braille characters.
+## Laying out a lot
+You need a terminal of 80 by 24 or more that shows braille characters. Build the program, and start it on
+a new file:
 
+    stet build
     tmp/main tmp/lot.json
 
-The file is made if it's missing, and every change is saved to it before the screen shows it. If that
-fails, the screen says NOT SAVED. Press `?` for all the keys. The arrows or `hjkl` move 5 ft, or 50 ft
-with Shift. For a first lot of 43 stalls, type:
+The arrows or `hjkl` move the cursor 5 ft, or 50 ft with Shift, and `?` shows all the keys. Type these for
+a first lot of 43 stalls:
 
 | Keys | To |
 |-|-|
@@ -24,14 +26,39 @@ with Shift. For a first lot of 43 stalls, type:
 | `a` `HHHH` Enter `e` | draw an aisle west, to a second entrance |
 | `LLK` `d` | place the school door |
 
-Then press `J` to get back on the aisle, and try `]` for another angle on its right. `s` saves a layout,
-`c` compares them, and `p` shows the crew's sheet. A layout with a new name stays when you undo, so you
-can try something, save it, and take it back with `u`. There's also a finished example:
+Every change is saved to the file before the screen shows it. If that fails, the screen says NOT SAVED.
+
+## Comparing layouts
+Now save that lot as a layout, try another angle, and compare the two:
+
+| Keys | To |
+|-|-|
+| `s` `Square` Enter | save the drawing as Square |
+| `J` `]` | go back to the aisle, and turn the stalls on its right to 75° |
+| `s` `Angled` Enter | save that as Angled |
+| `c` | compare them |
+| `q` `q` | go back to the map, and quit |
+
+In the comparison, Enter opens the chosen layout. A layout with a new name stays when you undo, so you can
+try something, save it, and take it back with `u`. You can also compare from the command line:
+
+    $ tmp/main tmp/lot.json --compare
+    Layout  Stalls  Accessible  Needed  Cut off  Angles  Compact  Standard size
+    Square      43           2       2        0  90            0  9'0" by 18'0"
+    Angled      40           2       2        0  75/90         0  9'0" by 18'0"
+
+## Printing for the crew
+On the map, `p` shows the crew's sheet for the drawing. Then `w` writes it to crew-sheet.txt, or to the
+file that you named with `--sheet`. You can also print the sheet of a saved layout, which begins like this:
+
+    $ tmp/main tmp/lot.json --print Square
+    STRIPING SHEET: Square
+    43 stalls: 41 standard and 2 accessible
+
+For a larger example, open a copy of Maple School, which has the layouts Mixed, Sixty and Square:
 
     cp examples/maple-school.json tmp/maple.json
     tmp/main tmp/maple.json
-    tmp/main tmp/maple.json --compare
-    tmp/main tmp/maple.json --print Mixed
 
 ## Your town's sizes
 `z` opens the sizes of the stalls and aisles, and the share of stalls that may be compact. They start as
@@ -44,9 +71,6 @@ common US ones, so check them against your local code. [NOTES.md](NOTES.md) has 
 | `u` and `U` | undo and redo |
 | Esc or `z` | go back to the map |
 
-An aisle's width is only enforced behind each counted stall. Elsewhere only an 8 ft lane is checked, so the
-boundary, a tree or an island may narrow the aisle there with no warning. The sheet gives the width as drawn.
-
 Each saved layout keeps its own sizes. On an aisle, `{` and `}` switch the driver's left and right side
 between standard and compact. The map marks a compact stall with an orange `c`. In the comparison, a
 layout that has too many is yellow, and its warning shows when you choose it.
@@ -55,14 +79,6 @@ To bring a saved layout to your sizes, enter them on the map, press `c`, choose 
 That saves a copy of it with all twelve sizes of the drawing on the map, and leaves that drawing alone.
 The copy of Mixed is called "Mixed resized". If a different layout has that name, you're asked before it's
 replaced. Nothing is moved to suit the sizes, so the copy may have fewer stalls, or warnings of its own.
-
-## Speed
-A lot of 1,000 stalls is laid out again in about 50 ms. One that fills the whole drawing area, with
-13,000, takes up to 10 s for each change. A long fence between the lot and the door can double those.
-With the smallest sizes and every side compact, that area holds 18,700, and takes about 40 s.
-
-Many trees between the door and the nearest room for accessible stalls take longer. With one every 20 ft
-between the rows, a lot of 300 to 400 stalls takes up to 2 s, and one of 550 up to 3 s.
 
 ## The path to the door
 A path is 3 ft wide, and leaves the lot once at most, wherever that makes its walk shortest. If the door
@@ -73,6 +89,27 @@ one just before the path first reaches the boundary, which is its way out.
 An opening of 4 ft or more is always found, and one under 3 ft is never used. Between those, the limit
 is 3'6" for a path that has to turn into or out of the opening, and up to 4 ft if the opening is at the
 edge of the lot or between two corners. A path that's already lined up with it needs only 3 ft.
+
+## Limits
+- An aisle's width is only enforced behind each counted stall. Elsewhere only an 8 ft lane is checked, so
+  the boundary, a tree or an island may narrow the aisle with no warning. The sheet gives the width as drawn.
+- Beyond an entrance's ground, a median down the middle of an aisle blocks it. An aisle down each side
+  clears the warning.
+- There's no warning for opposite one-way aisles on the same pavement, or for an entrance that's walled
+  off outside the lot.
+- The first accessible stall may leave the next one room only where cars can't reach, and one in a compact
+  row may cost the row behind several stalls.
+- The sheet may send the tape through an island, or measure from a very short edge. It leaves out an aisle
+  with no stalls. Its step 3 means a stripe from a mark on one chalk line to the same mark on the other.
+- Work that's NOT SAVED is lost if rescued-lot.json already exists and the terminal is closed.
+
+## Speed
+A lot of 1,000 stalls is laid out again in about 50 ms. One that fills the whole drawing area, with
+13,000, takes up to 10 s for each change. A long fence between the lot and the door can double those.
+With the smallest sizes and every side compact, that area holds 18,700, and takes about 40 s.
+
+Many trees between the door and the nearest room for accessible stalls take longer. With one every 20 ft
+between the rows, a lot of 300 to 400 stalls takes up to 2 s, and one of 550 up to 3 s.
 
 ## What's proved
 Every stall is checked as it's added, and it's proved that none gets into a lot without these:
@@ -119,41 +156,28 @@ These proofs stop short of the keys and of what's in the file. It's only tested 
 right one of these things, and that the file gives your work back.
 
 ## What's only tested
-Random lots are inspected with separate geometry, at the first sizes and at random ones with compact
-sides. Some are crooked, some have things all around the door, some are drawn on a grid, some wrap around
-the school and some are mazes.
-- That lots with the first sizes have the stalls and paths that they had before sizes could change.
-- That each size has its range and step, that each angle goes by its own aisle's size, and that a row is
-  no deeper than it needs to be. Every size of stall is tried at every angle.
-- That the outlines of aisles, entrances and paths have the right sizes and places, that an inch along
-  a slanting aisle is a true inch, and that a stall or a path is on the inner side of the boundary.
-- That stalls appear wherever they fit. The count isn't promised to be the highest possible.
-- That a car can get to every stall that isn't flagged, with the other stalls full.
-- That one-way aisles that all lead away from the only entrance are flagged, however they overlap or fork,
-  and that ones that lead on to another entrance aren't. A car beside an entrance's ground may turn out there.
-- That trees and islands on an entrance's ground cut off no stall if they leave 8 ft clear, and do if they
-  leave less. NOTES.md has the limits of that. Along an aisle, the lane's 8 ft is tested on examples alone.
-- How many accessible stalls a lot needs, and that it has them. A random lot may be short only if no two
-  neighboring standard stalls could make room for one with a way to the door.
-- That they have the shortest walk to the door, and are where cars can reach. No such place may be a foot
-  nearer, by the allowances in NOTES.md and one more stall's if the walk from it bends. For a place that's
-  out of step with its row it's 3 ft, since the search doesn't try every inch, or 4 ft if it's also right
-  against an earlier stall's path. Of 262,144 lots with random sizes, one needed that, at 3'5". In one
-  other, the test asks a path to bend just to spare two stalls, which it needn't. A lot that's so cramped
-  that its accessible stalls have to be packed in is tested for this on one example alone.
-- That lots with many trees are counted in 3 s, and that the shortcut for them moves no stall or path. It
-  assumes that a walk that has got 60 ft from its side space doesn't come back past it.
-- That accessible stalls are found whenever they fit and have a way 4 ft wide. Mazes are built around one
-  stall, two, or as many as two rows of up to 66 ft will take. The search doesn't try every arrangement,
-  so it could still miss one in a lot that's unlike those.
-- That a path is the shortest from its side space, by the same measure, and leaves the lot once at most.
-  Its crossings of the boundary are checked as it's added, but counting them is only tested.
-- That a shortage is blamed on the door just when trees and islands leave it no clear ground.
-- That following the sheet puts every stripe within an inch of the plan, and that the sheet and the
-  map's arrows give each aisle's direction. An aisle with no stalls isn't on the sheet.
-- That the sheet labels each compact stall, states its sizes, and has no line over 80 characters.
-- That a copy has the stalls and paths that keying in its sizes by hand gives, and that the comparison
-  puts it in order, chooses it and gives both counts in its message.
-- That undo and redo ask before they lose a saved layout, and that each screen with a count has its
-  warnings.
-- The keys, the screen and the file, including a failing disk and two people changing one file.
+The tests draw random lots of several kinds, at the first sizes and at random ones, and measure the results
+with geometry of their own. Their allowances and rare exceptions are explained beside them. They show that:
+- Stalls appear wherever they fit, though the count isn't promised to be the highest possible.
+- Each size has its range and step, each angle goes by its own aisle's size, and no row is deeper than it
+  needs to be.
+- The outlines of aisles, entrances and paths have the right sizes and places, an inch along a slanting
+  aisle is a true inch, and stalls and paths are on the inner side of the boundary.
+- A car can get to every stall that isn't flagged, and one-way aisles with no way out are flagged. What
+  stands in an entrance cuts stalls off only if it leaves less than 8 ft clear.
+- A lot gets the accessible stalls that it needs, whenever they fit and have a way to the door that's 4 ft
+  wide. The search doesn't try every arrangement, so it could miss one in a lot that's unlike those tested.
+- Accessible stalls are where cars can reach, and have the shortest walk to the door, by the allowances in
+  NOTES.md. Each path takes the shortest way from its side space, and leaves the lot once at most.
+- A shortage is blamed on the door just when trees and islands leave it no clear ground.
+- A lot with many trees is counted in 3 s, and the shortcut for such lots moves no stall or path.
+- Following the sheet puts every stripe within an inch of the plan. The sheet labels each compact stall,
+  states its sizes and fits 80 columns, and both it and the map give each aisle's direction.
+- A resized copy has the stalls and paths that keying in its sizes by hand gives.
+- Undo and redo ask before they lose a saved layout, and each screen with a count has its warnings.
+- The keys, the screen and the file work as described, even with a failing disk or two people changing
+  one file.
+- A fixed set of 160 lots keeps exactly the same stalls and paths from one version to the next.
+
+To check a change, run `stet prove` and `stet test --scripts`. [AGENTS.md](AGENTS.md) says where things are
+in the code, and [NOTES.md](NOTES.md) has the rules.

@@ -176,6 +176,23 @@ test "a saved layout can be compared and printed from the command line" with sce
   })
 }
 
+test "the example in README.md runs as shown" with scenarios {
+  with_program(() => {
+    process = start()
+    press(process, first_lot, " 43 stalls")
+    press(process, "sSquare\rJ]sAngled\rc", "Saved layouts")
+    process.type_text("qq")
+    expect process.wait_for_exit(5s) == 0
+    expect run_command("lot.json --compare").stdout.lines() == [
+      "Layout  Stalls  Accessible  Needed  Cut off  Angles  Compact  Standard size",
+      `Square      43           2       2        0  90            0  9'0" by 18'0"`,
+      `Angled      40           2       2        0  75/90         0  9'0" by 18'0"`,
+    ]
+    expect run_command("lot.json --print Square").stdout
+      .starts_with("STRIPING SHEET: Square\n43 stalls: 41 standard and 2 accessible\n")
+  })
+}
+
 test "the example's layouts keep their counts" with scenarios {
   with_program(() => {
     write_file("lot.json", maple_school)

@@ -1,6 +1,7 @@
 // Lots that are known to have room for an accessible stall, and a way from it to the door that's 4
 // ft wide. The stall and the way are chosen first, and then trees and islands are grown up against
-// them. This knows nothing of how the program looks for either.
+// them. This knows nothing of how the program looks for either. A maze is built around one stall,
+// two, or as many as two rows of up to 66 ft will take.
 import random { Rng }
 import ./boundary { Edge }
 import ./drawing { Aisle, Drawing, Island, Spot, Tree }

@@ -1,5 +1,9 @@
 // Checks that there are enough accessible stalls, and that they're near the door, by looking for
-// other places where they could have gone. Lengths are in feet.
+// other places where they could have gone. No such place may be a foot nearer, after the allowances
+// below. Lengths are in feet.
+//
+// A lot that's so cramped that its accessible stalls have to be packed in is checked for a short
+// walk on one example alone, in mazes.tests.
 import ./accessible_bay { Bay, arrangements }
 import ./drawing { Drawing }
 import ./helpers { parking_of, with_accessible_stalls }
@@ -298,6 +302,8 @@ test "an accessible stall is cut off only if every free place with a way to the 
 
 fn varied_lots(seed: u16) -> List<Lot> { random_lots(seed).map(drawn => Lot(varied(drawn, seed))) }
 
+// A sweep of all 262,144 of these lots found one false alarm. There the test asks a path to bend
+// just to spare two stalls, which the path needn't do.
 test "at any sizes, there are enough accessible stalls, near the door and where cars can reach" (
   seed: u16,
 ) {
@@ -315,6 +321,7 @@ test "a path isn't charged for a compact stall that its bay takes by a sliver" {
   expect varied_lots(56940).all(lot => lot.is_near_door())
 }
 
+// In that sweep, only this lot needed `against_path_allowance`. Its place is 3'5" nearer.
 test "a place that's right against an earlier path is less than 4 ft nearer" {
   expect varied_lots(64239).all(lot => lot.is_near_door())
 }
@@ -339,6 +346,7 @@ test "most random lots have a free place with a way to the door, to be compared 
   expect lots.count(lot => not lot.excess_costs().is_empty()) >= 60
 }
 
+// The shortcut assumes that a walk doesn't come back past its side space from 60 ft away.
 test "estimating the walks first changes no stall and no path" (seed: u16) {
   lot = (random_lots(seed) + [maze(seed)])[each(0..5)]
   drawn = if seed % 2 == 0 { lot } else { varied(lot, seed) }

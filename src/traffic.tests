@@ -21,6 +21,7 @@ test "a tree in the aisle cuts off what's beyond it" {
   expect Plan(drawn).problems.has("No way in or no way out for 8 stalls, on aisle 1.")
 }
 
+// Along an aisle, the lane's 8 ft is tested on examples alone. driving.tests has random entrances.
 test "a car needs 4 ft on each side of an aisle's center line" {
   var drawn = Drawing {
     ..single_aisle(90),
